@@ -1,0 +1,36 @@
+# Notes
+
+## Open questions
+- **Does relying on a check mean relying on the checks behind it?** The brief doesn't say, so this takes the safer answer, yes. If step 5 relies on check 3, and check 3 relies on check 2, then step 5 needs both to be fresh.
+- **May someone take a run without its holder's consent?** Yes, since the holder may be asleep or cut off. They have to give a reason, which goes in the log.
+- **May a lead waive a stale check?** No. If a check can't pass any more, the only way out is to abandon the run.
+
+## Rules that always hold
+### Who may see and do what
+- A visitor sees only the sign-in screens. People join by invitation.
+- An **operator** reads every published runbook and every run, starts runs, and takes them over.
+- A **lead** also writes, publishes and retires runbooks, and invites and disables operators. Only leads and admins see a draft.
+- An **admin** also gives out roles, and can demote or disable any other admin.
+
+### Runs
+- No step is completed while a check that it relies on is stale.
+- No step is completed while one of its blanks is empty.
+- Steps are completed in order, and none is skipped or undone. Only a check can be repeated.
+- Nobody can make a check look newer than it is: its minutes count from when the server recorded it.
+- At most one person holds a run, and only they can record anything in it or end it.
+- After a handover, the previous operator's open screen can't record anything. What it sent is refused even if the run has come back to them since.
+- A run keeps the instructions that it started with, whatever happens to its runbook.
+- A run that has ended never changes, and no run is deleted.
+- Every change to a run is in its log, under the name of whoever made it. Nobody can edit the log.
+
+### Runbooks
+- Only a lead or an admin changes a draft or a runbook.
+- In a published runbook, every blank is filled by an earlier step, and a step relies only on earlier checks.
+
+## Other rules that a user would notice
+- A check that's good for 10 minutes is stale at exactly 10 minutes.
+- A check also stops counting if a repeat of it fails, or if a value in its instruction changes.
+- A step that uses a value from a check relies on that check, whether or not the lead ticked it.
+- A check's values change only by repeating the check. The holder can correct any other value, but can't erase it.
+- A lead can let a value be left for later, unless a check records it. A step that needs it waits until it's filled in.
+- A note is optional, except for a failed check, a takeover from someone, or abandoning a run.
