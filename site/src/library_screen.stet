@@ -1,0 +1,46 @@
+// The list of runbooks.
+import icons { Icon }
+import widgets/dialog
+import ../../src/account
+import ../../src/drafts
+import ./layout { Field }
+import ./shell { Shell }
+
+view LibraryScreen() at "/runbooks" in Shell {
+  live is_lead = await Server.account.is_lead()
+  live unpublished = await Server.drafts.list()
+  var is_adding = false
+
+  <title>"Runbooks"</title>
+  <header>
+    <h1>"Runbooks"</h1>
+    if @is_lead {
+      <button class="primary" on.click={@is_adding = true}>
+        <Icon name={icons.plus}/>"New runbook"
+      </button>
+    }
+  </header>
+  <ul class="list">
+    for draft in @unpublished { <li>{draft.heading.title}</li> }
+  </ul>
+  if @is_adding { <NewRunbookDialog on.close={@is_adding = false}/> }
+}
+
+view NewRunbookDialog(on.close) {
+  <dialog.Dialog aria-label="Write a runbook" on.close={on.close()}>
+    <form
+      on.submit={
+        _ = await Server.drafts.create(form)
+        on.close()
+      }
+    >
+      <h2>"Write a runbook"</h2>
+      <Field label="Title" name="title" required autofocus autocomplete="off"/>
+      <label>"When to use it" <textarea name="summary"></textarea></label>
+      <footer>
+        <button type="button" on.click={on.close()}>"Cancel"</button>
+        <button class="primary">"Create draft"</button>
+      </footer>
+    </form>
+  </dialog.Dialog>
+}
