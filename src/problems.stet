@@ -1,0 +1,47 @@
+// What a lead has to put right before a draft can be published.
+import unicode
+import ../share/blanks
+import ../share/writing { DraftStep }
+import ./procedure { Step }
+
+// `steps` is what `written` compiles to.
+pub fn in_step(written: [DraftStep], steps: [Step], index: Int) -> List<Text> {
+  steps[index].blanks.filter_map(name => with_blank(steps, index, name))
+    + written[index].details.relies_on.filter_map(id => with_reliance(written, index, id))
+    + with_fields(steps, index)
+}
+
+fn with_blank(steps: [Step], index: Int, name: Str) -> Text? {
+  if name.is_empty() {
+    return "A blank has no name, or isn't closed with {blanks.closing}."
+  }
+
+  blank = blanks.written(name)
+  source = steps.find_where(step => step.records(name)) else return "No step records {blank}."
+  if source < index { return none }
+  "{blank} isn't recorded until step {source + 1} is done."
+}
+
+fn with_reliance(written: [DraftStep], index: Int, id: Str) -> Text? {
+  source = written.find_where(step => step.id == id)
+    else return "It relies on a step that has been deleted."
+  if written[source].details.good_for is none {
+    return "It relies on step {source + 1}, which isn't a check."
+  }
+
+  if source < index { return none }
+  "It relies on step {source + 1}, which doesn't come before it."
+}
+
+// Names that differ only in case would be told apart by a blank, but not by a tired operator.
+fn with_fields(steps: [Step], index: Int) -> List<Text> {
+  earlier = steps[..index].flat_map(step => step.fields.map(field => unicode.name_key(field.name)))
+  var taken = Set.of(earlier), found = List<Text>()
+  for field in steps[index].fields {
+    name = unicode.name_key(field.name)
+    if taken.has(name) { found.push("There's already a value called “{field.name}”.") }
+    taken.add(name)
+  }
+
+  found
+}

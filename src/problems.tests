@@ -1,0 +1,35 @@
+import ../share/writing { Heading }
+import ./procedure { draft_step }
+
+fn all_problems(written: [DraftStep]) -> List<Text> {
+  steps = procedure.compile(Heading { title: "Test" }, written).steps
+  List.filled_by(steps.size, index => in_step(written, steps, index)).flat_map(found => copy found)
+}
+
+test "a blank needs an earlier step that records it" {
+  (source, user) = (draft_step("a", records: ["Host"]), draft_step("b", instruction: `{{Host}}`))
+  expect all_problems([source, user]).is_empty()
+  expect all_problems([user]) == [`No step records {{Host}}.`]
+  expect all_problems([user, source]) == [`{{Host}} isn't recorded until step 2 is done.`]
+  expect all_problems([draft_step("a", instruction: `{{Host}}`, records: ["Host"])])
+    == [`{{Host}} isn't recorded until step 1 is done.`]
+  expect all_problems([source, draft_step("b", instruction: `{{Host}`)])
+    == [`A blank has no name, or isn't closed with }}.`]
+}
+
+test "a step can rely only on an earlier check" {
+  (check, user) = (draft_step("a", good_for: 5), draft_step("b", relies_on: ["a"]))
+  expect all_problems([check, user]).is_empty()
+  expect all_problems([user]) == ["It relies on a step that has been deleted."]
+  expect all_problems([draft_step("a"), user]) == ["It relies on step 1, which isn't a check."]
+  expect all_problems([user, check]) == ["It relies on step 2, which doesn't come before it."]
+  expect all_problems([draft_step("a", good_for: 5, relies_on: ["a"])])
+    == ["It relies on step 1, which doesn't come before it."]
+}
+
+test "no two values share a name, in one step or in two" {
+  clash: List<Text> = ["There's already a value called “host”."]
+  expect all_problems([draft_step("a", records: ["Host", "host "])]) == clash
+  expect all_problems([draft_step("a", records: ["Host"]), draft_step("b", records: ["host"])])
+    == clash
+}

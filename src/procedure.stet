@@ -1,0 +1,73 @@
+// A runbook in the form that's published and run. Steps refer to each other by position here.
+import ../share/blanks
+import ../share/blanks { Piece }
+import ../share/writing { DraftStep, Heading, Minutes }
+
+pub data Field { name: Text, can_wait: Bool }
+
+pub data Step {
+  title: Text,
+  instruction: List<Piece>,
+  command: List<Piece>,
+  fields: List<Field>,
+  good_for: Minutes?,  // Only a check has this.
+  blanks: List<Text>,  // The names in its instruction and its command, each once.
+  checks: List<Int>,   // Every check that it relies on, even through a value or another check.
+}
+
+pub data Procedure { heading: Heading, steps: List<Step> }
+
+pub fn Step.is_check(self) -> Bool { @good_for is not none }
+pub fn Step.records(self, name: Str) -> Bool { @fields.any(field => field.name == name) }
+
+// This accepts any draft, so that the editor can show one that still has problems.
+pub fn compile(heading: Heading, written: [DraftStep]) -> Procedure {
+  var steps = List<Step>()
+  for draft in written {
+    var step = read_step(draft)
+    ticked = draft.details.relies_on.filter_map(id => written.find_where(other => other.id == id))
+    step.checks = checks_behind(step.blanks, ticked, steps)
+    steps.push(step)
+  }
+
+  Procedure { heading, steps }
+}
+
+fn read_step(draft: DraftStep) -> Step {
+  details = draft.details
+  (instruction, command) =
+    (blanks.parse(details.instruction.trim()), blanks.parse(details.command.trim()))
+  Step {
+    title: details.title.trim(),
+    blanks: distinct(blanks.names(instruction) + blanks.names(command)),
+    instruction,
+    command,
+    fields: details.fields.map(field => Field {
+      name: field.name.trim(),
+      can_wait: field.can_wait and details.good_for is none,
+    }),
+    good_for: details.good_for,
+    checks: [],
+  }
+}
+
+fn checks_behind(used_names: [Text], ticked: [Int], earlier: [Step]) -> List<Int> {
+  var checks = List<Int>()
+  for index, step in earlier {
+    if step.is_check() and (ticked.has(index) or used_names.any(name => step.records(name))) {
+      checks.extend(step.checks)
+      checks.push(index)
+    }
+  }
+
+  distinct(checks.sorted())
+}
+
+fn distinct<T: Equal + Copy + Owned>(items: [T]) -> List<T> {
+  var kept = List<T>()
+  for item in items {
+    if not kept.has(item) { kept.push(item) }
+  }
+
+  kept
+}
