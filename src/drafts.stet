@@ -1,8 +1,12 @@
 // Writing a runbook. Only leads see a draft.
+import calls { Edit, Seen }
 import server/backend { Tx, User }
 import server/private_rows { Private }
-import ../share/writing { Heading }
+import ../share/writing { DraftStep, Heading, StepDetails, max_fields, max_steps }
 import ./access
+import ./example
+import ./problems
+import ./procedure { Step }
 import ./state { Draft, State }
 
 pub data ListedDraft { key id: Text, heading: Heading }
@@ -11,9 +15,111 @@ export query list(user: User, db: State) -> List<ListedDraft> {
   access.drafts(db, user).map(((id, draft)) => ListedDraft { id, heading: draft.heading })
 }
 
+// `preview` is the step as it would be published.
+pub data ReviewedStep { written: DraftStep, preview: Step, problems: List<Text> }
+pub data ReviewedDraft { heading: Heading, steps: List<ReviewedStep> }
+
+export query review(user: User, db: State, id: Text) -> ReviewedDraft {
+  draft = access.draft(db, user, id)
+  compiled = procedure.compile(draft.heading, draft.steps)
+  steps = List.filled_by(draft.steps.size, index => ReviewedStep {
+    written: draft.steps[index],
+    preview: compiled.steps[index],
+    problems: problems.in_step(draft.steps, compiled.steps, index),
+  })
+
+  ReviewedDraft { heading: draft.heading, steps }
+}
+
 export mutation create(user: User, edit db: State, edit tx: Tx, heading: Heading) -> Text {
+  add(user, edit db, edit tx, Draft { heading })
+}
+
+export mutation create_example(user: User, edit db: State, edit tx: Tx) -> Text {
+  add(user, edit db, edit tx, example.failover())
+}
+
+export mutation set_heading(
+  user: User,
+  edit db: State,
+  id: Text,
+  change: Edit<Heading>,
+) -> Heading {
+  var draft = access.draft(db, user, id)
+  draft.heading = change.over(draft.heading)
+  save(edit db, id, draft)
+  draft.heading
+}
+
+export mutation add_step(user: User, edit db: State, edit tx: Tx, id: Text, details: StepDetails) {
+  var draft = access.draft(db, user, id)
+  if draft.steps.size >= max_steps {
+    fail calls.invalid("A runbook can have up to {max_steps} steps.")
+  }
+
+  check_size(details)
+  draft.steps.push(DraftStep { id: tx.new_id(), details })
+  save(edit db, id, draft)
+}
+
+export mutation update_step(
+  user: User,
+  edit db: State,
+  id: Text,
+  step_id: Text,
+  change: Edit<StepDetails>,
+) -> StepDetails {
+  var draft = access.draft(db, user, id)
+  index = position_of(draft, step_id)
+  details = change.over(draft.steps[index].details)
+  check_size(details)
+  draft.steps[index].details = details
+  save(edit db, id, draft)
+  details
+}
+
+// Steps that relied on this one still say so, which stops the draft from being published. That way
+// no step loses a check unless a lead unticks it.
+export mutation delete_step(user: User, edit db: State, id: Text, seen: Seen<DraftStep>) {
+  var draft = access.draft(db, user, id)
+  index = position_of(draft, seen.value.id)
+  seen.check_unchanged(draft.steps[index])
+  _ = draft.steps.remove(index)
+  save(edit db, id, draft)
+}
+
+// With no `before`, the step goes last.
+export mutation move_step(user: User, edit db: State, id: Text, step_id: Text, before: Text?) {
+  var draft = access.draft(db, user, id)
+  if before == step_id { return }
+  step = draft.steps.remove(position_of(draft, step_id))
+  place = if before is some(next_id) { position_of(draft, next_id) } else { draft.steps.size }
+  draft.steps.insert(place, step)
+  save(edit db, id, draft)
+}
+
+fn add(user: User, edit db: State, edit tx: Tx, take draft: Draft) -> Text {
   access.check_may_write(user)
   id = tx.new_id()
-  db.drafts.insert(id, Private(state.leads, Draft { heading }))
+  save(edit db, id, draft)
   id
+}
+
+fn save(edit db: State, id: Str, take draft: Draft) {
+  db.drafts.put(id, Private(state.leads, draft))
+}
+
+fn position_of(draft: Draft, step_id: Str) -> Int {
+  draft.steps.find_where(step => step.id == step_id)
+    else fail calls.not_found("Someone has deleted that step.")
+}
+
+fn check_size(details: StepDetails) {
+  if details.fields.size > max_fields {
+    fail calls.invalid("A step can record up to {max_fields} values.")
+  }
+
+  if details.relies_on.size > max_steps {
+    fail calls.invalid("A step can rely on up to {max_steps} checks.")
+  }
 }

@@ -1,5 +1,6 @@
 import test_tabs { css }
-import server/scenarios
+import server/scenarios { TestClient }
+import ../share/writing { DraftField }
 import ./main { play }
 import ./people { invited }
 
@@ -18,5 +19,71 @@ test "a lead starts a draft, which an operator neither sees nor could start" wit
     expect not screen.contains("Rotate the keys") and not screen.contains("New runbook")
     expect ann.send(Server.drafts.create(Heading { title: "Mine" })) fails e
       and e.message == "Only a lead can write runbooks."
+  })
+}
+
+pub fn written_step(lead: TestClient, id: Str, index: Int) -> DraftStep {
+  copy lead.send(Server.drafts.review(id)).steps[index].written
+}
+
+fn step_ids(lead: TestClient, id: Str) -> Text {
+  lead.send(Server.drafts.review(id)).steps.map(step => copy step.written.id).join(" ")
+}
+
+test "a step moves up, down and to the end" {
+  play(() => {
+    lea = invited("lea", :lead).0
+    id = lea.send(Server.drafts.create_example())
+    lea.send(Server.drafts.move_step(id, "lag", "backup"))
+    expect step_ids(lea, id) == "hosts lag backup promote repoint close"
+    lea.send(Server.drafts.move_step(id, "lag", "repoint"))
+    expect step_ids(lea, id) == "hosts backup promote lag repoint close"
+    lea.send(Server.drafts.move_step(id, "hosts", none))
+    expect step_ids(lea, id) == "backup promote lag repoint close hosts"
+  })
+}
+
+test "deleting a check doesn't quietly free the steps that relied on it" {
+  play(() => {
+    lea = invited("lea", :lead).0
+    id = lea.send(Server.drafts.create_example())
+    expect lea.send(Server.drafts.review(id)).steps.all(step => step.problems.is_empty())
+    lea.send(Server.drafts.delete_step(id, Seen.of(written_step(lea, id, 2))))
+    expect lea.send(Server.drafts.review(id)).steps[2].problems
+      == ["It relies on a step that has been deleted."]
+  })
+}
+
+test "a lead can't overwrite or delete a step that another has just changed" {
+  play(() => {
+    (lea, lou) = (invited("lea", :lead).0, invited("lou", :lead).0)
+    id = lea.send(Server.drafts.create_example())
+    seen = written_step(lea, id, 0)
+    lous = Edit.of(seen.details, StepDetails { ..seen.details, title: "Lou's" })
+    leas = Edit.of(seen.details, StepDetails { ..seen.details, title: "Lea's" })
+    _ = lou.send(Server.drafts.update_step(id, seen.id, lous))
+    expect lea.send(Server.drafts.update_step(id, seen.id, leas)) fails e
+      and e.code == "changed_elsewhere"
+    expect lea.send(Server.drafts.delete_step(id, Seen.of(seen))) fails e
+      and e.code == "changed_elsewhere"
+    expect written_step(lea, id, 0).details.title == "Lou's"
+  })
+}
+
+test "a runbook has up to 100 steps, and a step up to 10 values" {
+  play(() => {
+    lea = invited("lea", :lead).0
+    id = lea.send(Server.drafts.create(Heading { title: "Long" }))
+    plain = StepDetails { title: "Step", instruction: "Do it." }
+    crowded = StepDetails {
+      ..plain,
+      fields: List.filled_by(11, i => DraftField { id: i, name: "v{i}" }),
+    }
+
+    expect lea.send(Server.drafts.add_step(id, crowded)) fails e
+      and e.message == "A step can record up to 10 values."
+    for _ in 0..100 { lea.send(Server.drafts.add_step(id, plain)) }
+    expect lea.send(Server.drafts.add_step(id, plain)) fails e
+      and e.message == "A runbook can have up to 100 steps."
   })
 }

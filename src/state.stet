@@ -4,7 +4,7 @@ import server/members
 import server/private_rows { Private }
 import server/saved_state
 import server/store
-import ../share/writing { Heading }
+import ../share/writing { DraftStep, Heading }
 import ./roles { Role }
 
 // A form shows the message that follows each `where`.
@@ -14,7 +14,7 @@ pub type UserName = Text
 // The owner of the private rows that only leads and admins may read.
 pub const leads = "leads"
 
-pub data Draft { heading: Heading }
+pub data Draft { heading: Heading, steps: List<DraftStep> = [] }
 
 pub type State {
   // By user id. Show these to others, and not email addresses.
