@@ -14,3 +14,22 @@
 .sign-in-again > .row { order: -1 }
 .sign-in-again::backdrop { background: var(--background) }
 fieldset[name=code] { display: contents }
+
+/* Steps */
+main { overflow-wrap: anywhere }
+.prose { white-space: pre-wrap }
+.command, mark.value { font-family: ui-monospace, Menlo, Consolas, monospace }
+.command { padding: .5rem .75rem; border-radius: var(--radius); background: var(--muted); font-size: .9em; white-space: pre-wrap }
+mark { padding: .05em .3em; border-radius: .3em; box-decoration-break: clone }
+mark.value { background: var(--selected); color: var(--primary-text); font-size: .9em; font-weight: 600 }
+mark.blank { border: 1px dashed var(--primary-text); background: none; color: var(--primary-text) }
+.step-number { display: inline-grid; place-items: center; flex: none; width: 1.75rem; height: 1.75rem; border-radius: 50%; background: var(--secondary); font-size: .8rem; font-weight: 600 }
+.step-preview { display: grid; gap: .5rem }
+.step-preview > .row { --gap: .6rem }
+.facts { display: grid; grid-template-columns: 4.5rem 1fr; gap: .15rem .5rem; margin: 0; font-size: .92em }
+.facts:empty { display: none }
+.facts dt { color: var(--muted-foreground) }
+.facts dd { margin: 0 }
+.draft-steps > li { align-items: start; padding: 1rem }
+.draft-step { flex: 1; min-width: 0; --gap: .5rem }
+@media (width > 40rem) { .step-preview > :not(.row) { margin-inline-start: 2.35rem } }

@@ -13,6 +13,8 @@ test "a lead starts a draft, which an operator neither sees nor could start" wit
     tab.click("New runbook")
     tab.type("Title", "Rotate the keys")
     tab.click("Create draft")
+    expect tab.texts(css("h1")) == ["Rotate the keys"]
+    tab.click("Runbooks")
     expect tab.texts(css("main li")) == ["Rotate the keys"]
 
     screen = ann.open_tab("/runbooks").screen()
@@ -85,5 +87,33 @@ test "a runbook has up to 100 steps, and a step up to 10 values" {
     for _ in 0..100 { lea.send(Server.drafts.add_step(id, plain)) }
     expect lea.send(Server.drafts.add_step(id, plain)) fails e
       and e.message == "A runbook can have up to 100 steps."
+  })
+}
+
+test "a draft shows what each step needs, and what a move or a deletion has broken" with test_tabs {
+  play(() => {
+    lea = invited("lea", :lead).0
+    tab = lea.open_tab("/runbooks/{lea.send(Server.drafts.create_example())}/draft")
+    expect tab.texts(css(".facts dd")) == [
+      "Primary, Replica, Ticket (can wait)",
+      "Backup ID",
+      "Lag",
+      "2. Confirm the backup, 3. Check replication lag",
+      "Timeline",
+    ]
+
+    tab.press_in("Move Promote the replica", "space")
+    tab.press("up")
+    tab.press("space")
+    expect tab.texts(css(".alert.danger")) == ["It relies on step 4, which doesn't come before it."]
+
+    tab.click("Delete Promote the replica")
+    tab.click("Delete")
+    expect tab.texts(css(".alert.danger")) == [`No step records {{Timeline}}.`]
+
+    tab.click("Edit title")
+    tab.type("Title", "Half a failover")
+    tab.click("Save")
+    expect tab.texts(css("h1")) == ["Half a failover"]
   })
 }

@@ -5,6 +5,7 @@ import site
 import ./layout { Lobby }
 import ./account_screen
 import ./board_screen
+import ./draft_screen
 import ./library_screen
 import ./people_screen
 import ./reset_screens

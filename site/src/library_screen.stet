@@ -1,5 +1,6 @@
 // The list of runbooks.
 import icons { Icon }
+import router
 import widgets/dialog
 import ../../src/account
 import ../../src/drafts
@@ -21,7 +22,9 @@ view LibraryScreen() at "/runbooks" in Shell {
     }
   </header>
   <ul class="list">
-    for draft in @unpublished { <li>{draft.heading.title}</li> }
+    for draft in @unpublished {
+      <li><a href="/runbooks/{draft.id}/draft">{draft.heading.title}</a></li>
+    }
   </ul>
   if @is_adding { <NewRunbookDialog on.close={@is_adding = false}/> }
 }
@@ -30,8 +33,8 @@ view NewRunbookDialog(on.close) {
   <dialog.Dialog aria-label="Write a runbook" on.close={on.close()}>
     <form
       on.submit={
-        _ = await Server.drafts.create(form)
-        on.close()
+        id = await Server.drafts.create(form)
+        router.push("/runbooks/{id}/draft")
       }
     >
       <h2>"Write a runbook"</h2>

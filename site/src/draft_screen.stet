@@ -1,0 +1,116 @@
+// Where a lead arranges a draft's steps, and sees what's wrong with them.
+import calls
+import editing { Draft }
+import icons { Icon }
+import extra/sortable { Sortable }
+import widgets/dialog
+import ../../share/writing { Heading }
+import ../../src/drafts { ReviewedStep }
+import ../../src/procedure { Step }
+import ./layout { Field }
+import ./shell { Shell }
+import ./step_parts { StepPreview }
+
+view DraftScreen(id: Text) at "/runbooks/{id}/draft" in Shell {
+  live draft = await Server.drafts.review(id)
+  var is_renaming = false
+
+  <title>"Draft of {@draft.heading.title}"</title>
+  <header>
+    <hgroup>
+      <h1>{@draft.heading.title}</h1>
+      <p>{@draft.heading.summary}</p>
+    </hgroup>
+    <button on.click={@is_renaming = true}>"Edit title"</button>
+  </header>
+  if @draft.steps.is_empty() {
+    <p class="empty">
+      "There are no steps yet. A good first one records what the others will need, such as a host's name."
+    </p>
+  } else {
+    <StepList id={id} steps={@draft.steps}/>
+  }
+  if @is_renaming {
+    <HeadingDialog id={id} heading={@draft.heading} on.close={@is_renaming = false}/>
+  }
+}
+
+view StepList(id: Text, steps: List<ReviewedStep>) {
+  live previews = steps.map(step => copy step.preview)
+
+  // A dropped step stays where it was put while the server saves the move.
+  live moving = Server.drafts.move_step.pending_for(id)
+  live shown = if @moving is some(move) { moved(steps, move.step_id, move.before) } else { steps }
+
+  <Sortable
+    items={@shown}
+    id={step => step.written.id}
+    name={step => step.preview.title}
+    label="Steps"
+    class="draft-steps"
+    by_handle_only
+    on.move={Server.drafts.move_step(id, value.id, value.before)}
+  >
+    view row(step) {
+      index = steps.find_where(other => other.written.id == step.written.id) else return
+      <StepRow id={id} step={step} previews={@previews} index={index}/>
+    }
+  </Sortable>
+}
+
+fn moved(steps: [ReviewedStep], step_id: Str, before: Text?) -> List<ReviewedStep> {
+  var others = steps.filter(step => step.written.id != step_id)
+  place = others.find_where(step => before == step.written.id) else others.size
+  if steps.first_where(step => step.written.id == step_id) is some(lifted) {
+    others.insert(place, lifted)
+  }
+
+  others
+}
+
+view StepRow(id: Text, step: ReviewedStep, previews: [Step], index: Int) {
+  live title = step.preview.title
+  live decision = calls.deciding_on(step.written)
+
+  <div class="stack draft-step">
+    <StepPreview steps={previews} index={index}>
+      <div class="row end">
+        <button
+          class="ghost icon small"
+          aria-label="Delete {@title}"
+          on.click={
+            if await dialog.confirm("Delete “{@title}”?", accept: "Delete", is_destructive: true) {
+              await Server.drafts.delete_step(id, @decision.seen)
+            }
+          }
+        >
+          <Icon name={icons.trash_2}/>
+        </button>
+      </div>
+    </StepPreview>
+    for i, problem in step.problems key i { <p class="alert danger">{problem}</p> }
+  </div>
+}
+
+view HeadingDialog(id: Text, heading: Heading, on.close) {
+  var draft = Draft.of(heading)
+
+  <dialog.Dialog aria-label="Title and summary" on.close={on.close()}>
+    <form
+      edits={edit @draft}
+      key={id}
+      on.submit={
+        await Server.drafts.set_heading(id, form)
+        on.close()
+      }
+    >
+      <h2>"Title and summary"</h2>
+      <Field label="Title" value={edit @draft.title} required autofocus/>
+      <label>"When to use it" <textarea value={edit @draft.summary}></textarea></label>
+      <footer>
+        <button type="button" on.click={on.close()}>"Cancel"</button>
+        <button class="primary">"Save"</button>
+      </footer>
+    </form>
+  </dialog.Dialog>
+}

@@ -1,0 +1,60 @@
+// The parts of a step that drafts, runbooks and runs all show.
+import icons { Icon }
+import ../../share/blanks { Piece }
+import ../../src/procedure { Step }
+
+// A blank shows its value if `values` has one, and otherwise its name.
+pub view Filled(pieces: [Piece], values: Map<Text, Text> = Map()) {
+  for i, piece in pieces key i {
+    match piece {
+      :words(words) => "{words}"
+      :blank(name) => if values.get(name) is some(known) {
+        <mark class="value" title={name}>{known}</mark>
+      } else {
+        <mark class="blank">{name}</mark>
+      }
+    }
+  }
+}
+
+pub view CheckBadge(step: Step) {
+  if step.good_for is some(minutes) {
+    <span class="badge primary"><Icon name={icons.timer}/>"Check, good for {minutes} min"</span>
+  }
+}
+
+// A step as it's written, with its blanks unfilled. `children` go beside its title.
+pub view StepPreview(steps: [Step], index: Int, children: view()) {
+  step = steps.get(index) else return
+
+  <div class="step-preview">
+    <div class="row">
+      <span class="step-number">"{index + 1}"</span>
+      <h3>{step.title}</h3>
+      <CheckBadge step={step}/>
+      children()
+    </div>
+    <p class="prose"><Filled pieces={step.instruction}/></p>
+    if not step.command.is_empty() { <p class="command"><Filled pieces={step.command}/></p> }
+    <dl class="facts">
+      if not step.checks.is_empty() {
+        <dt>"Relies on"</dt>
+        <dd>{step.checks.map(check => "{check + 1}. {steps[check].title}").join(", ")}</dd>
+      }
+      if not step.fields.is_empty() {
+        <dt>"Records"</dt>
+        <dd>
+          {
+            step.fields
+              .map(field => if field.can_wait {
+                "{field.name} (can wait)"
+              } else {
+                copy field.name
+              })
+              .join(", ")
+          }
+        </dd>
+      }
+    </dl>
+  </div>
+}
