@@ -10,10 +10,7 @@ pub data Heading { title: Title, summary: Summary = "" }
 pub const max_steps = 100
 pub const max_fields = 10
 
-pub type Instruction = Text
-  where not it.is_blank() and it.char_count() <= 2_000, "Say what to do, in up to 2,000 characters."
-
-pub type Command = Text where it.char_count() <= 2_000, "Keep the command to 2,000 characters."
+pub type Wording = Text where it.char_count() <= 2_000, "Keep this to 2,000 characters."
 pub type Minutes = Int where 1 <= it <= 10_080, "Choose from 1 to 10,080 minutes, which is a week."
 
 pub type ValueName = Text
@@ -25,8 +22,8 @@ pub data DraftField { key id: Int, name: ValueName, can_wait: Bool = false }
 
 pub data StepDetails {
   title: Title,
-  instruction: Instruction,
-  command: Command = "",
+  instruction: Wording,
+  command: Wording = "",
   fields: List<DraftField> = [],
   good_for: Minutes? = none,   // Only a check has this.
   relies_on: List<Text> = [],  // These are steps' ids, so that they survive a reordering.

@@ -33,3 +33,19 @@ mark.blank { border: 1px dashed var(--primary-text); background: none; color: va
 .draft-steps > li { align-items: start; padding: 1rem }
 .draft-step { flex: 1; min-width: 0; --gap: .5rem }
 @media (width > 40rem) { .step-preview > :not(.row) { margin-inline-start: 2.35rem } }
+
+/* A main column with panels beside it */
+.workspace { display: grid; gap: 2rem; align-items: start; grid-template-columns: minmax(0, 1fr) }
+@media (width > 60rem) { .workspace { grid-template-columns: minmax(0, 1fr) 22rem } }
+.side-panels { --gap: 1.75rem }
+.side-panels > section { --gap: .6rem }
+.side-panels > section > h2 { font-size: 1rem }
+
+/* Editing a step */
+.step-form { max-width: none }
+.step-form textarea.code { font-family: ui-monospace, Menlo, Consolas, monospace }
+.blanks-hint { line-height: 2 }
+.value-row { flex-wrap: nowrap }
+.value-row > div { flex: 1; min-width: 0 }
+.value-row > div > input { width: 100% }
+.value-row > label { flex: none }

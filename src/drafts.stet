@@ -57,7 +57,7 @@ export mutation add_step(user: User, edit db: State, edit tx: Tx, id: Text, deta
     fail calls.invalid("A runbook can have up to {max_steps} steps.")
   }
 
-  check_size(details)
+  check_step(details)
   draft.steps.push(DraftStep { id: tx.new_id(), details })
   save(edit db, id, draft)
 }
@@ -72,7 +72,7 @@ export mutation update_step(
   var draft = access.draft(db, user, id)
   index = position_of(draft, step_id)
   details = change.over(draft.steps[index].details)
-  check_size(details)
+  check_step(details)
   draft.steps[index].details = details
   save(edit db, id, draft)
   details
@@ -114,7 +114,9 @@ fn position_of(draft: Draft, step_id: Str) -> Int {
     else fail calls.not_found("Someone has deleted that step.")
 }
 
-fn check_size(details: StepDetails) {
+fn check_step(details: StepDetails) {
+  if details.instruction.is_blank() { fail calls.invalid("Say what to do.", field: "instruction") }
+
   if details.fields.size > max_fields {
     fail calls.invalid("A step can record up to {max_fields} values.")
   }

@@ -72,7 +72,7 @@ test "a lead can't overwrite or delete a step that another has just changed" {
   })
 }
 
-test "a runbook has up to 100 steps, and a step up to 10 values" {
+test "a runbook has up to 100 steps, and a step has an instruction and up to 10 values" {
   play(() => {
     lea = invited("lea", :lead).0
     id = lea.send(Server.drafts.create(Heading { title: "Long" }))
@@ -84,6 +84,8 @@ test "a runbook has up to 100 steps, and a step up to 10 values" {
 
     expect lea.send(Server.drafts.add_step(id, crowded)) fails e
       and e.message == "A step can record up to 10 values."
+    expect lea.send(Server.drafts.add_step(id, StepDetails { ..plain, instruction: " " })) fails e
+      and e.message == "Say what to do."
     for _ in 0..100 { lea.send(Server.drafts.add_step(id, plain)) }
     expect lea.send(Server.drafts.add_step(id, plain)) fails e
       and e.message == "A runbook can have up to 100 steps."
@@ -115,5 +117,46 @@ test "a draft shows what each step needs, and what a move or a deletion has brok
     tab.type("Title", "Half a failover")
     tab.click("Save")
     expect tab.texts(css("h1")) == ["Half a failover"]
+  })
+}
+
+test "a lead adds a check with blanks, a value and a check that it relies on" with test_tabs {
+  play(() => {
+    lea = invited("lea", :lead).0
+    id = lea.send(Server.drafts.create_example())
+    tab = lea.open_tab("/runbooks/{id}/draft")
+    tab.click("Add a step")
+    tab.type("Title", "Watch the errors")
+    tab.type("Instruction", `Open the graph of {{rep`)
+    tab.press_in("Instruction", "enter")
+    tab.type("Command to copy", `errors --since={{`)
+    tab.click(css("[role=option]", text: "Timeline"))
+    tab.click("Add a value")
+    tab.type("Name of value 1", "Error rate")
+    tab.click("3. Check replication lag")
+    tab.type("Minutes that it stays good", "0")
+    tab.click("Save step")
+    expect tab.is_visible("Choose from 1 to 10,080 minutes, which is a week.")
+    tab.type("Minutes that it stays good", "15")
+    tab.click("Save step")
+
+    saved = written_step(lea, id, 6).details
+    expect saved.instruction == `Open the graph of {{Replica}}`
+    expect saved.command == `errors --since={{Timeline}}`
+    expect saved.good_for == 15 and saved.relies_on == ["lag"]
+    expect saved.fields.map(field => Text(field.name)) == ["Error rate"]
+  })
+}
+
+test "a lead unticks a check that has been deleted" with test_tabs {
+  play(() => {
+    lea = invited("lea", :lead).0
+    id = lea.send(Server.drafts.create_example())
+    lea.send(Server.drafts.delete_step(id, Seen.of(written_step(lea, id, 2))))
+    tab = lea.open_tab("/runbooks/{id}/draft")
+    tab.click("Edit Promote the replica")
+    tab.click("A deleted step")
+    tab.click("Save step")
+    expect tab.is_visible("Add a step") and tab.count(css(".alert.danger")) == 0
   })
 }

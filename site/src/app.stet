@@ -10,6 +10,7 @@ import ./library_screen
 import ./people_screen
 import ./reset_screens
 import ./sign_in { SignInForm }
+import ./step_screens
 
 // The page's settings, which an ordinary app leaves as they are.
 const config = site.Config {}

@@ -30,6 +30,9 @@ view DraftScreen(id: Text) at "/runbooks/{id}/draft" in Shell {
   } else {
     <StepList id={id} steps={@draft.steps}/>
   }
+  <div>
+    <a class="button" href="/runbooks/{id}/draft/new-step"><Icon name={icons.plus}/>"Add a step"</a>
+  </div>
   if @is_renaming {
     <HeadingDialog id={id} heading={@draft.heading} on.close={@is_renaming = false}/>
   }
@@ -75,6 +78,13 @@ view StepRow(id: Text, step: ReviewedStep, previews: [Step], index: Int) {
   <div class="stack draft-step">
     <StepPreview steps={previews} index={index}>
       <div class="row end">
+        <a
+          class="button ghost small"
+          href="/runbooks/{id}/draft/steps/{step.written.id}"
+          aria-label="Edit {@title}"
+        >
+          "Edit"
+        </a>
         <button
           class="ghost icon small"
           aria-label="Delete {@title}"
