@@ -4,7 +4,7 @@ import calls
 import server/backend { User }
 import server/private_rows { Private }
 import ./roles { Role }
-import ./state { Draft, State }
+import ./state { Draft, Runbook, State }
 
 pub fn may_write(user: User) -> Bool { user.role >= Role.lead.rank() }
 
@@ -35,3 +35,8 @@ pub fn drafts(db: State, user: User) -> List<(Text, Draft)> {
   if not may_write(user) { return [] }
   db.drafts.all().keys().map(id => (id, draft(db, user, id)))
 }
+
+// Everyone who is signed in may read what's published.
+pub fn runbook(db: State, _user: User, id: Str) -> Runbook? { db.runbooks.get(id) }
+
+pub fn runbooks(db: State, _user: User) -> List<(Text, Runbook)> { db.runbooks.all().to_list() }

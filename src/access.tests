@@ -12,6 +12,8 @@ test "each route keeps users apart" with scenarios {
   access_test.run(play, set_up_users, [
     :shared("/_calls/account/join"),
     :shared("/_calls/reset/*"),
+    :shared("/_calls/runbooks/list"),
+    :shared("/_calls/runbooks/latest"),
   ])
 }
 
@@ -47,7 +49,11 @@ fn set_up_users(name: Str) -> Customer {
   Customer {
     people: [user],
     staff: [copy admin, copy clerk],  // They may see every user's data.
-    staff_only: ["/_calls/people/*", "/_calls/drafts/* except /_calls/drafts/list"],
+    staff_only: [
+      "/_calls/people/*",
+      "/_calls/drafts/* except /_calls/drafts/list",
+      "/_calls/runbooks/* except /_calls/runbooks/list /_calls/runbooks/latest",
+    ],
     refused: [(signed_out, "/_calls/account/my_name"), (clerk, only_for_admins)],
     leavers: [(leaver, admin.new_call(Server.people.set_disabled(leaver_id, true)))],
   }

@@ -5,6 +5,17 @@ import ../share/writing { DraftStep }
 import ./procedure { Step }
 
 // `steps` is what `written` compiles to.
+pub fn first(written: [DraftStep], steps: [Step]) -> Text? {
+  if steps.is_empty() { return "Add a step first." }
+  for index in 0..steps.size {
+    if in_step(written, steps, index).first() is some(problem) {
+      return "Step {index + 1} has a problem. {problem}"
+    }
+  }
+
+  none
+}
+
 pub fn in_step(written: [DraftStep], steps: [Step], index: Int) -> List<Text> {
   steps[index].blanks.filter_map(name => with_blank(steps, index, name))
     + written[index].details.relies_on.filter_map(id => with_reliance(written, index, id))

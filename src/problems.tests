@@ -33,3 +33,30 @@ test "no two values share a name, in one step or in two" {
   expect all_problems([draft_step("a", records: ["Host"]), draft_step("b", records: ["host"])])
     == clash
 }
+
+data Sketch { records: Bool, is_check: Bool, uses: u8?, relies_on: u8? }
+
+// Each reference is to an earlier step or to the step itself, so that many drafts have no problem.
+test "a draft that shows no problem can be published" (sketches: List<Sketch>) {
+  var written = List<DraftStep>()
+  for sketch in sketches {
+    index = written.size
+    name: Text = "v{index}"
+    written.push(
+      draft_step(
+        "{index}",
+        instruction: sketch.uses.map(n => blanks.written("v{Int(n) % (index + 1)}")) else "Go.",
+        records: if sketch.records { [name[..]] } else { [] },
+        good_for: if sketch.is_check { 5 } else { none },
+        relies_on: if sketch.relies_on is some(n) { ["{Int(n) % (index + 1)}"] } else { [] },
+      )
+    )
+
+    compiled = procedure.compile(Heading { title: "Test" }, written)
+    if first(written, compiled.steps) is none {
+      expect compiled.is_sound()
+    } else {
+      _ = written.pop()
+    }
+  }
+}

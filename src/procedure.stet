@@ -20,6 +20,28 @@ pub data Procedure { heading: Heading, steps: List<Step> }
 pub fn Step.is_check(self) -> Bool { @good_for is not none }
 pub fn Step.records(self, name: Str) -> Bool { @fields.any(field => field.name == name) }
 
+// Whether each step needs only what earlier steps give, and lists every check behind that.
+pub fn Procedure.is_sound(self) -> Bool {
+  for index, step in @steps {
+    if not step.follows_from(@steps[..index]) { return false }
+  }
+
+  not @steps.is_empty()
+}
+
+fn Step.follows_from(self, earlier: [Step]) -> Bool {
+  for name in @blanks {
+    source = earlier.find_where(step => step.records(name)) else return false
+    if earlier[source].is_check() and not @checks.has(source) { return false }
+  }
+
+  @checks.all(
+    index => earlier.get(index) is some(check)
+      and check.is_check()
+      and check.checks.all(behind => @checks.has(behind))
+  )
+}
+
 // This accepts any draft, so that the editor can show one that still has problems.
 pub fn compile(heading: Heading, written: [DraftStep]) -> Procedure {
   var steps = List<Step>()

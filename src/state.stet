@@ -5,6 +5,7 @@ import server/private_rows { Private }
 import server/saved_state
 import server/store
 import ../share/writing { DraftStep, Heading }
+import ./procedure { Procedure }
 import ./roles { Role }
 
 // A form shows the message that follows each `where`.
@@ -16,10 +17,23 @@ pub const leads = "leads"
 
 pub data Draft { heading: Heading, steps: List<DraftStep> = [] }
 
+pub fn Draft.compiled(self) -> Procedure { procedure.compile(@heading, @steps) }
+
+// The latest published version.
+pub data Runbook {
+  procedure: Procedure,
+  source: Draft,  // What the draft goes back to if its changes are discarded.
+  version: Int,
+  published_by: Text,
+  published_at: Moment,
+  is_retired: Bool = false,
+}
+
 pub type State {
   // By user id. Show these to others, and not email addresses.
   pub names: store.Table<Text, UserName> = store.Table(),
   pub drafts: store.Table<Text, Private<Draft>> = store.Table(),  // by runbook id
+  pub runbooks: store.Table<Text, Runbook> = store.Table(),
 }
 
 pub State is store.Tables
@@ -46,13 +60,20 @@ pub State is saved_state.Stored {
   // nothing is saved. To add a rule, copy one of these, and test it in state.tests.
   fn rules(before: State, after: State, edit tx: saved_state.Tx) {
     // A new table won't compile until it's listed here. Give it a rule, or write `name: _`.
-    State { names, drafts } = after
+    State { names, drafts, runbooks } = after
     is_lead = tx.role >= Role.lead.rank()
 
     only_own_name = names.all_changes(before.names, (member_id, _, _) => member_id == tx.user_id)
     tx.guard_rule("only a lead can set someone else's name", only_own_name or is_lead)
 
-    same_drafts = drafts.all_changes(before.drafts, (_, _, _) => false)
-    tx.guard_rule("only a lead can change a runbook", same_drafts or is_lead)
+    is_unwritten = drafts.all_changes(before.drafts, (_, _, _) => false)
+      and runbooks.all_changes(before.runbooks, (_, _, _) => false)
+    tx.guard_rule("only a lead can change a runbook", is_unwritten or is_lead)
+
+    is_sound = runbooks.all_changes(
+      before.runbooks,
+      (_, _, runbook) => runbook?.procedure.is_sound() else true,
+    )
+    tx.guard_rule("a published step needs only what comes before it", is_sound)
   }
 }

@@ -1,0 +1,83 @@
+import calls { Edit }
+import server/scenarios { TestClient }
+import ../share/writing { Heading }
+import ./drafts
+import ./main { play }
+import ./people { invited }
+
+with scenarios
+
+pub fn seen_draft(lead: TestClient, id: Str) -> Seen<Procedure> {
+  draft = lead.send(Server.drafts.review(id))
+  Seen.of(Procedure { heading: draft.heading, steps: draft.steps.map(step => copy step.preview) })
+}
+
+pub fn published_example(lead: TestClient) -> Text {
+  id = lead.send(Server.drafts.create_example())
+  lead.send(Server.runbooks.publish(id, seen_draft(lead, id)))
+  id
+}
+
+pub fn retitle(lead: TestClient, id: Str, title: Str) {
+  heading = lead.send(Server.drafts.review(id)).heading
+  _ = lead.send(Server.drafts.set_heading(id, Edit.of(heading, Heading { ..heading, title })))
+}
+
+test "operators see a lead's edit only once it's published" {
+  play(() => {
+    (lea, ann) = (invited("lea", :lead).0, invited("ann").0)
+    id = published_example(lea)
+    retitle(lea, id, "Planned failover")
+    expect lea.send(Server.runbooks.list())[0].stage is :edited
+    expect ann.send(Server.runbooks.list())[0].stage is :published
+    expect ann.send(Server.runbooks.list())[0].title == "Database failover"
+
+    lea.send(Server.runbooks.publish(id, seen_draft(lea, id)))
+    expect ann.send(Server.runbooks.list())[0].title == "Planned failover"
+    expect ann.send(Server.runbooks.latest(id))?.version == 2
+    expect lea.send(Server.runbooks.publish(id, seen_draft(lea, id))) fails e
+      and e.message == "This draft is already published."
+  })
+}
+
+test "a draft isn't published if it's empty, has a problem or has changed since it was read" {
+  play(() => {
+    lea = invited("lea", :lead).0
+    empty = lea.send(Server.drafts.create(Heading { title: "Empty" }))
+    expect lea.send(Server.runbooks.publish(empty, seen_draft(lea, empty))) fails e
+      and e.message == "Add a step first."
+
+    id = lea.send(Server.drafts.create_example())
+    as_read = seen_draft(lea, id)
+    lea.send(Server.drafts.move_step(id, "lag", none))
+    expect lea.send(Server.runbooks.publish(id, as_read)) fails e and e.code == "changed_elsewhere"
+    expect lea.send(Server.runbooks.publish(id, seen_draft(lea, id))) fails e
+      and e.message == "Step 3 has a problem. It relies on step 6, which doesn't come before it."
+  })
+}
+
+test "discarding a draft goes back to what's published, or deletes it if nothing is" {
+  play(() => {
+    lea = invited("lea", :lead).0
+    (kept, gone) = (published_example(lea), lea.send(Server.drafts.create_example()))
+    retitle(lea, kept, "Oops")
+    for id in [kept, gone] {
+      lea.send(Server.runbooks.discard_draft(id, seen_draft(lea, id)))
+    }
+
+    expect lea.send(Server.runbooks.list()).map(row => row.stage) == [:published]
+  })
+}
+
+test "an operator can't read a draft, or publish, discard or retire anything" {
+  play(() => {
+    (lea, ann) = (invited("lea", :lead).0, invited("ann").0)
+    id = published_example(lea)
+    retitle(lea, id, "Next")
+    seen = seen_draft(lea, id)
+    expect ann.send(Server.drafts.review(id)) fails e and e.kind is :forbidden
+    expect ann.send(Server.runbooks.publish(id, seen)) fails e and e.kind is :forbidden
+    expect ann.send(Server.runbooks.discard_draft(id, seen)) fails e and e.kind is :forbidden
+    expect ann.send(Server.runbooks.set_retired(id, true)) fails e and e.kind is :forbidden
+  })
+}
