@@ -49,3 +49,11 @@ mark.blank { border: 1px dashed var(--primary-text); background: none; color: va
 .value-row > div { flex: 1; min-width: 0 }
 .value-row > div > input { width: 100% }
 .value-row > label { flex: none }
+
+/* Runbooks */
+.wide-dialog { width: 56rem }
+.wide-dialog form { max-width: none }
+.published-steps > li { padding-block: 1.25rem }
+.published-steps > li:first-child { padding-top: 0 }
+td small { display: block; font-weight: 400 }
+@media (width <= 60rem) { .start-panel { order: -1 } }

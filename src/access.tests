@@ -51,7 +51,7 @@ fn set_up_users(name: Str) -> Customer {
     staff: [copy admin, copy clerk],  // They may see every user's data.
     staff_only: [
       "/_calls/people/*",
-      "/_calls/drafts/* except /_calls/drafts/list",
+      "/_calls/drafts/*",
       "/_calls/runbooks/* except /_calls/runbooks/list /_calls/runbooks/latest",
     ],
     refused: [(signed_out, "/_calls/account/my_name"), (clerk, only_for_admins)],

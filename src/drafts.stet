@@ -9,12 +9,6 @@ import ./problems
 import ./procedure { Step }
 import ./state { Draft, State }
 
-pub data ListedDraft { key id: Text, heading: Heading }
-
-export query list(user: User, db: State) -> List<ListedDraft> {
-  access.drafts(db, user).map(((id, draft)) => ListedDraft { id, heading: draft.heading })
-}
-
 // `preview` is the step as it would be published.
 pub data ReviewedStep { written: DraftStep, preview: Step, problems: List<Text> }
 pub data ReviewedDraft { heading: Heading, steps: List<ReviewedStep> }

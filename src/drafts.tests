@@ -15,7 +15,7 @@ test "a lead starts a draft, which an operator neither sees nor could start" wit
     tab.click("Create draft")
     expect tab.texts(css("h1")) == ["Rotate the keys"]
     tab.click("Runbooks")
-    expect tab.texts(css("main li")) == ["Rotate the keys"]
+    expect tab.texts(css(".row-link")) == ["Rotate the keys"]
 
     screen = ann.open_tab("/runbooks").screen()
     expect not screen.contains("Rotate the keys") and not screen.contains("New runbook")

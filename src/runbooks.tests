@@ -1,5 +1,6 @@
 import calls { Edit }
-import server/scenarios { TestClient }
+import test_tabs { css }
+import server/scenarios { TestClient, becomes_true }
 import ../share/writing { Heading }
 import ./drafts
 import ./main { play }
@@ -79,5 +80,42 @@ test "an operator can't read a draft, or publish, discard or retire anything" {
     expect ann.send(Server.runbooks.publish(id, seen)) fails e and e.kind is :forbidden
     expect ann.send(Server.runbooks.discard_draft(id, seen)) fails e and e.kind is :forbidden
     expect ann.send(Server.runbooks.set_retired(id, true)) fails e and e.kind is :forbidden
+  })
+}
+
+test "a lead publishes the example, reviews a change to it, and retires it" with test_tabs {
+  play(() => {
+    (tab, operator) =
+      (invited("lea", :lead).0.open_tab("/runbooks"), invited("ann").0.open_tab("/runbooks"))
+    tab.click("Start from an example")
+    tab.click("Publish…")
+    expect operator.has_text(css(".empty"), "once a lead has published")
+    tab.click("Publish version 1")
+    expect becomes_true(3s, () => operator.is_visible("Database failover"))
+    expect operator.texts(css("tbody td"))[1..] == ["6", "2", "Published"]
+
+    tab.click("Edit")
+    expect tab.is_disabled("Publish…")
+    tab.click("Edit Confirm the backup")
+    tab.type("Minutes that it stays good", "20")
+    tab.click("Save step")
+    tab.click("Publish…")
+    expect tab.has_text(css("dialog"), "good for 30 min")
+      and tab.has_text(css("dialog"), "good for 20 min")
+    tab.click("Publish version 2")
+    expect tab.texts(css(".badge")) == ["Check, good for 20 min", "Check, good for 5 min"]
+
+    tab.click("Retire")
+    expect becomes_true(3s, () => operator.is_visible("Retired"))
+  })
+}
+
+test "a lead discards a draft that was never published" with test_tabs {
+  play(() => {
+    tab = invited("lea", :lead).0.open_tab("/runbooks")
+    tab.click("Start from an example")
+    tab.click("Discard draft")
+    tab.click("Discard")
+    expect tab.address() == "/runbooks" and tab.is_visible("Start from an example")
   })
 }

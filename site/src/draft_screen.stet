@@ -2,27 +2,25 @@
 import calls
 import editing { Draft }
 import icons { Icon }
+import router
 import extra/sortable { Sortable }
 import widgets/dialog
 import ../../share/writing { Heading }
-import ../../src/drafts { ReviewedStep }
-import ../../src/procedure { Step }
+import ../../src/drafts { ReviewedDraft, ReviewedStep }
+import ../../src/procedure { Procedure, Step }
+import ../../src/runbooks { Published }
 import ./layout { Field }
+import ./publish_dialog { PublishDialog }
 import ./shell { Shell }
 import ./step_parts { StepPreview }
 
 view DraftScreen(id: Text) at "/runbooks/{id}/draft" in Shell {
   live draft = await Server.drafts.review(id)
-  var is_renaming = false
+  live latest = await Server.runbooks.latest(id)
 
   <title>"Draft of {@draft.heading.title}"</title>
-  <header>
-    <hgroup>
-      <h1>{@draft.heading.title}</h1>
-      <p>{@draft.heading.summary}</p>
-    </hgroup>
-    <button on.click={@is_renaming = true}>"Edit title"</button>
-  </header>
+  <DraftHeader id={id} draft={@draft} latest={@latest}/>
+  if not @draft.heading.summary.is_blank() { <p class="prose">{@draft.heading.summary}</p> }
   if @draft.steps.is_empty() {
     <p class="empty">
       "There are no steps yet. A good first one records what the others will need, such as a host's name."
@@ -33,8 +31,80 @@ view DraftScreen(id: Text) at "/runbooks/{id}/draft" in Shell {
   <div>
     <a class="button" href="/runbooks/{id}/draft/new-step"><Icon name={icons.plus}/>"Add a step"</a>
   </div>
+}
+
+view DraftHeader(id: Text, draft: ReviewedDraft, latest: Published?) {
+  live compiled = Procedure {
+    heading: draft.heading,
+    steps: draft.steps.map(it => copy it.preview),
+  }
+
+  live decision = calls.deciding_on(@compiled)
+  live is_changed = latest?.procedure != @compiled
+  live problems = draft.steps.sum(step => step.problems.size)
+  var is_renaming = false
+  var is_reviewing = false
+
+  fn publish() {
+    await Server.runbooks.publish(id, @decision.seen)
+    router.push("/runbooks/{id}")
+  }
+
+  fn discard() {
+    detail = if latest is none {
+      "It was never published, so the runbook will be deleted."
+    } else {
+      "It will go back to the published version."
+    }
+
+    if await dialog.confirm(
+      "Discard this draft?",
+      detail,
+      accept: "Discard",
+      is_destructive: true,
+    ) {
+      await Server.runbooks.discard_draft(id, @decision.seen)
+      router.push("/runbooks")
+    }
+  }
+
+  <header>
+    <hgroup>
+      <h1>{draft.heading.title}</h1>
+      <p>
+        match latest {
+          none => "Draft, which only leads can see"
+          some(it) if @is_changed => "Draft, with changes since version {it.version}"
+          some(it) => "Draft, the same as version {it.version}"
+        }
+        if @problems > 0 {
+          " "
+          <span class="badge danger">"{@problems.with_noun("problem", "problems")} to fix"</span>
+        }
+      </p>
+    </hgroup>
+    if @is_changed {
+      <button class="ghost" on.click={await discard()}>"Discard draft"</button>
+    }
+    <button on.click={@is_renaming = true}>"Edit title"</button>
+    <button
+      class="primary"
+      disabled={not @is_changed or @problems > 0 or draft.steps.is_empty()}
+      on.click={@is_reviewing = true}
+    >
+      "Publish…"
+    </button>
+  </header>
   if @is_renaming {
-    <HeadingDialog id={id} heading={@draft.heading} on.close={@is_renaming = false}/>
+    <HeadingDialog id={id} heading={draft.heading} on.close={@is_renaming = false}/>
+  }
+  if @is_reviewing {
+    <PublishDialog
+      draft={@compiled}
+      latest={latest}
+      on.publish={await publish()}
+      on.close={@is_reviewing = false}
+    />
   }
 }
 

@@ -1,15 +1,17 @@
 // The list of runbooks.
 import icons { Icon }
 import router
+import extra/data_table
 import widgets/dialog
 import ../../src/account
 import ../../src/drafts
+import ../../src/runbooks { Listed, Stage }
 import ./layout { Field }
 import ./shell { Shell }
 
 view LibraryScreen() at "/runbooks" in Shell {
   live is_lead = await Server.account.is_lead()
-  live unpublished = await Server.drafts.list()
+  live rows = await Server.runbooks.list()
   var is_adding = false
 
   <title>"Runbooks"</title>
@@ -21,12 +23,64 @@ view LibraryScreen() at "/runbooks" in Shell {
       </button>
     }
   </header>
-  <ul class="list">
-    for draft in @unpublished {
-      <li><a href="/runbooks/{draft.id}/draft">{draft.heading.title}</a></li>
-    }
-  </ul>
+  if @rows.is_empty() { <NoRunbooks is_lead={@is_lead}/> } else { <Library rows={@rows}/> }
   if @is_adding { <NewRunbookDialog on.close={@is_adding = false}/> }
+}
+
+view Library(rows: List<Listed>) {
+  live columns = [
+    data_table.column("title", "Runbook", also_shows: ["summary"]),
+    data_table.column("steps", "Steps", numeric: true),
+    data_table.column("checks", "Checks", numeric: true),
+    data_table.column("stage", "Status"),
+  ]
+  live table = data_table.table(rows, row => row.id, @columns, default_sort: "title")
+
+  <data_table.Search table={@table}/>
+  <data_table.Table table={@table} label="All runbooks">
+    view cell(row, field) {
+      match field {
+        "title" => <div>
+          if row.stage is :draft {
+            <a class="row-link" href="/runbooks/{row.id}/draft">{row.title}</a>
+          } else {
+            <a class="row-link" href="/runbooks/{row.id}">{row.title}</a>
+          }
+          <small class="muted">{row.summary}</small>
+        </div>
+        "stage" => <StageBadge stage={row.stage}/>
+        else => "{@table.cell_text(row, field)}"
+      }
+    }
+  </data_table.Table>
+  <data_table.Footer table={@table}/>
+}
+
+view StageBadge(stage: Stage) {
+  match stage {
+    :published => <span class="badge success">"Published"</span>
+    :edited => <span class="badge warning">"Has unpublished changes"</span>
+    :draft => <span class="badge primary">"Draft"</span>
+    :retired => <span class="badge">"Retired"</span>
+  }
+}
+
+view NoRunbooks(is_lead: Bool) {
+  <div class="empty">
+    if is_lead {
+      <p>"There are no runbooks yet. Write your own, or see how a database failover is written."</p>
+      <button
+        on.click={
+          id = await Server.drafts.create_example()
+          router.push("/runbooks/{id}/draft")
+        }
+      >
+        "Start from an example"
+      </button>
+    } else {
+      <p>"Runbooks will be listed here once a lead has published them."</p>
+    }
+  </div>
 }
 
 view NewRunbookDialog(on.close) {

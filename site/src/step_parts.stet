@@ -39,22 +39,22 @@ pub view StepPreview(steps: [Step], index: Int, children: view()) {
     <dl class="facts">
       if not step.checks.is_empty() {
         <dt>"Relies on"</dt>
-        <dd>{step.checks.map(check => "{check + 1}. {steps[check].title}").join(", ")}</dd>
+        <dd>{checks_text(steps, step)}</dd>
       }
       if not step.fields.is_empty() {
         <dt>"Records"</dt>
-        <dd>
-          {
-            step.fields
-              .map(field => if field.can_wait {
-                "{field.name} (can wait)"
-              } else {
-                copy field.name
-              })
-              .join(", ")
-          }
-        </dd>
+        <dd>{fields_text(step)}</dd>
       }
     </dl>
   </div>
+}
+
+pub fn checks_text(steps: [Step], step: Step) -> Text {
+  step.checks.map(check => "{check + 1}. {steps[check].title}").join(", ")
+}
+
+pub fn fields_text(step: Step) -> Text {
+  step.fields
+    .map(field => if field.can_wait { "{field.name} (can wait)" } else { copy field.name })
+    .join(", ")
 }

@@ -1,0 +1,44 @@
+// Shows a lead what publishing would change, and asks them to go ahead.
+import extra/diff_view
+import widgets/dialog
+import ../../share/blanks
+import ../../src/procedure { Procedure }
+import ../../src/runbooks { Published }
+import ./step_parts { checks_text, fields_text }
+
+pub view PublishDialog(draft: Procedure, latest: Published?, on.publish, on.close) {
+  live version = (latest?.version else 0) + 1
+  live before = latest.map(it => as_text(it.procedure)) else ""
+
+  <dialog.Dialog class="wide-dialog" aria-label="Review and publish" on.close={on.close()}>
+    <form on.submit={await on.publish()}>
+      <h2>"What changes in version {@version}"</h2>
+      <p class="muted">
+        "New runs will use it. Those that are under way keep the version they began with."
+      </p>
+      <diff_view.Diff
+        path={draft.heading.title}
+        before={@before}
+        after={as_text(draft)}
+        layout={:inline}
+      />
+      <footer>
+        <button type="button" on.click={on.close()}>"Cancel"</button>
+        <button class="primary">"Publish version {@version}"</button>
+      </footer>
+    </form>
+  </dialog.Dialog>
+}
+
+fn as_text(shown: Procedure) -> Text {
+  var text = "{shown.heading.title}\n{shown.heading.summary}\n"
+  for index, step in shown.steps {
+    text.add("\n{index + 1}. {step.title}\n{blanks.source(step.instruction)}\n")
+    if not step.command.is_empty() { text.add("Command: {blanks.source(step.command)}\n") }
+    if step.good_for is some(minutes) { text.add("Check, good for {minutes} min\n") }
+    if not step.checks.is_empty() { text.add("Relies on: {checks_text(shown.steps, step)}\n") }
+    if not step.fields.is_empty() { text.add("Records: {fields_text(step)}\n") }
+  }
+
+  text
+}

@@ -1,0 +1,54 @@
+// A published runbook.
+import widgets/relative_time { RelativeTime }
+import ../../src/account
+import ../../src/runbooks { Published }
+import ./shell { Shell }
+import ./step_parts { StepPreview }
+
+view RunbookScreen(id: Text) at "/runbooks/{id}" in Shell {
+  live latest = await Server.runbooks.latest(id)
+  live is_lead = await Server.account.is_lead()
+
+  if @latest is some(runbook) {
+    <Runbook id={id} runbook={runbook} is_lead={@is_lead}/>
+  } else {
+    <h1>"No runbook is published at this address."</h1>
+  }
+}
+
+view Runbook(id: Text, runbook: Published, is_lead: Bool) {
+  live heading = runbook.procedure.heading
+
+  <title>{@heading.title}</title>
+  <header>
+    <hgroup>
+      <h1>{@heading.title}</h1>
+      <p>
+        "Version {runbook.version}, published by {runbook.published_by} "
+        <RelativeTime at={runbook.published_at} is_past/>
+      </p>
+    </hgroup>
+    if is_lead {
+      <button
+        class="ghost"
+        on.click={await Server.runbooks.set_retired(id, not runbook.is_retired)}
+      >
+        if runbook.is_retired { "Bring back" } else { "Retire" }
+      </button>
+      <a class="button" href="/runbooks/{id}/draft">"Edit"</a>
+    }
+  </header>
+  <div class="workspace">
+    <ol class="list published-steps">
+      for index in 0..runbook.procedure.steps.size {
+        <li><StepPreview steps={runbook.procedure.steps} index={index}/></li>
+      }
+    </ol>
+    <div class="card stack start-panel">
+      if not @heading.summary.is_blank() { <p class="prose">{@heading.summary}</p> }
+      if runbook.is_retired {
+        <p class="alert warning">"This runbook is retired, so no new run can start."</p>
+      }
+    </div>
+  </div>
+}
