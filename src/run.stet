@@ -1,0 +1,145 @@
+// One run of a runbook, and what can be recorded in it. These functions are given the time, and
+// leave it to access.stet to say who may call them.
+import calls
+import unicode
+import ../share/blanks { Piece }
+import ../share/recording { Typed }
+import ./procedure { Step }
+
+// A run has room for only one holder, whose user id this is.
+pub type Status = held(Text) | waiting | finished(Moment) | abandoned(Moment)
+
+pub type Value = Text where not it.is_blank()
+
+// `used` has what was in each of the step's blanks at the time.
+pub data Outcome { has_passed: Bool, by: Text, at: Moment, used: List<Value?> }
+
+pub data Run {
+  runbook_id: Text,
+  version: Int,
+  title: Text,
+  label: Text,
+  steps: List<Step>,
+  started_at: Moment,
+  status: Status,
+  position: Size = 0,  // How many steps are done, which is also the index of the next.
+  outcomes: Map<Int, Outcome> = Map(),  // The latest for each step, by its index.
+  values: Map<Text, Value> = Map(),
+  revision: Int = 0,  // This goes up with every change that's saved.
+}
+
+// An `outdated` check was made with a value that has changed since.
+pub type Freshness = not_done | fresh(until: Moment) | expired | failed | outdated
+
+// If the server's clock is set back by more than this, a check's age can't be trusted.
+const clock_slack = 1m
+
+// This is `not_done` for a step that isn't a check.
+pub fn Run.freshness(self, index: Int, now: Moment) -> Freshness {
+  step = @steps.get(index) else return :not_done
+  minutes = step.good_for else return :not_done
+  outcome = @outcomes.get(index) else return :not_done
+  if not outcome.has_passed { return :failed }
+  if outcome.used != @values_in(step) { return :outdated }
+  until = outcome.at + 1m * minutes
+  if outcome.at <= now + clock_slack and now < until { :fresh(until) } else { :expired }
+}
+
+pub fn Run.is_fresh(self, index: Int, now: Moment) -> Bool { @freshness(index, now) is :fresh(_) }
+
+// Whether a step that's still to do relies on this check.
+pub fn Run.still_needs(self, index: Int) -> Bool {
+  @steps[@position..].any(step => step.checks.has(index))
+}
+
+pub fn Run.ended_at(self) -> Moment? {
+  match @status {
+    :finished(at) | :abandoned(at) => at
+    :held(_) | :waiting => none
+  }
+}
+
+// A value goes in as it was typed, even if it looks like a blank itself.
+pub fn Run.fill(self, pieces: [Piece]) -> Text {
+  var text = ""
+  for piece in pieces {
+    match piece {
+      :words(words) => text.add(words)
+      :blank(name) => text.add(@values.get(name) else blanks.written(name))
+    }
+  }
+
+  text
+}
+
+pub fn Run.values_in(self, step: Step) -> List<Value?> {
+  step.blanks.map(name => copy @values.get(name))
+}
+
+// ## Recording
+
+// Completes the next step, or passes an earlier check again. `typed` has a text for each field.
+pub fn Run.complete(edit self, index: Int, typed: [Typed], by: Str, now: Moment) {
+  @check_open(index)
+  step = copy @steps[index]
+  @check_ready(step, now)
+  @outcomes[index] = Outcome { has_passed: true, by, at: now, used: @values_in(step) }
+  store_values(edit @values, step, typed)
+  if index < @position { return }
+  @position += 1
+  if @position == @steps.size { @status = :finished(now) }
+}
+
+// Bad news is always welcome, so this doesn't wait for other checks to be fresh.
+pub fn Run.fail_check(edit self, index: Int, by: Str, now: Moment) {
+  @check_open(index)
+  if not @steps[index].is_check() { fail calls.invalid("That step isn't a check.") }
+  @outcomes[index] = Outcome { has_passed: false, by, at: now, used: @values_in(@steps[index]) }
+}
+
+// Fills in a value that was left for later, or corrects one.
+pub fn Run.set_value(edit self, name: Str, typed: Typed) {
+  source = @steps[..@position].first_where(step => step.records(name))
+    else fail calls.invalid("No step that's been done records that value.")
+  if source.is_check() {
+    fail calls.invalid("To change {name}, repeat the check “{source.title}”.")
+  }
+
+  value = value_of(typed) else fail calls.invalid("Enter a value for {name}.")
+  if @values.get(name) == value { fail calls.invalid("That's already the value of {name}.") }
+  @values[name] = value
+}
+
+fn Run.check_open(self, index: Int) {
+  if index < 0 or index >= @steps.size { fail calls.invalid("This run has no such step.") }
+  if index > @position {
+    fail calls.invalid("Step {@position + 1} has to be done first.")
+  }
+
+  if index < @position and not (@steps[index].is_check() and @still_needs(index)) {
+    fail calls.invalid("Step {index + 1} is already done.")
+  }
+}
+
+fn Run.check_ready(self, step: Step, now: Moment) {
+  if step.checks.first_where(check => not @is_fresh(check, now)) is some(stale) {
+    fail calls.invalid("The check “{@steps[stale].title}” is stale. Repeat it first.")
+  }
+
+  if step.blanks.first_where(name => not @values.has(name)) is some(empty) {
+    fail calls.invalid("{empty} is still empty. Fill it in first.")
+  }
+}
+
+fn store_values(edit values: Map<Text, Value>, step: Step, typed: [Typed]) {
+  if typed.size != step.fields.size { fail calls.invalid("Those values don't fit this step.") }
+  for i, field in step.fields {
+    if value_of(typed[i]) is some(value) {
+      values[field.name] = value
+    } else if not field.can_wait {
+      fail calls.invalid("Enter a value for {field.name}.")
+    }
+  }
+}
+
+fn value_of(typed: Str) -> Value? { Value.of(Text(unicode.trim(typed))) }

@@ -1,0 +1,108 @@
+import ./example
+
+// The example's steps, by index.
+pub const hosts = 0
+pub const backup = 1   // A check that's good for 30 minutes.
+pub const lag = 2      // A check that's good for 5 minutes.
+pub const promote = 3  // This relies on both checks.
+pub const repoint = 4
+pub const close = 5  // This needs the ticket, which `answers` leaves for later.
+
+pub const answers: List<List<Typed>> = [["db-1", "db-2", ""], ["bk-7"], ["2s"], ["12"], [], []]
+
+pub fn minute(n: Int) -> Moment { Moment.epoch() + 1m * n }
+
+// Ann holds this run of the example, and did all of its first steps at minute 0.
+pub fn run_at(position: Int) -> Run {
+  var run = Run {
+    runbook_id: "1",
+    version: 1,
+    title: "Failover",
+    label: "",
+    steps: example.failover().compiled().steps,
+    started_at: minute(0),
+    status: :held("ann"),
+  }
+
+  for index in 0..position { run.complete(index, answers[index], "ann", minute(0)) }
+  run
+}
+
+fn refusal(take run: Run, index: Int, now: Moment) -> Text? {
+  run.complete(index, answers.get(index) else [], "ann", now) catch e { return e.message }
+  none
+}
+
+const stale_backup: Text = "The check “Confirm the backup” is stale. Repeat it first."
+const stale_lag: Text = "The check “Check replication lag” is stale. Repeat it first."
+
+test "a check is good until its last minute is up, and the earliest stale one is named" {
+  expect refusal(run_at(promote), promote, minute(5) - 1ms) is none
+  expect refusal(run_at(promote), promote, minute(5)) == stale_lag
+  expect refusal(run_at(promote), promote, minute(each(30, 50_000_000))) == stale_backup
+}
+
+test "a stale check doesn't hold up a step that doesn't rely on it" {
+  expect refusal(run_at(repoint), repoint, minute(600)) is none
+}
+
+test "setting the clock back doesn't keep a check fresh" {
+  expect refusal(run_at(promote), promote, minute(-2)) == stale_backup
+}
+
+test "repeating a check renews it and replaces its values, and the run stays where it was" {
+  var run = run_at(promote)
+  run.complete(backup, [" bk-8 "], "bo", minute(40))
+  expect run.position == promote and run.freshness(backup, minute(41)) == :fresh(minute(70))
+  expect run.fill(run.steps[promote].instruction)
+    == "Fence db-1 and promote db-2. If that goes wrong, restore bk-8."
+  expect refusal(run, promote, minute(41)) == stale_lag
+}
+
+test "a failed check doesn't move the run on, and cancels an earlier pass" {
+  var run = run_at(each(lag, promote))
+  position = run.position
+  run.fail_check(lag, "ann", minute(1))
+  expect run.position == position and run.freshness(lag, minute(1)) is :failed
+  expect refusal(run, promote, minute(1)) is not none
+}
+
+test "correcting a value outdates just the checks that used it" {
+  var run = run_at(promote)
+  run.set_value("Replica", "db-3")
+  expect run.freshness(lag, minute(1)) is :outdated and run.is_fresh(backup, minute(1))
+  expect refusal(run, promote, minute(1)) == stale_lag
+}
+
+test "a step waits for a value that was left for later" {
+  var run = run_at(close)
+  expect refusal(run, close, minute(1)) == "Ticket is still empty. Fill it in first."
+  expect run.set_value("Ticket", "\u{a0} ") fails e and e.message == "Enter a value for Ticket."
+  run.set_value("Ticket", `{{Primary}}`)
+  expect run.fill(run.steps[close].instruction).starts_with(`Say in {{Primary}} that db-2`)
+  run.complete(close, [], "ann", minute(2))
+  expect run.status == :finished(minute(2))
+}
+
+test "a value can't be set ahead of its step, or behind its check's back" {
+  var run = run_at(promote)
+  expect run.set_value(each("Timeline", "Nonsense"), "1") fails e
+    and e.message.starts_with("No step")
+  expect run.set_value("Backup ID", "bk-9") fails e and e.message.contains("repeat the check")
+}
+
+test "a step needs each of its values that can't wait" {
+  var run = run_at(hosts)
+  expect run.complete(hosts, ["db-1", " ", "OPS-1"], "ann", minute(0)) fails e
+    and e.message == "Enter a value for Replica."
+  expect run.complete(hosts, ["db-1"], "ann", minute(0)) fails e and e.message.contains("don't fit")
+}
+
+test "no step is skipped, and only a check that's still needed is repeated" {
+  expect refusal(run_at(backup), lag, minute(0)) == "Step 2 has to be done first."
+  expect refusal(run_at(backup), hosts, minute(0)) == "Step 1 is already done."
+  expect refusal(run_at(repoint), lag, minute(0)) == "Step 3 is already done."
+  expect refusal(run_at(backup), each(-1, 6), minute(0)) == "This run has no such step."
+}
+
+expect Typed.of("db-1\nrm -rf /") is none
