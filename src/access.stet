@@ -1,9 +1,11 @@
 // Who may see and do what. Queries and mutations get their rows from these functions, and don't
 // test the user themselves.
-import calls
+import calls { Seen }
 import server/backend { User }
 import server/private_rows { Private }
+import ./account
 import ./roles { Role }
+import ./run { Run, Status }
 import ./state { Draft, Runbook, State }
 
 pub fn may_write(user: User) -> Bool { user.role >= Role.lead.rank() }
@@ -16,9 +18,9 @@ pub fn check_may_write(user: User) {
 pub fn open<T>(user: User, stored: Private<T>) -> read T? {
   from stored
 
-  claim (result is not none) == (stored.owner == state.leads and user.role >= Role.lead.rank())
+  claim (result is not none) == (stored.owner == state.whole_team or user.role >= Role.lead.rank())
 
-  if stored.owner != state.leads or not may_write(user) { return none }
+  if stored.owner != state.whole_team and not may_write(user) { return none }
   stored.read(private_rows.read_as(stored.owner))
 }
 
@@ -40,3 +42,43 @@ pub fn drafts(db: State, user: User) -> List<(Text, Draft)> {
 pub fn runbook(db: State, _user: User, id: Str) -> Runbook? { db.runbooks.get(id) }
 
 pub fn runbooks(db: State, _user: User) -> List<(Text, Runbook)> { db.runbooks.all().to_list() }
+
+// ## Runs
+
+// Which run a screen is showing, and how many changes it had had by then.
+pub data Bookmark { id: Text, revision: Int }
+
+// Everyone who is signed in may read every run, since any of them may have to take it over.
+pub fn any_run(db: State, user: User, id: Str) -> Run {
+  stored = db.runs.get(id) else fail calls.not_found("There's no such run.")
+  open(user, stored) else fail calls.not_found()
+}
+
+pub fn holds(user: User, status: Status) -> Bool { status is :held(holder) and holder == user.id }
+
+// Returns the run if the user holds it, and their screen has shown every change to it. A handover
+// is a change, so what a screen sent before one is refused even if the run has come back since.
+pub fn held_run(db: State, user: User, seen: Seen<Bookmark>) -> Run {
+  found = any_run(db, user, seen.value.id)
+  if not holds(user, found.status) {
+    fail calls.forbidden("{whose(db, found.status)}, so nothing was recorded.")
+  }
+
+  check_seen(found, seen)
+  found
+}
+
+fn check_seen(found: Run, seen: Seen<Bookmark>) {
+  seen.check_unchanged(
+    Bookmark { id: seen.value.id, revision: found.revision },
+    "This run has changed since you saw it, so nothing was recorded. Look it over and try again.",
+  )
+}
+
+fn whose(db: State, status: Status) -> Text {
+  match status {
+    :held(holder) => "{account.name_of(db, holder)} holds this run"
+    :waiting => "Nobody holds this run"
+    :finished(_) | :abandoned(_) => "This run has ended"
+  }
+}

@@ -4,6 +4,8 @@ import server/two_worlds
 import ./account { joined, signed_in }
 import ./main { play }
 import ./people { invited }
+import ./runbooks { published_example }
+import ./runs { start_at }
 
 // This fails if a user can see or change what's another's, or use what's only for staff. It finds
 // each export by itself, so only what's meant to be shared is listed.
@@ -12,8 +14,10 @@ test "each route keeps users apart" with scenarios {
   access_test.run(play, set_up_users, [
     :shared("/_calls/account/join"),
     :shared("/_calls/reset/*"),
+    :shared("/_calls/runs/*"),
     :shared("/_calls/runbooks/list"),
     :shared("/_calls/runbooks/latest"),
+    :shared_reply("/_calls/record/*"),  // A refusal names the holder, as the run's screen does.
   ])
 }
 
@@ -46,6 +50,8 @@ fn set_up_users(name: Str) -> Customer {
   expect signed_out.post("/_calls/sign_out", "").status() == 204
   ((clerk, _), (leaver, leaver_id)) =
     (invited("clerk-{name}", :lead), invited("left-{name}", :lead))
+  runbook_id = published_example(clerk)
+  _ = start_at(user, runbook_id, name, position: 2)
   Customer {
     people: [user],
     staff: [copy admin, copy clerk],  // They may see every user's data.

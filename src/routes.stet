@@ -5,8 +5,10 @@ import ./account
 import ./account_mail
 import ./drafts
 import ./people
+import ./record
 import ./reset
 import ./runbooks
+import ./runs
 import ./state { database }
 
 // To keep one user from filling the server, add `calls_per_tenant` (`stet doc OVERLOAD`).
@@ -21,8 +23,10 @@ pub fn add(edit router: backend.Router) {
   account.add_routes(edit router)
   drafts.add_routes(edit router)
   people.add_routes(edit router)
+  record.add_routes(edit router)
   reset.add_routes(edit router)
   runbooks.add_routes(edit router)
+  runs.add_routes(edit router)
   backend.add_sign_out(edit router, database)
   router.background(() => account_mail.send_codes(database))
   router.background(() => account_mail.send_links(database))

@@ -5,15 +5,18 @@ import server/private_rows { Private }
 import server/saved_state
 import server/store
 import ../share/writing { DraftStep, Heading }
+import ./events { Entry, Event }
 import ./procedure { Procedure }
 import ./roles { Role }
+import ./run { Run }
 
 // A form shows the message that follows each `where`.
 pub type UserName = Text
   where not it.is_blank() and it.char_count() <= 100, "Enter a name of up to 100 characters."
 
-// The owner of the private rows that only leads and admins may read.
+// A private row's owner says who may read it: leads and admins, or everyone who is signed in.
 pub const leads = "leads"
+pub const whole_team = "team"
 
 pub data Draft { heading: Heading, steps: List<DraftStep> = [] }
 
@@ -34,9 +37,28 @@ pub type State {
   pub names: store.Table<Text, UserName> = store.Table(),
   pub drafts: store.Table<Text, Private<Draft>> = store.Table(),  // by runbook id
   pub runbooks: store.Table<Text, Runbook> = store.Table(),
+  pub runs: store.Table<Text, Private<Run>> = store.Table(),
+
+  // The key is the run's id, and the revision that the entry brought it to.
+  pub log: store.Table<(Text, Int), Private<Entry>> = store.Table(),
 }
 
 pub State is store.Tables
+
+// Saves a run along with the entry that says what happened to it.
+pub fn State.save_run(
+  edit self,
+  tx: saved_state.Tx,
+  id: Str,
+  take changed: Run,
+  take event: Event,
+  note: Str,
+) {
+  changed.revision += 1
+  entry = Entry { by: tx.user_id, at: tx.now, event, note: note.trim() }
+  @log.insert((id, changed.revision), Private(whole_team, entry))
+  @runs.put(id, Private(whole_team, changed))
+}
 
 pub const database = saved_state.Database<State>.new()
 
@@ -60,7 +82,7 @@ pub State is saved_state.Stored {
   // nothing is saved. To add a rule, copy one of these, and test it in state.tests.
   fn rules(before: State, after: State, edit tx: saved_state.Tx) {
     // A new table won't compile until it's listed here. Give it a rule, or write `name: _`.
-    State { names, drafts, runbooks } = after
+    State { names, drafts, runbooks, runs: _, log: _ } = after
     is_lead = tx.role >= Role.lead.rank()
 
     only_own_name = names.all_changes(before.names, (member_id, _, _) => member_id == tx.user_id)

@@ -1,0 +1,25 @@
+// What a run's log holds. People are named by their user ids.
+
+// `text` is none for a value that was left for later.
+pub data Reading { name: Text, text: Text? }
+
+// A step as the operator was shown it, with its blanks filled, and the values that they recorded.
+pub data Report {
+  index: Int,
+  title: Text,
+  instruction: Text,
+  command: Text,
+  readings: List<Reading> = [],
+}
+
+pub data ValueChange { name: Text, was: Text?, now: Text }
+
+pub type Event =
+  | started
+  | completed(Report)
+  | repeated(Report)
+  | failed(Report)
+  | value_set(ValueChange)
+  | abandoned
+
+pub data Entry { by: Text, at: Moment, event: Event, note: Text }

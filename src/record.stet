@@ -1,0 +1,82 @@
+// What the holder of a run records in it.
+import calls { Seen }
+import unicode
+import server/backend { Tx, User }
+import ../share/recording { Note, Typed }
+import ./access { Bookmark }
+import ./events { Event, Reading, Report, ValueChange }
+import ./run { Run }
+import ./state { State }
+
+// `values` has a text for each of the step's fields.
+export mutation complete(
+  user: User,
+  edit db: State,
+  edit tx: Tx,
+  seen: Seen<Bookmark>,
+  index: Int,
+  values: List<Typed>,
+  note: Note,
+) {
+  var held = access.held_run(db, user, seen)
+  is_repeat = index < held.position
+  held.complete(index, values, user.id, tx.now)
+  readings = held.steps[index].fields.map(field => Reading {
+    name: field.name,
+    text: held.values.get(field.name),
+  })
+
+  report = Report { ..report_on(held, index), readings }
+  event: Event = if is_repeat { :repeated(report) } else { :completed(report) }
+  db.save_run(tx, seen.value.id, held, event, note)
+}
+
+export mutation fail_check(
+  user: User,
+  edit db: State,
+  edit tx: Tx,
+  seen: Seen<Bookmark>,
+  index: Int,
+  note: Note,
+) {
+  var held = access.held_run(db, user, seen)
+  held.fail_check(index, user.id, tx.now)
+  check_given(note, "Say what went wrong.")
+  event = Event.failed(report_on(held, index))
+  db.save_run(tx, seen.value.id, held, event, note)
+}
+
+export mutation set_value(
+  user: User,
+  edit db: State,
+  edit tx: Tx,
+  seen: Seen<Bookmark>,
+  name: Text,
+  text: Typed,
+) {
+  var held = access.held_run(db, user, seen)
+  change = ValueChange { name, was: held.values.get(name), now: unicode.trim(text) }
+  held.set_value(name, text)
+  db.save_run(tx, seen.value.id, held, :value_set(change), note: "")
+}
+
+export mutation abandon(user: User, edit db: State, edit tx: Tx, seen: Seen<Bookmark>, note: Note) {
+  var held = access.held_run(db, user, seen)
+  check_given(note, "Say why you're abandoning it.")
+  held.status = :abandoned(tx.now)
+  db.save_run(tx, seen.value.id, held, :abandoned, note)
+}
+
+pub fn check_given(note: Str, message: Str) {
+  if unicode.trim(note).is_empty() { fail calls.invalid(message, field: "note") }
+}
+
+fn report_on(held: Run, index: Int) -> Report {
+  step = held.steps[index]
+  Report {
+    index,
+    title: step.title,
+    instruction: held.fill(step.instruction),
+    command: held.fill(step.command),
+  }
+}

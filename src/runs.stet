@@ -1,0 +1,110 @@
+// Starting a run, and showing where it stands.
+import calls
+import server/backend { Now, Tx, User }
+import ../share/recording { Label }
+import ./access { Bookmark }
+import ./account
+import ./procedure { Step }
+import ./run { Freshness, Run, Status }
+import ./state { State }
+
+// A run's status as the user sees it. `held_by` has a colleague's name.
+pub type Standing = mine | held_by(Text) | waiting | finished(Moment) | abandoned(Moment)
+
+// Who last did a step, by name, and when.
+pub data Stamp { by: Text, at: Moment }
+
+pub data ShownStep {
+  key index: Int,
+  step: Step,
+  stamp: Stamp?,
+  freshness: Freshness,
+  is_still_needed: Bool,
+}
+
+pub data ShownRun {
+  bookmark: Bookmark,
+  runbook_id: Text,
+  version: Int,
+  title: Text,
+  label: Text,
+  started_at: Moment,
+  standing: Standing,
+  position: Int,
+  steps: List<ShownStep>,
+  values: Map<Text, Text>,
+  now: Moment,  // The page counts down from this, since a device's own clock may be wrong.
+}
+
+// `version` is the one that the operator was reading.
+export mutation start(
+  user: User,
+  edit db: State,
+  edit tx: Tx,
+  runbook_id: Text,
+  version: Int,
+  label: Label,
+) -> Text {
+  runbook =
+    access.runbook(db, user, runbook_id) else fail calls.not_found("There's no such runbook.")
+  if runbook.is_retired { fail calls.invalid("This runbook has been retired.") }
+  if runbook.version != version {
+    fail calls.invalid(
+      "Version {runbook.version} has just been published. Read it before you start."
+    )
+  }
+
+  id = tx.new_id()
+  started = Run {
+    runbook_id,
+    version,
+    title: runbook.procedure.heading.title,
+    label: label.trim(),
+    steps: runbook.procedure.steps,
+    started_at: tx.now,
+    status: :held(user.id),
+  }
+
+  db.save_run(tx, id, started, :started, note: "")
+  id
+}
+
+export query show(user: User, db: State, now: Now, id: Text) -> ShownRun {
+  saved = access.any_run(db, user, id)
+  ShownRun {
+    bookmark: Bookmark { id, revision: saved.revision },
+    runbook_id: saved.runbook_id,
+    version: saved.version,
+    title: saved.title,
+    label: saved.label,
+    started_at: saved.started_at,
+    standing: standing(db, user, saved.status),
+    position: saved.position,
+    steps: List.filled_by(saved.steps.size, index => shown_step(db, saved, index, now)),
+    values: Map.of(saved.values.keys(), name => (name, Text(saved.values[name]))),
+    now,
+  }
+}
+
+fn shown_step(db: State, saved: Run, index: Int, now: Moment) -> ShownStep {
+  ShownStep {
+    index,
+    step: saved.steps[index],
+    stamp: saved.outcomes.get(index).map(it => Stamp { by: account.name_of(db, it.by), at: it.at }),
+    freshness: saved.freshness(index, now),
+    is_still_needed: saved.ended_at() is none and saved.still_needs(index),
+  }
+}
+
+pub fn standing(db: State, user: User, status: Status) -> Standing {
+  match status {
+    :held(holder) => if access.holds(user, status) {
+      :mine
+    } else {
+      :held_by(account.name_of(db, holder))
+    }
+    :waiting => :waiting
+    :finished(at) => :finished(at)
+    :abandoned(at) => :abandoned(at)
+  }
+}

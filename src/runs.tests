@@ -1,0 +1,72 @@
+import calls { Seen }
+import server/scenarios { TestClient, anonymous }
+import ./drafts { written_step }
+import ./main { play }
+import ./people { invited }
+import ./record
+import ./run { answers, close }
+import ./runbooks { published_example, retitle, seen_draft }
+
+with scenarios
+
+// Lea is a lead, Ann and Bo are operators, and `id` is a run of the example.
+pub data Team {
+  lea: TestClient,
+  ann: TestClient,
+  ann_id: Text,
+  bo: TestClient,
+  bo_id: Text,
+  runbook_id: Text,
+  id: Text,
+}
+
+// Ann holds the run, and has just done the steps before `position`.
+pub fn team_at(position: Int) -> Team {
+  ((lea, _), (ann, ann_id), (bo, bo_id)) = (invited("lea", :lead), invited("ann"), invited("bo"))
+  runbook_id = published_example(lea)
+  id = start_at(ann, runbook_id, "Orders", position)
+  Team { lea, ann, ann_id, bo, bo_id, runbook_id, id }
+}
+
+pub fn start_at(operator: TestClient, runbook_id: Str, label: Label, position: Int) -> Text {
+  id = operator.send(Server.runs.start(runbook_id, 1, label))
+  for index in 0..position { do_step(operator, id, index) }
+  id
+}
+
+pub fn do_step(operator: TestClient, id: Str, index: Int) {
+  operator.send(Server.record.complete(seen_run(operator, id), index, answers[index], ""))
+}
+
+pub fn seen_run(person: TestClient, id: Str) -> Seen<Bookmark> {
+  Seen.of(person.send(Server.runs.show(id)).bookmark)
+}
+
+pub fn Team.shown(self) -> ShownRun { @ann.send(Server.runs.show(@id)) }
+
+test "whoever starts a run holds it, colleagues can read it, and a visitor can't" {
+  play(() => {
+    team = team_at(0)
+    expect team.shown().standing is :mine
+    expect team.bo.send(Server.runs.show(team.id)).standing == :held_by("ann")
+    expect anonymous().send(Server.runs.show(team.id)) fails e and e.kind is :signed_out
+  })
+}
+
+test "a run keeps its steps when its runbook is republished and retired" {
+  play(() => {
+    Team { lea, ann, runbook_id, id, .. } = team_at(0)
+    lea.send(Server.drafts.delete_step(runbook_id, Seen.of(written_step(lea, runbook_id, close))))
+    retitle(lea, runbook_id, "Shorter")
+    lea.send(Server.runbooks.publish(runbook_id, seen_draft(lea, runbook_id)))
+    expect ann.send(Server.runs.start(runbook_id, 1, "")) fails e
+      and e.message.starts_with("Version 2 has just")
+    lea.send(Server.runbooks.set_retired(runbook_id, true))
+    expect ann.send(Server.runs.start(runbook_id, 2, "")) fails e
+      and e.message == "This runbook has been retired."
+
+    do_step(ann, id, 0)
+    shown = ann.send(Server.runs.show(id))
+    expect shown.title == "Database failover" and shown.steps.size == 6 and shown.position == 1
+  })
+}
