@@ -68,6 +68,15 @@ pub fn held_run(db: State, user: User, seen: Seen<Bookmark>) -> Run {
   found
 }
 
+// Anyone may take a run that's under way, but of two who try at once only the first gets it.
+pub fn run_to_take(db: State, user: User, seen: Seen<Bookmark>) -> Run {
+  found = any_run(db, user, seen.value.id)
+  if found.ended_at() is not none { fail calls.invalid("This run has ended.") }
+  if holds(user, found.status) { fail calls.invalid("You already hold this run.") }
+  check_seen(found, seen)
+  found
+}
+
 fn check_seen(found: Run, seen: Seen<Bookmark>) {
   seen.check_unchanged(
     Bookmark { id: seen.value.id, revision: found.revision },

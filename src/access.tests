@@ -5,7 +5,8 @@ import ./account { joined, signed_in }
 import ./main { play }
 import ./people { invited }
 import ./runbooks { published_example }
-import ./runs { start_at }
+import ./runs { seen_run, start_at }
+import ./record
 
 // This fails if a user can see or change what's another's, or use what's only for staff. It finds
 // each export by itself, so only what's meant to be shared is listed.
@@ -17,7 +18,11 @@ test "each route keeps users apart" with scenarios {
     :shared("/_calls/runs/*"),
     :shared("/_calls/runbooks/list"),
     :shared("/_calls/runbooks/latest"),
-    :shared_reply("/_calls/record/*"),  // A refusal names the holder, as the run's screen does.
+    :shared("/_calls/handover/colleagues /_calls/handover/take_over"),
+
+    // A refusal names the holder, as the run's screen does.
+    :shared_reply("/_calls/record/* /_calls/handover/hand_over"),
+    :shared_input("/_calls/handover/hand_over", "to"),
   ])
 }
 
@@ -51,7 +56,9 @@ fn set_up_users(name: Str) -> Customer {
   ((clerk, _), (leaver, leaver_id)) =
     (invited("clerk-{name}", :lead), invited("left-{name}", :lead))
   runbook_id = published_example(clerk)
-  _ = start_at(user, runbook_id, name, position: 2)
+  id = start_at(user, runbook_id, name, position: 2)
+  user.send(Server.record.fail_check(seen_run(user, id), 2, "Too far behind"))
+  user.send(Server.record.set_value(seen_run(user, id), "Ticket", "OPS-1"))
   Customer {
     people: [user],
     staff: [copy admin, copy clerk],  // They may see every user's data.

@@ -20,6 +20,8 @@ pub type Event =
   | repeated(Report)
   | failed(Report)
   | value_set(ValueChange)
+  | handed_over(to: Text?)
+  | took_over(previous: Text?)
   | abandoned
 
 pub data Entry { by: Text, at: Moment, event: Event, note: Text }

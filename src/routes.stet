@@ -4,6 +4,7 @@ import server/http
 import ./account
 import ./account_mail
 import ./drafts
+import ./handover
 import ./people
 import ./record
 import ./reset
@@ -22,6 +23,7 @@ pub fn config() -> http.Config {
 pub fn add(edit router: backend.Router) {
   account.add_routes(edit router)
   drafts.add_routes(edit router)
+  handover.add_routes(edit router)
   people.add_routes(edit router)
   record.add_routes(edit router)
   reset.add_routes(edit router)

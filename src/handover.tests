@@ -1,0 +1,97 @@
+import tasks
+import server/scenarios { kill, start }
+import ./main { play }
+import ./people
+import ./run { answers, backup }
+import ./runs { Team, do_step, seen_run, team_at }
+
+with scenarios
+
+pub fn hand_to_bo(team: Team, note: Note = "") {
+  team.ann.send(Server.handover.hand_over(seen_run(team.ann, team.id), team.bo_id, note))
+}
+
+test "after a handover only the new holder can record, even across a restart" {
+  play(() => {
+    team = team_at(backup)
+    hand_to_bo(team)
+    kill()
+    start([])
+    expect do_step(team.ann, team.id, backup) fails e
+      and e.message == "bo holds this run, so nothing was recorded."
+    expect hand_to_bo(team) fails e and e.kind is :forbidden
+    do_step(team.bo, team.id, backup)
+  })
+}
+
+test "what a screen sent before a handover is refused even after the run has come back" {
+  play(() => {
+    team = team_at(backup)
+    late = Server.record.complete(seen_run(team.ann, team.id), backup, answers[backup], "")
+    hand_to_bo(team)
+    team.bo.send(Server.handover.hand_over(seen_run(team.bo, team.id), team.ann_id, ""))
+    expect team.ann.send(late) fails e and e.code == "changed_elsewhere"
+    do_step(team.ann, team.id, backup)
+  })
+}
+
+test "of three people who pick up a waiting run at once, one gets it" {
+  play(() => {
+    team = team_at(backup)
+    team.ann.send(Server.handover.hand_over(seen_run(team.ann, team.id), none, ""))
+    expect do_step(team.ann, team.id, backup) fails e and e.message.starts_with("Nobody holds")
+
+    everyone = [team.ann, team.bo, team.lea]
+    taking = Server.handover.take_over(seen_run(team.bo, team.id), "Mine")
+    replies = tasks.map_index(3, i => everyone[i].post_call(taking))
+    expect replies.count(reply => reply.status() == 200) == 1
+    for i, person in everyone {
+      expect (person.send(Server.runs.show(team.id)).standing is :mine)
+        == (replies[i].status() == 200)
+    }
+  })
+}
+
+test "if a step races a takeover, just one of them is saved" {
+  play(() => {
+    team = team_at(backup)
+    (seen, anns_turn) = (seen_run(team.ann, team.id), each(0, 1))
+    _ = tasks.map_index(2, i => if i == anns_turn {
+      team.ann.post_call(Server.record.complete(seen, backup, answers[backup], ""))
+    } else {
+      team.bo.post_call(Server.handover.take_over(seen, "Ann is away"))
+    })
+
+    shown = team.shown()
+    expect (shown.position, shown.standing) is (2, :mine) | (1, :held_by(_))
+  })
+}
+
+test "a run whose holder has been disabled can be taken over, with a reason" {
+  play(() => {
+    Team { lea, ann_id, bo, id, .. } = team_at(backup)
+    lea.send(Server.people.set_disabled(ann_id, true))
+    expect bo.send(Server.handover.take_over(seen_run(bo, id), " ")) fails e
+      and e.message == "Say why you're taking over."
+    bo.send(Server.handover.take_over(seen_run(bo, id), "Ann has left."))
+    expect bo.send(Server.handover.take_over(seen_run(bo, id), "Again")) fails e
+      and e.message == "You already hold this run."
+    bo.send(Server.record.abandon(seen_run(bo, id), "Not needed."))
+    expect lea.send(Server.handover.take_over(seen_run(lea, id), "Late")) fails e
+      and e.message == "This run has ended."
+  })
+}
+
+test "a run is handed only to a colleague who can sign in" {
+  play(() => {
+    Team { lea, ann, ann_id, bo_id, id, .. } = team_at(backup)
+    lea.send(Server.people.set_disabled(bo_id, true))
+    lea.send(Server.people.invite("cy", "cy@example.com", :operator))
+    cy = copy (lea.send(Server.people.list()).first_where(it => it.is_invited) else never)
+    expect ann.send(Server.handover.colleagues()).map(it => copy it.name) == ["Admin", "lea"]
+    for to in [ann_id, bo_id, cy.id, Text("nobody")] {
+      expect ann.send(Server.handover.hand_over(seen_run(ann, id), to, "")) fails e
+        and e.kind is :invalid
+    }
+  })
+}
