@@ -51,6 +51,7 @@ pub data Bookmark { id: Text, revision: Int }
 // Everyone who is signed in may read every run, since any of them may have to take it over.
 pub fn any_run(db: State, user: User, id: Str) -> Run {
   stored = db.runs.get(id) else fail calls.not_found("There's no such run.")
+  if stored.owner != state.whole_team { panic("every run belongs to the whole team") }
   open(user, stored) else fail calls.not_found()
 }
 
@@ -59,6 +60,10 @@ pub fn holds(user: User, status: Status) -> Bool { status is :held(holder) and h
 // Returns the run if the user holds it, and their screen has shown every change to it. A handover
 // is a change, so what a screen sent before one is refused even if the run has come back since.
 pub fn held_run(db: State, user: User, seen: Seen<Bookmark>) -> Run {
+  claim if succeeds {
+    result.status == :held(user.id) and result.revision == seen.value.revision
+  }
+
   found = any_run(db, user, seen.value.id)
   if not holds(user, found.status) {
     fail calls.forbidden("{whose(db, found.status)}, so nothing was recorded.")

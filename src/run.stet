@@ -122,6 +122,11 @@ fn Run.check_open(self, index: Int) {
 }
 
 fn Run.check_ready(self, step: Step, now: Moment) {
+  // The rules would all hold if every step were refused, so this says exactly when one isn't.
+  claim succeeds
+    == (step.checks.all(check => @is_fresh(check, now))
+      and step.blanks.all(name => @values.has(name)))
+
   if step.checks.first_where(check => not @is_fresh(check, now)) is some(stale) {
     fail calls.invalid("The check “{@steps[stale].title}” is stale. Repeat it first.")
   }

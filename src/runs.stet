@@ -55,6 +55,7 @@ export mutation start(
   }
 
   id = tx.new_id()
+  if db.runs.has(id) { panic("a new id is never in use") }
   started = Run {
     runbook_id,
     version,

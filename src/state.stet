@@ -9,6 +9,7 @@ import ./events { Entry, Event }
 import ./procedure { Procedure }
 import ./roles { Role }
 import ./run { Run }
+import ./run_rules
 
 // A form shows the message that follows each `where`.
 pub type UserName = Text
@@ -79,10 +80,10 @@ pub State is saved_state.Stored {
   staff_role = Role.lead.rank()  // The lowest rank for an export that takes `Staff`.
 
   // This runs after every change, whichever mutation, job or sign-up made it. If a rule is broken,
-  // nothing is saved. To add a rule, copy one of these, and test it in state.tests.
+  // nothing is saved. Each `proved require` also has `stet prove` show that no mutation breaks it.
   fn rules(before: State, after: State, edit tx: saved_state.Tx) {
     // A new table won't compile until it's listed here. Give it a rule, or write `name: _`.
-    State { names, drafts, runbooks, runs: _, log: _ } = after
+    State { names, drafts, runbooks, runs, log } = after
     is_lead = tx.role >= Role.lead.rank()
 
     only_own_name = names.all_changes(before.names, (member_id, _, _) => member_id == tx.user_id)
@@ -90,12 +91,26 @@ pub State is saved_state.Stored {
 
     is_unwritten = drafts.all_changes(before.drafts, (_, _, _) => false)
       and runbooks.all_changes(before.runbooks, (_, _, _) => false)
-    tx.guard_rule("only a lead can change a runbook", is_unwritten or is_lead)
+    kept_authors = tx.keeps_rule("only a lead can change a runbook", is_unwritten or is_lead)
+    proved require kept_authors
 
     is_sound = runbooks.all_changes(
       before.runbooks,
       (_, _, runbook) => runbook?.procedure.is_sound() else true,
     )
     tx.guard_rule("a published step needs only what comes before it", is_sound)
+
+    reader = private_rows.read_as(whole_team)
+    run_rules.keep(before.runs, runs, reader, edit tx)
+
+    is_logged = runs.all_changes(before.runs, (id, old_row, new_row) => {
+      revision = (old_row?.read(reader)?.revision else 0) + 1
+      new_row?.read(reader)?.revision == revision
+        and log.get((id, revision))?.read(reader)?.by == tx.user_id
+    })
+
+    is_log_intact = log.all_old_rows(before.log, _ => false)
+    kept_log = tx.keeps_rule("each change to a run is logged for good", is_logged and is_log_intact)
+    proved require kept_log
   }
 }

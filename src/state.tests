@@ -1,6 +1,7 @@
 // These tests break each rule in `State.rules` on purpose. The mutations never do, so nothing else
 // would notice if a rule were weakened or removed.
 import ./example
+import ./run { Outcome, close, lag, minute, promote, run_at }
 
 // Returns whether the rules let `user_id` make this edit to an empty State.
 fn is_allowed(user_id: Str, role: Int = 0, make_edit: fn(edit State)) -> Bool {
@@ -51,4 +52,82 @@ test "a published step needs only what comes before it" {
   }
 
   expect not may_publish(:lead, broken)
+}
+
+// ## Runs
+
+// Returns the rule that's broken if `user_id` makes this edit to a State that has `saved` as run 1.
+fn broken_by(
+  saved: Run,
+  user_id: Str,
+  now: Moment,
+  make_edit: fn(edit State, saved_state.Tx),
+) -> Text? {
+  var before = State {}
+  before.save_run(saved_state.fake_tx("ann", minute(0), 0), "1", saved, :started, note: "")
+  var after = copy before, tx = saved_state.fake_tx(user_id, now, Role.admin.rank())
+  make_edit(edit after, tx)
+  saved_state.run_rules(before, after, edit tx)
+  tx.broken_rule.map(rule => "{rule.text()}")
+}
+
+// The same for an edit to the run itself, which is logged as it should be.
+fn broken_in(saved: Run, user_id: Str, now: Moment, make_edit: fn(edit Run)) -> Text? {
+  var edited = Run { ..saved, revision: 1 }
+  make_edit(edit edited)
+  broken_by(saved, user_id, now, (db, tx) => db.save_run(tx, "1", edited, :started, note: ""))
+}
+
+test "no step is completed with a stale check or an empty blank" {
+  rule: Text = "no step is completed with a stale check or an empty blank"
+  var failed = run_at(promote), outdated = run_at(promote)
+  failed.fail_check(lag, "ann", minute(0))
+  outdated.set_value("Replica", "db-3")
+
+  expect broken_in(run_at(promote), "ann", minute(4), it => { it.position += 1 }) is none
+  expect broken_in(run_at(promote), "ann", minute(5), it => { it.position += 1 }) == rule
+  for unready in [failed, outdated, run_at(close)] {
+    expect broken_in(unready, "ann", minute(1), it => { it.position += 1 }) == rule
+  }
+}
+
+test "only its holder records anything in a run, and nobody reopens one" {
+  rule: Text = "only its holder records anything in a run"
+  ended = Run { ..run_at(lag), status: :abandoned(minute(0)) }
+  expect broken_in(run_at(lag), "bo", minute(1), it => { it.status = :held("bo") }) is none
+  expect broken_in(run_at(lag), "bo", minute(1), it => { it.status = :held("cy") }) == rule
+  expect broken_in(run_at(lag), "bo", minute(1), it => { it.values["Ticket"] = "1" }) == rule
+  expect broken_in(ended, "ann", minute(1), it => { it.status = :held("ann") }) == rule
+}
+
+test "a run keeps its steps, and takes them in order" {
+  rule: Text = "a run keeps its steps, and takes them in order"
+  expect broken_in(run_at(lag), "ann", minute(1), it => { it.position += each(-1, 2) }) == rule
+  expect broken_in(run_at(lag), "ann", minute(1), it => it.steps[promote].checks.clear()) == rule
+}
+
+test "a check can't be dated later, or put in someone else's name" {
+  (by, at) = each(("ann", minute(2)), ("bo", minute(1)))
+  forged = Outcome { ..run_at(promote).outcomes[lag], by, at }
+  expect broken_in(run_at(promote), "ann", minute(1), it => { it.outcomes[lag] = forged })
+    == "a step is stamped with who did it, and when"
+}
+
+test "a run starts empty, and is never deleted" {
+  rule: Text = "a run starts empty, and is never deleted"
+  halfway = run_at(promote)
+  expect broken_by(halfway, "ann", minute(1), (db, _) => db.runs.remove("1")) == rule
+  expect broken_by(
+    halfway,
+    "ann",
+    minute(1),
+    (db, tx) => db.save_run(tx, "2", halfway, :started, note: ""),
+  ) == rule
+}
+
+test "each change to a run is logged for good" {
+  rule: Text = "each change to a run is logged for good"
+  unlogged = Private(whole_team, Run { ..run_at(lag), status: :waiting, revision: each(1, 2) })
+  expect broken_by(run_at(lag), "ann", minute(1), (db, _) => db.runs.put("1", unlogged)) == rule
+  expect broken_by(run_at(lag), "ann", minute(1), (db, _) => db.log.remove(("1", 1))) == rule
 }

@@ -1,0 +1,97 @@
+// How a saved run may change, whichever mutation changes it. `State.rules` applies these.
+//
+// They're written from the brief, and call nothing in run.stet on purpose. A slip there is then
+// caught here, and isn't repeated.
+import server/private_rows { Private, Reader }
+import server/saved_state { Tx }
+import server/store
+import ./run { Run }
+
+type Runs = store.Table<Text, Private<Run>>
+
+pub fn keep(before: Runs, after: Runs, reader: Reader, edit tx: Tx) {
+  are_all_there = after.all_changes(before, (_, old_row, new_row) => {
+    new_row?.read(reader) is some(saved) and (old_row is not none or is_new(saved, tx.user_id))
+  })
+
+  kept_runs = tx.keeps_rule("a run starts empty, and is never deleted", are_all_there)
+  proved require kept_runs
+
+  is_by_holder = all_edits(before, after, reader, (a, b) => respects_holder(a, b, tx.user_id))
+  kept_holder = tx.keeps_rule("only its holder records anything in a run", is_by_holder)
+  proved require kept_holder
+
+  is_on_course = all_edits(before, after, reader, keeps_its_course)
+  kept_course = tx.keeps_rule("a run keeps its steps, and takes them in order", is_on_course)
+  proved require kept_course
+
+  was_ready = all_edits(before, after, reader, (a, b) => completes_only_ready_steps(a, b, tx.now))
+  kept_ready = tx.keeps_rule("no step is completed with a stale check or an empty blank", was_ready)
+  proved require kept_ready
+
+  is_stamped = all_edits(before, after, reader, (a, b) => has_true_stamps(a, b, tx.user_id, tx.now))
+  kept_stamps = tx.keeps_rule("a step is stamped with who did it, and when", is_stamped)
+  proved require kept_stamps
+}
+
+// Tests each run that has been edited, as it was and as it has become.
+fn all_edits(before: Runs, after: Runs, reader: Reader, is_allowed: fn(Run, Run) -> Bool) -> Bool {
+  after.all_changes(before, (_, old_row, new_row) => {
+    (some(was), some(edited)) = (old_row?.read(reader), new_row?.read(reader)) else return true
+    is_allowed(was, edited)
+  })
+}
+
+// A new run belongs to whoever started it, and has nothing recorded in it.
+fn is_new(run: Run, user_id: Str) -> Bool {
+  is_held_by(run, user_id)
+    and run.position == 0
+    and run.outcomes.is_empty()
+    and run.values.is_empty()
+}
+
+// All that anyone else can do to a run is take it for themselves, and only until it has ended.
+fn respects_holder(before: Run, after: Run, user_id: Str) -> Bool {
+  is_takeover = before.status is :held(_) | :waiting
+    and is_held_by(after, user_id)
+    and after.position == before.position
+    and after.outcomes == before.outcomes
+    and after.values == before.values
+
+  is_held_by(before, user_id) or is_takeover
+}
+
+fn keeps_its_course(before: Run, after: Run) -> Bool {
+  after.steps == before.steps and before.position <= after.position <= before.position + 1
+}
+
+// Every step that this change moves past or passes again was ready for that.
+fn completes_only_ready_steps(before: Run, after: Run, now: Moment) -> Bool {
+  is_advance_ready = after.position == before.position or is_ready(before, before.position, now)
+  is_advance_ready and after.outcomes.all((index, outcome) => {
+    before.outcomes.get(index) == outcome or not outcome.has_passed or is_ready(before, index, now)
+  })
+}
+
+fn has_true_stamps(before: Run, after: Run, user_id: Str, now: Moment) -> Bool {
+  after.outcomes.all((index, outcome) => {
+    before.outcomes.get(index) == outcome or (outcome.at == now and outcome.by == user_id)
+  })
+}
+
+fn is_held_by(run: Run, user_id: Str) -> Bool { run.status is :held(holder) and holder == user_id }
+
+fn is_ready(run: Run, index: Int, now: Moment) -> Bool {
+  run.steps.get(index) is some(step)
+    and step.blanks.all(name => run.values.has(name))
+    and step.checks.all(check => is_still_good(run, check, now))
+}
+
+fn is_still_good(run: Run, index: Int, now: Moment) -> Bool {
+  run.steps.get(index) is some(check)
+    and check.good_for is some(minutes)
+    and run.outcomes.get(index) is some(latest)
+    and latest.has_passed
+    and now < latest.at + 1m * minutes
+    and latest.used == check.blanks.map(name => copy run.values.get(name))
+}
