@@ -40,6 +40,19 @@ pub fn source(pieces: [Piece]) -> Text {
     .join("")
 }
 
+// A value goes in as it was typed, even if it looks like a blank itself.
+pub fn filled(pieces: [Piece], value_of: fn(Str) -> Text?) -> Text {
+  var text = ""
+  for piece in pieces {
+    match piece {
+      :words(words) => text.add(words)
+      :blank(name) => text.add(value_of(name) else written(name))
+    }
+  }
+
+  text
+}
+
 pub fn written(name: Str) -> Text { "{opening}{name}{closing}" }
 
 pub fn names(pieces: [Piece]) -> List<Text> {

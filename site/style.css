@@ -57,3 +57,20 @@ mark.blank { border: 1px dashed var(--primary-text); background: none; color: va
 .published-steps > li:first-child { padding-top: 0 }
 td small { display: block; font-weight: 400 }
 @media (width <= 60rem) { .start-panel { order: -1 } }
+
+/* The step that a run is at */
+#prompt { outline: none }
+.step-card { padding: 1.5rem; border-top: 4px solid var(--primary) }
+.step-card.repeat { border-top-color: var(--warning-mark) }
+.step-card h2 { font-size: 1.5rem }
+.eyebrow { color: var(--muted-foreground); font-size: .8rem; font-weight: 600; letter-spacing: .06em; text-transform: uppercase }
+.instruction { font-size: 1.15rem; line-height: 1.65 }
+.relied-on { font-size: .92em }
+.outcome { max-width: none; padding-top: 1.25rem; border-top: 1px solid var(--border) }
+.value-fields { display: grid; grid-template-columns: repeat(auto-fit, minmax(11rem, 1fr)); gap: 1rem }
+.verdict { display: grid; grid-template-columns: 1fr 1fr; gap: 1rem }
+.verdict label { padding: .75rem 1rem; border: 1px solid var(--input); border-radius: var(--radius); font-weight: 600; cursor: pointer }
+.verdict label:has(:checked) { border-color: var(--destructive); background: var(--destructive-soft) }
+.verdict label.passed:has(:checked) { border-color: var(--success); background: var(--success-soft) }
+.ending { padding: 2rem; align-items: center; justify-items: center; text-align: center; --gap: .5rem }
+.ending svg { width: 2.5rem; height: 2.5rem }

@@ -1,7 +1,8 @@
 import tasks
+import test_tabs { BrowserTab, css }
 import server/scenarios { kill, start, wait }
 import ./main { play }
-import ./run { answers, backup, hosts, lag, promote }
+import ./run { answers, backup, close, hosts, lag, promote }
 import ./runs { do_step, seen_run, team_at }
 
 with scenarios
@@ -77,5 +78,90 @@ test "a failed check and an abandoned run need a reason, and the run then takes 
     team.ann.send(Server.record.abandon(seen, "The primary came back."))
     expect do_step(team.ann, team.id, backup) fails e
       and e.message == "This run has ended, so nothing was recorded."
+  })
+}
+
+// ## Through the page
+
+pub fn instruction(tab: BrowserTab) -> Text { tab.texts(css(".instruction")).join(" AND ") }
+
+pub fn pass_check(tab: BrowserTab, name: Str, value: Str) {
+  tab.click("It passed")
+  tab.type(name, value)
+  tab.click("Record check")
+}
+
+test "an operator sees one filled-in instruction at a time, from start to finish" with test_tabs {
+  play(() => {
+    tab = team_at(0).bo.open_tab("/runbooks")
+    tab.click("Database failover")
+    tab.click("Start a run")
+    tab.type("Primary", "pg-a")
+    tab.type("Replica", "pg-b")
+    tab.click("Complete step")
+    expect instruction(tab)
+      == "Find the newest backup of pg-a. It passes if it's verified and under an hour old."
+    expect tab.has_text(css(".step-card"), "dbctl backup latest --host pg-a --verify")
+    pass_check(tab, "Backup ID", "bk-1")
+    pass_check(tab, "Lag", "1s")
+    expect instruction(tab) == "Fence pg-a and promote pg-b. If that goes wrong, restore bk-1."
+    tab.type("Timeline", "7")
+    tab.click("Complete step")
+    tab.click("Complete step")
+
+    expect tab.is_visible("Ticket is still empty, so this step has to wait.")
+      and not tab.is_visible("Complete step")
+    tab.click("Fill in Ticket")
+    tab.type("Value", "OPS-4")
+    tab.click("Save value")
+    expect instruction(tab) == "Say in OPS-4 that pg-b is now the primary, on timeline 7."
+    tab.click("Complete step")
+    expect tab.is_visible("This run is finished")
+  })
+}
+
+test "an operator is sent back to each stale check, and keeps what they had typed" with test_tabs {
+  play(() => {
+    team = team_at(promote)
+    tab = team.ann.open_tab("/runs/{team.id}")
+    tab.type("Timeline", "7")
+    tab.hide()
+    wait(30m)
+    tab.show()
+    expect tab.texts(css(".sent-back"))
+      == ["This check has gone stale. It has to pass again before step 4, Promote the replica."]
+    expect instruction(tab).starts_with("Find the newest backup")
+      and not tab.is_visible("Complete step")
+    expect tab.is_disabled("Record check") and tab.value("Backup ID") == ""
+    pass_check(tab, "Backup ID", "bk-8")
+    pass_check(tab, "Lag", "3s")
+
+    expect instruction(tab) == "Fence db-1 and promote db-2. If that goes wrong, restore bk-8."
+    tab.click("Complete step")
+    expect team.shown().values.get("Timeline") == "7"
+  })
+}
+
+test "a check counts down and goes stale on time with the network down" with test_tabs {
+  play(() => {
+    team = team_at(promote)
+    tab = team.ann.open_tab("/runs/{team.id}")
+    tab.set_network(:offline)
+    wait(4m + 45s)
+    expect tab.texts(css(".relied-on .badge")) == ["25:15 left", "0:15 left"]
+    wait(16s)
+    expect instruction(tab) == "It passes if db-2 is less than 5 seconds behind db-1."
+  })
+}
+
+test "a step is completed once, whatever the network does" with test_tabs {
+  play(() => {
+    team = team_at(promote)
+    tab = team.ann.open_tab("/runs/{team.id}")
+    tab.type("Timeline", "7")
+    tab.set_network(each(:lost_request(1), :lost_reply(1), :repeat(5s)))
+    tab.click("Complete step")
+    wait(20s)
+    expect team.shown().bookmark.revision == 5 and tab.is_visible("Step 5 of 6")
   })
 }

@@ -59,18 +59,7 @@ pub fn Run.ended_at(self) -> Moment? {
   }
 }
 
-// A value goes in as it was typed, even if it looks like a blank itself.
-pub fn Run.fill(self, pieces: [Piece]) -> Text {
-  var text = ""
-  for piece in pieces {
-    match piece {
-      :words(words) => text.add(words)
-      :blank(name) => text.add(@values.get(name) else blanks.written(name))
-    }
-  }
-
-  text
-}
+pub fn Run.fill(self, pieces: [Piece]) -> Text { blanks.filled(pieces, name => @values.get(name)) }
 
 pub fn Run.values_in(self, step: Step) -> List<Value?> {
   step.blanks.map(name => copy @values.get(name))

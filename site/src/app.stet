@@ -9,6 +9,7 @@ import ./draft_screen
 import ./library_screen
 import ./people_screen
 import ./reset_screens
+import ./run_screen
 import ./runbook_screen
 import ./sign_in { SignInForm }
 import ./step_screens

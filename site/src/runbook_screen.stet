@@ -1,7 +1,10 @@
-// A published runbook.
+// A published runbook, from which a run is started.
+import router
 import widgets/relative_time { RelativeTime }
 import ../../src/account
 import ../../src/runbooks { Published }
+import ../../src/runs
+import ./layout { Field }
 import ./shell { Shell }
 import ./step_parts { StepPreview }
 
@@ -48,7 +51,27 @@ view Runbook(id: Text, runbook: Published, is_lead: Bool) {
       if not @heading.summary.is_blank() { <p class="prose">{@heading.summary}</p> }
       if runbook.is_retired {
         <p class="alert warning">"This runbook is retired, so no new run can start."</p>
+      } else {
+        <StartForm id={id} version={runbook.version}/>
       }
     </div>
   </div>
+}
+
+view StartForm(id: Text, version: Int) {
+  <form
+    key={id}
+    on.submit={
+      run_id = await Server.runs.start(id, version, form)
+      router.push("/runs/{run_id}")
+    }
+  >
+    <Field
+      label="What is this run for?"
+      name="label"
+      placeholder="A system or an incident (optional)"
+      autocomplete="off"
+    />
+    <button class="primary">"Start a run"</button>
+  </form>
 }

@@ -1,0 +1,63 @@
+// How fresh a run's checks are, second by second.
+import icons { Icon }
+import ../../src/run { Freshness }
+import ../../src/runs { ShownRun }
+
+// The server's time, carried on from its last `reading`. Only the pace of the device's clock
+// matters.
+pub helper server_clock(reading: Moment) {
+  var carried = reading
+  pub live now = max(@carried, reading)
+
+  task tick {
+    restart on reading
+
+    received = Clock.now()
+    loop {
+      @carried = reading + (Clock.now() - received)
+      await sleep(500ms)
+    }
+  }
+}
+
+// The run as it stands at `now`. With this, a check goes stale on time even if the network is down.
+pub fn aged(take shown: ShownRun, now: Moment) -> ShownRun {
+  shown.now = now
+  for edit step in shown.steps {
+    if step.freshness is :fresh(until) and now >= until { step.freshness = :expired }
+  }
+
+  shown
+}
+
+// The checks to repeat before this step. The first one never has to wait for another.
+pub fn stale_checks(shown: ShownRun, index: Int) -> List<Int> {
+  shown.steps[index].step.checks.filter(check => shown.steps[check].freshness is not :fresh(_))
+}
+
+pub view FreshnessBadge(freshness: Freshness, now: Moment) {
+  match freshness {
+    :fresh(until) => <span
+      class="badge number"
+      class.success={until - now > 1m}
+      class.warning={until - now <= 1m}
+    >
+      <Icon name={icons.timer}/>
+      "{countdown(until - now)} left"
+    </span>
+    :expired => <span class="badge danger">"Stale"</span>
+    :failed => <span class="badge danger">"Failed"</span>
+    :outdated => <span class="badge danger">"Value changed"</span>
+    :not_done => <span class="badge">"Not done yet"</span>
+  }
+}
+
+// This rounds up, so that it shows 0:00 only for a check that's stale.
+fn countdown(left: Duration) -> Text {
+  seconds = left.ms().ceil_div(1000)
+  if seconds > 3600 { return "{seconds / 3600}h {seconds / 60 % 60}m" }
+  "{seconds / 60}:{(seconds % 60).zero_pad(2)}"
+}
+
+expect countdown(1ms) == "0:01" and countdown(65s) == "1:05" and countdown(1h) == "60:00"
+expect countdown(125m) == "2h 5m"

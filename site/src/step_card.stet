@@ -1,0 +1,115 @@
+// The one instruction that a run is at: its next step, or a check to repeat first.
+import icons { Icon }
+import extra/code_view
+import ../../share/blanks
+import ../../src/runs { ShownRun, ShownStep }
+import ./freshness { FreshnessBadge, stale_checks }
+import ./outcome_form { OutcomeForm }
+import ./step_parts { CheckBadge, Filled }
+
+// `goal` is the run's next step, or a check that the holder has chosen to repeat early.
+pub view Prompt(run: ShownRun, goal: Int, on.recorded: Int, on.fill: Text) {
+  live detour = stale_checks(run, goal).first()
+  live index = @detour else goal
+
+  if @detour is some(check) {
+    <SentBack run={run} check={run.steps[check]} goal={goal}/>
+  }
+  if @index != run.position {
+    <StepCard
+      key={@index}
+      run={run}
+      shown={run.steps[@index]}
+      on.recorded={await on.recorded(value)}
+      on.fill={on.fill(value)}
+    />
+  }
+
+  // During a detour the next step is hidden and not removed, so that it keeps what was typed.
+  <div hidden={@index != run.position}>
+    <StepCard
+      key={run.position}
+      run={run}
+      shown={run.steps[run.position]}
+      on.fill={on.fill(value)}
+    />
+  </div>
+}
+
+view SentBack(run: ShownRun, check: ShownStep, goal: Int) {
+  <div class="alert warning sent-back" role="alert">
+    <Icon name={icons.undo_2}/>
+    <p>
+      <strong>
+        match check.freshness {
+          :failed => "This check failed. "
+          :outdated => "A value that this check used has changed. "
+          else => "This check has gone stale. "
+        }
+      </strong>
+      "It has to pass again before step {goal + 1}, {run.steps[goal].step.title}."
+    </p>
+  </div>
+}
+
+view StepCard(run: ShownRun, shown: ShownStep, on.recorded: Int, on.fill: Text) {
+  live step = shown.step
+  live is_repeat = shown.index < run.position
+  live empty = @step.blanks.filter(name => not run.values.has(name))
+
+  <article class="card stack step-card" class.repeat={@is_repeat}>
+    <div class="row">
+      <span class="eyebrow">
+        if @is_repeat {
+          "Repeat step {shown.index + 1}"
+        } else {
+          "Step {shown.index + 1} of {run.steps.size}"
+        }
+      </span>
+      <CheckBadge step={@step}/>
+      if shown.freshness is :failed { <span class="badge danger">"The last try failed"</span> }
+    </div>
+    <h2>{@step.title}</h2>
+    <p class="prose instruction"><Filled pieces={@step.instruction} values={run.values}/></p>
+
+    // A command with a gap in it could do harm, so it isn't offered until every blank is filled.
+    if not @step.command.is_empty() and @empty.is_empty() {
+      <code_view.Code
+        text={blanks.filled(@step.command, name => run.values.get(name))}
+        title="Command"
+        line_numbers={false}
+        wrap
+      />
+    }
+    <ReliedOn run={run} checks={@step.checks}/>
+    for name in @empty {
+      <div class="alert warning row">
+        <p>"{name} is still empty, so this step has to wait."</p>
+        if run.standing is :mine {
+          <button class="end" on.click={on.fill(name)}>"Fill in {name}"</button>
+        }
+      </div>
+    }
+    if run.standing is :mine and @empty.is_empty() {
+      <OutcomeForm
+        key={shown.stamp?.at.ms() else 0}
+        run={run}
+        shown={shown}
+        on.recorded={await on.recorded(value)}
+      />
+    }
+  </article>
+}
+
+view ReliedOn(run: ShownRun, checks: [Int]) {
+  if checks.is_empty() { return }
+  <div class="row relied-on">
+    <span class="muted">"Relies on"</span>
+    for check in checks {
+      <span>
+        "{run.steps[check].step.title} "
+        <FreshnessBadge freshness={run.steps[check].freshness} now={run.now}/>
+      </span>
+    }
+  </div>
+}
