@@ -74,3 +74,18 @@ td small { display: block; font-weight: 400 }
 .verdict label.passed:has(:checked) { border-color: var(--success); background: var(--success-soft) }
 .ending { padding: 2rem; align-items: center; justify-items: center; text-align: center; --gap: .5rem }
 .ending svg { width: 2.5rem; height: 2.5rem }
+
+/* A run's checks, values and steps */
+.checks .list > li { flex-wrap: nowrap; gap: .5rem }
+.checks .list > li > div { flex: 1; min-width: 0 }
+.values dl { margin: 0 }
+.values dl > div { display: grid; grid-template-columns: 7rem minmax(0, 1fr); gap: .5rem; align-items: center; min-height: 2.25rem }
+.values dt { color: var(--muted-foreground) }
+.values dd { display: flex; align-items: center; gap: .5rem; margin: 0 }
+.values dd > :not(mark) { flex: none }
+.outline-steps { display: grid; gap: .5rem; margin: 0; padding: 0; list-style: none }
+.outline-steps li { display: flex; align-items: center; gap: .75rem }
+.outline-steps .done { color: var(--muted-foreground) }
+.outline-steps .done .step-number { background: var(--success-soft); color: var(--success) }
+.outline-steps [aria-current] { font-weight: 600 }
+.outline-steps [aria-current] .step-number { background: var(--primary); color: var(--primary-foreground) }

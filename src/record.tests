@@ -165,3 +165,38 @@ test "a step is completed once, whatever the network does" with test_tabs {
     expect team.shown().bookmark.revision == 5 and tab.is_visible("Step 5 of 6")
   })
 }
+
+test "a check that's repeated early and fails holds the run until it passes" with test_tabs {
+  play(() => {
+    team = team_at(promote)
+    tab = team.ann.open_tab("/runs/{team.id}")
+    tab.click("Repeat Check replication lag")
+    tab.click("Back to step 4")
+    expect instruction(tab).starts_with("Fence")
+    tab.click("Repeat Check replication lag")
+    tab.click("It failed")
+    tab.type("What happened", "It's 40 seconds behind.")
+    tab.click("Record check")
+    expect tab.has_text(css(".sent-back"), "This check failed.")
+      and not tab.is_visible("Back to step 4")
+    expect tab.texts(css(".checks .badge"))[1] == "Failed"
+    pass_check(tab, "Lag", "1s")
+    expect instruction(tab).starts_with("Fence")
+  })
+}
+
+test "correcting a value sends the operator back to the check that used it" with test_tabs {
+  play(() => {
+    team = team_at(promote)
+    tab = team.ann.open_tab("/runs/{team.id}")
+    expect not tab.is_visible("Change Backup ID")
+    tab.click("Change Replica")
+    tab.type("Value", "db-3")
+    tab.click("Save value")
+    expect instruction(tab) == "It passes if db-3 is less than 5 seconds behind db-1."
+    expect tab.texts(css(".values dt")) == ["Primary", "Replica", "Ticket", "Backup ID", "Lag"]
+    expect tab.texts(css(".values dd")) == ["db-1", "db-3", "Empty", "bk-7", "2s Recheck"]
+    expect tab.texts(css(".outline-steps [aria-current] .title")) == ["Promote the replica"]
+    expect tab.count(css(".outline-steps .done")) == 3
+  })
+}

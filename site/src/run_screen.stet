@@ -4,6 +4,7 @@ import locale
 import widgets/relative_time { RelativeTime }
 import ../../src/runs { ShownRun }
 import ./freshness
+import ./run_panels
 import ./shell { Shell }
 import ./step_card { Prompt }
 import ./value_dialog { ValueDialog }
@@ -12,20 +13,57 @@ view RunScreen(id: Text) at "/runs/{id}" in Shell {
   live latest = await Server.runs.show(id)
   live clock = freshness.server_clock(@latest.now)
   live run = freshness.aged(@latest, @clock.now)
-  var value_to_set: Text? = none
 
   <title>{@run.title}</title>
   <RunHeader run={@run}/>
+  <Workspace run={@run}/>
+}
+
+view Workspace(run: ShownRun) {
+  var value_to_set: Text? = none
+  var chosen_check: Int? = none
+
+  // The choice lapses if the run is handed over, or moves on from another tab.
+  live goal = if @chosen_check is some(check)
+      and run.standing is :mine
+      and run.steps[check].is_still_needed {
+    check
+  } else {
+    run.position
+  }
+
+  fn repeat(check: Int) {
+    @chosen_check = check
+    Window.focus("prompt")
+  }
+
   <div class="workspace">
     <div class="stack" id="prompt" tabindex="-1">
-      match @run.standing {
-        :finished(at) | :abandoned(at) => <Ending run={@run} at={at}/>
-        else => <Prompt run={@run} goal={@run.position} on.fill={@value_to_set = value}/>
+      if @goal != run.position {
+        <div>
+          <button class="link" on.click={@chosen_check = none}>
+            "Back to step {run.position + 1}"
+          </button>
+        </div>
       }
+      match run.standing {
+        :finished(at) | :abandoned(at) => <Ending run={run} at={at}/>
+        else => <Prompt
+          run={run}
+          goal={@goal}
+          on.recorded={if @chosen_check == value { @chosen_check = none }}
+          on.fill={@value_to_set = value}
+        />
+      }
+    </div>
+    <div class="stack side-panels">
+      <run_panels.Checks run={run} on.repeat={repeat(value)}/>
+      <run_panels.Values run={run} on.set={@value_to_set = value}/>
+      <run_panels.Outline run={run}/>
     </div>
   </div>
   if @value_to_set is some(name) {
-    <ValueDialog run={@run} name={name} on.close={@value_to_set = none}/>
+    <ValueDialog run={run} name={name} on.close={@value_to_set = none}/>
   }
 }
 

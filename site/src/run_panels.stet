@@ -1,0 +1,105 @@
+// What someone needs at a glance to pick up a run: its checks, its values and its position.
+import icons { Icon }
+import locale
+import ../../src/runs { ShownRun, ShownStep }
+import ./freshness { FreshnessBadge }
+
+pub view Checks(run: ShownRun, on.repeat: Int) {
+  live checks = run.steps.filter(it => it.is_still_needed and it.freshness is not :not_done)
+
+  if @checks.is_empty() { return }
+  <section class="stack checks">
+    <h2>"Checks still relied on"</h2>
+    <ul class="list">
+      for check in @checks {
+        <li>
+          <div>
+            {check.step.title}
+            if check.stamp is some(stamp) {
+              <small>"{stamp.by}, {locale.moment_time(stamp.at)}"</small>
+            }
+          </div>
+          <FreshnessBadge freshness={check.freshness} now={run.now}/>
+          if run.standing is :mine and check.index < run.position {
+            <button
+              class="ghost icon small"
+              aria-label="Repeat {check.step.title}"
+              data-tip="Repeat now"
+              on.click={on.repeat(check.index)}
+            >
+              <Icon name={icons.rotate_cw}/>
+            </button>
+          }
+        </li>
+      }
+    </ul>
+  </section>
+}
+
+pub view Values(run: ShownRun, on.set: Text) {
+  live sources = run.steps[..run.position].filter(it => not it.step.fields.is_empty())
+
+  <section class="stack values">
+    <h2>"Known values"</h2>
+    if @sources.is_empty() {
+      <p class="muted">"Nothing has been recorded yet."</p>
+    } else {
+      <dl>
+        for source in @sources {
+          for field in source.step.fields key field.name {
+            <ValueRow run={run} source={source} name={field.name} on.set={on.set(field.name)}/>
+          }
+        }
+      </dl>
+    }
+  </section>
+}
+
+view ValueRow(run: ShownRun, source: ShownStep, name: Text, on.set) {
+  live is_check = source.step.good_for is not none
+
+  <div>
+    <dt>{name}</dt>
+    <dd>
+      if run.values.get(name) is some(known) {
+        <mark class="value">{known}</mark>
+      } else {
+        <span class="badge warning">"Empty"</span>
+      }
+      if source.is_still_needed and source.freshness is not :fresh(_) {
+        " " <span class="badge danger">"Recheck"</span>
+      }
+      if run.standing is :mine and not @is_check {
+        <button
+          class="ghost icon small end"
+          aria-label="Change {name}"
+          data-tip="Change"
+          on.click={on.set()}
+        >
+          <Icon name={icons.pencil}/>
+        </button>
+      }
+    </dd>
+  </div>
+}
+
+pub view Outline(run: ShownRun) {
+  <section class="stack">
+    <h2>"Steps"</h2>
+    <ol class="outline-steps">
+      for shown in run.steps {
+        is_done = shown.index < run.position
+        <li class.done={is_done} aria-current={if shown.index == run.position { "step" }}>
+          <span class="step-number">
+            if is_done {
+              <Icon name={icons.check}/> <span class="sr-only">"Done: "</span>
+            } else {
+              "{shown.index + 1}"
+            }
+          </span>
+          <span class="title">{shown.step.title}</span>
+        </li>
+      }
+    </ol>
+  </section>
+}
