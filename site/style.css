@@ -89,3 +89,17 @@ td small { display: block; font-weight: 400 }
 .outline-steps .done .step-number { background: var(--success-soft); color: var(--success) }
 .outline-steps [aria-current] { font-weight: 600 }
 .outline-steps [aria-current] .step-number { background: var(--primary); color: var(--primary-foreground) }
+
+/* A run's log, which is under its step on a wide screen, and last on a narrow one */
+@media (width > 60rem) {
+  .workspace:has(.log) { grid-template-rows: auto 1fr }
+  .workspace:has(.log) > .side-panels { grid-area: 1 / 2 / span 2 }
+}
+.log h2 { font-size: 1rem }
+.log ol { display: grid; gap: 1rem; margin: 0; padding: 0; list-style: none }
+.log li { display: flex; gap: .75rem }
+.log li > div { display: flex; flex: 1; flex-wrap: wrap; gap: .25rem 1rem; justify-content: space-between; min-width: 0; padding-top: .2rem }
+.log :is(.note, .readings, details) { flex-basis: 100% }
+.log .headline { font-weight: 500 }
+.log :is(time, summary, .readings) { color: var(--muted-foreground); font-size: .9em; font-weight: 400 }
+.log .note { padding-inline-start: .6rem; border-inline-start: 2px solid var(--border) }

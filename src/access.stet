@@ -4,6 +4,7 @@ import calls { Seen }
 import server/backend { User }
 import server/private_rows { Private }
 import ./account
+import ./events { Entry }
 import ./roles { Role }
 import ./run { Run, Status }
 import ./state { Draft, Runbook, State }
@@ -53,6 +54,14 @@ pub fn any_run(db: State, user: User, id: Str) -> Run {
   stored = db.runs.get(id) else fail calls.not_found("There's no such run.")
   if stored.owner != state.whole_team { panic("every run belongs to the whole team") }
   open(user, stored) else fail calls.not_found()
+}
+
+// A run's entries, oldest first, each with its revision.
+pub fn log(db: State, user: User, id: Str) -> List<(Int, Entry)> {
+  db.log.all()
+    .under(id)
+    .to_list()
+    .filter_map(((key, stored)) => some((key.1, copy try open(user, stored))))
 }
 
 pub fn holds(user: User, status: Status) -> Bool { status is :held(holder) and holder == user.id }

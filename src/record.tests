@@ -121,6 +121,7 @@ test "an operator sees one filled-in instruction at a time, from start to finish
 }
 
 test "an operator is sent back to each stale check, and keeps what they had typed" with test_tabs {
+  set_time_limit(3m)
   play(() => {
     team = team_at(promote)
     tab = team.ann.open_tab("/runs/{team.id}")

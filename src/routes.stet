@@ -5,6 +5,7 @@ import ./account
 import ./account_mail
 import ./drafts
 import ./handover
+import ./log
 import ./people
 import ./record
 import ./reset
@@ -24,6 +25,7 @@ pub fn add(edit router: backend.Router) {
   account.add_routes(edit router)
   drafts.add_routes(edit router)
   handover.add_routes(edit router)
+  log.add_routes(edit router)
   people.add_routes(edit router)
   record.add_routes(edit router)
   reset.add_routes(edit router)

@@ -2,8 +2,10 @@
 import icons { Icon }
 import locale
 import widgets/relative_time { RelativeTime }
+import ../../src/log { Line }
 import ../../src/runs { ShownRun }
 import ./freshness
+import ./run_log { RunLog }
 import ./run_panels
 import ./shell { Shell }
 import ./step_card { Prompt }
@@ -11,15 +13,16 @@ import ./value_dialog { ValueDialog }
 
 view RunScreen(id: Text) at "/runs/{id}" in Shell {
   live latest = await Server.runs.show(id)
+  live lines = await Server.log.of_run(id)
   live clock = freshness.server_clock(@latest.now)
   live run = freshness.aged(@latest, @clock.now)
 
   <title>{@run.title}</title>
   <RunHeader run={@run}/>
-  <Workspace run={@run}/>
+  <Workspace run={@run} lines={@lines}/>
 }
 
-view Workspace(run: ShownRun) {
+view Workspace(run: ShownRun, lines: [Line]) {
   var value_to_set: Text? = none
   var chosen_check: Int? = none
 
@@ -61,6 +64,7 @@ view Workspace(run: ShownRun) {
       <run_panels.Values run={run} on.set={@value_to_set = value}/>
       <run_panels.Outline run={run}/>
     </div>
+    <RunLog lines={lines}/>
   </div>
   if @value_to_set is some(name) {
     <ValueDialog run={run} name={name} on.close={@value_to_set = none}/>

@@ -1,0 +1,56 @@
+// Everything that has happened in a run, newest first.
+import icons { Icon }
+import locale
+import ../../src/events { Report }
+import ../../src/log { Kind, Line }
+
+pub view RunLog(lines: [Line]) {
+  <section class="stack log">
+    <h2>"Log"</h2>
+    <ol>
+      for line in lines {
+        <li>
+          <span class="step-number"><KindIcon kind={line.kind}/></span>
+          <div>
+            <p class="headline">{line.headline}</p>
+            <time>{locale.date_time(line.at, time_style: :medium)}</time>
+            if not line.note.is_empty() { <p class="prose note">{line.note}</p> }
+            if line.report is some(report) { <StepReport report={report}/> }
+          </div>
+        </li>
+      }
+    </ol>
+  </section>
+}
+
+view KindIcon(kind: Kind) {
+  match kind {
+    :progress => <Icon name={icons.check}/>
+    :recheck => <Icon name={icons.rotate_cw}/>
+    :trouble => <Icon name={icons.x} class="danger"/>
+    :value => <Icon name={icons.pencil}/>
+    :handover => <Icon name={icons.arrow_right_left}/>
+  }
+}
+
+view StepReport(report: Report) {
+  if not report.readings.is_empty() {
+    <p class="row readings">
+      for reading in report.readings key reading.name {
+        <span>
+          "{reading.name} "
+          if reading.text is some(text) {
+            <mark class="value">{text}</mark>
+          } else {
+            <em>"left for later"</em>
+          }
+        </span>
+      }
+    </p>
+  }
+  <details>
+    <summary>"The instruction as it was shown"</summary>
+    <p class="prose">{report.instruction}</p>
+    if not report.command.is_empty() { <p class="command">{report.command}</p> }
+  </details>
+}
