@@ -103,3 +103,8 @@ td small { display: block; font-weight: 400 }
 .log .headline { font-weight: 500 }
 .log :is(time, summary, .readings) { color: var(--muted-foreground); font-size: .9em; font-weight: 400 }
 .log .note { padding-inline-start: .6rem; border-inline-start: 2px solid var(--border) }
+
+/* Who holds a run */
+.holder-bar { padding: .75rem 1rem; border-radius: var(--radius); background: var(--secondary); --gap: .5rem }
+.holder-bar.mine { background: var(--selected) }
+.briefing { padding-inline-start: .75rem; border-inline-start: 3px solid var(--primary) }

@@ -1,8 +1,10 @@
 import tasks
-import server/scenarios { kill, start }
+import test_tabs { css }
+import server/scenarios { becomes_true, kill, start, wait }
 import ./main { play }
 import ./people
-import ./run { answers, backup }
+import ./record { instruction, pass_check }
+import ./run { answers, backup, promote }
 import ./runs { Team, do_step, seen_run, team_at }
 
 with scenarios
@@ -93,5 +95,63 @@ test "a run is handed only to a colleague who can sign in" {
       expect ann.send(Server.handover.hand_over(seen_run(ann, id), to, "")) fails e
         and e.kind is :invalid
     }
+  })
+}
+
+// ## Through the page
+
+test "a colleague who is handed a run sees its position, its values and what to repeat"
+    with test_tabs {
+  play(() => {
+    team = team_at(promote)
+    wait(6m)
+    anns = team.ann.open_tab("/runs/{team.id}")
+    anns.click("Hand over…")
+    anns.type("To", "bo")
+    anns.type("What they should know", "My shift is over.")
+    anns.click("Hand over")
+    expect anns.has_text(css(".holder-bar"), "bo holds this run") and anns.count(css("form")) == 0
+    expect not anns.is_visible("Change Primary")
+      and not anns.is_visible("Repeat Confirm the backup")
+
+    bos = team.bo.open_tab("/runs/{team.id}")
+    expect bos.is_visible("You hold this run. It's at step 4 of 6, with 1 check to repeat.")
+    expect bos.texts(css(".briefing p")) == ["My shift is over."]
+    expect bos.texts(css(".checks .badge")) == ["24:00 left", "Stale"]
+    expect bos.texts(css(".values dd")) == ["db-1", "db-2", "Empty", "bk-7", "2s Recheck"]
+    pass_check(bos, "Lag", "1s")
+    expect instruction(bos).starts_with("Fence db-1")
+    expect bos.is_visible("You hold this run. It's at step 4 of 6.")
+  })
+}
+
+test "a press that's overtaken by a takeover records nothing, and says why" with test_tabs {
+  play(() => {
+    team = team_at(promote)
+    (anns, bos) = (team.ann.open_tab("/runs/{team.id}"), team.bo.open_tab("/runs/{team.id}"))
+    bos.click("Take over…")
+    bos.type("Why you're taking over", "Ann's line has dropped.")
+    anns.type("Timeline", "7")
+    anns.set_network(:late_request(1500ms))
+    anns.click("Complete step")
+    bos.click("Take over")
+
+    expect becomes_true(
+      5s,
+      () => anns.has_text(css("body"), "bo holds this run, so nothing was recorded."),
+    )
+    expect not anns.is_visible("Complete step") and bos.is_visible("Complete step")
+    expect team.shown().position == promote and not team.shown().values.has("Timeline")
+  })
+}
+
+test "a press is stopped once if another device has just changed the instruction" with test_tabs {
+  play(() => {
+    team = team_at(backup)
+    tab = team.ann.open_tab("/runs/{team.id}")
+    team.ann.send(Server.record.set_value(seen_run(team.ann, team.id), "Primary", "db-9"))
+    wait(3s)
+    pass_check(tab, "Backup ID", "bk-1")
+    expect tab.has_text(css("body"), "has changed since") and team.shown().position == backup
   })
 }

@@ -5,6 +5,7 @@ import widgets/relative_time { RelativeTime }
 import ../../src/log { Line }
 import ../../src/runs { ShownRun }
 import ./freshness
+import ./holder_bar { HolderBar }
 import ./run_log { RunLog }
 import ./run_panels
 import ./shell { Shell }
@@ -19,6 +20,10 @@ view RunScreen(id: Text) at "/runs/{id}" in Shell {
 
   <title>{@run.title}</title>
   <RunHeader run={@run}/>
+  if @run.standing is :mine | :held_by(_) | :waiting {
+    // The key closes any open dialog when the run is gained or lost.
+    <HolderBar key={@run.standing is :mine} run={@run} lines={@lines}/>
+  }
   <Workspace run={@run} lines={@lines}/>
 }
 
