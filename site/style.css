@@ -108,3 +108,15 @@ td small { display: block; font-weight: 400 }
 .holder-bar { padding: .75rem 1rem; border-radius: var(--radius); background: var(--secondary); --gap: .5rem }
 .holder-bar.mine { background: var(--selected) }
 .briefing { padding-inline-start: .75rem; border-inline-start: 3px solid var(--primary) }
+
+/* The board */
+.group { --gap: .75rem }
+.run-cards { display: grid; grid-template-columns: repeat(auto-fill, minmax(min(21rem, 100%), 1fr)); gap: 1rem; margin: 0; padding: 0; list-style: none }
+.run-card { display: grid; grid-template-rows: 1fr; gap: .6rem; height: 100%; color: inherit; text-decoration: none }
+.run-card:hover { border-color: var(--primary) }
+.run-card > .row { --gap: .6rem }
+.track { display: flex; gap: 2px; height: .4rem; overflow: hidden; border-radius: 1rem }
+.track span { flex: 1; background: var(--accent) }
+.track .done { background: var(--success-mark) }
+.track .next { background: var(--primary) }
+.track .stale { background: var(--destructive) }

@@ -56,6 +56,16 @@ pub fn any_run(db: State, user: User, id: Str) -> Run {
   open(user, stored) else fail calls.not_found()
 }
 
+// The oldest comes first.
+pub fn ids_under_way(db: State, _user: User) -> List<Text> {
+  db.runs.all_by(it => it.under_way).keys()
+}
+
+// The one that ended last comes first.
+pub fn ids_ended(db: State, _user: User) -> List<Text> {
+  db.runs.all_by(it => it.ended).reversed().keys()
+}
+
 // A run's entries, oldest first, each with its revision.
 pub fn log(db: State, user: User, id: Str) -> List<(Int, Entry)> {
   db.log.all()

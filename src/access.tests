@@ -15,7 +15,7 @@ test "each route keeps users apart" with scenarios {
   access_test.run(play, set_up_users, [
     :shared("/_calls/account/join"),
     :shared("/_calls/reset/*"),
-    :shared("/_calls/runs/* /_calls/log/of_run"),
+    :shared("/_calls/runs/* /_calls/board/* /_calls/log/of_run"),
     :shared("/_calls/runbooks/list"),
     :shared("/_calls/runbooks/latest"),
     :shared("/_calls/handover/colleagues /_calls/handover/take_over"),

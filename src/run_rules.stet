@@ -4,10 +4,8 @@
 // caught here, and isn't repeated.
 import server/private_rows { Private, Reader }
 import server/saved_state { Tx }
-import server/store
 import ./run { Run }
-
-type Runs = store.Table<Text, Private<Run>>
+import ./state { Runs }
 
 pub fn keep(before: Runs, after: Runs, reader: Reader, edit tx: Tx) {
   are_all_there = after.all_changes(before, (_, old_row, new_row) => {

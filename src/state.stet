@@ -33,12 +33,24 @@ pub data Runbook {
   is_retired: Bool = false,
 }
 
+pub type Runs = store.Table<Text, Private<Run>, store.InMemory, RunIndexes>
+
+// Each run is in one of these, by when it started or by when it ended.
+pub data RunIndexes { under_way: store.Index<Moment>, ended: store.Index<Moment> }
+
+pub RunIndexes is store.Indexes<Text, Private<Run>> {
+  fn add_keys(edit self, _id: Text, stored: Private<Run>) {
+    saved = stored.read_for_index(@ended)
+    if saved.ended_at() is some(at) { @ended.add(at) } else { @under_way.add(saved.started_at) }
+  }
+}
+
 pub type State {
   // By user id. Show these to others, and not email addresses.
   pub names: store.Table<Text, UserName> = store.Table(),
   pub drafts: store.Table<Text, Private<Draft>> = store.Table(),  // by runbook id
   pub runbooks: store.Table<Text, Runbook> = store.Table(),
-  pub runs: store.Table<Text, Private<Run>> = store.Table(),
+  pub runs: Runs = store.Table(),
 
   // The key is the run's id, and the revision that the entry brought it to.
   pub log: store.Table<(Text, Int), Private<Entry>> = store.Table(),

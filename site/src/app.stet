@@ -6,6 +6,7 @@ import ./layout { Lobby }
 import ./account_screen
 import ./board_screen
 import ./draft_screen
+import ./history_screen
 import ./library_screen
 import ./people_screen
 import ./reset_screens

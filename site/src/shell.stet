@@ -18,7 +18,9 @@ pub view Shell(children: view()) in Layout {
     <header>
       <a class="brand" href="/"><Icon name={icons.clipboard_check}/>"Fresh Checks"</a>
       <nav>
+        <NavLink section=""><Icon name={icons.activity}/>"Runs"</NavLink>
         <NavLink section="runbooks"><Icon name={icons.book_open}/>"Runbooks"</NavLink>
+        <NavLink section="history"><Icon name={icons.history}/>"History"</NavLink>
         if @is_lead {
           <NavLink section="people"><Icon name={icons.users}/>"People"</NavLink>
         }
@@ -39,7 +41,8 @@ pub view Shell(children: view()) in Layout {
 }
 
 view NavLink(section: Str, children: view()) {
-  live is_current = (router.segments().first() else "") == section
+  live first = router.segments().first() else ""
+  live is_current = @first == section or (@first == "runs" and section.is_empty())
 
   <a href="/{section}" aria-current={if @is_current { "page" }}>
     children()

@@ -1,0 +1,64 @@
+import test_tabs { css }
+import server/scenarios { becomes_true, wait }
+import ./handover { hand_to_bo }
+import ./main { play }
+import ./record
+import ./run { backup, close, promote, repoint }
+import ./runs { do_step, seen_run, start_at, team_at }
+
+with scenarios
+
+test "the board groups runs by holder, and counts only the stale checks that matter"
+    with test_tabs {
+  play(() => {
+    team = team_at(promote)
+    (ann, bo) = (team.ann, team.bo)
+    _ = start_at(bo, team.runbook_id, "Billing", repoint)
+    search = start_at(ann, team.runbook_id, "Search", backup)
+    ann.send(Server.handover.hand_over(seen_run(ann, search), none, ""))
+    wait(6m)
+
+    tab = bo.open_tab("/")
+    expect tab.texts(css("h2, .label"))
+      == ["Yours", "Billing", "Waiting for someone", "Search", "With colleagues", "Orders"]
+    expect tab.texts(css(".place")) == [
+      "Step 5 of 6: Repoint the apps",
+      "Step 2 of 6: Confirm the backup",
+      "Step 4 of 6: Promote the replica",
+    ]
+    expect tab.texts(css(".holder, .badge")) == ["ann", "1 check to repeat"]
+    expect tab.count(css(".track .done")) == 8 and tab.count(css(".track .stale:nth-child(3)")) == 1
+
+    hand_to_bo(team)
+    expect becomes_true(
+      3s,
+      () => tab.texts(css("h2, .label"))[..3] == ["Yours", "Orders", "Billing"],
+    )
+  })
+}
+
+test "runs that have ended leave the board, and can be found in the history" with test_tabs {
+  play(() => {
+    team = team_at(close)
+    ann = team.ann
+    wait(10m)
+    billing = start_at(ann, team.runbook_id, "Billing", backup)
+    wait(2m)
+    ann.send(Server.record.abandon(seen_run(ann, billing), "Wrong cluster."))
+    wait(3m)
+    ann.send(Server.record.set_value(seen_run(ann, team.id), "Ticket", "OPS-1"))
+    do_step(ann, team.id, close)
+
+    tab = ann.open_tab("/")
+    expect tab.has_text(css(".empty"), "Nothing is running.")
+    tab.click("History")
+    expect tab.texts(css("td small, td .badge"))
+      == ["Orders", "Finished", "Billing", "Abandoned at step 2"]
+    expect tab.texts(css("td:last-child")) == ["15m", "2m"]
+    tab.type(css("input[type=search]"), "failover bill")
+    expect becomes_true(3s, () => tab.texts(css("td small")) == ["Billing"])
+
+    second = ann.send(Server.board.history(Query { page: 2, page_size: 1 }))
+    expect second.total == 2 and second.rows.map(row => copy row.label) == ["Billing"]
+  })
+}
