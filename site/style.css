@@ -3,9 +3,12 @@
 /* Blue is for what to do next, which leaves green, amber and red to say how fresh a check is. */
 @palette { color: #2457c5; gray: cool }
 
+main, dialog { overflow-wrap: anywhere }
+:is(.stack, .step-preview, form) p { margin-block: 0 }
 .person { display: inline-flex; align-items: center; gap: .5rem; color: inherit; text-decoration: none }
 
 /* Signing in */
+.lobby { padding-top: 10vh }
 .sign-in .logo { width: 2.5rem; height: 2.5rem; color: var(--primary-text) }
 .sign-in { width: 100%; max-width: 24rem; margin-inline: auto }
 .signed-out { visibility: hidden }
@@ -16,10 +19,9 @@
 fieldset[name=code] { display: contents }
 
 /* Steps */
-main { overflow-wrap: anywhere }
 .prose { white-space: pre-wrap }
 .command, mark.value { font-family: ui-monospace, Menlo, Consolas, monospace }
-.command { padding: .5rem .75rem; border-radius: var(--radius); background: var(--muted); font-size: .9em; white-space: pre-wrap }
+.command { max-width: none; padding: .5rem .75rem; border-radius: var(--radius); background: var(--muted); font-size: .9em; white-space: pre-wrap }
 mark { padding: .05em .3em; border-radius: .3em; box-decoration-break: clone }
 mark.value { background: var(--selected); color: var(--primary-text); font-size: .9em; font-weight: 600 }
 mark.blank { border: 1px dashed var(--primary-text); background: none; color: var(--primary-text) }
@@ -30,6 +32,7 @@ mark.blank { border: 1px dashed var(--primary-text); background: none; color: va
 .facts:empty { display: none }
 .facts dt { color: var(--muted-foreground) }
 .facts dd { margin: 0 }
+.draft-steps { margin-bottom: 1rem }
 .draft-steps > li { align-items: start; padding: 1rem }
 .draft-step { flex: 1; min-width: 0; --gap: .5rem }
 @media (width > 40rem) { .step-preview > :not(.row) { margin-inline-start: 2.35rem } }
@@ -45,6 +48,7 @@ mark.blank { border: 1px dashed var(--primary-text); background: none; color: va
 .step-form { max-width: none }
 .step-form textarea.code { font-family: ui-monospace, Menlo, Consolas, monospace }
 .blanks-hint { line-height: 2 }
+.blanks-hint kbd { color: var(--foreground); font: 1em ui-monospace, Menlo, Consolas, monospace }
 .value-row { flex-wrap: nowrap }
 .value-row > div { flex: 1; min-width: 0 }
 .value-row > div > input { width: 100% }
@@ -59,14 +63,15 @@ td small { display: block; font-weight: 400 }
 @media (width <= 60rem) { .start-panel { order: -1 } }
 
 /* The step that a run is at */
-#prompt { outline: none }
+#prompt, .step-card h2 { outline: none }
 .step-card { padding: 1.5rem; border-top: 4px solid var(--primary) }
 .step-card.repeat { border-top-color: var(--warning-mark) }
-.step-card h2 { font-size: 1.5rem }
+.step-card h2 { font-size: 1.5rem; scroll-margin-top: 10rem }
 .eyebrow { color: var(--muted-foreground); font-size: .8rem; font-weight: 600; letter-spacing: .06em; text-transform: uppercase }
 .instruction { font-size: 1.15rem; line-height: 1.65 }
 .relied-on { font-size: .92em }
 .outcome { max-width: none; padding-top: 1.25rem; border-top: 1px solid var(--border) }
+.outcome footer { padding-top: 0; border: 0 }
 .value-fields { display: grid; grid-template-columns: repeat(auto-fit, minmax(11rem, 1fr)); gap: 1rem }
 .verdict { display: grid; grid-template-columns: 1fr 1fr; gap: 1rem }
 .verdict label { padding: .75rem 1rem; border: 1px solid var(--input); border-radius: var(--radius); font-weight: 600; cursor: pointer }
@@ -87,6 +92,7 @@ td small { display: block; font-weight: 400 }
 .outline-steps li { display: flex; align-items: center; gap: .75rem }
 .outline-steps .done { color: var(--muted-foreground) }
 .outline-steps .done .step-number { background: var(--success-soft); color: var(--success) }
+.outline-steps .stale .step-number { background: var(--destructive-soft); color: var(--destructive) }
 .outline-steps [aria-current] { font-weight: 600 }
 .outline-steps [aria-current] .step-number { background: var(--primary); color: var(--primary-foreground) }
 
@@ -102,15 +108,19 @@ td small { display: block; font-weight: 400 }
 .log :is(.note, .readings, details) { flex-basis: 100% }
 .log .headline { font-weight: 500 }
 .log :is(time, summary, .readings) { color: var(--muted-foreground); font-size: .9em; font-weight: 400 }
+.log details, .log summary { min-height: 0; margin: 0; padding: 0; border: 0 }
+.log summary { width: fit-content }
+.log details p { margin-top: .4rem }
 .log .note { padding-inline-start: .6rem; border-inline-start: 2px solid var(--border) }
 
 /* Who holds a run */
-.holder-bar { padding: .75rem 1rem; border-radius: var(--radius); background: var(--secondary); --gap: .5rem }
+.holder-bar { margin-bottom: 1.5rem; padding: .75rem 1rem; border-radius: var(--radius); background: var(--secondary); --gap: .5rem }
 .holder-bar.mine { background: var(--selected) }
+.holder-bar.mine button:not(.ghost) { border: 1px solid var(--input); background: var(--card) }
 .briefing { padding-inline-start: .75rem; border-inline-start: 3px solid var(--primary) }
 
 /* The board */
-.group { --gap: .75rem }
+.group { margin-bottom: 2rem; --gap: .75rem }
 .run-cards { display: grid; grid-template-columns: repeat(auto-fill, minmax(min(21rem, 100%), 1fr)); gap: 1rem; margin: 0; padding: 0; list-style: none }
 .run-card { display: grid; grid-template-rows: 1fr; gap: .6rem; height: 100%; color: inherit; text-decoration: none }
 .run-card:hover { border-color: var(--primary) }

@@ -115,6 +115,7 @@ test "a colleague who is handed a run sees its position, its values and what to 
       and not anns.is_visible("Repeat Confirm the backup")
 
     bos = team.bo.open_tab("/runs/{team.id}")
+    expect bos.has_text(css(".step-card"), "Copy") and not anns.has_text(css(".step-card"), "Copy")
     expect bos.is_visible("You hold this run. It's at step 4 of 6, with 1 check to repeat.")
     expect bos.texts(css(".briefing p")) == ["My shift is over."]
     expect bos.texts(css(".checks .badge")) == ["24:00 left", "Stale"]

@@ -199,5 +199,6 @@ test "correcting a value sends the operator back to the check that used it" with
     expect tab.texts(css(".values dd")) == ["db-1", "db-3", "Empty", "bk-7", "2s Recheck"]
     expect tab.texts(css(".outline-steps [aria-current] .title")) == ["Promote the replica"]
     expect tab.count(css(".outline-steps .done")) == 3
+    expect tab.texts(css(".outline-steps .stale .title")) == ["Check replication lag"]
   })
 }

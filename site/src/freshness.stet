@@ -30,6 +30,11 @@ pub fn aged(take shown: ShownRun, now: Moment) -> ShownRun {
   shown
 }
 
+pub fn needs_repeating(shown: ShownRun, index: Int) -> Bool {
+  step = shown.steps[index]
+  index < shown.position and step.is_still_needed and step.freshness is not :fresh(_)
+}
+
 // The checks to repeat before this step. The first one never has to wait for another.
 pub fn stale_checks(shown: ShownRun, index: Int) -> List<Int> {
   shown.steps[index].step.checks.filter(check => shown.steps[check].freshness is not :fresh(_))

@@ -14,9 +14,9 @@ view HistoryScreen(
   live query = Query { search: @search, page: @page, page_size: @page_size }
   live columns = [
     data_table.column("title", "Run", sortable: false),
-    data_table.column("abandoned_at_step", "Outcome", sortable: false),
+    data_table.column("outcome", "Outcome", sortable: false, has_data: false),
     data_table.column("ended_at", "Ended", sortable: false),
-    data_table.column("started_at", "Took", sortable: false, numeric: true),
+    data_table.column("took", "Took", sortable: false, numeric: true, has_data: false),
   ]
   live table = data_table.table(
     @found.rows,
@@ -48,7 +48,7 @@ view Cell(row: PastRun, field: Str) {
       <small class="muted">{row.label}</small>
     </div>
     "ended_at" => <time>{locale.date_time(row.ended_at)}</time>
-    "started_at" => "{locale.duration(row.ended_at - row.started_at)}"
+    "took" => "{locale.duration(row.ended_at - row.started_at)}"
     else => if row.abandoned_at_step is some(number) {
       <span class="badge danger">"Abandoned at step {number}"</span>
     } else {

@@ -3,6 +3,7 @@ import icons { Icon }
 import widgets/relative_time { RelativeTime }
 import ../../src/log { Line }
 import ../../src/runs { ShownRun }
+import ./freshness { needs_repeating }
 import ./handover_dialogs { AbandonDialog, HandOverDialog, TakeOverDialog }
 
 type Question = hand_over | take_over | abandon
@@ -35,7 +36,7 @@ pub view HolderBar(run: ShownRun, lines: [Line]) {
     </div>
     for line in recent_handovers(lines) {
       <div class="briefing">
-        <small class="muted">"{line.headline} " <RelativeTime at={line.at} is_past/></small>
+        <small class="muted">"{line.headline} · " <RelativeTime at={line.at} is_past/></small>
         if not line.note.is_empty() { <p class="prose">{line.note}</p> }
       </div>
     }
@@ -54,8 +55,7 @@ pub view HolderBar(run: ShownRun, lines: [Line]) {
 
 fn situation(shown: ShownRun) -> Text {
   place = "It's at step {shown.position + 1} of {shown.steps.size}"
-  done = shown.steps[..shown.position]
-  stale = done.count(it => it.is_still_needed and it.freshness is not :fresh(_))
+  stale = shown.steps.count(step => needs_repeating(shown, step.index))
   if stale == 0 {
     "{place}."
   } else {

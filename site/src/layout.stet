@@ -14,7 +14,7 @@ pub view Layout(children: view()) {
 }
 
 // Goes around the screens that a visitor may see.
-pub view Lobby(children: view()) in Layout { <main class="flow narrow">children()</main> }
+pub view Lobby(children: view()) in Layout { <main class="flow narrow lobby">children()</main> }
 
 // An input and its label. If what's typed is refused, Stet puts the reason after the label, inside
 // the div.

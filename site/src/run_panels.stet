@@ -2,7 +2,7 @@
 import icons { Icon }
 import locale
 import ../../src/runs { ShownRun, ShownStep }
-import ./freshness { FreshnessBadge }
+import ./freshness { FreshnessBadge, needs_repeating }
 
 pub view Checks(run: ShownRun, on.repeat: Int) {
   live checks = run.steps.filter(it => it.is_still_needed and it.freshness is not :not_done)
@@ -66,7 +66,7 @@ view ValueRow(run: ShownRun, source: ShownStep, name: Text, on.set) {
       } else {
         <span class="badge warning">"Empty"</span>
       }
-      if source.is_still_needed and source.freshness is not :fresh(_) {
+      if needs_repeating(run, source.index) {
         " " <span class="badge danger">"Recheck"</span>
       }
       if run.standing is :mine and not @is_check {
@@ -89,9 +89,16 @@ pub view Outline(run: ShownRun) {
     <ol class="outline-steps">
       for shown in run.steps {
         is_done = shown.index < run.position
-        <li class.done={is_done} aria-current={if shown.index == run.position { "step" }}>
+        is_stale = needs_repeating(run, shown.index)
+        <li
+          class.done={is_done}
+          class.stale={is_stale}
+          aria-current={if shown.index == run.position { "step" }}
+        >
           <span class="step-number">
-            if is_done {
+            if is_stale {
+              <Icon name={icons.rotate_cw}/> <span class="sr-only">"To repeat: "</span>
+            } else if is_done {
               <Icon name={icons.check}/> <span class="sr-only">"Done: "</span>
             } else {
               "{shown.index + 1}"

@@ -26,14 +26,13 @@ pub view Prompt(run: ShownRun, goal: Int, on.recorded: Int, on.fill: Text) {
   }
 
   // During a detour the next step is hidden and not removed, so that it keeps what was typed.
-  <div hidden={@index != run.position}>
-    <StepCard
-      key={run.position}
-      run={run}
-      shown={run.steps[run.position]}
-      on.fill={on.fill(value)}
-    />
-  </div>
+  <StepCard
+    key={run.position}
+    run={run}
+    shown={run.steps[run.position]}
+    is_hidden={@index != run.position}
+    on.fill={on.fill(value)}
+  />
 }
 
 view SentBack(run: ShownRun, check: ShownStep, goal: Int) {
@@ -52,12 +51,18 @@ view SentBack(run: ShownRun, check: ShownStep, goal: Int) {
   </div>
 }
 
-view StepCard(run: ShownRun, shown: ShownStep, on.recorded: Int, on.fill: Text) {
+view StepCard(
+  run: ShownRun,
+  shown: ShownStep,
+  is_hidden: Bool = false,
+  on.recorded: Int,
+  on.fill: Text,
+) {
   live step = shown.step
   live is_repeat = shown.index < run.position
   live empty = @step.blanks.filter(name => not run.values.has(name))
 
-  <article class="card stack step-card" class.repeat={@is_repeat}>
+  <article class="card stack step-card" class.repeat={@is_repeat} hidden={is_hidden}>
     <div class="row">
       <span class="eyebrow">
         if @is_repeat {
@@ -69,16 +74,14 @@ view StepCard(run: ShownRun, shown: ShownStep, on.recorded: Int, on.fill: Text) 
       <CheckBadge step={@step}/>
       if shown.freshness is :failed { <span class="badge danger">"The last try failed"</span> }
     </div>
-    <h2>{@step.title}</h2>
+    <h2 tabindex="-1" autofocus={run.standing is :mine and not is_hidden}>{@step.title}</h2>
     <p class="prose instruction"><Filled pieces={@step.instruction} values={run.values}/></p>
 
-    // A command with a gap in it could do harm, so it isn't offered until every blank is filled.
-    if not @step.command.is_empty() and @empty.is_empty() {
-      <code_view.Code
-        text={blanks.filled(@step.command, name => run.values.get(name))}
-        title="Command"
-        line_numbers={false}
-        wrap
+    if not @step.command.is_empty() {
+      <Command
+        run={run}
+        pieces={@step.command}
+        may_copy={run.standing is :mine and @empty.is_empty()}
       />
     }
     <ReliedOn run={run} checks={@step.checks}/>
@@ -99,6 +102,20 @@ view StepCard(run: ShownRun, shown: ShownStep, on.recorded: Int, on.fill: Text) 
       />
     }
   </article>
+}
+
+// A command could do harm if it had a gap in it, or if someone who is only watching ran it too.
+view Command(run: ShownRun, pieces: [blanks.Piece], may_copy: Bool) {
+  if may_copy {
+    <code_view.Code
+      text={blanks.filled(pieces, name => run.values.get(name))}
+      title="Command"
+      line_numbers={false}
+      wrap
+    />
+  } else {
+    <p class="command"><Filled pieces={pieces} values={run.values}/></p>
+  }
 }
 
 view ReliedOn(run: ShownRun, checks: [Int]) {
