@@ -202,3 +202,17 @@ test "correcting a value sends the operator back to the check that used it" with
     expect tab.texts(css(".outline-steps .stale .title")) == ["Check replication lag"]
   })
 }
+
+test "a verdict that was chosen for one host isn't kept for another" with test_tabs {
+  play(() => {
+    team = team_at(lag)
+    tab = team.ann.open_tab("/runs/{team.id}")
+    tab.click("It passed")
+    wait(5s)
+    expect tab.is_checked("It passed")
+    tab.click("Change Replica")
+    tab.type("Value", "db-3")
+    tab.click("Save value")
+    expect not tab.is_checked("It passed") and tab.is_disabled("Record check")
+  })
+}

@@ -17,6 +17,13 @@ pub view OutcomeForm(run: ShownRun, shown: ShownStep, on.recorded: Int) {
   var has_passed: Bool? = none
   live has_failed = @has_passed == false
 
+  // A verdict that was chosen before the run last changed may be about other values.
+  task forget_verdict {
+    restart on run.bookmark
+
+    @has_passed = none
+  }
+
   fn save() {
     index = shown.index
     if @has_failed {
