@@ -10,7 +10,8 @@ main, dialog { overflow-wrap: anywhere }
 /* Signing in */
 .lobby { padding-top: 10vh }
 .sign-in .logo { width: 2.5rem; height: 2.5rem; color: var(--primary-text) }
-.sign-in { width: 100%; max-width: 24rem; margin-inline: auto }
+.sign-in { width: calc(100% - 2rem); max-width: 24rem; margin: 10vh auto }
+.sign-in-again .sign-in { width: 100%; margin-block: 0 }
 .signed-out { visibility: hidden }
 .sign-in-again { width: 26rem; border: 0; background: none; box-shadow: none }
 .sign-in-again[open] { display: grid; gap: 1rem }
