@@ -1,10 +1,12 @@
 import server/access_test { Customer }
 import server/scenarios { anonymous }
 import server/two_worlds
+import ../share/writing { Heading }
 import ./account { joined, signed_in }
+import ./drafts
 import ./main { play }
 import ./people { invited }
-import ./runbooks { published_example }
+import ./runbooks { published_example, retitle }
 import ./runs { seen_run, start_at }
 import ./record
 
@@ -27,8 +29,7 @@ test "each route keeps users apart" with scenarios {
 }
 
 // The test above lets a `:shared` route send anything. This one plays a scene twice, changing only
-// a secret, and fails if any route then sends an outsider something different. Copy it for each
-// thing that your app hides, such as a private title or a bid.
+// a secret, and fails if any route then sends an outsider something different.
 test "only staff can tell what a member's email address is" with scenarios {
   set_time_limit(5m)
   two_worlds.run(play, worlds => {
@@ -39,6 +40,27 @@ test "only staff can tell what a member's email address is" with scenarios {
       () => admin.post_call(Server.people.invite("Ann", "ann@example.com", :operator)),
       () => admin.post_call(Server.people.invite("Ann", "amy@example.com", :operator)),
     )
+  })
+}
+
+test "an operator can't tell what's in a draft, or that one has changed" with scenarios {
+  set_time_limit(5m)
+  two_worlds.run(play, worlds => {
+    ((lea, _), (ann, _)) = (invited("lea", :lead), invited("ann"))
+    id = published_example(lea)
+    _ = worlds.secretly_either(
+      owner: lea,
+      outsiders: [ann, anonymous()],
+      () => {
+        retitle(lea, id, "Close the data center")
+        lea.post_call(Server.drafts.create_example())
+      },
+      () => {
+        retitle(lea, id, "Database failover")
+        lea.post_call(Server.drafts.create(Heading { title: "Revoke Ann's keys" }))
+      },
+    )
+    _ = start_at(ann, id, "Orders", position: 1)
   })
 }
 

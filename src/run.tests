@@ -106,3 +106,33 @@ test "no step is skipped, and only a check that's still needed is repeated" {
 }
 
 expect Typed.of("db-1\nrm -rf /") is none
+
+type Mishap = pause(minutes: u8) | fail_step(index: u8) | new_primary | new_replica | carry_on
+
+// This does what the screen asks for: the first stale check, or else the next step.
+fn follow_prompt(edit run: Run, now: Moment) {
+  index =
+    run.steps[run.position].checks.first_where(it => not run.is_fresh(it, now)) else run.position
+  if index == close { run.set_value("Ticket", "OPS-1") }
+  run.complete(index, answers[index], "ann", now)
+}
+
+test "whatever goes wrong, following the prompts finishes the run" (mishaps: List<Mishap>) {
+  var run = run_at(backup), now = minute(0)
+  for i, mishap in mishaps {
+    if run.ended_at() is not none { return }
+    match mishap {
+      :pause(minutes) => now += 1m * Int(minutes)
+      :fail_step(index) => run.fail_check(Int(index) % 6, "ann", now) catch _ {}
+      :new_primary => run.set_value("Primary", "primary-{i}")
+      :new_replica => run.set_value("Replica", "replica-{i}")
+      :carry_on => follow_prompt(edit run, now)
+    }
+  }
+
+  for _ in 0..6 {
+    if run.ended_at() is none { follow_prompt(edit run, now) }
+  }
+
+  expect run.status is :finished(_)
+}

@@ -4,7 +4,7 @@
 // caught here, and isn't repeated.
 import server/private_rows { Private, Reader }
 import server/saved_state { Tx }
-import ./run { Run }
+import ./run { Run, Value }
 import ./state { Runs }
 
 pub fn keep(before: Runs, after: Runs, reader: Reader, edit tx: Tx) {
@@ -60,7 +60,9 @@ fn respects_holder(before: Run, after: Run, user_id: Str) -> Bool {
 }
 
 fn keeps_its_course(before: Run, after: Run) -> Bool {
-  after.steps == before.steps and before.position <= after.position <= before.position + 1
+  after.steps == before.steps
+    and before.position <= after.position <= before.position + 1
+    and (after.status is not :finished(_) or after.position == after.steps.size)
 }
 
 // Every step that this change moves past or passes again was ready for that.
@@ -71,9 +73,13 @@ fn completes_only_ready_steps(before: Run, after: Run, now: Moment) -> Bool {
   })
 }
 
+// A new outcome says truly who recorded it, when, and with which values.
 fn has_true_stamps(before: Run, after: Run, user_id: Str, now: Moment) -> Bool {
   after.outcomes.all((index, outcome) => {
-    before.outcomes.get(index) == outcome or (outcome.at == now and outcome.by == user_id)
+    before.outcomes.get(index) == outcome
+      or (outcome.at == now
+        and outcome.by == user_id
+        and outcome.used == values_in_blanks(before, index))
   })
 }
 
@@ -91,5 +97,10 @@ fn is_still_good(run: Run, index: Int, now: Moment) -> Bool {
     and run.outcomes.get(index) is some(latest)
     and latest.has_passed
     and now < latest.at + 1m * minutes
-    and latest.used == check.blanks.map(name => copy run.values.get(name))
+    and latest.used == values_in_blanks(run, index)
+}
+
+fn values_in_blanks(run: Run, index: Int) -> List<Value?> {
+  step = run.steps.get(index) else return []
+  step.blanks.map(name => copy run.values.get(name))
 }

@@ -104,11 +104,19 @@ test "a run keeps its steps, and takes them in order" {
   rule: Text = "a run keeps its steps, and takes them in order"
   expect broken_in(run_at(lag), "ann", minute(1), it => { it.position += each(-1, 2) }) == rule
   expect broken_in(run_at(lag), "ann", minute(1), it => it.steps[promote].checks.clear()) == rule
+  expect broken_in(run_at(lag), "ann", minute(1), it => { it.status = :finished(minute(1)) })
+    == rule
 }
 
-test "a check can't be dated later, or put in someone else's name" {
-  (by, at) = each(("ann", minute(2)), ("bo", minute(1)))
-  forged = Outcome { ..run_at(promote).outcomes[lag], by, at }
+test "a check can't be dated later, put in someone else's name, or credited to other values" {
+  honest = Outcome { ..run_at(promote).outcomes[lag], at: minute(1) }
+  expect broken_in(run_at(promote), "ann", minute(1), it => { it.outcomes[lag] = honest }) is none
+
+  forged = each(
+    Outcome { ..honest, at: minute(2) },
+    Outcome { ..honest, by: "bo" },
+    Outcome { ..honest, used: [] },
+  )
   expect broken_in(run_at(promote), "ann", minute(1), it => { it.outcomes[lag] = forged })
     == "a step is stamped with who did it, and when"
 }
