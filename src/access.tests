@@ -1,9 +1,11 @@
+import calls { Seen }
 import server/access_test { Customer }
 import server/scenarios { anonymous }
 import server/two_worlds
 import ../share/writing { Heading }
 import ./account { joined, signed_in }
 import ./drafts
+import ./handover
 import ./main { play }
 import ./people { invited }
 import ./runbooks { published_example, retitle }
@@ -60,7 +62,14 @@ test "an operator can't tell what's in a draft, or that one has changed" with sc
         lea.post_call(Server.drafts.create(Heading { title: "Revoke Ann's keys" }))
       },
     )
-    _ = start_at(ann, id, "Orders", position: 1)
+
+    // The test can't make up arguments for these by itself.
+    run_id = start_at(lea, id, "Orders", position: 1)
+    ann.send(Server.handover.take_over(seen_run(ann, run_id), "My turn"))
+    ann.send(Server.record.fail_check(seen_run(ann, run_id), 1, "It's too old"))
+    ann.send(Server.record.set_value(seen_run(ann, run_id), "Ticket", "OPS-1"))
+    published = ann.send(Server.runbooks.latest(id)) else never
+    _ = ann.post_call(Server.runbooks.discard_draft(id, Seen.of(published.procedure)))
   })
 }
 
