@@ -68,6 +68,8 @@ test "an operator can't tell what's in a draft, or that one has changed" with sc
     ann.send(Server.handover.take_over(seen_run(ann, run_id), "My turn"))
     ann.send(Server.record.fail_check(seen_run(ann, run_id), 1, "It's too old"))
     ann.send(Server.record.set_value(seen_run(ann, run_id), "Ticket", "OPS-1"))
+    ann.send(Server.handover.hand_over(seen_run(ann, run_id), none, ""))
+    ann.send(Server.record.abandon(seen_run(ann, start_at(ann, id, "", position: 1)), "A drill"))
     published = ann.send(Server.runbooks.latest(id)) else never
     _ = ann.post_call(Server.runbooks.discard_draft(id, Seen.of(published.procedure)))
   })

@@ -155,6 +155,7 @@ test "a lead unticks a check that has been deleted" with test_tabs {
     lea.send(Server.drafts.delete_step(id, Seen.of(written_step(lea, id, 2))))
     tab = lea.open_tab("/runbooks/{id}/draft")
     tab.click("Edit Promote the replica")
+    expect tab.texts(css(".blanks-hint mark")) == ["Primary", "Replica", "Ticket", "Backup ID"]
     tab.click("A deleted step")
     tab.click("Save step")
     expect tab.is_visible("Add a step") and tab.count(css(".alert.danger")) == 0

@@ -63,4 +63,5 @@ const repoint = StepDetails {
 const close_ticket = StepDetails {
   title: "Close the ticket",
   instruction: `Say in {{Ticket}} that {{Replica}} is now the primary, on timeline {{Timeline}}.`,
+  command: `ticket close {{Ticket}}`,
 }

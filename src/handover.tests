@@ -123,6 +123,9 @@ test "a colleague who is handed a run sees its position, its values and what to 
     pass_check(bos, "Lag", "1s")
     expect instruction(bos).starts_with("Fence db-1")
     expect bos.is_visible("You hold this run. It's at step 4 of 6.")
+    bos.type("Timeline", "7")
+    bos.click("Complete step")
+    expect bos.count(css(".briefing")) == 0
   })
 }
 

@@ -111,6 +111,8 @@ test "an operator sees one filled-in instruction at a time, from start to finish
 
     expect tab.is_visible("Ticket is still empty, so this step has to wait.")
       and not tab.is_visible("Complete step")
+    expect not tab.has_text(css(".step-card"), "Copy")
+      and not tab.is_visible("Checks still relied on")
     tab.click("Fill in Ticket")
     tab.type("Value", "OPS-4")
     tab.click("Save value")
