@@ -3,7 +3,7 @@
 ## Open questions
 - **Does relying on a check mean relying on the checks behind it?** The brief doesn't say, so this takes the safer answer, yes. If step 5 relies on check 3, and check 3 relies on check 2, then step 5 needs both to be fresh.
 - **May someone take a run without its holder's consent?** Yes, since the holder may be asleep or cut off. They have to give a reason, which goes in the log.
-- **May a lead waive a stale check?** No. If a check can't pass any more, the only way out is to abandon the run.
+- **May a lead waive a stale check?** No. If a check can't pass any more, the only way out is to abandon the run. That can happen if a step undoes what its own check looks at and outlasts it, so a lead should give a check enough minutes to cover the steps that rely on it.
 
 ## Rules that always hold
 ### Who may see and do what
@@ -15,7 +15,7 @@
 ### Runs
 - No step is completed while a check that it relies on is stale.
 - No step is completed while one of its blanks is empty.
-- Steps are completed in order, and none is skipped or undone. Only a check can be repeated.
+- Steps are completed in order, and none is skipped or undone. Only a check can be repeated, and only while a remaining step relies on it.
 - Nobody can make a check look newer than it is: its minutes count from when the server recorded it.
 - At most one person holds a run, and only they can record anything in it or end it.
 - After a handover, the previous operator's open screen can't record anything. What it sent is refused even if the run has come back to them since.
@@ -34,3 +34,11 @@
 - A check's values change only by repeating the check. The holder can correct any other value, but can't erase it.
 - A lead can let a value be left for later, unless a check records it. A step that needs it waits until it's filled in.
 - A note is optional, except for a failed check, a takeover from someone, or abandoning a run.
+- A value is one line of up to 500 characters. It goes into a command just as it was typed, with no quoting. The whole team can read it and the log keeps it, so it's no place for a password.
+- If the server's clock is set back to more than a minute before a check was recorded, that check is stale.
+- A handover takes effect at once, with nothing to accept, and sends no mail. It can only go to someone who can sign in, or to whoever picks the run up.
+- Only the holder is offered a command to copy, and only once the step's blanks are filled.
+- Anything between `{{` and `}}` is a blank, and has to match a value's name exactly. `{{{{` stands for a plain `{{`. No two values in a runbook have names that differ only in case.
+- Deleting or moving a check doesn't free the steps that ticked it. The draft can't be published until the lead has dealt with each.
+- A runbook has up to 100 steps, a step records up to 10 values, and a check is good for a minute to a week.
+- A retired runbook can't be started, but its runs go on. Publishing it again doesn't bring it back.
