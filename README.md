@@ -12,7 +12,7 @@ Open http://127.0.0.1:8081 and sign in. Under Runbooks, "Start from an example" 
 ## What's proved
 `stet prove` shows that no mutation can break these, and the server also checks them on every change:
 - A step isn't completed while one of its listed blanks is empty, or one of its listed checks has expired, has failed or was made with a value that has since changed. Making those two lists from what the lead wrote is only tested.
-- Only its holder records steps and values in a run, hands it over or ends it. Anyone else can only make themselves its holder. A run that has ended never changes.
+- Only its holder records steps and values in a run, hands it over or ends it. Anyone else has to take it over first. A run that has ended never changes.
 - A run starts empty, keeps its steps, moves on by at most one at a time, finishes only after the last, and is never deleted.
 - A check is stamped with the server's time and the person who recorded it.
 - Every change to a run has a log entry in its maker's name, and no entry is edited or removed. What the entry says is only tested.
