@@ -30,6 +30,14 @@ pub fn keep(before: Runs, after: Runs, reader: Reader, edit tx: Tx) {
   is_stamped = all_edits(before, after, reader, (a, b) => has_true_stamps(a, b, tx.user_id, tx.now))
   kept_stamps = tx.keeps_rule("a step is stamped with who did it, and when", is_stamped)
   proved require kept_stamps
+
+  has_passed = all_edits(before, after, reader, (a, b) => skips_no_step(a, b, tx.user_id, tx.now))
+  kept_passes = tx.keeps_rule("a run moves on only when its step has just passed", has_passed)
+  proved require kept_passes
+
+  is_in_turn = all_edits(before, after, reader, records_in_turn)
+  kept_turns = tx.keeps_rule("no step is undone, or recorded out of turn", is_in_turn)
+  proved require kept_turns
 }
 
 // Tests each run that has been edited, as it was and as it has become.
@@ -60,9 +68,10 @@ fn respects_holder(before: Run, after: Run, user_id: Str) -> Bool {
 }
 
 fn keeps_its_course(before: Run, after: Run) -> Bool {
+  has_done_last = after.position > before.position and after.position == after.steps.size
   after.steps == before.steps
     and before.position <= after.position <= before.position + 1
-    and (after.status is not :finished(_) or after.position == after.steps.size)
+    and (after.status is :finished(_)) == has_done_last
 }
 
 // Every step that this change moves past or passes again was ready for that.
@@ -81,6 +90,38 @@ fn has_true_stamps(before: Run, after: Run, user_id: Str, now: Moment) -> Bool {
         and outcome.by == user_id
         and outcome.used == values_in_blanks(before, index))
   })
+}
+
+fn skips_no_step(before: Run, after: Run, user_id: Str, now: Moment) -> Bool {
+  after.position == before.position or has_just_passed(after, before.position, user_id, now)
+}
+
+// Only a check can fail, and the next step can't pass without moving the run on.
+fn records_in_turn(before: Run, after: Run) -> Bool {
+  are_all_kept = before.outcomes.all((index, _) => after.outcomes.has(index))
+  are_all_kept and after.outcomes.all((index, outcome) => {
+    is_possible = if outcome.has_passed { index < after.position } else { is_check(before, index) }
+    before.outcomes.get(index) == outcome or (is_open(before, index) and is_possible)
+  })
+}
+
+fn has_just_passed(run: Run, index: Int, user_id: Str, now: Moment) -> Bool {
+  run.outcomes.get(index) is some(latest)
+    and latest.has_passed
+    and latest.by == user_id
+    and latest.at == now
+}
+
+// The next step is open, and so is an earlier check that a remaining step relies on.
+fn is_open(run: Run, index: Int) -> Bool {
+  if index >= run.position { return index == run.position }
+  is_check(run, index)
+    and run.position <= run.steps.size
+    and run.steps[run.position..].any(step => step.checks.has(index))
+}
+
+fn is_check(run: Run, index: Int) -> Bool {
+  run.steps.get(index) is some(step) and step.good_for is not none
 }
 
 fn is_held_by(run: Run, user_id: Str) -> Bool { run.status is :held(holder) and holder == user_id }

@@ -1,7 +1,7 @@
 // These tests break each rule in `State.rules` on purpose. The mutations never do, so nothing else
 // would notice if a rule were weakened or removed.
 import ./example
-import ./run { Outcome, close, lag, minute, promote, run_at }
+import ./run { Outcome, close, hosts, lag, minute, promote, repoint, run_at }
 
 // Returns whether the rules let `user_id` make this edit to an empty State.
 fn is_allowed(user_id: Str, role: Int = 0, make_edit: fn(edit State)) -> Bool {
@@ -78,16 +78,30 @@ fn broken_in(saved: Run, user_id: Str, now: Moment, make_edit: fn(edit Run)) -> 
   broken_by(saved, user_id, now, (db, tx) => db.save_run(tx, "1", edited, :started, note: ""))
 }
 
+// Saves a truly stamped outcome of Ann's, without asking whether the step could have one.
+fn stamp(edit run: Run, index: Int, at: Moment, has_passed: Bool = true) {
+  run.outcomes[index] = Outcome { has_passed, by: "ann", at, used: run.values_in(run.steps[index]) }
+}
+
+// Completes the next step for Ann, without asking whether it's ready.
+fn force_step(edit run: Run, at: Moment) {
+  index = run.position
+  stamp(edit run, index, at)
+  for field in run.steps[index].fields { run.values[field.name] = "1" }
+  run.position += 1
+  if run.position == run.steps.size { run.status = :finished(at) }
+}
+
 test "no step is completed with a stale check or an empty blank" {
   rule: Text = "no step is completed with a stale check or an empty blank"
   var failed = run_at(promote), outdated = run_at(promote)
   failed.fail_check(lag, "ann", minute(0))
   outdated.set_value("Replica", "db-3")
 
-  expect broken_in(run_at(promote), "ann", minute(4), it => { it.position += 1 }) is none
-  expect broken_in(run_at(promote), "ann", minute(5), it => { it.position += 1 }) == rule
+  expect broken_in(run_at(promote), "ann", minute(4), it => force_step(edit it, minute(4))) is none
+  expect broken_in(run_at(promote), "ann", minute(5), it => force_step(edit it, minute(5))) == rule
   for unready in [failed, outdated, run_at(close)] {
-    expect broken_in(unready, "ann", minute(1), it => { it.position += 1 }) == rule
+    expect broken_in(unready, "ann", minute(1), it => force_step(edit it, minute(1))) == rule
   }
 }
 
@@ -105,6 +119,43 @@ test "a run keeps its steps, and takes them in order" {
   expect broken_in(run_at(lag), "ann", minute(1), it => { it.position += each(-1, 2) }) == rule
   expect broken_in(run_at(lag), "ann", minute(1), it => it.steps[promote].checks.clear()) == rule
   expect broken_in(run_at(lag), "ann", minute(1), it => { it.status = :finished(minute(1)) })
+    == rule
+}
+
+test "a run doesn't stay open after its last step" {
+  var last = run_at(close)
+  last.set_value("Ticket", "OPS-1")
+  expect broken_in(last, "ann", minute(1), it => force_step(edit it, minute(1))) is none
+  expect broken_in(last, "ann", minute(1), it => {
+    force_step(edit it, minute(1))
+    it.status = :held("ann")
+  }) == "a run keeps its steps, and takes them in order"
+}
+
+test "a run can't move past a step with no outcome, or a check whose last try failed" {
+  rule: Text = "a run moves on only when its step has just passed"
+  var failed = run_at(lag)
+  failed.fail_check(lag, "ann", minute(1))
+  for saved in [run_at(hosts), run_at(repoint), failed] {
+    expect broken_in(saved, "ann", minute(1), it => force_step(edit it, minute(1))) is none
+    expect broken_in(saved, "ann", minute(1), it => { it.position += 1 }) == rule
+  }
+}
+
+test "no step is undone, or recorded out of turn" {
+  (rule, now) = (Text("no step is undone, or recorded out of turn"), minute(1))
+  expect broken_in(run_at(promote), "ann", now, it => stamp(edit it, lag, now, has_passed: false))
+    is none
+  expect broken_in(run_at(promote), "ann", now, it => { _ = it.outcomes.swap_remove(lag) }) == rule
+
+  (position, index, has_passed) = each(
+    (lag, repoint, true),       // It's still to come.
+    (lag, lag, true),           // It has passed, but the run hasn't moved on.
+    (lag, hosts, true),         // It isn't a check, so it can't be repeated.
+    (promote, promote, false),  // It isn't a check, so it can't fail.
+    (repoint, lag, true),       // No remaining step relies on it.
+  )
+  expect broken_in(run_at(position), "ann", now, it => stamp(edit it, index, now, has_passed))
     == rule
 }
 
