@@ -126,8 +126,13 @@ fn Run.check_ready(self, step: Step, now: Moment) {
 }
 
 fn store_values(edit values: Map<Text, Value>, step: Step, typed: [Typed]) {
+  claim every name, _ in old values { values.has(name) }
+  claim every name, value in values { (old values).get(name) == value or step.records(name) }
+
   if typed.size != step.fields.size { fail calls.invalid("Those values don't fit this step.") }
   for i, field in step.fields {
+    invariant every name, _ in old values { values.has(name) }
+    invariant every name, value in values { (old values).get(name) == value or step.records(name) }
     if value_of(typed[i]) is some(value) {
       values[field.name] = value
     } else if not field.can_wait {

@@ -4,6 +4,7 @@
 // caught here, and isn't repeated.
 import server/private_rows { Private, Reader }
 import server/saved_state { Tx }
+import ./procedure { Step }
 import ./run { Run, Value }
 import ./state { Runs }
 
@@ -38,6 +39,14 @@ pub fn keep(before: Runs, after: Runs, reader: Reader, edit tx: Tx) {
   is_in_turn = all_edits(before, after, reader, records_in_turn)
   kept_turns = tx.keeps_rule("no step is undone, or recorded out of turn", is_in_turn)
   proved require kept_turns
+
+  are_all_kept = all_edits(before, after, reader, erases_no_value)
+  kept_values = tx.keeps_rule("no value is erased", are_all_kept)
+  proved require kept_values
+
+  have_sources = all_edits(before, after, reader, (a, b) => has_sources(a, b, tx.user_id, tx.now))
+  kept_sources = tx.keeps_rule("a value comes only from the step that records it", have_sources)
+  proved require kept_sources
 }
 
 // Tests each run that has been edited, as it was and as it has become.
@@ -104,6 +113,38 @@ fn records_in_turn(before: Run, after: Run) -> Bool {
     before.outcomes.get(index) == outcome or (is_open(before, index) and is_possible)
   })
 }
+
+fn erases_no_value(before: Run, after: Run) -> Bool {
+  before.values.all((name, _) => after.values.has(name))
+}
+
+fn has_sources(before: Run, after: Run, user_id: Str, now: Moment) -> Bool {
+  after.values.all((name, value) => {
+    before.values.get(name) == value
+      or may_be_corrected(before, name)
+      or is_from_a_pass(before, after, name, user_id, now)
+  })
+}
+
+// The value's step is done, and isn't a check.
+fn may_be_corrected(run: Run, name: Str) -> Bool {
+  run.position <= run.steps.size
+    and run.steps[..run.position].any(step => step.good_for is none and has_field(step, name))
+}
+
+// A repeat within the same millisecond leaves a check's outcome as it was, and then no other rule
+// sees it. So this asks again whether the step was open and ready.
+fn is_from_a_pass(before: Run, after: Run, name: Str, user_id: Str, now: Moment) -> Bool {
+  after.outcomes.any((index, _) => {
+    has_just_passed(after, index, user_id, now)
+      and before.steps.get(index) is some(step)
+      and has_field(step, name)
+      and is_open(before, index)
+      and is_ready(before, index, now)
+  })
+}
+
+fn has_field(step: Step, name: Str) -> Bool { step.fields.any(field => field.name == name) }
 
 fn has_just_passed(run: Run, index: Int, user_id: Str, now: Moment) -> Bool {
   run.outcomes.get(index) is some(latest)

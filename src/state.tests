@@ -1,7 +1,7 @@
 // These tests break each rule in `State.rules` on purpose. The mutations never do, so nothing else
 // would notice if a rule were weakened or removed.
 import ./example
-import ./run { Outcome, close, hosts, lag, minute, promote, repoint, run_at }
+import ./run { Outcome, backup, close, hosts, lag, minute, promote, repoint, run_at }
 
 // Returns whether the rules let `user_id` make this edit to an empty State.
 fn is_allowed(user_id: Str, role: Int = 0, make_edit: fn(edit State)) -> Bool {
@@ -157,6 +157,33 @@ test "no step is undone, or recorded out of turn" {
   )
   expect broken_in(run_at(position), "ann", now, it => stamp(edit it, index, now, has_passed))
     == rule
+}
+
+test "no value is erased" {
+  rule: Text = "no value is erased"
+  expect broken_in(run_at(promote), "ann", minute(1), it => it.values.clear()) == rule
+  expect broken_in(run_at(promote), "ann", minute(1), it => { _ = it.values.swap_remove("Lag") })
+    == rule
+}
+
+test "a value isn't set ahead of its step, or without repeating its check" {
+  (rule, now) = (Text("a value comes only from the step that records it"), minute(1))
+  for name in ["Primary", "Ticket"] {
+    expect broken_in(run_at(promote), "ann", now, it => { it.values[name] = "x" }) is none
+  }
+
+  for name in ["Backup ID", "Timeline", "Nonsense"] {
+    expect broken_in(run_at(promote), "ann", now, it => { it.values[name] = "x" }) == rule
+  }
+
+  // It takes a pass of that very check.
+  (index, has_passed) = (each(backup, lag), each(true, false))
+  broken = broken_in(run_at(promote), "ann", now, it => {
+    stamp(edit it, index, now, has_passed)
+    it.values["Backup ID"] = "bk-9"
+  })
+
+  expect broken == if index == backup and has_passed { none } else { some(rule) }
 }
 
 test "a check can't be dated later, put in someone else's name, or credited to other values" {
