@@ -6,7 +6,7 @@ import server/private_rows { Private }
 import ./account
 import ./events { Entry }
 import ./roles { Role }
-import ./run { Run, Status }
+import ./run { Bookmark, Run, Status }
 import ./state { Draft, Runbook, State }
 
 pub fn may_write(user: User) -> Bool { user.role >= Role.lead.rank() }
@@ -46,11 +46,10 @@ pub fn runbooks(db: State, _user: User) -> List<(Text, Runbook)> { db.runbooks.a
 
 // ## Runs
 
-// Which run a screen is showing, and how many changes it had had by then.
-pub data Bookmark { id: Text, revision: Int }
-
 // Everyone who is signed in may read every run, since any of them may have to take it over.
 pub fn any_run(db: State, user: User, id: Str) -> Run {
+  claim if succeeds { db.run(id) is some(saved) and identical(result, saved) }
+
   stored = db.runs.get(id) else fail calls.not_found("There's no such run.")
   if stored.owner != state.whole_team { panic("every run belongs to the whole team") }
   open(user, stored) else fail calls.not_found()
@@ -81,6 +80,10 @@ pub fn holds(user: User, status: Status) -> Bool { status is :held(holder) and h
 pub fn held_run(db: State, user: User, seen: Seen<Bookmark>) -> Run {
   claim if succeeds {
     result.status == :held(user.id) and result.revision == seen.value.revision
+  }
+
+  claim if succeeds {
+    db.run(seen.value.id) is some(saved) and identical(result, saved)
   }
 
   found = any_run(db, user, seen.value.id)

@@ -3,9 +3,10 @@ import calls { Seen }
 import server/backend { Tx, User }
 import server/members { Member }
 import ../share/recording { Note }
-import ./access { Bookmark }
+import ./access
 import ./account
 import ./record { check_given }
+import ./run { Bookmark }
 import ./state { State, database }
 
 pub data Colleague { key id: Text, name: Text }
@@ -37,7 +38,7 @@ export mutation hand_over(
   }
 
   held.status = if to is some(colleague) { :held(colleague) } else { :waiting }
-  db.save_run(tx, seen.value.id, held, :handed_over(to), note)
+  db.save_run(tx, seen, held, :handed_over(to), note)
 }
 
 // This doesn't need the holder's consent, since they may be asleep or cut off.
@@ -52,7 +53,7 @@ export mutation take_over(
   previous: Text? = if taken.status is :held(holder) { copy holder } else { none }
   if previous is not none { check_given(note, "Say why you're taking over.") }
   taken.status = :held(user.id)
-  db.save_run(tx, seen.value.id, taken, :took_over(previous), note)
+  db.save_run(tx, seen, taken, :took_over(previous), note)
 }
 
 fn can_sign_in(member: Member) -> Bool { not member.disabled and not member.invited }

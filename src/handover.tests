@@ -26,14 +26,45 @@ test "after a handover only the new holder can record, even across a restart" {
   })
 }
 
+type Trip = handed_over | taken_over | put_down
+
+// Ann loses the run, and gets it back just as it was.
+fn go_and_come_back(team: Team, trip: Trip) {
+  (ann, bo, id) = (team.ann, team.bo, team.id)
+  match trip {
+    :handed_over => {
+      hand_to_bo(team)
+      bo.send(Server.handover.hand_over(seen_run(bo, id), team.ann_id, ""))
+    }
+    :taken_over => {
+      bo.send(Server.handover.take_over(seen_run(bo, id), "Ann is away"))
+      ann.send(Server.handover.take_over(seen_run(ann, id), "I'm back"))
+    }
+    :put_down => {
+      ann.send(Server.handover.hand_over(seen_run(ann, id), none, ""))
+      ann.send(Server.handover.take_over(seen_run(ann, id), ""))
+    }
+  }
+}
+
 test "what a screen sent before a handover is refused even after the run has come back" {
   play(() => {
     team = team_at(backup)
-    late = Server.record.complete(seen_run(team.ann, team.id), backup, answers[backup], "")
-    hand_to_bo(team)
-    team.bo.send(Server.handover.hand_over(seen_run(team.bo, team.id), team.ann_id, ""))
-    expect team.ann.send(late) fails e and e.code == "changed_elsewhere"
-    do_step(team.ann, team.id, backup)
+    (ann, seen) = (team.ann, seen_run(team.ann, team.id))
+    go_and_come_back(team, each(Trip.all))
+    before = team.shown().bookmark
+
+    refusal = "changed_elsewhere"
+    expect ann.send(Server.record.complete(seen, backup, answers[backup], "")) fails e
+      and e.code == refusal
+    expect ann.send(Server.record.fail_check(seen, backup, "Bad")) fails e and e.code == refusal
+    expect ann.send(Server.record.set_value(seen, "Ticket", "1")) fails e and e.code == refusal
+    expect ann.send(Server.record.abandon(seen, "Bored")) fails e and e.code == refusal
+    expect ann.send(Server.handover.hand_over(seen, team.bo_id, "")) fails e and e.code == refusal
+    expect ann.send(Server.handover.hand_over(seen, none, "")) fails e and e.code == refusal
+    expect team.bo.send(Server.handover.take_over(seen, "Mine")) fails e and e.code == refusal
+    expect team.shown().bookmark == before
+    do_step(ann, team.id, backup)
   })
 }
 
@@ -145,6 +176,20 @@ test "a press that's overtaken by a takeover records nothing, and says why" with
       () => anns.has_text(css("body"), "bo holds this run, so nothing was recorded."),
     )
     expect not anns.is_visible("Complete step") and bos.is_visible("Complete step")
+    expect team.shown().position == promote and not team.shown().values.has("Timeline")
+  })
+}
+
+test "a press that's overtaken by a handover there and back records nothing" with test_tabs {
+  play(() => {
+    team = team_at(promote)
+    tab = team.ann.open_tab("/runs/{team.id}")
+    tab.type("Timeline", "7")
+    tab.set_network(:late_request(1500ms))
+    tab.click("Complete step")
+    go_and_come_back(team, :handed_over)
+
+    expect becomes_true(5s, () => tab.has_text(css("body"), "has changed since you saw it"))
     expect team.shown().position == promote and not team.shown().values.has("Timeline")
   })
 }

@@ -1,6 +1,7 @@
 // Starts the server, which embeds the built page. Its settings are HOST, PORT, HOSTS, DATA,
 // STET_BEHIND_PROXY, ADMIN_EMAIL, ADMIN_PASSWORD and those in mail_settings.stet.
 
+import calls
 import cores
 import settings
 import system
@@ -15,10 +16,20 @@ import server/saved_state
 import ./access
 import ./people
 import ./routes
+import ./run { Run }
 import ./state { database }
 
 // Only these can look inside a private row.
 claim never uses private_rows.read_as except [access.open, state.State.rules]
+
+// No other code can make a row for a run, so every change to one names the screen that it came
+// from.
+claim before private_rows.Private<Run>.new(_, _) inside state.State.add_run, state.State.save_run {
+  true
+}
+
+// What a person saw comes from their request. The server never makes it up.
+claim never uses calls.Seen.of
 
 fn main() {
   system.private_file_modes()  // so that this machine's other users can't read what it saves

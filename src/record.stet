@@ -3,9 +3,9 @@ import calls { Seen }
 import unicode
 import server/backend { Tx, User }
 import ../share/recording { Note, Typed }
-import ./access { Bookmark }
+import ./access
 import ./events { Event, Reading, Report, ValueChange }
-import ./run { Run }
+import ./run { Bookmark, Run }
 import ./state { State }
 
 // `values` has a text for each of the step's fields.
@@ -28,7 +28,7 @@ export mutation complete(
 
   report = Report { ..report_on(held, index), readings }
   event: Event = if is_repeat { :repeated(report) } else { :completed(report) }
-  db.save_run(tx, seen.value.id, held, event, note)
+  db.save_run(tx, seen, held, event, note)
 }
 
 export mutation fail_check(
@@ -43,7 +43,7 @@ export mutation fail_check(
   held.fail_check(index, user.id, tx.now)
   check_given(note, "Say what went wrong.")
   event = Event.failed(report_on(held, index))
-  db.save_run(tx, seen.value.id, held, event, note)
+  db.save_run(tx, seen, held, event, note)
 }
 
 export mutation set_value(
@@ -57,14 +57,14 @@ export mutation set_value(
   var held = access.held_run(db, user, seen)
   change = ValueChange { name, was: held.values.get(name), now: unicode.trim(text) }
   held.set_value(name, text)
-  db.save_run(tx, seen.value.id, held, :value_set(change), note: "")
+  db.save_run(tx, seen, held, :value_set(change), note: "")
 }
 
 export mutation abandon(user: User, edit db: State, edit tx: Tx, seen: Seen<Bookmark>, note: Note) {
   var held = access.held_run(db, user, seen)
   check_given(note, "Say why you're abandoning it.")
   held.status = :abandoned(tx.now)
-  db.save_run(tx, seen.value.id, held, :abandoned, note)
+  db.save_run(tx, seen, held, :abandoned, note)
 }
 
 pub fn check_given(note: Str, message: Str) {

@@ -28,6 +28,9 @@ pub data Run {
   revision: Int = 0,  // This goes up with every change that's saved.
 }
 
+// Which run a screen is showing, and how many changes it had had by then.
+pub data Bookmark { id: Text, revision: Int }
+
 // An `outdated` check was made with a value that has changed since.
 pub type Freshness = not_done | fresh(until: Moment) | expired | failed | outdated
 
@@ -133,6 +136,7 @@ fn store_values(edit values: Map<Text, Value>, step: Step, typed: [Typed]) {
   for i, field in step.fields {
     invariant every name, _ in old values { values.has(name) }
     invariant every name, value in values { (old values).get(name) == value or step.records(name) }
+
     if value_of(typed[i]) is some(value) {
       values[field.name] = value
     } else if not field.can_wait {

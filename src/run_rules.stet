@@ -6,7 +6,7 @@ import server/private_rows { Private, Reader }
 import server/saved_state { Tx }
 import ./procedure { Step }
 import ./run { Run, Value }
-import ./state { Runs }
+import ./state { Runbook, Runs, State }
 
 pub fn keep(before: Runs, after: Runs, reader: Reader, edit tx: Tx) {
   are_all_there = after.all_changes(before, (_, old_row, new_row) => {
@@ -49,6 +49,16 @@ pub fn keep(before: Runs, after: Runs, reader: Reader, edit tx: Tx) {
   proved require kept_sources
 }
 
+pub fn keep_origins(before: State, after: Runs, reader: Reader, edit tx: Tx) {
+  are_published = after.all_changes(before.runs, (_, old_row, new_row) => {
+    (none, some(started)) = (old_row, new_row?.read(reader)) else return true
+    before.runbooks.get(started.runbook_id) is some(runbook) and is_run_of(started, runbook)
+  })
+
+  kept_origin = tx.keeps_rule("a run starts as the published version that it names", are_published)
+  proved require kept_origin
+}
+
 // Tests each run that has been edited, as it was and as it has become.
 fn all_edits(before: Runs, after: Runs, reader: Reader, is_allowed: fn(Run, Run) -> Bool) -> Bool {
   after.all_changes(before, (_, old_row, new_row) => {
@@ -65,6 +75,13 @@ fn is_new(run: Run, user_id: Str) -> Bool {
     and run.values.is_empty()
 }
 
+fn is_run_of(run: Run, runbook: Runbook) -> Bool {
+  not runbook.is_retired
+    and run.version == runbook.version
+    and run.title == runbook.procedure.heading.title
+    and run.steps == runbook.procedure.steps
+}
+
 // All that anyone else can do to a run is take it for themselves, and only until it has ended.
 fn respects_holder(before: Run, after: Run, user_id: Str) -> Bool {
   is_takeover = before.status is :held(_) | :waiting
@@ -79,6 +96,9 @@ fn respects_holder(before: Run, after: Run, user_id: Str) -> Bool {
 fn keeps_its_course(before: Run, after: Run) -> Bool {
   has_done_last = after.position > before.position and after.position == after.steps.size
   after.steps == before.steps
+    and after.runbook_id == before.runbook_id
+    and after.version == before.version
+    and after.title == before.title
     and before.position <= after.position <= before.position + 1
     and (after.status is :finished(_)) == has_done_last
 }

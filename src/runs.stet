@@ -2,10 +2,10 @@
 import calls
 import server/backend { Now, Tx, User }
 import ../share/recording { Label }
-import ./access { Bookmark }
+import ./access
 import ./account
 import ./procedure { Step }
-import ./run { Freshness, Run, Status }
+import ./run { Bookmark, Freshness, Run, Status }
 import ./state { State }
 
 // A run's status as the user sees it. `held_by` has a colleague's name.
@@ -55,7 +55,6 @@ export mutation start(
   }
 
   id = tx.new_id()
-  if db.runs.has(id) { panic("a new id is never in use") }
   started = Run {
     runbook_id,
     version,
@@ -66,7 +65,7 @@ export mutation start(
     status: :held(user.id),
   }
 
-  db.save_run(tx, id, started, :started, note: "")
+  db.add_run(tx, id, started)
   id
 }
 

@@ -1,5 +1,6 @@
 // What the server saves, and the rules that it follows. Rows are held in memory, and each change is
 // synced to a log on disk before the reply is sent.
+import calls { Seen }
 import server/members
 import server/private_rows { Private }
 import server/saved_state
@@ -8,7 +9,7 @@ import ../share/writing { DraftStep, Heading }
 import ./events { Entry, Event }
 import ./procedure { Procedure }
 import ./roles { Role }
-import ./run { Run }
+import ./run { Bookmark, Run }
 import ./run_rules
 
 // A form shows the message that follows each `where`.
@@ -50,27 +51,49 @@ pub type State {
   pub names: store.Table<Text, UserName> = store.Table(),
   pub drafts: store.Table<Text, Private<Draft>> = store.Table(),  // by runbook id
   pub runbooks: store.Table<Text, Runbook> = store.Table(),
-  pub runs: Runs = store.Table(),
+  pub readonly runs: Runs = store.Table(),  // Mutations go through `add_run` and `save_run`.
 
   // The key is the run's id, and the revision that the entry brought it to.
-  pub log: store.Table<(Text, Int), Private<Entry>> = store.Table(),
+  pub readonly log: store.Table<(Text, Int), Private<Entry>> = store.Table(),
 }
 
 pub State is store.Tables
 
-// Saves a run along with the entry that says what happened to it.
+// Saves a new run along with the first entry in its log.
+pub fn State.add_run(edit self, tx: saved_state.Tx, id: Str, take started: Run) {
+  claim (old @runs).row(id) is none
+
+  if @runs.has(id) { panic("a new run's id is never in use") }
+  started.revision = 1
+  entry = Entry { by: tx.user_id, at: tx.now, event: :started, note: "" }
+  @log.insert((id, started.revision), Private(whole_team, entry))
+  @runs.insert(id, Private(whole_team, started))
+}
+
+// Saves a change to a run along with the entry that says what happened.
+//
+// The change is saved as the revision after the one that the caller's screen showed, and `rules`
+// only accepts the one after the revision that's saved. So a mutation that doesn't refuse an
+// out-of-date screen can't be proved, and saves nothing for one.
 pub fn State.save_run(
   edit self,
   tx: saved_state.Tx,
-  id: Str,
+  seen: Seen<Bookmark>,
   take changed: Run,
   take event: Event,
   note: Str,
 ) {
-  changed.revision += 1
+  claim @runs.differs_only_at(old @runs, seen.value.id)
+  claim @run(seen.value.id)?.revision == seen.value.revision + 1
+
+  changed.revision = seen.value.revision + 1
   entry = Entry { by: tx.user_id, at: tx.now, event, note: note.trim() }
-  @log.insert((id, changed.revision), Private(whole_team, entry))
-  @runs.put(id, Private(whole_team, changed))
+  @log.insert((seen.value.id, changed.revision), Private(whole_team, entry))
+  @runs.put(seen.value.id, Private(whole_team, changed))
+}
+
+pub spec fn State.run(self, id: Str) -> Run? {
+  @runs.row(id)?.read(private_rows.read_as(whole_team))
 }
 
 pub const database = saved_state.Database<State>.new()
@@ -106,6 +129,19 @@ pub State is saved_state.Stored {
     kept_authors = tx.keeps_rule("only a lead can change a runbook", is_unwritten or is_lead)
     proved require kept_authors
 
+    is_numbered = runbooks.all_changes(before.runbooks, (_, old_row, new_row) => {
+      was = old_row else return true
+      runbook = new_row else return false
+      runbook.version > was.version
+        or (runbook.version == was.version
+          and runbook.procedure == was.procedure
+          and runbook.source == was.source)
+    })
+
+    kept_versions =
+      tx.keeps_rule("a published version is only replaced by a later one", is_numbered)
+    proved require kept_versions
+
     is_sound = runbooks.all_changes(
       before.runbooks,
       (_, _, runbook) => runbook?.procedure.is_sound() else true,
@@ -114,6 +150,7 @@ pub State is saved_state.Stored {
 
     reader = private_rows.read_as(whole_team)
     run_rules.keep(before.runs, runs, reader, edit tx)
+    run_rules.keep_origins(before, runs, reader, edit tx)
 
     is_logged = runs.all_changes(before.runs, (id, old_row, new_row) => {
       revision = (old_row?.read(reader)?.revision else 0) + 1

@@ -1,5 +1,7 @@
 // These tests break each rule in `State.rules` on purpose. The mutations never do, so nothing else
 // would notice if a rule were weakened or removed.
+import sim
+import tasks
 import ./example
 import ./run { Outcome, backup, close, hosts, lag, minute, promote, repoint, run_at }
 
@@ -24,15 +26,18 @@ test "only a lead can change a draft" {
   expect not is_allowed("ann", current => current.drafts.put("1", draft))
 }
 
-fn may_publish(role: Role, published: Procedure) -> Bool {
-  runbook = Runbook {
-    procedure: published,
+fn first_version() -> Runbook {
+  Runbook {
+    procedure: example.failover().compiled(),
     source: example.failover(),
     version: 1,
     published_by: "lea",
     published_at: Moment.epoch(),
   }
+}
 
+fn may_publish(role: Role, published: Procedure) -> Bool {
+  runbook = Runbook { ..first_version(), procedure: published }
   is_allowed("lea", role.rank(), current => current.runbooks.put("1", runbook))
 }
 
@@ -56,7 +61,8 @@ test "a published step needs only what comes before it" {
 
 // ## Runs
 
-// Returns the rule that's broken if `user_id` makes this edit to a State that has `saved` as run 1.
+// Returns the rule that's broken if `user_id` makes this edit to a State that has `saved` as run 1,
+// and the example as runbook 1.
 fn broken_by(
   saved: Run,
   user_id: Str,
@@ -64,7 +70,9 @@ fn broken_by(
   make_edit: fn(edit State, saved_state.Tx),
 ) -> Text? {
   var before = State {}
-  before.save_run(saved_state.fake_tx("ann", minute(0), 0), "1", saved, :started, note: "")
+  before.runbooks.put("1", first_version())
+  before.runbooks.put("retired", Runbook { ..first_version(), is_retired: true })
+  before.add_run(saved_state.fake_tx("ann", minute(0), 0), "1", saved)
   var after = copy before, tx = saved_state.fake_tx(user_id, now, Role.admin.rank())
   make_edit(edit after, tx)
   saved_state.run_rules(before, after, edit tx)
@@ -75,7 +83,8 @@ fn broken_by(
 fn broken_in(saved: Run, user_id: Str, now: Moment, make_edit: fn(edit Run)) -> Text? {
   var edited = Run { ..saved, revision: 1 }
   make_edit(edit edited)
-  broken_by(saved, user_id, now, (db, tx) => db.save_run(tx, "1", edited, :started, note: ""))
+  seen = Seen.of(Bookmark { id: "1", revision: 1 })
+  broken_by(saved, user_id, now, (db, tx) => db.save_run(tx, seen, edited, :started, note: ""))
 }
 
 // Saves a truly stamped outcome of Ann's, without asking whether the step could have one.
@@ -203,12 +212,47 @@ test "a run starts empty, and is never deleted" {
   rule: Text = "a run starts empty, and is never deleted"
   halfway = run_at(promote)
   expect broken_by(halfway, "ann", minute(1), (db, _) => db.runs.remove("1")) == rule
-  expect broken_by(
-    halfway,
-    "ann",
-    minute(1),
-    (db, tx) => db.save_run(tx, "2", halfway, :started, note: ""),
-  ) == rule
+  expect broken_by(halfway, "ann", minute(1), (db, tx) => db.add_run(tx, "2", halfway)) == rule
+}
+
+test "a run starts as the published version that it names" {
+  var started = Run { ..run_at(hosts), title: "Database failover" }
+  expect broken_by(run_at(lag), "ann", minute(0), (db, tx) => db.add_run(tx, "2", started)) is none
+
+  match each(0..6) {
+    0 => started.steps[promote].checks = [backup]
+    1 => started.steps.truncate(close)
+    2 => started.version = 2
+    3 => started.title = "A harmless drill"
+    4 => started.runbook_id = "retired"
+    else => started.runbook_id = "unknown"
+  }
+
+  expect broken_by(run_at(lag), "ann", minute(0), (db, tx) => db.add_run(tx, "2", started))
+    == "a run starts as the published version that it names"
+}
+
+test "a run can't come to name another runbook or version" {
+  rule: Text = "a run keeps its steps, and takes them in order"
+  expect broken_in(run_at(lag), "ann", minute(1), it => { it.runbook_id = "2" }) == rule
+  expect broken_in(run_at(lag), "ann", minute(1), it => { it.version = 2 }) == rule
+  expect broken_in(run_at(lag), "ann", minute(1), it => { it.title = "Drill" }) == rule
+}
+
+test "a published version is only replaced by a later one" {
+  rule: Text = "a published version is only replaced by a later one"
+  var source = example.failover()
+  source.steps.truncate(close)
+  shorter = Runbook {
+    ..first_version(),
+    procedure: source.compiled(),
+    source,
+    version: each(0, 1, 2),
+  }
+
+  expect broken_by(run_at(lag), "lea", minute(1), (db, _) => db.runbooks.put("1", shorter))
+    == if shorter.version == 2 { none } else { some(rule) }
+  expect broken_by(run_at(lag), "lea", minute(1), (db, _) => db.runbooks.remove("1")) == rule
 }
 
 test "each change to a run is logged for good" {
@@ -216,4 +260,21 @@ test "each change to a run is logged for good" {
   unlogged = Private(whole_team, Run { ..run_at(lag), status: :waiting, revision: each(1, 2) })
   expect broken_by(run_at(lag), "ann", minute(1), (db, _) => db.runs.put("1", unlogged)) == rule
   expect broken_by(run_at(lag), "ann", minute(1), (db, _) => db.log.remove(("1", 1))) == rule
+}
+
+fn broken_from_screen(revision: Int) -> Text? {
+  seen = Seen.of(Bookmark { id: "1", revision })
+  put_down = Run { ..run_at(lag), status: :waiting, revision: 1 }
+  broken_by(run_at(lag), "ann", minute(1), (db, tx) => {
+    db.save_run(tx, seen, put_down, :handed_over(none), note: "")
+  })
+}
+
+test "nothing is saved for a screen that's out of date, even if its mutation doesn't check" {
+  expect broken_from_screen(1) is none
+  expect broken_from_screen(2) == "each change to a run is logged for good"
+
+  // Its place in the log is taken, so this one panics before the rules are reached.
+  sim.allow_panics(1)
+  expect tasks.isolated(() => broken_from_screen(0)) fails e and "{e}" == "the work panicked"
 }
