@@ -30,6 +30,7 @@ pub fn open<T>(user: User, stored: Private<T>) -> read T? {
 pub fn draft(db: State, user: User, id: Str) -> Draft {
   check_may_write(user)
   stored = db.drafts.get(id) else fail calls.not_found("There's no such runbook.")
+  if stored.owner != state.leads { panic("every draft belongs to the leads") }
   open(user, stored) else fail calls.not_found()
 }
 

@@ -6,6 +6,10 @@ import ./procedure { Step }
 
 // `steps` is what `written` compiles to.
 pub fn first(written: [DraftStep], steps: [Step]) -> Text? {
+  claim if result is none {
+    every i in 0..steps.size { ticks_earlier_checks(written, i) }
+  }
+
   if steps.is_empty() { return "Add a step first." }
   for index in 0..steps.size {
     if in_step(written, steps, index).first() is some(problem) {
@@ -17,9 +21,17 @@ pub fn first(written: [DraftStep], steps: [Step]) -> Text? {
 }
 
 pub fn in_step(written: [DraftStep], steps: [Step], index: Int) -> List<Text> {
+  claim if result.is_empty() { ticks_earlier_checks(written, index) }
+
   steps[index].blanks.filter_map(name => with_blank(steps, index, name))
     + written[index].details.relies_on.filter_map(id => with_reliance(written, index, id))
     + with_fields(steps, index)
+}
+
+spec fn ticks_earlier_checks(written: [DraftStep], index: Int) -> Bool {
+  every id in written[index].details.relies_on {
+    procedure.earlier_check(written, index, id) is not none
+  }
 }
 
 fn with_blank(steps: [Step], index: Int, name: Str) -> Text? {

@@ -2,6 +2,7 @@
 import ../share/blanks
 import ../share/blanks { Piece }
 import ../share/writing { DraftStep, Heading, Minutes }
+import ./runbook_rules
 
 pub data Field { name: Text, can_wait: Bool }
 
@@ -44,8 +45,14 @@ fn Step.follows_from(self, earlier: [Step]) -> Bool {
 
 // This accepts any draft, so that the editor can show one that still has problems.
 pub fn compile(heading: Heading, written: [DraftStep]) -> Procedure {
+  claim result.steps.size == written.size
+  claim every i in 0..written.size { result.steps[i].is_compiled_from(written, i) }
+
   var steps = List<Step>()
-  for draft in written {
+  for index, draft in written {
+    invariant steps.size == index
+    invariant every i in 0..index { steps[i].is_compiled_from(written, i) }
+
     var step = read_step(draft)
     ticked = draft.details.relies_on.filter_map(id => written.find_where(other => other.id == id))
     step.checks = checks_behind(step.blanks, ticked, steps)
@@ -55,7 +62,27 @@ pub fn compile(heading: Heading, written: [DraftStep]) -> Procedure {
   Procedure { heading, steps }
 }
 
+spec fn Step.is_compiled_from(self, written: [DraftStep], index: Int) -> Bool {
+  @is_read_from(written[index]) and every id in written[index].details.relies_on {
+    if earlier_check(written, index, id) is some(check) { @checks.has(check) }
+  }
+}
+
+spec fn Step.is_read_from(self, draft: DraftStep) -> Bool {
+  runbook_rules.has_wording_of(self, draft)
+    and runbook_rules.lists_its_blanks(self)
+    and @good_for == draft.details.good_for
+}
+
+// Where the step with this id is, if it's a check that comes before `index`.
+pub spec fn earlier_check(written: [DraftStep], index: Int, id: Str) -> Int? {
+  found = try written.find_where(other => other.id == id)
+  if found < index and written[found].details.good_for is not none { found } else { none }
+}
+
 fn read_step(draft: DraftStep) -> Step {
+  claim result.is_read_from(draft)
+
   details = draft.details
   (instruction, command) =
     (blanks.parse(details.instruction.trim()), blanks.parse(details.command.trim()))
@@ -74,6 +101,10 @@ fn read_step(draft: DraftStep) -> Step {
 }
 
 fn checks_behind(used_names: [Text], ticked: [Int], earlier: [Step]) -> List<Int> {
+  claim every i in 0..earlier.size {
+    if earlier[i].is_check() and ticked.has(i) { result.has(i) }
+  }
+
   var checks = List<Int>()
   for index, step in earlier {
     if step.is_check() and (ticked.has(index) or used_names.any(name => step.records(name))) {
@@ -86,6 +117,8 @@ fn checks_behind(used_names: [Text], ticked: [Int], earlier: [Step]) -> List<Int
 }
 
 fn distinct<T: Equal + Copy + Owned>(items: [T]) -> List<T> {
+  claim every item in items { result.has(item) }
+
   var kept = List<T>()
   for item in items {
     if not kept.has(item) { kept.push(item) }

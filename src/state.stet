@@ -11,6 +11,7 @@ import ./procedure { Procedure }
 import ./roles { Role }
 import ./run { Bookmark, Run }
 import ./run_rules
+import ./runbook_rules
 
 // A form shows the message that follows each `where`.
 pub type UserName = Text
@@ -129,6 +130,11 @@ pub State is saved_state.Stored {
     kept_authors = tx.keeps_rule("only a lead can change a runbook", is_unwritten or is_lead)
     proved require kept_authors
 
+    are_for_leads =
+      drafts.all_new_values(before.drafts, row => copy row.owner, owner => owner == leads)
+    kept_drafts = tx.keeps_rule("a draft is saved for leads alone", are_for_leads)
+    proved require kept_drafts
+
     is_numbered = runbooks.all_changes(before.runbooks, (_, old_row, new_row) => {
       was = old_row else return true
       runbook = new_row else return false
@@ -141,6 +147,18 @@ pub State is saved_state.Stored {
     kept_versions =
       tx.keeps_rule("a published version is only replaced by a later one", is_numbered)
     proved require kept_versions
+
+    is_as_written = runbooks.all_changes(before.runbooks, (id, old_row, new_row) => {
+      runbook = new_row else return true
+      steps = runbook.procedure.steps
+      old_row?.version == runbook.version
+        or (before.drafts.get(id)?.read(private_rows.read_as(leads)) == runbook.source
+          and runbook_rules.are_as_written(steps, runbook.source.steps)
+          and steps.all(runbook_rules.lists_its_blanks))
+    })
+
+    kept_needs = tx.keeps_rule("a step is published with all its blanks and checks", is_as_written)
+    proved require kept_needs
 
     is_sound = runbooks.all_changes(
       before.runbooks,

@@ -26,6 +26,17 @@ test "only a lead can change a draft" {
   expect not is_allowed("ann", current => current.drafts.put("1", draft))
 }
 
+test "a draft can't be saved for the whole team to read" {
+  draft = Private(whole_team, example.failover())
+  expect not is_allowed("lea", Role.lead.rank(), current => current.drafts.put("1", draft))
+}
+
+fn shorter_draft() -> Draft {
+  var draft = example.failover()
+  draft.steps.truncate(close)
+  draft
+}
+
 fn first_version() -> Runbook {
   Runbook {
     procedure: example.failover().compiled(),
@@ -36,33 +47,70 @@ fn first_version() -> Runbook {
   }
 }
 
-fn may_publish(role: Role, published: Procedure) -> Bool {
-  runbook = Runbook { ..first_version(), procedure: published }
-  is_allowed("lea", role.rank(), current => current.runbooks.put("1", runbook))
+// Returns the rule that's broken if `published` is saved as the first version of `source`.
+fn broken_by_publishing(published: Procedure, source: Draft, role: Role = :lead) -> Text? {
+  var before = State {}
+  before.drafts.put("1", Private(leads, source))
+  var after = copy before, tx = saved_state.fake_tx("lea", Moment.epoch(), role.rank())
+  after.runbooks.put("1", Runbook { ..first_version(), procedure: published, source })
+  saved_state.run_rules(before, after, edit tx)
+  tx.broken_rule.map(rule => "{rule.text()}")
 }
 
 test "only a lead can publish a runbook" {
-  expect may_publish(:lead, example.failover().compiled())
-  expect not may_publish(:operator, example.failover().compiled())
+  source = example.failover()
+  expect broken_by_publishing(source.compiled(), source) is none
+  expect broken_by_publishing(source.compiled(), source, :operator)
+    == "only a lead can change a runbook"
+}
+
+test "a step is published with all its blanks and checks" {
+  var broken = example.failover().compiled()
+  match each(0..7) {
+    0 => broken.steps[close].blanks = ["Ticket"]  // Its instruction has more.
+    1 => broken.steps[promote].checks = [backup]  // The lead ticked the lag too.
+    2 => broken.steps[lag].good_for = 500
+    3 => broken.steps[close].instruction = [:words(`Close {{Ticket}}`)]
+    4 => broken.steps[close].command.clear()
+    5 => broken.steps.truncate(close)
+    else => broken.steps.push(broken.steps[close])
+  }
+
+  expect broken_by_publishing(broken, example.failover())
+    == "a step is published with all its blanks and checks"
+}
+
+test "a blank that's only in a command has to be listed too" {
+  var source = example.failover()
+  source.steps[close].details.instruction = "Close it."
+  var published = source.compiled()
+  expect broken_by_publishing(published, source) is none
+  published.steps[close].blanks.clear()
+  expect broken_by_publishing(published, source)
+    == "a step is published with all its blanks and checks"
 }
 
 test "a published step needs only what comes before it" {
-  var broken = example.failover().compiled()
+  var source = example.failover()
+  var broken = source.compiled()
   match each(0..5) {
     0 => broken.steps[1].blanks.push("Timeline")  // This is recorded later.
     1 => broken.steps[3].checks = [2]  // This leaves out the check that records its Backup ID.
     2 => broken.steps[1].checks = [2]  // This check comes later.
     3 => broken.steps[1].checks = [0]  // This isn't a check.
-    else => broken.steps.clear()
+    else => {
+      source.steps.clear()
+      broken.steps.clear()
+    }
   }
 
-  expect not may_publish(:lead, broken)
+  expect broken_by_publishing(broken, source) == "a published step needs only what comes before it"
 }
 
 // ## Runs
 
 // Returns the rule that's broken if `user_id` makes this edit to a State that has `saved` as run 1,
-// and the example as runbook 1.
+// and the example as runbook 1, with a shorter draft.
 fn broken_by(
   saved: Run,
   user_id: Str,
@@ -70,6 +118,7 @@ fn broken_by(
   make_edit: fn(edit State, saved_state.Tx),
 ) -> Text? {
   var before = State {}
+  before.drafts.put("1", Private(leads, shorter_draft()))
   before.runbooks.put("1", first_version())
   before.runbooks.put("retired", Runbook { ..first_version(), is_retired: true })
   before.add_run(saved_state.fake_tx("ann", minute(0), 0), "1", saved)
@@ -241,8 +290,7 @@ test "a run can't come to name another runbook or version" {
 
 test "a published version is only replaced by a later one" {
   rule: Text = "a published version is only replaced by a later one"
-  var source = example.failover()
-  source.steps.truncate(close)
+  source = shorter_draft()
   shorter = Runbook {
     ..first_version(),
     procedure: source.compiled(),
@@ -253,6 +301,14 @@ test "a published version is only replaced by a later one" {
   expect broken_by(run_at(lag), "lea", minute(1), (db, _) => db.runbooks.put("1", shorter))
     == if shorter.version == 2 { none } else { some(rule) }
   expect broken_by(run_at(lag), "lea", minute(1), (db, _) => db.runbooks.remove("1")) == rule
+}
+
+test "what's published is the saved draft, and not a copy with a check unticked" {
+  var source = shorter_draft()
+  source.steps[promote].details.relies_on.clear()
+  unticked = Runbook { ..first_version(), procedure: source.compiled(), source, version: 2 }
+  expect broken_by(run_at(lag), "lea", minute(1), (db, _) => db.runbooks.put("1", unticked))
+    == "a step is published with all its blanks and checks"
 }
 
 test "each change to a run is logged for good" {
