@@ -7,7 +7,7 @@ import ./procedure { Step }
 // `steps` is what `written` compiles to.
 pub fn first(written: [DraftStep], steps: [Step]) -> Text? {
   claim if result is none {
-    every i in 0..steps.size { ticks_earlier_checks(written, i) }
+    steps.size > 0 and every i in 0..steps.size { has_no_problem(written, steps, i) }
   }
 
   if steps.is_empty() { return "Add a step first." }
@@ -21,11 +21,21 @@ pub fn first(written: [DraftStep], steps: [Step]) -> Text? {
 }
 
 pub fn in_step(written: [DraftStep], steps: [Step], index: Int) -> List<Text> {
-  claim if result.is_empty() { ticks_earlier_checks(written, index) }
+  claim if result.is_empty() { has_no_problem(written, steps, index) }
 
   steps[index].blanks.filter_map(name => with_blank(steps, index, name))
     + written[index].details.relies_on.filter_map(id => with_reliance(written, index, id))
     + with_fields(steps, index)
+}
+
+spec fn has_no_problem(written: [DraftStep], steps: [Step], index: Int) -> Bool {
+  ticks_earlier_checks(written, index)
+    and has_new_names(steps, index)
+    and every name in steps[index].blanks { steps[..index].any(step => step.records(name)) }
+}
+
+spec fn has_new_names(steps: [Step], index: Int) -> Bool {
+  every field in steps[index].fields { not steps[..index].any(step => step.records(field.name)) }
 }
 
 spec fn ticks_earlier_checks(written: [DraftStep], index: Int) -> Bool {
@@ -58,9 +68,28 @@ fn with_reliance(written: [DraftStep], index: Int, id: Str) -> Text? {
 
 // Names that differ only in case would be told apart by a blank, but not by a tired operator.
 fn with_fields(steps: [Step], index: Int) -> List<Text> {
+  claim if result.is_empty() { has_new_names(steps, index) }
+
   earlier = steps[..index].flat_map(step => step.fields.map(field => unicode.name_key(field.name)))
   var taken = Set.of(earlier), found = List<Text>()
-  for field in steps[index].fields {
+  prove every step in steps[..index] {
+    every field in step.fields {
+      step.fields.map(it => unicode.name_key(it.name)).has(unicode.name_key(field.name))
+    }
+  }
+
+  prove every step in steps[..index] {
+    every field in step.fields { earlier.has(unicode.name_key(field.name)) }
+  }
+
+  for done, field in steps[index].fields {
+    invariant every name in earlier { taken.has(name) }
+    invariant if found.is_empty() {
+      every i in 0..done {
+        not earlier.has(unicode.name_key(steps[index].fields[i].name))
+      }
+    }
+
     name = unicode.name_key(field.name)
     if taken.has(name) { found.push("There's already a value called “{field.name}”.") }
     taken.add(name)

@@ -1,5 +1,6 @@
 import ../share/writing { Heading }
 import ./procedure { draft_step }
+import ./runbook_rules
 
 fn all_problems(written: [DraftStep]) -> List<Text> {
   steps = procedure.compile(Heading { title: "Test" }, written).steps
@@ -54,7 +55,7 @@ test "a draft that shows no problem can be published" (sketches: List<Sketch>) {
 
     compiled = procedure.compile(Heading { title: "Test" }, written)
     if first(written, compiled.steps) is none {
-      expect compiled.is_sound()
+      expect runbook_rules.are_sound(compiled.steps)
     } else {
       _ = written.pop()
     }

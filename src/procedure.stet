@@ -21,37 +21,17 @@ pub data Procedure { heading: Heading, steps: List<Step> }
 pub fn Step.is_check(self) -> Bool { @good_for is not none }
 pub fn Step.records(self, name: Str) -> Bool { @fields.any(field => field.name == name) }
 
-// Whether each step needs only what earlier steps give, and lists every check behind that.
-pub fn Procedure.is_sound(self) -> Bool {
-  for index, step in @steps {
-    if not step.follows_from(@steps[..index]) { return false }
-  }
-
-  not @steps.is_empty()
-}
-
-fn Step.follows_from(self, earlier: [Step]) -> Bool {
-  for name in @blanks {
-    source = earlier.find_where(step => step.records(name)) else return false
-    if earlier[source].is_check() and not @checks.has(source) { return false }
-  }
-
-  @checks.all(
-    index => earlier.get(index) is some(check)
-      and check.is_check()
-      and check.checks.all(behind => @checks.has(behind))
-  )
-}
-
 // This accepts any draft, so that the editor can show one that still has problems.
 pub fn compile(heading: Heading, written: [DraftStep]) -> Procedure {
   claim result.steps.size == written.size
   claim every i in 0..written.size { result.steps[i].is_compiled_from(written, i) }
+  claim every i, step in result.steps { step.has_checks_behind(result.steps, i) }
 
   var steps = List<Step>()
   for index, draft in written {
     invariant steps.size == index
     invariant every i in 0..index { steps[i].is_compiled_from(written, i) }
+    invariant every i in 0..index { steps[i].has_checks_behind(steps, i) }
 
     var step = read_step(draft)
     ticked = draft.details.relies_on.filter_map(id => written.find_where(other => other.id == id))
@@ -72,6 +52,21 @@ spec fn Step.is_read_from(self, draft: DraftStep) -> Bool {
   runbook_rules.has_wording_of(self, draft)
     and runbook_rules.lists_its_blanks(self)
     and @good_for == draft.details.good_for
+}
+
+spec fn Step.has_checks_behind(self, steps: [Step], index: Int) -> Bool {
+  are_complete(@checks, steps, index) and every i in 0..index {
+    if steps[i].is_check() and @blanks.any(name => steps[i].records(name)) { @checks.has(i) }
+  }
+}
+
+// Each is a check that comes before `index`, and brings along the checks that it relies on.
+spec fn are_complete(checks: [Int], steps: [Step], index: Int) -> Bool {
+  every check in checks {
+    0 <= check < index
+      and steps[check].is_check()
+      and every behind in steps[check].checks { checks.has(behind) }
+  }
 }
 
 // Where the step with this id is, if it's a check that comes before `index`.
@@ -101,12 +96,18 @@ fn read_step(draft: DraftStep) -> Step {
 }
 
 fn checks_behind(used_names: [Text], ticked: [Int], earlier: [Step]) -> List<Int> {
-  claim every i in 0..earlier.size {
-    if earlier[i].is_check() and ticked.has(i) { result.has(i) }
+  proved require every i, step in earlier { are_complete(step.checks, earlier, i) }
+  claim are_complete(result, earlier, earlier.size)
+  claim every i, step in earlier {
+    if step.is_check() and (ticked.has(i) or used_names.any(name => step.records(name))) {
+      result.has(i)
+    }
   }
 
   var checks = List<Int>()
   for index, step in earlier {
+    invariant are_complete(checks, earlier, index)
+
     if step.is_check() and (ticked.has(index) or used_names.any(name => step.records(name))) {
       checks.extend(step.checks)
       checks.push(index)
@@ -118,6 +119,7 @@ fn checks_behind(used_names: [Text], ticked: [Int], earlier: [Step]) -> List<Int
 
 fn distinct<T: Equal + Copy + Owned>(items: [T]) -> List<T> {
   claim every item in items { result.has(item) }
+  claim every item in result { items.has(item) }
 
   var kept = List<T>()
   for item in items {

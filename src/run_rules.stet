@@ -4,8 +4,8 @@
 // caught here, and isn't repeated.
 import server/private_rows { Private, Reader }
 import server/saved_state { Tx }
-import ./procedure { Step }
 import ./run { Run, Value }
+import ./runbook_rules { has_field }
 import ./state { Runbook, Runs, State }
 
 pub fn keep(before: Runs, after: Runs, reader: Reader, edit tx: Tx) {
@@ -163,8 +163,6 @@ fn is_from_a_pass(before: Run, after: Run, name: Str, user_id: Str, now: Moment)
       and is_ready(before, index, now)
   })
 }
-
-fn has_field(step: Step, name: Str) -> Bool { step.fields.any(field => field.name == name) }
 
 fn has_just_passed(run: Run, index: Int, user_id: Str, now: Moment) -> Bool {
   run.outcomes.get(index) is some(latest)

@@ -160,11 +160,13 @@ pub State is saved_state.Stored {
     kept_needs = tx.keeps_rule("a step is published with all its blanks and checks", is_as_written)
     proved require kept_needs
 
-    is_sound = runbooks.all_changes(
+    is_sound = runbooks.all_new_values(
       before.runbooks,
-      (_, _, runbook) => runbook?.procedure.is_sound() else true,
+      it => copy it.procedure.steps,
+      steps => runbook_rules.are_sound(steps),
     )
-    tx.guard_rule("a published step needs only what comes before it", is_sound)
+    kept_sound = tx.keeps_rule("a published step needs only what comes before it", is_sound)
+    proved require kept_sound
 
     reader = private_rows.read_as(whole_team)
     run_rules.keep(before.runs, runs, reader, edit tx)

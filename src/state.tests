@@ -93,11 +93,16 @@ test "a blank that's only in a command has to be listed too" {
 test "a published step needs only what comes before it" {
   var source = example.failover()
   var broken = source.compiled()
-  match each(0..5) {
+  match each(0..7) {
     0 => broken.steps[1].blanks.push("Timeline")  // This is recorded later.
     1 => broken.steps[3].checks = [2]  // This leaves out the check that records its Backup ID.
     2 => broken.steps[1].checks = [2]  // This check comes later.
     3 => broken.steps[1].checks = [0]  // This isn't a check.
+    4 => broken.steps[4].fields = broken.steps[1].fields  // This would overwrite a check's value.
+    5 => {
+      broken.steps[2].checks = [1]
+      broken.steps[4].checks = [2]  // This leaves out the check behind its check.
+    }
     else => {
       source.steps.clear()
       broken.steps.clear()
