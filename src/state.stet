@@ -181,5 +181,16 @@ pub State is saved_state.Stored {
     is_log_intact = log.all_old_rows(before.log, _ => false)
     kept_log = tx.keeps_rule("each change to a run is logged for good", is_logged and is_log_intact)
     proved require kept_log
+
+    is_log_true = log.all_changes(before.log, ((id, revision), _, new_row) => {
+      new_row?.read(reader) is some(entry)
+        and entry.by == tx.user_id
+        and entry.at == tx.now
+        and runs.get(id)?.read(reader)?.revision == revision
+        and before.runs.get(id)?.read(reader)?.revision != revision
+    })
+
+    kept_entries = tx.keeps_rule("a log entry is for a change that's being made", is_log_true)
+    proved require kept_entries
   }
 }

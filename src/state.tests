@@ -323,6 +323,27 @@ test "each change to a run is logged for good" {
   expect broken_by(run_at(lag), "ann", minute(1), (db, _) => db.log.remove(("1", 1))) == rule
 }
 
+test "no entry is logged without its change, or under another time" {
+  rule: Text = "a log entry is for a change that's being made"
+  entry = Entry { by: "ann", at: minute(1), event: :handed_over(none), note: "" }
+  for key in [(Text("1"), 0), (Text("1"), 2), (Text("2"), 1)] {
+    expect broken_by(
+      run_at(lag),
+      "ann",
+      minute(1),
+      (db, _) => db.log.put(key, Private(whole_team, entry)),
+    ) == rule
+  }
+
+  now = minute(each(1, 2))
+  broken = broken_by(run_at(lag), "ann", now, (db, _) => {
+    db.runs.put("1", Private(whole_team, Run { ..run_at(lag), status: :waiting, revision: 2 }))
+    db.log.put(("1", 2), Private(whole_team, entry))
+  })
+
+  expect broken == if now == entry.at { none } else { some(rule) }
+}
+
 fn broken_from_screen(revision: Int) -> Text? {
   seen = Seen.of(Bookmark { id: "1", revision })
   put_down = Run { ..run_at(lag), status: :waiting, revision: 1 }
