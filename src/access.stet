@@ -49,6 +49,7 @@ pub fn runbooks(db: State, _user: User) -> List<(Text, Runbook)> { db.runbooks.a
 
 // Everyone who is signed in may read every run, since any of them may have to take it over.
 pub fn any_run(db: State, user: User, id: Str) -> Run {
+  claim succeeds == (db.run(id) is not none)
   claim if succeeds { db.run(id) is some(saved) and identical(result, saved) }
 
   stored = db.runs.get(id) else fail calls.not_found("There's no such run.")
@@ -79,6 +80,10 @@ pub fn holds(user: User, status: Status) -> Bool { status is :held(holder) and h
 // Returns the run if the user holds it, and their screen has shown every change to it. A handover
 // is a change, so what a screen sent before one is refused even if the run has come back since.
 pub fn held_run(db: State, user: User, seen: Seen<Bookmark>) -> Run {
+  claim succeeds
+    == (db.run(seen.value.id) is some(saved)
+      and saved.status == :held(user.id)
+      and saved.revision == seen.value.revision)
   claim if succeeds {
     result.status == :held(user.id) and result.revision == seen.value.revision
   }

@@ -5,6 +5,7 @@ import unicode
 import ../share/blanks { Piece }
 import ../share/recording { Typed }
 import ./procedure { Step }
+import ./run_rules
 
 // A run has room for only one holder, whose user id this is.
 pub type Status = held(Text) | waiting | finished(Moment) | abandoned(Moment)
@@ -48,7 +49,11 @@ pub fn Run.freshness(self, index: Int, now: Moment) -> Freshness {
   if outcome.at <= now + clock_slack and now < until { :fresh(until) } else { :expired }
 }
 
-pub fn Run.is_fresh(self, index: Int, now: Moment) -> Bool { @freshness(index, now) is :fresh(_) }
+pub fn Run.is_fresh(self, index: Int, now: Moment) -> Bool {
+  claim result == run_rules.is_still_good(self, index, now)
+
+  @freshness(index, now) is :fresh(_)
+}
 
 // Whether a step that's still to do relies on this check.
 pub fn Run.still_needs(self, index: Int) -> Bool {
@@ -72,6 +77,11 @@ pub fn Run.values_in(self, step: Step) -> List<Value?> {
 
 // Completes the next step, or passes an earlier check again. `typed` has a text for each field.
 pub fn Run.complete(edit self, index: Int, typed: [Typed], by: Str, now: Moment) {
+  claim succeeds
+    == (run_rules.is_open(old self, index)
+      and run_rules.is_ready(old self, index, now)
+      and fits(typed, (old @steps)[index]))
+
   @check_open(index)
   step = copy @steps[index]
   @check_ready(step, now)
@@ -84,6 +94,12 @@ pub fn Run.complete(edit self, index: Int, typed: [Typed], by: Str, now: Moment)
 
 // Bad news is always welcome, so this doesn't wait for other checks to be fresh.
 pub fn Run.fail_check(edit self, index: Int, by: Str, now: Moment) {
+  claim succeeds
+    == (run_rules.is_open(old self, index) and (old @steps).get(index)?.good_for is not none)
+  claim if succeeds {
+    every later: Moment { not run_rules.is_still_good(self, index, later) }
+  }
+
   @check_open(index)
   if not @steps[index].is_check() { fail calls.invalid("That step isn't a check.") }
   @outcomes[index] = Outcome { has_passed: false, by, at: now, used: @values_in(@steps[index]) }
@@ -128,7 +144,13 @@ fn Run.check_ready(self, step: Step, now: Moment) {
   }
 }
 
+spec fn fits(typed: [Typed], step: Step) -> Bool {
+  typed.size == step.fields.size
+    and every i, field in step.fields { field.can_wait or value_of(typed[i]) is not none }
+}
+
 fn store_values(edit values: Map<Text, Value>, step: Step, typed: [Typed]) {
+  claim succeeds == fits(typed, step)
   claim every name, _ in old values { values.has(name) }
   claim every name, value in values { (old values).get(name) == value or step.records(name) }
 

@@ -172,7 +172,7 @@ fn has_just_passed(run: Run, index: Int, user_id: Str, now: Moment) -> Bool {
 }
 
 // The next step is open, and so is an earlier check that a remaining step relies on.
-fn is_open(run: Run, index: Int) -> Bool {
+pub fn is_open(run: Run, index: Int) -> Bool {
   if index >= run.position { return index == run.position }
   is_check(run, index)
     and run.position <= run.steps.size
@@ -185,18 +185,19 @@ fn is_check(run: Run, index: Int) -> Bool {
 
 fn is_held_by(run: Run, user_id: Str) -> Bool { run.status is :held(holder) and holder == user_id }
 
-fn is_ready(run: Run, index: Int, now: Moment) -> Bool {
+pub fn is_ready(run: Run, index: Int, now: Moment) -> Bool {
   run.steps.get(index) is some(step)
     and step.blanks.all(name => run.values.has(name))
     and step.checks.all(check => is_still_good(run, check, now))
 }
 
-fn is_still_good(run: Run, index: Int, now: Moment) -> Bool {
+pub fn is_still_good(run: Run, index: Int, now: Moment) -> Bool {
   run.steps.get(index) is some(check)
     and check.good_for is some(minutes)
     and run.outcomes.get(index) is some(latest)
     and latest.has_passed
     and now < latest.at + 1m * minutes
+    and latest.at <= now + 1m  // Otherwise the clock has been set back.
     and latest.used == values_in_blanks(run, index)
 }
 

@@ -163,6 +163,8 @@ test "no step is completed with a stale check or an empty blank" {
 
   expect broken_in(run_at(promote), "ann", minute(4), it => force_step(edit it, minute(4))) is none
   expect broken_in(run_at(promote), "ann", minute(5), it => force_step(edit it, minute(5))) == rule
+  expect broken_in(run_at(promote), "ann", minute(-2), it => force_step(edit it, minute(-2)))
+    == rule
   for unready in [failed, outdated, run_at(close)] {
     expect broken_in(unready, "ann", minute(1), it => force_step(edit it, minute(1))) == rule
   }
