@@ -58,3 +58,17 @@ test "an admin can disable another, even the first, but not themselves" with sce
     expect ann.send(Server.people.set_disabled(ann_id, true)) fails e and e.kind is :forbidden
   })
 }
+
+test "a lead can't rename, demote or remove an admin by way of an invitation" with scenarios {
+  play(() => {
+    (lea, admin) = (invited("lea", :lead).0, signed_in("admin"))
+    admin.send(Server.people.invite("cy", "cy@example.com", :admin))
+    everyone = admin.send(Server.people.list())
+    for name in ["admin", "cy"] {
+      expect lea.send(Server.people.invite("Nobody", "{name}@example.com", :operator)) fails _
+      expect lea.send(Server.people.withdraw(id_of(admin, name))) fails _
+    }
+
+    expect admin.send(Server.people.list()) == everyone
+  })
+}

@@ -74,6 +74,14 @@ test "correcting a value outdates just the checks that used it" {
   expect refusal(run, promote, minute(1)) == stale_lag
 }
 
+test "a check counts again if its value is changed back, but only for the time that it had left" {
+  var run = run_at(promote)
+  run.set_value("Replica", "db-3")
+  run.set_value("Replica", "db-2")
+  expect refusal(run, promote, minute(4)) is none
+  expect refusal(run, promote, minute(5)) == stale_lag
+}
+
 test "a step waits for a value that was left for later" {
   var run = run_at(close)
   expect refusal(run, close, minute(1)) == "Ticket is still empty. Fill it in first."
