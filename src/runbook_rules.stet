@@ -1,11 +1,48 @@
-// What a published runbook has to be like, whichever mutation saves it.
+// What may be published, whichever mutation saves it. `State.rules` applies these.
 //
 // The rules about runs go by each step's lists of blanks and checks, and these make sure that the
 // lists leave nothing out. They call nothing in procedure.stet or problems.stet on purpose.
+import server/private_rows { Reader }
+import server/saved_state { Tx }
 import ../share/blanks
 import ../share/blanks { Piece }
 import ../share/writing { DraftStep }
 import ./procedure { Step }
+import ./state { State }
+
+pub fn keep(before: State, after: State, draft_reader: Reader, edit tx: Tx) {
+  is_numbered = after.runbooks.all_changes(before.runbooks, (_, old_row, new_row) => {
+    was = old_row else return true
+    runbook = new_row else return false
+    runbook.version > was.version
+      or (runbook.version == was.version
+        and runbook.procedure == was.procedure
+        and runbook.source == was.source)
+  })
+
+  kept_versions = tx.keeps_rule("a published version is only replaced by a later one", is_numbered)
+  proved require kept_versions
+
+  is_as_written = after.runbooks.all_changes(before.runbooks, (id, old_row, new_row) => {
+    runbook = new_row else return true
+    steps = runbook.procedure.steps
+    old_row?.version == runbook.version
+      or (before.drafts.get(id)?.read(draft_reader) == runbook.source
+        and are_as_written(steps, runbook.source.steps)
+        and steps.all(lists_its_blanks))
+  })
+
+  kept_needs = tx.keeps_rule("a step is published with all its blanks and checks", is_as_written)
+  proved require kept_needs
+
+  is_sound = after.runbooks.all_new_values(
+    before.runbooks,
+    it => copy it.procedure.steps,
+    steps => are_sound(steps),
+  )
+  kept_sound = tx.keeps_rule("a published step needs only what comes before it", is_sound)
+  proved require kept_sound
+}
 
 pub fn lists_its_blanks(step: Step) -> Bool {
   step.instruction.all(piece => is_listed(piece, step.blanks))
@@ -16,7 +53,7 @@ fn is_listed(piece: Piece, names: [Text]) -> Bool {
   if piece is :blank(name) { names.has(name) } else { true }
 }
 
-pub fn are_as_written(steps: [Step], written: [DraftStep]) -> Bool {
+fn are_as_written(steps: [Step], written: [DraftStep]) -> Bool {
   claim result
     == (steps.size == written.size
       and every i in 0..steps.size { is_as_written(steps[i], written[i], written) })

@@ -135,38 +135,7 @@ pub State is saved_state.Stored {
     kept_drafts = tx.keeps_rule("a draft is saved for leads alone", are_for_leads)
     proved require kept_drafts
 
-    is_numbered = runbooks.all_changes(before.runbooks, (_, old_row, new_row) => {
-      was = old_row else return true
-      runbook = new_row else return false
-      runbook.version > was.version
-        or (runbook.version == was.version
-          and runbook.procedure == was.procedure
-          and runbook.source == was.source)
-    })
-
-    kept_versions =
-      tx.keeps_rule("a published version is only replaced by a later one", is_numbered)
-    proved require kept_versions
-
-    is_as_written = runbooks.all_changes(before.runbooks, (id, old_row, new_row) => {
-      runbook = new_row else return true
-      steps = runbook.procedure.steps
-      old_row?.version == runbook.version
-        or (before.drafts.get(id)?.read(private_rows.read_as(leads)) == runbook.source
-          and runbook_rules.are_as_written(steps, runbook.source.steps)
-          and steps.all(runbook_rules.lists_its_blanks))
-    })
-
-    kept_needs = tx.keeps_rule("a step is published with all its blanks and checks", is_as_written)
-    proved require kept_needs
-
-    is_sound = runbooks.all_new_values(
-      before.runbooks,
-      it => copy it.procedure.steps,
-      steps => runbook_rules.are_sound(steps),
-    )
-    kept_sound = tx.keeps_rule("a published step needs only what comes before it", is_sound)
-    proved require kept_sound
+    runbook_rules.keep(before, after, private_rows.read_as(leads), edit tx)
 
     reader = private_rows.read_as(whole_team)
     run_rules.keep(before.runs, runs, reader, edit tx)
