@@ -72,11 +72,6 @@ fn with_fields(steps: [Step], index: Int) -> List<Text> {
 
   earlier = steps[..index].flat_map(step => step.fields.map(field => unicode.name_key(field.name)))
   var taken = Set.of(earlier), found = List<Text>()
-  prove every step in steps[..index] {
-    every field in step.fields {
-      step.fields.map(it => unicode.name_key(it.name)).has(unicode.name_key(field.name))
-    }
-  }
 
   prove every step in steps[..index] {
     every field in step.fields { earlier.has(unicode.name_key(field.name)) }

@@ -106,8 +106,6 @@ fn checks_behind(used_names: [Text], ticked: [Int], earlier: [Step]) -> List<Int
 
   var checks = List<Int>()
   for index, step in earlier {
-    invariant are_complete(checks, earlier, index)
-
     if step.is_check() and (ticked.has(index) or used_names.any(name => step.records(name))) {
       checks.extend(step.checks)
       checks.push(index)

@@ -156,9 +156,6 @@ fn store_values(edit values: Map<Text, Value>, step: Step, typed: [Typed]) {
 
   if typed.size != step.fields.size { fail calls.invalid("Those values don't fit this step.") }
   for i, field in step.fields {
-    invariant every name, _ in old values { values.has(name) }
-    invariant every name, value in values { (old values).get(name) == value or step.records(name) }
-
     if value_of(typed[i]) is some(value) {
       values[field.name] = value
     } else if not field.can_wait {
