@@ -19,7 +19,7 @@
 - Nobody can make a check look newer than it is: its minutes count from when the server recorded it.
 - At most one person holds a run, and only they can record anything in it or end it.
 - After a handover, the previous operator's open screen can't record anything. What it sent is refused even if the run has come back to them since.
-- A run keeps the instructions that it started with, whatever happens to its runbook.
+- A run starts with the instructions of the published version that it names, and keeps them whatever happens to its runbook.
 - A run that has ended never changes, and no run is deleted.
 - Every change to a run is in its log, under the name of whoever made it. Nobody can edit the log.
 
@@ -29,7 +29,7 @@
 
 ## Other rules that a user would notice
 - A check that's good for 10 minutes is stale at exactly 10 minutes.
-- A check also stops counting if a repeat of it fails, or if a value in its instruction changes.
+- A check also stops counting if a repeat of it fails, or if a value in its instruction or command changes. If that value is changed back, the check counts again until its minutes are up.
 - A step that uses a value from a check relies on that check, whether or not the lead ticked it.
 - A check's values change only by repeating the check. The holder can correct any other value, but can't erase it.
 - A lead can let a value be left for later, unless a check records it. A step that needs it waits until it's filled in.
