@@ -82,6 +82,12 @@ pub fn Run.complete(edit self, index: Int, typed: [Typed], by: Str, now: Moment)
       and run_rules.is_ready(old self, index, now)
       and fits(typed, (old @steps)[index]))
 
+  // These are quick to prove here, and the proof for the whole server then has less to find.
+  claim if succeeds { run_rules.completes_only_ready_steps(old self, self, now) }
+  claim if succeeds { run_rules.has_true_stamps(old self, self, by, now) }
+  claim if succeeds { run_rules.records_in_turn(old self, self) }
+  claim if succeeds { run_rules.has_sources(old self, self, by, now) }
+
   @check_open(index)
   step = copy @steps[index]
   @check_ready(step, now)

@@ -16,35 +16,39 @@ pub fn keep(before: Runs, after: Runs, reader: Reader, edit tx: Tx) {
   kept_runs = tx.keeps_rule("a run starts empty, and is never deleted", are_all_there)
   proved require kept_runs
 
-  is_by_holder = all_edits(before, after, reader, (a, b) => respects_holder(a, b, tx.user_id))
+  // A pass over a large run is slow, so the rules are only tried one by one to name a broken one.
+  obeys_all = all_edits(before, after, reader, (a, b) => Rule.all.all(it => obeys(it, a, b, tx)))
+  if obeys_all { return }
+
+  is_by_holder = all_edits(before, after, reader, (a, b) => obeys(:holder, a, b, tx))
   kept_holder = tx.keeps_rule("only its holder records anything in a run", is_by_holder)
   proved require kept_holder
 
-  is_on_course = all_edits(before, after, reader, keeps_its_course)
+  is_on_course = all_edits(before, after, reader, (a, b) => obeys(:course, a, b, tx))
   kept_course = tx.keeps_rule("a run keeps its steps, and takes them in order", is_on_course)
   proved require kept_course
 
-  was_ready = all_edits(before, after, reader, (a, b) => completes_only_ready_steps(a, b, tx.now))
+  was_ready = all_edits(before, after, reader, (a, b) => obeys(:ready, a, b, tx))
   kept_ready = tx.keeps_rule("no step is completed with a stale check or an empty blank", was_ready)
   proved require kept_ready
 
-  is_stamped = all_edits(before, after, reader, (a, b) => has_true_stamps(a, b, tx.user_id, tx.now))
+  is_stamped = all_edits(before, after, reader, (a, b) => obeys(:stamps, a, b, tx))
   kept_stamps = tx.keeps_rule("a step is stamped with who did it, and when", is_stamped)
   proved require kept_stamps
 
-  has_passed = all_edits(before, after, reader, (a, b) => skips_no_step(a, b, tx.user_id, tx.now))
+  has_passed = all_edits(before, after, reader, (a, b) => obeys(:passes, a, b, tx))
   kept_passes = tx.keeps_rule("a run moves on only when its step has just passed", has_passed)
   proved require kept_passes
 
-  is_in_turn = all_edits(before, after, reader, records_in_turn)
+  is_in_turn = all_edits(before, after, reader, (a, b) => obeys(:turns, a, b, tx))
   kept_turns = tx.keeps_rule("no step is undone, or recorded out of turn", is_in_turn)
   proved require kept_turns
 
-  are_all_kept = all_edits(before, after, reader, erases_no_value)
+  are_all_kept = all_edits(before, after, reader, (a, b) => obeys(:values, a, b, tx))
   kept_values = tx.keeps_rule("no value is erased", are_all_kept)
   proved require kept_values
 
-  have_sources = all_edits(before, after, reader, (a, b) => has_sources(a, b, tx.user_id, tx.now))
+  have_sources = all_edits(before, after, reader, (a, b) => obeys(:sources, a, b, tx))
   kept_sources = tx.keeps_rule("a value comes only from the step that records it", have_sources)
   proved require kept_sources
 }
@@ -65,6 +69,21 @@ fn all_edits(before: Runs, after: Runs, reader: Reader, is_allowed: fn(Run, Run)
     (some(was), some(edited)) = (old_row?.read(reader), new_row?.read(reader)) else return true
     is_allowed(was, edited)
   })
+}
+
+type Rule = holder | course | ready | stamps | passes | turns | values | sources
+
+fn obeys(rule: Rule, before: Run, after: Run, tx: Tx) -> Bool {
+  match rule {
+    :holder => respects_holder(before, after, tx.user_id)
+    :course => keeps_its_course(before, after)
+    :ready => completes_only_ready_steps(before, after, tx.now)
+    :stamps => has_true_stamps(before, after, tx.user_id, tx.now)
+    :passes => skips_no_step(before, after, tx.user_id, tx.now)
+    :turns => records_in_turn(before, after)
+    :values => erases_no_value(before, after)
+    :sources => has_sources(before, after, tx.user_id, tx.now)
+  }
 }
 
 // A new run belongs to whoever started it, and has nothing recorded in it.
@@ -104,7 +123,7 @@ fn keeps_its_course(before: Run, after: Run) -> Bool {
 }
 
 // Every step that this change moves past or passes again was ready for that.
-fn completes_only_ready_steps(before: Run, after: Run, now: Moment) -> Bool {
+pub fn completes_only_ready_steps(before: Run, after: Run, now: Moment) -> Bool {
   is_advance_ready = after.position == before.position or is_ready(before, before.position, now)
   is_advance_ready and after.outcomes.all((index, outcome) => {
     before.outcomes.get(index) == outcome or not outcome.has_passed or is_ready(before, index, now)
@@ -112,7 +131,7 @@ fn completes_only_ready_steps(before: Run, after: Run, now: Moment) -> Bool {
 }
 
 // A new outcome says truly who recorded it, when, and with which values.
-fn has_true_stamps(before: Run, after: Run, user_id: Str, now: Moment) -> Bool {
+pub fn has_true_stamps(before: Run, after: Run, user_id: Str, now: Moment) -> Bool {
   after.outcomes.all((index, outcome) => {
     before.outcomes.get(index) == outcome
       or (outcome.at == now
@@ -126,7 +145,7 @@ fn skips_no_step(before: Run, after: Run, user_id: Str, now: Moment) -> Bool {
 }
 
 // Only a check can fail, and the next step can't pass without moving the run on.
-fn records_in_turn(before: Run, after: Run) -> Bool {
+pub fn records_in_turn(before: Run, after: Run) -> Bool {
   are_all_kept = before.outcomes.all((index, _) => after.outcomes.has(index))
   are_all_kept and after.outcomes.all((index, outcome) => {
     is_possible = if outcome.has_passed { index < after.position } else { is_check(before, index) }
@@ -138,7 +157,7 @@ fn erases_no_value(before: Run, after: Run) -> Bool {
   before.values.all((name, _) => after.values.has(name))
 }
 
-fn has_sources(before: Run, after: Run, user_id: Str, now: Moment) -> Bool {
+pub fn has_sources(before: Run, after: Run, user_id: Str, now: Moment) -> Bool {
   after.values.all((name, value) => {
     before.values.get(name) == value
       or may_be_corrected(before, name)
