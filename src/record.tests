@@ -218,3 +218,18 @@ test "a verdict that was chosen for one host isn't kept for another" with test_t
     expect not tab.is_checked("It passed") and tab.is_disabled("Record check")
   })
 }
+
+test "a result that was entered for one host doesn't come back for another" with test_tabs {
+  play(() => {
+    team = team_at(backup)
+    tab = team.ann.open_tab("/runs/{team.id}")
+    tab.click("It passed")
+    tab.type("Backup ID", "bk-of-db-1")
+    tab.click("History")
+    team.ann.send(Server.record.set_value(seen_run(team.ann, team.id), "Primary", "db-9"))
+    tab.visit("/runs/{team.id}")
+    expect instruction(tab).starts_with("Find the newest backup of db-9.")
+    expect tab.is_disabled("Record check") and tab.value("Backup ID") == ""
+    expect tab.has_text(css("#notices"), "bk-of-db-1")
+  })
+}
