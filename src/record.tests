@@ -3,7 +3,7 @@ import test_tabs { BrowserTab, css }
 import server/scenarios { kill, start, wait }
 import ./main { play }
 import ./run { answers, backup, close, hosts, lag, promote }
-import ./runs { do_step, seen_run, team_at }
+import ./runs { Team, do_step, seen_run, team_at }
 
 with scenarios
 
@@ -231,5 +231,63 @@ test "a result that was entered for one host doesn't come back for another" with
     expect instruction(tab).starts_with("Find the newest backup of db-9.")
     expect tab.is_disabled("Record check") and tab.value("Backup ID") == ""
     expect tab.has_text(css("#notices"), "bk-of-db-1")
+  })
+}
+
+type Absence = hidden_tab | back_button | link | reload | closed_tab
+
+// Leaves the run's screen, and returns the tab that shows it again.
+fn leave_while(team: Team, tab: BrowserTab, absence: Absence, meanwhile: fn()) -> BrowserTab {
+  match absence {
+    :hidden_tab | :reload => tab.hide()
+    :back_button | :link => tab.click("History")
+    :closed_tab => tab.close()
+  }
+
+  meanwhile()
+  match absence {
+    :hidden_tab => tab.show()
+    :back_button => tab.back()
+    :link => tab.visit("/runs/{team.id}")
+    :reload => {
+      tab.reload()
+      tab.show()
+    }
+    :closed_tab => return team.ann.open_tab("/runs/{team.id}")
+  }
+
+  tab
+}
+
+test "however its screen was left, a result is only offered for its own host" with test_tabs {
+  play(() => {
+    team = team_at(lag)
+    first = team.ann.open_tab("/runs/{team.id}")
+    first.click("It passed")
+    first.type("Lag", "1s")
+    first.type("What happened", "It was slow to answer.")
+    tab = leave_while(team, first, each(Absence.all), () => {
+      team.ann.send(Server.record.set_value(seen_run(team.ann, team.id), "Replica", "db-3"))
+    })
+
+    expect instruction(tab).starts_with("It passes if db-3")
+    expect tab.is_disabled("Record check") and tab.value("Lag") == ""
+    expect tab.screen().contains("It was slow to answer.")
+  })
+}
+
+test "however its screen was left, a pass is only offered for its check's minutes" with test_tabs {
+  set_time_limit(3m)
+  play(() => {
+    team = team_at(lag)
+    first = team.ann.open_tab("/runs/{team.id}")
+    first.click("It passed")
+    first.type("Lag", "1s")
+    tab = leave_while(team, first, each(Absence.all), () => wait(5m))
+    expect tab.is_disabled("Record check") and not tab.is_checked("It passed")
+
+    wait(1s)
+    pass_check(tab, "Lag", "2s")
+    expect team.shown().position == promote
   })
 }
