@@ -291,3 +291,29 @@ test "however its screen was left, a pass is only offered for its check's minute
     expect team.shown().position == promote
   })
 }
+
+test "a pass that isn't recorded lasts all of its minutes, and a failure lasts longer"
+    with test_tabs {
+  set_time_limit(3m)
+  play(() => {
+    (team, has_passed) = (team_at(lag), each(true, false))
+    tab = team.ann.open_tab("/runs/{team.id}")
+    tab.click(if has_passed { "It passed" } else { "It failed" })
+    _ = leave_while(team, tab, :hidden_tab, () => wait(4m + 55s))
+    expect tab.is_enabled("Record check")
+    wait(6s)
+    expect tab.is_disabled("Record check") == has_passed
+    expect tab.has_text(css(".outcome"), "so make the check again") == has_passed
+  })
+}
+
+test "however its screen was left, a step that isn't a check keeps what was typed" with test_tabs {
+  play(() => {
+    team = team_at(promote)
+    first = team.ann.open_tab("/runs/{team.id}")
+    first.type("Timeline", "7")
+    wait(5s)
+    tab = leave_while(team, first, each(Absence.all), () => wait(5s))
+    expect tab.value("Timeline") == "7"
+  })
+}

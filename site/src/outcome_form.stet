@@ -6,6 +6,8 @@ import ../../src/record
 import ../../src/runs { ShownRun, ShownStep }
 import ./layout { Field }
 
+data Verdict { has_passed: Bool, chosen_at: Moment }
+
 pub view OutcomeForm(run: ShownRun, shown: ShownStep, on.recorded: Int) {
   live decision = calls.deciding_on(run.bookmark)
   live is_check = shown.step.good_for is not none
@@ -14,14 +16,35 @@ pub view OutcomeForm(run: ShownRun, shown: ShownStep, on.recorded: Int) {
 
   // A stale check can appear just as the operator presses a step's button. It starts with no
   // verdict, so that such a press can't pass it.
-  var has_passed: Bool? = none
+  var verdict: Verdict? = none
+
+  // The server counts a check's minutes from when it's recorded, so it would take an old pass for a
+  // new one.
+  live is_too_old = @verdict is some(chosen)
+    and chosen.has_passed
+    and shown.step.good_for is some(minutes)
+    and run.now >= chosen.chosen_at + 1m * minutes
+  live has_passed = if @is_too_old { none } else { @verdict?.has_passed }
   live has_failed = @has_passed == false
+
+  // After Back or a reload, the page refills a form that has the same key. A check's result may be
+  // out of date by then, so its key is never used again, and the page only quotes what was typed.
+  var opened_at = Clock.now()
+  live form_key = if @is_check { @opened_at.ms() } else { shown.index }
 
   // A verdict that was chosen before the run last changed may be about other values.
   task forget_verdict {
     restart on run.bookmark
 
-    @has_passed = none
+    @verdict = none
+  }
+
+  // What a check found on one host says nothing about another.
+  task forget_readings {
+    run while @is_check
+    restart on shown.step.blanks.map(name => copy run.values.get(name))
+
+    @values = List.filled(shown.step.fields.size, "")
   }
 
   fn save() {
@@ -35,7 +58,7 @@ pub view OutcomeForm(run: ShownRun, shown: ShownStep, on.recorded: Int) {
     await on.recorded(index)
   }
 
-  <form class="outcome" key={shown.index} on.submit={await save()}>
+  <form class="outcome" key={@form_key} on.submit={await save()}>
     if @is_check {
       <div class="verdict" role="radiogroup" aria-label="Result">
         for passed in [true, false] {
@@ -44,12 +67,17 @@ pub view OutcomeForm(run: ShownRun, shown: ShownStep, on.recorded: Int) {
               type="radio"
               name="verdict"
               checked={@has_passed == passed}
-              on.change={@has_passed = passed}
+              on.change={@verdict = Verdict { has_passed: passed, chosen_at: run.now }}
             />
             if passed { "It passed" } else { "It failed" }
           </label>
         }
       </div>
+    }
+    if @is_too_old {
+      <p class="alert warning" role="alert">
+        "That result went stale before it was recorded, so make the check again."
+      </p>
     }
     if not @has_failed and not @values.is_empty() {
       <div class="value-fields">
