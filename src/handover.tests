@@ -4,7 +4,7 @@ import server/scenarios { becomes_true, kill, start, wait }
 import ./main { play }
 import ./people
 import ./record { instruction, pass_check }
-import ./run { answers, backup, promote }
+import ./run { answers, backup, promote, repoint }
 import ./runs { Team, do_step, seen_run, team_at }
 
 with scenarios
@@ -202,5 +202,18 @@ test "a press is stopped once if another device has just changed the instruction
     wait(3s)
     pass_check(tab, "Backup ID", "bk-1")
     expect tab.has_text(css("body"), "has changed since") and team.shown().position == backup
+  })
+}
+
+test "a press for a step that a colleague has since done doesn't complete the next" with test_tabs {
+  play(() => {
+    team = team_at(promote)
+    (tab, bo) = (team.ann.open_tab("/runs/{team.id}"), team.bo)
+    bo.send(Server.handover.take_over(seen_run(bo, team.id), "Ann is away"))
+    do_step(bo, team.id, promote)
+    bo.send(Server.handover.hand_over(seen_run(bo, team.id), team.ann_id, ""))
+    wait(2s)
+    tab.click("Complete step")
+    expect team.shown().position == repoint and tab.has_text(css("body"), "has changed since")
   })
 }

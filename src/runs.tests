@@ -1,5 +1,6 @@
 import calls { Seen }
-import server/scenarios { TestClient, anonymous }
+import test_tabs { css }
+import server/scenarios { TestClient, anonymous, wait }
 import ./drafts { written_step }
 import ./main { play }
 import ./people { invited }
@@ -68,5 +69,22 @@ test "a run keeps its steps when its runbook is republished and retired" {
     do_step(ann, id, 0)
     shown = ann.send(Server.runs.show(id))
     expect shown.title == "Database failover" and shown.steps.size == 6 and shown.position == 1
+  })
+}
+
+test "a version that's published under an operator's eyes isn't started unread" with test_tabs {
+  play(() => {
+    Team { lea, bo, runbook_id, .. } = team_at(0)
+    tab = bo.open_tab("/runbooks/{runbook_id}")
+    retitle(lea, runbook_id, "Planned failover")
+    lea.send(Server.runbooks.publish(runbook_id, seen_draft(lea, runbook_id)))
+    wait(2s)
+    tab.click("Start a run")
+    expect tab.address() == "/runbooks/{runbook_id}"
+      and tab.has_text(css("body"), "has changed since")
+
+    wait(1s)
+    tab.click("Start a run")
+    expect tab.has_text(css("hgroup"), "version 2, started")
   })
 }
