@@ -1,5 +1,5 @@
 import tasks
-import test_tabs { css }
+import test_tabs { BrowserTab, css }
 import server/scenarios { becomes_true, kill, start, wait }
 import ./main { play }
 import ./people
@@ -29,19 +29,22 @@ test "after a handover only the new holder can record, even across a restart" {
 type Trip = handed_over | taken_over | put_down
 
 // Ann loses the run, and gets it back just as it was.
-fn go_and_come_back(team: Team, trip: Trip) {
+fn go_and_come_back(team: Team, trip: Trip, away_for: Duration = 0s) {
   (ann, bo, id) = (team.ann, team.bo, team.id)
   match trip {
     :handed_over => {
       hand_to_bo(team)
+      wait(away_for)
       bo.send(Server.handover.hand_over(seen_run(bo, id), team.ann_id, ""))
     }
     :taken_over => {
       bo.send(Server.handover.take_over(seen_run(bo, id), "Ann is away"))
+      wait(away_for)
       ann.send(Server.handover.take_over(seen_run(ann, id), "I'm back"))
     }
     :put_down => {
       ann.send(Server.handover.hand_over(seen_run(ann, id), none, ""))
+      wait(away_for)
       ann.send(Server.handover.take_over(seen_run(ann, id), ""))
     }
   }
@@ -215,5 +218,52 @@ test "a press for a step that a colleague has since done doesn't complete the ne
     wait(2s)
     tab.click("Complete step")
     expect team.shown().position == repoint and tab.has_text(css("body"), "has changed since")
+  })
+}
+
+type Elsewhere = step_done | value_changed | check_repeated | trip(Trip)
+
+// Fills in whichever of the example's steps is showing, and presses its button.
+fn press_on(tab: BrowserTab) {
+  if tab.is_visible("It passed") { tab.click("It passed") }
+  field = css(".value-fields input")
+  if tab.is_visible(field) { tab.type(field, "1") }
+  tab.click(css(".outcome button"))
+}
+
+test "whatever was done on another screen, the next press is stopped once" with test_tabs {
+  play(() => {
+    position = each(backup, promote)
+    team = team_at(position)
+    tab = team.ann.open_tab("/runs/{team.id}")
+    changes: List<Elsewhere> = [:step_done, :value_changed, :check_repeated]
+    match each(changes + Trip.all.map(trip => Elsewhere.trip(trip))) {
+      :step_done => do_step(team.ann, team.id, position)
+      :value_changed =>
+        team.ann.send(Server.record.set_value(seen_run(team.ann, team.id), "Ticket", "OPS-1"))
+      :check_repeated => {
+        team.ann.send(Server.record.fail_check(seen_run(team.ann, team.id), backup, "Too old"))
+        do_step(team.ann, team.id, backup)
+      }
+      :trip(trip) => go_and_come_back(team, trip, away_for: 2s)
+    }
+
+    revision = team.shown().bookmark.revision
+    for saved in [0, 1] {
+      wait(2s)
+      press_on(tab)
+      expect team.shown().bookmark.revision == revision + saved
+    }
+  })
+}
+
+test "a colleague who was watching when they got the run isn't stopped" with test_tabs {
+  play(() => {
+    team = team_at(promote)
+    tab = team.bo.open_tab("/runs/{team.id}")
+    hand_to_bo(team)
+    wait(2s)
+    press_on(tab)
+    expect team.shown().position == repoint
   })
 }
