@@ -259,11 +259,16 @@ test "whatever was done on another screen, the next press is stopped once" with 
 
 test "a colleague who was watching when they got the run isn't stopped" with test_tabs {
   play(() => {
-    team = team_at(promote)
+    team = team_at(backup)
     tab = team.bo.open_tab("/runs/{team.id}")
-    hand_to_bo(team)
+    do_step(team.ann, team.id, backup)
     wait(2s)
-    press_on(tab)
+    hand_to_bo(team)
+    for _ in 0..2 {
+      wait(2s)
+      press_on(tab)
+    }
+
     expect team.shown().position == repoint
   })
 }

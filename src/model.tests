@@ -197,7 +197,7 @@ test "the server takes just the requests that a plain model does" (seed: u32) wi
     var rng = random.new(seed)
     var model = Model { plans: draw_plans(edit rng) }
     ((ann, ann_id), (bo, bo_id)) = (invited("ann"), invited("bo", :lead))
-    id = ann.send(Server.runs.start(publish(bo, model.plans), 1, ""))
+    id = ann.send(Server.runs.start(publish(bo, model.plans), Seen.of(1), ""))
 
     for _ in 0..80 {
       match rng.below(80) {

@@ -1,5 +1,5 @@
 // Starting a run, and showing where it stands.
-import calls
+import calls { Seen }
 import server/backend { Now, Tx, User }
 import ../share/recording { Label }
 import ./access
@@ -42,22 +42,21 @@ export mutation start(
   edit db: State,
   edit tx: Tx,
   runbook_id: Text,
-  version: Int,
+  version: Seen<Int>,
   label: Label,
 ) -> Text {
   runbook =
     access.runbook(db, user, runbook_id) else fail calls.not_found("There's no such runbook.")
   if runbook.is_retired { fail calls.invalid("This runbook has been retired.") }
-  if runbook.version != version {
-    fail calls.invalid(
-      "Version {runbook.version} has just been published. Read it before you start."
-    )
-  }
+  version.check_unchanged(
+    runbook.version,
+    "Version {runbook.version} has just been published. Read it before you start.",
+  )
 
   id = tx.new_id()
   started = Run {
     runbook_id,
-    version,
+    version: runbook.version,
     title: runbook.procedure.heading.title,
     label: label.trim(),
     steps: runbook.procedure.steps,

@@ -30,7 +30,7 @@ pub fn team_at(position: Int) -> Team {
 }
 
 pub fn start_at(operator: TestClient, runbook_id: Str, label: Label, position: Int) -> Text {
-  id = operator.send(Server.runs.start(runbook_id, 1, label))
+  id = operator.send(Server.runs.start(runbook_id, Seen.of(1), label))
   for index in 0..position { do_step(operator, id, index) }
   id
 }
@@ -60,10 +60,10 @@ test "a run keeps its steps when its runbook is republished and retired" {
     lea.send(Server.drafts.delete_step(runbook_id, Seen.of(written_step(lea, runbook_id, close))))
     retitle(lea, runbook_id, "Shorter")
     lea.send(Server.runbooks.publish(runbook_id, seen_draft(lea, runbook_id)))
-    expect ann.send(Server.runs.start(runbook_id, 1, "")) fails e
+    expect ann.send(Server.runs.start(runbook_id, Seen.of(1), "")) fails e
       and e.message.starts_with("Version 2 has just")
     lea.send(Server.runbooks.set_retired(runbook_id, true))
-    expect ann.send(Server.runs.start(runbook_id, 2, "")) fails e
+    expect ann.send(Server.runs.start(runbook_id, Seen.of(2), "")) fails e
       and e.message == "This runbook has been retired."
 
     do_step(ann, id, 0)

@@ -1,15 +1,15 @@
 // The form in which a run's holder says what happened at a step.
-import calls
+import calls { Seen }
 import icons { Icon }
 import ../../share/recording { Note, Typed }
 import ../../src/record
+import ../../src/run { Bookmark }
 import ../../src/runs { ShownRun, ShownStep }
 import ./layout { Field }
 
 data Verdict { has_passed: Bool, chosen_at: Moment }
 
-pub view OutcomeForm(run: ShownRun, shown: ShownStep, on.recorded: Int) {
-  live decision = calls.deciding_on(run.bookmark)
+pub view OutcomeForm(run: ShownRun, shown: ShownStep, seen: Seen<Bookmark>, on.recorded: Int) {
   live is_check = shown.step.good_for is not none
   var values: List<Typed> = List.filled(shown.step.fields.size, "")
   var note: Note = ""
@@ -50,9 +50,9 @@ pub view OutcomeForm(run: ShownRun, shown: ShownStep, on.recorded: Int) {
   fn save() {
     index = shown.index
     if @has_failed {
-      await Server.record.fail_check(@decision.seen, index, @note)
+      await Server.record.fail_check(seen, index, @note)
     } else {
-      await Server.record.complete(@decision.seen, index, @values, @note)
+      await Server.record.complete(seen, index, @values, @note)
     }
 
     await on.recorded(index)

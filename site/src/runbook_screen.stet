@@ -1,4 +1,5 @@
 // A published runbook, from which a run is started.
+import calls
 import router
 import widgets/relative_time { RelativeTime }
 import ../../src/account
@@ -59,10 +60,12 @@ view Runbook(id: Text, runbook: Published, is_lead: Bool) {
 }
 
 view StartForm(id: Text, version: Int) {
+  live decision = calls.deciding_on(version)
+
   <form
     key={id}
     on.submit={
-      run_id = await Server.runs.start(id, version, form)
+      run_id = await Server.runs.start(id, @decision.seen, form)
       router.push("/runs/{run_id}")
     }
   >

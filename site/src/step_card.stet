@@ -1,7 +1,9 @@
 // The one instruction that a run is at: its next step, or a check to repeat first.
+import calls { Seen }
 import icons { Icon }
 import extra/code_view
 import ../../share/blanks
+import ../../src/run { Bookmark }
 import ../../src/runs { ShownRun, ShownStep }
 import ./freshness { FreshnessBadge, stale_checks }
 import ./outcome_form { OutcomeForm }
@@ -9,6 +11,8 @@ import ./step_parts { CheckBadge, Filled }
 
 // `goal` is the run's next step, or a check that the holder has chosen to repeat early.
 pub view Prompt(run: ShownRun, goal: Int, on.recorded: Int, on.fill: Text) {
+  // This outlasts each step's form, so a press that was meant for one step isn't taken for the next.
+  live decision = calls.deciding_on(run.bookmark)
   live detour = stale_checks(run, goal).first()
   live index = @detour else goal
 
@@ -20,6 +24,7 @@ pub view Prompt(run: ShownRun, goal: Int, on.recorded: Int, on.fill: Text) {
       key={@index}
       run={run}
       shown={run.steps[@index]}
+      seen={@decision.seen}
       on.recorded={await on.recorded(value)}
       on.fill={on.fill(value)}
     />
@@ -30,6 +35,7 @@ pub view Prompt(run: ShownRun, goal: Int, on.recorded: Int, on.fill: Text) {
     key={run.position}
     run={run}
     shown={run.steps[run.position]}
+    seen={@decision.seen}
     is_hidden={@index != run.position}
     on.fill={on.fill(value)}
   />
@@ -54,6 +60,7 @@ view SentBack(run: ShownRun, check: ShownStep, goal: Int) {
 view StepCard(
   run: ShownRun,
   shown: ShownStep,
+  seen: Seen<Bookmark>,
   is_hidden: Bool = false,
   on.recorded: Int,
   on.fill: Text,
@@ -98,6 +105,7 @@ view StepCard(
         key={shown.stamp?.at.ms() else 0}
         run={run}
         shown={shown}
+        seen={seen}
         on.recorded={await on.recorded(value)}
       />
     }
