@@ -317,3 +317,16 @@ test "however its screen was left, a step that isn't a check keeps what was type
     expect tab.value("Timeline") == "7"
   })
 }
+
+test "a failure that's being written up isn't lost when another check goes stale" with test_tabs {
+  play(() => {
+    team = team_at(promote)
+    wait(29m + 50s)
+    tab = team.ann.open_tab("/runs/{team.id}")
+    tab.click("It failed")
+    tab.type("What happened", "It's 40 seconds behind.")
+    wait(15s)
+    pass_check(tab, "Backup ID", "bk-8")
+    expect tab.value("What happened") == "It's 40 seconds behind."
+  })
+}
