@@ -330,3 +330,39 @@ test "a failure that's being written up isn't lost when another check goes stale
     expect tab.value("What happened") == "It's 40 seconds behind."
   })
 }
+
+type Detour = backup_expires | primary_changes | backup_chosen
+
+test "whichever form a detour interrupts, its note is there afterwards" with test_tabs {
+  play(() => {
+    // These are a check's first try, its repeat when it's stale or early, and a plain step.
+    (position, is_lag_fresh, is_early) = each(
+      (lag, false, false),
+      (promote, false, false),
+      (promote, true, true),
+      (promote, true, false),
+    )
+
+    team = team_at(position)
+    wait(29m + 50s)
+    if is_lag_fresh { do_step(team.ann, team.id, lag) }
+    tab = team.ann.open_tab("/runs/{team.id}")
+    if is_early { tab.click("Repeat Check replication lag") }
+    tab.type("What happened", "Half a thought")
+    match each(Detour.all) {
+      :backup_expires => wait(15s)
+      :primary_changes => {
+        tab.click("Change Primary")
+        tab.type("Value", "db-9")
+        tab.click("Save value")
+      }
+      :backup_chosen => {}
+    }
+
+    tab.click("Repeat Confirm the backup")
+    expect tab.value("What happened") == ""
+    pass_check(tab, "Backup ID", "bk-8")
+    if is_early { tab.click("Repeat Check replication lag") }
+    expect tab.value("What happened") == "Half a thought"
+  })
+}
