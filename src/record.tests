@@ -174,9 +174,11 @@ test "a check that's repeated early and fails holds the run until it passes" wit
     team = team_at(promote)
     tab = team.ann.open_tab("/runs/{team.id}")
     tab.click("Repeat Check replication lag")
+    tab.click("It passed")
     tab.click("Back to step 4")
     expect instruction(tab).starts_with("Fence")
     tab.click("Repeat Check replication lag")
+    expect tab.is_disabled("Record check")
     tab.click("It failed")
     tab.type("What happened", "It's 40 seconds behind.")
     tab.click("Record check")
@@ -349,7 +351,8 @@ test "whichever form a detour interrupts, its note is there afterwards" with tes
     tab = team.ann.open_tab("/runs/{team.id}")
     if is_early { tab.click("Repeat Check replication lag") }
     tab.type("What happened", "Half a thought")
-    match each(Detour.all) {
+    detour = each(Detour.all)
+    match detour {
       :backup_expires => wait(15s)
       :primary_changes => {
         tab.click("Change Primary")
@@ -362,7 +365,12 @@ test "whichever form a detour interrupts, its note is there afterwards" with tes
     tab.click("Repeat Confirm the backup")
     expect tab.value("What happened") == ""
     pass_check(tab, "Backup ID", "bk-8")
-    if is_early { tab.click("Repeat Check replication lag") }
+    if is_early {
+      tab.click("Repeat Check replication lag")
+    } else if is_lag_fresh and detour is :primary_changes {
+      pass_check(tab, "Lag", "1s")  // This uses the primary too.
+    }
+
     expect tab.value("What happened") == "Half a thought"
   })
 }

@@ -9,7 +9,7 @@ import ./layout { Field }
 
 data Verdict { has_passed: Bool, chosen_at: Moment }
 
-pub view OutcomeForm(run: ShownRun, shown: ShownStep, seen: Seen<Bookmark>, on.recorded: Int) {
+pub view OutcomeForm(run: ShownRun, shown: ShownStep, seen: Seen<Bookmark>, is_hidden: Bool, on.recorded: Int) {
   live is_check = shown.step.good_for is not none
   var values: List<Typed> = List.filled(shown.step.fields.size, "")
   var note: Note = ""
@@ -32,9 +32,10 @@ pub view OutcomeForm(run: ShownRun, shown: ShownStep, seen: Seen<Bookmark>, on.r
   var opened_at = Clock.now()
   live form_key = if @is_check { @opened_at.ms() } else { shown.index }
 
-  // A verdict that was chosen before the run last changed may be about other values.
+  // A verdict that was chosen before the run last changed may be about other values. A check that
+  // has been hidden comes back with none too.
   task forget_verdict {
-    restart on run.bookmark
+    restart on run.bookmark, is_hidden
 
     @verdict = none
   }

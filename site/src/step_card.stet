@@ -16,29 +16,33 @@ pub view Prompt(run: ShownRun, goal: Int, on.recorded: Int, on.fill: Text) {
   live detour = stale_checks(run, goal).first()
   live index = @detour else goal
 
+  // A card that a detour interrupts is hidden and not removed, so that it keeps what was typed.
+  var visited = Set<Int>()
+  live cards = run.steps.filter(
+    it => it.index == @index
+      or it.index == run.position
+      or (it.is_still_needed and @visited.has(it.index))
+  )
+
+  task note_visit {
+    restart on @index
+
+    @visited.add(@index)
+  }
+
   if @detour is some(check) {
     <SentBack run={run} check={run.steps[check]} goal={goal}/>
   }
-  if @index != run.position {
+  for shown in @cards {
     <StepCard
-      key={@index}
       run={run}
-      shown={run.steps[@index]}
+      shown={shown}
       seen={@decision.seen}
+      is_hidden={shown.index != @index}
       on.recorded={await on.recorded(value)}
       on.fill={on.fill(value)}
     />
   }
-
-  // During a detour the next step is hidden and not removed, so that it keeps what was typed.
-  <StepCard
-    key={run.position}
-    run={run}
-    shown={run.steps[run.position]}
-    seen={@decision.seen}
-    is_hidden={@index != run.position}
-    on.fill={on.fill(value)}
-  />
 }
 
 view SentBack(run: ShownRun, check: ShownStep, goal: Int) {
@@ -61,7 +65,7 @@ view StepCard(
   run: ShownRun,
   shown: ShownStep,
   seen: Seen<Bookmark>,
-  is_hidden: Bool = false,
+  is_hidden: Bool,
   on.recorded: Int,
   on.fill: Text,
 ) {
@@ -106,6 +110,7 @@ view StepCard(
         run={run}
         shown={shown}
         seen={seen}
+        is_hidden={is_hidden}
         on.recorded={await on.recorded(value)}
       />
     }
