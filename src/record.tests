@@ -374,3 +374,17 @@ test "whichever form a detour interrupts, its note is there afterwards" with tes
     expect tab.value("What happened") == "Half a thought"
   })
 }
+
+test "Back doesn't give a check its minutes again when the network is down" with test_tabs {
+  play(() => {
+    team = team_at(promote)
+    wait(4m + 50s)
+    tab = team.ann.open_tab("/runs/{team.id}")
+    _ = leave_while(team, tab, :back_button, () => {
+      wait(1m)
+      tab.set_network(:offline)
+    })
+
+    expect instruction(tab) == "It passes if db-2 is less than 5 seconds behind db-1."
+  })
+}
