@@ -62,3 +62,12 @@ test "runs that have ended leave the board, and can be found in the history" wit
     expect second.total == 2 and second.rows.map(row => copy row.label) == ["Billing"]
   })
 }
+
+test "the header's link leads from a run back to the board" with test_tabs {
+  play(() => {
+    team = team_at(backup)
+    tab = team.ann.open_tab("/runs/{team.id}")
+    tab.click("Runs")
+    expect tab.address() == "/"
+  })
+}
