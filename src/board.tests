@@ -71,3 +71,16 @@ test "the header's link leads from a run back to the board" with test_tabs {
     expect tab.address() == "/"
   })
 }
+
+test "each of the header's links leads to a screen of its own, and is marked there" with test_tabs {
+  play(() => {
+    tab = team_at(backup).lea.open_tab("/account")
+    headings = tab.texts(css("nav a")).map(link => {
+      tab.click(css("nav a", text: link))
+      expect tab.texts(css("nav [aria-current]")) == [link]
+      tab.texts(css("h1")).join(" AND ")
+    })
+
+    expect headings == ["Runs under way", "Runbooks", "History", "People"]
+  })
+}
