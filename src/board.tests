@@ -75,9 +75,9 @@ test "the header's link leads from a run back to the board" with test_tabs {
 test "each of the header's links leads to a screen of its own, and is marked there" with test_tabs {
   play(() => {
     tab = team_at(backup).lea.open_tab("/account")
-    headings = tab.texts(css("nav a")).map(link => {
-      tab.click(css("nav a", text: link))
-      expect tab.texts(css("nav [aria-current]")) == [link]
+    headings = tab.texts(css("header nav a")).map(link => {
+      tab.click(css("header nav a", text: link))
+      expect tab.texts(css("header nav [aria-current]")) == [link]
       tab.texts(css("h1")).join(" AND ")
     })
 

@@ -17,11 +17,11 @@ pub view Shell(children: view()) in Layout {
     <header>
       <a class="brand" href="/"><Icon name={icons.clipboard_check}/>"Fresh Checks"</a>
       <nav>
-        <NavLink section=""><Icon name={icons.activity}/>"Runs"</NavLink>
-        <NavLink section="runbooks"><Icon name={icons.book_open}/>"Runbooks"</NavLink>
-        <NavLink section="history"><Icon name={icons.history}/>"History"</NavLink>
+        <NavLink href="/" section="runs"><Icon name={icons.activity}/>"Runs"</NavLink>
+        <NavLink href="/runbooks" section="runbooks"><Icon name={icons.book_open}/>"Runbooks"</NavLink>
+        <NavLink href="/history" section="history"><Icon name={icons.history}/>"History"</NavLink>
         if @is_lead {
-          <NavLink section="people"><Icon name={icons.users}/>"People"</NavLink>
+          <NavLink href="/people" section="people"><Icon name={icons.users}/>"People"</NavLink>
         }
       </nav>
       <div class="row">
@@ -38,11 +38,10 @@ pub view Shell(children: view()) in Layout {
   <tooltips.Tooltips/>
 }
 
-view NavLink(section: Str, children: view()) {
-  live first = router.segments().first() else ""
-  live is_current = @first == section or (@first == "runs" and section.is_empty())
+view NavLink(href: Href, section: Str, children: view()) {
+  live is_current = (router.segments().first() else "runs") == section
 
-  <a href="/{section}" aria-current={if @is_current { "page" }}>
+  <a href={href} aria-current={if @is_current { "page" }}>
     children()
   </a>
 }
