@@ -1,9 +1,10 @@
 import tasks
+import test_server { NetworkMode }
 import test_tabs { BrowserTab, css }
-import server/scenarios { kill, start, wait }
+import server/scenarios { kill, move_clock, start, wait }
 import ./main { play }
 import ./run { answers, backup, close, hosts, lag, promote }
-import ./runs { Team, do_step, seen_run, team_at }
+import ./runs { Team, do_step, seen_run, start_at, team_at }
 
 with scenarios
 
@@ -386,5 +387,34 @@ test "Back doesn't give a check its minutes again when the network is down" with
     })
 
     expect instruction(tab) == "It passes if db-2 is less than 5 seconds behind db-1."
+  })
+}
+
+test "wherever an operator has been, a countdown goes on from the true time" with test_tabs {
+  play(() => {
+    team = team_at(promote)
+    _ = start_at(team.ann, team.runbook_id, "Billing", backup)
+    tab = team.ann.open_tab("/runs/{team.id}")
+    (is_at_other_run, network) = (each(false, true), each(NetworkMode.ok, NetworkMode.offline))
+    tab.click("Runs")
+    wait(20s)
+    if is_at_other_run { tab.click(css(".run-card", showing: "Billing")) }
+    wait(20s)
+    tab.set_network(network)
+    if is_at_other_run { tab.back() }
+    tab.back()
+    wait(5700ms)  // The page's clock ticks twice a second, so this keeps clear of a whole one.
+    expect tab.texts(css(".checks .badge")) == ["29:15 left", "4:15 left"]
+  })
+}
+
+test "a countdown follows the server when its clock is set back" with test_tabs {
+  play(() => {
+    team = team_at(backup)
+    first = team.ann.open_tab("/runs/{team.id}")
+    tab = leave_while(team, first, each(Absence.all), () => move_clock(-1h))
+    wait(3s)
+    pass_check(tab, "Backup ID", "bk-1")
+    expect tab.texts(css(".checks .badge")) == ["30:00 left"]
   })
 }
