@@ -3,18 +3,25 @@ import icons { Icon }
 import ../../src/run { Freshness }
 import ../../src/runs { ShownRun }
 
+// How far the server's clock is ahead of the device's. This outlasts a screen.
+var server_lead: Duration? = none
+
 // The server's time, carried on from its last `reading`. Only the pace of the device's clock
 // matters.
 pub helper server_clock(reading: Moment) {
+  var first_reading = reading
   var carried = reading
   pub live now = max(@carried, reading)
 
   task tick {
     restart on reading
 
-    received = Clock.now()
+    // Back begins a screen with its last results, so a first reading may be minutes old.
+    var lead = reading - Clock.now()
+    if reading == @first_reading and @server_lead is some(known) { lead = max(lead, known) }
+    @server_lead = lead
     loop {
-      @carried = reading + (Clock.now() - received)
+      @carried = Clock.now() + lead
       await sleep(500ms)
     }
   }
