@@ -161,3 +161,22 @@ test "a lead unticks a check that has been deleted" with test_tabs {
     expect tab.is_visible("Add a step") and tab.count(css(".alert.danger")) == 0
   })
 }
+
+test "picking a value inside a blank that's already closed doesn't close it again" with test_tabs {
+  play(() => {
+    lea = invited("lea", :lead).0
+    tab = lea.open_tab("/runbooks/{lea.send(Server.drafts.create_example())}/draft/new-step")
+    tab.type("Command to copy", `fence {{}} -f`)
+    for key in "left left left left left r e enter".split(' ') { tab.press(key) }
+    expect tab.value("Command to copy") == `fence {{Replica}} -f`
+  })
+}
+
+test "no value is offered after a plain pair of braces" with test_tabs {
+  play(() => {
+    lea = invited("lea", :lead).0
+    tab = lea.open_tab("/runbooks/{lea.send(Server.drafts.create_example())}/draft/new-step")
+    tab.type("Command to copy", `inspect -f {{{{`)
+    expect not tab.is_visible(css("[role=option]"))
+  })
+}
