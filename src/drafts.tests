@@ -180,3 +180,31 @@ test "no value is offered after a plain pair of braces" with test_tabs {
     expect not tab.is_visible(css("[role=option]"))
   })
 }
+
+// What a lead may have written on each side of a blank.
+table Surroundings | before: Str        | after: Str {
+  nothing          | ""                 | ""
+  accents          | "é "               | " à"
+  other_blanks     | `{{Primary}}`      | `{{Ticket}}`
+  json             | `{"to":{"host":`   | `}}`
+  json_with_more   | `{"to":{"host":"`  | `","port":1}}`
+  template         | `-f '{{{{.State}}` | `{{{{.Id}}'`
+  in_template      | `{{{{`             | `}}`
+}
+
+test "picking a value makes just that blank, and leaves what's round it" with test_tabs {
+  play(() => {
+    lea = invited("lea", :lead).0
+    tab = lea.open_tab("/runbooks/{lea.send(Server.drafts.create_example())}/draft/new-step")
+    for text in Surroundings.all {
+      for rest_of_blank in ["", `}}`, `imary }}`] {
+        after: Text = "{rest_of_blank}{text.after}"
+        tab.type("Command to copy", text.before + `{{r` + after)
+        for _ in 0..after.char_count() { tab.press("left") }
+        tab.press("e")
+        tab.press("enter")
+        expect tab.value("Command to copy") == text.before + `{{Replica}}` + text.after
+      }
+    }
+  })
+}
