@@ -18,7 +18,7 @@ pub view BlanksField(label: Str, names: List<Text>, edit wording: Draft<Wording>
   fn insert(name: Str) {
     dropped = blanks.opening.size + (@begun else return).size
     start = "{@before_caret.first_bytes(@before_caret.size - dropped)}{blanks.written(name)}"
-    editing.enter(edit @wording, "{start}{@wording.text()[@before_caret.size..]}")
+    editing.enter(edit @wording, "{start}{after_blank(@wording.text(), @before_caret.size)}")
     @caret = start.size
     Window.place_caret("blanks-{@id}", start)
   }
@@ -49,7 +49,19 @@ pub view BlanksField(label: Str, names: List<Text>, edit wording: Draft<Wording>
 
 // Returns what follows the last opening of a blank, unless that blank has been closed.
 fn unfinished_name(text: Str) -> Text? {
-  parts = text.split_text(blanks.opening).list()
+  unescaped = try text.split_text(blanks.escaped_opening).list().last()
+  parts = unescaped.split_text(blanks.opening).list()
   last = try parts.last()
   if parts.size == 1 or last.contains(blanks.closing) { none } else { Text(last) }
+}
+
+// Returns what follows the blank that the caret is in. If the text has opened more braces than it
+// closes, that blank is a new one, and a closing further on belongs to something else, such as JSON.
+fn after_blank(text: Str, caret: Size) -> Text {
+  plain = text.replace(blanks.escaped_opening, blanks.opening)
+  is_closed = plain.bytes.count(byte => byte == '{') <= plain.bytes.count(byte => byte == '}')
+  match text[caret..].cut_text(blanks.closing) {
+    (rest_of_name, some(after)) if is_closed and not rest_of_name.has('{') => after
+    else => text[caret..]
+  }
 }
