@@ -82,6 +82,17 @@ test "a failed check and an abandoned run need a reason, and the run then takes 
   })
 }
 
+test "a value or a reason that nobody can see is empty" {
+  play(() => {
+    team = team_at(hosts)
+    seen = seen_run(team.ann, team.id)
+    expect team.ann.send(Server.record.complete(seen, hosts, ["\u{200e}", "db-2", ""], "")) fails e
+      and e.message == "Enter a value for Primary."
+    expect team.ann.send(Server.record.abandon(seen, "\u{200b}")) fails e
+      and e.message.starts_with("Say why")
+  })
+}
+
 // ## Through the page
 
 pub fn instruction(tab: BrowserTab) -> Text { tab.texts(css(".instruction")).join(" AND ") }

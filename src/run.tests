@@ -114,6 +114,7 @@ test "no step is skipped, and only a check that's still needed is repeated" {
 }
 
 expect Typed.of("db-1\nrm -rf /") is none
+expect Typed.of("db-1\u{2028}rm -rf /") is none
 
 type Mishap = pause(minutes: u8) | fail_step(index: u8) | new_primary | new_replica | carry_on
 
