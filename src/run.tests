@@ -116,6 +116,40 @@ test "no step is skipped, and only a check that's still needed is repeated" {
 expect Typed.of("db-1\nrm -rf /") is none
 expect Typed.of("db-1\u{2028}rm -rf /") is none
 
+fn characters_with(property: Str) -> List<Char> {
+  var found = List<Char>()
+  for range in (unicode.property_ranges(property) else panic("no such property")).chunks(2) {
+    for code in range[0]..=range[1] { found.push(Char.of(u32(code)) else panic("a surrogate")) }
+  }
+
+  found
+}
+
+test "a value has to have a character that can be seen, and any one will do" {
+  (property, is_seen) = each(
+    ("Space_Separator", false),
+    ("Default_Ignorable_Code_Point", false),
+    ("Punctuation", true),
+    ("Symbol", true),
+    ("Number", true),
+    ("Cased_Letter", true),
+  )
+
+  unfilled = run_at(backup)
+  for character in characters_with(property) {
+    var run = copy unfilled
+    run.set_value("Ticket", " {character}") catch _ {}
+    run.complete(backup, ["{character} "], "ann", minute(0)) catch _ {}
+    expect run.values.has("Ticket") == is_seen and (run.position == lag) == is_seen
+  }
+}
+
+test "a value has no line break or control character of any kind" {
+  for character in characters_with(each("Control", "Line_Separator", "Paragraph_Separator")) {
+    expect Typed.of("a{character}b") is none
+  }
+}
+
 type Mishap = pause(minutes: u8) | fail_step(index: u8) | new_primary | new_replica | carry_on
 
 // This does what the screen asks for: the first stale check, or else the next step.
