@@ -5,7 +5,7 @@ import server/backend { Tx, User }
 import ../share/recording { Note, Typed }
 import ./access
 import ./events { Event, Reading, Report, ValueChange }
-import ./run { Bookmark, Run }
+import ./run { Bookmark, Run, looks_empty }
 import ./state { State }
 
 // `values` has a text for each of the step's fields.
@@ -68,7 +68,7 @@ export mutation abandon(user: User, edit db: State, edit tx: Tx, seen: Seen<Book
 }
 
 pub fn check_given(note: Str, message: Str) {
-  if unicode.trim(note).is_empty() { fail calls.invalid(message, field: "note") }
+  if looks_empty(note) { fail calls.invalid(message, field: "note") }
 }
 
 fn report_on(held: Run, index: Int) -> Report {

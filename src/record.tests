@@ -86,7 +86,7 @@ test "a value or a reason that nobody can see is empty" {
   play(() => {
     team = team_at(hosts)
     seen = seen_run(team.ann, team.id)
-    expect team.ann.send(Server.record.complete(seen, hosts, ["\u{200e}", "db-2", ""], "")) fails e
+    expect team.ann.send(Server.record.complete(seen, hosts, ["\u{ad}", "db-2", ""], "")) fails e
       and e.message == "Enter a value for Primary."
     expect team.ann.send(Server.record.abandon(seen, "\u{200b}")) fails e
       and e.message.starts_with("Say why")

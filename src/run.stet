@@ -170,4 +170,11 @@ fn store_values(edit values: Map<Text, Value>, step: Step, typed: [Typed]) {
   }
 }
 
-fn value_of(typed: Str) -> Value? { Value.of(Text(unicode.trim(typed))) }
+fn value_of(typed: Str) -> Value? {
+  if looks_empty(typed) { none } else { Value.of(Text(unicode.trim(typed))) }
+}
+
+// Unlike `is_blank`, this knows every invisible character, such as a soft hyphen.
+pub fn looks_empty(text: Str) -> Bool {
+  unicode.trim_where(text, it => it.is_space() or unicode.is_default_ignorable(it)).is_empty()
+}

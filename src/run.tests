@@ -115,6 +115,7 @@ test "no step is skipped, and only a check that's still needed is repeated" {
 
 expect Typed.of("db-1\nrm -rf /") is none
 expect Typed.of("db-1\u{2028}rm -rf /") is none
+expect Typed.of("\u{200e}") is none and Typed.of("db-\u{202e}12") is none
 
 fn characters_with(property: Str) -> List<Char> {
   var found = List<Char>()
@@ -138,8 +139,11 @@ test "a value has to have a character that can be seen, and any one will do" {
   unfilled = run_at(backup)
   for character in characters_with(property) {
     var run = copy unfilled
-    run.set_value("Ticket", " {character}") catch _ {}
-    run.complete(backup, ["{character} "], "ann", minute(0)) catch _ {}
+    if Typed.of(" {character}") is some(typed) {
+      run.set_value("Ticket", typed) catch _ {}
+      run.complete(backup, [typed], "ann", minute(0)) catch _ {}
+    }
+
     expect run.values.has("Ticket") == is_seen and (run.position == lag) == is_seen
   }
 }
