@@ -283,3 +283,31 @@ test "what a holder had typed can still be read once they've handed over" with t
     expect tab.screen().contains("It's fenced, but not promoted.")
   })
 }
+
+test "however a run is lost, what was typed can be read but not recorded" with test_tabs {
+  play(() => {
+    (position, field) = each((backup, "Backup ID"), (promote, "Timeline"))
+    team = team_at(position)
+    tab = team.ann.open_tab("/runs/{team.id}")
+    tab.type(field, "x-41")
+    tab.type("What happened", "Half done")
+    trip = each(Trip.all)
+    if trip is :taken_over {
+      team.bo.send(Server.handover.take_over(seen_run(team.bo, team.id), "Ann is away"))
+    } else {
+      tab.click("Hand over…")
+      if trip is :handed_over { tab.type("To", "bo") }
+      tab.click("Hand over")
+    }
+
+    wait(2s)
+    expect tab.screen().contains("x-41") and tab.screen().contains("Half done")
+    expect tab.count(css("form")) == 0
+
+    // If the run comes back, a check has to be made afresh.
+    team.ann.send(Server.handover.take_over(seen_run(team.ann, team.id), "I'm back"))
+    wait(2s)
+    expect tab.value("What happened") == "Half done"
+    expect tab.value(field) == if position == backup { "" } else { "x-41" }
+  })
+}
