@@ -2,6 +2,7 @@
 import calls { Seen }
 import icons { Icon }
 import ../../share/recording { Note, Typed }
+import ../../src/procedure
 import ../../src/record
 import ../../src/run { Bookmark }
 import ../../src/runs { ShownRun, ShownStep }
@@ -40,9 +41,10 @@ pub view OutcomeForm(run: ShownRun, shown: ShownStep, seen: Seen<Bookmark>, is_h
     @verdict = none
   }
 
-  // What a check found on one host says nothing about another.
+  // What a check found on one host says nothing about another. Whoever gets a run back starts
+  // afresh too.
   task forget_readings {
-    run while @is_check
+    run while @is_check and run.standing is :mine
     restart on shown.step.blanks.map(name => copy run.values.get(name))
 
     @values = List.filled(shown.step.fields.size, "")
@@ -59,6 +61,10 @@ pub view OutcomeForm(run: ShownRun, shown: ShownStep, seen: Seen<Bookmark>, is_h
     await on.recorded(index)
   }
 
+  if run.standing is not :mine {
+    <Unrecorded fields={shown.step.fields} values={@values} note={@note}/>
+    return
+  }
   <form class="outcome" key={@form_key} on.submit={await save()}>
     if @is_check {
       <div class="verdict" role="radiogroup" aria-label="Result">
@@ -110,4 +116,14 @@ pub view OutcomeForm(run: ShownRun, shown: ShownStep, seen: Seen<Bookmark>, is_h
       </button>
     </footer>
   </form>
+}
+
+// What someone had typed when the run left their hands.
+view Unrecorded(fields: [procedure.Field], values: [Typed], note: Str) {
+  if note.is_blank() and values.all(it => it.is_blank()) { return }
+  <div class="stack briefing">
+    <small class="muted">"You hadn't recorded this, so only you can see it."</small>
+    for i, typed in values if not typed.is_blank() key i { <p>"{fields[i].name}: {typed}"</p> }
+    <p class="prose">{note}</p>
+  </div>
 }

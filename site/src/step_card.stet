@@ -104,7 +104,7 @@ view StepCard(
         }
       </div>
     }
-    if run.standing is :mine and @empty.is_empty() {
+    if @empty.is_empty() {
       <OutcomeForm
         key={shown.stamp?.at.ms() else 0}
         run={run}
