@@ -48,15 +48,25 @@ function largestStep(index) {
   };
 }
 
-async function publishLargest() {
+// Returns what publishing or discarding the draft takes, which has all of its steps.
+async function writeLargest(changes = {}) {
   const id = await call("drafts/create", { heading: { title: "Largest", summary: "" } });
   for (let index = 0; index < 100; index++) {
-    await call("drafts/add_step", { id, details: largestStep(index) });
+    await call("drafts/add_step", { id, details: { ...largestStep(index), ...changes } });
   }
   const draft = await call("drafts/review", { id });
   const seen = { heading: draft.heading, steps: draft.steps.map((step) => step.preview) };
-  await call("runbooks/publish", { id, seen });
-  return id;
+  return { id, seen };
+}
+
+async function publishLargest(changes) {
+  const draft = await writeLargest(changes);
+  await call("runbooks/publish", draft);
+  return draft.id;
+}
+
+function filledWith(text) {
+  return { instruction: "".padEnd(2000, text), command: "".padEnd(2000, text) };
 }
 
 async function runToEnd(runbook_id) {
@@ -78,6 +88,7 @@ try {
   await waitForServer();
   await call("account/sign_in", admin);
   await runToEnd(await publishLargest());
+  await publishLargest(filledWith("\x1b")); // JSON takes six bytes for each of these.
 } finally {
   if (server.kill()) await once(server, "exit");
   rmSync(data, { recursive: true });
