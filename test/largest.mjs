@@ -89,6 +89,11 @@ try {
   await call("account/sign_in", admin);
   await runToEnd(await publishLargest());
   await publishLargest(filledWith("\x1b")); // JSON takes six bytes for each of these.
+
+  // Each blank takes more, and so does the text between two, even in a draft that has problems.
+  for (const text of ["{{v0-0}}\x1b", "{{}}\x1b", "{{\x1b"]) {
+    await call("runbooks/discard_draft", await writeLargest(filledWith(text)));
+  }
 } finally {
   if (server.kill()) await once(server, "exit");
   rmSync(data, { recursive: true });
