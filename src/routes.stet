@@ -18,6 +18,7 @@ import ./state { database }
 pub fn config() -> http.Config {
   http.Config {
     logged_params: ["id"],  // The log shows each mutation's id, so it mustn't be a secret.
+    max_body: 5_000_000,    // Publishing or discarding a draft sends all of it.
   }
 }
 

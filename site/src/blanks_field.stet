@@ -56,7 +56,8 @@ fn unfinished_name(text: Str) -> Text? {
 }
 
 // Returns what follows the blank that the caret is in. If the text has opened more braces than it
-// closes, that blank is a new one, and a closing further on belongs to something else, such as JSON.
+// closes, that blank is a new one, and a closing further on belongs to something else, such as
+// JSON.
 fn after_blank(text: Str, caret: Size) -> Text {
   plain = text.replace(blanks.escaped_opening, blanks.opening)
   is_closed = plain.bytes.count(byte => byte == '{') <= plain.bytes.count(byte => byte == '}')

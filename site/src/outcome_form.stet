@@ -10,7 +10,13 @@ import ./layout { Field }
 
 data Verdict { has_passed: Bool, chosen_at: Moment }
 
-pub view OutcomeForm(run: ShownRun, shown: ShownStep, seen: Seen<Bookmark>, is_hidden: Bool, on.recorded: Int) {
+pub view OutcomeForm(
+  run: ShownRun,
+  shown: ShownStep,
+  seen: Seen<Bookmark>,
+  is_hidden: Bool,
+  on.recorded: Int,
+) {
   live is_check = shown.step.good_for is not none
   var values: List<Typed> = List.filled(shown.step.fields.size, "")
   var note: Note = ""

@@ -18,7 +18,9 @@ pub view Shell(children: view()) in Layout {
       <a class="brand" href="/"><Icon name={icons.clipboard_check}/>"Fresh Checks"</a>
       <nav>
         <NavLink href="/" section="runs"><Icon name={icons.activity}/>"Runs"</NavLink>
-        <NavLink href="/runbooks" section="runbooks"><Icon name={icons.book_open}/>"Runbooks"</NavLink>
+        <NavLink href="/runbooks" section="runbooks">
+          <Icon name={icons.book_open}/>"Runbooks"
+        </NavLink>
         <NavLink href="/history" section="history"><Icon name={icons.history}/>"History"</NavLink>
         if @is_lead {
           <NavLink href="/people" section="people"><Icon name={icons.users}/>"People"</NavLink>

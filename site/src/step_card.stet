@@ -11,7 +11,8 @@ import ./step_parts { CheckBadge, Filled }
 
 // `goal` is the run's next step, or a check that the holder has chosen to repeat early.
 pub view Prompt(run: ShownRun, goal: Int, on.recorded: Int, on.fill: Text) {
-  // This outlasts each step's form, so a press that was meant for one step isn't taken for the next.
+  // This outlasts each step's form, so a press that was meant for one step isn't taken for the
+  // next.
   live decision = calls.deciding_on(run.bookmark)
   live detour = stale_checks(run, goal).first()
   live index = @detour else goal
