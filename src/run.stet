@@ -4,7 +4,7 @@ import calls
 import unicode
 import ../share/blanks { Piece }
 import ../share/recording { Typed }
-import ./procedure { Step }
+import ./procedure { Field, Step }
 import ./run_rules
 
 // A run has room for only one holder, whose user id this is.
@@ -81,6 +81,7 @@ pub fn Run.complete(edit self, index: Int, typed: [Typed], by: Str, now: Moment)
     == (run_rules.is_open(old self, index)
       and run_rules.is_ready(old self, index, now)
       and fits(typed, (old @steps)[index]))
+  claim if succeeds { are_saved(typed, (old @steps)[index].fields, @values) }
 
   // These are quick to prove here, and the proof for the whole server then has less to find.
   claim if succeeds { run_rules.completes_only_ready_steps(old self, self, now) }
@@ -113,6 +114,10 @@ pub fn Run.fail_check(edit self, index: Int, by: Str, now: Moment) {
 
 // Fills in a value that was left for later, or corrects one.
 pub fn Run.set_value(edit self, name: Str, typed: Typed) {
+  claim if succeeds { @values.get(name) == value_of(typed) }
+  claim if succeeds { run_rules.may_be_corrected(old self, name) }
+  claim every other, value in @values { other == name or (old @values).get(other) == value }
+
   source = @steps[..@position].first_where(step => step.records(name))
     else fail calls.invalid("No step that's been done records that value.")
   if source.is_check() {
@@ -155,8 +160,18 @@ spec fn fits(typed: [Typed], step: Step) -> Bool {
     and every i, field in step.fields { field.can_wait or value_of(typed[i]) is not none }
 }
 
+// No two of a published step's fields share a name. If they did, the last would win.
+spec fn are_saved(typed: [Typed], fields: [Field], values: Map<Text, Value>) -> Bool {
+  every i, field in fields {
+    value_of(typed[i]) is none
+      or values.get(field.name) == value_of(typed[i])
+      or any later in i + 1..fields.size { fields[later].name == field.name }
+  }
+}
+
 fn store_values(edit values: Map<Text, Value>, step: Step, typed: [Typed]) {
   claim succeeds == fits(typed, step)
+  claim if succeeds { are_saved(typed, step.fields, values) }
   claim every name, _ in old values { values.has(name) }
   claim every name, value in values { (old values).get(name) == value or step.records(name) }
 

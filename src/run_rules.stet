@@ -166,7 +166,7 @@ pub fn has_sources(before: Run, after: Run, user_id: Str, now: Moment) -> Bool {
 }
 
 // The value's step is done, and isn't a check.
-fn may_be_corrected(run: Run, name: Str) -> Bool {
+pub fn may_be_corrected(run: Run, name: Str) -> Bool {
   run.position <= run.steps.size
     and run.steps[..run.position].any(step => step.good_for is none and has_field(step, name))
 }
