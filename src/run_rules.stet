@@ -51,6 +51,10 @@ pub fn keep(before: Runs, after: Runs, reader: Reader, edit tx: Tx) {
   have_sources = all_edits(before, after, reader, (a, b) => obeys(:sources, a, b, tx))
   kept_sources = tx.keeps_rule("a value comes only from the step that records it", have_sources)
   proved require kept_sources
+
+  ends_now = all_edits(before, after, reader, (a, b) => obeys(:ending, a, b, tx))
+  kept_ending = tx.keeps_rule("a run's end is stamped with the true time", ends_now)
+  proved require kept_ending
 }
 
 pub fn keep_origins(before: State, after: Runs, reader: Reader, edit tx: Tx) {
@@ -71,7 +75,7 @@ fn all_edits(before: Runs, after: Runs, reader: Reader, is_allowed: fn(Run, Run)
   })
 }
 
-type Rule = holder | course | ready | stamps | passes | turns | values | sources
+type Rule = holder | course | ready | stamps | passes | turns | values | sources | ending
 
 fn obeys(rule: Rule, before: Run, after: Run, tx: Tx) -> Bool {
   match rule {
@@ -83,6 +87,7 @@ fn obeys(rule: Rule, before: Run, after: Run, tx: Tx) -> Bool {
     :turns => records_in_turn(before, after)
     :values => erases_no_value(before, after)
     :sources => has_sources(before, after, tx.user_id, tx.now)
+    :ending => if after.status is :finished(at) | :abandoned(at) { at == tx.now } else { true }
   }
 }
 
@@ -118,6 +123,8 @@ fn keeps_its_course(before: Run, after: Run) -> Bool {
     and after.runbook_id == before.runbook_id
     and after.version == before.version
     and after.title == before.title
+    and after.label == before.label
+    and after.started_at == before.started_at
     and before.position <= after.position <= before.position + 1
     and (after.status is :finished(_)) == has_done_last
 }

@@ -295,6 +295,19 @@ test "a run can't come to name another runbook or version" {
   expect broken_in(run_at(lag), "ann", minute(1), it => { it.title = "Drill" }) == rule
 }
 
+test "a run keeps its label and its start, and ends at the true time" {
+  (rule, now) = (Text("a run keeps its steps, and takes them in order"), minute(1))
+  expect broken_in(run_at(lag), "ann", now, it => { it.started_at = now }) == rule
+  expect broken_in(run_at(lag), "bo", now, it => {
+    it.status = :held("bo")
+    it.label = "Billing"
+  }) == rule
+
+  expect broken_in(run_at(lag), "ann", now, it => { it.status = :abandoned(now) }) is none
+  expect broken_in(run_at(lag), "ann", now, it => { it.status = :abandoned(minute(0)) })
+    == "a run's end is stamped with the true time"
+}
+
 test "a published version is only replaced by a later one" {
   rule: Text = "a published version is only replaced by a later one"
   source = shorter_draft()
