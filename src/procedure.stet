@@ -50,6 +50,7 @@ spec fn Step.is_compiled_from(self, written: [DraftStep], index: Int) -> Bool {
 
 spec fn Step.is_read_from(self, draft: DraftStep) -> Bool {
   runbook_rules.has_wording_of(self, draft)
+    and runbook_rules.asks_for_values_of(self, draft)
     and runbook_rules.lists_its_blanks(self)
     and @good_for == draft.details.good_for
 }

@@ -32,7 +32,7 @@ pub fn keep(before: State, after: State, draft_reader: Reader, edit tx: Tx) {
         and steps.all(lists_its_blanks))
   })
 
-  kept_needs = tx.keeps_rule("a step is published with all its blanks and checks", is_as_written)
+  kept_needs = tx.keeps_rule("a step is published with all its blanks, checks and values", is_as_written)
   proved require kept_needs
 
   is_sound = after.runbooks.all_new_values(
@@ -68,6 +68,7 @@ fn are_as_written(steps: [Step], written: [DraftStep]) -> Bool {
 
 fn is_as_written(step: Step, draft: DraftStep, written: [DraftStep]) -> Bool {
   has_wording_of(step, draft)
+    and asks_for_values_of(step, draft)
     and step.good_for == draft.details.good_for
     and draft.details.relies_on.all(id => step.checks.any(check => written.get(check)?.id == id))
 }
@@ -75,6 +76,14 @@ fn is_as_written(step: Step, draft: DraftStep, written: [DraftStep]) -> Bool {
 pub fn has_wording_of(step: Step, draft: DraftStep) -> Bool {
   step.instruction == blanks.parse(draft.details.instruction.trim())
     and step.command == blanks.parse(draft.details.command.trim())
+}
+
+// If a check's value could wait, a repeat could pass off the old one as fresh.
+pub fn asks_for_values_of(step: Step, draft: DraftStep) -> Bool {
+  draft.details.fields.all(written => {
+    can_wait = written.can_wait and step.good_for is none
+    step.fields.any(field => field.name == written.name.trim() and field.can_wait == can_wait)
+  })
 }
 
 // Whether each step needs only what earlier steps give, and lists every check behind that.

@@ -64,20 +64,23 @@ test "only a lead can publish a runbook" {
     == "only a lead can change a runbook"
 }
 
-test "a step is published with all its blanks and checks" {
+test "a step is published with all its blanks, checks and values" {
   var broken = example.failover().compiled()
-  match each(0..7) {
+  match each(0..10) {
     0 => broken.steps[close].blanks = ["Ticket"]  // Its instruction has more.
     1 => broken.steps[promote].checks = [backup]  // The lead ticked the lag too.
     2 => broken.steps[lag].good_for = 500
     3 => broken.steps[close].instruction = [:words(`Close {{Ticket}}`)]
     4 => broken.steps[close].command.clear()
     5 => broken.steps.truncate(close)
+    6 => broken.steps[lag].fields.clear()
+    7 => broken.steps[backup].fields[0].can_wait = true
+    8 => broken.steps[hosts].fields[0].can_wait = true
     else => broken.steps.push(broken.steps[close])
   }
 
   expect broken_by_publishing(broken, example.failover())
-    == "a step is published with all its blanks and checks"
+    == "a step is published with all its blanks, checks and values"
 }
 
 test "a blank that's only in a command has to be listed too" {
@@ -87,7 +90,7 @@ test "a blank that's only in a command has to be listed too" {
   expect broken_by_publishing(published, source) is none
   published.steps[close].blanks.clear()
   expect broken_by_publishing(published, source)
-    == "a step is published with all its blanks and checks"
+    == "a step is published with all its blanks, checks and values"
 }
 
 test "a published step needs only what comes before it" {
@@ -328,7 +331,7 @@ test "what's published is the saved draft, and not a copy with a check unticked"
   source.steps[promote].details.relies_on.clear()
   unticked = Runbook { ..first_version(), procedure: source.compiled(), source, version: 2 }
   expect broken_by(run_at(lag), "lea", minute(1), (db, _) => db.runbooks.put("1", unticked))
-    == "a step is published with all its blanks and checks"
+    == "a step is published with all its blanks, checks and values"
 }
 
 test "each change to a run is logged for good" {
