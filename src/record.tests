@@ -429,3 +429,20 @@ test "a countdown follows the server when its clock is set back" with test_tabs 
     expect tab.texts(css(".checks .badge")) == ["30:00 left"]
   })
 }
+
+test "text that doesn't fit stops a step's form, which says why" with test_tabs {
+  play(() => {
+    team = team_at(promote)
+    tab = team.ann.open_tab("/runs/{team.id}")
+    tab.type("Timeline", "7")
+    (field, text, why) = each(
+      ("Timeline", Text("7\u{202e}12"), "with no tabs or hidden marks"),
+      ("Timeline", "7".repeat(501), "up to 500 characters"),
+      ("What happened", "x".repeat(2001), "Keep this to 2,000 characters."),
+    )
+
+    tab.type(field, text)
+    tab.click("Complete step")
+    expect team.shown().position == promote and tab.has_text(css(".outcome"), why)
+  })
+}
