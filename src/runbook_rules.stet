@@ -32,7 +32,8 @@ pub fn keep(before: State, after: State, draft_reader: Reader, edit tx: Tx) {
         and steps.all(lists_its_blanks))
   })
 
-  kept_needs = tx.keeps_rule("a step is published with all its blanks, checks and values", is_as_written)
+  kept_needs =
+    tx.keeps_rule("a step is published with all its blanks, checks and values", is_as_written)
   proved require kept_needs
 
   is_sound = after.runbooks.all_new_values(

@@ -10,6 +10,9 @@ import ./layout { Field }
 
 data Verdict { has_passed: Bool, chosen_at: Moment }
 
+// A form would leave the empty ones out of a plain list of texts.
+data Answer { text: Typed }
+
 pub view OutcomeForm(
   run: ShownRun,
   shown: ShownStep,
@@ -18,8 +21,8 @@ pub view OutcomeForm(
   on.recorded: Int,
 ) {
   live is_check = shown.step.good_for is not none
-  var values: List<Typed> = List.filled(shown.step.fields.size, "")
-  var note: Note = ""
+  var values: List<Text> = List.filled(shown.step.fields.size, "")
+  var note = ""
 
   // A stale check can appear just as the operator presses a step's button. It starts with no
   // verdict, so that such a press can't pass it.
@@ -56,12 +59,12 @@ pub view OutcomeForm(
     @values = List.filled(shown.step.fields.size, "")
   }
 
-  fn save() {
+  fn save(passed: Bool?, answers: List<Answer>, remark: Note) {
     index = shown.index
-    if @has_failed {
-      await Server.record.fail_check(seen, index, @note)
+    if passed == false {
+      await Server.record.fail_check(seen, index, remark)
     } else {
-      await Server.record.complete(seen, index, @values, @note)
+      await Server.record.complete(seen, index, answers.map(it => copy it.text), remark)
     }
 
     await on.recorded(index)
@@ -71,14 +74,17 @@ pub view OutcomeForm(
     <Unrecorded fields={shown.step.fields} values={@values} note={@note}/>
     return
   }
-  <form class="outcome" key={@form_key} on.submit={await save()}>
+
+  // allow(unchecked-edit): the fields start empty, and `seen` covers anyone else's change.
+  <form class="outcome" key={@form_key} on.submit={await save(form)}>
     if @is_check {
       <div class="verdict" role="radiogroup" aria-label="Result">
         for passed in [true, false] {
           <label class.passed={passed}>
             <input
               type="radio"
-              name="verdict"
+              name="passed"
+              value="{passed}"
               checked={@has_passed == passed}
               on.change={@verdict = Verdict { has_passed: passed, chosen_at: run.now }}
             />
@@ -97,6 +103,7 @@ pub view OutcomeForm(
         for i, field in shown.step.fields key i {
           <Field
             label={field.name}
+            name="answers[{i}].text"
             value={edit @values[i]}
             required={not field.can_wait}
             placeholder={if field.can_wait { "Can be filled in later" }}
@@ -110,6 +117,7 @@ pub view OutcomeForm(
     <label>
       "What happened"
       <textarea
+        name="remark"
         value={edit @note}
         required={@has_failed}
         placeholder={if not @has_failed { "Anything that the next person should know" }}
@@ -125,7 +133,7 @@ pub view OutcomeForm(
 }
 
 // What someone had typed when the run left their hands.
-view Unrecorded(fields: [procedure.Field], values: [Typed], note: Str) {
+view Unrecorded(fields: [procedure.Field], values: [Text], note: Str) {
   if note.is_blank() and values.all(it => it.is_blank()) { return }
   <div class="stack briefing">
     <small class="muted">"You hadn't recorded this, so only you can see it."</small>
