@@ -3,7 +3,13 @@
 ## Open questions
 - **Does relying on a check mean relying on the checks behind it?** The brief doesn't say, so this takes the safer answer, yes. If step 5 relies on check 3, and check 3 relies on check 2, then step 5 needs both to be fresh.
 - **May someone take a run without its holder's consent?** Yes, since the holder may be asleep or cut off. They have to give a reason, which goes in the log.
-- **May a lead waive a stale check?** No. If a check can't pass any more, the only way out is to abandon the run. That can happen if a step undoes what its own check looks at and outlasts it, so a lead should give a check enough minutes to cover the steps that rely on it.
+- **May a lead waive a stale check?** No. If a check can't pass any more, the only way out is to abandon the run. That can happen if a step undoes what its own check looks at and outlasts it, so a lead should give a check enough minutes to cover the steps that rely on it. The example has this trap: a promotion that takes over 5 minutes can't be recorded until the lag check passes again. And after a repeat, the step's command is offered again, with no hint that it may have been run.
+- **Should there be a limit on runs, or a way to delete old ones?** There's neither, and each run has its own copy of its steps. So anyone who is signed in can fill the server for good, and then nobody can record a step. With the largest runbook and 600 MB of memory, that takes about 300 starts. A quota would stop it, but could refuse a real run in an incident.
+- **Should a check count again if a value in it is changed, and then changed back?** It does, until its minutes are up. The alternative is to have it repeated after any change.
+- **If check 2 fails and then passes again, must check 3, which relies on it, be repeated?** Only if a value that it used has changed. Otherwise its pass from before the failure still counts.
+- **Should a check that no step relies on hold up a run?** It doesn't once it has passed, and nothing warns a lead who forgot to tick it.
+- **Can the server's clock be trusted?** It is. If it's set back an hour, earlier checks count for an hour too long, even ones that had expired. The alternative is to have every check repeated after a restart or a jump of the clock.
+- **May two people have the same name?** Yes, and then the log and the list for handing over can't tell them apart. A lead could use that to act under a colleague's name.
 
 ## Rules that always hold
 ### Who may see and do what
@@ -16,7 +22,7 @@
 - No step is completed while a check that it relies on is stale.
 - No step is completed while one of its blanks is empty.
 - Steps are completed in order, and none is skipped or undone. Only a check can be repeated, and only while a remaining step relies on it.
-- Nobody can make a check look newer than it is: its minutes count from when the server recorded it.
+- A check's minutes count from when the server recorded it, and nobody can give it another time. That it was made just then is the operator's word.
 - At most one person holds a run, and only they can record anything in it or end it.
 - After a handover, the previous operator's open screen can't record anything. What it sent is refused even if the run has come back to them since.
 - A run starts with the instructions of the published version that it names, and keeps them whatever happens to its runbook.
@@ -29,13 +35,18 @@
 
 ## Other rules that a user would notice
 - A check that's good for 10 minutes is stale at exactly 10 minutes.
-- A check also stops counting if a repeat of it fails, or if a value in its instruction or command changes. If that value is changed back, the check counts again until its minutes are up.
+- A check also stops counting if a repeat of it fails, or if a value in its instruction or command changes.
+- "It passed" has to be chosen again if it isn't recorded within the check's minutes. Any verdict does if the run changes, or another step is shown meanwhile.
+- The values typed for a check are cleared if a value in its instruction or command changes, or if the run is lost and regained. After Back or a reload, what was typed for a check is only quoted.
+- What was typed but not recorded stays on its writer's screen after a handover, and isn't passed on.
+- If another screen changes a run, or a new version is published, the next press that would record a step or start that runbook is stopped once.
 - A step that uses a value from a check relies on that check, whether or not the lead ticked it.
 - A check's values change only by repeating the check. The holder can correct any other value, but can't erase it.
 - A lead can let a value be left for later, unless a check records it. A step that needs it waits until it's filled in.
 - A note is optional, except for a failed check, a takeover from someone, or abandoning a run.
-- A value is one line of up to 500 characters. It goes into a command just as it was typed, with no quoting. The whole team can read it and the log keeps it, so it's no place for a password.
-- If the server's clock is set back to more than a minute before a check was recorded, that check is stale.
+- A value is one line of up to 500 characters, with no control characters or direction marks. It goes into a command just as it was typed, with no quoting. The whole team can read it and the log keeps it, so it's no place for a password.
+- A value or a reason that has only invisible characters is empty.
+- A check is stale while the server's clock says more than a minute before it was recorded.
 - A handover takes effect at once, with nothing to accept, and sends no mail. It can only go to someone who can sign in, or to whoever picks the run up.
 - Only the holder is offered a command to copy, and only once the step's blanks are filled.
 - Anything between `{{` and `}}` is a blank, and has to match a value's name exactly. `{{{{` stands for a plain `{{`. No two values in a runbook have names that differ only in case.

@@ -14,37 +14,40 @@ Open http://127.0.0.1:8081 and sign in. Under Runbooks, "Start from an example" 
 
 **Runs**
 - A step isn't completed while one of its blanks is empty, or a check that it relies on has expired, has failed or was made with other values than the run has now.
-- A run starts empty, with the steps of the published version that it names, and keeps them. A retired runbook isn't started, and no run is deleted.
+- A run starts empty, with the steps of the published version that it names, and keeps them, its label and its starting time. A retired runbook isn't started, and no run is deleted.
 - No step is skipped or undone. A run moves on one step at a time, only as that step passes, and finishes with the last. Only a check can fail or be repeated, and it's only repeated while a remaining step relies on it.
 - No value is erased, or set ahead of its step. A check's values change only as that check passes.
 - Only its holder records steps and values in a run, hands it over or ends it. Anyone else has to take it over first. A run that has ended never changes.
 - A run isn't changed from a screen that has missed a change to it, such as a handover there and back.
-- A step is stamped with the server's time and the person who recorded it.
+- A step is stamped with the server's time and the person who recorded it, and a run's end with the server's time.
 - Every change to a run has a log entry with its maker's name and its time. There are no other entries, and none is edited or removed.
 
 **Runbooks**
 - Only a lead or an admin changes a draft or a runbook, and each draft is marked for leads.
 - A published step has its draft's instruction, command and minutes. Its blanks include every one in that instruction and command. Its checks include every one that the lead ticked, those whose values it uses, and the checks behind those.
+- A published step records every value that its draft does. One can be left for later just if the lead allowed that and the step isn't a check.
 - Every blank is filled by an earlier step, a step relies only on earlier checks, and no two steps record a value with the same name.
 - A published version is only replaced by one with a higher number.
 
 A server that refused everything would keep those rules. So these are proved too, though it's only tested that the right code calls them:
 - `access.held_run` accepts just the holder, from a screen that's up to date.
 - `Run.complete` accepts a step just when it's next or may be repeated, its checks are fresh, its blanks are filled, and each value that can't wait has been typed in. A check is fresh for all of its minutes, unless it fails, a value in it changes or the clock is set back.
+- After `Run.complete` or `Run.set_value`, the run has each value that was typed.
 - `Run.fail_check` accepts a failure of any check that's next or may be repeated, and that check then stops counting.
 - `access.open` gives a row that's marked for leads to a lead or an admin, and to nobody else.
 
 ### Where the proofs stop
 - They take a text's blanks to be those that `blanks.parse` finds. Finding them, and filling them in, are only tested.
-- It's only tested that a run saves the values that were typed, that a log entry describes its change, that a step relies on no more checks than it should, and that a sound draft can be published.
+- They take a typed value to be what `value_of` makes of it. Trimming it, and telling that it's empty, are only tested.
+- It's only tested that no two of a step's values share a name, that a log entry describes its change, that a step relies on no more checks than it should, and that a sound draft can be published.
 - A request says which revision its screen showed. That the page sends the right one is only tested. The server can't put another in its place with `Seen.of`, though code that set out to could decode one from text.
 - They're about changes. Rows that another release saved, or that an upgrade converts, aren't checked when the server starts.
-- They trust Stet's store, the server's clock, and what signing in says about a caller and their role.
+- They trust an operator's word that a check has just been made, Stet's store, the server's clock, and what signing in says about a caller and their role.
 
 ## What's only checked or tested
 That only a lead sets someone else's name is checked on every change, and isn't proved.
 
-Everything else is only tested, including the whole page, signing in, and who may invite people or give out roles. src/model.tests compares the server with a plain model, on generated runbooks and requests. Other tests cover races between people, late and lost requests, restarts, a countdown with no network, and whether an operator can learn anything about a draft. A script takes the largest allowed runbook through the built server.
+Everything else is only tested, including the whole page, signing in, and who may invite people or give out roles. src/model.tests compares the server with a plain model, on generated runbooks and requests. Other tests cover races between people, late and lost requests, restarts, a countdown with no network, a screen that's left and opened again, and whether an operator can learn anything about a draft. A script takes the largest allowed runbook through the built server.
 
     stet prove --thorough && stet test --thorough --scripts
 
