@@ -280,6 +280,7 @@ test "however its screen was left, a result is only offered for its own host" wi
     first.click("It passed")
     first.type("Lag", "1s")
     first.type("What happened", "It was slow to answer.")
+    wait(5s)  // A real browser takes a moment to store it.
     tab = leave_while(team, first, each(Absence.all), () => {
       team.ann.send(Server.record.set_value(seen_run(team.ann, team.id), "Replica", "db-3"))
     })
