@@ -28,6 +28,19 @@ pub fn written_step(lead: TestClient, id: Str, index: Int) -> DraftStep {
   copy lead.send(Server.drafts.review(id)).steps[index].written
 }
 
+// Here `relies_on` has the titles of earlier steps, since the server chooses their ids.
+pub fn draft_of(lead: TestClient, steps: [StepDetails]) -> Text {
+  id = lead.send(Server.drafts.create(Heading { title: "Test" }))
+  for step in steps {
+    earlier = lead.send(Server.drafts.review(id)).steps
+    ticked = earlier.filter(it => step.relies_on.has(it.preview.title))
+    details = StepDetails { ..step, relies_on: ticked.map(it => copy it.written.id) }
+    lead.send(Server.drafts.add_step(id, details))
+  }
+
+  id
+}
+
 fn step_ids(lead: TestClient, id: Str) -> Text {
   lead.send(Server.drafts.review(id)).steps.map(step => copy step.written.id).join(" ")
 }
