@@ -95,7 +95,12 @@ fn Model.apply(edit self, person: Person, request: Request) {
       if text != "" { @values[index] = text }
       if index == @position { @position += 1 }
     }
-    :fail_check(index) => _ = @passes.swap_remove(index)
+    :fail_check(index) => {
+      _ = @passes.swap_remove(index)
+      for later in index + 1..@position {
+        if @relied_on(later).has(index) { _ = @passes.swap_remove(later) }
+      }
+    }
     :set_value(index, text) => @values[index] = text
     :hand_over(to) => @holder = to
     :take_over => @holder = person

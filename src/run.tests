@@ -1,4 +1,7 @@
+import random
+import ../share/writing { DraftStep, Heading }
 import ./example
+import ./procedure { draft_step }
 
 // The example's steps, by index.
 pub const hosts = 0
@@ -182,4 +185,39 @@ test "whatever goes wrong, following the prompts finishes the run" (mishaps: Lis
   }
 
   expect run.status is :finished(_)
+}
+
+// Five checks and a step that relies on them all. Each check ticks some of the earlier ones.
+fn draw_checks(edit rng: random.Rng) -> List<Step> {
+  ids: List<Text> = ["0", "1", "2", "3", "4"]
+  var written: List<DraftStep> = [draft_step("last", relies_on: ids)]
+  for index, id in ids {
+    ticked = ids[..index].filter(_ => rng.below(3) == 0)
+    written.insert(index, draft_step(id, good_for: 30, relies_on: ticked))
+  }
+
+  procedure.compile(Heading { title: "Checks" }, written).steps
+}
+
+// Everything happens within one millisecond, so only the order can tell which came first.
+test "a pass counts just until its check fails, or one behind it does" (seed: u32) {
+  var rng = random.new(seed)
+  var run = Run { ..run_at(hosts), steps: draw_checks(edit rng) }
+  var last_pass = [0; 5], last_failure = [0; 5]
+  for turn in 1..=60 {
+    index = rng.below(min(run.position + 1, 5))
+    if rng.below(4) == 0 {
+      run.fail_check(index, "ann", minute(0))
+      last_failure[index] = turn
+    } else if run.steps[index].checks.all(behind => run.is_fresh(behind, minute(0))) {
+      run.complete(index, [], "ann", minute(0))
+      last_pass[index] = turn
+    }
+
+    for check, passed in last_pass {
+      counts = passed > last_failure[check]
+        and run.steps[check].checks.all(behind => passed > last_failure[behind])
+      expect run.is_fresh(check, minute(0)) == counts
+    }
+  }
 }
