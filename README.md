@@ -14,6 +14,7 @@ Open http://127.0.0.1:8081 and sign in. Under Runbooks, "Start from an example" 
 
 **Runs**
 - A step isn't completed while one of its blanks is empty, or a check that it relies on has expired, has failed or was made with other values than the run has now.
+- When a check fails, no check that relies on it counts until it has been passed again itself.
 - A run starts empty, with the steps of the published version that it names, and keeps them, its label and its starting time. A retired runbook isn't started, and no run is deleted.
 - No step is skipped or undone. A run moves on one step at a time, only as that step passes, and finishes with the last. Only a check can fail or be repeated, and it's only repeated while a remaining step relies on it.
 - No value is erased, or set ahead of its step. A check's values change only as that check passes.
@@ -31,9 +32,9 @@ Open http://127.0.0.1:8081 and sign in. Under Runbooks, "Start from an example" 
 
 A server that refused everything would keep those rules. So these are proved too, though it's only tested that the right code calls them:
 - `access.held_run` accepts just the holder, from a screen that's up to date.
-- `Run.complete` accepts a step just when it's next or may be repeated, its checks are fresh, its blanks are filled, and each value that can't wait has been typed in. A check is fresh for all of its minutes, unless it fails, a value in it changes or the clock is set back.
+- `Run.complete` accepts a step just when it's next or may be repeated, its checks are fresh, its blanks are filled, and each value that can't wait has been typed in. A check is fresh for all of its minutes, unless it or a check behind it fails, a value in it changes or the clock is set back.
 - After `Run.complete` or `Run.set_value`, the run has each value that was typed.
-- `Run.fail_check` accepts a failure of any check that's next or may be repeated, and that check then stops counting.
+- `Run.fail_check` accepts a failure of any check that's next or may be repeated, and that check then stops counting, as do those that rely on it.
 - `access.open` gives a row that's marked for leads to a lead or an admin, and to nobody else.
 
 ### Where the proofs stop

@@ -27,13 +27,23 @@ pub data Run {
   outcomes: Map<Int, Outcome> = Map(),  // The latest for each step, by its index.
   values: Map<Text, Value> = Map(),
   revision: Int = 0,  // This goes up with every change that's saved.
+
+  // The checks that haven't been passed since one behind them failed, each with the one that did.
+  undermined: Map<Int, Int> = Map(),
 }
 
 // Which run a screen is showing, and how many changes it had had by then.
 pub data Bookmark { id: Text, revision: Int }
 
-// An `outdated` check was made with a value that has changed since.
-pub type Freshness = not_done | fresh(until: Moment) | expired | failed | outdated
+// An `outdated` check was made with a value that has changed since, and an `undermined` one
+// before the failure of a check that it relies on.
+pub type Freshness =
+  | not_done
+  | fresh(until: Moment)
+  | expired
+  | failed
+  | outdated
+  | undermined(by: Int)
 
 // If the server's clock is set back by more than this, a check's age can't be trusted.
 const clock_slack = 1m
@@ -44,6 +54,7 @@ pub fn Run.freshness(self, index: Int, now: Moment) -> Freshness {
   minutes = step.good_for else return :not_done
   outcome = @outcomes.get(index) else return :not_done
   if not outcome.has_passed { return :failed }
+  if @undermined.get(index) is some(behind) { return :undermined(behind) }
   if outcome.used != @values_in(step) { return :outdated }
   until = outcome.at + 1m * minutes
   if outcome.at <= now + clock_slack and now < until { :fresh(until) } else { :expired }
@@ -88,11 +99,13 @@ pub fn Run.complete(edit self, index: Int, typed: [Typed], by: Str, now: Moment)
   claim if succeeds { run_rules.has_true_stamps(old self, self, by, now) }
   claim if succeeds { run_rules.records_in_turn(old self, self) }
   claim if succeeds { run_rules.has_sources(old self, self, by, now) }
+  claim if succeeds { run_rules.heeds_failures(old self, self, by, now) }
 
   @check_open(index)
   step = copy @steps[index]
   @check_ready(step, now)
   @outcomes[index] = Outcome { has_passed: true, by, at: now, used: @values_in(step) }
+  _ = @undermined.swap_remove(index)
   store_values(edit @values, step, typed)
   if index < @position { return }
   @position += 1
@@ -104,12 +117,26 @@ pub fn Run.fail_check(edit self, index: Int, by: Str, now: Moment) {
   claim succeeds
     == (run_rules.is_open(old self, index) and (old @steps).get(index)?.good_for is not none)
   claim if succeeds {
-    every later: Moment { not run_rules.is_still_good(self, index, later) }
+    every other, step in @steps {
+      if other == index or step.checks.has(index) {
+        every later: Moment { not run_rules.is_still_good(self, other, later) }
+      }
+    }
   }
+
+  claim if succeeds { run_rules.heeds_failures(old self, self, by, now) }
 
   @check_open(index)
   if not @steps[index].is_check() { fail calls.invalid("That step isn't a check.") }
   @outcomes[index] = Outcome { has_passed: false, by, at: now, used: @values_in(@steps[index]) }
+  for other in @checks_resting_on(index) { @undermined[other] = index }
+}
+
+// The checks that have been made, and that rely on this one directly or through others.
+fn Run.checks_resting_on(self, index: Int) -> List<Int> {
+  @outcomes.keys().filter(other => {
+    @steps.get(other) is some(step) and step.is_check() and step.checks.has(index)
+  })
 }
 
 // Fills in a value that was left for later, or corrects one.

@@ -55,6 +55,10 @@ pub fn keep(before: Runs, after: Runs, reader: Reader, edit tx: Tx) {
   ends_now = all_edits(before, after, reader, (a, b) => obeys(:ending, a, b, tx))
   kept_ending = tx.keeps_rule("a run's end is stamped with the true time", ends_now)
   proved require kept_ending
+
+  are_heeded = all_edits(before, after, reader, (a, b) => obeys(:failures, a, b, tx))
+  kept_failures = tx.keeps_rule("a failure undermines just the checks that rely on it", are_heeded)
+  proved require kept_failures
 }
 
 pub fn keep_origins(before: State, after: Runs, reader: Reader, edit tx: Tx) {
@@ -75,7 +79,7 @@ fn all_edits(before: Runs, after: Runs, reader: Reader, is_allowed: fn(Run, Run)
   })
 }
 
-type Rule = holder | course | ready | stamps | passes | turns | values | sources | ending
+type Rule = holder | course | ready | stamps | passes | turns | values | sources | ending | failures
 
 fn obeys(rule: Rule, before: Run, after: Run, tx: Tx) -> Bool {
   match rule {
@@ -88,6 +92,7 @@ fn obeys(rule: Rule, before: Run, after: Run, tx: Tx) -> Bool {
     :values => erases_no_value(before, after)
     :sources => has_sources(before, after, tx.user_id, tx.now)
     :ending => if after.status is :finished(at) | :abandoned(at) { at == tx.now } else { true }
+    :failures => heeds_failures(before, after, tx.user_id, tx.now)
   }
 }
 
@@ -97,6 +102,7 @@ fn is_new(run: Run, user_id: Str) -> Bool {
     and run.position == 0
     and run.outcomes.is_empty()
     and run.values.is_empty()
+    and run.undermined.is_empty()
 }
 
 fn is_run_of(run: Run, runbook: Runbook) -> Bool {
@@ -190,6 +196,33 @@ fn is_from_a_pass(before: Run, after: Run, name: Str, user_id: Str, now: Moment)
   })
 }
 
+// A check is undermined from when one behind it fails until it's passed again itself.
+pub fn heeds_failures(before: Run, after: Run, user_id: Str, now: Moment) -> Bool {
+  are_all_marked = after.outcomes.all((index, outcome) => {
+    outcome.has_passed
+      or before.outcomes.get(index) == outcome
+      or after.outcomes.all(
+        (other, _) => after.undermined.has(other) or not is_behind(before, index, other)
+      )
+  })
+
+  are_all_kept = before.undermined.all((index, _) => {
+    after.undermined.has(index)
+      or (has_just_passed(after, index, user_id, now) and is_ready(before, index, now))
+  })
+
+  have_causes = after.undermined.all((index, behind) => {
+    before.undermined.get(index) == behind
+      or (is_behind(before, behind, index) and after.outcomes.get(behind)?.has_passed == false)
+  })
+
+  are_all_marked and are_all_kept and have_causes
+}
+
+fn is_behind(run: Run, behind: Int, check: Int) -> Bool {
+  is_check(run, check) and run.steps[check].checks.has(behind)
+}
+
 fn has_just_passed(run: Run, index: Int, user_id: Str, now: Moment) -> Bool {
   run.outcomes.get(index) is some(latest)
     and latest.has_passed
@@ -222,6 +255,7 @@ pub fn is_still_good(run: Run, index: Int, now: Moment) -> Bool {
     and check.good_for is some(minutes)
     and run.outcomes.get(index) is some(latest)
     and latest.has_passed
+    and not run.undermined.has(index)
     and now < latest.at + 1m * minutes
     and latest.at <= now + 1m  // Otherwise the clock has been set back.
     and latest.used == values_in_blanks(run, index)

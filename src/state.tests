@@ -267,6 +267,28 @@ test "a check can't be dated later, put in someone else's name, or credited to o
     == "a step is stamped with who did it, and when"
 }
 
+// Ann is at the promotion, and here the lag check relies on the backup.
+fn with_lag_behind_backup() -> Run {
+  var run = run_at(promote)
+  run.steps[lag].checks = [backup]
+  run
+}
+
+test "a failure undermines just the checks that rely on it, until they're passed again" {
+  (rule, now) = (Text("a failure undermines just the checks that rely on it"), minute(1))
+  var run = with_lag_behind_backup()
+  expect broken_in(run, "ann", now, it => it.fail_check(backup, "ann", now)) is none
+  expect broken_in(run, "ann", now, it => stamp(edit it, backup, now, has_passed: false)) == rule
+  expect broken_in(run, "ann", now, it => { it.undermined[lag] = backup }) == rule
+
+  run.fail_check(backup, "ann", minute(0))
+  run.complete(backup, ["bk-7"], "ann", minute(0))
+  expect broken_in(run, "ann", now, it => it.complete(lag, ["1s"], "ann", now)) is none
+  expect broken_in(run, "ann", now, it => it.undermined.clear()) == rule
+  expect broken_in(run, "ann", now, it => force_step(edit it, now))
+    == "no step is completed with a stale check or an empty blank"
+}
+
 test "a run starts empty, and is never deleted" {
   rule: Text = "a run starts empty, and is never deleted"
   halfway = run_at(promote)

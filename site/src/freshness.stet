@@ -60,6 +60,7 @@ pub view FreshnessBadge(freshness: Freshness, now: Moment) {
     :expired => <span class="badge danger">"Stale"</span>
     :failed => <span class="badge danger">"Failed"</span>
     :outdated => <span class="badge danger">"Value changed"</span>
+    :undermined(by) => <span class="badge danger">"Step {by + 1} failed"</span>
     :not_done => <span class="badge">"Not done yet"</span>
   }
 }

@@ -54,6 +54,8 @@ view SentBack(run: ShownRun, check: ShownStep, goal: Int) {
         match check.freshness {
           :failed => "This check failed. "
           :outdated => "A value that this check used has changed. "
+          :undermined(by) =>
+            "This check relies on “{run.steps[by].step.title}”, which failed after it was made. "
           else => "This check has gone stale. "
         }
       </strong>
