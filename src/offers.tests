@@ -1,11 +1,16 @@
 // The warning that a step may already have been carried out.
+import calls { Seen }
+import random
 import test_tabs { BrowserTab, css }
-import server/scenarios { becomes_true, kill, start, wait }
+import server/scenarios { TestClient, becomes_true, kill, move_clock, start, wait }
+import ../share/recording { Typed }
 import ./handover
 import ./main { play }
+import ./record
 import ./record { instruction, pass_check }
-import ./run { close, promote }
-import ./runs { seen_run, team_at }
+import ./run { backup, close, lag, promote }
+import ./runs
+import ./runs { do_step, seen_run, team_at }
 
 with scenarios
 
@@ -78,5 +83,72 @@ test "a step isn't offered until its blanks are filled" with test_tabs {
     team.bo.send(Server.handover.hand_over(seen_run(team.bo, team.id), team.ann_id, ""))
     expect warnings(team.ann.open_tab("/runs/{team.id}"))
       == [warning("6, Close the ticket", "bo", "9:03")]
+  })
+}
+
+// ## Any run at all
+
+type Happening = carry_on | pause | lag_fails | backup_repeated | value_set | taken_over
+
+// Many of these are refused, which is no matter here.
+fn try_to(happening: Happening, person: TestClient, id: Str, value: Typed) {
+  shown = person.send(Server.runs.show(id))
+  seen = Seen.of(shown.bookmark)
+  stale = shown.steps[shown.position].step.checks.first_where(
+    check => shown.steps[check].freshness is not :fresh(_)
+  )
+  match happening {
+    :carry_on => do_step(person, id, stale else shown.position)
+    :pause => move_clock(6m)
+    :lag_fails => person.send(Server.record.fail_check(seen, lag, "Too far behind"))
+    :backup_repeated => do_step(person, id, backup)
+    :value_set => {
+      name = if shown.position == close { "Ticket" } else { "Replica" }
+      person.send(Server.record.set_value(seen, name, value))
+    }
+    :taken_over => person.send(Server.handover.take_over(seen, "Mine"))
+  }
+}
+
+// Whether the screen shows a step that isn't a check, with nothing to wait for.
+fn shows_step_to_do(tab: BrowserTab) -> Bool {
+  not tab.has_text(css(".step-card"), "Check, good for") and not tab.is_visible(css("mark.blank"))
+}
+
+data Sighting { position: Int, revision: Int, holder: Text }
+
+// This goes by what a screen has shown, and knows nothing of when the server offers a step.
+test "a step that has been shown comes back with a warning, and no other has one" (seed: u32)
+    with test_tabs {
+  set_time_limit(5m)
+  play(() => {
+    var rng = random.new(seed)
+    team = team_at(rng.below(close + 1))
+    tab = team.lea.open_tab("/runs/{team.id}")
+    var is_with_ann = true, first: Sighting? = none
+
+    for turn in 0..12 {
+      shown = team.shown()
+      if shown.standing is :finished(_) { break }
+      tab.reload()
+      is_to_do = shows_step_to_do(tab)
+      if first?.position != shown.position {
+        holder: Text = if is_with_ann { "ann" } else { "bo" }
+        sighting = Sighting { position: shown.position, revision: shown.bookmark.revision, holder }
+        first = if is_to_do { sighting } else { none }
+      }
+
+      if first is some(earlier) and not (is_to_do and earlier.revision == shown.bookmark.revision) {
+        expect warnings(tab).count(it => it.contains("first offered to {earlier.holder} ")) == 1
+      } else {
+        expect warnings(tab).is_empty()
+      }
+
+      happening = Happening.all.get(rng.below(8)) else :carry_on
+      if happening is :taken_over { is_with_ann = not is_with_ann }
+      try_to(happening, if is_with_ann { team.ann } else { team.bo }, team.id, "v{turn}") catch e {
+        expect e.kind is :invalid
+      }
+    }
   })
 }
