@@ -3,7 +3,7 @@
 ## Open questions
 - **Does relying on a check mean relying on the checks behind it?** The brief doesn't say, so this takes the safer answer, yes. If step 5 relies on check 3, and check 3 relies on check 2, then step 5 needs both to be fresh.
 - **May someone take a run without its holder's consent?** Yes, since the holder may be asleep or cut off. They have to give a reason, which goes in the log.
-- **May a lead waive a stale check?** No. If a check can't pass any more, the only way out is to abandon the run. That can happen if a step undoes what its own check looks at and outlasts it, so a lead should give a check enough minutes to cover the steps that rely on it. The example has this trap: a promotion that takes over 5 minutes can't be recorded until the lag check passes again. And after a repeat, the step's command is offered again, with no hint that it may have been run.
+- **May a lead waive a stale check?** No. If a check can't pass any more, the only way out is to abandon the run. That can happen if a step undoes what its own check looks at and outlasts it, so a lead should give a check enough minutes to cover the steps that rely on it. The example has this trap: a promotion that takes over 5 minutes can't be recorded until the lag check passes again.
 - **Should there be a limit on runs, or a way to delete old ones?** There's neither, and each run has its own copy of its steps. So anyone who is signed in can fill the server for good, and then nobody can record a step. With the largest runbook and 600 MB of memory, that takes about 300 starts. A quota would stop it, but could refuse a real run in an incident.
 - **Should a check count again if a value in it is changed, and then changed back?** It does, until its minutes are up. The alternative is to have it repeated after any change.
 - **Should a check that no step relies on hold up a run?** It doesn't once it has passed, and nothing warns a lead who forgot to tick it.
@@ -21,6 +21,7 @@
 - No step is completed while a check that it relies on is stale.
 - A pass from before the failure of a check that it relies on, directly or through others, never counts again. The check is stale until it's passed again itself.
 - No step is completed while one of its blanks is empty.
+- A step that may have been carried out is never offered again without a warning.
 - Steps are completed in order, and none is skipped or undone. Only a check can be repeated, and only while a remaining step relies on it.
 - A check's minutes count from when the server recorded it, and nobody can give it another time. That it was made just then is the operator's word.
 - At most one person holds a run, and only they can record anything in it or end it.
@@ -37,6 +38,8 @@
 - A check that's good for 10 minutes is stale at exactly 10 minutes.
 - A check also stops counting if a repeat of it fails, or if a value in its instruction or command changes.
 - A check that only expires, and is repeated with the same values, leaves the checks that rely on it as they are.
+- A step that isn't a check is *offered* once it's next, with its checks fresh and its blanks filled, whether or not its holder is looking. If anything else is then recorded, including a handover, or one of its checks goes stale, everyone who opens the run is warned that it may already have been carried out.
+- That warning says to whom and when the step was first offered. It shows while a check is repeated too, stays until the step is completed or the run ends, and blocks nothing.
 - "It passed" has to be chosen again if it isn't recorded within the check's minutes. Any verdict does if the run changes, or another step is shown meanwhile.
 - The values typed for a check are cleared if a value in its instruction or command changes, or if the run is lost and regained. After Back or a reload, what was typed for a check is only quoted.
 - What was typed but not recorded stays on its writer's screen after a handover, and isn't passed on.

@@ -15,6 +15,7 @@ Open http://127.0.0.1:8081 and sign in. Under Runbooks, "Start from an example" 
 **Runs**
 - A step isn't completed while one of its blanks is empty, or a check that it relies on has expired, has failed or was made with other values than the run has now.
 - When a check fails, no check that relies on it counts until it has been passed again itself.
+- When a step that isn't a check is first ready, the run notes who made it so and when, and keeps that until the step is completed.
 - A run starts empty, with the steps of the published version that it names, and keeps them, its label and its starting time. A retired runbook isn't started, and no run is deleted.
 - No step is skipped or undone. A run moves on one step at a time, only as that step passes, and finishes with the last. Only a check can fail or be repeated, and it's only repeated while a remaining step relies on it.
 - No value is erased, or set ahead of its step. A check's values change only as that check passes.
@@ -35,6 +36,7 @@ A server that refused everything would keep those rules. So these are proved too
 - `Run.complete` accepts a step just when it's next or may be repeated, its checks are fresh, its blanks are filled, and each value that can't wait has been typed in. A check is fresh for all of its minutes, unless it or a check behind it fails, a value in it changes or the clock is set back.
 - After `Run.complete` or `Run.set_value`, the run has each value that was typed.
 - `Run.fail_check` accepts a failure of any check that's next or may be repeated, and that check then stops counting, as do those that rely on it.
+- `Run.is_in_doubt`, which turns on the warning that a step may have been carried out, is true just when the step has been offered, the run hasn't ended, and it has changed since or the step is no longer ready.
 - `access.open` gives a row that's marked for leads to a lead or an admin, and to nobody else.
 
 ### Where the proofs stop

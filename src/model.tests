@@ -27,6 +27,8 @@ data Pass { minute: Int, values: Map<Int, Text> }
 
 type Person = ann | bo
 
+data Offer { to: Person?, is_interrupted: Bool = false }
+
 type Request =
   | complete(index: Int, text: Text)
   | fail_check(index: Int)
@@ -42,6 +44,7 @@ data Model {
   values: Map<Int, Text> = Map(),
   passes: Map<Int, Pass> = Map(),
   changed_by: List<Person> = [:ann],
+  offers: Map<Int, Offer> = Map(),
 }
 
 fn Model.blanks(self, index: Int) -> List<Int> {
@@ -69,6 +72,18 @@ fn Model.is_fresh(self, index: Int) -> Bool {
     and @blanks(index).all(it => pass.values.get(it) == @values.get(it))
 }
 
+// Called after anything has happened, including the passing of a minute.
+fn Model.look_at_next_step(edit self) {
+  if @position == @plans.size or @is_check(@position) { return }
+  is_ready = @relied_on(@position).all(check => @is_fresh(check))
+    and @blanks(@position).all(it => @values.has(it))
+  if edit @offers.get(@position) is some(offer) {
+    if not is_ready { offer.is_interrupted = true }
+  } else if is_ready {
+    @offers[@position] = Offer { to: @holder }
+  }
+}
+
 fn Model.accepts(self, person: Person, request: Request) -> Bool {
   if @position == @plans.size { return false }
   if @holder != person { return request is :take_over }
@@ -89,6 +104,7 @@ fn Model.accepts(self, person: Person, request: Request) -> Bool {
 
 fn Model.apply(edit self, person: Person, request: Request) {
   @changed_by.push(person)
+  if edit @offers.get(@position) is some(offer) { offer.is_interrupted = true }
   match request {
     :complete(index, text) => {
       @passes[index] = Pass { minute: @minute, values: @values }
@@ -105,6 +121,8 @@ fn Model.apply(edit self, person: Person, request: Request) {
     :hand_over(to) => @holder = to
     :take_over => @holder = person
   }
+
+  @look_at_next_step()
 }
 
 // ## Drawing a runbook, and requests
@@ -188,6 +206,9 @@ fn compare(client: TestClient, person: Person, id: Str, model: Model) {
   expect shown.position == model.position and shown.bookmark.revision == model.changed_by.size
   expect (shown.standing is :finished(_)) == (model.position == step_count)
   expect (shown.standing is :mine) == (model.position < step_count and model.holder == person)
+  offer = model.offers.get(model.position)
+  expect shown.offer?.to == offer?.to.map(it => Text(it.name))
+  expect shown.offer?.is_in_doubt == offer?.is_interrupted
   for index, step in shown.steps {
     expect shown.values.get("v{index}") == model.values.get(index)
     expect (step.freshness is :fresh(_)) == model.is_fresh(index)
@@ -201,6 +222,7 @@ test "the server takes just the requests that a plain model does" (seed: u32) wi
   play(() => {
     var rng = random.new(seed)
     var model = Model { plans: draw_plans(edit rng) }
+    model.look_at_next_step()
     ((ann, ann_id), (bo, bo_id)) = (invited("ann"), invited("bo", :lead))
     id = ann.send(Server.runs.start(publish(bo, model.plans), Seen.of(1), ""))
 
@@ -213,6 +235,8 @@ test "the server takes just the requests that a plain model does" (seed: u32) wi
         1..=7 => {
           wait(1m)
           model.minute += 1
+          model.look_at_next_step()
+          compare(bo, :bo, id, model)
         }
         else => {}
       }

@@ -86,6 +86,36 @@ test "a step isn't offered until its blanks are filled" with test_tabs {
   })
 }
 
+test "the warning comes on time with the network down, and goes when the run is abandoned"
+    with test_tabs {
+  play(() => {
+    team = team_at(promote)
+    wait(4m + 50s)
+    tab = team.ann.open_tab("/runs/{team.id}")
+    tab.set_network(:offline)
+    expect warnings(tab).is_empty()
+    wait(11s)
+    expect warnings(tab) == [warning(promotion, "ann", "9:00")]
+
+    tab.set_network(:ok)
+    team.ann.send(Server.record.abandon(seen_run(team.ann, team.id), "The primary came back."))
+    expect warnings(team.bo.open_tab("/runs/{team.id}")).is_empty()
+    expect team.shown().offer?.is_in_doubt == false
+  })
+}
+
+test "a step whose checks weren't all fresh at once has never been offered" with test_tabs {
+  play(() => {
+    team = team_at(lag)
+    wait(31m)
+    do_step(team.ann, team.id, lag)
+    tab = team.ann.open_tab("/runs/{team.id}")
+    expect warnings(tab).is_empty()
+    pass_check(tab, "Backup ID", "bk-8")
+    expect instruction(tab).starts_with("Fence") and warnings(tab).is_empty()
+  })
+}
+
 // ## Any run at all
 
 type Happening = carry_on | pause | lag_fails | backup_repeated | value_set | taken_over

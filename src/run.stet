@@ -15,6 +15,9 @@ pub type Value = Text where not it.is_blank()
 // `used` has what was in each of the step's blanks at the time.
 pub data Outcome { has_passed: Bool, by: Text, at: Moment, used: List<Value?> }
 
+// Who was first free to carry a step out, when, and at which of the run's revisions.
+pub data Offer { to: Text, at: Moment, revision: Int }
+
 pub data Run {
   runbook_id: Text,
   version: Int,
@@ -30,6 +33,7 @@ pub data Run {
 
   // The checks that haven't been passed since one behind them failed, each with the one that did.
   undermined: Map<Int, Int> = Map(),
+  offer: Offer? = none,  // This is for the next step, once that has been offered.
 }
 
 // Which run a screen is showing, and how many changes it had had by then.
@@ -84,6 +88,37 @@ pub fn Run.values_in(self, step: Step) -> List<Value?> {
   step.blanks.map(name => copy @values.get(name))
 }
 
+// ## Offers
+
+// Notes that the next step has been offered, if this is the first time. It's called for every
+// change, and only a holder's change can make a step ready, so its maker is who gets the offer.
+pub fn Run.note_offer(edit self, by: Str, now: Moment) {
+  claim identical(self, Run { ..old self, offer: @offer })
+  claim @offer == if old @offer is none { run_rules.new_offer(self, by, now) } else { old @offer }
+
+  if @offer is none and @is_offering(now) { @offer = Offer { to: by, at: now, revision: @revision } }
+}
+
+// Whether the next step may have been carried out without being recorded.
+pub fn Run.is_in_doubt(self, now: Moment) -> Bool {
+  claim result
+    == (@offer is some(offer)
+      and @status is :held(_) | :waiting
+      and (offer.revision != @revision or not run_rules.is_on_offer(self, now)))
+
+  offer = @offer else return false
+  @ended_at() is none and (offer.revision != @revision or not @is_offering(now))
+}
+
+fn Run.is_offering(self, now: Moment) -> Bool {
+  claim result == run_rules.is_on_offer(self, now)
+
+  @steps.get(@position) is some(step)
+    and not step.is_check()
+    and step.checks.all(check => @is_fresh(check, now))
+    and step.blanks.all(name => @values.has(name))
+}
+
 // ## Recording
 
 // Completes the next step, or passes an earlier check again. `typed` has a text for each field.
@@ -109,6 +144,7 @@ pub fn Run.complete(edit self, index: Int, typed: [Typed], by: Str, now: Moment)
   store_values(edit @values, step, typed)
   if index < @position { return }
   @position += 1
+  @offer = none
   if @position == @steps.size { @status = :finished(now) }
 }
 

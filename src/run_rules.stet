@@ -4,13 +4,13 @@
 // caught here, and isn't repeated.
 import server/private_rows { Private, Reader }
 import server/saved_state { Tx }
-import ./run { Run, Value }
+import ./run { Offer, Run, Value }
 import ./runbook_rules { has_field }
 import ./state { Runbook, Runs, State }
 
 pub fn keep(before: Runs, after: Runs, reader: Reader, edit tx: Tx) {
   are_all_there = after.all_changes(before, (_, old_row, new_row) => {
-    new_row?.read(reader) is some(saved) and (old_row is not none or is_new(saved, tx.user_id))
+    new_row?.read(reader) is some(saved) and (old_row is not none or is_new(saved, tx))
   })
 
   kept_runs = tx.keeps_rule("a run starts empty, and is never deleted", are_all_there)
@@ -59,6 +59,10 @@ pub fn keep(before: Runs, after: Runs, reader: Reader, edit tx: Tx) {
   are_heeded = all_edits(before, after, reader, (a, b) => obeys(:failures, a, b, tx))
   kept_failures = tx.keeps_rule("a failure undermines just the checks that rely on it", are_heeded)
   proved require kept_failures
+
+  are_noted = all_edits(before, after, reader, (a, b) => obeys(:offers, a, b, tx))
+  kept_offers = tx.keeps_rule("a step's first offer is kept until the step is done", are_noted)
+  proved require kept_offers
 }
 
 pub fn keep_origins(before: State, after: Runs, reader: Reader, edit tx: Tx) {
@@ -79,7 +83,7 @@ fn all_edits(before: Runs, after: Runs, reader: Reader, is_allowed: fn(Run, Run)
   })
 }
 
-type Rule = holder | course | ready | stamps | passes | turns | values | sources | ending | failures
+type Rule = holder | course | ready | stamps | passes | turns | values | sources | ending | failures | offers
 
 fn obeys(rule: Rule, before: Run, after: Run, tx: Tx) -> Bool {
   match rule {
@@ -93,16 +97,18 @@ fn obeys(rule: Rule, before: Run, after: Run, tx: Tx) -> Bool {
     :sources => has_sources(before, after, tx.user_id, tx.now)
     :ending => if after.status is :finished(at) | :abandoned(at) { at == tx.now } else { true }
     :failures => heeds_failures(before, after, tx.user_id, tx.now)
+    :offers => keeps_first_offer(before, after, tx.user_id, tx.now)
   }
 }
 
 // A new run belongs to whoever started it, and has nothing recorded in it.
-fn is_new(run: Run, user_id: Str) -> Bool {
-  is_held_by(run, user_id)
+fn is_new(run: Run, tx: Tx) -> Bool {
+  is_held_by(run, tx.user_id)
     and run.position == 0
     and run.outcomes.is_empty()
     and run.values.is_empty()
     and run.undermined.is_empty()
+    and run.offer == new_offer(run, tx.user_id, tx.now)
 }
 
 fn is_run_of(run: Run, runbook: Runbook) -> Bool {
@@ -221,6 +227,19 @@ pub fn heeds_failures(before: Run, after: Run, user_id: Str, now: Moment) -> Boo
 
 fn is_behind(run: Run, behind: Int, check: Int) -> Bool {
   is_check(run, check) and run.steps[check].checks.has(behind)
+}
+
+fn keeps_first_offer(before: Run, after: Run, user_id: Str, now: Moment) -> Bool {
+  was_offered = after.position == before.position and before.offer is not none
+  after.offer == if was_offered { copy before.offer } else { new_offer(after, user_id, now) }
+}
+
+pub fn new_offer(run: Run, user_id: Str, now: Moment) -> Offer? {
+  if is_on_offer(run, now) { Offer { to: user_id, at: now, revision: run.revision } } else { none }
+}
+
+pub fn is_on_offer(run: Run, now: Moment) -> Bool {
+  not is_check(run, run.position) and is_ready(run, run.position, now)
 }
 
 fn has_just_passed(run: Run, index: Int, user_id: Str, now: Moment) -> Bool {

@@ -22,6 +22,9 @@ pub data ShownStep {
   is_still_needed: Bool,
 }
 
+// Who the next step was first offered to, by name, and when. If it's in doubt, everyone is warned.
+pub data ShownOffer { to: Text, at: Moment, is_in_doubt: Bool }
+
 pub data ShownRun {
   bookmark: Bookmark,
   runbook_id: Text,
@@ -33,6 +36,7 @@ pub data ShownRun {
   position: Int,
   steps: List<ShownStep>,
   values: Map<Text, Text>,
+  offer: ShownOffer?,
   now: Moment,  // The page counts down from this, since a device's own clock may be wrong.
 }
 
@@ -81,6 +85,11 @@ export query show(user: User, db: State, now: Now, id: Text) -> ShownRun {
     position: saved.position,
     steps: List.filled_by(saved.steps.size, index => shown_step(db, saved, index, now)),
     values: Map.of(saved.values.keys(), name => (name, Text(saved.values[name]))),
+    offer: saved.offer.map(it => ShownOffer {
+      to: account.name_of(db, it.to),
+      at: it.at,
+      is_in_doubt: saved.is_in_doubt(now),
+    }),
     now,
   }
 }

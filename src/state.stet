@@ -66,6 +66,7 @@ pub fn State.add_run(edit self, tx: saved_state.Tx, id: Str, take started: Run) 
 
   if @runs.has(id) { panic("a new run's id is never in use") }
   started.revision = 1
+  started.note_offer(tx.user_id, tx.now)
   entry = Entry { by: tx.user_id, at: tx.now, event: :started, note: "" }
   @log.insert((id, started.revision), Private(whole_team, entry))
   @runs.insert(id, Private(whole_team, started))
@@ -88,6 +89,7 @@ pub fn State.save_run(
   claim @run(seen.value.id)?.revision == seen.value.revision + 1
 
   changed.revision = seen.value.revision + 1
+  changed.note_offer(tx.user_id, tx.now)
   entry = Entry { by: tx.user_id, at: tx.now, event, note: note.trim() }
   @log.insert((seen.value.id, changed.revision), Private(whole_team, entry))
   @runs.put(seen.value.id, Private(whole_team, changed))

@@ -3,7 +3,7 @@
 import sim
 import tasks
 import ./example
-import ./run { Outcome, backup, close, hosts, lag, minute, promote, repoint, run_at }
+import ./run { Offer, Outcome, backup, close, hosts, lag, minute, promote, repoint, run_at }
 
 // Returns whether the rules let `user_id` make this edit to an empty State.
 fn is_allowed(user_id: Str, role: Int = 0, make_edit: fn(edit State)) -> Bool {
@@ -139,6 +139,7 @@ fn broken_by(
 // The same for an edit to the run itself, which is logged as it should be.
 fn broken_in(saved: Run, user_id: Str, now: Moment, make_edit: fn(edit Run)) -> Text? {
   var edited = Run { ..saved, revision: 1 }
+  edited.note_offer("ann", minute(0))  // as `add_run` does
   make_edit(edit edited)
   seen = Seen.of(Bookmark { id: "1", revision: 1 })
   broken_by(saved, user_id, now, (db, tx) => db.save_run(tx, seen, edited, :started, note: ""))
@@ -155,6 +156,7 @@ fn force_step(edit run: Run, at: Moment) {
   stamp(edit run, index, at)
   for field in run.steps[index].fields { run.values[field.name] = "1" }
   run.position += 1
+  run.offer = none
   if run.position == run.steps.size { run.status = :finished(at) }
 }
 
@@ -287,6 +289,27 @@ test "a failure undermines just the checks that rely on it, until they're passed
   expect broken_in(run, "ann", now, it => it.undermined.clear()) == rule
   expect broken_in(run, "ann", now, it => force_step(edit it, now))
     == "no step is completed with a stale check or an empty blank"
+}
+
+test "a step's first offer is kept until the step is done" {
+  (rule, now) = (Text("a step's first offer is kept until the step is done"), minute(1))
+  first = Offer { to: "ann", at: minute(0), revision: 1 }
+  expect broken_in(run_at(promote), "ann", now, it => { it.offer = first }) is none
+
+  forged: Offer? = each(
+    none,
+    some(Offer { ..first, to: "bo" }),
+    some(Offer { ..first, at: now }),
+    some(Offer { ..first, revision: 2 }),  // This would keep the warning from showing.
+  )
+  expect broken_in(run_at(promote), "ann", now, it => { it.offer = forged }) == rule
+
+  // A check isn't offered, and nor is a step with an empty blank or one that has just been done.
+  expect broken_in(run_at(each(lag, close)), "ann", now, it => { it.offer = first }) == rule
+  expect broken_in(run_at(promote), "ann", now, it => {
+    force_step(edit it, now)
+    it.offer = first
+  }) == rule
 }
 
 test "a run starts empty, and is never deleted" {

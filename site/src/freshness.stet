@@ -1,7 +1,7 @@
 // How fresh a run's checks are, second by second.
 import icons { Icon }
 import ../../src/run { Freshness }
-import ../../src/runs { ShownRun }
+import ../../src/runs { ShownOffer, ShownRun }
 
 // How far the server's clock is ahead of the device's. This outlasts a screen.
 var server_lead: Duration? = none
@@ -32,6 +32,10 @@ pub fn aged(take shown: ShownRun, now: Moment) -> ShownRun {
   shown.now = now
   for edit step in shown.steps {
     if step.freshness is :fresh(until) and now >= until { step.freshness = :expired }
+  }
+
+  if shown.offer is some(offer) and not stale_checks(shown, shown.position).is_empty() {
+    shown.offer = ShownOffer { ..offer, is_in_doubt: true }
   }
 
   shown

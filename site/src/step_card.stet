@@ -1,10 +1,11 @@
 // The one instruction that a run is at: its next step, or a check to repeat first.
 import calls { Seen }
 import icons { Icon }
+import locale
 import extra/code_view
 import ../../share/blanks
 import ../../src/run { Bookmark }
-import ../../src/runs { ShownRun, ShownStep }
+import ../../src/runs { ShownOffer, ShownRun, ShownStep }
 import ./freshness { FreshnessBadge, stale_checks }
 import ./outcome_form { OutcomeForm }
 import ./step_parts { CheckBadge, Filled }
@@ -31,6 +32,9 @@ pub view Prompt(run: ShownRun, goal: Int, on.recorded: Int, on.fill: Text) {
     @visited.add(@index)
   }
 
+  if run.offer is some(offer) and offer.is_in_doubt {
+    <OfferedBefore next={run.steps[run.position]} offer={offer}/>
+  }
   if @detour is some(check) {
     <SentBack run={run} check={run.steps[check]} goal={goal}/>
   }
@@ -44,6 +48,17 @@ pub view Prompt(run: ShownRun, goal: Int, on.recorded: Int, on.fill: Text) {
       on.fill={on.fill(value)}
     />
   }
+}
+
+view OfferedBefore(next: ShownStep, offer: ShownOffer) {
+  <div class="alert danger offered-before" role="alert">
+    <Icon name={icons.triangle_alert}/>
+    <p>
+      <strong>"Step {next.index + 1}, {next.step.title}, may already have been carried out. "</strong>
+      "It was first offered to {offer.to} on {locale.date_time(offer.at)}. "
+      "Find out before you carry it out."
+    </p>
+  </div>
 }
 
 view SentBack(run: ShownRun, check: ShownStep, goal: Int) {
