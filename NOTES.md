@@ -3,7 +3,7 @@
 ## Open questions
 - **Does relying on a check mean relying on the checks behind it?** The brief doesn't say, so this takes the safer answer, yes. If step 5 relies on check 3, and check 3 relies on check 2, then step 5 needs both to be fresh.
 - **May someone take a run without its holder's consent?** Yes, since the holder may be asleep or cut off. They have to give a reason, which goes in the log.
-- **May a lead waive a stale check?** No. If a check can't pass any more, the only way out is to abandon the run. That can happen if a step undoes what its own check looks at and outlasts it, so a lead should give a check enough minutes to cover the steps that rely on it. The example has this trap: a promotion that takes over 5 minutes can't be recorded until the lag check passes again.
+- **May a lead waive a stale check?** No. If a check can't pass any more, the only way out is to abandon the run. That can happen if a step undoes what its own check looks at and outlasts it, so a lead should give a check enough minutes to cover the steps that rely on it.
 - **Should there be a limit on runs, or a way to delete old ones?** There's neither, and each run has its own copy of its steps. So anyone who is signed in can fill the server for good, and then nobody can record a step. With the largest runbook and 600 MB of memory, that takes about 300 starts. A quota would stop it, but could refuse a real run in an incident.
 - **Should a check count again if a value in it is changed, and then changed back?** It does, until its minutes are up. The alternative is to have it repeated after any change.
 - **Should a check that no step relies on hold up a run?** It doesn't once it has passed, and nothing warns a lead who forgot to tick it.

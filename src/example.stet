@@ -40,7 +40,7 @@ const confirm_backup = StepDetails {
 
 const check_lag = StepDetails {
   title: "Check replication lag",
-  instruction: `It passes if {{Replica}} is less than 5 seconds behind {{Primary}}.`,
+  instruction: `It passes if {{Replica}} is less than 5 seconds behind {{Primary}}, or has already been promoted. In that case, enter “promoted” as the lag.`,
   command: `dbctl lag --host {{Replica}}`,
   fields: [DraftField { id: 5, name: "Lag" }],
   good_for: 5,

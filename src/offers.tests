@@ -36,7 +36,7 @@ test "a step that outlasts its check comes back with a warning, until it's compl
     wait(6m)
     expected = [warning(promotion, "ann", "9:00")]
     expect instruction(tab).starts_with("It passes if db-2") and warnings(tab) == expected
-    pass_check(tab, "Lag", "1s")
+    pass_check(tab, "Lag", "promoted")
     expect instruction(tab).starts_with("Fence") and warnings(tab) == expected
 
     kill()

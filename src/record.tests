@@ -97,6 +97,11 @@ test "a value or a reason that nobody can see is empty" {
 
 pub fn instruction(tab: BrowserTab) -> Text { tab.texts(css(".instruction")).join(" AND ") }
 
+fn lag_instruction(replica: Str) -> Text {
+  "It passes if {replica} is less than 5 seconds behind db-1, or has already been promoted. "
+    + "In that case, enter “promoted” as the lag."
+}
+
 pub fn pass_check(tab: BrowserTab, name: Str, value: Str) {
   tab.click("It passed")
   tab.type(name, value)
@@ -165,7 +170,7 @@ test "a check counts down and goes stale on time with the network down" with tes
     wait(4m + 45s)
     expect tab.texts(css(".relied-on .badge")) == ["25:15 left", "0:15 left"]
     wait(16s)
-    expect instruction(tab) == "It passes if db-2 is less than 5 seconds behind db-1."
+    expect instruction(tab) == lag_instruction("db-2")
   })
 }
 
@@ -210,7 +215,7 @@ test "correcting a value sends the operator back to the check that used it" with
     tab.click("Change Replica")
     tab.type("Value", "db-3")
     tab.click("Save value")
-    expect instruction(tab) == "It passes if db-3 is less than 5 seconds behind db-1."
+    expect instruction(tab) == lag_instruction("db-3")
     expect tab.texts(css(".values dt")) == ["Primary", "Replica", "Ticket", "Backup ID", "Lag"]
     expect tab.texts(css(".values dd")) == ["db-1", "db-3", "Empty", "bk-7", "2s Recheck"]
     expect tab.texts(css(".outline-steps [aria-current] .title")) == ["Promote the replica"]
@@ -398,7 +403,7 @@ test "Back doesn't give a check its minutes again when the network is down" with
       tab.set_network(:offline)
     })
 
-    expect instruction(tab) == "It passes if db-2 is less than 5 seconds behind db-1."
+    expect instruction(tab) == lag_instruction("db-2")
   })
 }
 

@@ -96,7 +96,9 @@ pub fn Run.note_offer(edit self, by: Str, now: Moment) {
   claim identical(self, Run { ..old self, offer: @offer })
   claim @offer == if old @offer is none { run_rules.new_offer(self, by, now) } else { old @offer }
 
-  if @offer is none and @is_offering(now) { @offer = Offer { to: by, at: now, revision: @revision } }
+  if @offer is none and @is_offering(now) {
+    @offer = Offer { to: by, at: now, revision: @revision }
+  }
 }
 
 // Whether the next step may have been carried out without being recorded.

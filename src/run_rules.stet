@@ -83,7 +83,18 @@ fn all_edits(before: Runs, after: Runs, reader: Reader, is_allowed: fn(Run, Run)
   })
 }
 
-type Rule = holder | course | ready | stamps | passes | turns | values | sources | ending | failures | offers
+type Rule =
+  | holder
+  | course
+  | ready
+  | stamps
+  | passes
+  | turns
+  | values
+  | sources
+  | ending
+  | failures
+  | offers
 
 fn obeys(rule: Rule, before: Run, after: Run, tx: Tx) -> Bool {
   match rule {

@@ -54,7 +54,9 @@ view OfferedBefore(next: ShownStep, offer: ShownOffer) {
   <div class="alert danger offered-before" role="alert">
     <Icon name={icons.triangle_alert}/>
     <p>
-      <strong>"Step {next.index + 1}, {next.step.title}, may already have been carried out. "</strong>
+      <strong>
+        "Step {next.index + 1}, {next.step.title}, may already have been carried out. "
+      </strong>
       "It was first offered to {offer.to} on {locale.date_time(offer.at)}. "
       "Find out before you carry it out."
     </p>
@@ -69,8 +71,9 @@ view SentBack(run: ShownRun, check: ShownStep, goal: Int) {
         match check.freshness {
           :failed => "This check failed. "
           :outdated => "A value that this check used has changed. "
-          :undermined(by) =>
-            "This check relies on “{run.steps[by].step.title}”, which failed after it was made. "
+          :undermined(
+            by
+          ) => "This check relies on “{run.steps[by].step.title}”, which failed after it was made. "
           else => "This check has gone stale. "
         }
       </strong>
