@@ -45,6 +45,7 @@ A server that refused everything would keep those rules. So these are proved too
 - It's only tested that no two of a step's values share a name, that a log entry describes its change, that a step relies on no more checks than it should, and that a sound draft can be published.
 - A request says which revision its screen showed. That the page sends the right one is only tested. The server can't put another in its place with `Seen.of`, though code that set out to could decode one from text.
 - They're about changes. Rows that another release saved, or that an upgrade converts, aren't checked when the server starts.
+- A run that was saved before runs kept their offers and failures gets those from its log (src/recall.stet), which is only tested.
 - They trust an operator's word that a check has just been made, Stet's store, the server's clock, and what signing in says about a caller and their role.
 
 ## What's only checked or tested

@@ -5,6 +5,7 @@ import server/backend { User }
 import server/private_rows { Private }
 import ./account
 import ./events { Entry }
+import ./recall
 import ./roles { Role }
 import ./run { Bookmark, Run, Status }
 import ./state { Draft, Runbook, State }
@@ -50,11 +51,13 @@ pub fn runbooks(db: State, _user: User) -> List<(Text, Runbook)> { db.runbooks.a
 // Everyone who is signed in may read every run, since any of them may have to take it over.
 pub fn any_run(db: State, user: User, id: Str) -> Run {
   claim succeeds == (db.run(id) is not none)
-  claim if succeeds { db.run(id) is some(saved) and identical(result, saved) }
+  claim if succeeds { db.run(id) is some(saved) and result.is_read_from(saved) }
 
   stored = db.runs.get(id) else fail calls.not_found("There's no such run.")
   if stored.owner != state.whole_team { panic("every run belongs to the whole team") }
-  open(user, stored) else fail calls.not_found()
+  saved = open(user, stored) else fail calls.not_found()
+  if saved.is_tracked or saved.ended_at() is not none { return saved }
+  recall.caught_up(saved, log(db, user, id))
 }
 
 // The oldest comes first.
@@ -89,7 +92,7 @@ pub fn held_run(db: State, user: User, seen: Seen<Bookmark>) -> Run {
   }
 
   claim if succeeds {
-    db.run(seen.value.id) is some(saved) and identical(result, saved)
+    db.run(seen.value.id) is some(saved) and result.is_read_from(saved)
   }
 
   found = any_run(db, user, seen.value.id)

@@ -34,6 +34,21 @@ pub data Run {
   // The checks that haven't been passed since one behind them failed, each with the one that did.
   undermined: Map<Int, Int> = Map(),
   offer: Offer? = none,  // This is for the next step, once that has been offered.
+  is_tracked: Bool = false,  // A run that an earlier release saved lacks those two (recall.stet).
+}
+
+// The same run, with an offer and perhaps more undermined checks.
+pub spec fn Run.is_caught_up_from(self, saved: Run) -> Bool {
+  identical(self, Run { ..saved, undermined: @undermined, offer: @offer, is_tracked: true })
+    and every check, _ in saved.undermined { @undermined.has(check) }
+}
+
+pub spec fn Run.is_read_from(self, saved: Run) -> Bool {
+  if saved.is_tracked or saved.ended_at() is not none {
+    identical(self, saved)
+  } else {
+    @is_caught_up_from(saved)
+  }
 }
 
 // Which run a screen is showing, and how many changes it had had by then.
@@ -144,7 +159,10 @@ pub fn Run.complete(edit self, index: Int, typed: [Typed], by: Str, now: Moment)
   @outcomes[index] = Outcome { has_passed: true, by, at: now, used: @values_in(step) }
   _ = @undermined.swap_remove(index)
   store_values(edit @values, step, typed)
-  if index < @position { return }
+  if index == @position { @move_on(now) }
+}
+
+pub fn Run.move_on(edit self, now: Moment) {
   @position += 1
   @offer = none
   if @position == @steps.size { @status = :finished(now) }
@@ -171,7 +189,7 @@ pub fn Run.fail_check(edit self, index: Int, by: Str, now: Moment) {
 }
 
 // The checks that have been made, and that rely on this one directly or through others.
-fn Run.checks_resting_on(self, index: Int) -> List<Int> {
+pub fn Run.checks_resting_on(self, index: Int) -> List<Int> {
   @outcomes.keys().filter(other => {
     @steps.get(other) is some(step) and step.is_check() and step.checks.has(index)
   })

@@ -25,6 +25,7 @@ pub fn run_at(position: Int) -> Run {
     steps: example.failover().compiled().steps,
     started_at: minute(0),
     status: :held("ann"),
+    is_tracked: true,
   }
 
   for index in 0..position { run.complete(index, answers[index], "ann", minute(0)) }

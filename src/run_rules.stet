@@ -118,6 +118,7 @@ fn is_new(run: Run, tx: Tx) -> Bool {
     and run.position == 0
     and run.outcomes.is_empty()
     and run.values.is_empty()
+    and run.is_tracked
     and run.undermined.is_empty()
     and run.offer == new_offer(run, tx.user_id, tx.now)
 }
@@ -233,7 +234,8 @@ pub fn heeds_failures(before: Run, after: Run, user_id: Str, now: Moment) -> Boo
       or (is_behind(before, behind, index) and after.outcomes.get(behind)?.has_passed == false)
   })
 
-  are_all_marked and are_all_kept and have_causes
+  // If an earlier release saved the run, the causes may be in its log.
+  are_all_marked and are_all_kept and (have_causes or not before.is_tracked)
 }
 
 fn is_behind(run: Run, behind: Int, check: Int) -> Bool {
@@ -241,8 +243,11 @@ fn is_behind(run: Run, behind: Int, check: Int) -> Bool {
 }
 
 fn keeps_first_offer(before: Run, after: Run, user_id: Str, now: Moment) -> Bool {
-  was_offered = after.position == before.position and before.offer is not none
-  after.offer == if was_offered { copy before.offer } else { new_offer(after, user_id, now) }
+  // If an earlier release saved the run, its first change brings the offer that's in its log.
+  earlier = if before.is_tracked { copy before.offer } else { copy after.offer }
+  was_offered = after.position == before.position and earlier is not none
+  after.is_tracked
+    and after.offer == if was_offered { earlier } else { new_offer(after, user_id, now) }
 }
 
 pub fn new_offer(run: Run, user_id: Str, now: Moment) -> Offer? {

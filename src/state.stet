@@ -66,6 +66,7 @@ pub fn State.add_run(edit self, tx: saved_state.Tx, id: Str, take started: Run) 
 
   if @runs.has(id) { panic("a new run's id is never in use") }
   started.revision = 1
+  started.is_tracked = true
   started.note_offer(tx.user_id, tx.now)
   entry = Entry { by: tx.user_id, at: tx.now, event: :started, note: "" }
   @log.insert((id, started.revision), Private(whole_team, entry))

@@ -312,6 +312,26 @@ test "a step's first offer is kept until the step is done" {
   }) == rule
 }
 
+test "only a run from an earlier release is caught up with its log, and only once" {
+  var earlier = with_lag_behind_backup()
+  earlier.is_tracked = false
+  var caught_up = Run { ..earlier, is_tracked: true }
+  caught_up.offer = Offer { to: "bo", at: minute(0), revision: 1 }
+  caught_up.undermined[lag] = backup
+
+  seen = Seen.of(Bookmark { id: "1", revision: 1 })
+  is_tracked = each(true, false)
+  var before = State {}, tx = saved_state.fake_tx("ann", minute(1), 0)
+  before.runs.put("1", Private(whole_team, Run { ..earlier, revision: 1, is_tracked }))
+  var after = copy before
+  after.save_run(tx, seen, caught_up, :started, note: "")
+  saved_state.run_rules(before, after, edit tx)
+  expect (tx.broken_rule is none) == not is_tracked
+
+  expect broken_in(run_at(lag), "ann", minute(1), it => { it.is_tracked = false })
+    == "a step's first offer is kept until the step is done"
+}
+
 test "a run starts empty, and is never deleted" {
   rule: Text = "a run starts empty, and is never deleted"
   halfway = run_at(promote)

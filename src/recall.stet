@@ -1,0 +1,49 @@
+// An earlier release didn't save a run's offer or its undermined checks. Its log has all that
+// happened, so they're worked out from that until the run is next saved.
+import ./events { Entry, Report }
+import ./run { Offer, Outcome, Run }
+
+// `entries` is the run's whole log, oldest first, each with its revision.
+pub fn caught_up(saved: Run, entries: [(Int, Entry)]) -> Run {
+  claim result.is_caught_up_from(saved)
+
+  (offer, undermined) = replay(saved, entries)
+  var run = Run { ..saved, offer, is_tracked: true }
+  for check, behind in undermined { run.undermined[check] = behind }
+  run
+}
+
+fn replay(saved: Run, entries: [(Int, Entry)]) -> (Offer?, Map<Int, Int>) {
+  var past = Run { ..saved, position: 0, outcomes: Map(), values: Map() }
+
+  // That release offered a step whose checks were undermined, so `past` isn't told of them.
+  var undermined = Map<Int, Int>()
+  for (revision, entry) in entries {
+    match entry.event {
+      :completed(report) | :repeated(report) => {
+        note_outcome(edit past, report, entry, has_passed: true)
+        _ = undermined.swap_remove(report.index)
+        if report.index == past.position { past.move_on(entry.at) }
+      }
+      :failed(report) => {
+        note_outcome(edit past, report, entry, has_passed: false)
+        for check in past.checks_resting_on(report.index) { undermined[check] = report.index }
+      }
+      :value_set(change) => past.values[change.name] = change.now
+      :started | :handed_over(_) | :took_over(_) | :abandoned => {}
+    }
+
+    past.revision = revision
+    past.note_offer(entry.by, entry.at)
+  }
+
+  (past.offer, undermined)
+}
+
+fn note_outcome(edit past: Run, report: Report, entry: Entry, has_passed: Bool) {
+  used = past.values_in(past.steps[report.index])
+  past.outcomes[report.index] = Outcome { has_passed, by: entry.by, at: entry.at, used }
+  for reading in report.readings {
+    if reading.text is some(text) { past.values[reading.name] = text }
+  }
+}
