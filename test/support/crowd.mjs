@@ -1,0 +1,37 @@
+// Fills a server with runs, and records steps in them.
+
+export function steps(count, changes) {
+  const plain = { title: "Step", instruction: "Do it.", command: "", fields: [], good_for: null, relies_on: [] };
+  return Array.from({ length: count }, (_, index) => ({ ...plain, ...changes(index) }));
+}
+
+export function fields(step, count) {
+  return Array.from({ length: count }, (_, id) => ({ id, name: `v${step}-${id}`, can_wait: false }));
+}
+
+export const emoji = (count) => "🔥".repeat(count);
+
+// Returns the ids of the runs that were started, and the reply that ended it, if one did.
+export async function startUntilRefused(person, runbook_id, most) {
+  const ids = [];
+  while (ids.length < most) {
+    const reply = await person.post("runs/start", { runbook_id, version: 1, label: "" });
+    if (reply.status !== 200) return { ids, refusal: JSON.parse(reply.body) };
+    ids.push(JSON.parse(reply.body));
+  }
+  return { ids };
+}
+
+// Completes the run's next `count` steps, or else all that are left.
+export async function record(person, id, { value, note, count = Infinity }) {
+  const { bookmark: seen, position, steps } = await person.call("runs/show", { id });
+  for (const { index, step } of steps.slice(position, position + count)) {
+    await person.call("record/complete", { seen, index, values: step.fields.map(() => value), note });
+    seen.revision++;
+  }
+}
+
+export async function takeOver(person, id, note) {
+  const { bookmark: seen } = await person.call("runs/show", { id });
+  await person.call("handover/take_over", { seen, note });
+}
