@@ -4,7 +4,6 @@
 - **Does relying on a check mean relying on the checks behind it?** The brief doesn't say, so this takes the safer answer, yes. If step 5 relies on check 3, and check 3 relies on check 2, then step 5 needs both to be fresh.
 - **May someone take a run without its holder's consent?** Yes, since the holder may be asleep or cut off. They have to give a reason, which goes in the log.
 - **May a lead waive a stale check?** No. If a check can't pass any more, the only way out is to abandon the run. That can happen if a step undoes what its own check looks at and outlasts it, so a lead should give a check enough minutes to cover the steps that rely on it.
-- **Should there be a limit on runs, or a way to delete old ones?** There's neither, and each run has its own copy of its steps. So anyone who is signed in can fill the server for good, and then nobody can record a step. With the largest runbook and 600 MB of memory, that takes about 300 starts. A quota would stop it, but could refuse a real run in an incident.
 - **Should a check count again if a value in it is changed, and then changed back?** It does, until its minutes are up. The alternative is to have it repeated after any change.
 - **Should a check that no step relies on hold up a run?** It doesn't once it has passed, and nothing warns a lead who forgot to tick it.
 - **Can the server's clock be trusted?** It is. If it's set back an hour, earlier checks count for an hour too long, even ones that had expired. The alternative is to have every check repeated after a restart or a jump of the clock.
@@ -28,6 +27,7 @@
 - After a handover, the previous operator's open screen can't record anything. What it sent is refused even if the run has come back to them since.
 - A run starts with the instructions of the published version that it names, and keeps them whatever happens to its runbook.
 - A run that has ended never changes, and no run is deleted.
+- Starting runs can't stop anyone from finishing one that's under way. A start is refused for want of room instead, and nobody has a quota.
 - Every change to a run is in its log, under the name of whoever made it. Nobody can edit the log.
 
 ### Runbooks

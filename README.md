@@ -51,13 +51,14 @@ A server that refused everything would keep those rules. So these are proved too
 ## What's only checked or tested
 That only a lead sets someone else's name is checked on every change, and isn't proved.
 
-Everything else is only tested, including the whole page, signing in, and who may invite people or give out roles. src/model.tests compares the server with a plain model, on generated runbooks and requests. Other tests cover races between people, late and lost requests, restarts, a countdown with no network, a screen that's left and opened again, and whether an operator can learn anything about a draft. A script takes the largest allowed runbook through the built server.
+Everything else is only tested, including the whole page, signing in, and who may invite people or give out roles. src/model.tests compares the server with a plain model, on generated runbooks and requests. Other tests cover races between people, late and lost requests, restarts, a countdown with no network, a screen that's left and opened again, and whether an operator can learn anything about a draft. Scripts take the largest allowed runbook through the built server, and fill it with runs and then finish them all. So the room that's set aside for a run is only tested.
 
     stet prove --thorough && stet test --thorough --scripts
 
 ## Where things are
 - src/state.stet has what's saved. Its rules are there, in src/run_rules.stet and in src/runbook_rules.stet. src/access.stet says who may see and do what.
 - src/procedure.stet and src/problems.stet turn a draft into steps, and src/run.stet decides what's fresh and what can be recorded.
+- src/room.stet says how much room the server has, and how much a run may need.
 - src/routes.stet lists the files of queries and mutations, which the screens in site/src/ call. Both sides use share/.
 
 The page uses Stet's look, data_table, sortable, code_view, diff_view, dialog, combobox, tooltips and icons. It leaves out tabs and menus, so that a run's checks, values and buttons are always in view. It has no toasts, since each result stays on the screen, and no shortcuts, since a stray key shouldn't complete a step.
@@ -71,3 +72,12 @@ For a hosting service, run `stet release --verify --target x86_64-linux-gnu` and
 - DATA is the folder that it saves in, which has to be on a disk that lasts. After the first start, set DATA_THERE=1, so that it won't start empty if that disk is missing. Back it up with `out/backup --from FOLDER --to NEW_FOLDER`, and never with cp.
 - ADMIN_EMAIL and ADMIN_PASSWORD add an admin. Use an address that's yours, since its mail can reset the password. If no admin can sign in, a new address adds another.
 - SMTP is the mail relay's HOST:PORT, and SMTP_LOGIN is user:password@HOST if it needs a login. MAIL_FROM is the sender's address, and SITE_URL is where a mail's links lead.
+
+### Room for runs
+Everything is kept in memory, and no run is deleted. STET_MEMORY, as in `2G`, is the limit, which is otherwise the container's or the machine's memory.
+
+A run that's under way has room set aside to complete each of its remaining steps once, with the longest values and note. A start is refused, saying so, if that and what's in use would come to over half of the memory limit, or a fifth of the disk's free space. With 600 MB, about 650 runs of 30 short steps can be under way at once, or about 50 of 100 very long ones. A run that has ended takes only what it used.
+
+**If starts are refused,** finish or abandon the runs that nobody needs, which frees what was set aside for them. If that isn't enough, raise STET_MEMORY or enlarge the disk, and restart.
+
+**The remaining limit** is that nothing is set aside for handovers, corrections, failed or repeated checks, drafts or runbooks. They share about another tenth of the memory at the least, which with 600 MB is thousands of the longest notes. If they fill it, or something else fills the disk, every change gets "This site has no room to save that", until you make room in the same way. So does a server that was already full before starts were limited.

@@ -33,7 +33,7 @@ pub data Run {
 
   // The checks that haven't been passed since one behind them failed, each with the one that did.
   undermined: Map<Int, Int> = Map(),
-  offer: Offer? = none,  // This is for the next step, once that has been offered.
+  offer: Offer? = none,      // This is for the next step, once that has been offered.
   is_tracked: Bool = false,  // A run that an earlier release saved lacks those two (recall.stet).
 }
 

@@ -1,10 +1,11 @@
 // Starting a run, and showing where it stands.
 import calls { Seen }
-import server/backend { Now, Tx, User }
+import server/backend { After, Now, Tx, User }
 import ../share/recording { Label }
 import ./access
 import ./account
 import ./procedure { Step }
+import ./room
 import ./run { Bookmark, Freshness, Run, Status }
 import ./state { State }
 
@@ -40,36 +41,43 @@ pub data ShownRun {
   now: Moment,  // The page counts down from this, since a device's own clock may be wrong.
 }
 
-// `version` is the one that the operator was reading.
+// `version` is the one that the operator was reading. Measuring the room needs a port, which a
+// transaction can't use, so Start's `save` is the transaction.
 export mutation start(
-  user: User,
-  edit db: State,
-  edit tx: Tx,
+  _: User,
   runbook_id: Text,
   version: Seen<Int>,
   label: Label,
-) -> Text {
-  runbook =
-    access.runbook(db, user, runbook_id) else fail calls.not_found("There's no such runbook.")
-  if runbook.is_retired { fail calls.invalid("This runbook has been retired.") }
-  version.check_unchanged(
-    runbook.version,
-    "Version {runbook.version} has just been published. Read it before you start.",
-  )
+) -> After<Start, Text> {
+  After(Start { runbook_id, version, label, free: room.free() })
+}
 
-  id = tx.new_id()
-  started = Run {
-    runbook_id,
-    version: runbook.version,
-    title: runbook.procedure.heading.title,
-    label: label.trim(),
-    steps: runbook.procedure.steps,
-    started_at: tx.now,
-    status: :held(user.id),
+data Start { runbook_id: Text, version: Seen<Int>, label: Label, free: Int? }
+
+Start is backend.Change {
+  fn save(self, user: User, edit db: State, edit tx: Tx) -> Text {
+    runbook =
+      access.runbook(db, user, @runbook_id) else fail calls.not_found("There's no such runbook.")
+    if runbook.is_retired { fail calls.invalid("This runbook has been retired.") }
+    @version.check_unchanged(
+      runbook.version,
+      "Version {runbook.version} has just been published. Read it before you start.",
+    )
+
+    id = tx.new_id()
+    started = Run {
+      runbook_id: @runbook_id,
+      version: runbook.version,
+      title: runbook.procedure.heading.title,
+      label: @label.trim(),
+      steps: runbook.procedure.steps,
+      started_at: tx.now,
+      status: :held(user.id),
+    }
+
+    db.add_run(tx, id, started, @free)
+    id
   }
-
-  db.add_run(tx, id, started)
-  id
 }
 
 export query show(user: User, db: State, now: Now, id: Text) -> ShownRun {

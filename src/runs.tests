@@ -1,6 +1,7 @@
 import calls { Seen }
 import test_tabs { css }
 import server/scenarios { TestClient, anonymous, wait }
+import ./board
 import ./drafts { written_step }
 import ./main { play }
 import ./people { invited }
@@ -86,5 +87,16 @@ test "a version that's published under an operator's eyes isn't started unread" 
     wait(1s)
     tab.click("Start a run")
     expect tab.has_text(css("hgroup"), "version 2, started")
+  })
+}
+
+test "a run is started once, whatever the network does" with test_tabs {
+  play(() => {
+    Team { bo, runbook_id, .. } = team_at(0)
+    tab = bo.open_tab("/runbooks/{runbook_id}")
+    tab.set_network(each(:lost_request(1), :lost_reply(1), :repeat(5s)))
+    tab.click("Start a run")
+    wait(20s)
+    expect tab.is_visible("Step 1 of 6") and bo.send(Server.board.under_way()).size == 2
   })
 }

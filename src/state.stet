@@ -1,6 +1,8 @@
 // What the server saves, and the rules that it follows. Rows are held in memory, and each change is
 // synced to a log on disk before the reply is sent.
+import calls
 import calls { Seen }
+import system
 import server/members
 import server/private_rows { Private }
 import server/saved_state
@@ -8,6 +10,7 @@ import server/store
 import ../share/writing { DraftStep, Heading }
 import ./events { Entry, Event }
 import ./procedure { Procedure }
+import ./room
 import ./roles { Role }
 import ./run { Bookmark, Run }
 import ./run_rules
@@ -37,13 +40,19 @@ pub data Runbook {
 
 pub type Runs = store.Table<Text, Private<Run>, store.InMemory, RunIndexes>
 
-// Each run is in one of these, by when it started or by when it ended.
-pub data RunIndexes { under_way: store.Index<Moment>, ended: store.Index<Moment> }
+// Each run is in one of the first two, by when it started or by when it ended.
+pub data RunIndexes {
+  under_way: store.Index<Moment>,
+  ended: store.Index<Moment>,
+  set_aside: store.Index<Text>,  // This adds up the room that the team's runs may still need.
+}
 
 pub RunIndexes is store.Indexes<Text, Private<Run>> {
   fn add_keys(edit self, _id: Text, stored: Private<Run>) {
     saved = stored.read_for_index(@ended)
-    if saved.ended_at() is some(at) { @ended.add(at) } else { @under_way.add(saved.started_at) }
+    if saved.ended_at() is some(at) { return @ended.add(at) }
+    @under_way.add(saved.started_at)
+    @set_aside.add_amount(whole_team, room.to_finish(saved))
   }
 }
 
@@ -60,11 +69,19 @@ pub type State {
 
 pub State is store.Tables
 
-// Saves a new run along with the first entry in its log.
-pub fn State.add_run(edit self, tx: saved_state.Tx, id: Str, take started: Run) {
+// Saves a new run along with the first entry in its log. `free` is from `room.free`.
+pub fn State.add_run(edit self, tx: saved_state.Tx, id: Str, take started: Run, free: Int?) {
   claim (old @runs).row(id) is none
 
   if @runs.has(id) { panic("a new run's id is never in use") }
+  set_aside = @runs.sum_by(it => it.set_aside, whole_team)
+  if free is some(bytes) and set_aside + room.to_finish(started) > bytes {
+    fail calls.invalid(
+      "This site has no room for another run. Those that are under way can go on. "
+        + "Finish or abandon some, or ask whoever hosts it to make room."
+    )
+  }
+
   started.revision = 1
   started.is_tracked = true
   started.note_offer(tx.user_id, tx.now)
@@ -111,6 +128,8 @@ pub const store_options: saved_state.Options = saved_state.Options {
     // the rest, so say that in your README.
     top_role: Role.admin.rank(),
   },
+  // Otherwise someone who had started enough runs in a day couldn't finish any of them.
+  max_idempotency_keys_per_caller: system.no_limit,
 }
 
 pub State is saved_state.Stored {

@@ -129,7 +129,7 @@ fn broken_by(
   before.drafts.put("1", Private(leads, shorter_draft()))
   before.runbooks.put("1", first_version())
   before.runbooks.put("retired", Runbook { ..first_version(), is_retired: true })
-  before.add_run(saved_state.fake_tx("ann", minute(0), 0), "1", saved)
+  before.add_run(saved_state.fake_tx("ann", minute(0), 0), "1", saved, free: none)
   var after = copy before, tx = saved_state.fake_tx(user_id, now, Role.admin.rank())
   make_edit(edit after, tx)
   saved_state.run_rules(before, after, edit tx)
@@ -336,12 +336,18 @@ test "a run starts empty, and is never deleted" {
   rule: Text = "a run starts empty, and is never deleted"
   halfway = run_at(promote)
   expect broken_by(halfway, "ann", minute(1), (db, _) => db.runs.remove("1")) == rule
-  expect broken_by(halfway, "ann", minute(1), (db, tx) => db.add_run(tx, "2", halfway)) == rule
+  expect broken_by(halfway, "ann", minute(1), (db, tx) => db.add_run(tx, "2", halfway, free: none))
+    == rule
 }
 
 test "a run starts as the published version that it names" {
   var started = Run { ..run_at(hosts), title: "Database failover" }
-  expect broken_by(run_at(lag), "ann", minute(0), (db, tx) => db.add_run(tx, "2", started)) is none
+  expect broken_by(
+    run_at(lag),
+    "ann",
+    minute(0),
+    (db, tx) => db.add_run(tx, "2", started, free: none),
+  ) is none
 
   match each(0..6) {
     0 => started.steps[promote].checks = [backup]
@@ -352,8 +358,12 @@ test "a run starts as the published version that it names" {
     else => started.runbook_id = "unknown"
   }
 
-  expect broken_by(run_at(lag), "ann", minute(0), (db, tx) => db.add_run(tx, "2", started))
-    == "a run starts as the published version that it names"
+  expect broken_by(
+    run_at(lag),
+    "ann",
+    minute(0),
+    (db, tx) => db.add_run(tx, "2", started, free: none),
+  ) == "a run starts as the published version that it names"
 }
 
 test "a run can't come to name another runbook or version" {

@@ -1,0 +1,49 @@
+// A scene has no memory limit, so test/crowded.mjs and test/all_finish.mjs fill a real server.
+import calls { Seen }
+import tasks
+import test_tabs { css }
+import server/scenarios { kill, main_host, start }
+import ./main { play }
+import ./record
+import ./run { hosts, run_at }
+import ./runs
+import ./runs { seen_run, team_at }
+
+with scenarios
+
+// Leaves a disk with room for three and a half runs of the example.
+fn shrink_disk() {
+  bytes = disk_factor * to_finish(run_at(hosts)) * 7 / 2
+  main_host().edit_disk(disk => { disk.free_bytes = bytes })
+}
+
+test "of many starts at once, just those that there's room to finish are taken" {
+  play(() => {
+    team = team_at(hosts)
+    shrink_disk()
+    starting = Server.runs.start(team.runbook_id, Seen.of(1), "")
+    replies = tasks.map_index(8, _ => team.bo.post_call(starting))
+    expect replies.count(reply => reply.status() == 200) == 2
+  })
+}
+
+test "a start that's refused says why, and works once a run has ended" with test_tabs {
+  play(() => {
+    team = team_at(hosts)
+    for _ in 0..2 {
+      _ = team.bo.send(Server.runs.start(team.runbook_id, Seen.of(1), ""))
+    }
+
+    kill()
+    start([])
+    shrink_disk()
+    tab = team.bo.open_tab("/runbooks/{team.runbook_id}")
+    tab.click("Start a run")
+    expect tab.has_text(css("form"), "This site has no room for another run.")
+
+    team.ann.send(Server.record.abandon(seen_run(team.ann, team.id), "It was a drill."))
+    tab.reload()
+    tab.click("Start a run")
+    expect tab.is_visible("Step 1 of 6")
+  })
+}
