@@ -3,6 +3,7 @@ import server/scenarios { TestClient }
 import ../share/writing { DraftField }
 import ./main { play }
 import ./people { invited }
+import ./runbooks
 
 with scenarios
 
@@ -219,5 +220,44 @@ test "picking a value makes just that blank, and leaves what's round it" with te
         expect tab.value("Command to copy") == text.before + `{{Replica}}` + text.after
       }
     }
+  })
+}
+
+// ## Checks that nothing relies on
+
+// Returns what the draft's screen says, once the review before publishing has said the same.
+fn loose_check_warnings(lead: TestClient, id: Str) -> List<Text> {
+  tab = lead.open_tab("/runbooks/{id}/draft")
+  on_screen = tab.texts(css(".loose-checks li"))
+  tab.click("Publish…")
+  expect tab.texts(css("dialog .loose-checks li")) == on_screen
+  tab.click("Publish version 1")
+  expect lead.send(Server.runbooks.latest(id))?.version == 1
+  on_screen
+}
+
+test "a check that no later step relies on is named, and can still be published" with test_tabs {
+  play(() => {
+    lea = invited("lea", :lead).0
+    (instruction, is_ticked, is_named) =
+      each(("Go.", false, true), ("Go.", true, false), (`Keep {{Backup ID}}.`, false, false))
+    relies_on: List<Text> = if is_ticked { ["Backup", "Lag"] } else { ["Lag"] }
+    fields: List<DraftField> = [DraftField { id: 0, name: "Backup ID" }]
+    id = draft_of(lea, [
+      StepDetails { title: "Backup", instruction: "Look.", good_for: 30, fields },
+      StepDetails { title: "Lag", instruction: "Look.", good_for: 5 },
+      StepDetails { title: "Promote", instruction, relies_on },
+      StepDetails { title: "Verify", instruction: "Look.", good_for: 5 },
+    ])
+
+    expected: List<Text> = if is_named { ["Step 1, Backup"] } else { [] }
+    expect loose_check_warnings(lea, id) == expected
+  })
+}
+
+test "the example has no check that nothing relies on" with test_tabs {
+  play(() => {
+    lea = invited("lea", :lead).0
+    expect loose_check_warnings(lea, lea.send(Server.drafts.create_example())).is_empty()
   })
 }
