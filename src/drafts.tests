@@ -1,5 +1,7 @@
+import random
 import test_tabs { css }
 import server/scenarios { TestClient }
+import ../share/blanks
 import ../share/writing { DraftField }
 import ./main { play }
 import ./people { invited }
@@ -259,5 +261,39 @@ test "the example has no check that nothing relies on" with test_tabs {
   play(() => {
     lea = invited("lea", :lead).0
     expect loose_check_warnings(lea, lea.send(Server.drafts.create_example())).is_empty()
+  })
+}
+
+// Each step records one value, and may tick or use the value of any earlier one.
+test "a check is named just if no later step ticks it or uses its value" (seed: u32)
+    with test_tabs {
+  set_time_limit(5m)
+  play(() => {
+    var rng = random.new(seed), steps = List<StepDetails>(), needed = Set<Int>()
+    for index in 0..6 {
+      var step = StepDetails {
+        title: "s{index}",
+        instruction: "Go.",
+        fields: [DraftField { id: 0, name: "v{index}" }],
+        good_for: if rng.below(3) == 0 { none } else { 5 },
+      }
+
+      for earlier in 0..index {
+        match rng.below(10) {
+          0 => step.command = step.command + blanks.written("v{earlier}")
+          1 if steps[earlier].good_for is not none => step.relies_on.push("s{earlier}")
+          else => continue
+        }
+
+        needed.add(earlier)
+      }
+
+      steps.push(step)
+    }
+
+    loose = [0, 1, 2, 3, 4].filter(it => steps[it].good_for is not none and not needed.has(it))
+    lea = invited("lea", :lead).0
+    tab = lea.open_tab("/runbooks/{draft_of(lea, steps)}/draft")
+    expect tab.texts(css(".loose-checks li")) == loose.map(it => Text("Step {it + 1}, s{it}"))
   })
 }
