@@ -5,7 +5,6 @@
 - **May someone take a run without its holder's consent?** Yes, since the holder may be asleep or cut off. They have to give a reason, which goes in the log.
 - **May a lead waive a stale check?** No. If a check can't pass any more, the only way out is to abandon the run. That can happen if a step undoes what its own check looks at and outlasts it, so a lead should give a check enough minutes to cover the steps that rely on it.
 - **Should a check count again if a value in it is changed, and then changed back?** It does, until its minutes are up. The alternative is to have it repeated after any change.
-- **Should a check that no step relies on hold up a run?** It doesn't once it has passed, and nothing warns a lead who forgot to tick it.
 - **Can the server's clock be trusted?** It is. If it's set back an hour, earlier checks count for an hour too long, even ones that had expired. The alternative is to have every check repeated after a restart or a jump of the clock.
 - **May two people have the same name?** Yes, and then the log and the list for handing over can't tell them apart. A lead could use that to act under a colleague's name.
 
@@ -55,5 +54,6 @@
 - Only the holder is offered a command to copy, and only once the step's blanks are filled.
 - Anything between `{{` and `}}` is a blank, and has to match a value's name exactly. `{{{{` stands for a plain `{{`. No two values in a runbook have names that differ only in case.
 - Deleting or moving a check doesn't free the steps that ticked it. The draft can't be published until the lead has dealt with each.
+- A draft's screen and the review before publishing name each check that no later step relies on, unless it's the last step. The draft can still be published, and such a check never holds up a run once it has passed.
 - A runbook has up to 100 steps, a step records up to 10 values, and a check is good for a minute to a week.
 - A retired runbook can't be started, but its runs go on. Publishing it again doesn't bring it back.

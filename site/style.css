@@ -33,6 +33,8 @@ mark.blank { border: 1px dashed var(--primary-text); background: none; color: va
 .facts:empty { display: none }
 .facts dt { color: var(--muted-foreground) }
 .facts dd { margin: 0 }
+.loose-checks { --gap: .4rem }
+.loose-checks ul { margin: 0 }
 .draft-steps { margin-bottom: 1rem }
 .draft-steps > li { align-items: start; padding: 1rem }
 .draft-step { flex: 1; min-width: 0; --gap: .5rem }

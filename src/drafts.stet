@@ -11,7 +11,7 @@ import ./state { Draft, State }
 
 // `preview` is the step as it would be published.
 pub data ReviewedStep { written: DraftStep, preview: Step, problems: List<Text> }
-pub data ReviewedDraft { heading: Heading, steps: List<ReviewedStep> }
+pub data ReviewedDraft { heading: Heading, steps: List<ReviewedStep>, loose_checks: List<Int> }
 
 export query review(user: User, db: State, id: Text) -> ReviewedDraft {
   draft = access.draft(db, user, id)
@@ -22,7 +22,11 @@ export query review(user: User, db: State, id: Text) -> ReviewedDraft {
     problems: problems.in_step(draft.steps, compiled.steps, index),
   })
 
-  ReviewedDraft { heading: draft.heading, steps }
+  ReviewedDraft {
+    heading: draft.heading,
+    steps,
+    loose_checks: problems.loose_checks(compiled.steps),
+  }
 }
 
 export mutation create(user: User, edit db: State, edit tx: Tx, heading: Heading) -> Text {

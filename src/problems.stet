@@ -1,4 +1,4 @@
-// What a lead has to put right before a draft can be published.
+// What a lead has to put right before a draft can be published, or may want to.
 import unicode
 import ../share/blanks
 import ../share/writing { DraftStep }
@@ -26,6 +26,15 @@ pub fn in_step(written: [DraftStep], steps: [Step], index: Int) -> List<Text> {
   steps[index].blanks.filter_map(name => with_blank(steps, index, name))
     + written[index].details.relies_on.filter_map(id => with_reliance(written, index, id))
     + with_fields(steps, index)
+}
+
+// The checks that no later step relies on, which may be for want of a tick. The last step isn't
+// one, since a runbook may well end by checking its work.
+pub fn loose_checks(steps: [Step]) -> List<Int> {
+  List.filled_by(steps.size, index => index).filter(index => {
+    later = steps[index + 1..]
+    steps[index].is_check() and not later.is_empty() and not later.any(it => it.checks.has(index))
+  })
 }
 
 spec fn has_no_problem(written: [DraftStep], steps: [Step], index: Int) -> Bool {

@@ -12,7 +12,7 @@ import ../../src/runbooks { Published }
 import ./layout { Field }
 import ./publish_dialog { PublishDialog }
 import ./shell { Shell }
-import ./step_parts { StepPreview }
+import ./step_parts { LooseChecks, StepPreview }
 
 view DraftScreen(id: Text) at "/runbooks/{id}/draft" in Shell {
   live draft = await Server.drafts.review(id)
@@ -21,6 +21,7 @@ view DraftScreen(id: Text) at "/runbooks/{id}/draft" in Shell {
   <title>"Draft of {@draft.heading.title}"</title>
   <DraftHeader id={id} draft={@draft} latest={@latest}/>
   if not @draft.heading.summary.is_blank() { <p class="prose">{@draft.heading.summary}</p> }
+  <LooseChecks steps={@draft.steps.map(it => copy it.preview)} checks={@draft.loose_checks}/>
   if @draft.steps.is_empty() {
     <p class="empty">
       "There are no steps yet. A good first one records what the others will need, such as a host's name."
@@ -101,6 +102,7 @@ view DraftHeader(id: Text, draft: ReviewedDraft, latest: Published?) {
   if @is_reviewing {
     <PublishDialog
       draft={@compiled}
+      loose_checks={draft.loose_checks}
       latest={latest}
       on.publish={await publish()}
       on.close={@is_reviewing = false}

@@ -4,9 +4,15 @@ import widgets/dialog
 import ../../share/blanks
 import ../../src/procedure { Procedure }
 import ../../src/runbooks { Published }
-import ./step_parts { checks_text, fields_text }
+import ./step_parts { LooseChecks, checks_text, fields_text }
 
-pub view PublishDialog(draft: Procedure, latest: Published?, on.publish, on.close) {
+pub view PublishDialog(
+  draft: Procedure,
+  loose_checks: [Int],
+  latest: Published?,
+  on.publish,
+  on.close,
+) {
   live version = (latest?.version else 0) + 1
   live before = latest.map(it => as_text(it.procedure)) else ""
 
@@ -16,6 +22,7 @@ pub view PublishDialog(draft: Procedure, latest: Published?, on.publish, on.clos
       <p class="muted">
         "New runs will use it. Those that are under way keep the version they began with."
       </p>
+      <LooseChecks steps={draft.steps} checks={loose_checks}/>
       <diff_view.Diff
         path={draft.heading.title}
         before={@before}

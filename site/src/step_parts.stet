@@ -49,6 +49,22 @@ pub view StepPreview(steps: [Step], index: Int, children: view()) {
   </div>
 }
 
+// Names the checks that no later step relies on.
+pub view LooseChecks(steps: [Step], checks: [Int]) {
+  if checks.is_empty() { return }
+  <div class="alert warning stack loose-checks">
+    <p>
+      <strong>
+        "No later step relies on {if checks.size == 1 { "this check" } else { "these checks" }}. "
+      </strong>
+      "A run goes on past a stale check unless a step ticks it or uses a value from it."
+    </p>
+    <ul>
+      for check in checks { <li>"Step {check + 1}, {steps[check].title}"</li> }
+    </ul>
+  </div>
+}
+
 pub fn checks_text(steps: [Step], step: Step) -> Text {
   step.checks.map(check => "{check + 1}. {steps[check].title}").join(", ")
 }
