@@ -1,5 +1,7 @@
-import test_tabs { open_tab }
-import server/scenarios { TestClient, anonymous, checkpoint }
+import tasks
+import test_tabs { css, open_tab }
+import server/scenarios { TestClient, anonymous, checkpoint, kill, start }
+import ./account
 import ./account { mailed_code, signed_in }
 import ./main { play }
 import ./people
@@ -70,5 +72,62 @@ test "a lead can't rename, demote or remove an admin by way of an invitation" wi
     }
 
     expect admin.send(Server.people.list()) == everyone
+  })
+}
+
+// ## Names
+
+fn invite_as(staff: TestClient, name: UserName, address: Str) {
+  staff.send(Server.people.invite(name, "{address}@example.com", :operator))
+}
+
+fn is_taken(staff: TestClient, name: UserName, address: Str = "new") -> Bool {
+  invite_as(staff, name, address) catch e { return e.kind is :invalid and e.field == "name" }
+  false
+}
+
+test "nobody is invited under a name that someone else has" with scenarios {
+  play(() => {
+    ((lea, _), (_, ann_id)) = (invited("lea", :lead), invited("ann"))
+    lea.send(Server.people.set_disabled(ann_id, each(false, true)))
+    everyone = lea.send(Server.people.list())
+    expect is_taken(lea, "ANN ") and is_taken(lea, "a\u{200b}nn") and is_taken(lea, "Admin")
+    expect lea.send(Server.people.list()) == everyone
+
+    invite_as(lea, "Ann B", "ab")
+    invite_as(lea, "Ann B", "ab")
+    expect is_taken(lea, "Ann B") and is_taken(lea, "annb") and is_taken(lea, "Ann", "ab")
+    lea.send(Server.people.withdraw(id_of(lea, "ab")))
+    invite_as(lea, "Ann B", "new")
+  })
+}
+
+test "a name that's taken is refused beside its field" with scenarios, test_tabs {
+  play(() => {
+    tab = invited("lea", :lead).0.open_tab("/people")
+    tab.type("Their name", "Lea")
+    tab.type("Their email", "other@example.com")
+    tab.click("Invite")
+    expect tab.has_text(css("form > div:has([name=name])"), "Someone else has that name.")
+  })
+}
+
+test "of three invitations under one name at once, one is sent" with scenarios {
+  play(() => {
+    admin = signed_in("admin")
+    replies = tasks.map_index(3, i => {
+      admin.post_call(Server.people.invite("cy", "cy{i}@example.com", :operator))
+    })
+
+    expect replies.map(reply => reply.status()).sorted() == [200, 400, 400]
+  })
+}
+
+test "an admin who is added by the settings gets a name that nobody has" with scenarios {
+  play(() => {
+    invite_as(signed_in("admin"), "admin2", "cy")
+    kill()
+    start(["ADMIN_EMAIL=second@example.com"])
+    expect signed_in("second").send(Server.account.my_name()) == "Admin 3"
   })
 }
