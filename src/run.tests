@@ -121,7 +121,7 @@ expect Typed.of("db-1\nrm -rf /") is none
 expect Typed.of("db-1\u{2028}rm -rf /") is none
 expect Typed.of("\u{200e}") is none and Typed.of("db-\u{202e}12") is none
 
-fn characters_with(property: Str) -> List<Char> {
+pub fn characters_with(property: Str) -> List<Char> {
   var found = List<Char>()
   for range in (unicode.property_ranges(property) else panic("no such property")).chunks(2) {
     for code in range[0]..=range[1] { found.push(Char.of(u32(code)) else panic("a surrogate")) }

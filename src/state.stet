@@ -9,6 +9,7 @@ import server/saved_state
 import server/store
 import ../share/writing { DraftStep, Heading }
 import ./events { Entry, Event }
+import ./naming
 import ./procedure { Procedure }
 import ./room
 import ./roles { Role }
@@ -146,6 +147,18 @@ pub State is saved_state.Stored {
 
     only_own_name = names.all_changes(before.names, (member_id, _, _) => member_id == tx.user_id)
     tx.guard_rule("only a lead can set someone else's name", only_own_name or is_lead)
+
+    // People who already share a name may keep it.
+    are_distinct = names.all_changes(before.names, (member_id, old_name, new_name) => {
+      name = new_name else return true
+      (old_name is some(was) and naming.are_same(was, name))
+        or names.all()
+          .to_list()
+          .all(((id, other)) => id == member_id or not naming.are_same(other, name))
+    })
+
+    kept_names = tx.keeps_rule("nobody is given someone else's name", are_distinct)
+    proved require kept_names
 
     is_unwritten = drafts.all_changes(before.drafts, (_, _, _) => false)
       and runbooks.all_changes(before.runbooks, (_, _, _) => false)

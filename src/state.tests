@@ -20,6 +20,23 @@ test "only a lead can set someone else's name" {
   expect is_allowed("bo", Role.lead.rank(), current => current.names.put("ann", "Ann"))
 }
 
+test "nobody is given someone else's name, but people who share one may keep it" {
+  var before = State {}
+  for (id, name) in [("1", "ann"), ("2", "Ann"), ("3", "bo")] { before.names.put(id, name) }
+  (id, name, is_fair) = each(
+    ("4", "cy", true),
+    ("4", "A nn", false),
+    ("3", "ANN", false),
+    ("3", "Bo", true),
+    ("2", "ANN", true),
+  )
+
+  var after = copy before, tx = saved_state.fake_tx("lea", Moment.epoch(), Role.lead.rank())
+  after.names.put(id, name)
+  saved_state.run_rules(before, after, edit tx)
+  expect (tx.broken_rule is none) == is_fair
+}
+
 test "only a lead can change a draft" {
   draft = Private(leads, Draft { heading: Heading { title: "Failover" } })
   expect is_allowed("lea", Role.lead.rank(), current => current.drafts.put("1", draft))
