@@ -6,7 +6,6 @@
 - **May a lead waive a stale check?** No. If a check can't pass any more, the only way out is to abandon the run. That can happen if a step undoes what its own check looks at and outlasts it, so a lead should give a check enough minutes to cover the steps that rely on it.
 - **Should a check count again if a value in it is changed, and then changed back?** It does, until its minutes are up. The alternative is to have it repeated after any change.
 - **Can the server's clock be trusted?** It is. If it's set back an hour, earlier checks count for an hour too long, even ones that had expired. The alternative is to have every check repeated after a restart or a jump of the clock.
-- **May two people have the same name?** Yes, and then the log and the list for handing over can't tell them apart. A lead could use that to act under a colleague's name.
 
 ## Rules that always hold
 ### Who may see and do what
@@ -14,6 +13,7 @@
 - An **operator** reads every published runbook and every run, starts runs, and takes them over.
 - A **lead** also writes, publishes and retires runbooks, and invites and disables operators. Only leads and admins see a draft.
 - An **admin** also gives out roles, and can demote or disable any other admin.
+- Nobody is given a name that someone else has, ignoring case, spaces and invisible characters. Invited and disabled people count.
 
 ### Runs
 - No step is completed while a check that it relies on is stale.
@@ -57,3 +57,5 @@
 - A draft's screen and the review before publishing name each check that no later step relies on, unless it's the last step. The draft can still be published, and such a check never holds up a run once it has passed.
 - A runbook has up to 100 steps, a step records up to 10 values, and a check is good for a minute to a week.
 - A retired runbook can't be started, but its runs go on. Publishing it again doesn't bring it back.
+- People who already share a name keep it, and such a person can be invited again under it.
+- An admin who is added by the settings is called "Admin", or else the first of "Admin 2", "Admin 3" and so on that nobody has.

@@ -31,6 +31,9 @@ Open http://127.0.0.1:8081 and sign in. Under Runbooks, "Start from an example" 
 - Every blank is filled by an earlier step, a step relies only on earlier checks, and no two steps record a value with the same name.
 - A published version is only replaced by one with a higher number.
 
+**People**
+- Nobody is given a name that someone else has. That case, spaces and invisible characters are ignored in this is only tested. Look-alike letters aren't caught, so "ann" with a Cyrillic а passes for a new name.
+
 A server that refused everything would keep those rules. So these are proved too, though it's only tested that the right code calls them:
 - `access.held_run` accepts just the holder, from a screen that's up to date.
 - `Run.complete` accepts a step just when it's next or may be repeated, its checks are fresh, its blanks are filled, and each value that can't wait has been typed in. A check is fresh for all of its minutes, unless it or a check behind it fails, a value in it changes or the clock is set back.

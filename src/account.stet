@@ -1,15 +1,32 @@
 // Joining, signing in, and a user's own account.
 import calls
+import error
 import server/backend { Password, Session, User }
 import ../share/joining { anyone_may_join }
 import ./access
 import ./account_mail
+import ./naming
 import ./roles { Role }
 import ./state { database, State }
 
 pub type UserName = state.UserName
 
 pub fn name_of(db: State, user_id: Str) -> Text { db.names.get(user_id) else "" }
+
+// Everyone who has been invited has a name, even if they haven't accepted or are disabled.
+pub fn is_name_taken(db: State, name: Str) -> Bool {
+  db.names.all().to_list().any(((_, other)) => naming.are_same(other, name))
+}
+
+// Someone may keep the name that they have, even if they share it.
+pub fn give_name(edit db: State, user_id: Str, name: UserName) {
+  is_own = db.names.get(user_id) is some(own) and naming.are_same(own, name)
+  if not is_own and is_name_taken(db, name) {
+    fail calls.invalid("Someone else has that name. Add a surname or an initial.", field: "name")
+  }
+
+  db.names.put(user_id, name)
+}
 
 export query my_name(user: User, db: State) -> Text { name_of(db, user.id) }
 
@@ -32,7 +49,9 @@ export mutation join(
   if not anyone_may_join { fail calls.forbidden("You need an invitation to join.") }
   account_mail.check_can_send()
   backend.sign_up_with_code(edit session, email, password, code, database, (draft, user) => {
-    draft.state.names.insert(user.id, name)
+    give_name(edit draft.state, user.id, name) catch _ {
+      fail error.new(409, "Someone else has that name.")
+    }
   })
 }
 
