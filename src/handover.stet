@@ -26,6 +26,8 @@ export mutation hand_over(
   to: Text?,
   note: Note,
 ) {
+  require user.id == tx.user_id
+
   var held = access.held_run(db, user, seen)
   if to is some(colleague) {
     if colleague == user.id {
@@ -49,6 +51,8 @@ export mutation take_over(
   seen: Seen<Bookmark>,
   note: Note,
 ) {
+  require user.id == tx.user_id
+
   var taken = access.run_to_take(db, user, seen)
   previous: Text? = if taken.status is :held(holder) { copy holder } else { none }
   if previous is not none { check_given(note, "Say why you're taking over.") }

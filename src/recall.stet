@@ -1,7 +1,7 @@
 // An earlier release didn't save a run's offer or its undermined checks. Its log has all that
 // happened, so they're worked out from that until the run is next saved.
 import ./events { Entry, Report }
-import ./run { Offer, Outcome, Run }
+import ./run { Offer, Outcome, Run, undermine }
 
 // `entries` is the run's whole log, oldest first, each with its revision.
 pub fn caught_up(saved: Run, entries: [(Int, Entry)]) -> Run {
@@ -27,7 +27,7 @@ fn replay(saved: Run, entries: [(Int, Entry)]) -> (Offer?, Map<Int, Int>) {
       }
       :failed(report) => {
         note_outcome(edit past, report, entry, has_passed: false)
-        for check in past.checks_resting_on(report.index) { undermined[check] = report.index }
+        undermine(edit undermined, past.checks_resting_on(report.index), report.index)
       }
       :value_set(change) => past.values[change.name] = change.now
       :started | :handed_over(_) | :took_over(_) | :abandoned => {}

@@ -6,6 +6,7 @@ import ../share/recording { Note, Typed }
 import ./access
 import ./events { Event, Reading, Report, ValueChange }
 import ./run { Bookmark, Run, looks_empty }
+import ./run_rules
 import ./state { State }
 
 // `values` has a text for each of the step's fields.
@@ -18,9 +19,13 @@ export mutation complete(
   values: List<Typed>,
   note: Note,
 ) {
+  require user.id == tx.user_id
+
   var held = access.held_run(db, user, seen)
   is_repeat = index < held.position
+  spec found = held
   held.complete(index, values, user.id, tx.now)
+  proof run_rules.stays_fair(db.run(seen.value.id) else found, found, held, user.id, tx.now)
   readings = held.steps[index].fields.map(field => Reading {
     name: field.name,
     text: held.values.get(field.name),
@@ -39,6 +44,8 @@ export mutation fail_check(
   index: Int,
   note: Note,
 ) {
+  require user.id == tx.user_id
+
   var held = access.held_run(db, user, seen)
   held.fail_check(index, user.id, tx.now)
   check_given(note, "Say what went wrong.")
@@ -54,6 +61,8 @@ export mutation set_value(
   name: Text,
   text: Typed,
 ) {
+  require user.id == tx.user_id
+
   var held = access.held_run(db, user, seen)
   change = ValueChange { name, was: held.values.get(name), now: unicode.trim(text) }
   held.set_value(name, text)
@@ -61,6 +70,8 @@ export mutation set_value(
 }
 
 export mutation abandon(user: User, edit db: State, edit tx: Tx, seen: Seen<Bookmark>, note: Note) {
+  require user.id == tx.user_id
+
   var held = access.held_run(db, user, seen)
   check_given(note, "Say why you're abandoning it.")
   held.status = :abandoned(tx.now)

@@ -152,6 +152,9 @@ pub fn Run.complete(edit self, index: Int, typed: [Typed], by: Str, now: Moment)
   claim if succeeds { run_rules.records_in_turn(old self, self) }
   claim if succeeds { run_rules.has_sources(old self, self, by, now) }
   claim if succeeds { run_rules.heeds_failures(old self, self, by, now) }
+  claim if succeeds and old @status == :held(by) and @is_tracked {
+    run_rules.is_fair_edit(old self, self, by, now)
+  }
 
   @check_open(index)
   step = copy @steps[index]
@@ -185,11 +188,24 @@ pub fn Run.fail_check(edit self, index: Int, by: Str, now: Moment) {
   @check_open(index)
   if not @steps[index].is_check() { fail calls.invalid("That step isn't a check.") }
   @outcomes[index] = Outcome { has_passed: false, by, at: now, used: @values_in(@steps[index]) }
-  for other in @checks_resting_on(index) { @undermined[other] = index }
+  undermine(edit @undermined, @checks_resting_on(index), index)
+}
+
+pub fn undermine(edit undermined: Map<Int, Int>, checks: [Int], behind: Int) {
+  claim every check: Int {
+    undermined.get(check)
+      == if checks.has(check) { some(behind) } else { (old undermined).get(check) }
+  }
+
+  for check in checks { undermined[check] = behind }
 }
 
 // The checks that have been made, and that rely on this one directly or through others.
 pub fn Run.checks_resting_on(self, index: Int) -> List<Int> {
+  claim every other: Int {
+    result.has(other) == (@outcomes.has(other) and run_rules.is_behind(self, index, other))
+  }
+
   @outcomes.keys().filter(other => {
     @steps.get(other) is some(step) and step.is_check() and step.checks.has(index)
   })

@@ -17,8 +17,7 @@ pub fn keep(before: Runs, after: Runs, reader: Reader, edit tx: Tx) {
   proved require kept_runs
 
   // A pass over a large run is slow, so the rules are only tried one by one to name a broken one.
-  obeys_all = all_edits(before, after, reader, (a, b) => Rule.all.all(it => obeys(it, a, b, tx)))
-  if obeys_all { return }
+  if all_edits(before, after, reader, (a, b) => obeys_all(a, b, tx)) { return }
 
   is_by_holder = all_edits(before, after, reader, (a, b) => obeys(:holder, a, b, tx))
   kept_holder = tx.keeps_rule("only its holder records anything in a run", is_by_holder)
@@ -96,6 +95,34 @@ type Rule =
   | failures
   | offers
 
+pub fn obeys_all(before: Run, after: Run, tx: Tx) -> Bool {
+  Rule.all.all(it => obeys(it, before, after, tx))
+}
+
+// What a mutation has to show of its edit. `State.save_run` then notes any new offer.
+pub spec fn is_fair_edit(before: Run, after: Run, user_id: Str, now: Moment) -> Bool {
+  opaque
+  offer = if after.position == before.position { before.offer } else { none }
+  respects_holder(before, after, user_id)
+    and keeps_its_course(before, after)
+    and completes_only_ready_steps(before, after, now)
+    and has_true_stamps(before, after, user_id, now)
+    and skips_no_step(before, after, user_id, now)
+    and records_in_turn(before, after)
+    and erases_no_value(before, after)
+    and has_sources(before, after, user_id, now)
+    and ends_on_time(after, now)
+    and heeds_failures(before, after, user_id, now)
+    and after.is_tracked
+    and (after.offer == offer or (after.position == before.position and not before.is_tracked))
+}
+
+// Catching a run up with its log only ever holds steps back.
+pub proof fn stays_fair(saved: Run, found: Run, edited: Run, user_id: Str, now: Moment) {
+  require found.is_read_from(saved) and is_fair_edit(found, edited, user_id, now)
+  claim is_fair_edit(saved, edited, user_id, now)
+}
+
 fn obeys(rule: Rule, before: Run, after: Run, tx: Tx) -> Bool {
   match rule {
     :holder => respects_holder(before, after, tx.user_id)
@@ -106,7 +133,7 @@ fn obeys(rule: Rule, before: Run, after: Run, tx: Tx) -> Bool {
     :turns => records_in_turn(before, after)
     :values => erases_no_value(before, after)
     :sources => has_sources(before, after, tx.user_id, tx.now)
-    :ending => if after.status is :finished(at) | :abandoned(at) { at == tx.now } else { true }
+    :ending => ends_on_time(after, tx.now)
     :failures => heeds_failures(before, after, tx.user_id, tx.now)
     :offers => keeps_first_offer(before, after, tx.user_id, tx.now)
   }
@@ -151,6 +178,10 @@ fn keeps_its_course(before: Run, after: Run) -> Bool {
     and after.started_at == before.started_at
     and before.position <= after.position <= before.position + 1
     and (after.status is :finished(_)) == has_done_last
+}
+
+fn ends_on_time(run: Run, now: Moment) -> Bool {
+  if run.status is :finished(at) | :abandoned(at) { at == now } else { true }
 }
 
 // Every step that this change moves past or passes again was ready for that.
@@ -238,7 +269,7 @@ pub fn heeds_failures(before: Run, after: Run, user_id: Str, now: Moment) -> Boo
   are_all_marked and are_all_kept and (have_causes or not before.is_tracked)
 }
 
-fn is_behind(run: Run, behind: Int, check: Int) -> Bool {
+pub fn is_behind(run: Run, behind: Int, check: Int) -> Bool {
   is_check(run, check) and run.steps[check].checks.has(behind)
 }
 

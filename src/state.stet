@@ -96,6 +96,9 @@ pub fn State.add_run(edit self, tx: saved_state.Tx, id: Str, take started: Run, 
 // The change is saved as the revision after the one that the caller's screen showed, and `rules`
 // only accepts the one after the revision that's saved. So a mutation that doesn't refuse an
 // out-of-date screen can't be proved, and saves nothing for one.
+//
+// Each mutation proves its own edit fair, which keeps the proof for the whole server short. For
+// that it has to `require user.id == tx.user_id`, which the server library sees to.
 pub fn State.save_run(
   edit self,
   tx: saved_state.Tx,
@@ -104,6 +107,11 @@ pub fn State.save_run(
   take event: Event,
   note: Str,
 ) {
+  proved require @run(seen.value.id) is some(saved)
+    and run_rules.is_fair_edit(saved, changed, tx.user_id, tx.now)
+  claim (old self).run(seen.value.id) is some(before)
+    and @run(seen.value.id) is some(after)
+    and run_rules.obeys_all(before, after, tx)
   claim @runs.differs_only_at(old @runs, seen.value.id)
   claim @run(seen.value.id)?.revision == seen.value.revision + 1
 
