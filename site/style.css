@@ -70,6 +70,7 @@ td small { display: block; font-weight: 400 }
 .step-card { padding: 1.5rem; border-top: 4px solid var(--primary) }
 .step-card.repeat { border-top-color: var(--warning-mark) }
 .step-card h2 { font-size: 1.5rem; scroll-margin-top: 10rem }
+.offered-before ~ .step-card h2 { scroll-margin-top: 20rem }
 .eyebrow { color: var(--muted-foreground); font-size: .8rem; font-weight: 600; letter-spacing: .06em; text-transform: uppercase }
 .instruction { font-size: 1.15rem; line-height: 1.65 }
 .relied-on { font-size: .92em }
