@@ -1,11 +1,7 @@
 # Notes
 
 ## Open questions
-- **Does relying on a check mean relying on the checks behind it?** The brief doesn't say, so this takes the safer answer, yes. If step 5 relies on check 3, and check 3 relies on check 2, then step 5 needs both to be fresh.
-- **May someone take a run without its holder's consent?** Yes, since the holder may be asleep or cut off. They have to give a reason, which goes in the log.
-- **May a lead waive a stale check?** No. If a check can't pass any more, the only way out is to abandon the run. That can happen if a step undoes what its own check looks at and outlasts it, so a lead should give a check enough minutes to cover the steps that rely on it.
-- **Should a check count again if a value in it is changed, and then changed back?** It does, until its minutes are up. The alternative is to have it repeated after any change.
-- **Can the server's clock be trusted?** It is. If it's set back an hour, earlier checks count for an hour too long, even ones that had expired. The alternative is to have every check repeated after a restart or a jump of the clock.
+There are none.
 
 ## Rules that always hold
 ### Who may see and do what
@@ -16,13 +12,15 @@
 - Nobody is given a name that someone else has, ignoring case, spaces and invisible characters. Invited and disabled people count.
 
 ### Runs
-- No step is completed while a check that it relies on is stale.
+- No step is completed while a check that it relies on is stale. Relying on a check means relying on the checks behind it too.
+- Nobody waives a stale check. If one can't pass any more, the only way out is to abandon the run.
 - A pass from before the failure of a check that it relies on, directly or through others, never counts again. The check is stale until it's passed again itself.
 - No step is completed while one of its blanks is empty.
 - A step that may have been carried out is never offered again without a warning.
 - Steps are completed in order, and none is skipped or undone. Only a check can be repeated, and only while a remaining step relies on it.
-- A check's minutes count from when the server recorded it, and nobody can give it another time. That it was made just then is the operator's word.
+- A check's minutes count from when the server recorded it, and nobody can give it another time. That it was made just then is the operator's word, and the server's clock is trusted.
 - At most one person holds a run, and only they can record anything in it or end it.
+- Taking a run over from someone needs a reason, which goes in the log, but not their consent.
 - After a handover, the previous operator's open screen can't record anything. What it sent is refused even if the run has come back to them since.
 - A run starts with the instructions of the published version that it names, and keeps them whatever happens to its runbook.
 - A run that has ended never changes, and no run is deleted.
@@ -35,7 +33,7 @@
 
 ## Other rules that a user would notice
 - A check that's good for 10 minutes is stale at exactly 10 minutes.
-- A check also stops counting if a repeat of it fails, or if a value in its instruction or command changes.
+- A check also stops counting if a repeat of it fails, or if a value in its instruction or command changes. If the value is changed back, the check counts again for its remaining minutes.
 - A check that only expires, and is repeated with the same values, leaves the checks that rely on it as they are.
 - A step that isn't a check is *offered* once it's next, with its checks fresh and its blanks filled, whether or not its holder is looking. If anything else is then recorded, including a handover, or one of its checks goes stale, everyone who opens the run is warned that it may already have been carried out.
 - That warning says to whom and when the step was first offered. It shows while a check is repeated too, stays until the step is completed or the run ends, and blocks nothing.

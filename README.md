@@ -2,7 +2,7 @@
 
 Runbooks that carry recorded values into later instructions, and send the operator back to any check that has gone stale.
 
-A **lead** writes steps with blanks such as `{{Backup ID}}`, says how many minutes each check stays good, and publishes a version. An **operator** starts a run, sees one filled-in instruction at a time, and types in what happened. A **colleague** who is handed the run, or takes it over, sees its position, its values, the checks to repeat and the whole log.
+A **lead** writes steps with blanks such as `{{Backup ID}}`, says how many minutes each check stays good, and publishes a version. An **operator** starts a run, sees one filled-in instruction at a time, and types in what happened. A **colleague** who is handed the run, or takes it over, sees its position, its values, the checks to repeat and the whole log. Everyone is warned if the next step may already have been carried out.
 
 ## Starting it
     ADMIN_EMAIL=you@example.com ADMIN_PASSWORD=a-long-password stet run --watch
@@ -44,8 +44,9 @@ A server that refused everything would keep those rules. So these are proved too
 
 ### Where the proofs stop
 - They take a text's blanks to be those that `blanks.parse` finds. Finding them, and filling them in, are only tested.
+- That the screen shows the warning when `Run.is_in_doubt` says to is only tested.
 - They take a typed value to be what `value_of` makes of it. Trimming it, and telling that it's empty, are only tested.
-- It's only tested that no two of a step's values share a name, that a log entry describes its change, that a step relies on no more checks than it should, and that a sound draft can be published.
+- It's only tested that no two of a step's values share a name, that a log entry describes its change, that a step relies on no more checks than it should, that the checks which nothing relies on are named, and that a sound draft can be published.
 - A request says which revision its screen showed. That the page sends the right one is only tested. The server can't put another in its place with `Seen.of`, though code that set out to could decode one from text.
 - They're about changes. Rows that another release saved, or that an upgrade converts, aren't checked when the server starts.
 - A run that was saved before runs kept their offers and failures gets those from its log (src/recall.stet), which is only tested.
@@ -75,6 +76,12 @@ For a hosting service, run `stet release --verify --target x86_64-linux-gnu` and
 - DATA is the folder that it saves in, which has to be on a disk that lasts. After the first start, set DATA_THERE=1, so that it won't start empty if that disk is missing. Back it up with `out/backup --from FOLDER --to NEW_FOLDER`, and never with cp.
 - ADMIN_EMAIL and ADMIN_PASSWORD add an admin. Use an address that's yours, since its mail can reset the password. If no admin can sign in, a new address adds another.
 - SMTP is the mail relay's HOST:PORT, and SMTP_LOGIN is user:password@HOST if it needs a login. MAIL_FROM is the sender's address, and SITE_URL is where a mail's links lead.
+
+### The clock
+The server's clock is trusted, so keep it right. If it's set back an hour, each check that was made before then counts for an hour too long, even one that had expired. Such a check is only stale while the clock says more than a minute before it was made. A warning that a step may have been carried out can then be missing too, if it rested on a check's expiry.
+
+### Going back a release
+A release from before runs kept their offers and failures won't start once this one has saved a run, unless you let it drop those fields (`stet doc STORE-MIGRATIONS.back`).
 
 ### Room for runs
 Everything is kept in memory, and no run is deleted. STET_MEMORY, as in `2G`, is the limit, which is otherwise the container's or the machine's memory.
