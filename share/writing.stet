@@ -27,6 +27,7 @@ pub data StepDetails {
   fields: List<DraftField> = [],
   good_for: Minutes? = none,   // Only a check has this.
   relies_on: List<Text> = [],  // These are steps' ids, so that they survive a reordering.
+  is_point_of_no_return: Bool = false,
 }
 
 pub data DraftStep { key id: Text, details: StepDetails }

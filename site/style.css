@@ -94,6 +94,7 @@ td small { display: block; font-weight: 400 }
 .values dd > :not(mark) { flex: none }
 .outline-steps { display: grid; gap: .5rem; margin: 0; padding: 0; list-style: none }
 .outline-steps li { display: flex; align-items: center; gap: .75rem }
+.outline-steps .badge { flex: none }
 .outline-steps .done { color: var(--muted-foreground) }
 .outline-steps .done .step-number { background: var(--success-soft); color: var(--success) }
 .outline-steps .stale .step-number { background: var(--destructive-soft); color: var(--destructive) }

@@ -5,10 +5,13 @@ import server/two_worlds
 import ../share/writing { Heading }
 import ./account { joined, signed_in }
 import ./drafts
+import ./drafts { draft_of }
+import ./example
 import ./handover
 import ./main { play }
 import ./people { invited }
-import ./runbooks { published_example, retitle }
+import ./run { backup }
+import ./runbooks { published_example, retitle, seen_draft }
 import ./runs { seen_run, start_at }
 import ./record
 
@@ -49,7 +52,11 @@ test "an operator can't tell what's in a draft, or that one has changed" with sc
   set_time_limit(5m)
   two_worlds.run(play, worlds => {
     ((lea, _), (ann, _)) = (invited("lea", :lead), invited("ann"))
-    id = published_example(lea)
+
+    // Publishing is tried with each part of a runbook changed in turn, so a longer one is too much
+    // for the test to hold.
+    id = draft_of(lea, example.failover().steps[..=backup].map(step => copy step.details))
+    lea.send(Server.runbooks.publish(id, seen_draft(lea, id)))
     _ = worlds.secretly_either(
       owner: lea,
       outsiders: [ann, anonymous()],
@@ -58,7 +65,7 @@ test "an operator can't tell what's in a draft, or that one has changed" with sc
         lea.post_call(Server.drafts.create_example())
       },
       () => {
-        retitle(lea, id, "Database failover")
+        retitle(lea, id, "Test")
         lea.post_call(Server.drafts.create(Heading { title: "Revoke Ann's keys" }))
       },
     )

@@ -115,6 +115,10 @@ fn position_of(draft: Draft, step_id: Str) -> Int {
 fn check_step(details: StepDetails) {
   if details.instruction.is_blank() { fail calls.invalid("Say what to do.", field: "instruction") }
 
+  if details.is_point_of_no_return and details.good_for is not none {
+    fail calls.invalid("A check can't be a point of no return.")
+  }
+
   if details.fields.size > max_fields {
     fail calls.invalid("A step can record up to {max_fields} values.")
   }

@@ -225,6 +225,41 @@ test "picking a value makes just that blank, and leaves what's round it" with te
   })
 }
 
+// ## Points of no return
+
+test "a lead marks a point of no return, which the review, the runbook and a run show"
+    with test_tabs {
+  play(() => {
+    lea = invited("lea", :lead).0
+    id = draft_of(lea, [
+      StepDetails { title: "Look", instruction: "Look.", good_for: 5 },
+      StepDetails { title: "Drop", instruction: "Drop it.", relies_on: ["Look"] },
+    ])
+
+    tab = lea.open_tab("/runbooks/{id}/draft")
+    tab.click("Edit Look")
+    tab.click("Point of no return")
+    tab.click("Save step")
+    expect tab.has_text(css("form"), "A check can't be a point of no return.")
+    tab.click("Cancel")
+
+    tab.click("Edit Drop")
+    tab.click("Point of no return")
+    tab.click("Save step")
+    tab.click("Publish…")
+    expect tab.has_text(css("dialog"), "Point of no return")
+    tab.click("Publish version 1")
+    expect tab.texts(css(".badge")) == ["Check, good for 5 min", "Point of no return"]
+
+    tab.click("Start a run")
+    expect tab.texts(css(".outline-steps li:nth-child(2) .badge")) == ["Point of no return"]
+    expect not tab.has_text(css(".step-card"), "Point of no return")
+    tab.click("It passed")
+    tab.click("Record check")
+    expect tab.has_text(css(".step-card"), "Point of no return")
+  })
+}
+
 // ## Checks that nothing relies on
 
 // Returns what the draft's screen says, once the review before publishing has said the same.

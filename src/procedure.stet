@@ -14,6 +14,7 @@ pub data Step {
   good_for: Minutes?,  // Only a check has this.
   blanks: List<Text>,  // The names in its instruction and its command, each once.
   checks: List<Int>,   // Every check that it relies on, even through a value or another check.
+  is_point_of_no_return: Bool = false,
 }
 
 pub data Procedure { heading: Heading, steps: List<Step> }
@@ -53,6 +54,7 @@ spec fn Step.is_read_from(self, draft: DraftStep) -> Bool {
     and runbook_rules.asks_for_values_of(self, draft)
     and runbook_rules.lists_its_blanks(self)
     and @good_for == draft.details.good_for
+    and @is_point_of_no_return == draft.details.is_point_of_no_return
 }
 
 spec fn Step.has_checks_behind(self, steps: [Step], index: Int) -> Bool {
@@ -93,6 +95,7 @@ fn read_step(draft: DraftStep) -> Step {
     }),
     good_for: details.good_for,
     checks: [],
+    is_point_of_no_return: details.is_point_of_no_return,
   }
 }
 

@@ -71,6 +71,7 @@ fn is_as_written(step: Step, draft: DraftStep, written: [DraftStep]) -> Bool {
   has_wording_of(step, draft)
     and asks_for_values_of(step, draft)
     and step.good_for == draft.details.good_for
+    and step.is_point_of_no_return == draft.details.is_point_of_no_return
     and draft.details.relies_on.all(id => step.checks.any(check => written.get(check)?.id == id))
 }
 

@@ -83,7 +83,7 @@ test "only a lead can publish a runbook" {
 
 test "a step is published with all its blanks, checks and values" {
   var broken = example.failover().compiled()
-  match each(0..10) {
+  match each(0..11) {
     0 => broken.steps[close].blanks = ["Ticket"]  // Its instruction has more.
     1 => broken.steps[promote].checks = [backup]  // The lead ticked the lag too.
     2 => broken.steps[lag].good_for = 500
@@ -93,6 +93,7 @@ test "a step is published with all its blanks, checks and values" {
     6 => broken.steps[lag].fields.clear()
     7 => broken.steps[backup].fields[0].can_wait = true
     8 => broken.steps[hosts].fields[0].can_wait = true
+    9 => broken.steps[close].is_point_of_no_return = true
     else => broken.steps.push(broken.steps[close])
   }
 

@@ -43,6 +43,7 @@ fn as_text(shown: Procedure) -> Text {
     text.add("\n{index + 1}. {step.title}\n{blanks.source(step.instruction)}\n")
     if not step.command.is_empty() { text.add("Command: {blanks.source(step.command)}\n") }
     if step.good_for is some(minutes) { text.add("Check, good for {minutes} min\n") }
+    if step.is_point_of_no_return { text.add("Point of no return\n") }
     if not step.checks.is_empty() { text.add("Relies on: {checks_text(shown.steps, step)}\n") }
     if not step.fields.is_empty() { text.add("Records: {fields_text(step)}\n") }
   }

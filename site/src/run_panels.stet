@@ -105,6 +105,9 @@ pub view Outline(run: ShownRun) {
             }
           </span>
           <span class="title">{shown.step.title}</span>
+          if shown.step.is_point_of_no_return {
+            <span class="badge warning">"Point of no return"</span>
+          }
         </li>
       }
     </ol>

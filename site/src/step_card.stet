@@ -8,7 +8,7 @@ import ../../src/run { Bookmark }
 import ../../src/runs { ShownOffer, ShownRun, ShownStep }
 import ./freshness { FreshnessBadge, stale_checks }
 import ./outcome_form { OutcomeForm }
-import ./step_parts { CheckBadge, Filled }
+import ./step_parts { Filled, StepBadges }
 
 // `goal` is the run's next step, or a check that the holder has chosen to repeat early.
 pub view Prompt(run: ShownRun, goal: Int, on.recorded: Int, on.fill: Text) {
@@ -103,7 +103,7 @@ view StepCard(
           "Step {shown.index + 1} of {run.steps.size}"
         }
       </span>
-      <CheckBadge step={@step}/>
+      <StepBadges step={@step}/>
       if shown.freshness is :failed { <span class="badge danger">"The last try failed"</span> }
     </div>
     <h2 tabindex="-1" autofocus={run.standing is :mine and not is_hidden}>{@step.title}</h2>

@@ -37,6 +37,7 @@ pub view StepFields(edit step: Draft<StepDetails>, steps: [ReviewedStep], index:
       </section>
       <RecordedValues step={edit @step}/>
       <ReliedOn step={edit @step} steps={steps} index={index}/>
+      <NoReturn step={edit @step}/>
     </div>
   </div>
 }
@@ -116,6 +117,18 @@ view ReliedOn(edit step: Draft<StepDetails>, steps: [ReviewedStep], index: Int) 
       } else {
         "It also relies on any check whose value it uses, and on the checks that those rely on."
       }
+    </small>
+  </section>
+}
+
+view NoReturn(edit step: Draft<StepDetails>) {
+  <section class="stack">
+    <h2>"Is there a way back?"</h2>
+    <label>
+      <input type="checkbox" checked={edit @step.is_point_of_no_return}/>"Point of no return"
+    </label>
+    <small class="muted">
+      "Once this step may have been carried out, a run can't be rolled back."
     </small>
   </section>
 }

@@ -17,9 +17,12 @@ pub view Filled(pieces: [Piece], values: Map<Text, Text> = Map()) {
   }
 }
 
-pub view CheckBadge(step: Step) {
+pub view StepBadges(step: Step) {
   if step.good_for is some(minutes) {
     <span class="badge primary"><Icon name={icons.timer}/>"Check, good for {minutes} min"</span>
+  }
+  if step.is_point_of_no_return {
+    <span class="badge warning"><Icon name={icons.octagon_alert}/>"Point of no return"</span>
   }
 }
 
@@ -31,7 +34,7 @@ pub view StepPreview(steps: [Step], index: Int, children: view()) {
     <div class="row">
       <span class="step-number">"{index + 1}"</span>
       <h3>{step.title}</h3>
-      <CheckBadge step={step}/>
+      <StepBadges step={step}/>
       children()
     </div>
     <p class="prose"><Filled pieces={step.instruction}/></p>
