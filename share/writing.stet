@@ -30,4 +30,5 @@ pub data StepDetails {
   is_point_of_no_return: Bool = false,
 }
 
-pub data DraftStep { key id: Text, details: StepDetails }
+// A rollback step `undoes` the main step with that id. places.stet says what order they're kept in.
+pub data DraftStep { key id: Text, details: StepDetails, undoes: Text? = none }

@@ -42,7 +42,7 @@ export query under_way(user: User, db: State, now: Now) -> List<Card> {
       standing: runs.standing(db, user, saved.status),
       started_at: saved.started_at,
       position: saved.position,
-      step_count: saved.steps.size,
+      step_count: saved.course().size,
       next_step: saved.steps[saved.position].title,
       to_repeat: done.filter(index => saved.still_needs(index) and not saved.is_fresh(index, now)),
     }

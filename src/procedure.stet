@@ -1,6 +1,7 @@
 // A runbook in the form that's published and run. Steps refer to each other by position here.
 import ../share/blanks
 import ../share/blanks { Piece }
+import ../share/places
 import ../share/writing { DraftStep, Heading, Minutes }
 import ./runbook_rules
 
@@ -15,12 +16,15 @@ pub data Step {
   blanks: List<Text>,  // The names in its instruction and its command, each once.
   checks: List<Int>,   // Every check that it relies on, even through a value or another check.
   is_point_of_no_return: Bool = false,
+  undoes: Int? = none,  // Only a rollback step has this (places.stet).
 }
 
 pub data Procedure { heading: Heading, steps: List<Step> }
 
 pub fn Step.is_check(self) -> Bool { @good_for is not none }
 pub fn Step.records(self, name: Str) -> Bool { @fields.any(field => field.name == name) }
+
+pub fn number(steps: [Step], index: Int) -> Text { places.number(index, it => steps[it].undoes) }
 
 // This accepts any draft, so that the editor can show one that still has problems.
 pub fn compile(heading: Heading, written: [DraftStep]) -> Procedure {
@@ -37,16 +41,24 @@ pub fn compile(heading: Heading, written: [DraftStep]) -> Procedure {
     var step = read_step(draft)
     ticked = draft.details.relies_on.filter_map(id => written.find_where(other => other.id == id))
     step.checks = checks_behind(step.blanks, ticked, steps)
+    step.undoes = undone_by(draft, written)
     steps.push(step)
   }
 
   Procedure { heading, steps }
 }
 
+fn undone_by(draft: DraftStep, written: [DraftStep]) -> Int? {
+  id = try draft.undoes
+  written.find_where(other => other.id == id) else panic("a rollback step is deleted with its step")
+}
+
 spec fn Step.is_compiled_from(self, written: [DraftStep], index: Int) -> Bool {
-  @is_read_from(written[index]) and every id in written[index].details.relies_on {
-    if earlier_check(written, index, id) is some(check) { @checks.has(check) }
-  }
+  @is_read_from(written[index])
+    and runbook_rules.has_place_of(self, written[index], written)
+    and every id in written[index].details.relies_on {
+      if earlier_check(written, index, id) is some(check) { @checks.has(check) }
+    }
 }
 
 spec fn Step.is_read_from(self, draft: DraftStep) -> Bool {

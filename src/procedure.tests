@@ -7,12 +7,63 @@ pub fn draft_step(
   records: [Str] = [],
   good_for: Minutes? = none,
   relies_on: List<Text> = [],
+  undoes: Text? = none,
 ) -> DraftStep {
   fields = List.filled_by(records.size, i => DraftField { id: i, name: records[i] })
-  DraftStep { id, details: StepDetails { title: id, instruction, fields, good_for, relies_on } }
+  DraftStep {
+    id,
+    details: StepDetails { title: id, instruction, fields, good_for, relies_on },
+    undoes,
+  }
 }
 
-fn steps_of(written: [DraftStep]) -> List<Step> {
+// The steps of `switchover`, by index.
+pub const hosts = 0
+pub const backup = 1
+pub const freeze = 2
+pub const lag = 3
+pub const switch = 4
+pub const drop = 5
+pub const close = 6
+pub const reach = 7
+pub const restore = 8
+pub const unfreeze = 9
+
+// A runbook with rollback steps and a point of no return.
+pub fn switchover() -> List<DraftStep> {
+  var written: List<DraftStep> = [
+    draft_step("Hosts", records: ["Old", "New"]),
+    draft_step(
+      "Backup",
+      instruction: `Find a backup of {{Old}}.`,
+      records: ["Backup ID"],
+      good_for: 30,
+    ),
+    draft_step("Freeze", instruction: `Freeze {{Old}}.`),
+    draft_step("Lag", instruction: `Measure {{New}}.`, good_for: 5),
+    draft_step(
+      "Switch",
+      instruction: `Switch to {{New}} from {{Backup ID}}.`,
+      records: ["Timeline"],
+      relies_on: ["Lag"],
+    ),
+    draft_step("Drop", instruction: `Drop {{Old}}.`),
+    draft_step("Close"),
+    draft_step("Reach", instruction: `Reach {{Old}}.`, good_for: 10, undoes: "Switch"),
+    draft_step(
+      "Restore",
+      instruction: `Restore {{Backup ID}} to {{Timeline}}.`,
+      relies_on: ["Reach"],
+      undoes: "Switch",
+    ),
+    draft_step("Unfreeze", instruction: `Unfreeze {{Old}}.`, undoes: "Freeze"),
+  ]
+
+  written[drop].details.is_point_of_no_return = true
+  written
+}
+
+pub fn steps_of(written: [DraftStep]) -> List<Step> {
   compile(Heading { title: "Test" }, written).steps
 }
 
@@ -40,4 +91,12 @@ test "a check's value can't be left for later" {
   var written = draft_step("a", records: ["Lag"], good_for: each(none, some(5)))
   written.details.fields[0].can_wait = true
   expect steps_of([written])[0].fields[0].can_wait == (written.details.good_for is none)
+}
+
+test "a rollback step is numbered after the step that it undoes, and has checks like any other" {
+  steps = steps_of(switchover())
+  expect steps[close..].map(step => step.undoes) == [none, some(switch), some(switch), some(freeze)]
+  expect [close, reach, restore, unfreeze].map(it => number(steps, it))
+    == ["7", "5.1", "5.2", "3.1"]
+  expect steps[restore].checks == [backup, reach]
 }

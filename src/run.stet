@@ -85,9 +85,17 @@ pub fn Run.is_fresh(self, index: Int, now: Moment) -> Bool {
   @freshness(index, now) is :fresh(_)
 }
 
+// Whether the run has to complete this step before it ends, or has done so.
+pub fn Run.is_due(self, step: Step) -> Bool { step.undoes is none }
+
+// The indexes of the steps that are due, in order.
+pub fn Run.course(self) -> List<Int> {
+  List.filled_by(@steps.size, index => index).filter(index => @is_due(@steps[index]))
+}
+
 // Whether a step that's still to do relies on this check.
 pub fn Run.still_needs(self, index: Int) -> Bool {
-  @steps[@position..].any(step => step.checks.has(index))
+  @steps[@position..].any(step => @is_due(step) and step.checks.has(index))
 }
 
 pub fn Run.ended_at(self) -> Moment? {
@@ -131,6 +139,7 @@ fn Run.is_offering(self, now: Moment) -> Bool {
   claim result == run_rules.is_on_offer(self, now)
 
   @steps.get(@position) is some(step)
+    and @is_due(step)
     and not step.is_check()
     and step.checks.all(check => @is_fresh(check, now))
     and step.blanks.all(name => @values.has(name))
@@ -168,7 +177,7 @@ pub fn Run.complete(edit self, index: Int, typed: [Typed], by: Str, now: Moment)
 pub fn Run.move_on(edit self, now: Moment) {
   @position += 1
   @offer = none
-  if @position == @steps.size { @status = :finished(now) }
+  if not @steps[@position..].any(step => @is_due(step)) { @status = :finished(now) }
 }
 
 // Bad news is always welcome, so this doesn't wait for other checks to be fresh.
@@ -230,6 +239,10 @@ pub fn Run.set_value(edit self, name: Str, typed: Typed) {
 
 fn Run.check_open(self, index: Int) {
   if index < 0 or index >= @steps.size { fail calls.invalid("This run has no such step.") }
+  if index >= @position and not @is_due(@steps[index]) {
+    fail calls.invalid("That step is only for a rollback.")
+  }
+
   if index > @position {
     fail calls.invalid("Step {@position + 1} has to be done first.")
   }

@@ -4,6 +4,7 @@
 // caught here, and isn't repeated.
 import server/private_rows { Private, Reader }
 import server/saved_state { Tx }
+import ./procedure { Step }
 import ./run { Offer, Run, Value }
 import ./runbook_rules { has_field }
 import ./state { Runbook, Runs, State }
@@ -169,7 +170,7 @@ fn respects_holder(before: Run, after: Run, user_id: Str) -> Bool {
 }
 
 fn keeps_its_course(before: Run, after: Run) -> Bool {
-  has_done_last = after.position > before.position and after.position == after.steps.size
+  has_done_last = after.position > before.position and not any_remaining(after, _ => true)
   after.steps == before.steps
     and after.runbook_id == before.runbook_id
     and after.version == before.version
@@ -203,7 +204,8 @@ pub fn has_true_stamps(before: Run, after: Run, user_id: Str, now: Moment) -> Bo
 }
 
 fn skips_no_step(before: Run, after: Run, user_id: Str, now: Moment) -> Bool {
-  after.position == before.position or has_just_passed(after, before.position, user_id, now)
+  after.position == before.position
+    or (is_next(before, before.position) and has_just_passed(after, before.position, user_id, now))
 }
 
 // Only a check can fail, and the next step can't pass without moving the run on.
@@ -286,7 +288,9 @@ pub fn new_offer(run: Run, user_id: Str, now: Moment) -> Offer? {
 }
 
 pub fn is_on_offer(run: Run, now: Moment) -> Bool {
-  not is_check(run, run.position) and is_ready(run, run.position, now)
+  is_next(run, run.position)
+    and not is_check(run, run.position)
+    and is_ready(run, run.position, now)
 }
 
 fn has_just_passed(run: Run, index: Int, user_id: Str, now: Moment) -> Bool {
@@ -298,11 +302,20 @@ fn has_just_passed(run: Run, index: Int, user_id: Str, now: Moment) -> Bool {
 
 // The next step is open, and so is an earlier check that a remaining step relies on.
 pub fn is_open(run: Run, index: Int) -> Bool {
-  if index >= run.position { return index == run.position }
-  is_check(run, index)
-    and run.position <= run.steps.size
-    and run.steps[run.position..].any(step => step.checks.has(index))
+  if index >= run.position { return is_next(run, index) }
+  is_check(run, index) and any_remaining(run, step => step.checks.has(index))
 }
+
+fn is_next(run: Run, index: Int) -> Bool {
+  index == run.position and run.steps.get(index) is some(step) and is_due(run, step)
+}
+
+fn any_remaining(run: Run, is_wanted: fn(Step) -> Bool) -> Bool {
+  run.position <= run.steps.size
+    and run.steps[run.position..].any(step => is_due(run, step) and is_wanted(step))
+}
+
+fn is_due(_run: Run, step: Step) -> Bool { step.undoes is none }
 
 fn is_check(run: Run, index: Int) -> Bool {
   run.steps.get(index) is some(step) and step.good_for is not none

@@ -70,6 +70,7 @@ fn are_as_written(steps: [Step], written: [DraftStep]) -> Bool {
 fn is_as_written(step: Step, draft: DraftStep, written: [DraftStep]) -> Bool {
   has_wording_of(step, draft)
     and asks_for_values_of(step, draft)
+    and has_place_of(step, draft, written)
     and step.good_for == draft.details.good_for
     and step.is_point_of_no_return == draft.details.is_point_of_no_return
     and draft.details.relies_on.all(id => step.checks.any(check => written.get(check)?.id == id))
@@ -78,6 +79,11 @@ fn is_as_written(step: Step, draft: DraftStep, written: [DraftStep]) -> Bool {
 pub fn has_wording_of(step: Step, draft: DraftStep) -> Bool {
   step.instruction == blanks.parse(draft.details.instruction.trim())
     and step.command == blanks.parse(draft.details.command.trim())
+}
+
+pub fn has_place_of(step: Step, draft: DraftStep, written: [DraftStep]) -> Bool {
+  main = step.undoes else return draft.undoes is none
+  written.get(main) is some(undone) and draft.undoes == undone.id
 }
 
 // If a check's value could wait, a repeat could pass off the old one as fresh.

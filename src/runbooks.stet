@@ -44,12 +44,13 @@ export query list(user: User, db: State) -> List<Listed> {
 }
 
 fn listed(id: Str, shown: Procedure, stage: Stage) -> Listed {
+  main_steps = shown.steps.filter(step => step.undoes is none)
   Listed {
     id,
     title: shown.heading.title,
     summary: shown.heading.summary,
-    steps: shown.steps.size,
-    checks: shown.steps.count(step => step.is_check()),
+    steps: main_steps.size,
+    checks: main_steps.count(step => step.is_check()),
     stage,
   }
 }

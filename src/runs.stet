@@ -35,6 +35,7 @@ pub data ShownRun {
   started_at: Moment,
   standing: Standing,
   position: Int,
+  course: List<Int>,  // The steps that are due, by their indexes.
   steps: List<ShownStep>,
   values: Map<Text, Text>,
   offer: ShownOffer?,
@@ -91,6 +92,7 @@ export query show(user: User, db: State, now: Now, id: Text) -> ShownRun {
     started_at: saved.started_at,
     standing: standing(db, user, saved.status),
     position: saved.position,
+    course: saved.course(),
     steps: List.filled_by(saved.steps.size, index => shown_step(db, saved, index, now)),
     values: Map.of(saved.values.keys(), name => (name, Text(saved.values[name]))),
     offer: saved.offer.map(it => ShownOffer {

@@ -83,7 +83,7 @@ test "only a lead can publish a runbook" {
 
 test "a step is published with all its blanks, checks and values" {
   var broken = example.failover().compiled()
-  match each(0..11) {
+  match each(0..12) {
     0 => broken.steps[close].blanks = ["Ticket"]  // Its instruction has more.
     1 => broken.steps[promote].checks = [backup]  // The lead ticked the lag too.
     2 => broken.steps[lag].good_for = 500
@@ -94,6 +94,7 @@ test "a step is published with all its blanks, checks and values" {
     7 => broken.steps[backup].fields[0].can_wait = true
     8 => broken.steps[hosts].fields[0].can_wait = true
     9 => broken.steps[close].is_point_of_no_return = true
+    10 => broken.steps[close].undoes = repoint
     else => broken.steps.push(broken.steps[close])
   }
 
@@ -155,7 +156,7 @@ fn broken_by(
 }
 
 // The same for an edit to the run itself, which is logged as it should be.
-fn broken_in(saved: Run, user_id: Str, now: Moment, make_edit: fn(edit Run)) -> Text? {
+pub fn broken_in(saved: Run, user_id: Str, now: Moment, make_edit: fn(edit Run)) -> Text? {
   var edited = Run { ..saved, revision: 1 }
   edited.note_offer("ann", minute(0))  // as `add_run` does
   make_edit(edit edited)
@@ -164,18 +165,18 @@ fn broken_in(saved: Run, user_id: Str, now: Moment, make_edit: fn(edit Run)) -> 
 }
 
 // Saves a truly stamped outcome of Ann's, without asking whether the step could have one.
-fn stamp(edit run: Run, index: Int, at: Moment, has_passed: Bool = true) {
+pub fn stamp(edit run: Run, index: Int, at: Moment, has_passed: Bool = true) {
   run.outcomes[index] = Outcome { has_passed, by: "ann", at, used: run.values_in(run.steps[index]) }
 }
 
 // Completes the next step for Ann, without asking whether it's ready.
-fn force_step(edit run: Run, at: Moment) {
+pub fn force_step(edit run: Run, at: Moment) {
   index = run.position
   stamp(edit run, index, at)
   for field in run.steps[index].fields { run.values[field.name] = "1" }
   run.position += 1
   run.offer = none
-  if run.position == run.steps.size { run.status = :finished(at) }
+  if not run.course().has(run.position) { run.status = :finished(at) }
 }
 
 test "no step is completed with a stale check or an empty blank" {

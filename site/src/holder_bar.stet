@@ -54,7 +54,7 @@ pub view HolderBar(run: ShownRun, lines: [Line]) {
 }
 
 fn situation(shown: ShownRun) -> Text {
-  place = "It's at step {shown.position + 1} of {shown.steps.size}"
+  place = "It's at step {shown.position + 1} of {shown.course.size}"
   stale = shown.steps.count(step => needs_repeating(shown, step.index))
   if stale == 0 {
     "{place}."

@@ -87,7 +87,7 @@ pub view Outline(run: ShownRun) {
   <section class="stack">
     <h2>"Steps"</h2>
     <ol class="outline-steps">
-      for shown in run.steps {
+      for shown in run.steps if shown.step.undoes is none {
         is_done = shown.index < run.position
         is_stale = needs_repeating(run, shown.index)
         <li

@@ -100,7 +100,7 @@ view StepCard(
         if @is_repeat {
           "Repeat step {shown.index + 1}"
         } else {
-          "Step {shown.index + 1} of {run.steps.size}"
+          "Step {shown.index + 1} of {run.course.size}"
         }
       </span>
       <StepBadges step={@step}/>

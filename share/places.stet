@@ -1,0 +1,11 @@
+// Where a step stands in its runbook. The main steps come first, and then the rollback steps in the
+// order that a rollback takes them: the last main step's list, then that of the one before, and so
+// on. A rollback step `undoes` the main step with that index.
+
+// The second of step 5's rollback steps is "5.2". `undone_by` gives any step's `undoes`.
+pub fn number(index: Int, undone_by: fn(Int) -> Int?) -> Text {
+  main = undone_by(index) else return "{index + 1}"
+  var first = index
+  while first > 0 and undone_by(first - 1) == main { first -= 1 }
+  "{main + 1}.{index - first + 1}"
+}
