@@ -9,3 +9,11 @@ pub fn number(index: Int, undone_by: fn(Int) -> Int?) -> Text {
   while first > 0 and undone_by(first - 1) == main { first -= 1 }
   "{main + 1}.{index - first + 1}"
 }
+
+// Whether a step may use the values and the check of one that comes before it.
+pub table may_use(undoes: Int?, source: Int, source_undoes: Int?) -> Bool {
+  none       | _ | none        => true
+  none       | _ | some(_)     => false
+  some(main) | _ | none        => source <= main
+  some(main) | _ | some(other) => other == main
+}

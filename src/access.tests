@@ -5,11 +5,12 @@ import server/two_worlds
 import ../share/writing { Heading }
 import ./account { joined, signed_in }
 import ./drafts
-import ./drafts { draft_of }
+import ./drafts { write_draft }
 import ./example
 import ./handover
 import ./main { play }
 import ./people { invited }
+import ./procedure { draft_step }
 import ./run { backup }
 import ./runbooks { published_example, retitle, seen_draft }
 import ./runs { seen_run, start_at }
@@ -55,7 +56,8 @@ test "an operator can't tell what's in a draft, or that one has changed" with sc
 
     // Publishing is tried with each part of a runbook changed in turn, so a longer one is too much
     // for the test to hold.
-    id = draft_of(lea, example.failover().steps[..=backup].map(step => copy step.details))
+    undoing = draft_step("Forget the hosts", undoes: "Name the hosts")
+    id = write_draft(lea, example.failover().steps[..=backup] + [undoing])
     lea.send(Server.runbooks.publish(id, seen_draft(lea, id)))
     _ = worlds.secretly_either(
       owner: lea,

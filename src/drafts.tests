@@ -31,14 +31,29 @@ pub fn written_step(lead: TestClient, id: Str, index: Int) -> DraftStep {
   copy lead.send(Server.drafts.review(id)).steps[index].written
 }
 
+pub fn seen_step(lead: TestClient, id: Str, index: Int) -> Seen<Deletion> {
+  steps = lead.send(Server.drafts.review(id)).steps
+  rollback = steps.filter(it => it.preview.undoes == index).map(it => copy it.written)
+  Seen.of(Deletion { step: steps[index].written, rollback })
+}
+
 // Here `relies_on` has the titles of earlier steps, since the server chooses their ids.
 pub fn draft_of(lead: TestClient, steps: [StepDetails]) -> Text {
+  write_draft(lead, steps.map(details => DraftStep { id: details.title, details }))
+}
+
+// The same, where `undoes` has a title too.
+pub fn write_draft(lead: TestClient, steps: [DraftStep]) -> Text {
   id = lead.send(Server.drafts.create(Heading { title: "Test" }))
   for step in steps {
     earlier = lead.send(Server.drafts.review(id)).steps
-    ticked = earlier.filter(it => step.relies_on.has(it.preview.title))
-    details = StepDetails { ..step, relies_on: ticked.map(it => copy it.written.id) }
-    lead.send(Server.drafts.add_step(id, details))
+    ticked = earlier.filter(it => step.details.relies_on.has(it.preview.title))
+    details = StepDetails { ..step.details, relies_on: ticked.map(it => copy it.written.id) }
+    if earlier.first_where(it => step.undoes == it.preview.title) is some(main) {
+      lead.send(Server.drafts.add_rollback_step(id, main.written.id, details))
+    } else {
+      lead.send(Server.drafts.add_step(id, details))
+    }
   }
 
   id
@@ -66,7 +81,7 @@ test "deleting a check doesn't quietly free the steps that relied on it" {
     lea = invited("lea", :lead).0
     id = lea.send(Server.drafts.create_example())
     expect lea.send(Server.drafts.review(id)).steps.all(step => step.problems.is_empty())
-    lea.send(Server.drafts.delete_step(id, Seen.of(written_step(lea, id, 2))))
+    lea.send(Server.drafts.delete_step(id, seen_step(lea, id, 2)))
     expect lea.send(Server.drafts.review(id)).steps[2].problems
       == ["It relies on a step that has been deleted."]
   })
@@ -76,13 +91,13 @@ test "a lead can't overwrite or delete a step that another has just changed" {
   play(() => {
     (lea, lou) = (invited("lea", :lead).0, invited("lou", :lead).0)
     id = lea.send(Server.drafts.create_example())
-    seen = written_step(lea, id, 0)
+    (seen, to_delete) = (written_step(lea, id, 0), seen_step(lea, id, 0))
     lous = Edit.of(seen.details, StepDetails { ..seen.details, title: "Lou's" })
     leas = Edit.of(seen.details, StepDetails { ..seen.details, title: "Lea's" })
     _ = lou.send(Server.drafts.update_step(id, seen.id, lous))
     expect lea.send(Server.drafts.update_step(id, seen.id, leas)) fails e
       and e.code == "changed_elsewhere"
-    expect lea.send(Server.drafts.delete_step(id, Seen.of(seen))) fails e
+    expect lea.send(Server.drafts.delete_step(id, to_delete)) fails e
       and e.code == "changed_elsewhere"
     expect written_step(lea, id, 0).details.title == "Lou's"
   })
@@ -168,7 +183,7 @@ test "a lead unticks a check that has been deleted" with test_tabs {
   play(() => {
     lea = invited("lea", :lead).0
     id = lea.send(Server.drafts.create_example())
-    lea.send(Server.drafts.delete_step(id, Seen.of(written_step(lea, id, 2))))
+    lea.send(Server.drafts.delete_step(id, seen_step(lea, id, 2)))
     tab = lea.open_tab("/runbooks/{id}/draft")
     tab.click("Edit Promote the replica")
     expect tab.texts(css(".blanks-hint mark")) == ["Primary", "Replica", "Ticket", "Backup ID"]

@@ -107,14 +107,35 @@ pub fn are_sound(steps: [Step]) -> Bool {
 
 // If two steps recorded one value, a plain step could overwrite what a check had found.
 fn follows_from(step: Step, earlier: [Step]) -> Bool {
-  step.blanks.all(name => is_filled_by(earlier, name, step.checks))
+  is_in_place(step, earlier)
+    and step.blanks.all(name => is_filled_by(earlier, name, step))
     and step.checks.all(index => is_earlier_check(earlier, index, step.checks))
+    and step.checks.all(index => is_done_before(step, earlier, index))
     and step.fields.all(field => not earlier.any(other => has_field(other, field.name)))
 }
 
-fn is_filled_by(earlier: [Step], name: Str, listed: [Int]) -> Bool {
+// A run takes its steps by their indexes, so the main ones come first, and then the lists of
+// rollback steps, from the last main step's back to the first's.
+pub fn is_in_place(step: Step, earlier: [Step]) -> Bool {
+  main = step.undoes else return earlier.all(other => other.undoes is none)
+  earlier.get(main) is some(undone)
+    and undone.undoes is none
+    and undone.good_for is none
+    and not earlier[..=main].any(other => other.is_point_of_no_return)
+    and earlier.all(other => (other.undoes else main) >= main)
+}
+
+// Whether every run that comes to this step has been through the earlier one.
+fn is_done_before(step: Step, earlier: [Step], index: Int) -> Bool {
+  source = earlier.get(index) else return false
+  source.undoes == step.undoes
+    or (source.undoes is none and step.undoes is some(main) and index <= main)
+}
+
+fn is_filled_by(earlier: [Step], name: Str, user: Step) -> Bool {
   earlier.find_where(step => has_field(step, name)) is some(source)
-    and (earlier[source].good_for is none or listed.has(source))
+    and is_done_before(user, earlier, source)
+    and (earlier[source].good_for is none or user.checks.has(source))
 }
 
 fn is_earlier_check(earlier: [Step], index: Int, listed: [Int]) -> Bool {

@@ -2,7 +2,7 @@ import calls { Seen }
 import test_tabs { css }
 import server/scenarios { TestClient, anonymous, wait }
 import ./board
-import ./drafts { written_step }
+import ./drafts { seen_step }
 import ./main { play }
 import ./people { invited }
 import ./record
@@ -58,7 +58,7 @@ test "whoever starts a run holds it, colleagues can read it, and a visitor can't
 test "a run keeps its steps when its runbook is republished and retired" {
   play(() => {
     Team { lea, ann, runbook_id, id, .. } = team_at(0)
-    lea.send(Server.drafts.delete_step(runbook_id, Seen.of(written_step(lea, runbook_id, close))))
+    lea.send(Server.drafts.delete_step(runbook_id, seen_step(lea, runbook_id, close)))
     retitle(lea, runbook_id, "Shorter")
     lea.send(Server.runbooks.publish(runbook_id, seen_draft(lea, runbook_id)))
     expect ann.send(Server.runs.start(runbook_id, Seen.of(1), "")) fails e

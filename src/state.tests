@@ -3,6 +3,7 @@
 import sim
 import tasks
 import ./example
+import ./problems { spoiled }
 import ./run { Offer, Outcome, backup, close, hosts, lag, minute, promote, repoint, run_at }
 
 // Returns whether the rules let `user_id` make this edit to an empty State.
@@ -132,6 +133,20 @@ test "a published step needs only what comes before it" {
   }
 
   expect broken_by_publishing(broken, source) == "a published step needs only what comes before it"
+}
+
+test "a rollback step is published in its place, and needs only what's sure to be done" {
+  var source = Draft { heading: Heading { title: "Switchover" }, steps: procedure.switchover() }
+  expect broken_by_publishing(source.compiled(), source) is none
+  match each(0..12) {
+    10 => source.steps.swap(procedure.restore, procedure.unfreeze)  // A list is split by another.
+    // A main step follows a rollback step.
+    11 => source.steps.swap(procedure.close, procedure.reach)
+    way => source.steps = spoiled(way).0
+  }
+
+  expect broken_by_publishing(source.compiled(), source)
+    == "a published step needs only what comes before it"
 }
 
 // ## Runs

@@ -6,7 +6,7 @@ import router
 import extra/sortable { Sortable }
 import widgets/dialog
 import ../../share/writing { Heading }
-import ../../src/drafts { ReviewedDraft, ReviewedStep }
+import ../../src/drafts { Deletion, ReviewedDraft, ReviewedStep }
 import ../../src/procedure { Procedure, Step }
 import ../../src/runbooks { Published }
 import ./layout { Field }
@@ -128,7 +128,13 @@ view StepList(id: Text, steps: List<ReviewedStep>) {
   >
     view row(step) {
       index = steps.find_where(other => other.written.id == step.written.id) else return
-      <StepRow id={id} step={step} previews={@previews} index={index}/>
+      <StepRow
+        id={id}
+        step={step}
+        rollback={steps.filter(it => it.preview.undoes == index)}
+        previews={@previews}
+        index={index}
+      />
     }
   </Sortable>
 }
@@ -143,9 +149,18 @@ fn moved(steps: [ReviewedStep], step_id: Str, before: Text?) -> List<ReviewedSte
   others
 }
 
-view StepRow(id: Text, step: ReviewedStep, previews: [Step], index: Int) {
+view StepRow(
+  id: Text,
+  step: ReviewedStep,
+  rollback: List<ReviewedStep>,
+  previews: [Step],
+  index: Int,
+) {
   live title = step.preview.title
-  live decision = calls.deciding_on(step.written)
+  live decision = calls.deciding_on(Deletion {
+    step: step.written,
+    rollback: rollback.map(it => copy it.written),
+  })
 
   <div class="stack draft-step">
     <StepPreview steps={previews} index={index}>

@@ -1,0 +1,115 @@
+// Writing rollback steps.
+import calls { Edit }
+import server/scenarios { TestClient }
+import ../share/writing { StepDetails }
+import ./drafts
+import ./drafts { seen_step, write_draft, written_step }
+import ./main { play }
+import ./people { invited }
+import ./problems { spoiled }
+import ./procedure {
+  backup, draft_step, freeze, hosts, reach, restore, switch, switchover, unfreeze,
+}
+import ./runbooks
+import ./runbooks { seen_draft }
+
+with scenarios
+
+// Each step's number and title, with the rollback steps in the order that they'd be taken.
+fn outline(lead: TestClient, id: Str) -> List<Text> {
+  steps = seen_draft(lead, id).value.steps
+  List.filled_by(steps.size, index => Text("{procedure.number(steps, index)} {steps[index].title}"))
+}
+
+const plain = StepDetails { title: "Plain", instruction: "Do it." }
+
+test "rollback steps move and are deleted with their step, and are reordered within their list" {
+  play(() => {
+    lea = invited("lea", :lead).0
+    id = write_draft(lea, switchover())
+    ids = lea.send(Server.drafts.review(id)).steps.map(step => copy step.written.id)
+    lea.send(Server.drafts.move_step(id, ids[freeze], none))
+    expect outline(lea, id)[6..] == ["7 Freeze", "7.1 Unfreeze", "4.1 Reach", "4.2 Restore"]
+    lea.send(Server.drafts.move_step(id, ids[reach], none))
+    lea.send(Server.drafts.add_rollback_step(id, ids[freeze], plain))
+    lea.send(Server.drafts.add_step(id, plain))
+    expect outline(lea, id)[7..]
+      == ["8 Plain", "7.1 Unfreeze", "7.2 Plain", "4.1 Restore", "4.2 Reach"]
+
+    for (moved, before) in [(unfreeze, restore), (unfreeze, hosts), (hosts, unfreeze)] {
+      expect lea.send(Server.drafts.move_step(id, ids[moved], ids[before])) fails e
+        and e.message == "A step can only be moved within its own list."
+    }
+
+    lea.send(Server.drafts.delete_step(id, seen_step(lea, id, 3)))
+    expect outline(lea, id)[5..] == ["6 Freeze", "7 Plain", "6.1 Unfreeze", "6.2 Plain"]
+    lea.send(Server.drafts.delete_step(id, seen_step(lea, id, 7)))
+    expect outline(lea, id)[5..] == ["6 Freeze", "7 Plain", "6.1 Plain"]
+  })
+}
+
+test "a step isn't deleted along with a rollback step that its deleter hasn't seen" {
+  play(() => {
+    (lea, lou) = (invited("lea", :lead).0, invited("lou", :lead).0)
+    id = write_draft(lea, switchover())
+    seen = seen_step(lea, id, switch)
+    lou.send(Server.drafts.add_rollback_step(id, seen.value.step.id, plain))
+    expect lea.send(Server.drafts.delete_step(id, seen)) fails e and e.code == "changed_elsewhere"
+  })
+}
+
+test "a check or a rollback step isn't given rollback steps, or made a point of no return" {
+  play(() => {
+    lea = invited("lea", :lead).0
+    id = write_draft(lea, switchover())
+    step = written_step(lea, id, each(backup, restore))
+    expect lea.send(Server.drafts.add_rollback_step(id, step.id, plain)) fails e
+      and e.message == "Only a main step that isn't a check can have rollback steps."
+    marked = Edit.of(step.details, StepDetails { ..step.details, is_point_of_no_return: true })
+    expect lea.send(Server.drafts.update_step(id, step.id, marked)) fails e
+      and e.message.ends_with("can't be a point of no return.")
+  })
+}
+
+test "a draft whose rollback steps have a problem isn't published" {
+  play(() => {
+    lea = invited("lea", :lead).0
+
+    // The others can't be typed in that order.
+    (written, problem) = spoiled(each(0, 1, 2, 4, 5, 6, 7, 8, 9))
+    id = write_draft(lea, written)
+    expect lea.send(Server.runbooks.publish(id, seen_draft(lea, id))) fails e
+      and e.message == problem
+  })
+}
+
+test "a step that becomes a check keeps its rollback steps, and can't be published with them" {
+  play(() => {
+    lea = invited("lea", :lead).0
+    id = write_draft(lea, switchover())
+    step = written_step(lea, id, freeze)
+    _ = lea.send(Server.drafts.update_step(id, step.id, Edit.of(step.details, StepDetails {
+      ..step.details,
+      good_for: 5,
+    })))
+
+    expect lea.send(Server.runbooks.publish(id, seen_draft(lea, id))) fails e
+      and e.message == spoiled(3).1
+  })
+}
+
+test "rollback steps count toward a runbook's 100" {
+  play(() => {
+    lea = invited("lea", :lead).0
+    id = write_draft(lea, List.filled_by(50, index => draft_step("{index}")))
+    ids = lea.send(Server.drafts.review(id)).steps.map(step => copy step.written.id)
+    for step_id in ids {
+      lea.send(Server.drafts.add_rollback_step(id, step_id, plain))
+    }
+
+    refusal = "A runbook can have up to 100 steps."
+    expect lea.send(Server.drafts.add_step(id, plain)) fails e and e.message == refusal
+    expect lea.send(Server.drafts.add_rollback_step(id, ids[0], plain)) fails e
+      and e.message == refusal
+  })
+}
