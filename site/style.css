@@ -26,7 +26,7 @@ fieldset[name=code] { display: contents }
 mark { padding: .05em .3em; border-radius: .3em; box-decoration-break: clone }
 mark.value { background: var(--selected); color: var(--primary-text); font-size: .9em; font-weight: 600 }
 mark.blank { border: 1px dashed var(--primary-text); background: none; color: var(--primary-text) }
-.step-number { display: inline-grid; place-items: center; flex: none; width: 1.75rem; height: 1.75rem; border-radius: 50%; background: var(--secondary); font-size: .8rem; font-weight: 600 }
+.step-number { display: inline-grid; place-items: center; flex: none; min-width: 1.75rem; height: 1.75rem; padding-inline: .3rem; border-radius: 1rem; background: var(--secondary); font-size: .8rem; font-weight: 600 }
 .step-preview { display: grid; gap: .5rem }
 .step-preview > .row { --gap: .6rem }
 .facts { display: grid; grid-template-columns: 4.5rem 1fr; gap: .15rem .5rem; margin: 0; font-size: .92em }
@@ -38,7 +38,10 @@ mark.blank { border: 1px dashed var(--primary-text); background: none; color: va
 .draft-steps { margin-bottom: 1rem }
 .draft-steps > li { align-items: start; padding: 1rem }
 .draft-step { flex: 1; min-width: 0; --gap: .5rem }
-@media (width > 40rem) { .step-preview > :not(.row) { margin-inline-start: 2.35rem } }
+.rollback-list { margin-top: .5rem; padding-inline-start: 1rem; border-inline-start: 3px solid var(--warning-mark); --gap: .75rem }
+.rollback-list > .eyebrow { display: flex; align-items: center; gap: .4rem }
+.rollback-list .draft-steps { margin: 0 }
+@media (width > 40rem) { .step-preview > :not(.row), .rollback-list, .add-rollback { margin-inline-start: 2.35rem } }
 
 /* A main column with panels beside it */
 .workspace { display: grid; gap: 2rem; align-items: start; grid-template-columns: minmax(0, 1fr) }
@@ -60,7 +63,7 @@ mark.blank { border: 1px dashed var(--primary-text); background: none; color: va
 /* Runbooks */
 .wide-dialog { width: 56rem }
 .wide-dialog form { max-width: none }
-.published-steps > li { padding-block: 1.25rem }
+.published-steps > li { display: grid; grid-template-columns: minmax(0, 1fr); gap: .5rem; padding-block: 1.25rem }
 .published-steps > li:first-child { padding-top: 0 }
 td small { display: block; font-weight: 400 }
 @media (width <= 60rem) { .start-panel { order: -1 } }

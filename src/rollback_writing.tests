@@ -1,7 +1,8 @@
 // Writing rollback steps.
-import calls { Edit }
+import calls { Edit, Seen }
+import test_tabs { css }
 import server/scenarios { TestClient }
-import ../share/writing { StepDetails }
+import ../share/writing { DraftField, StepDetails }
 import ./drafts
 import ./drafts { seen_step, write_draft, written_step }
 import ./main { play }
@@ -12,6 +13,7 @@ import ./procedure {
 }
 import ./runbooks
 import ./runbooks { seen_draft }
+import ./runs
 
 with scenarios
 
@@ -111,5 +113,98 @@ test "rollback steps count toward a runbook's 100" {
     expect lea.send(Server.drafts.add_step(id, plain)) fails e and e.message == refusal
     expect lea.send(Server.drafts.add_rollback_step(id, ids[0], plain)) fails e
       and e.message == refusal
+  })
+}
+
+// ## Through the page
+
+test "a lead adds a rollback step, and is offered only the values and checks that it may use"
+    with test_tabs {
+  play(() => {
+    lea = invited("lea", :lead).0
+    var written = switchover()
+    written[reach].details.fields = [DraftField { id: 0, name: "Route" }]
+    id = write_draft(lea, written)
+    tab = lea.open_tab("/runbooks/{id}/draft")
+    expect not tab.is_visible("Add a rollback step for Backup")
+      and not tab.is_visible("Add a rollback step for Restore")
+    (link, names, checks) = each(
+      ("Add a step", "Old, New, Backup ID, Timeline", "2. Backup, 4. Lag, Point of no return"),
+      ("Edit Reach", "Old, New, Backup ID, Timeline", "2. Backup, 4. Lag"),
+      (
+        "Add a rollback step for Switch",
+        "Old, New, Backup ID, Timeline, Route",
+        "2. Backup, 4. Lag, 5.1. Reach",
+      ),
+      ("Add a rollback step for Freeze", "Old, New, Backup ID", "2. Backup"),
+    )
+
+    tab.click(link)
+    expect tab.texts(css(".blanks-hint mark")).join(", ") == names
+    expect tab.texts(css("section > label:has([type=checkbox])")).join(", ") == checks
+    if not link.ends_with("Freeze") { return }
+
+    tab.type("Title", "Write")
+    tab.type("Instruction", `Write to {{Old}}.`)
+    tab.click("2. Backup")
+    tab.click("Save step")
+    expect tab.texts(css(".rollback-list :is(.step-number, h3)")).join(" ")
+      == "3.1 Unfreeze 3.2 Write 5.1 Reach 5.2 Restore"
+    expect seen_draft(lea, id).value.steps.last()?.checks == [backup]
+  })
+}
+
+test "a lead reorders a list of rollback steps, and deletes it with its step" with test_tabs {
+  play(() => {
+    lea = invited("lea", :lead).0
+    id = write_draft(lea, switchover())
+    tab = lea.open_tab("/runbooks/{id}/draft")
+    if each(true, false) {
+      tab.press_in("Move Restore", "space")
+      tab.press("up")
+      tab.press("space")
+    } else {
+      tab.resize(1280, 1600)
+      tab.drag("Move Restore", "Move Reach")
+    }
+
+    expect tab.texts(css(".alert.danger"))
+      == ["It relies on step 5.2, which doesn't come before it."]
+    expect tab.texts(css(".loose-checks")).is_empty() and tab.is_disabled("Publish…")
+    expect outline(lea, id)[4..]
+      == ["5 Switch", "6 Drop", "7 Close", "5.1 Restore", "5.2 Reach", "3.1 Unfreeze"]
+
+    tab.click("Delete Switch")
+    expect tab.has_text(css("dialog"), "Its rollback steps will be deleted with it.")
+    tab.click("Delete")
+    expect tab.texts(css("h3")) == ["Hosts", "Backup", "Freeze", "Unfreeze", "Lag", "Drop", "Close"]
+  })
+}
+
+test "the review and the published runbook show rollback steps, and a run keeps its own"
+    with test_tabs {
+  play(() => {
+    lea = invited("lea", :lead).0
+    id = write_draft(lea, switchover())
+    tab = lea.open_tab("/runbooks/{id}/draft")
+    tab.click("Publish…")
+    expect tab.has_text(css("dialog"), "Rollback step 5.2. Restore")
+      and tab.count(css(".loose-checks")) == 0
+    tab.click("Publish version 1")
+    expect tab.texts(css(".published-steps .step-number")).join(" ") == "1 2 3 3.1 4 5 5.1 5.2 6 7"
+    expect tab.texts(css(".rollback-list .facts dd")) == ["2. Backup, 5.1. Reach"]
+    expect lea.send(Server.runbooks.list()).map(it => (it.steps, it.checks)) == [(7, 2)]
+    run_id = lea.send(Server.runs.start(id, Seen.of(1), ""))
+
+    tab.click("Edit")
+    tab.click("Edit Restore")
+    expect tab.texts(css("h1")) == ["Rollback step 5.2"]
+    tab.type("Command to copy", "restore --force")
+    tab.click("Save step")
+    tab.click("Publish…")
+    expect tab.has_text(css("dialog"), "Command: restore --force")
+    tab.click("Publish version 2")
+    expect tab.texts(css(".rollback-list .command")) == ["restore --force"]
+    expect lea.send(Server.runs.show(run_id)).steps[restore].step.command.is_empty()
   })
 }

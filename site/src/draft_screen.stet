@@ -12,22 +12,23 @@ import ../../src/runbooks { Published }
 import ./layout { Field }
 import ./publish_dialog { PublishDialog }
 import ./shell { Shell }
-import ./step_parts { LooseChecks, StepPreview }
+import ./step_parts { LooseChecks, RollbackList, StepPreview }
 
 view DraftScreen(id: Text) at "/runbooks/{id}/draft" in Shell {
   live draft = await Server.drafts.review(id)
   live latest = await Server.runbooks.latest(id)
+  live previews = @draft.steps.map(it => copy it.preview)
 
   <title>"Draft of {@draft.heading.title}"</title>
   <DraftHeader id={id} draft={@draft} latest={@latest}/>
   if not @draft.heading.summary.is_blank() { <p class="prose">{@draft.heading.summary}</p> }
-  <LooseChecks steps={@draft.steps.map(it => copy it.preview)} checks={@draft.loose_checks}/>
+  <LooseChecks steps={@previews} checks={@draft.loose_checks}/>
   if @draft.steps.is_empty() {
     <p class="empty">
       "There are no steps yet. A good first one records what the others will need, such as a host's name."
     </p>
   } else {
-    <StepList id={id} steps={@draft.steps}/>
+    <StepList id={id} steps={@draft.steps} previews={@previews} undoes={none} label="Steps"/>
   }
   <div>
     <a class="button" href="/runbooks/{id}/draft/new-step"><Icon name={icons.plus}/>"Add a step"</a>
@@ -110,31 +111,30 @@ view DraftHeader(id: Text, draft: ReviewedDraft, latest: Published?) {
   }
 }
 
-view StepList(id: Text, steps: List<ReviewedStep>) {
-  live previews = steps.map(step => copy step.preview)
+// The main steps, or the rollback steps of the one that `undoes` has.
+view StepList(id: Text, steps: List<ReviewedStep>, previews: [Step], undoes: Int?, label: Str) {
+  live listed = steps.filter(step => step.preview.undoes == undoes)
 
   // A dropped step stays where it was put while the server saves the move.
   live moving = Server.drafts.move_step.pending_for(id)
-  live shown = if @moving is some(move) { moved(steps, move.step_id, move.before) } else { steps }
+  live shown = if @moving is some(move) {
+    moved(@listed, move.step_id, move.before)
+  } else {
+    @listed
+  }
 
   <Sortable
     items={@shown}
     id={step => step.written.id}
     name={step => step.preview.title}
-    label="Steps"
+    label={label}
     class="draft-steps"
     by_handle_only
     on.move={Server.drafts.move_step(id, value.id, value.before)}
   >
     view row(step) {
       index = steps.find_where(other => other.written.id == step.written.id) else return
-      <StepRow
-        id={id}
-        step={step}
-        rollback={steps.filter(it => it.preview.undoes == index)}
-        previews={@previews}
-        index={index}
-      />
+      <StepRow id={id} step={step} steps={steps} previews={previews} index={index}/>
     }
   </Sortable>
 }
@@ -152,15 +152,22 @@ fn moved(steps: [ReviewedStep], step_id: Str, before: Text?) -> List<ReviewedSte
 view StepRow(
   id: Text,
   step: ReviewedStep,
-  rollback: List<ReviewedStep>,
+  steps: List<ReviewedStep>,
   previews: [Step],
   index: Int,
 ) {
   live title = step.preview.title
-  live decision = calls.deciding_on(Deletion {
-    step: step.written,
-    rollback: rollback.map(it => copy it.written),
-  })
+  live rollback =
+    steps.filter(it => it.written.undoes == step.written.id).map(it => copy it.written)
+  live decision = calls.deciding_on(Deletion { step: step.written, rollback: @rollback })
+  live may_be_undone = step.preview.undoes is none and step.preview.good_for is none
+
+  fn delete() {
+    detail = if @rollback.is_empty() { "" } else { "Its rollback steps will be deleted with it." }
+    if await dialog.confirm("Delete “{@title}”?", detail, accept: "Delete", is_destructive: true) {
+      await Server.drafts.delete_step(id, @decision.seen)
+    }
+  }
 
   <div class="stack draft-step">
     <StepPreview steps={previews} index={index}>
@@ -172,20 +179,34 @@ view StepRow(
         >
           "Edit"
         </a>
-        <button
-          class="ghost icon small"
-          aria-label="Delete {@title}"
-          on.click={
-            if await dialog.confirm("Delete “{@title}”?", accept: "Delete", is_destructive: true) {
-              await Server.drafts.delete_step(id, @decision.seen)
-            }
-          }
-        >
+        <button class="ghost icon small" aria-label="Delete {@title}" on.click={await delete()}>
           <Icon name={icons.trash_2}/>
         </button>
       </div>
     </StepPreview>
     for i, problem in step.problems key i { <p class="alert danger">{problem}</p> }
+    if not @rollback.is_empty() {
+      <RollbackList>
+        <StepList
+          id={id}
+          steps={steps}
+          previews={previews}
+          undoes={index}
+          label="Rollback steps of {@title}"
+        />
+      </RollbackList>
+    }
+    if @may_be_undone {
+      <div class="add-rollback">
+        <a
+          class="button ghost small"
+          href="/runbooks/{id}/draft/steps/{step.written.id}/new-rollback-step"
+          aria-label="Add a rollback step for {@title}"
+        >
+          <Icon name={icons.plus}/>"Add a rollback step"
+        </a>
+      </div>
+    }
   </div>
 }
 

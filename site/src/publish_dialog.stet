@@ -2,9 +2,9 @@
 import extra/diff_view
 import widgets/dialog
 import ../../share/blanks
-import ../../src/procedure { Procedure }
+import ../../src/procedure { Procedure, Step }
 import ../../src/runbooks { Published }
-import ./step_parts { LooseChecks, checks_text, fields_text }
+import ./step_parts { LooseChecks, checks_text, fields_text, list_of, numbered }
 
 pub view PublishDialog(
   draft: Procedure,
@@ -39,14 +39,23 @@ pub view PublishDialog(
 
 fn as_text(shown: Procedure) -> Text {
   var text = "{shown.heading.title}\n{shown.heading.summary}\n"
-  for index, step in shown.steps {
-    text.add("\n{index + 1}. {step.title}\n{blanks.source(step.instruction)}\n")
-    if not step.command.is_empty() { text.add("Command: {blanks.source(step.command)}\n") }
-    if step.good_for is some(minutes) { text.add("Check, good for {minutes} min\n") }
-    if step.is_point_of_no_return { text.add("Point of no return\n") }
-    if not step.checks.is_empty() { text.add("Relies on: {checks_text(shown.steps, step)}\n") }
-    if not step.fields.is_empty() { text.add("Records: {fields_text(step)}\n") }
+  for main in list_of(shown.steps, none) {
+    text.add("\n{step_text(shown.steps, main)}")
+    for index in list_of(shown.steps, main) {
+      text.add("\nRollback step {step_text(shown.steps, index)}")
+    }
   }
 
+  text
+}
+
+fn step_text(steps: [Step], index: Int) -> Text {
+  step = steps[index]
+  var text = "{numbered(steps, index)}\n{blanks.source(step.instruction)}\n"
+  if not step.command.is_empty() { text.add("Command: {blanks.source(step.command)}\n") }
+  if step.good_for is some(minutes) { text.add("Check, good for {minutes} min\n") }
+  if step.is_point_of_no_return { text.add("Point of no return\n") }
+  if not step.checks.is_empty() { text.add("Relies on: {checks_text(steps, step)}\n") }
+  if not step.fields.is_empty() { text.add("Records: {fields_text(step)}\n") }
   text
 }

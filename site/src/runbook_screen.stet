@@ -7,7 +7,7 @@ import ../../src/runbooks { Published }
 import ../../src/runs
 import ./layout { Field }
 import ./shell { Shell }
-import ./step_parts { StepPreview }
+import ./step_parts { RollbackList, StepPreview, list_of }
 
 view RunbookScreen(id: Text) at "/runbooks/{id}" in Shell {
   live latest = await Server.runbooks.latest(id)
@@ -44,8 +44,17 @@ view Runbook(id: Text, runbook: Published, is_lead: Bool) {
   </header>
   <div class="workspace">
     <ol class="list published-steps">
-      for index in 0..runbook.procedure.steps.size {
-        <li><StepPreview steps={runbook.procedure.steps} index={index}/></li>
+      steps = runbook.procedure.steps
+      for index in list_of(steps, none) {
+        rollback = list_of(steps, index)
+        <li>
+          <StepPreview steps={steps} index={index}/>
+          if not rollback.is_empty() {
+            <RollbackList>
+              for undoing in rollback { <StepPreview steps={steps} index={undoing}/> }
+            </RollbackList>
+          }
+        </li>
       }
     </ol>
     <div class="card stack start-panel">

@@ -1,15 +1,25 @@
-// The fields of a step's form. `index` is the step's place among `steps`.
+// The fields of a step's form. `index` is the step's place among `steps`, and a rollback step
+// `undoes` one of those.
 import editing { Draft }
 import icons { Icon }
 import ../../share/blanks
+import ../../share/places
 import ../../share/writing { StepDetails, max_fields }
 import ../../src/drafts { ReviewedStep }
 import ./blanks_field { BlanksField }
 import ./layout { Field }
+import ./step_parts { numbered }
 
-pub view StepFields(edit step: Draft<StepDetails>, steps: [ReviewedStep], index: Int) {
-  live names =
-    steps[..index].flat_map(earlier => earlier.preview.fields.map(field => copy field.name))
+pub view StepFields(
+  edit step: Draft<StepDetails>,
+  steps: [ReviewedStep],
+  index: Int,
+  undoes: Int?,
+) {
+  live usable = List
+    .filled_by(index, it => it)
+    .filter(it => places.may_use(undoes, it, steps[it].preview.undoes))
+  live names = @usable.flat_map(it => steps[it].preview.fields.map(field => copy field.name))
 
   <div class="workspace">
     <div class="card stack">
@@ -36,8 +46,8 @@ pub view StepFields(edit step: Draft<StepDetails>, steps: [ReviewedStep], index:
         />
       </section>
       <RecordedValues step={edit @step}/>
-      <ReliedOn step={edit @step} steps={steps} index={index}/>
-      <NoReturn step={edit @step}/>
+      <ReliedOn step={edit @step} steps={steps} usable={@usable}/>
+      if undoes is none { <NoReturn step={edit @step}/> }
     </div>
   </div>
 }
@@ -101,8 +111,8 @@ view RecordedValues(edit step: Draft<StepDetails>) {
   </section>
 }
 
-view ReliedOn(edit step: Draft<StepDetails>, steps: [ReviewedStep], index: Int) {
-  live choices = choices_for(steps, index, ticked: @step.relies_on.value() else [])
+view ReliedOn(edit step: Draft<StepDetails>, steps: [ReviewedStep], usable: [Int]) {
+  live choices = choices_for(steps, usable, ticked: @step.relies_on.value() else [])
 
   <section class="stack">
     <h2>"Checks that must be fresh"</h2>
@@ -135,12 +145,13 @@ view NoReturn(edit step: Draft<StepDetails>) {
 
 data Choice { key id: Text, label: Text }
 
-// The earlier checks, and anything else that's still ticked, so that the lead can untick it.
-fn choices_for(steps: [ReviewedStep], index: Int, ticked: [Text]) -> List<Choice> {
+// The usable checks, and anything else that's still ticked, so that the lead can untick it.
+fn choices_for(steps: [ReviewedStep], usable: [Int], ticked: [Text]) -> List<Choice> {
+  previews = steps.map(step => copy step.preview)
   var choices = List<Choice>()
   for i, step in steps {
-    if (i < index and step.preview.good_for is not none) or ticked.has(step.written.id) {
-      choices.push(Choice { id: step.written.id, label: "{i + 1}. {step.preview.title}" })
+    if (usable.has(i) and step.preview.good_for is not none) or ticked.has(step.written.id) {
+      choices.push(Choice { id: step.written.id, label: numbered(previews, i) })
     }
   }
 

@@ -1,6 +1,7 @@
 // The parts of a step that drafts, runbooks and runs all show.
 import icons { Icon }
 import ../../share/blanks { Piece }
+import ../../share/places
 import ../../src/procedure { Step }
 
 // A blank shows its value if `values` has one, and otherwise its name.
@@ -32,7 +33,7 @@ pub view StepPreview(steps: [Step], index: Int, children: view()) {
 
   <div class="step-preview">
     <div class="row">
-      <span class="step-number">"{index + 1}"</span>
+      <span class="step-number">{number(steps, index)}</span>
       <h3>{step.title}</h3>
       <StepBadges step={step}/>
       children()
@@ -52,6 +53,14 @@ pub view StepPreview(steps: [Step], index: Int, children: view()) {
   </div>
 }
 
+// Sets a main step's rollback steps apart from it.
+pub view RollbackList(children: view()) {
+  <div class="stack rollback-list">
+    <span class="eyebrow"><Icon name={icons.undo_2}/>"To roll this step back"</span>
+    children()
+  </div>
+}
+
 // Names the checks that no later step relies on.
 pub view LooseChecks(steps: [Step], checks: [Int]) {
   if checks.is_empty() { return }
@@ -63,13 +72,24 @@ pub view LooseChecks(steps: [Step], checks: [Int]) {
       "A run goes on past a stale check unless a step ticks it or uses a value from it."
     </p>
     <ul>
-      for check in checks { <li>"Step {check + 1}, {steps[check].title}"</li> }
+      for check in checks { <li>"Step {number(steps, check)}, {steps[check].title}"</li> }
     </ul>
   </div>
 }
 
+pub fn number(steps: [Step], index: Int) -> Text { places.number(index, it => steps[it].undoes) }
+
+pub fn numbered(steps: [Step], index: Int) -> Text {
+  "{number(steps, index)}. {steps[index].title}"
+}
+
+// The indexes of one main step's rollback steps, or with none, of the main steps.
+pub fn list_of(steps: [Step], undoes: Int?) -> List<Int> {
+  List.filled_by(steps.size, index => index).filter(index => steps[index].undoes == undoes)
+}
+
 pub fn checks_text(steps: [Step], step: Step) -> Text {
-  step.checks.map(check => "{check + 1}. {steps[check].title}").join(", ")
+  step.checks.map(check => numbered(steps, check)).join(", ")
 }
 
 pub fn fields_text(step: Step) -> Text {

@@ -5,6 +5,7 @@ import ../../share/writing { DraftStep, StepDetails }
 import ../../src/drafts { ReviewedStep }
 import ./shell { Shell }
 import ./step_fields { StepFields }
+import ./step_parts { number }
 
 view NewStepScreen(id: Text) at "/runbooks/{id}/draft/new-step" in Shell {
   live runbook = await Server.drafts.review(id)
@@ -21,16 +22,61 @@ view NewStepScreen(id: Text) at "/runbooks/{id}/draft/new-step" in Shell {
       leave(id)
     }
   >
-    <StepFields step={edit @draft} steps={@runbook.steps} index={@runbook.steps.size}/>
+    <StepFields
+      step={edit @draft}
+      steps={@runbook.steps}
+      index={@runbook.steps.size}
+      undoes={none}
+    />
     <Buttons id={id}/>
   </form>
+}
+
+view NewRollbackStepScreen(
+  id: Text,
+  step_id: Text,
+) at "/runbooks/{id}/draft/steps/{step_id}/new-rollback-step" in Shell {
+  live runbook = await Server.drafts.review(id)
+  live undone = @runbook.steps.find_where(step => step.written.id == step_id)
+  var draft = Draft<StepDetails>.blank()
+
+  if @undone is some(main) {
+    <StepHeader
+      title="New rollback step for {@runbook.steps[main].preview.title}"
+      runbook={@runbook.heading.title}
+    />
+    <form
+      class="step-form"
+      edits={edit @draft}
+      key={step_id}
+      on.submit={
+        await Server.drafts.add_rollback_step(id, step_id, form)
+        form.reset()
+        leave(id)
+      }
+    >
+      <StepFields
+        step={edit @draft}
+        steps={@runbook.steps}
+        index={@runbook.steps.size}
+        undoes={main}
+      />
+      <Buttons id={id}/>
+    </form>
+  } else {
+    <Deleted id={id} runbook={@runbook.heading.title}/>
+  }
 }
 
 view EditStepScreen(id: Text, step_id: Text) at "/runbooks/{id}/draft/steps/{step_id}" in Shell {
   live runbook = await Server.drafts.review(id)
 
   if @runbook.steps.find_where(step => step.written.id == step_id) is some(index) {
-    <StepHeader title="Step {index + 1}" runbook={@runbook.heading.title}/>
+    kind = if @runbook.steps[index].preview.undoes is none { "Step" } else { "Rollback step" }
+    <StepHeader
+      title="{kind} {number(@runbook.steps.map(it => copy it.preview), index)}"
+      runbook={@runbook.heading.title}
+    />
     <StepEditor
       key={step_id}
       id={id}
@@ -39,9 +85,13 @@ view EditStepScreen(id: Text, step_id: Text) at "/runbooks/{id}/draft/steps/{ste
       index={index}
     />
   } else {
-    <StepHeader title="Someone has deleted this step" runbook={@runbook.heading.title}/>
-    <a href="/runbooks/{id}/draft">"Back to the draft"</a>
+    <Deleted id={id} runbook={@runbook.heading.title}/>
   }
+}
+
+view Deleted(id: Text, runbook: Str) {
+  <StepHeader title="Someone has deleted this step" runbook={runbook}/>
+  <a href="/runbooks/{id}/draft">"Back to the draft"</a>
 }
 
 view StepEditor(id: Text, step: DraftStep, steps: [ReviewedStep], index: Int) {
@@ -56,7 +106,12 @@ view StepEditor(id: Text, step: DraftStep, steps: [ReviewedStep], index: Int) {
       leave(id)
     }
   >
-    <StepFields step={edit @draft} steps={steps} index={index}/>
+    <StepFields
+      step={edit @draft}
+      steps={steps}
+      index={index}
+      undoes={steps[index].preview.undoes}
+    />
     <Buttons id={id}/>
   </form>
 }
