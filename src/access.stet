@@ -124,6 +124,6 @@ fn whose(db: State, status: Status) -> Text {
   match status {
     :held(holder) => "{account.name_of(db, holder)} holds this run"
     :waiting => "Nobody holds this run"
-    :finished(_) | :abandoned(_) => "This run has ended"
+    :finished(_) | :abandoned(_) | :rolled_back(_) => "This run has ended"
   }
 }

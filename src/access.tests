@@ -11,6 +11,7 @@ import ./handover
 import ./main { play }
 import ./people { invited }
 import ./procedure { draft_step }
+import ./rollback { roll_back, start_switchover }
 import ./run { backup }
 import ./runbooks { published_example, retitle, seen_draft }
 import ./runs { seen_run, start_at }
@@ -78,7 +79,9 @@ test "an operator can't tell what's in a draft, or that one has changed" with sc
     ann.send(Server.record.fail_check(seen_run(ann, run_id), 1, "It's too old"))
     ann.send(Server.record.set_value(seen_run(ann, run_id), "Ticket", "OPS-1"))
     ann.send(Server.handover.hand_over(seen_run(ann, run_id), none, ""))
-    ann.send(Server.record.abandon(seen_run(ann, start_at(ann, id, "", position: 1)), "A drill"))
+    drill = start_at(ann, id, "", position: 1)
+    ann.send(Server.record.roll_back(seen_run(ann, drill), none, "A drill"))
+    ann.send(Server.record.abandon(seen_run(ann, drill), "A drill"))
     published = ann.send(Server.runbooks.latest(id)) else never
     _ = ann.post_call(Server.runbooks.discard_draft(id, Seen.of(published.procedure)))
   })
@@ -97,7 +100,9 @@ fn set_up_users(name: Str) -> Customer {
   expect signed_out.post("/_calls/sign_out", "").status() == 204
   ((clerk, _), (leaver, leaver_id)) =
     (invited("clerk-{name}", :lead), invited("left-{name}", :lead))
+  roll_back(user, start_switchover(clerk, user, position: procedure.lag).1, none)
   runbook_id = published_example(clerk)
+  clerk.send(Server.drafts.move_step(runbook_id, "lag", "promote"))
   id = start_at(user, runbook_id, name, position: 2)
   user.send(Server.record.fail_check(seen_run(user, id), 2, "Too far behind"))
   user.send(Server.record.set_value(seen_run(user, id), "Ticket", "OPS-1"))

@@ -1,4 +1,5 @@
 // What a run's log holds. People are named by their user ids.
+import ./run { Answer }
 
 // `text` is none for a value that was left for later.
 pub data Reading { name: Text, text: Text? }
@@ -10,9 +11,13 @@ pub data Report {
   instruction: Text,
   command: Text,
   readings: List<Reading> = [],
+  rollback_number: Text? = none,  // Only a rollback step has this.
 }
 
 pub data ValueChange { name: Text, was: Text?, now: Text }
+
+// The main step that was next when a rollback started, and what the holder said of it.
+pub data Stop { index: Int, title: Text, answer: Answer? }
 
 pub type Event =
   | started
@@ -23,5 +28,6 @@ pub type Event =
   | handed_over(to: Text?)
   | took_over(previous: Text?)
   | abandoned
+  | rollback_started(Stop)
 
 pub data Entry { by: Text, at: Moment, event: Event, note: Text }

@@ -2,10 +2,10 @@
 import server/backend { User }
 import ./access
 import ./account
-import ./events { Event, Report, ValueChange }
+import ./events { Event, Report, Stop, ValueChange }
 import ./state { State }
 
-pub type Kind = progress | recheck | trouble | value | handover
+pub type Kind = progress | recheck | trouble | value | handover | rollback
 
 pub data Line {
   key revision: Int,
@@ -38,20 +38,36 @@ table kind_of(event: Event) -> Kind {
   :failed(_) or :abandoned         => :trouble
   :value_set(_)                    => :value
   :handed_over(_) or :took_over(_) => :handover
+  :rollback_started(_)             => :rollback
 }
 
 fn describe(db: State, event: Event) -> Text {
   match event {
     :started => "started the run"
-    :completed(report) => "completed step {report.index + 1}, {report.title}"
-    :repeated(report) => "repeated step {report.index + 1}, {report.title}"
-    :failed(report) => "reported a failure at step {report.index + 1}, {report.title}"
+    :completed(report) => "completed {step_of(report)}"
+    :repeated(report) => "repeated {step_of(report)}"
+    :failed(report) => "reported a failure at {step_of(report)}"
     :value_set(change) => describe_change(change)
     :handed_over(some(to)) => "handed the run to {account.name_of(db, to)}"
     :handed_over(none) => "left the run for anyone to pick up"
     :took_over(some(previous)) => "took the run over from {account.name_of(db, previous)}"
     :took_over(none) => "picked the run up"
     :abandoned => "abandoned the run"
+    :rollback_started(stop) => describe_stop(stop)
+  }
+}
+
+fn step_of(report: Report) -> Text {
+  number = report.rollback_number else return "step {report.index + 1}, {report.title}"
+  "rollback step {number}, {report.title}"
+}
+
+fn describe_stop(stop: Stop) -> Text {
+  start = "started a rollback at step {stop.index + 1}, {stop.title}"
+  match stop.answer {
+    none => start
+    some(:not_carried_out) => "{start}, and said that it wasn't carried out"
+    some(:may_have_been) => "{start}, and said that it may have been carried out"
   }
 }
 

@@ -31,6 +31,7 @@ fn replay(saved: Run, entries: [(Int, Entry)]) -> (Offer?, Map<Int, Int>) {
       }
       :value_set(change) => past.values[change.name] = change.now
       :started | :handed_over(_) | :took_over(_) | :abandoned => {}
+      :rollback_started(_) => panic("that release had no rollbacks")
     }
 
     past.revision = revision

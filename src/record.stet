@@ -4,8 +4,9 @@ import unicode
 import server/backend { Tx, User }
 import ../share/recording { Note, Typed }
 import ./access
-import ./events { Event, Reading, Report, ValueChange }
-import ./run { Bookmark, Run, looks_empty }
+import ./events { Event, Reading, Report, Stop, ValueChange }
+import ./rollback
+import ./run { Answer, Bookmark, Run, looks_empty }
 import ./run_rules
 import ./state { State }
 
@@ -69,6 +70,25 @@ export mutation set_value(
   db.save_run(tx, seen, held, :value_set(change), note: "")
 }
 
+// `answer` is about the next step, if that has been offered. This needs no free room, since a run's
+// start set that aside.
+export mutation roll_back(
+  user: User,
+  edit db: State,
+  edit tx: Tx,
+  seen: Seen<Bookmark>,
+  answer: Answer?,
+  note: Note,
+) {
+  require user.id == tx.user_id
+
+  var held = access.held_run(db, user, seen)
+  stop = Stop { index: held.position, title: held.steps[held.position].title, answer }
+  rollback.start(edit held, answer)
+  check_given(note, "Say why you're rolling it back.")
+  db.save_run(tx, seen, held, :rollback_started(stop), note)
+}
+
 export mutation abandon(user: User, edit db: State, edit tx: Tx, seen: Seen<Bookmark>, note: Note) {
   require user.id == tx.user_id
 
@@ -89,5 +109,6 @@ fn report_on(held: Run, index: Int) -> Report {
     title: step.title,
     instruction: held.fill(step.instruction),
     command: held.fill(step.command),
+    rollback_number: step.undoes.map(_ => held.number(index)),
   }
 }

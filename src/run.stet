@@ -8,7 +8,7 @@ import ./procedure { Field, Step }
 import ./run_rules
 
 // A run has room for only one holder, whose user id this is.
-pub type Status = held(Text) | waiting | finished(Moment) | abandoned(Moment)
+pub type Status = held(Text) | waiting | finished(Moment) | abandoned(Moment) | rolled_back(Moment)
 
 pub type Value = Text where not it.is_blank()
 
@@ -18,6 +18,21 @@ pub data Outcome { has_passed: Bool, by: Text, at: Moment, used: List<Value?> }
 // Who was first free to carry a step out, when, and at which of the run's revisions.
 pub data Offer { to: Text, at: Moment, revision: Int }
 
+// What the holder says of a step that has been offered, when they start a rollback.
+pub type Answer = not_carried_out | may_have_been
+
+// `stopped_at` is the main step that was next. There's an answer just if that had been offered.
+pub data Rollback { stopped_at: Size, answer: Answer? }
+
+// How many of the main steps it covers.
+pub fn Rollback.covered(self) -> Int {
+  if @answer is some(:may_have_been) { @stopped_at + 1 } else { @stopped_at }
+}
+
+pub fn Rollback.includes(self, step: Step) -> Bool {
+  step.undoes is some(main) and main < @covered()
+}
+
 pub data Run {
   runbook_id: Text,
   version: Int,
@@ -26,7 +41,7 @@ pub data Run {
   steps: List<Step>,
   started_at: Moment,
   status: Status,
-  position: Size = 0,  // How many steps are done, which is also the index of the next.
+  position: Size = 0,  // The next step's index. A rollback jumps to its first step.
   outcomes: Map<Int, Outcome> = Map(),  // The latest for each step, by its index.
   values: Map<Text, Value> = Map(),
   revision: Int = 0,  // This goes up with every change that's saved.
@@ -35,6 +50,7 @@ pub data Run {
   undermined: Map<Int, Int> = Map(),
   offer: Offer? = none,      // This is for the next step, once that has been offered.
   is_tracked: Bool = false,  // A run that an earlier release saved lacks those two (recall.stet).
+  rollback: Rollback? = none,
 }
 
 // The same run, with an offer and perhaps more undermined checks.
@@ -86,7 +102,20 @@ pub fn Run.is_fresh(self, index: Int, now: Moment) -> Bool {
 }
 
 // Whether the run has to complete this step before it ends, or has done so.
-pub fn Run.is_due(self, step: Step) -> Bool { step.undoes is none }
+pub fn Run.is_due(self, step: Step) -> Bool {
+  if @rollback is some(rollback) { rollback.includes(step) } else { step.undoes is none }
+}
+
+pub fn Run.is_done(self, index: Int) -> Bool {
+  index < @position and (index < (@rollback?.stopped_at else @position) or @is_due(@steps[index]))
+}
+
+// Whether the step is done, or is covered by a rollback as if it were.
+pub fn Run.has_reached(self, index: Int) -> Bool {
+  @is_done(index) or index < (@rollback?.covered() else 0)
+}
+
+pub fn Run.number(self, index: Int) -> Text { procedure.number(@steps, index) }
 
 // The indexes of the steps that are due, in order.
 pub fn Run.course(self) -> List<Int> {
@@ -100,7 +129,7 @@ pub fn Run.still_needs(self, index: Int) -> Bool {
 
 pub fn Run.ended_at(self) -> Moment? {
   match @status {
-    :finished(at) | :abandoned(at) => at
+    :finished(at) | :abandoned(at) | :rolled_back(at) => at
     :held(_) | :waiting => none
   }
 }
@@ -177,7 +206,8 @@ pub fn Run.complete(edit self, index: Int, typed: [Typed], by: Str, now: Moment)
 pub fn Run.move_on(edit self, now: Moment) {
   @position += 1
   @offer = none
-  if not @steps[@position..].any(step => @is_due(step)) { @status = :finished(now) }
+  if @steps[@position..].any(step => @is_due(step)) { return }
+  @status = if @rollback is none { :finished(now) } else { :rolled_back(now) }
 }
 
 // Bad news is always welcome, so this doesn't wait for other checks to be fresh.
@@ -226,8 +256,10 @@ pub fn Run.set_value(edit self, name: Str, typed: Typed) {
   claim if succeeds { run_rules.may_be_corrected(old self, name) }
   claim every other, value in @values { other == name or (old @values).get(other) == value }
 
-  source = @steps[..@position].first_where(step => step.records(name))
-    else fail calls.invalid("No step that's been done records that value.")
+  unreached = calls.invalid("No step that's been done records that value.")
+  index = @steps.find_where(step => step.records(name)) else fail unreached
+  if not @has_reached(index) { fail unreached }
+  source = @steps[index]
   if source.is_check() {
     fail calls.invalid("To change {name}, repeat the check “{source.title}”.")
   }
@@ -239,16 +271,19 @@ pub fn Run.set_value(edit self, name: Str, typed: Typed) {
 
 fn Run.check_open(self, index: Int) {
   if index < 0 or index >= @steps.size { fail calls.invalid("This run has no such step.") }
-  if index >= @position and not @is_due(@steps[index]) {
-    fail calls.invalid("That step is only for a rollback.")
+  if not @is_done(index) and not @is_due(@steps[index]) {
+    if @rollback is none { fail calls.invalid("That step is only for a rollback.") }
+    fail calls.invalid(
+      "This run is being rolled back, and step {@number(index)} is no part of that."
+    )
   }
 
   if index > @position {
-    fail calls.invalid("Step {@position + 1} has to be done first.")
+    fail calls.invalid("Step {@number(@position)} has to be done first.")
   }
 
   if index < @position and not (@steps[index].is_check() and @still_needs(index)) {
-    fail calls.invalid("Step {index + 1} is already done.")
+    fail calls.invalid("Step {@number(index)} is already done.")
   }
 }
 

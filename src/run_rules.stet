@@ -5,7 +5,7 @@
 import server/private_rows { Private, Reader }
 import server/saved_state { Tx }
 import ./procedure { Step }
-import ./run { Offer, Run, Value }
+import ./run { Answer, Offer, Run, Value }
 import ./runbook_rules { has_field }
 import ./state { Runbook, Runs, State }
 
@@ -27,6 +27,11 @@ pub fn keep(before: Runs, after: Runs, reader: Reader, edit tx: Tx) {
   is_on_course = all_edits(before, after, reader, (a, b) => obeys(:course, a, b, tx))
   kept_course = tx.keeps_rule("a run keeps its steps, and takes them in order", is_on_course)
   proved require kept_course
+
+  is_allowed = all_edits(before, after, reader, (a, b) => obeys(:rollback, a, b, tx))
+  kept_rollback =
+    tx.keeps_rule("a rollback starts only where it may, and never changes", is_allowed)
+  proved require kept_rollback
 
   was_ready = all_edits(before, after, reader, (a, b) => obeys(:ready, a, b, tx))
   kept_ready = tx.keeps_rule("no step is completed with a stale check or an empty blank", was_ready)
@@ -86,6 +91,7 @@ fn all_edits(before: Runs, after: Runs, reader: Reader, is_allowed: fn(Run, Run)
 type Rule =
   | holder
   | course
+  | rollback
   | ready
   | stamps
   | passes
@@ -106,6 +112,7 @@ pub spec fn is_fair_edit(before: Run, after: Run, user_id: Str, now: Moment) -> 
   offer = if after.position == before.position { before.offer } else { none }
   respects_holder(before, after, user_id)
     and keeps_its_course(before, after)
+    and rolls_back_fairly(before, after)
     and completes_only_ready_steps(before, after, now)
     and has_true_stamps(before, after, user_id, now)
     and skips_no_step(before, after, user_id, now)
@@ -128,6 +135,7 @@ fn obeys(rule: Rule, before: Run, after: Run, tx: Tx) -> Bool {
   match rule {
     :holder => respects_holder(before, after, tx.user_id)
     :course => keeps_its_course(before, after)
+    :rollback => rolls_back_fairly(before, after)
     :ready => completes_only_ready_steps(before, after, tx.now)
     :stamps => has_true_stamps(before, after, tx.user_id, tx.now)
     :passes => skips_no_step(before, after, tx.user_id, tx.now)
@@ -144,6 +152,7 @@ fn obeys(rule: Rule, before: Run, after: Run, tx: Tx) -> Bool {
 fn is_new(run: Run, tx: Tx) -> Bool {
   is_held_by(run, tx.user_id)
     and run.position == 0
+    and run.rollback is none
     and run.outcomes.is_empty()
     and run.values.is_empty()
     and run.is_tracked
@@ -165,29 +174,71 @@ fn respects_holder(before: Run, after: Run, user_id: Str) -> Bool {
     and after.position == before.position
     and after.outcomes == before.outcomes
     and after.values == before.values
+    and after.rollback == before.rollback
 
   is_held_by(before, user_id) or is_takeover
 }
 
 fn keeps_its_course(before: Run, after: Run) -> Bool {
-  has_done_last = after.position > before.position and not any_remaining(after, _ => true)
+  has_done_last = has_moved_on(before, after) and not any_remaining(after, _ => true)
   after.steps == before.steps
     and after.runbook_id == before.runbook_id
     and after.version == before.version
     and after.title == before.title
     and after.label == before.label
     and after.started_at == before.started_at
-    and before.position <= after.position <= before.position + 1
-    and (after.status is :finished(_)) == has_done_last
+    and (starts_rollback(before, after) or before.position <= after.position <= before.position + 1)
+    and (after.status is :finished(_)) == (has_done_last and after.rollback is none)
+    and (after.status is :rolled_back(_)) == (has_done_last and after.rollback is not none)
+}
+
+fn starts_rollback(before: Run, after: Run) -> Bool {
+  before.rollback is none and after.rollback is not none
+}
+
+fn has_moved_on(before: Run, after: Run) -> Bool {
+  after.position != before.position and not starts_rollback(before, after)
+}
+
+// Starting a rollback takes the run to the first of its steps, and records nothing else.
+pub fn rolls_back_fairly(before: Run, after: Run) -> Bool {
+  (none, some(rollback)) =
+    (before.rollback, after.rollback) else return after.rollback == before.rollback
+
+  // If an earlier release saved the run, its offer may be in its log.
+  is_answered = (rollback.answer is none) == (before.offer is none) or not before.is_tracked
+  is_answered
+    and rollback.stopped_at == before.position
+    and has_way_back(before, rollback.answer)
+    and after.position > before.position
+    and after.steps.find_where(step => is_due(after, step)) == after.position
+    and after.outcomes == before.outcomes
+    and after.values == before.values
+}
+
+pub spec fn may_roll_back(run: Run, answer: Answer?) -> Bool {
+  run.rollback is none and (answer is none) == (run.offer is none) and has_way_back(run, answer)
+}
+
+fn has_way_back(run: Run, answer: Answer?) -> Bool {
+  covered = covered_from(run.position, answer)
+  covered <= run.steps.size
+    and not run.steps[..covered].any(step => step.is_point_of_no_return)
+    and run.steps.any(step => step.undoes is some(main) and main < covered)
+}
+
+// How many main steps a rollback covers, if it starts at this position.
+fn covered_from(position: Size, answer: Answer?) -> Int {
+  position + if answer == :may_have_been { 1 } else { 0 }
 }
 
 fn ends_on_time(run: Run, now: Moment) -> Bool {
-  if run.status is :finished(at) | :abandoned(at) { at == now } else { true }
+  if run.status is :finished(at) | :abandoned(at) | :rolled_back(at) { at == now } else { true }
 }
 
 // Every step that this change moves past or passes again was ready for that.
 pub fn completes_only_ready_steps(before: Run, after: Run, now: Moment) -> Bool {
-  is_advance_ready = after.position == before.position or is_ready(before, before.position, now)
+  is_advance_ready = not has_moved_on(before, after) or is_ready(before, before.position, now)
   is_advance_ready and after.outcomes.all((index, outcome) => {
     before.outcomes.get(index) == outcome or not outcome.has_passed or is_ready(before, index, now)
   })
@@ -204,7 +255,7 @@ pub fn has_true_stamps(before: Run, after: Run, user_id: Str, now: Moment) -> Bo
 }
 
 fn skips_no_step(before: Run, after: Run, user_id: Str, now: Moment) -> Bool {
-  after.position == before.position
+  not has_moved_on(before, after)
     or (is_next(before, before.position) and has_just_passed(after, before.position, user_id, now))
 }
 
@@ -229,10 +280,14 @@ pub fn has_sources(before: Run, after: Run, user_id: Str, now: Moment) -> Bool {
   })
 }
 
-// The value's step is done, and isn't a check.
+// The value's step is done or covered by a rollback, and isn't a check.
 pub fn may_be_corrected(run: Run, name: Str) -> Bool {
-  run.position <= run.steps.size
-    and run.steps[..run.position].any(step => step.good_for is none and has_field(step, name))
+  for index, step in run.steps {
+    is_reached = is_done(run, index) or is_covered(run, index)
+    if is_reached and step.good_for is none and has_field(step, name) { return true }
+  }
+
+  false
 }
 
 // A repeat within the same millisecond leaves a check's outcome as it was, and then no other rule
@@ -303,7 +358,9 @@ fn has_just_passed(run: Run, index: Int, user_id: Str, now: Moment) -> Bool {
 // The next step is open, and so is an earlier check that a remaining step relies on.
 pub fn is_open(run: Run, index: Int) -> Bool {
   if index >= run.position { return is_next(run, index) }
-  is_check(run, index) and any_remaining(run, step => step.checks.has(index))
+  is_check(run, index)
+    and is_done(run, index)
+    and any_remaining(run, step => step.checks.has(index))
 }
 
 fn is_next(run: Run, index: Int) -> Bool {
@@ -315,7 +372,21 @@ fn any_remaining(run: Run, is_wanted: fn(Step) -> Bool) -> Bool {
     and run.steps[run.position..].any(step => is_due(run, step) and is_wanted(step))
 }
 
-fn is_due(_run: Run, step: Step) -> Bool { step.undoes is none }
+// The main steps are due until a rollback starts, and then the rollback steps of those it covers.
+fn is_due(run: Run, step: Step) -> Bool {
+  if step.undoes is some(main) { is_covered(run, main) } else { run.rollback is none }
+}
+
+fn is_covered(run: Run, index: Int) -> Bool {
+  run.rollback is some(rollback) and index < covered_from(rollback.stopped_at, rollback.answer)
+}
+
+fn is_done(run: Run, index: Int) -> Bool {
+  step = run.steps.get(index) else return false
+  is_dropped =
+    run.rollback is some(rollback) and index >= rollback.stopped_at and not is_due(run, step)
+  index < run.position and not is_dropped
+}
 
 fn is_check(run: Run, index: Int) -> Bool {
   run.steps.get(index) is some(step) and step.good_for is not none

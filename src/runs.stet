@@ -5,12 +5,19 @@ import ../share/recording { Label }
 import ./access
 import ./account
 import ./procedure { Step }
+import ./rollback { Plan }
 import ./room
 import ./run { Bookmark, Freshness, Run, Status }
 import ./state { State }
 
 // A run's status as the user sees it. `held_by` has a colleague's name.
-pub type Standing = mine | held_by(Text) | waiting | finished(Moment) | abandoned(Moment)
+pub type Standing =
+  | mine
+  | held_by(Text)
+  | waiting
+  | finished(Moment)
+  | abandoned(Moment)
+  | rolled_back(Moment)
 
 // Who last did a step, by name, and when.
 pub data Stamp { by: Text, at: Moment }
@@ -39,7 +46,8 @@ pub data ShownRun {
   steps: List<ShownStep>,
   values: Map<Text, Text>,
   offer: ShownOffer?,
-  now: Moment,  // The page counts down from this, since a device's own clock may be wrong.
+  plans: List<Plan>,  // There's one for each way that the user could start a rollback.
+  now: Moment,        // The page counts down from this, since a device's own clock may be wrong.
 }
 
 // `version` is the one that the operator was reading. Measuring the room needs a port, which a
@@ -100,6 +108,7 @@ export query show(user: User, db: State, now: Now, id: Text) -> ShownRun {
       at: it.at,
       is_in_doubt: saved.is_in_doubt(now),
     }),
+    plans: if access.holds(user, saved.status) { rollback.plans(saved) } else { [] },
     now,
   }
 }
@@ -124,5 +133,6 @@ pub fn standing(db: State, user: User, status: Status) -> Standing {
     :waiting => :waiting
     :finished(at) => :finished(at)
     :abandoned(at) => :abandoned(at)
+    :rolled_back(at) => :rolled_back(at)
   }
 }

@@ -191,7 +191,8 @@ pub fn force_step(edit run: Run, at: Moment) {
   for field in run.steps[index].fields { run.values[field.name] = "1" }
   run.position += 1
   run.offer = none
-  if not run.course().has(run.position) { run.status = :finished(at) }
+  if run.course().has(run.position) { return }
+  run.status = if run.rollback is none { :finished(at) } else { :rolled_back(at) }
 }
 
 test "no step is completed with a stale check or an empty blank" {

@@ -30,6 +30,7 @@ view KindIcon(kind: Kind) {
     :trouble => <Icon name={icons.x} class="danger"/>
     :value => <Icon name={icons.pencil}/>
     :handover => <Icon name={icons.arrow_right_left}/>
+    :rollback => <Icon name={icons.undo_2} class="warning"/>
   }
 }
 
