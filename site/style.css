@@ -33,8 +33,8 @@ mark.blank { border: 1px dashed var(--primary-text); background: none; color: va
 .facts:empty { display: none }
 .facts dt { color: var(--muted-foreground) }
 .facts dd { margin: 0 }
-.loose-checks { --gap: .4rem }
-.loose-checks ul { margin: 0 }
+.loose-checks, .not-undone { --gap: .4rem }
+:is(.loose-checks, .not-undone) ul { margin: 0 }
 .draft-steps { margin-bottom: 1rem }
 .draft-steps > li { align-items: start; padding: 1rem }
 .draft-step { flex: 1; min-width: 0; --gap: .5rem }
@@ -98,7 +98,8 @@ td small { display: block; font-weight: 400 }
 .outline-steps { display: grid; gap: .5rem; margin: 0; padding: 0; list-style: none }
 .outline-steps li { display: flex; align-items: center; gap: .75rem }
 .outline-steps .badge { flex: none }
-.outline-steps .done { color: var(--muted-foreground) }
+.outline-steps .dropped .title { text-decoration: line-through }
+.outline-steps :is(.done, .dropped) { color: var(--muted-foreground) }
 .outline-steps .done .step-number { background: var(--success-soft); color: var(--success) }
 .outline-steps .stale .step-number { background: var(--destructive-soft); color: var(--destructive) }
 .outline-steps [aria-current] { font-weight: 600 }
@@ -126,6 +127,12 @@ td small { display: block; font-weight: 400 }
 .holder-bar.mine { background: var(--selected) }
 .holder-bar.mine button:not(.ghost) { border: 1px solid var(--input); background: var(--card) }
 .briefing { padding-inline-start: .75rem; border-inline-start: 3px solid var(--primary) }
+
+/* A rollback */
+.rollback-dialog { width: 36rem }
+.rollback-notice { margin-bottom: 1.5rem }
+.rollback-notice p { max-width: none; margin: 0 }
+.to-come { --gap: .6rem }
 
 /* The board */
 .group { margin-bottom: 2rem; --gap: .75rem }

@@ -14,11 +14,11 @@ import ./runs { do_step, seen_run, team_at }
 
 with scenarios
 
-fn warnings(tab: BrowserTab) -> List<Text> {
+pub fn warnings(tab: BrowserTab) -> List<Text> {
   tab.texts(css(".offered-before")).map(text => text.replace("\u{202f}", " "))
 }
 
-fn warning(step: Str, to: Str, at: Str) -> Text {
+pub fn warning(step: Str, to: Str, at: Str) -> Text {
   "Step {step}, may already have been carried out. "
     + "It was first offered to {to} on Mar 1, 2027, {at} AM. Find out before you carry it out."
 }

@@ -117,6 +117,17 @@ pub fn Run.has_reached(self, index: Int) -> Bool {
 
 pub fn Run.number(self, index: Int) -> Text { procedure.number(@steps, index) }
 
+// Such as "4 of 6", or in a rollback, "5.2 (2 of 3)".
+pub fn Run.place(self) -> Text {
+  course = @course()
+  progress = "{course.count(index => index <= @position)} of {course.size}"
+  if @rollback is none or not course.has(@position) {
+    progress
+  } else {
+    "{@number(@position)} ({progress})"
+  }
+}
+
 // The indexes of the steps that are due, in order.
 pub fn Run.course(self) -> List<Int> {
   List.filled_by(@steps.size, index => index).filter(index => @is_due(@steps[index]))

@@ -24,7 +24,10 @@ pub data Stamp { by: Text, at: Moment }
 
 pub data ShownStep {
   key index: Int,
+  number: Text,
   step: Step,
+  is_done: Bool,
+  is_reached: Bool,  // It's done, or a rollback covers it as if it were.
   stamp: Stamp?,
   freshness: Freshness,
   is_still_needed: Bool,
@@ -42,7 +45,9 @@ pub data ShownRun {
   started_at: Moment,
   standing: Standing,
   position: Int,
-  course: List<Int>,  // The steps that are due, by their indexes.
+  place: Text,
+  has_rollback: Bool,  // This stays true once the run has ended.
+  course: List<Int>,   // The steps that are due, by their indexes.
   steps: List<ShownStep>,
   values: Map<Text, Text>,
   offer: ShownOffer?,
@@ -100,6 +105,8 @@ export query show(user: User, db: State, now: Now, id: Text) -> ShownRun {
     started_at: saved.started_at,
     standing: standing(db, user, saved.status),
     position: saved.position,
+    place: saved.place(),
+    has_rollback: saved.rollback is not none,
     course: saved.course(),
     steps: List.filled_by(saved.steps.size, index => shown_step(db, saved, index, now)),
     values: Map.of(saved.values.keys(), name => (name, Text(saved.values[name]))),
@@ -116,7 +123,10 @@ export query show(user: User, db: State, now: Now, id: Text) -> ShownRun {
 fn shown_step(db: State, saved: Run, index: Int, now: Moment) -> ShownStep {
   ShownStep {
     index,
+    number: saved.number(index),
     step: saved.steps[index],
+    is_done: saved.is_done(index),
+    is_reached: saved.has_reached(index),
     stamp: saved.outcomes.get(index).map(it => Stamp { by: account.name_of(db, it.by), at: it.at }),
     freshness: saved.freshness(index, now),
     is_still_needed: saved.ended_at() is none and saved.still_needs(index),

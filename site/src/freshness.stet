@@ -51,20 +51,20 @@ pub fn stale_checks(shown: ShownRun, index: Int) -> List<Int> {
   shown.steps[index].step.checks.filter(check => shown.steps[check].freshness is not :fresh(_))
 }
 
-pub view FreshnessBadge(freshness: Freshness, now: Moment) {
+pub view FreshnessBadge(run: ShownRun, freshness: Freshness) {
   match freshness {
     :fresh(until) => <span
       class="badge number"
-      class.success={until - now > 1m}
-      class.warning={until - now <= 1m}
+      class.success={until - run.now > 1m}
+      class.warning={until - run.now <= 1m}
     >
       <Icon name={icons.timer}/>
-      "{countdown(until - now)} left"
+      "{countdown(until - run.now)} left"
     </span>
     :expired => <span class="badge danger">"Stale"</span>
     :failed => <span class="badge danger">"Failed"</span>
     :outdated => <span class="badge danger">"Value changed"</span>
-    :undermined(by) => <span class="badge danger">"Step {by + 1} failed"</span>
+    :undermined(by) => <span class="badge danger">"Step {run.steps[by].number} failed"</span>
     :not_done => <span class="badge">"Not done yet"</span>
   }
 }

@@ -5,8 +5,9 @@ import ../../src/log { Line }
 import ../../src/runs { ShownRun }
 import ./freshness { needs_repeating }
 import ./handover_dialogs { AbandonDialog, HandOverDialog, TakeOverDialog }
+import ./rollback_dialog { RollbackDialog }
 
-type Question = hand_over | take_over | abandon
+type Question = hand_over | take_over | abandon | roll_back
 
 pub view HolderBar(run: ShownRun, lines: [Line]) {
   var question: Question? = none
@@ -26,6 +27,9 @@ pub view HolderBar(run: ShownRun, lines: [Line]) {
       <div class="row end">
         if run.standing is :mine {
           <button class="ghost" on.click={@question = :abandon}>"Abandon…"</button>
+          if not run.has_rollback {
+            <button class="ghost" on.click={@question = :roll_back}>"Roll back…"</button>
+          }
           <button on.click={@question = :hand_over}>
             <Icon name={icons.arrow_right_left}/>"Hand over…"
           </button>
@@ -49,12 +53,15 @@ pub view HolderBar(run: ShownRun, lines: [Line]) {
       situation={situation(run)}
       on.close={@question = none}
     />
+    some(:roll_back) => if not run.has_rollback {
+      <RollbackDialog run={run} on.close={@question = none}/>
+    }
     none => {}
   }
 }
 
 fn situation(shown: ShownRun) -> Text {
-  place = "It's at step {shown.position + 1} of {shown.course.size}"
+  place = "It's {if shown.has_rollback { "rolling back, " } else { "" }}at step {shown.place}"
   stale = shown.steps.count(step => needs_repeating(shown, step.index))
   if stale == 0 {
     "{place}."

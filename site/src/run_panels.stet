@@ -19,7 +19,7 @@ pub view Checks(run: ShownRun, on.repeat: Int) {
               <small>"{stamp.by}, {locale.moment_time(stamp.at)}"</small>
             }
           </div>
-          <FreshnessBadge freshness={check.freshness} now={run.now}/>
+          <FreshnessBadge run={run} freshness={check.freshness}/>
           if run.standing is :mine and check.index < run.position {
             <button
               class="ghost icon small"
@@ -37,7 +37,7 @@ pub view Checks(run: ShownRun, on.repeat: Int) {
 }
 
 pub view Values(run: ShownRun, on.set: Text) {
-  live sources = run.steps[..run.position].filter(it => not it.step.fields.is_empty())
+  live sources = run.steps.filter(it => it.is_reached and not it.step.fields.is_empty())
 
   <section class="stack values">
     <h2>"Known values"</h2>
@@ -84,32 +84,48 @@ view ValueRow(run: ShownRun, source: ShownStep, name: Text, on.set) {
 }
 
 pub view Outline(run: ShownRun) {
+  if run.has_rollback {
+    <section class="stack rollback-outline">
+      <h2>"Rollback steps"</h2>
+      <ol class="outline-steps">
+        for index in run.course { <OutlineRow run={run} shown={run.steps[index]}/> }
+      </ol>
+    </section>
+  }
   <section class="stack">
     <h2>"Steps"</h2>
     <ol class="outline-steps">
-      for shown in run.steps if shown.step.undoes is none {
-        is_done = shown.index < run.position
-        is_stale = needs_repeating(run, shown.index)
-        <li
-          class.done={is_done}
-          class.stale={is_stale}
-          aria-current={if shown.index == run.position { "step" }}
-        >
-          <span class="step-number">
-            if is_stale {
-              <Icon name={icons.rotate_cw}/> <span class="sr-only">"To repeat: "</span>
-            } else if is_done {
-              <Icon name={icons.check}/> <span class="sr-only">"Done: "</span>
-            } else {
-              "{shown.index + 1}"
-            }
-          </span>
-          <span class="title">{shown.step.title}</span>
-          if shown.step.is_point_of_no_return {
-            <span class="badge warning">"Point of no return"</span>
-          }
-        </li>
-      }
+      for shown in run.steps if shown.step.undoes is none { <OutlineRow run={run} shown={shown}/> }
     </ol>
   </section>
+}
+
+view OutlineRow(run: ShownRun, shown: ShownStep) {
+  live is_stale = needs_repeating(run, shown.index)
+  live is_dropped = not shown.is_reached and not run.course.has(shown.index)
+
+  <li
+    class.done={shown.is_done}
+    class.stale={@is_stale}
+    class.dropped={@is_dropped}
+    aria-current={if shown.index == run.position { "step" }}
+  >
+    <span class="step-number">
+      if @is_stale {
+        <Icon name={icons.rotate_cw}/> <span class="sr-only">"To repeat: "</span>
+      } else if shown.is_done {
+        <Icon name={icons.check}/> <span class="sr-only">"Done: "</span>
+      } else {
+        {shown.number}
+      }
+    </span>
+    <span class="title">{shown.step.title}</span>
+    if @is_dropped {
+      <span class="sr-only">"Dropped"</span>
+    } else if shown.is_reached and not shown.is_done {
+      <span class="badge warning">"May have been done"</span>
+    } else if shown.step.is_point_of_no_return {
+      <span class="badge warning">"Point of no return"</span>
+    }
+  </li>
 }

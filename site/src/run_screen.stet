@@ -24,6 +24,9 @@ view RunScreen(id: Text) at "/runs/{id}" in Shell {
     // The key closes any open dialog when the run is gained or lost.
     <HolderBar key={@run.standing is :mine} run={@run} lines={@lines}/>
   }
+  if @lines.first_where(line => line.kind is :rollback) is some(start) {
+    <RollbackNotice start={start}/>
+  }
   <Workspace run={@run} lines={@lines}/>
 }
 
@@ -40,6 +43,13 @@ view Workspace(run: ShownRun, lines: [Line]) {
     run.position
   }
 
+  // A rollback may need a check again, which mustn't bring back a choice that has lapsed.
+  task forget_choice {
+    restart on run.has_rollback
+
+    @chosen_check = none
+  }
+
   fn repeat(check: Int) {
     @chosen_check = check
     Window.focus("prompt")
@@ -50,12 +60,12 @@ view Workspace(run: ShownRun, lines: [Line]) {
       if @goal != run.position {
         <div>
           <button class="link" on.click={@chosen_check = none}>
-            "Back to step {run.position + 1}"
+            "Back to step {run.steps[run.position].number}"
           </button>
         </div>
       }
       match run.standing {
-        :finished(at) | :abandoned(at) => <Ending run={run} at={at}/>
+        :finished(at) | :abandoned(at) | :rolled_back(at) => <Ending run={run} at={at}/>
         else => <Prompt
           run={run}
           goal={@goal}
@@ -91,14 +101,29 @@ view RunHeader(run: ShownRun) {
   </header>
 }
 
+// The log's entry has the holder's reason and their answer.
+view RollbackNotice(start: Line) {
+  <div class="alert warning rollback-notice">
+    <Icon name={icons.undo_2}/>
+    <div>
+      <p><strong>{start.headline}</strong> " · " <RelativeTime at={start.at} is_past/></p>
+      <p class="prose">{start.note}</p>
+    </div>
+  </div>
+}
+
 view Ending(run: ShownRun, at: Moment) {
   <div class="card stack ending">
     if run.standing is :finished(_) {
       <Icon name={icons.circle_check_big} class="success"/>
       <h2>"This run is finished"</h2>
+    } else if run.standing is :rolled_back(_) {
+      <Icon name={icons.undo_2} class="warning"/>
+      <h2>"This run was rolled back"</h2>
     } else {
+      during = if run.has_rollback { "during its rollback, " } else { "" }
       <Icon name={icons.circle_slash} class="danger"/>
-      <h2>"This run was abandoned at step {run.position + 1}"</h2>
+      <h2>"This run was abandoned {during}at step {run.steps[run.position].number}"</h2>
     }
     <p class="muted">
       "It ended on {locale.date_time(at)}, after {locale.duration(at - run.started_at)}."

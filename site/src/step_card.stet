@@ -54,9 +54,7 @@ view OfferedBefore(next: ShownStep, offer: ShownOffer) {
   <div class="alert danger offered-before" role="alert">
     <Icon name={icons.triangle_alert}/>
     <p>
-      <strong>
-        "Step {next.index + 1}, {next.step.title}, may already have been carried out. "
-      </strong>
+      <strong>"Step {next.number}, {next.step.title}, may already have been carried out. "</strong>
       "It was first offered to {offer.to} on {locale.date_time(offer.at)}. "
       "Find out before you carry it out."
     </p>
@@ -77,7 +75,7 @@ view SentBack(run: ShownRun, check: ShownStep, goal: Int) {
           else => "This check has gone stale. "
         }
       </strong>
-      "It has to pass again before step {goal + 1}, {run.steps[goal].step.title}."
+      "It has to pass again before step {run.steps[goal].number}, {run.steps[goal].step.title}."
     </p>
   </div>
 }
@@ -98,15 +96,20 @@ view StepCard(
     <div class="row">
       <span class="eyebrow">
         if @is_repeat {
-          "Repeat step {shown.index + 1}"
+          "Repeat step {shown.number}"
+        } else if run.has_rollback {
+          "Rollback step {run.place}"
         } else {
-          "Step {shown.index + 1} of {run.course.size}"
+          "Step {run.place}"
         }
       </span>
       <StepBadges step={@step}/>
       if shown.freshness is :failed { <span class="badge danger">"The last try failed"</span> }
     </div>
     <h2 tabindex="-1" autofocus={run.standing is :mine and not is_hidden}>{@step.title}</h2>
+    if @step.undoes is some(main) {
+      <p class="muted undoes">"Undoes step {main + 1}, {run.steps[main].step.title}"</p>
+    }
     <p class="prose instruction"><Filled pieces={@step.instruction} values={run.values}/></p>
 
     if not @step.command.is_empty() {
@@ -159,7 +162,7 @@ view ReliedOn(run: ShownRun, checks: [Int]) {
     for check in checks {
       <span>
         "{run.steps[check].step.title} "
-        <FreshnessBadge freshness={run.steps[check].freshness} now={run.now}/>
+        <FreshnessBadge run={run} freshness={run.steps[check].freshness}/>
       </span>
     }
   </div>
