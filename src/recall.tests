@@ -56,7 +56,7 @@ test "a repeat that an earlier release saved undermines nothing" {
 
 test "a step that an earlier release offered is in doubt once it has been interrupted" {
   var earlier = earlier_run(promote)
-  first = Offer { to: "ann", at: minute(0), revision: 4 }
+  first = Offer { to: "ann", at: minute(0), revision: 4, shown: ["db-1", "db-2", "bk-7"] }
   expect earlier.caught_up().offer == first and not earlier.caught_up().is_in_doubt(minute(1))
   earlier.pass(lag, minute(6))
   expect earlier.caught_up().offer == first and earlier.caught_up().is_in_doubt(minute(6))
@@ -68,7 +68,8 @@ test "an earlier release's step was offered when its blank was filled, and not b
   expect earlier.caught_up().offer is none
   earlier.run.set_value("Ticket", "OPS-1")
   earlier.log(:value_set(ValueChange { name: "Ticket", was: none, now: "OPS-1" }), "bo", minute(3))
-  expect earlier.caught_up().offer == Offer { to: "bo", at: minute(3), revision: 8 }
+  expect earlier.caught_up().offer
+    == Offer { to: "bo", at: minute(3), revision: 8, shown: ["OPS-1", "db-2", "12"] }
 }
 
 test "an earlier release offered a step even if its check was undermined" {

@@ -1,5 +1,6 @@
-// Starting a run's rollback. From then on, run.stet takes its steps like any others.
+// Starting a run's rollback, and what its screen says. run.stet takes its steps like any others.
 import calls
+import ./events { ValueChange }
 import ./run { Answer, Rollback, Run }
 import ./run_rules
 
@@ -19,7 +20,7 @@ pub fn plans(run: Run) -> List<Plan> {
 }
 
 fn plan(run: Run, answer: Answer?) -> Plan {
-  rollback = Rollback { stopped_at: run.position, answer }
+  rollback = from_here(run, answer)
   indexes = List.filled_by(run.steps.size, index => index)
   Plan {
     answer,
@@ -34,13 +35,17 @@ fn plan(run: Run, answer: Answer?) -> Plan {
 pub fn start(edit run: Run, answer: Answer?) {
   claim succeeds == run_rules.may_roll_back(old run, answer)
 
-  rollback = Rollback { stopped_at: run.position, answer }
+  rollback = from_here(run, answer)
   if refusal(run, rollback) is some(why) { fail calls.invalid(why) }
   first = run.steps.find_where(step => rollback.includes(step)) else panic("that was refused")
   if first <= run.position { panic("a runbook's rollback steps come after its main ones") }
   run.rollback = rollback
   run.position = first
   run.offer = none
+}
+
+fn from_here(run: Run, answer: Answer?) -> Rollback {
+  Rollback { stopped_at: run.position, answer, shown: run.offer?.shown else [] }
 }
 
 fn refusal(run: Run, rollback: Rollback) -> Text? {
@@ -63,3 +68,18 @@ fn refusal(run: Run, rollback: Rollback) -> Text? {
 }
 
 fn named(run: Run, index: Int) -> Text { "Step {index + 1}, {run.steps[index].title}," }
+
+// The values in a covered step's instruction and command that have changed since it was completed,
+// or else since it was first offered.
+pub fn changes_since(run: Run, main: Int) -> List<ValueChange> {
+  rollback = run.rollback else return []
+  if main >= rollback.covered() { return [] }
+  used = if main < rollback.stopped_at { run.outcomes[main].used } else { rollback.shown }
+  var changes = List<ValueChange>()
+  for i, name in run.steps[main].blanks {
+    now = run.values[name]
+    if used[i] != now { changes.push(ValueChange { name, was: used[i], now }) }
+  }
+
+  changes
+}

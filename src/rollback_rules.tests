@@ -74,7 +74,7 @@ test "in a rollback, only the values of steps that it covers or has done can be 
 
 // Starts a rollback without asking whether it may.
 fn force_rollback(edit run: Run, answer: Answer?, position: Size) {
-  run.rollback = Rollback { stopped_at: run.position, answer }
+  run.rollback = Rollback { stopped_at: run.position, answer, shown: run.offer?.shown else [] }
   run.position = position
   run.offer = none
 }
@@ -111,8 +111,16 @@ test "a rollback isn't started by someone else, or as if the run had stopped els
   }) == fair_start
 }
 
+test "a rollback keeps the values that its unfinished step was first offered with" {
+  expect broken_in(switchover_at(switch), "ann", minute(1), it => {
+    it.offer = none
+    force_rollback(edit it, :may_have_been, reach)
+  }) == fair_start
+}
+
 test "a rollback isn't called off, or given another answer" {
-  changed: Rollback? = each(none, some(Rollback { stopped_at: switch, answer: :not_carried_out }))
+  started = rolling_back(switch, :may_have_been).rollback else never
+  changed: Rollback? = each(none, some(Rollback { ..started, answer: :not_carried_out }))
   expect broken_in(rolling_back(switch, :may_have_been), "ann", minute(1), it => {
     it.rollback = changed
   }) == fair_start

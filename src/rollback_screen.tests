@@ -4,9 +4,9 @@ import server/scenarios { becomes_true, kill, start, wait }
 import ./handover
 import ./main { play }
 import ./offers { warning, warnings }
-import ./procedure { close, drop, freeze, lag, reach, restore, switch }
+import ./procedure { backup, close, drop, freeze, lag, reach, restore, switch }
 import ./record
-import ./record { instruction }
+import ./record { instruction, pass_check }
 import ./rollback { complete, roll_back, switchover_team }
 import ./runs { seen_run }
 
@@ -79,7 +79,7 @@ test "the holder's answer decides what's covered, and takes the warning's place 
   play(() => {
     team = switchover_team(switch)
     team.ann.send(Server.record.set_value(seen_run(team.ann, team.id), "Old", "db-0"))
-    complete(team.ann, team.id, procedure.backup)
+    complete(team.ann, team.id, backup)
     (tab, is_covered) = (team.ann.open_tab("/runs/{team.id}"), each(false, true))
     expect warnings(tab) == [warning("5, Switch", "ann", "9:00")]
     tab.click("Roll back…")
@@ -105,6 +105,47 @@ test "the holder's answer decides what's covered, and takes the warning's place 
     expect instruction(tab) == "Restore bk-7 to 7." and warnings(tab).is_empty()
     tab.click("Complete step")
     expect instruction(tab) == "Unfreeze db-0."
+  })
+}
+
+test "a rollback sends the holder back to a check, and says what its step was done with"
+    with test_tabs {
+  play(() => {
+    team = switchover_team(drop)
+    wait(40m)
+    expect team.shown().steps.all(step => not step.is_still_needed)
+    roll_back(team.ann, team.id, :not_carried_out)
+    tab = team.ann.open_tab("/runs/{team.id}")
+    pass(tab)
+    expect complete(team.ann, team.id, restore) fails e
+      and e.message == "The check “Backup” is stale. Repeat it first."
+    expect tab.texts(css(".sent-back"))
+      == ["This check has gone stale. It has to pass again before step 5.2, Restore."]
+    pass_check(tab, "Backup ID", "bk-8")
+    expect instruction(tab) == "Restore bk-8 to 12." and warnings(tab).is_empty()
+    expect tab.texts(css(".changed-value"))
+      == ["Switch was done with bk-7 as Backup ID, which is now bk-8."]
+    tab.click("Complete step")
+    expect instruction(tab) == "Unfreeze db-1." and not tab.is_visible(css(".changed-value"))
+  })
+}
+
+test "a value is compared with its step's completion, or else with the step's first offer"
+    with test_tabs {
+  play(() => {
+    team = switchover_team(switch)
+    (ann, id, is_completed) = (team.ann, team.id, each(true, false))
+    ann.send(Server.record.set_value(seen_run(ann, id), "New", "db-3"))
+    complete(ann, id, lag)
+    if is_completed { complete(ann, id, switch) }
+    roll_back(ann, id, if is_completed { :not_carried_out } else { :may_have_been })
+    ann.send(Server.record.set_value(seen_run(ann, id), "New", "db-4"))
+
+    (how, was) = if is_completed { ("done", "db-3") } else { ("first offered", "db-2") }
+    expect team.bo.open_tab("/runs/{id}").texts(css(".changed-value"))
+      == ["Switch was {how} with {was} as New, which is now db-4."]
+    ann.send(Server.record.set_value(seen_run(ann, id), "New", was))
+    expect team.shown().steps[switch].changes.is_empty()
   })
 }
 

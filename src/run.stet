@@ -15,14 +15,16 @@ pub type Value = Text where not it.is_blank()
 // `used` has what was in each of the step's blanks at the time.
 pub data Outcome { has_passed: Bool, by: Text, at: Moment, used: List<Value?> }
 
-// Who was first free to carry a step out, when, and at which of the run's revisions.
-pub data Offer { to: Text, at: Moment, revision: Int }
+// Who was first free to carry a step out, when, and at which of the run's revisions. `shown` has
+// what was in each of its blanks then. An earlier release didn't save that, but had no rollbacks.
+pub data Offer { to: Text, at: Moment, revision: Int, shown: List<Value?> = [] }
 
 // What the holder says of a step that has been offered, when they start a rollback.
 pub type Answer = not_carried_out | may_have_been
 
-// `stopped_at` is the main step that was next. There's an answer just if that had been offered.
-pub data Rollback { stopped_at: Size, answer: Answer? }
+// `stopped_at` is the main step that was next. There's an answer just if that had been offered, and
+// `shown` is from that offer.
+pub data Rollback { stopped_at: Size, answer: Answer?, shown: List<Value?> }
 
 // How many of the main steps it covers.
 pub fn Rollback.covered(self) -> Int {
@@ -160,7 +162,7 @@ pub fn Run.note_offer(edit self, by: Str, now: Moment) {
   claim @offer == if old @offer is none { run_rules.new_offer(self, by, now) } else { old @offer }
 
   if @offer is none and @is_offering(now) {
-    @offer = Offer { to: by, at: now, revision: @revision }
+    @offer = Offer { to: by, at: now, revision: @revision, shown: @values_in(@steps[@position]) }
   }
 }
 

@@ -206,8 +206,9 @@ pub fn rolls_back_fairly(before: Run, after: Run) -> Bool {
     (before.rollback, after.rollback) else return after.rollback == before.rollback
 
   // If an earlier release saved the run, its offer may be in its log.
-  is_answered = (rollback.answer is none) == (before.offer is none) or not before.is_tracked
-  is_answered
+  fits_offer = (rollback.answer is none) == (before.offer is none)
+    and rollback.shown == (before.offer?.shown else [])
+  (fits_offer or not before.is_tracked)
     and rollback.stopped_at == before.position
     and has_way_back(before, rollback.answer)
     and after.position > before.position
@@ -339,7 +340,8 @@ fn keeps_first_offer(before: Run, after: Run, user_id: Str, now: Moment) -> Bool
 }
 
 pub fn new_offer(run: Run, user_id: Str, now: Moment) -> Offer? {
-  if is_on_offer(run, now) { Offer { to: user_id, at: now, revision: run.revision } } else { none }
+  if not is_on_offer(run, now) { return none }
+  Offer { to: user_id, at: now, revision: run.revision, shown: values_in_blanks(run, run.position) }
 }
 
 pub fn is_on_offer(run: Run, now: Moment) -> Bool {

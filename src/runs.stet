@@ -4,6 +4,7 @@ import server/backend { After, Now, Tx, User }
 import ../share/recording { Label }
 import ./access
 import ./account
+import ./events { ValueChange }
 import ./procedure { Step }
 import ./rollback { Plan }
 import ./room
@@ -31,6 +32,7 @@ pub data ShownStep {
   stamp: Stamp?,
   freshness: Freshness,
   is_still_needed: Bool,
+  changes: List<ValueChange>,  // What has changed in it since, if a rollback covers it.
 }
 
 // Who the next step was first offered to, by name, and when. If it's in doubt, everyone is warned.
@@ -130,6 +132,7 @@ fn shown_step(db: State, saved: Run, index: Int, now: Moment) -> ShownStep {
     stamp: saved.outcomes.get(index).map(it => Stamp { by: account.name_of(db, it.by), at: it.at }),
     freshness: saved.freshness(index, now),
     is_still_needed: saved.ended_at() is none and saved.still_needs(index),
+    changes: rollback.changes_since(saved, index),
   }
 }
 

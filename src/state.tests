@@ -328,13 +328,14 @@ test "a failure undermines just the checks that rely on it, until they're passed
 
 test "a step's first offer is kept until the step is done" {
   (rule, now) = (Text("a step's first offer is kept until the step is done"), minute(1))
-  first = Offer { to: "ann", at: minute(0), revision: 1 }
+  first = Offer { to: "ann", at: minute(0), revision: 1, shown: ["db-1", "db-2", "bk-7"] }
   expect broken_in(run_at(promote), "ann", now, it => { it.offer = first }) is none
 
   forged: Offer? = each(
     none,
     some(Offer { ..first, to: "bo" }),
     some(Offer { ..first, at: now }),
+    some(Offer { ..first, shown: [] }),
     some(Offer { ..first, revision: 2 }),  // This would keep the warning from showing.
   )
   expect broken_in(run_at(promote), "ann", now, it => { it.offer = forged }) == rule

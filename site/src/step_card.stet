@@ -107,9 +107,7 @@ view StepCard(
       if shown.freshness is :failed { <span class="badge danger">"The last try failed"</span> }
     </div>
     <h2 tabindex="-1" autofocus={run.standing is :mine and not is_hidden}>{@step.title}</h2>
-    if @step.undoes is some(main) {
-      <p class="muted undoes">"Undoes step {main + 1}, {run.steps[main].step.title}"</p>
-    }
+    if @step.undoes is some(main) { <Undoes main={run.steps[main]}/> }
     <p class="prose instruction"><Filled pieces={@step.instruction} values={run.values}/></p>
 
     if not @step.command.is_empty() {
@@ -139,6 +137,20 @@ view StepCard(
       />
     }
   </article>
+}
+
+view Undoes(main: ShownStep) {
+  live how = if main.is_done { "was done" } else { "was first offered" }
+
+  <p class="muted">"Undoes step {main.number}, {main.step.title}"</p>
+  for change in main.changes key change.name {
+    <p class="alert warning changed-value">
+      <span>
+        "{main.step.title} {@how} with " <mark class="value">{change.was else ""}</mark>
+        " as {change.name}, which is now " <mark class="value">{change.now}</mark> "."
+      </span>
+    </p>
+  }
 }
 
 // A command could do harm if it had a gap in it, or if someone who is only watching ran it too.
