@@ -15,7 +15,9 @@ pub data Card {
   standing: Standing,
   started_at: Moment,
   position: Int,
-  step_count: Int,
+  place: Text,
+  is_rolling_back: Bool,
+  course: List<Int>,  // The steps that are due, by their indexes.
   next_step: Text,
   to_repeat: List<Int>,  // The checks that a later step relies on, and that aren't fresh.
 }
@@ -24,7 +26,8 @@ pub data PastRun {
   key id: Text,
   title: Text,
   label: Text,
-  abandoned_at_step: Int?,
+  abandoned_at_step: Text?,
+  has_rollback: Bool,
   started_at: Moment,
   ended_at: Moment,
 }
@@ -42,7 +45,9 @@ export query under_way(user: User, db: State, now: Now) -> List<Card> {
       standing: runs.standing(db, user, saved.status),
       started_at: saved.started_at,
       position: saved.position,
-      step_count: saved.course().size,
+      place: saved.place(),
+      is_rolling_back: saved.rollback is not none,
+      course: saved.course(),
       next_step: saved.steps[saved.position].title,
       to_repeat: done.filter(index => saved.still_needs(index) and not saved.is_fresh(index, now)),
     }
@@ -77,7 +82,12 @@ fn past_run(id: Str, saved: Run) -> PastRun {
     id,
     title: saved.title,
     label: saved.label,
-    abandoned_at_step: if saved.status is :abandoned(_) { saved.position + 1 } else { none },
+    abandoned_at_step: if saved.status is :abandoned(_) {
+      saved.number(saved.position)
+    } else {
+      none
+    },
+    has_rollback: saved.rollback is not none,
     started_at: saved.started_at,
     ended_at,
   }

@@ -2,7 +2,9 @@ import test_tabs { css }
 import server/scenarios { becomes_true, wait }
 import ./handover { hand_to_bo }
 import ./main { play }
+import ./procedure
 import ./record
+import ./rollback { complete, roll_back, start_switchover, switchover_team }
 import ./run { backup, close, promote, repoint }
 import ./runs { do_step, seen_run, start_at, team_at }
 
@@ -60,6 +62,48 @@ test "runs that have ended leave the board, and can be found in the history" wit
 
     second = ann.send(Server.board.history(Query { page: 2, page_size: 1 }))
     expect second.total == 2 and second.rows.map(row => copy row.label) == ["Billing"]
+  })
+}
+
+test "the board shows a rollback, and counts only the checks that it needs" with test_tabs {
+  play(() => {
+    team = switchover_team(procedure.lag)
+    ann = team.ann
+    ann.send(Server.record.fail_check(seen_run(ann, team.id), procedure.lag, "Far behind."))
+    roll_back(ann, team.id, none)
+    (_, later) = start_switchover(team.lea, ann, procedure.drop)
+    wait(40m)
+
+    tab = team.bo.open_tab("/")
+    expect tab.texts(css(".place"))
+      == ["Rolling back Step 3.1 (1 of 1): Unfreeze", "Step 6 of 7: Drop"]
+    expect tab.texts(css(".badge")) == ["Rolling back"]
+
+    roll_back(ann, later, :not_carried_out)
+    complete(ann, later, procedure.reach)
+    tab.reload()
+    expect tab.texts(css(".place"))[1] == "Rolling back Step 5.2 (2 of 3): Restore"
+    expect tab.texts(css(".badge")) == ["Rolling back", "Rolling back", "1 check to repeat"]
+    expect tab.count(css(".track span")) == 4 and tab.count(css(".track .done")) == 1
+  })
+}
+
+test "the history tells a run that was rolled back from one that was abandoned on the way"
+    with test_tabs {
+  play(() => {
+    team = switchover_team(procedure.lag)
+    ann = team.ann
+    roll_back(ann, team.id, none)
+    complete(ann, team.id, procedure.unfreeze)
+    wait(1m)
+    (_, later) = start_switchover(team.lea, ann, procedure.lag)
+    roll_back(ann, later, none)
+    ann.send(Server.record.abandon(seen_run(ann, later), "It thawed by itself."))
+
+    tab = ann.open_tab("/")
+    expect tab.has_text(css(".empty"), "Nothing is running.")
+    tab.click("History")
+    expect tab.texts(css("td .badge")) == ["Abandoned during rollback", "Rolled back"]
   })
 }
 

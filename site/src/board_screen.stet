@@ -38,7 +38,7 @@ view RunCard(card: Card) {
       <p class="muted label">{card.label}</p>
     </div>
     <div class="track" aria-hidden="true">
-      for index in 0..card.step_count {
+      for index in card.course {
         <span
           class.done={index < card.position}
           class.next={index == card.position}
@@ -46,7 +46,10 @@ view RunCard(card: Card) {
         ></span>
       }
     </div>
-    <p class="place">"Step {card.position + 1} of {card.step_count}: {card.next_step}"</p>
+    <p class="place">
+      if card.is_rolling_back { <span class="badge warning">"Rolling back"</span> " " }
+      "Step {card.place}: {card.next_step}"
+    </p>
     <div class="row">
       if card.standing is :held_by(name) {
         <span class="person"><Avatar name={name}/><span class="holder">{name}</span></span>

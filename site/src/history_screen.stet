@@ -49,10 +49,11 @@ view Cell(row: PastRun, field: Str) {
     </div>
     "ended_at" => <time>{locale.date_time(row.ended_at)}</time>
     "took" => "{locale.duration(row.ended_at - row.started_at)}"
-    else => if row.abandoned_at_step is some(number) {
-      <span class="badge danger">"Abandoned at step {number}"</span>
-    } else {
-      <span class="badge success">"Finished"</span>
+    else => match (row.abandoned_at_step, row.has_rollback) {
+      (none, false) => <span class="badge success">"Finished"</span>
+      (none, true) => <span class="badge warning">"Rolled back"</span>
+      (some(number), false) => <span class="badge danger">"Abandoned at step {number}"</span>
+      (some(_), true) => <span class="badge danger">"Abandoned during rollback"</span>
     }
   }
 }
