@@ -22,14 +22,14 @@ pub const answers: List<List<Typed>> = [
 ]
 
 // Ann holds this run of `switchover`, and did all of its first steps at minute 0.
-fn switchover_at(position: Int) -> Run {
+pub fn switchover_at(position: Int) -> Run {
   var run = Run { ..run_at(0), steps: steps_of(switchover()) }
   for index in 0..position { run.complete(index, answers[index], "ann", minute(0)) }
   run.note_offer("ann", minute(0))
   run
 }
 
-fn rolling_back(position: Int, answer: Answer?) -> Run {
+pub fn rolling_back(position: Int, answer: Answer?) -> Run {
   var run = switchover_at(position)
   rollback.start(edit run, answer)
   run

@@ -4,6 +4,7 @@ import runtime
 import unix { FileInfo }
 import ../share/blanks { Piece }
 import ../share/recording { max_note_chars, max_value_chars }
+import ../share/writing { max_fields }
 import ./procedure { Step }
 import ./run { Run }
 import ./state { database }
@@ -34,16 +35,26 @@ const max_note_bytes = max_note_chars * max_char_bytes
 const bytes_per_text = 64
 const bytes_per_entry = 1_000
 
-// The bytes that it may take to complete each of a run's remaining steps once.
-pub fn to_finish(run: Run) -> Size { run.steps[run.position..].sum(step => to_complete(step)) }
+// A value is kept in the run and in the log, and again in the outcome of each step that uses it.
+const bytes_per_value = max_value_bytes + 4 * bytes_per_text
+
+// A rollback's start takes the room of the step that it stops at. But that step's values may then
+// have to be filled in, with a log entry for each.
+const bytes_to_fill_in = max_fields * (bytes_per_entry + 2 * bytes_per_value)
+
+// The bytes that it may take to complete each of a run's remaining steps once. Its rollback steps
+// come last, so this counts every one that it could still need.
+pub fn to_finish(run: Run) -> Size {
+  remaining = run.steps[run.position..]
+  may_roll_back = remaining.any(step => step.undoes is not none)
+  remaining.sum(step => to_complete(step)) + if may_roll_back { bytes_to_fill_in } else { 0 }
+}
 
 fn to_complete(step: Step) -> Size {
   pieces = step.instruction + step.command
   filled = pieces.sum(piece => if piece is :words(words) { words.size } else { max_value_bytes })
   entry = bytes_per_entry + step.title.size + filled + max_note_bytes
-
-  // A value is kept in the run and in the log, and again in the outcome of each step that uses it.
-  values = (2 * step.fields.size + step.blanks.size) * (max_value_bytes + 4 * bytes_per_text)
+  values = (2 * step.fields.size + step.blanks.size) * bytes_per_value
 
   // Starts that arrive together don't see each other's rows in `free`, so this counts those too.
   own_copy = step.title.size + pieces.sum(piece => bytes_per_text + size_of(piece))

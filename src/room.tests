@@ -1,10 +1,12 @@
-// A scene has no memory limit, so test/crowded.mjs and test/all_finish.mjs fill a real server.
+// A scene has no memory limit, so the scripts in test/ fill a real server.
 import calls { Seen }
 import tasks
 import test_tabs { css }
 import server/scenarios { kill, main_host, start }
 import ./main { play }
+import ./procedure
 import ./record
+import ./rollback_rules { rolling_back, switchover_at }
 import ./run { hosts, run_at }
 import ./runs
 import ./runs { seen_run, team_at }
@@ -46,4 +48,12 @@ test "a start that's refused says why, and works once a run has ended" with test
     tab.click("Start a run")
     expect tab.is_visible("Step 1 of 6")
   })
+}
+
+test "starting a rollback needs no more room than its run already had set aside" {
+  position = each(procedure.freeze, procedure.switch)
+  (before, after) = (switchover_at(position), rolling_back(position, :may_have_been))
+  expect to_finish(after) + bytes_per_entry + max_note_bytes <= to_finish(before)
+  expect to_finish(after)
+    == after.course().sum(it => to_complete(after.steps[it])) + bytes_to_fill_in
 }

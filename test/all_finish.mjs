@@ -1,8 +1,8 @@
 #!/usr/bin/env node
-// However runs use up the server, every one that it lets start can change hands and be finished,
-// with the longest values and notes.
+// However runs use up the server, every one that it lets start can change hands and be finished or
+// rolled back, with the longest values and notes.
 import assert from "node:assert/strict";
-import { emoji, fields, record, startUntilRefused, steps, takeOver } from "./support/crowd.mjs";
+import { emoji, fields, record, rollBack, startUntilRefused, steps, takeOver } from "./support/crowd.mjs";
 import { withServer } from "./support/server.mjs";
 
 // Each of these has most of its weight in a different place.
@@ -11,6 +11,7 @@ const runbooks = {
   values: steps(10, (index) => ({ fields: fields(index, 10) })),
   blanks: steps(4, (index) => (index ? { command: "{{v0-0}}".repeat(129) } : { fields: fields(0, 1) })),
   notes: steps(10, () => ({})),
+  rollback: steps(1, () => ({ fields: fields(0, 10), rollback: steps(9, () => ({ command: "{{v0-0}}".repeat(9) })) })),
 };
 
 for (const [weight, runbook] of Object.entries(runbooks)) {
@@ -27,6 +28,7 @@ for (const [weight, runbook] of Object.entries(runbooks)) {
       crowds.map(async ({ ids, refusal }) => {
         for (const id of ids) {
           await takeOver(ann, id, "Mine");
+          if (weight === "rollback") await rollBack(ann, id, "may_have_been", emoji(2000), emoji(500));
           await record(ann, id, { value: emoji(500), note: emoji(2000) });
         }
         assert.match(refusal.message, /no room for another run/);

@@ -1,6 +1,7 @@
 #!/usr/bin/env node
-// Writes, publishes and runs the largest runbook that the limits allow, on the built server.
+// Writes, publishes, runs and rolls back the largest runbook that the limits allow, on the built server.
 import assert from "node:assert/strict";
+import { record, rollBack } from "./support/crowd.mjs";
 import { withServer } from "./support/server.mjs";
 
 // Each step is a check that uses a value from the one before, so it relies on all the earlier ones.
@@ -35,8 +36,21 @@ async function runToEnd(admin, runbook_id) {
   assert.equal((await admin.call("log/of_run", { id })).length, 101);
 }
 
+// Here all but the first step are its rollback steps.
+async function rollBackToEnd(admin) {
+  const [first, ...rollback] = largest();
+  const runbook_id = await admin.publish([{ ...first, good_for: null, rollback }]);
+  const id = await admin.call("runs/start", { runbook_id, version: 1, label: "" });
+  const [value, note] = ["値".repeat(500), "記".repeat(2000)];
+  await rollBack(admin, id, "may_have_been", note, value);
+  await record(admin, id, { value, note });
+  assert.ok((await admin.call("runs/show", { id })).standing.rolled_back);
+  assert.equal((await admin.call("log/of_run", { id })).length, 111);
+}
+
 await withServer({}, async (_, admin) => {
   await runToEnd(admin, await admin.publish(largest()));
+  await rollBackToEnd(admin);
   await admin.publish(largest(filledWith("\x1b"))); // JSON takes six bytes for each of these.
 
   // Each blank takes more, and so does the text between two, even in a draft that has problems.

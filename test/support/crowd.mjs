@@ -24,8 +24,9 @@ export async function startUntilRefused(person, runbook_id, most) {
 
 // Completes the run's next `count` steps, or else all that are left.
 export async function record(person, id, { value, note, count = Infinity }) {
-  const { bookmark: seen, position, steps } = await person.call("runs/show", { id });
-  for (const { index, step } of steps.slice(position, position + count)) {
+  const { bookmark: seen, position, course, steps } = await person.call("runs/show", { id });
+  for (const index of course.filter((index) => index >= position).slice(0, count)) {
+    const { step } = steps[index];
     await person.call("record/complete", { seen, index, values: step.fields.map(() => value), note });
     seen.revision++;
   }
@@ -34,4 +35,14 @@ export async function record(person, id, { value, note, count = Infinity }) {
 export async function takeOver(person, id, note) {
   const { bookmark: seen } = await person.call("runs/show", { id });
   await person.call("handover/take_over", { seen, note });
+}
+
+// Starts a rollback, and fills in every value of the step that it stops at, if `value` is given.
+export async function rollBack(person, id, answer, note, value) {
+  const { bookmark: seen, position, steps } = await person.call("runs/show", { id });
+  await person.call("record/roll_back", { seen, answer, note });
+  for (const { name } of value ? steps[position].step.fields : []) {
+    seen.revision++;
+    await person.call("record/set_value", { seen, name, text: value });
+  }
 }

@@ -87,10 +87,16 @@ class Client {
     return JSON.parse(body);
   }
 
-  // Returns what publishing or discarding the draft takes, which has all of its steps.
+  // Returns what publishing or discarding the draft takes, which has all of its steps. A step may
+  // have a `rollback`, which is a list of steps.
   async write(steps) {
     const id = await this.call("drafts/create", { heading: { title: "Test", summary: "" } });
-    for (const details of steps) await this.call("drafts/add_step", { id, details });
+    for (const { rollback, ...details } of steps) await this.call("drafts/add_step", { id, details });
+    for (const [index, { written }] of (await this.call("drafts/review", { id })).steps.entries()) {
+      for (const details of steps[index].rollback ?? []) {
+        await this.call("drafts/add_rollback_step", { id, step_id: written.id, details });
+      }
+    }
     const draft = await this.call("drafts/review", { id });
     return { id, seen: { heading: draft.heading, steps: draft.steps.map((step) => step.preview) } };
   }
