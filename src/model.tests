@@ -3,31 +3,35 @@
 import calls { Seen }
 import random { Rng }
 import server/scenarios { TestClient, kill, start, wait }
-import ../share/writing { DraftField, Heading, Minutes, StepDetails }
-import ./drafts
+import ../share/writing { DraftField, DraftStep, Minutes, StepDetails }
+import ./drafts { write_draft }
 import ./handover
 import ./log
 import ./main { play }
 import ./people { invited }
 import ./record
-import ./run { Bookmark }
+import ./run { Answer, Bookmark }
 import ./runbooks { seen_draft }
 import ./runs
+import ./runs { ShownRun }
 
-// Each step records one value, which is named by the step's index.
+// Each step records one value, which is named by the step's index. Here a rollback step comes
+// straight after the step that it `undoes`, so these aren't the server's indexes.
 data Plan {
   good_for: Minutes?,
   can_wait: Bool,
   in_instruction: List<Int>,
   in_command: List<Int>,
   ticked: List<Int>,
+  undoes: Int?,
+  is_point_of_no_return: Bool = false,
 }
 
 data Pass { minute: Int, values: Map<Int, Text> }
 
 type Person = ann | bo
 
-data Offer { to: Person?, is_interrupted: Bool = false }
+data Offer { to: Person?, values: Map<Int, Text>, is_interrupted: Bool = false }
 
 type Request =
   | complete(index: Int, text: Text)
@@ -35,11 +39,14 @@ type Request =
   | set_value(index: Int, text: Text)
   | hand_over(to: Person?)
   | take_over
+  | roll_back(Answer?)
 
 data Model {
   plans: List<Plan>,
   holder: Person? = :ann,
-  position: Int = 0,
+  to_do: List<Int>,
+  done: List<Int> = [],
+  covered: List<Int>? = none,  // This is none until a rollback starts.
   minute: Int = 0,
   values: Map<Int, Text> = Map(),
   passes: Map<Int, Pass> = Map(),
@@ -59,11 +66,31 @@ fn Model.relied_on(self, index: Int) -> List<Int> {
 }
 
 fn Model.is_still_needed(self, check: Int) -> Bool {
-  for index in @position..@plans.size {
-    if @relied_on(index).has(check) { return true }
-  }
+  @to_do.any(index => @relied_on(index).has(check))
+}
 
-  false
+fn Model.is_open(self, index: Int) -> Bool {
+  @to_do.first() == index or (@done.has(index) and @is_still_needed(index))
+}
+
+fn Model.list_of(self, undoes: Int?) -> List<Int> {
+  List.filled_by(@plans.size, index => index).filter(index => @plans[index].undoes == undoes)
+}
+
+fn Model.would_cover(self, answer: Answer?) -> List<Int> {
+  if answer == :may_have_been { @done + [@to_do[0]] } else { copy @done }
+}
+
+fn Model.rollback_steps(self, answer: Answer?) -> List<Int> {
+  @would_cover(answer).reversed().flat_map(main => @list_of(main))
+}
+
+// Each blank of a covered step whose value has changed, with the old one.
+fn Model.changes(self, index: Int) -> Set<(Text, Text?)> {
+  if not (@covered else []).has(index) or @is_check(index) { return Set() }
+  then = if @done.has(index) { @passes[index].values } else { @offers[index].values }
+  changed = @blanks(index).filter(it => then.get(it) != @values.get(it))
+  Set.of(changed.map(it => (Text("v{it}"), copy then.get(it))))
 }
 
 fn Model.is_fresh(self, index: Int) -> Bool {
@@ -74,52 +101,58 @@ fn Model.is_fresh(self, index: Int) -> Bool {
 
 // Called after anything has happened, including the passing of a minute.
 fn Model.look_at_next_step(edit self) {
-  if @position == @plans.size or @is_check(@position) { return }
-  is_ready = @relied_on(@position).all(check => @is_fresh(check))
-    and @blanks(@position).all(it => @values.has(it))
-  if edit @offers.get(@position) is some(offer) {
+  next = @to_do.first() else return
+  if @is_check(next) { return }
+  is_ready =
+    @relied_on(next).all(check => @is_fresh(check)) and @blanks(next).all(it => @values.has(it))
+  if edit @offers.get(next) is some(offer) {
     if not is_ready { offer.is_interrupted = true }
   } else if is_ready {
-    @offers[@position] = Offer { to: @holder }
+    @offers[next] = Offer { to: @holder, values: @values }
   }
 }
 
 fn Model.accepts(self, person: Person, request: Request) -> Bool {
-  if @position == @plans.size { return false }
+  next = @to_do.first() else return false
   if @holder != person { return request is :take_over }
   match request {
-    :complete(index, text) => (index == @position
-        or (index < @position and @is_still_needed(index)))
+    :complete(index, text) => @is_open(index)
       and @relied_on(index).all(check => @is_fresh(check))
       and @blanks(index).all(it => @values.has(it))
       and (text != "" or (@plans[index].can_wait and not @is_check(index)))
-    :fail_check(index) =>
-      @is_check(index) and (index == @position or (index < @position and @is_still_needed(index)))
-    :set_value(index, text) =>
-      index < @position and not @is_check(index) and text != "" and @values.get(index) != text
+    :fail_check(index) => @is_check(index) and @is_open(index)
+    :set_value(index, text) => (@done + (@covered else [])).has(index)
+      and not @is_check(index)
+      and text != ""
+      and @values.get(index) != text
     :hand_over(to) => to != person
     :take_over => false
+    :roll_back(answer) => @covered is none
+      and @offers.has(next) == (answer is not none)
+      and not @would_cover(answer).any(it => @plans[it].is_point_of_no_return)
+      and not @rollback_steps(answer).is_empty()
   }
 }
 
 fn Model.apply(edit self, person: Person, request: Request) {
   @changed_by.push(person)
-  if edit @offers.get(@position) is some(offer) { offer.is_interrupted = true }
+  if edit @offers.get(@to_do[0]) is some(offer) { offer.is_interrupted = true }
   match request {
     :complete(index, text) => {
       @passes[index] = Pass { minute: @minute, values: @values }
       if text != "" { @values[index] = text }
-      if index == @position { @position += 1 }
+      if index == @to_do[0] { @done.push(@to_do.remove(0)) }
     }
     :fail_check(index) => {
       _ = @passes.swap_remove(index)
-      for later in index + 1..@position {
-        if @relied_on(later).has(index) { _ = @passes.swap_remove(later) }
+      for later in copy @done {
+        if @is_check(later) and @relied_on(later).has(index) { _ = @passes.swap_remove(later) }
       }
     }
     :set_value(index, text) => @values[index] = text
     :hand_over(to) => @holder = to
     :take_over => @holder = person
+    :roll_back(answer) => (@covered, @to_do) = (some(@would_cover(answer)), @rollback_steps(answer))
   }
 
   @look_at_next_step()
@@ -127,44 +160,62 @@ fn Model.apply(edit self, person: Person, request: Request) {
 
 // ## Drawing a runbook, and requests
 
-const step_count = 6
+const main_count = 6
 
 fn draw_plans(edit rng: Rng) -> List<Plan> {
   var plans = List<Plan>()
-  for index in 0..step_count {
-    var plan = Plan {
-      good_for: if rng.below(2) == 0 { none } else { Minutes.of(1 + rng.below(3)) },
-      can_wait: rng.below(2) == 0,
-      in_instruction: [],
-      in_command: [],
-      ticked: [],
-    }
-
-    for earlier in 0..index {
-      match rng.below(6) {
-        0 => plan.in_instruction.push(earlier)
-        1 => plan.in_command.push(earlier)
-        2 if plans[earlier].good_for is not none => plan.ticked.push(earlier)
-        else => {}
-      }
-    }
-
-    plans.push(plan)
+  for _ in 0..main_count {
+    main = plans.size
+    plans.push(draw_plan(edit rng, plans, undoes: none))
+    if plans[main].good_for is not none { continue }
+    plans[main].is_point_of_no_return = rng.below(8) == 0
+    if plans.any(it => it.is_point_of_no_return) { continue }
+    for _ in 0..rng.below(4) { plans.push(draw_plan(edit rng, plans, undoes: main)) }
   }
 
   plans
 }
 
+fn draw_plan(edit rng: Rng, plans: [Plan], undoes: Int?) -> Plan {
+  var plan = Plan {
+    good_for: if rng.below(2) == 0 { none } else { Minutes.of(1 + rng.below(3)) },
+    can_wait: rng.below(2) == 0,
+    in_instruction: [],
+    in_command: [],
+    ticked: [],
+    undoes,
+  }
+
+  for earlier, other in plans {
+    if other.undoes is not none and other.undoes != undoes { continue }
+    match rng.below(6) {
+      0 => plan.in_instruction.push(earlier)
+      1 => plan.in_command.push(earlier)
+      2 if other.good_for is not none => plan.ticked.push(earlier)
+      else => {}
+    }
+  }
+
+  plan
+}
+
 // Most are about the next step or an earlier one, so that a run gets somewhere.
-fn draw_request(edit rng: Rng, position: Int) -> Request {
-  index = min(if rng.below(3) == 0 { position } else { rng.below(position + 2) }, step_count - 1)
+fn draw_request(edit rng: Rng, model: Model, may_roll_back: Bool) -> Request {
+  near = (model.covered else []) + model.done + model.to_do[..min(2, model.to_do.size)]
+  index = match rng.below(12) {
+    0 => rng.below(model.plans.size)
+    1..=4 => model.to_do.first() else 0
+    else => near[rng.below(near.size)]
+  }
+
   text: Text = ["", "red", "blue"][rng.below(3)]
-  match rng.below(12) {
+  match rng.below(if may_roll_back { 14 } else { 12 }) {
     0 => :take_over
     1 => :hand_over(Person.all.get(rng.below(3)))
     2 => :fail_check(index)
     3..=5 => :set_value(index, text)
-    else => :complete(index, text)
+    6..=11 => :complete(index, text)
+    else => :roll_back(Answer.all.get(rng.below(3)))
   }
 }
 
@@ -172,48 +223,85 @@ fn draw_request(edit rng: Rng, position: Int) -> Request {
 
 fn with_blanks(indexes: [Int]) -> Text { indexes.map(index => `{{` + "v{index}" + `}}`).join(" ") }
 
+fn title(index: Int) -> Text { "Step {index}" }
+
 fn publish(lead: TestClient, plans: [Plan]) -> Text {
-  id = lead.send(Server.drafts.create(Heading { title: "Generated" }))
-  for index, plan in plans {
-    earlier = lead.send(Server.drafts.review(id)).steps
-    lead.send(Server.drafts.add_step(id, StepDetails {
-      title: "Step {index}",
+  id = write_draft(lead, List.filled_by(plans.size, index => {
+    plan = plans[index]
+    details = StepDetails {
+      title: title(index),
       instruction: "Use {with_blanks(plan.in_instruction)}",
       command: with_blanks(plan.in_command),
       fields: [DraftField { id: 0, name: "v{index}", can_wait: plan.can_wait }],
       good_for: plan.good_for,
-      relies_on: plan.ticked.map(check => copy earlier[check].written.id),
-    }))
-  }
+      relies_on: plan.ticked.map(title),
+      is_point_of_no_return: plan.is_point_of_no_return,
+    }
+
+    DraftStep { id: "", details, undoes: plan.undoes.map(title) }
+  }))
 
   lead.send(Server.runbooks.publish(id, seen_draft(lead, id)))
   id
 }
 
-fn send(client: TestClient, seen: Seen<Bookmark>, request: Request, user_ids: [Text]) {
+// The model's index for each of the server's steps.
+fn model_indexes(shown: ShownRun) -> List<Int> {
+  shown.steps.map(it => it.step.title.strip_prefix("Step ")?.to_int() else panic("not a title"))
+}
+
+fn send(
+  client: TestClient,
+  seen: Seen<Bookmark>,
+  request: Request,
+  user_ids: [Text],
+  indexes: [Int],
+) {
   match request {
-    :complete(index, text) => client.send(Server.record.complete(seen, index, [text], ""))
-    :fail_check(index) => client.send(Server.record.fail_check(seen, index, "Bad"))
+    :complete(index, text) =>
+      client.send(Server.record.complete(seen, indexes.find(index) else never, [text], ""))
+    :fail_check(index) =>
+      client.send(Server.record.fail_check(seen, indexes.find(index) else never, "Bad"))
     :set_value(index, text) => client.send(Server.record.set_value(seen, "v{index}", text))
     :hand_over(to) =>
       client.send(Server.handover.hand_over(seen, to.map(it => copy user_ids[Int(it)]), ""))
     :take_over => client.send(Server.handover.take_over(seen, "Mine"))
+    :roll_back(answer) => client.send(Server.record.roll_back(seen, answer, "Back"))
   }
 }
 
 fn compare(client: TestClient, person: Person, id: Str, model: Model) {
   shown = client.send(Server.runs.show(id))
-  expect shown.position == model.position and shown.bookmark.revision == model.changed_by.size
-  expect (shown.standing is :finished(_)) == (model.position == step_count)
-  expect (shown.standing is :mine) == (model.position < step_count and model.holder == person)
-  offer = model.offers.get(model.position)
+  indexes = model_indexes(shown)
+  expect shown.course.filter(it => it >= shown.position).map(it => indexes[it]) == model.to_do
+  expect shown.bookmark.revision == model.changed_by.size
+  has_ended = model.to_do.is_empty()
+  expect has_ended or indexes[shown.position] == model.to_do[0]
+  expect (shown.standing is :finished(_)) == (has_ended and model.covered is none)
+  expect (shown.standing is :rolled_back(_)) == (has_ended and model.covered is not none)
+  expect (shown.standing is :mine) == (not has_ended and model.holder == person)
+  offer = if has_ended { none } else { model.offers.get(model.to_do[0]) }
   expect shown.offer?.to == offer?.to.map(it => Text(it.name))
   expect shown.offer?.is_in_doubt == offer?.is_interrupted
-  for index, step in shown.steps {
+  for step in shown.steps {
+    index = indexes[step.index]
     expect shown.values.get("v{index}") == model.values.get(index)
+    expect step.is_done == model.done.has(index)
     expect (step.freshness is :fresh(_)) == model.is_fresh(index)
     expect step.is_still_needed == model.is_still_needed(index)
-    expect Set.of(step.step.checks) == Set.of(model.relied_on(index))
+    expect Set.of(step.step.checks.map(it => indexes[it])) == Set.of(model.relied_on(index))
+    expect model.is_check(index)
+      or Set.of(step.changes.map(it => (copy it.name, copy it.was))) == model.changes(index)
+  }
+
+  for answer in [none, some(Answer.not_carried_out), some(Answer.may_have_been)] {
+    plan = shown.plans.first_where(it => it.answer == answer and it.refusal is none)
+    expect (plan is not none) == model.accepts(person, :roll_back(answer))
+    if plan is some(found) {
+      expect found.steps.map(it => indexes[it]) == model.rollback_steps(answer)
+      expect found.left_as_they_are.map(it => indexes[it]) == model.would_cover(answer)
+        .filter(it => not model.is_check(it) and model.list_of(it).is_empty())
+    }
   }
 }
 
@@ -221,12 +309,16 @@ test "the server takes just the requests that a plain model does" (seed: u32) wi
   set_time_limit(5m)
   play(() => {
     var rng = random.new(seed)
-    var model = Model { plans: draw_plans(edit rng) }
+    var model = Model { plans: draw_plans(edit rng), to_do: [] }
+    model.to_do = model.list_of(none)
     model.look_at_next_step()
     ((ann, ann_id), (bo, bo_id)) = (invited("ann"), invited("bo", :lead))
     id = ann.send(Server.runs.start(publish(bo, model.plans), Seen.of(1), ""))
+    indexes = model_indexes(ann.send(Server.runs.show(id)))
 
-    for _ in 0..80 {
+    // Nobody asks for a rollback until this many steps are done, and so in some runs nobody does.
+    patience = rng.below(main_count + 3)
+    for _ in 0..160 {
       match rng.below(80) {
         0 => {
           kill()
@@ -248,18 +340,18 @@ test "the server takes just the requests that a plain model does" (seed: u32) wi
       request: Request = if is_picking_up {
         :take_over
       } else {
-        draw_request(edit rng, model.position)
+        draw_request(edit rng, model, may_roll_back: model.done.size >= patience)
       }
 
       missed = if rng.below(8) == 0 { rng.below(model.changed_by.size) } else { 0 }
       seen = Seen.of(Bookmark { id, revision: model.changed_by.size - missed })
 
       if missed == 0 and model.accepts(person, request) {
-        send(client, seen, request, [ann_id, bo_id])
+        send(client, seen, request, [ann_id, bo_id], indexes)
         model.apply(person, request)
         compare(client, person, id, model)
       } else {
-        expect send(client, seen, request, [ann_id, bo_id]) fails e
+        expect send(client, seen, request, [ann_id, bo_id], indexes) fails e
           and (e.kind is :invalid | :forbidden or (missed > 0 and e.code == "changed_elsewhere"))
       }
     }
