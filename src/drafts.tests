@@ -60,7 +60,8 @@ pub fn write_draft(lead: TestClient, steps: [DraftStep]) -> Text {
 }
 
 fn step_ids(lead: TestClient, id: Str) -> Text {
-  lead.send(Server.drafts.review(id)).steps.map(step => copy step.written.id).join(" ")
+  main_steps = lead.send(Server.drafts.review(id)).steps.filter(step => step.written.undoes is none)
+  main_steps.map(step => copy step.written.id).join(" ")
 }
 
 test "a step moves up, down and to the end" {
@@ -133,6 +134,9 @@ test "a draft shows what each step needs, and what a move or a deletion has brok
       "Lag",
       "2. Confirm the backup, 3. Check replication lag",
       "Timeline",
+      "4.1. Check the old primary",
+      "4.3. Check that no write would be lost",
+      "5.1. Check that the pool can reach the old primary",
     ]
 
     tab.press_in("Move Promote the replica", "space")

@@ -70,6 +70,20 @@ test "in a rollback, only the values of steps that it covers or has done can be 
   expect run.values.has("Timeline") == (answer is :may_have_been)
 }
 
+test "the example can be rolled back from its promotion on, with nothing to look up or repeat" {
+  (position, answer) = (each(3..6), each(Answer.all))
+  var run = run_at(position)
+  if position == 5 { run.set_value("Ticket", "OPS-1") }
+  run.note_offer("ann", minute(0))
+  plan = rollback.plans(run).first_where(it => it.answer == answer) else never
+  expect plan.left_as_they_are == [0]  // Naming the hosts changes nothing.
+  if position == 3 and answer is :not_carried_out { return }
+
+  rollback.start(edit run, answer)
+  for index in plan.steps { run.complete(index, [], "ann", minute(600)) }
+  expect run.status == :rolled_back(minute(600))
+}
+
 // ## Breaking the saved rules on purpose
 
 // Starts a rollback without asking whether it may.

@@ -114,7 +114,8 @@ test "no step is skipped, and only a check that's still needed is repeated" {
   expect refusal(run_at(backup), lag, minute(0)) == "Step 2 has to be done first."
   expect refusal(run_at(backup), hosts, minute(0)) == "Step 1 is already done."
   expect refusal(run_at(repoint), lag, minute(0)) == "Step 3 is already done."
-  expect refusal(run_at(backup), each(-1, 6), minute(0)) == "This run has no such step."
+  expect refusal(run_at(backup), each(-1, run_at(backup).steps.size), minute(0))
+    == "This run has no such step."
 }
 
 expect Typed.of("db-1\nrm -rf /") is none

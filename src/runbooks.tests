@@ -103,7 +103,8 @@ test "a lead publishes the example, reviews a change to it, and retires it" with
     expect tab.has_text(css("dialog"), "good for 30 min")
       and tab.has_text(css("dialog"), "good for 20 min")
     tab.click("Publish version 2")
-    expect tab.texts(css(".badge")) == ["Check, good for 20 min", "Check, good for 5 min"]
+    expect tab.texts(css(".badge"))
+      == [20, 5, 30, 10, 5, 10].map(it => Text("Check, good for {it} min"))
 
     tab.click("Retire")
     expect becomes_true(3s, () => operator.is_visible("Retired"))

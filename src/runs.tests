@@ -3,6 +3,7 @@ import test_tabs { css }
 import server/scenarios { TestClient, anonymous, wait }
 import ./board
 import ./drafts { seen_step }
+import ./example
 import ./main { play }
 import ./people { invited }
 import ./record
@@ -69,7 +70,8 @@ test "a run keeps its steps when its runbook is republished and retired" {
 
     do_step(ann, id, 0)
     shown = ann.send(Server.runs.show(id))
-    expect shown.title == "Database failover" and shown.steps.size == 6 and shown.position == 1
+    expect shown.title == "Database failover" and shown.position == 1
+    expect shown.steps.map(it => copy it.step) == example.failover().compiled().steps
   })
 }
 
