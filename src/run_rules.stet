@@ -149,7 +149,7 @@ fn obeys(rule: Rule, before: Run, after: Run, tx: Tx) -> Bool {
 }
 
 // A new run belongs to whoever started it, and has nothing recorded in it.
-fn is_new(run: Run, tx: Tx) -> Bool {
+pub fn is_new(run: Run, tx: Tx) -> Bool {
   is_held_by(run, tx.user_id)
     and run.position == 0
     and run.rollback is none
