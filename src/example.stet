@@ -56,7 +56,7 @@ const check_lag = StepDetails {
 
 const promote = StepDetails {
   title: "Promote the replica",
-  instruction: `Fence {{Primary}} and promote {{Replica}}. If that goes wrong, restore {{Backup ID}}.`,
+  instruction: `Fence {{Primary}} and promote {{Replica}}. If that goes wrong, roll back, or else restore {{Backup ID}}.`,
   command: `dbctl promote {{Replica}} --fence {{Primary}}`,
   fields: [DraftField { id: 6, name: "Timeline" }],
   relies_on: ["lag"],

@@ -121,7 +121,8 @@ test "an operator sees one filled-in instruction at a time, from start to finish
     expect tab.has_text(css(".step-card"), "dbctl backup latest --host pg-a --verify")
     pass_check(tab, "Backup ID", "bk-1")
     pass_check(tab, "Lag", "1s")
-    expect instruction(tab) == "Fence pg-a and promote pg-b. If that goes wrong, restore bk-1."
+    expect instruction(tab)
+      == "Fence pg-a and promote pg-b. If that goes wrong, roll back, or else restore bk-1."
     tab.type("Timeline", "7")
     tab.click("Complete step")
     tab.click("Complete step")
@@ -156,7 +157,8 @@ test "an operator is sent back to each stale check, and keeps what they had type
     pass_check(tab, "Backup ID", "bk-8")
     pass_check(tab, "Lag", "3s")
 
-    expect instruction(tab) == "Fence db-1 and promote db-2. If that goes wrong, restore bk-8."
+    expect instruction(tab)
+      == "Fence db-1 and promote db-2. If that goes wrong, roll back, or else restore bk-8."
     tab.click("Complete step")
     expect team.shown().values.get("Timeline") == "7"
   })

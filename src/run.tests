@@ -59,7 +59,7 @@ test "repeating a check renews it and replaces its values, and the run stays whe
   run.complete(backup, [" bk-8 "], "bo", minute(40))
   expect run.position == promote and run.freshness(backup, minute(41)) == :fresh(minute(70))
   expect run.fill(run.steps[promote].instruction)
-    == "Fence db-1 and promote db-2. If that goes wrong, restore bk-8."
+    == "Fence db-1 and promote db-2. If that goes wrong, roll back, or else restore bk-8."
   expect refusal(run, promote, minute(41)) == stale_lag
 }
 
