@@ -35,7 +35,13 @@ pub view RollbackDialog(run: ShownRun, on.close) {
           </legend>
           for choice in [Answer.not_carried_out, Answer.may_have_been] {
             <label>
-              <input type="radio" checked={@answer == choice} on.change={@answer = choice}/>
+              <input
+                type="radio"
+                name="answer"
+                value={choice.name}
+                checked={@answer == choice}
+                on.change={@answer = choice}
+              />
               if choice is :may_have_been { "It may have been" } else { "It wasn't carried out" }
             </label>
           }
