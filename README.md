@@ -4,10 +4,12 @@ Runbooks that carry recorded values into later instructions, and send the operat
 
 A **lead** writes steps with blanks such as `{{Backup ID}}`, says how many minutes each check stays good, and publishes a version. An **operator** starts a run, sees one filled-in instruction at a time, and types in what happened. A **colleague** who is handed the run, or takes it over, sees its position, its values, the checks to repeat and the whole log. Everyone is warned if the next step may already have been carried out.
 
+A lead can give a step **rollback steps**, or mark it as a **point of no return**. If a run goes wrong, its holder chooses "Roll back…", and is taken through the rollback steps of what has been done, latest first, with the same blanks and checks.
+
 ## Starting it
     ADMIN_EMAIL=you@example.com ADMIN_PASSWORD=a-long-password stet run --watch
 
-Open http://127.0.0.1:8081 and sign in. Under Runbooks, "Start from an example" gives you a database failover to publish and run. Under People, invite your leads and operators. Their links are printed in the terminal until you set up mail. The server also starts with no settings, but nobody can sign in until it has an admin. `stet run --watch` and the tests need Node 22.15 or later.
+Open http://127.0.0.1:8081 and sign in. Under Runbooks, "Start from an example" gives you a database failover to publish, run and roll back. Under People, invite your leads and operators. Their links are printed in the terminal until you set up mail. The server also starts with no settings, but nobody can sign in until it has an admin. `stet run --watch` and the tests need Node 22.15 or later.
 
 ## What's proved
 `stet prove` shows that no mutation can break these, even one that's added later. The server also checks them on every change.
@@ -15,20 +17,27 @@ Open http://127.0.0.1:8081 and sign in. Under Runbooks, "Start from an example" 
 **Runs**
 - A step isn't completed while one of its blanks is empty, or a check that it relies on has expired, has failed or was made with other values than the run has now.
 - When a check fails, no check that relies on it counts until it has been passed again itself.
-- When a step that isn't a check is first ready, the run notes who made it so and when, and keeps that until the step is completed.
+- When a step that isn't a check is first ready, the run notes who made it so and when, and keeps that until the step is completed or a rollback starts.
 - A run starts empty, with the steps of the published version that it names, and keeps them, its label and its starting time. A retired runbook isn't started, and no run is deleted.
-- No step is skipped or undone. A run moves on one step at a time, only as that step passes, and finishes with the last. Only a check can fail or be repeated, and it's only repeated while a remaining step relies on it.
-- No value is erased, or set ahead of its step. A check's values change only as that check passes.
-- Only its holder records steps and values in a run, hands it over or ends it. Anyone else has to take it over first. A run that has ended never changes.
+- Apart from starting a rollback, a run moves on one step at a time, only as that step passes, and never goes back. With no rollback, it finishes with its last main step. Only a check can fail or be repeated, and it's only repeated while a remaining step relies on it.
+- No value is erased, or set before its step is completed or covered by a rollback. A check's values change only as that check passes.
+- Only its holder records steps and values in a run, hands it over, rolls it back or ends it. Anyone else has to take it over first. A run that has ended never changes.
 - A run isn't changed from a screen that has missed a change to it, such as a handover there and back.
 - A step is stamped with the server's time and the person who recorded it, and a run's end with the server's time.
 - Every change to a run has a log entry with its maker's name and its time. There are no other entries, and none is edited or removed.
 
+**Rollbacks**
+- A run is called rolled back only once all the rollback steps of the covered steps, and no others, have been completed. The latest covered step's list comes first, and each list is in the draft's order.
+- Once a rollback has started, no main step is completed, apart from repeating a check.
+- No rollback covers a point of no return.
+- A rollback has at least one step, and has the holder's answer just if the next step had been offered. It's never called off, changed or started again.
+
 **Runbooks**
 - Only a lead or an admin changes a draft or a runbook, and each draft is marked for leads.
-- A published step has its draft's instruction, command and minutes. Its blanks include every one in that instruction and command. Its checks include every one that the lead ticked, those whose values it uses, and the checks behind those.
+- A published step has its draft's instruction, command and minutes, undoes the same step, and is a point of no return just if its draft is. Its blanks include every one in that instruction and command. Its checks include every one that the lead ticked, those whose values it uses, and the checks behind those.
 - A published step records every value that its draft does. One can be left for later just if the lead allowed that and the step isn't a check.
 - Every blank is filled by an earlier step, a step relies only on earlier checks, and no two steps record a value with the same name.
+- A published rollback step undoes a main step that isn't a check, and isn't on or after a point of no return. It uses only main steps up to its own and earlier steps in its list, and no other step uses it.
 - A published version is only replaced by one with a higher number.
 
 **People**
@@ -39,12 +48,15 @@ A server that refused everything would keep those rules. So these are proved too
 - `Run.complete` accepts a step just when it's next or may be repeated, its checks are fresh, its blanks are filled, and each value that can't wait has been typed in. A check is fresh for all of its minutes, unless it or a check behind it fails, a value in it changes or the clock is set back.
 - After `Run.complete` or `Run.set_value`, the run has each value that was typed.
 - `Run.fail_check` accepts a failure of any check that's next or may be repeated, and that check then stops counting, as do those that rely on it.
+- `rollback.start` accepts just a run's first rollback, with the answer that's needed, if it has a step and covers no point of no return. No check or blank can stop it.
 - `Run.is_in_doubt`, which turns on the warning that a step may have been carried out, is true just when the step has been offered, the run hasn't ended, and it has changed since or the step is no longer ready.
 - `access.open` gives a row that's marked for leads to a lead or an admin, and to nobody else.
 
 ### Where the proofs stop
 - They take a text's blanks to be those that `blanks.parse` finds. Finding them, and filling them in, are only tested.
 - That the screen shows the warning when `Run.is_in_doubt` says to is only tested.
+- That a draft keeps its rollback steps in order, and with their step, is only tested. It's checked on every publication, and one that's out of order would be stopped by a panic.
+- It's only tested that a rollback needs a reason, that its preview is right, that the screen shows which values have changed, and that a check or a rollback step can't be made a point of no return.
 - They take a typed value to be what `value_of` makes of it. Trimming it, and telling that it's empty, are only tested.
 - It's only tested that no two of a step's values share a name, that a log entry describes its change, that a step relies on no more checks than it should, that the checks which nothing relies on are named, and that a sound draft can be published.
 - A request says which revision its screen showed. That the page sends the right one is only tested. The server can't put another in its place with `Seen.of`, though code that set out to could decode one from text.
@@ -55,13 +67,14 @@ A server that refused everything would keep those rules. So these are proved too
 ## What's only checked or tested
 That only a lead sets someone else's name is checked on every change, and isn't proved.
 
-Everything else is only tested, including the whole page, signing in, and who may invite people or give out roles. src/model.tests compares the server with a plain model, on generated runbooks and requests. Other tests cover races between people, late and lost requests, restarts, a countdown with no network, a screen that's left and opened again, and whether an operator can learn anything about a draft. Scripts take the largest allowed runbook through the built server, and fill it with runs and then finish them all. So the room that's set aside for a run is only tested.
+Everything else is only tested, including the whole page, signing in, and who may invite people or give out roles. src/model.tests compares the server with a plain model, on generated runbooks and requests, including rollbacks. Other tests cover races between people, late and lost requests, restarts, a countdown with no network, a screen that's left and opened again, and whether an operator can learn anything about a draft. Scripts take the largest allowed runbook through the built server, and fill it with runs and then finish them all or roll them back. So the room that's set aside for a run is only tested.
 
     stet prove --thorough && stet test --thorough --scripts
 
 ## Where things are
-- src/state.stet has what's saved. Its rules are there, in src/run_rules.stet and in src/runbook_rules.stet. src/access.stet says who may see and do what.
+- src/state.stet has what's saved. Its rules are there, in src/run_rules.stet and in src/runbook_rules.stet, and src/rollback_promises.stet proves what they come to for a rollback. src/access.stet says who may see and do what.
 - src/procedure.stet and src/problems.stet turn a draft into steps, and src/run.stet decides what's fresh and what can be recorded.
+- share/places.stet says where rollback steps go in a runbook, and src/rollback.stet plans and starts a rollback.
 - src/room.stet says how much room the server has, and how much a run may need.
 - src/routes.stet lists the files of queries and mutations, which the screens in site/src/ call. Both sides use share/.
 
@@ -81,12 +94,12 @@ For a hosting service, run `stet release --verify --target x86_64-linux-gnu` and
 The server's clock is trusted, so keep it right. If it's set back an hour, each check that was made before then counts for an hour too long, even one that had expired. Such a check is only stale while the clock says more than a minute before it was made. A warning that a step may have been carried out can then be missing too, if it rested on a check's expiry.
 
 ### Going back a release
-A release from before runs kept their offers and failures won't start once this one has saved a run, unless you let it drop those fields (`stet doc STORE-MIGRATIONS.back`).
+A release from before rollbacks won't start once this one has offered a step with a blank, or saved a rollback step or a point of no return. Go back with a backup (`stet doc STORE-MIGRATIONS.back`). Don't let it drop the new fields if any runbook has rollback steps, since it would take them for main steps.
 
 ### Room for runs
 Everything is kept in memory, and no run is deleted. STET_MEMORY, as in `2G`, is the limit, which is otherwise the container's or the machine's memory.
 
-A run that's under way has room set aside to complete each of its remaining steps once, with the longest values and note. A start is refused, saying so, if that and what's in use would come to over half of the memory limit, or a fifth of the disk's free space. With 600 MB, about 650 runs of 30 short steps can be under way at once, or about 50 of 100 very long ones. A run that has ended takes only what it used.
+A run that's under way has room set aside to complete each of its remaining steps once, with the longest values and note. That includes starting a rollback, and all of its rollback steps. A start is refused, saying so, if that and what's in use would come to over half of the memory limit, or a fifth of the disk's free space. With 600 MB, about 650 runs of 30 short steps can be under way at once, or about 50 of 100 very long ones. A run that has ended takes only what it used.
 
 **If starts are refused,** finish or abandon the runs that nobody needs, which frees what was set aside for them. If that isn't enough, raise STET_MEMORY or enlarge the disk, and restart.
 
