@@ -26,6 +26,7 @@ pub view RollbackDialog(run: ShownRun, on.close) {
   fn start(note: Note) { await Server.record.roll_back(@decision.seen, @answer, note) }
 
   <dialog.Dialog class="rollback-dialog" aria-label="Roll this run back?" on.close={on.close()}>
+    // allow(unchecked-edit): the fields start empty, and `decision` covers anyone else's change.
     <form on.submit={await start(form)}>
       <h2>"Roll this run back?"</h2>
       if run.offer is not none and not @is_hopeless {
