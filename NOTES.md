@@ -1,8 +1,7 @@
 # Notes
 
 ## Open questions
-- Should a main check that only rollback steps rely on be named as one that nothing relies on? It isn't, since something does. But a run goes on past it when it's stale, so a lead who wants a fresh backup before a main step has to tick it there.
-- Should a rollback be possible after a run has finished? It isn't, since a run that has ended never changes. So the last main step's rollback steps are only used if that step may have been carried out.
+- Which time is meant in the hour that repeats when the clocks go back? It's taken as the later of the two if that has begun, and otherwise the earlier. So a time isn't refused if either reading would be accepted, but the first 1:30 can't be given once the second has come.
 
 ## Rules that always hold
 ### Who may see and do what
@@ -29,12 +28,19 @@
 - Starting runs can't stop anyone from finishing one that's under way, or from starting or finishing its rollback. A start is refused for want of room instead, and nobody has a quota.
 - Every change to a run is in its log, under the name of whoever made it. Nobody can edit the log.
 
+### Steps' times
+- A *step's time* is the one that its holder gave when completing it, or else when it was first completed. Only a step that isn't a check, whether a main step or a rollback step, can be given one.
+- A given time is never in the future. Nor is it in an earlier minute than the time of the step completed before it, the run's start or, for a rollback step, the rollback's start.
+- Handovers, corrections, and failed or repeated checks don't move those limits. They hold for runs that an earlier release started too.
+- A given time is never changed.
+- Anyone who reads the log can tell a time that an operator gave from the time of recording. The log is in the order of recording, and a run ends when its last step is recorded.
+
 ### Rollbacks
 - A rollback *covers* every completed step, and the next one if the holder says that it may have been carried out.
 - A run is called rolled back only once all the rollback steps of the covered steps, and no others, have been completed. The latest covered step's list comes first, and each list is in its own order.
 - Once a rollback has started, no main step is completed, apart from repeating a check.
 - No rollback covers a point of no return.
-- A run has at most one rollback, which has at least one step and can't be called off.
+- A run has at most one rollback, which has at least one step and can't be called off. A finished run can't be rolled back.
 - A rollback needs a reason. If the next step has been offered, it also needs the holder's answer: "wasn't carried out" or "may have been". Everyone sees both, and the log keeps them.
 - The rules for blanks, checks, corrections, handovers and offers apply to rollback steps too.
 
@@ -61,11 +67,15 @@
 - A value is one line of up to 500 characters, with no control characters or direction marks. It goes into a command just as it was typed, with no quoting. The whole team can read it and the log keeps it, so it's no place for a password.
 - A value or a reason that has only invisible characters is empty.
 - A check is stale while the server's clock says more than a minute before it was recorded.
+- Giving a step's time is optional. It's a date and a time to the minute, in the time zone of the holder's screen, and each reader sees it in their own. Any seconds in a request are dropped.
+- A time that's refused says why. Nothing is then recorded, and what was typed stays.
+- A step's checks have to be fresh when it's recorded, whatever time is given for it. They aren't judged at the given time.
+- A run's list of steps shows the time of each completed step that isn't a check. If it was given, the step's log entry has it as "Done" and its own time as "Recorded", even in the same minute.
 - A handover takes effect at once, with nothing to accept, and sends no mail. It can only go to someone who can sign in, or to whoever picks the run up.
 - Only the holder is offered a command to copy, and only once the step's blanks are filled.
 - Anything between `{{` and `}}` is a blank, and has to match a value's name exactly. `{{{{` stands for a plain `{{`. No two values in a runbook have names that differ only in case.
 - Deleting or moving a check doesn't free the steps that ticked it. The draft can't be published until the lead has dealt with each.
-- A draft's screen and the review before publishing name each check that no later step relies on, unless it's the last main step or the last in a list of rollback steps. The draft can still be published, and such a check never holds up a run once it has passed.
+- A draft's screen and the review before publishing name each check that no later step relies on, unless it's the last main step or the last in a list of rollback steps. One that only rollback steps rely on isn't named. The draft can still be published, and such a check never holds up a run once it has passed.
 - A runbook has up to 100 steps, counting rollback steps, though the list of runbooks counts only the main ones. A step records up to 10 values, and a check is good for a minute to a week.
 - Rollback steps are numbered after the step that they undo, so step 5's are 5.1, 5.2 and so on. They move and are deleted with it, and can only be reordered within their list.
 - Stale or failed checks and empty blanks don't prevent a rollback from starting. The holder isn't asked about a step that hasn't been offered, and an answer about one is refused.
