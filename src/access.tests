@@ -12,9 +12,9 @@ import ./main { play }
 import ./people { invited }
 import ./procedure { draft_step }
 import ./rollback { roll_back, start_switchover }
-import ./run { backup }
+import ./run { answers, backup }
 import ./runbooks { published_example, retitle, seen_draft }
-import ./runs { seen_run, start_at }
+import ./runs { do_step, seen_run, start_at }
 import ./record
 
 // This fails if a user can see or change what's another's, or use what's only for staff. It finds
@@ -103,7 +103,9 @@ fn set_up_users(name: Str) -> Customer {
   roll_back(user, start_switchover(clerk, user, position: procedure.lag).1, none)
   runbook_id = published_example(clerk)
   clerk.send(Server.drafts.move_step(runbook_id, "lag", "promote"))
-  id = start_at(user, runbook_id, name, position: 2)
+  id = start_at(user, runbook_id, name, position: 0)
+  user.send(Server.record.complete(seen_run(user, id), 0, answers[0], "", Clock.now()))
+  do_step(user, id, backup)
   user.send(Server.record.fail_check(seen_run(user, id), 2, "Too far behind"))
   user.send(Server.record.set_value(seen_run(user, id), "Ticket", "OPS-1"))
   Customer {

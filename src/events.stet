@@ -12,6 +12,7 @@ pub data Report {
   command: Text,
   readings: List<Reading> = [],
   rollback_number: Text? = none,  // Only a rollback step has this.
+  done_at: Moment? = none,        // When the operator said that they did it, if they did say.
 }
 
 pub data ValueChange { name: Text, was: Text?, now: Text }

@@ -9,8 +9,9 @@ import ./rollback
 import ./run { Answer, Bookmark, Run, looks_empty }
 import ./run_rules
 import ./state { State }
+import ./step_time
 
-// `values` has a text for each of the step's fields.
+// `values` has a text for each of the step's fields. `done_at` is taken to the minute.
 export mutation complete(
   user: User,
   edit db: State,
@@ -19,20 +20,27 @@ export mutation complete(
   index: Int,
   values: List<Typed>,
   note: Note,
+  done_at: Moment? = none,
 ) {
   require user.id == tx.user_id
 
   var held = access.held_run(db, user, seen)
   is_repeat = index < held.position
   spec found = held
-  held.complete(index, values, user.id, tx.now)
+  given = done_at.map(it => it.round_down(1m))
+  held.complete(index, values, user.id, tx.now, given)
+  if given is some(at) {
+    entries = access.log(db, user, seen.value.id).map(((_, entry)) => copy entry)
+    step_time.check(at, held, index, entries, tx.now)
+  }
+
   proof run_rules.stays_fair(db.run(seen.value.id) else found, found, held, user.id, tx.now)
   readings = held.steps[index].fields.map(field => Reading {
     name: field.name,
     text: held.values.get(field.name),
   })
 
-  report = Report { ..report_on(held, index), readings }
+  report = Report { ..report_on(held, index), readings, done_at: given }
   event: Event = if is_repeat { :repeated(report) } else { :completed(report) }
   db.save_run(tx, seen, held, event, note)
 }

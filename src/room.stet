@@ -35,6 +35,9 @@ const max_note_bytes = max_note_chars * max_char_bytes
 const bytes_per_text = 64
 const bytes_per_entry = 1_000
 
+// A step's given time is kept in its outcome and in the log.
+const bytes_for_time = 2 * 16
+
 // A value is kept in the run and in the log, and again in the outcome of each step that uses it.
 const bytes_per_value = max_value_bytes + 4 * bytes_per_text
 
@@ -58,7 +61,7 @@ fn to_complete(step: Step) -> Size {
 
   // Starts that arrive together don't see each other's rows in `free`, so this counts those too.
   own_copy = step.title.size + pieces.sum(piece => bytes_per_text + size_of(piece))
-  entry + values + own_copy
+  entry + values + bytes_for_time + own_copy
 }
 
 fn size_of(piece: Piece) -> Size {

@@ -12,8 +12,15 @@ pub type Status = held(Text) | waiting | finished(Moment) | abandoned(Moment) | 
 
 pub type Value = Text where not it.is_blank()
 
-// `used` has what was in each of the step's blanks at the time.
-pub data Outcome { has_passed: Bool, by: Text, at: Moment, used: List<Value?> }
+// `at` is when it was recorded, and `used` has what was in each of the step's blanks then.
+// `done_at` is when the holder said that they did the step, if they did say.
+pub data Outcome {
+  has_passed: Bool,
+  by: Text,
+  at: Moment,
+  used: List<Value?>,
+  done_at: Moment? = none,
+}
 
 // Who was first free to carry a step out, when, and at which of the run's revisions. `shown` has
 // what was in each of its blanks then. An earlier release didn't save that, but had no rollbacks.
@@ -117,6 +124,12 @@ pub fn Run.has_reached(self, index: Int) -> Bool {
   @is_done(index) or index < (@rollback?.covered() else 0)
 }
 
+// The time that's shown for a completed step. A check has none, since it can be repeated.
+pub fn Run.done_at(self, index: Int) -> Moment? {
+  if @steps[index].is_check() { return none }
+  @outcomes.get(index).map(it => it.done_at else it.at)
+}
+
 pub fn Run.number(self, index: Int) -> Text { procedure.number(@steps, index) }
 
 // Such as "4 of 6", or in a rollback, "5.2 (2 of 3)".
@@ -190,7 +203,15 @@ fn Run.is_offering(self, now: Moment) -> Bool {
 // ## Recording
 
 // Completes the next step, or passes an earlier check again. `typed` has a text for each field.
-pub fn Run.complete(edit self, index: Int, typed: [Typed], by: Str, now: Moment) {
+// It's for step_time.stet to judge `done_at`.
+pub fn Run.complete(
+  edit self,
+  index: Int,
+  typed: [Typed],
+  by: Str,
+  now: Moment,
+  done_at: Moment? = none,
+) {
   claim succeeds
     == (run_rules.is_open(old self, index)
       and run_rules.is_ready(old self, index, now)
@@ -210,7 +231,7 @@ pub fn Run.complete(edit self, index: Int, typed: [Typed], by: Str, now: Moment)
   @check_open(index)
   step = copy @steps[index]
   @check_ready(step, now)
-  @outcomes[index] = Outcome { has_passed: true, by, at: now, used: @values_in(step) }
+  @outcomes[index] = Outcome { has_passed: true, by, at: now, used: @values_in(step), done_at }
   _ = @undermined.swap_remove(index)
   store_values(edit @values, step, typed)
   if index == @position { @move_on(now) }

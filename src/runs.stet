@@ -30,6 +30,7 @@ pub data ShownStep {
   is_done: Bool,
   is_reached: Bool,  // It's done, or a rollback covers it as if it were.
   stamp: Stamp?,
+  done_at: Moment?,  // Its time, if it's done and isn't a check.
   freshness: Freshness,
   is_still_needed: Bool,
   changes: List<ValueChange>,  // What has changed in it since, if a rollback covers it.
@@ -130,6 +131,7 @@ fn shown_step(db: State, saved: Run, index: Int, now: Moment) -> ShownStep {
     is_done: saved.is_done(index),
     is_reached: saved.has_reached(index),
     stamp: saved.outcomes.get(index).map(it => Stamp { by: account.name_of(db, it.by), at: it.at }),
+    done_at: saved.done_at(index),
     freshness: saved.freshness(index, now),
     is_still_needed: saved.ended_at() is none and saved.still_needs(index),
     changes: rollback.changes_since(saved, index),
