@@ -97,6 +97,7 @@ td small { display: block; font-weight: 400 }
 .values dd > :not(mark) { flex: none }
 .outline-steps { display: grid; gap: .5rem; margin: 0; padding: 0; list-style: none }
 .outline-steps li { display: flex; align-items: center; gap: .75rem }
+.outline-steps time { display: block; font-size: .85em }
 .outline-steps .badge { flex: none }
 .outline-steps .dropped .title { text-decoration: line-through }
 .outline-steps :is(.done, .dropped) { color: var(--muted-foreground) }
@@ -115,6 +116,7 @@ td small { display: block; font-weight: 400 }
 .log li { display: flex; gap: .75rem }
 .log li > div { display: flex; flex: 1; flex-wrap: wrap; gap: .25rem 1rem; justify-content: space-between; min-width: 0; padding-top: .2rem }
 .log :is(.note, .readings, details) { flex-basis: 100% }
+.log .times { display: flex; flex-wrap: wrap; gap: 0 1rem }
 .log .headline { font-weight: 500 }
 .log :is(time, summary, .readings) { color: var(--muted-foreground); font-size: .9em; font-weight: 400 }
 .log details, .log summary { min-height: 0; margin: 0; padding: 0; border: 0 }

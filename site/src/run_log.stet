@@ -13,7 +13,7 @@ pub view RunLog(lines: [Line]) {
           <span class="step-number"><KindIcon kind={line.kind}/></span>
           <div>
             <p class="headline">{line.headline}</p>
-            <time>{locale.date_time(line.at, time_style: :medium)}</time>
+            <Times recorded_at={line.at} done_at={line.report?.done_at}/>
             if not line.note.is_empty() { <p class="prose note">{line.note}</p> }
             if line.report is some(report) { <StepReport report={report}/> }
           </div>
@@ -21,6 +21,19 @@ pub view RunLog(lines: [Line]) {
       }
     </ol>
   </section>
+}
+
+view Times(recorded_at: Moment, done_at: Moment?) {
+  live recorded = locale.date_time(recorded_at, time_style: :medium)
+
+  <div class="times">
+    if done_at is some(given) {
+      <time>"Done {locale.date_time(given)}"</time>
+      <time>"Recorded {@recorded}"</time>
+    } else {
+      <time>{@recorded}</time>
+    }
+  </div>
 }
 
 view KindIcon(kind: Kind) {

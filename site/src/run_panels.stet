@@ -119,7 +119,10 @@ view OutlineRow(run: ShownRun, shown: ShownStep) {
         {shown.number}
       }
     </span>
-    <span class="title">{shown.step.title}</span>
+    <div>
+      <span class="title">{shown.step.title}</span>
+      if shown.done_at is some(at) { <time>{locale.date_time(at)}</time> }
+    </div>
     if @is_dropped {
       <span class="sr-only">"Dropped"</span>
     } else if shown.is_reached and not shown.is_done {
