@@ -80,6 +80,7 @@ td small { display: block; font-weight: 400 }
 .outcome { max-width: none; padding-top: 1.25rem; border-top: 1px solid var(--border) }
 .outcome footer { padding-top: 0; border: 0 }
 .value-fields { display: grid; grid-template-columns: repeat(auto-fit, minmax(11rem, 1fr)); gap: 1rem }
+.done-at input { max-width: 16rem }
 .verdict { display: grid; grid-template-columns: 1fr 1fr; gap: 1rem }
 .verdict label { padding: .75rem 1rem; border: 1px solid var(--input); border-radius: var(--radius); font-weight: 600; cursor: pointer }
 .verdict label:has(:checked) { border-color: var(--destructive); background: var(--destructive-soft) }

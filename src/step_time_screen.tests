@@ -1,9 +1,11 @@
 // A step's time, on the run's screen.
-import test_tabs { BrowserTab, css }
-import server/scenarios { kill, start }
+import test_tabs { BrowserTab, css, open_blank_tab }
+import server/scenarios { TestClient, kill, start, wait }
+import ./handover { hand_to_bo }
 import ./main { play }
-import ./run { lag, promote, repoint }
-import ./runs { do_step, team_at }
+import ./record { pass_check }
+import ./run { close, hosts, promote, repoint }
+import ./runs { start_at, team_at }
 import ./step_time { give, march, reopen, team_rolling_back, wait_until }
 
 with scenarios, test_tabs
@@ -49,5 +51,141 @@ test "a given time is marked as one even in the minute that it's recorded" {
     expect listed_times(tab).size == 4  // Step 6 only may have been done, so it has none.
     expect logged_times(tab)[..3]
       == ["Done Mar 1, 2027, 9:10 AM", "Recorded Mar 1, 2027, 9:10 AM", "Mar 1, 2027, 9:10 AM"]
+  })
+}
+
+// ## Typing a time
+
+const field = "When it was done"
+
+fn complete_with(tab: BrowserTab, typed: Str) {
+  tab.type(field, typed)
+  tab.click("Complete step")
+}
+
+fn open_in_zone(person: TestClient, id: Str, zone: Str) -> BrowserTab {
+  person.open_tab("/").close()  // This signs their browser in.
+  tab = open_blank_tab(person.name)
+  tab.set_time_zone(zone)
+  tab.visit("/runs/{id}")
+  tab
+}
+
+// A hidden tab draws nothing, which makes a long wait cheap.
+fn look_away_until(tab: BrowserTab, clock: Str) {
+  tab.hide()
+  wait_until(clock)
+  tab.show()
+}
+
+fn refusals(tab: BrowserTab) -> List<Text> { tab.texts(css(".done-at .field-error")) }
+
+test "a time that's refused says why and keeps what was typed, and the run ends when it's recorded" {
+  set_time_limit(3m)
+  play(() => {
+    team = team_at(promote)
+    wait_until("09:04")
+    tab = team.ann.open_tab("/runs/{team.id}")
+    tab.type("Timeline", "7")
+    complete_with(tab, "2027-03-01T09:01")
+    expect tab.is_visible("Step 5 of 6") and tab.value(field) == ""
+
+    look_away_until(tab, "09:20")
+    tab.type("What happened", "The pool was slow.")
+    for (typed, why) in [
+      ("2027-03-01T09:00", "That time is before step 4, Promote the replica, was done."),
+      ("2027-03-01T09:21", "That time is in the future."),
+    ] {
+      complete_with(tab, typed)
+      expect refusals(tab) == [Text(why)] and tab.count(css(".log .headline")) == 5
+      expect tab.value("What happened") == "The pool was slow." and tab.value(field) == typed
+    }
+
+    complete_with(tab, "2027-03-01T09:02")
+    expect tab.texts(css(".log .note")) == ["The pool was slow."]
+
+    look_away_until(tab, "09:30")
+    tab.click("Fill in Ticket")
+    tab.type("Value", "OPS-4")
+    tab.click("Save value")
+    complete_with(tab, "2027-03-01T09:02")
+    expect listed_times(tab) == ["9:00", "9:01", "9:02", "9:02"].map(it => "Mar 1, 2027, {it} AM")
+    tab.click("History")
+    expect tab.texts(css("tbody time")) == ["Mar 1, 2027, 9:30 AM"]
+  })
+}
+
+test "a step needs no time, and a check has no place for one" {
+  play(() => {
+    team = team_at(hosts)
+    tab = team.ann.open_tab("/runs/{team.id}")
+    expect tab.is_visible(field)
+    tab.type("Primary", "db-1")
+    tab.type("Replica", "db-2")
+    tab.click("Complete step")
+    expect tab.is_visible("Record check") and not tab.is_visible(field)
+    expect logged_times(tab) == ["Mar 1, 2027, 9:00 AM", "Mar 1, 2027, 9:00 AM"]
+  })
+}
+
+test "a rollback step takes a time too" {
+  play(() => {
+    team = team_rolling_back()
+    wait_until("09:15")
+    tab = team.ann.open_tab("/runs/{team.id}")
+    complete_with(tab, "2027-03-01T09:09")
+    expect refusals(tab) == ["That time is before the rollback started."]
+    complete_with(tab, "2027-03-01T09:10")
+    expect tab.texts(css(".rollback-outline time")) == ["Mar 1, 2027, 9:10 AM"]
+  })
+}
+
+test "a time has a date, and is typed and read in each screen's own zone" {
+  play(() => {
+    // Ann's clock says 23:50, and Bo's is two hours ahead of hers.
+    (anns_zone, bos_zone, in_utc) =
+      each(("UTC", "Africa/Cairo", "23:50"), ("Asia/Tokyo", "Pacific/Noumea", "14:50"))
+    team = team_at(hosts)
+    wait_until(in_utc)
+    id = start_at(team.ann, team.runbook_id, "", repoint)
+    wait(15m)
+    tab = open_in_zone(team.ann, id, anns_zone)
+    complete_with(tab, "2027-03-02T23:58")
+    expect refusals(tab) == ["That time is in the future."]
+    complete_with(tab, "2027-03-01T23:58")
+    expect listed_times(tab).last() == "Mar 1, 2027, 11:58 PM"
+
+    bos_tab = open_in_zone(team.bo, id, bos_zone)
+    expect listed_times(bos_tab).last() == "Mar 2, 2027, 1:58 AM"
+    expect logged_times(bos_tab)[..2]
+      == ["Done Mar 2, 2027, 1:58 AM", "Recorded Mar 2, 2027, 2:05 AM"]
+  })
+}
+
+test "a time that was typed outlasts a stale check and a reload" {
+  play(() => {
+    team = team_at(promote)
+    wait_until("09:04:50")
+    tab = team.ann.open_tab("/runs/{team.id}")
+    tab.type("Timeline", "7")
+    tab.type(field, "2027-03-01T09:01")
+    wait(5s)
+    if each(false, true) { tab.reload() }
+    wait(15s)
+    pass_check(tab, "Lag", "promoted")
+    tab.click("Complete step")
+    expect team.shown().steps[promote].done_at == march("09:01")
+  })
+}
+
+test "a time that was typed stays on its writer's screen after a handover" {
+  play(() => {
+    team = team_at(repoint)
+    tab = team.ann.open_tab("/runs/{team.id}")
+    tab.type(field, "2027-03-01T09:00")
+    hand_to_bo(team)
+    wait(2s)
+    expect tab.is_visible("When it was done: Mar 1, 2027, 9:00 AM")
+    expect team.bo.open_tab("/runs/{team.id}").value(field) == ""
   })
 }

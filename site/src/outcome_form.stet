@@ -1,6 +1,7 @@
 // The form in which a run's holder says what happened at a step.
 import calls { Seen }
 import icons { Icon }
+import locale
 import ../../share/recording { Note, Typed }
 import ../../src/procedure
 import ../../src/record
@@ -23,6 +24,7 @@ pub view OutcomeForm(
   live is_check = shown.step.good_for is not none
   var values: List<Text> = List.filled(shown.step.fields.size, "")
   var note = ""
+  var done_at: Moment? = none
 
   // A stale check can appear just as the operator presses a step's button. It starts with no
   // verdict, so that such a press can't pass it.
@@ -59,19 +61,19 @@ pub view OutcomeForm(
     @values = List.filled(shown.step.fields.size, "")
   }
 
-  fn save(passed: Bool?, answers: List<Answer>, remark: Note) {
+  fn save(passed: Bool?, answers: List<Answer>, remark: Note, done_at: Moment?) {
     index = shown.index
     if passed == false {
       await Server.record.fail_check(seen, index, remark)
     } else {
-      await Server.record.complete(seen, index, answers.map(it => copy it.text), remark)
+      await Server.record.complete(seen, index, answers.map(it => copy it.text), remark, done_at)
     }
 
     await on.recorded(index)
   }
 
   if run.standing is not :mine {
-    <Unrecorded fields={shown.step.fields} values={@values} note={@note}/>
+    <Unrecorded fields={shown.step.fields} values={@values} note={@note} done_at={@done_at}/>
     return
   }
 
@@ -123,6 +125,20 @@ pub view OutcomeForm(
         placeholder={if not @has_failed { "Anything that the next person should know" }}
       ></textarea>
     </label>
+    if not @is_check {
+      <div class="done-at">
+        <Field
+          label="When it was done"
+          type="datetime-local"
+          name="done_at"
+          value={edit @done_at}
+          aria-describedby="done-at-hint"
+        />
+        <small id="done-at-hint" class="muted">
+          "Leave this empty if it was just now. It can't be changed later."
+        </small>
+      </div>
+    }
     <footer>
       <button class="primary" disabled={@is_check and @has_passed is none}>
         <Icon name={icons.check}/>
@@ -133,11 +149,12 @@ pub view OutcomeForm(
 }
 
 // What someone had typed when the run left their hands.
-view Unrecorded(fields: [procedure.Field], values: [Text], note: Str) {
-  if note.is_blank() and values.all(it => it.is_blank()) { return }
+view Unrecorded(fields: [procedure.Field], values: [Text], note: Str, done_at: Moment?) {
+  if note.is_blank() and done_at is none and values.all(it => it.is_blank()) { return }
   <div class="stack briefing">
     <small class="muted">"You hadn't recorded this, so only you can see it."</small>
     for i, typed in values if not typed.is_blank() key i { <p>"{fields[i].name}: {typed}"</p> }
+    if done_at is some(at) { <p>"When it was done: {locale.date_time(at)}"</p> }
     <p class="prose">{note}</p>
   </div>
 }
