@@ -162,6 +162,37 @@ test "a time has a date, and is typed and read in each screen's own zone" {
   })
 }
 
+test "a time that comes twice as the clocks go back is the later one, once that has begun" {
+  play(() => {
+    // Sydney's clocks go back from 3:00 to 2:00 on April 4, which begins at this moment.
+    midnight = march("13:00") + 24h * 33
+    (recorded_after, typed, meant_after) = each(
+      (2h + 40m, "02:30", 2h + 30m),
+      (3h + 20m, "02:30", 2h + 30m),
+      (3h + 40m, "02:30", 3h + 30m),
+      (3h + 40m, "01:30", 1h + 30m),
+      (5h, "03:30", 4h + 30m),
+    )
+
+    wait(midnight - Clock.now())
+    team = team_at(repoint)
+    wait(recorded_after)
+    complete_with(open_in_zone(team.ann, team.id, "Australia/Sydney"), "2027-04-04T{typed}")
+    expect team.shown().steps[repoint].done_at == midnight + meant_after
+  })
+}
+
+test "a time that's only partly typed stops the form, and isn't taken for none" {
+  play(() => {
+    team = team_at(repoint)
+    tab = team.ann.open_tab("/runs/{team.id}")
+    tab.type(field, "2027-03-01T09:00")
+    tab.press_in(field, "backspace")
+    tab.click("Complete step")
+    expect refusals(tab) == ["Enter a date and a time."] and team.shown().position == repoint
+  })
+}
+
 test "a time that was typed outlasts a stale check and a reload" {
   play(() => {
     team = team_at(promote)

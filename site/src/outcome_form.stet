@@ -66,7 +66,8 @@ pub view OutcomeForm(
     if passed == false {
       await Server.record.fail_check(seen, index, remark)
     } else {
-      await Server.record.complete(seen, index, answers.map(it => copy it.text), remark, done_at)
+      given = done_at.map(it => latest_reading(it, run.now))
+      await Server.record.complete(seen, index, answers.map(it => copy it.text), remark, given)
     }
 
     await on.recorded(index)
@@ -146,6 +147,16 @@ pub view OutcomeForm(
       </button>
     </footer>
   </form>
+}
+
+// When the clocks go back, a time comes twice, and a field gives the first. That alone would have a
+// step in the second hour refused, or saved an hour early, so this takes the second once it has
+// come.
+fn latest_reading(first: Moment, now: Moment) -> Moment {
+  (some(offset), some(next_days)) =
+    (locale.utc_offset(first), locale.utc_offset(first + 24h)) else return first
+  second = first + (offset - next_days)
+  if first < second <= now and locale.utc_offset(second) == next_days { second } else { first }
 }
 
 // What someone had typed when the run left their hands.
