@@ -14,6 +14,7 @@ import ./run { Answer, Bookmark }
 import ./runbooks { seen_draft }
 import ./runs
 import ./runs { ShownRun }
+import ./step_time { march }
 
 // Each step records one value, which is named by the step's index. Here a rollback step comes
 // straight after the step that it `undoes`, so these aren't the server's indexes.
@@ -34,7 +35,7 @@ type Person = ann | bo
 data Offer { to: Person?, values: Map<Int, Text>, is_interrupted: Bool = false }
 
 type Request =
-  | complete(index: Int, text: Text)
+  | complete(index: Int, text: Text, given_minute: Int?)
   | fail_check(index: Int)
   | set_value(index: Int, text: Text)
   | hand_over(to: Person?)
@@ -52,6 +53,9 @@ data Model {
   passes: Map<Int, Pass> = Map(),
   changed_by: List<Person> = [:ann],
   offers: Map<Int, Offer> = Map(),
+  times: Map<Int, Int> = Map(),  // The minute that's each completed step's time.
+  given: List<Int> = [],         // The minutes that have been given, in order.
+  rolled_back_at: Int? = none,
 }
 
 fn Model.blanks(self, index: Int) -> List<Int> {
@@ -112,11 +116,19 @@ fn Model.look_at_next_step(edit self) {
   }
 }
 
+fn Model.may_give(self, index: Int, minute: Int) -> Bool {
+  not @is_check(index)
+    and 0 <= minute <= @minute
+    and minute >= (@done.last().map(it => @times[it]) else 0)
+    and minute >= (@rolled_back_at else 0)
+}
+
 fn Model.accepts(self, person: Person, request: Request) -> Bool {
   next = @to_do.first() else return false
   if @holder != person { return request is :take_over }
   match request {
-    :complete(index, text) => @is_open(index)
+    :complete(index, text, given) => @is_open(index)
+      and (given.map(it => @may_give(index, it)) else true)
       and @relied_on(index).all(check => @is_fresh(check))
       and @blanks(index).all(it => @values.has(it))
       and (text != "" or (@plans[index].can_wait and not @is_check(index)))
@@ -138,10 +150,14 @@ fn Model.apply(edit self, person: Person, request: Request) {
   @changed_by.push(person)
   if edit @offers.get(@to_do[0]) is some(offer) { offer.is_interrupted = true }
   match request {
-    :complete(index, text) => {
+    :complete(index, text, given) => {
       @passes[index] = Pass { minute: @minute, values: @values }
       if text != "" { @values[index] = text }
-      if index == @to_do[0] { @done.push(@to_do.remove(0)) }
+      if given is some(minute) { @given.push(minute) }
+      if index == @to_do[0] {
+        @done.push(@to_do.remove(0))
+        @times[index] = given else @minute
+      }
     }
     :fail_check(index) => {
       _ = @passes.swap_remove(index)
@@ -152,7 +168,10 @@ fn Model.apply(edit self, person: Person, request: Request) {
     :set_value(index, text) => @values[index] = text
     :hand_over(to) => @holder = to
     :take_over => @holder = person
-    :roll_back(answer) => (@covered, @to_do) = (some(@would_cover(answer)), @rollback_steps(answer))
+    :roll_back(answer) => {
+      (@covered, @to_do) = (some(@would_cover(answer)), @rollback_steps(answer))
+      @rolled_back_at = @minute
+    }
   }
 
   @look_at_next_step()
@@ -209,12 +228,14 @@ fn draw_request(edit rng: Rng, model: Model, may_roll_back: Bool) -> Request {
   }
 
   text: Text = ["", "red", "blue"][rng.below(3)]
+  has_time = rng.below(if model.is_check(index) { 20 } else { 2 }) == 0
+  given = if has_time { some(model.minute + 1 - rng.below(5)) } else { none }
   match rng.below(if may_roll_back { 14 } else { 12 }) {
     0 => :take_over
     1 => :hand_over(Person.all.get(rng.below(3)))
     2 => :fail_check(index)
     3..=5 => :set_value(index, text)
-    6..=11 => :complete(index, text)
+    6..=11 => :complete(index, text, given)
     else => :roll_back(Answer.all.get(rng.below(3)))
   }
 }
@@ -224,6 +245,8 @@ fn draw_request(edit rng: Rng, model: Model, may_roll_back: Bool) -> Request {
 fn with_blanks(indexes: [Int]) -> Text { indexes.map(index => `{{` + "v{index}" + `}}`).join(" ") }
 
 fn title(index: Int) -> Text { "Step {index}" }
+
+fn start_of(minute: Int) -> Moment { march("09:00") + 1m * minute }
 
 fn publish(lead: TestClient, plans: [Plan]) -> Text {
   id = write_draft(lead, List.filled_by(plans.size, index => {
@@ -258,8 +281,9 @@ fn send(
   indexes: [Int],
 ) {
   match request {
-    :complete(index, text) =>
-      client.send(Server.record.complete(seen, indexes.find(index) else never, [text], ""))
+    :complete(index, text, given) => client.send(
+      Server.record.complete(seen, indexes.find(index) else never, [text], "", given.map(start_of))
+    )
     :fail_check(index) =>
       client.send(Server.record.fail_check(seen, indexes.find(index) else never, "Bad"))
     :set_value(index, text) => client.send(Server.record.set_value(seen, "v{index}", text))
@@ -287,6 +311,8 @@ fn compare(client: TestClient, person: Person, id: Str, model: Model) {
     index = indexes[step.index]
     expect shown.values.get("v{index}") == model.values.get(index)
     expect step.is_done == model.done.has(index)
+    time = if model.is_check(index) { none } else { model.times.get(index) }
+    expect step.done_at?.round_down(1m) == time.map(start_of)
     expect (step.freshness is :fresh(_)) == model.is_fresh(index)
     expect step.is_still_needed == model.is_still_needed(index)
     expect Set.of(step.step.checks.map(it => indexes[it])) == Set.of(model.relied_on(index))
@@ -360,5 +386,6 @@ test "the server takes just the requests that a plain model does" (seed: u32) wi
     lines = bo.send(Server.log.of_run(id)).reversed()
     expect lines.map(line => Text(line.headline.cut(' ').0))
       == model.changed_by.map(it => Text(it.name))
+    expect lines.filter_map(line => line.report?.done_at) == model.given.map(start_of)
   })
 }
