@@ -78,6 +78,15 @@ pub fn log(db: State, user: User, id: Str) -> List<(Int, Entry)> {
     .filter_map(((key, stored)) => some((key.1, copy try open(user, stored))))
 }
 
+// The same without their revisions.
+pub fn entries(db: State, user: User, id: Str) -> List<Entry> {
+  claim result == db.history(id)
+
+  rows = db.log.all().under(id).values()
+  if rows.any(it => it.owner != state.whole_team) { panic("every entry belongs to the whole team") }
+  rows.filter_map(stored => copy open(user, stored))
+}
+
 pub fn holds(user: User, status: Status) -> Bool { status is :held(holder) and holder == user.id }
 
 // Returns the run if the user holds it, and their screen has shown every change to it. A handover

@@ -30,8 +30,7 @@ export mutation complete(
   given = done_at.map(it => it.round_down(1m))
   held.complete(index, values, user.id, tx.now, given)
   if given is some(at) {
-    entries = access.log(db, user, seen.value.id).map(((_, entry)) => copy entry)
-    step_time.check(at, held, index, entries, tx.now)
+    step_time.check(at, held, index, access.entries(db, user, seen.value.id), tx.now)
   }
 
   proof run_rules.stays_fair(db.run(seen.value.id) else found, found, held, user.id, tx.now)

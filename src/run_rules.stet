@@ -192,11 +192,11 @@ fn keeps_its_course(before: Run, after: Run) -> Bool {
     and (after.status is :rolled_back(_)) == (has_done_last and after.rollback is not none)
 }
 
-fn starts_rollback(before: Run, after: Run) -> Bool {
+pub fn starts_rollback(before: Run, after: Run) -> Bool {
   before.rollback is none and after.rollback is not none
 }
 
-fn has_moved_on(before: Run, after: Run) -> Bool {
+pub fn has_moved_on(before: Run, after: Run) -> Bool {
   after.position != before.position and not starts_rollback(before, after)
 }
 
@@ -390,7 +390,7 @@ fn is_done(run: Run, index: Int) -> Bool {
   index < run.position and not is_dropped
 }
 
-fn is_check(run: Run, index: Int) -> Bool {
+pub fn is_check(run: Run, index: Int) -> Bool {
   run.steps.get(index) is some(step) and step.good_for is not none
 }
 

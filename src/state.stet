@@ -16,6 +16,7 @@ import ./roles { Role }
 import ./run { Bookmark, Run }
 import ./run_rules
 import ./runbook_rules
+import ./time_rules
 
 // A form shows the message that follows each `where`.
 pub type UserName = Text
@@ -109,9 +110,21 @@ pub fn State.save_run(
 ) {
   proved require @run(seen.value.id) is some(saved)
     and run_rules.is_fair_edit(saved, changed, tx.user_id, tx.now)
+  proved require @run(seen.value.id) is some(saved)
+    and time_rules.is_fair_entry(event, saved, changed, @history(seen.value.id), tx.now)
   claim (old self).run(seen.value.id) is some(before)
     and @run(seen.value.id) is some(after)
     and run_rules.obeys_all(before, after, tx)
+  claim (old self).run(seen.value.id) is some(before)
+    and @run(seen.value.id) is some(after)
+    and time_rules.is_fair_entry(event, before, after, (old self).history(seen.value.id), tx.now)
+  claim @log.differs_only_at(old @log, (seen.value.id, seen.value.revision + 1))
+  claim (old @log).row((seen.value.id, seen.value.revision + 1)) is none
+  claim @log.row((seen.value.id, seen.value.revision + 1))?.read(private_rows.read_as(whole_team))
+      is some(logged)
+    and logged.by == tx.user_id
+    and logged.at == tx.now
+    and identical(logged.event, event)
   claim @runs.differs_only_at(old @runs, seen.value.id)
   claim @run(seen.value.id)?.revision == seen.value.revision + 1
 
@@ -124,6 +137,10 @@ pub fn State.save_run(
 
 pub spec fn State.run(self, id: Str) -> Run? {
   @runs.row(id)?.read(private_rows.read_as(whole_team))
+}
+
+pub spec fn State.history(self, id: Str) -> List<Entry> {
+  time_rules.history(self, id, private_rows.read_as(whole_team))
 }
 
 pub const database = saved_state.Database<State>.new()
@@ -204,5 +221,7 @@ pub State is saved_state.Stored {
 
     kept_entries = tx.keeps_rule("a log entry is for a change that's being made", is_log_true)
     proved require kept_entries
+
+    time_rules.keep(before, after, reader, edit tx)
   }
 }

@@ -2,8 +2,10 @@
 // would notice if a rule were weakened or removed.
 import sim
 import tasks
+import ./events { Report, Stop }
 import ./example
 import ./problems { spoiled }
+import ./rollback
 import ./run { Offer, Outcome, backup, close, hosts, lag, minute, promote, repoint, run_at }
 
 // Returns whether the rules let `user_id` make this edit to an empty State.
@@ -176,7 +178,24 @@ pub fn broken_in(saved: Run, user_id: Str, now: Moment, make_edit: fn(edit Run))
   edited.note_offer("ann", minute(0))  // as `add_run` does
   make_edit(edit edited)
   seen = Seen.of(Bookmark { id: "1", revision: 1 })
-  broken_by(saved, user_id, now, (db, tx) => db.save_run(tx, seen, edited, :started, note: ""))
+  event = event_for(saved, edited)
+  broken_by(saved, user_id, now, (db, tx) => db.save_run(tx, seen, edited, event, note: ""))
+}
+
+// The rules only look at which step an event completes, and whether it starts a rollback.
+fn event_for(saved: Run, edited: Run) -> Event {
+  index = saved.position
+  if saved.rollback is none and edited.rollback is not none {
+    :rollback_started(Stop { index, title: "", answer: none })
+  } else if edited.position != index {
+    :completed(report_of(index))
+  } else {
+    :started
+  }
+}
+
+pub fn report_of(index: Int, done_at: Moment? = none) -> Report {
+  Report { index, title: "", instruction: "", command: "", done_at }
 }
 
 // Saves a truly stamped outcome of Ann's, without asking whether the step could have one.
@@ -488,4 +507,87 @@ test "nothing is saved for a screen that's out of date, even if its mutation doe
   // Its place in the log is taken, so this one panics before the rules are reached.
   sim.allow_panics(1)
   expect tasks.isolated(() => broken_from_screen(0)) fails e and "{e}" == "the work panicked"
+}
+
+// ## Steps' times
+
+// Returns the rule that's broken if Ann saves this change at minute 4, after the `earlier` events,
+// each of which has the minute that it was recorded in.
+fn broken_by_logging(saved: Run, earlier: [(Event, Int)], edited: Run, event: Event) -> Text? {
+  var before = State {}, tx = saved_state.fake_tx("ann", minute(4), 0)
+  before.runs.put("1", Private(whole_team, Run { ..saved, revision: earlier.size }))
+  for i, (past, at) in earlier {
+    entry = Entry { by: "ann", at: minute(at) + 30s, event: past, note: "" }
+    before.log.put(("1", i + 1), Private(whole_team, entry))
+  }
+
+  var after = copy before
+  after.save_run(tx, Seen.of(Bookmark { id: "1", revision: earlier.size }), edited, event, note: "")
+  saved_state.run_rules(before, after, edit tx)
+  tx.broken_rule.map(rule => "{rule.text()}")
+}
+
+fn with_next_step_done(take run: Run, given: Moment?) -> Run {
+  index = run.position
+  force_step(edit run, minute(4))
+  run.outcomes[index].done_at = given
+  run
+}
+
+fn broken_by_giving(position: Int, earlier: [(Event, Int)], given: Moment) -> Text? {
+  edited = with_next_step_done(run_at(position), given)
+  broken_by_logging(run_at(position), earlier, edited, :completed(report_of(position, given)))
+}
+
+test "a given time is neither in the future nor too early, and isn't for a check" {
+  rule: Text = "a given time is neither in the future nor too early"
+  stop = Stop { index: promote, title: "", answer: none }
+  cases: List<(List<(Event, Int)>, Int)> = [
+    ([], 0),
+    ([(:completed(report_of(lag)), 1), (:repeated(report_of(lag)), 3), (:handed_over(none), 3)], 1),
+    ([(:completed(report_of(hosts)), 0), (:completed(report_of(lag, minute(2))), 3)], 2),
+    ([(:completed(report_of(lag)), 1), (:rollback_started(stop), 3)], 3),
+  ]
+
+  (earlier, first) = cases[each(0..4)]
+  for given in [minute(first), minute(4)] {
+    expect broken_by_giving(promote, earlier, given) is none
+    expect broken_by_giving(lag, earlier, given) == rule
+  }
+
+  for given in [minute(first) - 1ms, minute(4) + 1ms] {
+    expect broken_by_giving(promote, earlier, given) == rule
+  }
+}
+
+test "the log has each step, its given time and a rollback's start" {
+  rule: Text = "the log has each step, its given time and a rollback's start"
+  (saved, given) = (run_at(promote), minute(1))
+  (plain, timed) = (with_next_step_done(saved, none), with_next_step_done(saved, given))
+  var repeated = copy saved
+  repeated.complete(lag, ["1s"], "ann", minute(4), given)
+
+  expect broken_by_logging(saved, [], timed, :completed(report_of(promote, given))) is none
+  expect broken_by_logging(saved, [], timed, :completed(report_of(promote))) == rule
+  expect broken_by_logging(saved, [], plain, :completed(report_of(promote, given))) == rule
+  expect broken_by_logging(saved, [], plain, :completed(report_of(lag))) == rule
+  expect broken_by_logging(saved, [], plain, :repeated(report_of(promote))) == rule
+  expect broken_by_logging(saved, [], saved, :completed(report_of(promote))) == rule
+  expect broken_by_logging(saved, [], saved, :repeated(report_of(lag, given))) == rule
+  expect broken_by_logging(saved, [], repeated, :repeated(report_of(lag))) == rule
+
+  var rolling_back = run_at(repoint)
+  rollback.start(edit rolling_back, none)
+  started = Event.rollback_started(Stop { index: repoint, title: "", answer: none })
+  expect broken_by_logging(run_at(repoint), [], rolling_back, started) is none
+  expect broken_by_logging(run_at(repoint), [], rolling_back, :abandoned) == rule
+  expect broken_by_logging(saved, [], saved, started) == rule
+}
+
+test "a given time isn't changed, taken away or added afterwards" {
+  saved = with_next_step_done(run_at(promote), minute(1))
+  (index, given) = each((promote, some(minute(2))), (promote, none), (hosts, some(minute(0))))
+  now = saved.outcomes[index].at  // At any later time, its stamp would give the edit away too.
+  expect broken_in(saved, "ann", now, it => { it.outcomes[index].done_at = given })
+    == "no step is undone, or recorded out of turn"
 }

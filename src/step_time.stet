@@ -5,9 +5,14 @@
 import calls
 import ./events { Entry }
 import ./run { Run }
+import ./time_rules
 
 // `given` is the start of a minute, and `entries` is the run's log so far, oldest first.
 pub fn check(given: Moment, run: Run, index: Int, entries: [Entry], now: Moment) {
+  claim if 0 <= index < run.steps.size and given == given.round_down(1m) {
+    succeeds == time_rules.may_give(given, run, index, entries, now)
+  }
+
   if run.steps[index].is_check() {
     fail refusal("A check counts from when it's recorded, so it can't be given a time.")
   }
