@@ -36,6 +36,14 @@ async function runToEnd(admin, runbook_id) {
   assert.equal((await admin.call("log/of_run", { id })).length, 101);
 }
 
+// A step that's given a time reads its run's whole log.
+async function giveEveryTime(admin) {
+  const runbook_id = await admin.publish(largest({ good_for: null }));
+  const id = await admin.call("runs/start", { runbook_id, version: 1, label: "" });
+  await record(admin, id, { value: "値".repeat(500), note: "記".repeat(2000) });
+  assert.equal((await admin.call("log/of_run", { id })).filter((line) => line.report?.done_at).length, 100);
+}
+
 // Here all but the first step are its rollback steps.
 async function rollBackToEnd(admin) {
   const [first, ...rollback] = largest();
@@ -50,6 +58,7 @@ async function rollBackToEnd(admin) {
 
 await withServer({}, async (_, admin) => {
   await runToEnd(admin, await admin.publish(largest()));
+  await giveEveryTime(admin);
   await rollBackToEnd(admin);
   await admin.publish(largest(filledWith("\x1b"))); // JSON takes six bytes for each of these.
 

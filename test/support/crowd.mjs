@@ -22,12 +22,14 @@ export async function startUntilRefused(person, runbook_id, most) {
   return { ids };
 }
 
-// Completes the run's next `count` steps, or else all that are left.
+// Completes the run's next `count` steps, or else all that are left. Each that can have a time
+// is given one, which takes the most room.
 export async function record(person, id, { value, note, count = Infinity }) {
   const { bookmark: seen, position, course, steps } = await person.call("runs/show", { id });
   for (const index of course.filter((index) => index >= position).slice(0, count)) {
     const { step } = steps[index];
-    await person.call("record/complete", { seen, index, values: step.fields.map(() => value), note });
+    const done_at = step.good_for ? null : new Date().toISOString();
+    await person.call("record/complete", { seen, index, values: step.fields.map(() => value), note, done_at });
     seen.revision++;
   }
 }
