@@ -9,32 +9,26 @@ import ./run_rules { has_moved_on, is_check, starts_rollback }
 import ./state { State }
 
 pub fn keep(before: State, after: State, reader: Reader, edit tx: Tx) {
-  are_told = all_edits(before, after, reader, (_, was, edited, event) => tells(event, was, edited))
+  are_told = after.runs.all_changes(before.runs, (id, old_row, new_row) => {
+    (some(was), some(edited)) = (old_row?.read(reader), new_row?.read(reader)) else return true
+    after.log.get((id, edited.revision))?.read(reader) is some(entry)
+      and tells(entry.event, was, edited)
+  })
+
   kept_told =
     tx.keeps_rule("the log has each step, its given time and a rollback's start", are_told)
   proved require kept_told
 
-  are_possible = all_edits(before, after, reader, (id, was, _, event) => {
-    given = given_in(event) else return true
-    may_give(given, was, was.position, history(before, id, reader), tx.now)
+  // A pass over a large run is slow, so this starts from the log, and only reads a run for a time.
+  are_possible = after.log.all_changes(before.log, ((id, _), _, new_row) => {
+    entry = new_row?.read(reader) else return true
+    given = given_in(entry.event) else return true
+    before.runs.get(id)?.read(reader) is some(was)
+      and may_give(given, was, was.position, history(before, id, reader), tx.now)
   })
 
   kept_times = tx.keeps_rule("a given time is neither in the future nor too early", are_possible)
   proved require kept_times
-}
-
-// Tests each run that has been edited, by its id, as it was and has become, and with its new event.
-fn all_edits(
-  before: State,
-  after: State,
-  reader: Reader,
-  is_allowed: fn(Text, Run, Run, Event) -> Bool,
-) -> Bool {
-  after.runs.all_changes(before.runs, (id, old_row, new_row) => {
-    (some(was), some(edited)) = (old_row?.read(reader), new_row?.read(reader)) else return true
-    after.log.get((id, edited.revision))?.read(reader) is some(entry)
-      and is_allowed(id, was, edited, entry.event)
-  })
 }
 
 // What a mutation has to show of the event that it logs.
