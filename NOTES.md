@@ -68,6 +68,7 @@
 - A value or a reason that has only invisible characters is empty.
 - A check is stale while the server's clock says more than a minute before it was recorded.
 - Giving a step's time is optional. It's a date and a time to the minute, in the time zone of the holder's screen, and each reader sees it in their own. Any seconds in a request are dropped.
+- A time that the clocks skipped is read as if they hadn't changed yet, so 2:30 becomes 3:30. One that's only partly typed stops the form.
 - A time that's refused says why. Nothing is then recorded, and what was typed stays.
 - A step's checks have to be fresh when it's recorded, whatever time is given for it. They aren't judged at the given time.
 - A run's list of steps shows the time of each completed step that isn't a check. If it was given, the step's log entry has it as "Done" and its own time as "Recorded", even in the same minute.

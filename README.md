@@ -6,6 +6,8 @@ A **lead** writes steps with blanks such as `{{Backup ID}}`, says how many minut
 
 A lead can give a step **rollback steps**, or mark it as a **point of no return**. If a run goes wrong, its holder chooses "Roll back…", and is taken through the rollback steps of what has been done, latest first, with the same blanks and checks.
 
+An operator who records a step late can say **when it was done**, unless it's a check. The list of steps then has that time, and the log has both it and the time of recording.
+
 ## Starting it
     ADMIN_EMAIL=you@example.com ADMIN_PASSWORD=a-long-password stet run --watch
 
@@ -23,8 +25,13 @@ Open http://127.0.0.1:8081 and sign in. Under Runbooks, "Start from an example" 
 - No value is erased, or set before its step is completed or covered by a rollback. A check's values change only as that check passes.
 - Only its holder records steps and values in a run, hands it over, rolls it back or ends it. Anyone else has to take it over first. A run that has ended never changes.
 - A run isn't changed from a screen that has missed a change to it, such as a handover there and back.
-- A step is stamped with the server's time and the person who recorded it, and a run's end with the server's time.
+- A step is stamped with the server's time and the person who recorded it, whatever time is given for it, and a run's end with the server's time.
 - Every change to a run has a log entry with its maker's name and its time. There are no other entries, and none is edited or removed.
+
+**Steps' times**
+- A time is only given to a step that isn't a check, as it's completed, and is never changed.
+- A given time is never in the future. Nor is it in an earlier minute than the run's start, or than what the log has for the step completed before it or for the rollback's start. No other entry moves those limits.
+- The log has an entry for each step's first completion and for a rollback's start, and no other entry passes for one. A step's entry has the same given time as the run, or none, apart from its time of recording.
 
 **Rollbacks**
 - A run is called rolled back only once all the rollback steps of the covered steps, and no others, have been completed. The latest covered step's list comes first, and each list is in the draft's order.
@@ -47,6 +54,7 @@ A server that refused everything would keep those rules. So these are proved too
 - `access.held_run` accepts just the holder, from a screen that's up to date.
 - `Run.complete` accepts a step just when it's next or may be repeated, its checks are fresh, its blanks are filled, and each value that can't wait has been typed in. A check is fresh for all of its minutes, unless it or a check behind it fails, a value in it changes or the clock is set back.
 - After `Run.complete` or `Run.set_value`, the run has each value that was typed.
+- `step_time.check` accepts just the times that are within those limits, for a step that isn't a check.
 - `Run.fail_check` accepts a failure of any check that's next or may be repeated, and that check then stops counting, as do those that rely on it.
 - `rollback.start` accepts just a run's first rollback, with the answer that's needed, if it has a step and covers no point of no return. No check or blank can stop it.
 - `Run.is_in_doubt`, which turns on the warning that a step may have been carried out, is true just when the step has been offered, the run hasn't ended, and it has changed since or the step is no longer ready.
@@ -57,17 +65,19 @@ A server that refused everything would keep those rules. So these are proved too
 - That the screen shows the warning when `Run.is_in_doubt` says to is only tested.
 - That a draft keeps its rollback steps in order, and with their step, is only tested. It's checked on every publication, and one that's out of order would be stopped by a panic.
 - It's only tested that a rollback needs a reason, that its preview is right, that the screen shows which values have changed, and that a check or a rollback step can't be made a point of no return.
+- It's only tested that the time that's saved is the one that was typed, to the minute and in the screen's time zone, that a refusal says why and keeps what was typed, and that the list of steps and the log show the right times with the right words.
+- The limits for a run that an earlier release started come from the log that it wrote. A scene can't run that release, so this was only tried by hand.
 - They take a typed value to be what `value_of` makes of it. Trimming it, and telling that it's empty, are only tested.
-- It's only tested that no two of a step's values share a name, that a log entry describes its change, that a step relies on no more checks than it should, that the checks which nothing relies on are named, and that a sound draft can be published.
+- It's only tested that no two of a step's values share a name, that the rest of a log entry describes its change, that a step relies on no more checks than it should, that the checks which nothing relies on are named, and that a sound draft can be published.
 - A request says which revision its screen showed. That the page sends the right one is only tested. The server can't put another in its place with `Seen.of`, though code that set out to could decode one from text.
 - They're about changes. Rows that another release saved, or that an upgrade converts, aren't checked when the server starts.
 - A run that was saved before runs kept their offers and failures gets those from its log (src/recall.stet), which is only tested.
-- They trust an operator's word that a check has just been made, Stet's store, the server's clock, and what signing in says about a caller and their role.
+- They trust an operator's word that a check has just been made and for when a step was done, Stet's store, the server's clock, and what signing in says about a caller and their role.
 
 ## What's only checked or tested
 That only a lead sets someone else's name is checked on every change, and isn't proved.
 
-Everything else is only tested, including the whole page, signing in, and who may invite people or give out roles. src/model.tests compares the server with a plain model, on generated runbooks and requests, including rollbacks. Other tests cover races between people, late and lost requests, restarts, a countdown with no network, a screen that's left and opened again, and whether an operator can learn anything about a draft. Scripts take the largest allowed runbook through the built server, and fill it with runs and then finish them all or roll them back. So the room that's set aside for a run is only tested.
+Everything else is only tested, including the whole page, signing in, and who may invite people or give out roles. src/model.tests compares the server with a plain model, on generated runbooks and requests, including rollbacks and given times. Other tests cover races between people, late and lost requests, restarts, a countdown with no network, a screen that's left and opened again, and whether an operator can learn anything about a draft. Scripts take the largest allowed runbook through the built server, and fill it with runs and then finish them all or roll them back. So the room that's set aside for a run is only tested.
 
     stet prove --thorough && stet test --thorough --scripts
 
@@ -75,6 +85,7 @@ Everything else is only tested, including the whole page, signing in, and who ma
 - src/state.stet has what's saved. Its rules are there, in src/run_rules.stet and in src/runbook_rules.stet, and src/rollback_promises.stet proves what they come to for a rollback. src/access.stet says who may see and do what.
 - src/procedure.stet and src/problems.stet turn a draft into steps, and src/run.stet decides what's fresh and what can be recorded.
 - share/places.stet says where rollback steps go in a runbook, and src/rollback.stet plans and starts a rollback.
+- src/step_time.stet says which times a step may be given. The store's rules for those are in src/time_rules.stet, and src/time_promises.stet proves what they come to.
 - src/room.stet says how much room the server has, and how much a run may need.
 - src/routes.stet lists the files of queries and mutations, which the screens in site/src/ call. Both sides use share/.
 
@@ -91,9 +102,11 @@ For a hosting service, run `stet release --verify --target x86_64-linux-gnu` and
 - SMTP is the mail relay's HOST:PORT, and SMTP_LOGIN is user:password@HOST if it needs a login. MAIL_FROM is the sender's address, and SITE_URL is where a mail's links lead.
 
 ### The clock
-The server's clock is trusted, so keep it right. If it's set back an hour, each check that was made before then counts for an hour too long, even one that had expired. Such a check is only stale while the clock says more than a minute before it was made. A warning that a step may have been carried out can then be missing too, if it rested on a check's expiry.
+The server's clock is trusted, so keep it right. If it's set back an hour, each check that was made before then counts for an hour too long, even one that had expired. Such a check is only stale while the clock says more than a minute before it was made. A warning that a step may have been carried out can then be missing too, if it rested on a check's expiry. And no time can be given for a step until the clock has caught up with its limits, though it can still be completed without one.
 
 ### Going back a release
+A release from before steps could be given a time won't start once one has been. Letting it drop the new fields would lose the given times.
+
 A release from before rollbacks won't start once this one has offered a step with a blank, or saved a rollback step or a point of no return. Go back with a backup (`stet doc STORE-MIGRATIONS.back`). Don't let it drop the new fields if any runbook has rollback steps, since it would take them for main steps.
 
 ### Room for runs
