@@ -4,7 +4,7 @@ Runbooks that carry recorded values into later instructions, and send the operat
 
 A **lead** writes steps with blanks such as `{{Backup ID}}`, says how many minutes each check stays good, and publishes a version. An **operator** starts a run, sees one filled-in instruction at a time, and types in what happened. A **colleague** who is handed the run, or takes it over, sees its position, its values, the checks to repeat and the whole log. Everyone is warned if the next step may already have been carried out.
 
-A lead can give a step **rollback steps**, or mark it as a **point of no return**. If a run goes wrong, its holder chooses "Roll back…", and is taken through the rollback steps of what has been done, latest first, with the same blanks and checks.
+A lead can give a step **rollback steps**, or mark it as a **point of no return**. If a run goes wrong, its holder chooses "Roll back…", and is taken through the rollback steps of what has been done, latest first, with the same blanks and checks. A rollback *covers* every completed step, and the next one if the holder answers that it may have been carried out.
 
 An operator who records a step late can say **when it was done**, unless it's a check. The list of steps then has that time, and the log has both it and the time of recording.
 
@@ -17,9 +17,9 @@ Open http://127.0.0.1:8081 and sign in. Under Runbooks, "Start from an example" 
 `stet prove` shows that no mutation can break these, even one that's added later. The server also checks them on every change.
 
 **Runs**
-- A step isn't completed while one of its blanks is empty, or a check that it relies on has expired, has failed or was made with other values than the run has now.
-- When a check fails, no check that relies on it counts until it has been passed again itself.
-- When a step that isn't a check is first ready, the run notes who made it so and when, and keeps that until the step is completed or a rollback starts.
+- A step isn't completed while one of its blanks is empty, or a check that it relies on has expired, has failed or was made with other values than the run has now. That's judged when the step is recorded, and not at a time that's given for it.
+- When a check fails, each check that relies on it has to be passed again too.
+- A step that isn't a check is *offered* once it's next, with its checks fresh and its blanks filled. The run notes to whom and when it was first offered, and keeps that until the step is completed or a rollback starts.
 - A run starts empty, with the steps of the published version that it names, and keeps them, its label and its starting time. A retired runbook isn't started, and no run is deleted.
 - Apart from starting a rollback, a run moves on one step at a time, only as that step passes, and never goes back. With no rollback, it finishes with its last main step. Only a check can fail or be repeated, and it's only repeated while a remaining step relies on it.
 - No value is erased, or set before its step is completed or covered by a rollback. A check's values change only as that check passes.
@@ -29,18 +29,19 @@ Open http://127.0.0.1:8081 and sign in. Under Runbooks, "Start from an example" 
 - Every change to a run has a log entry with its maker's name and its time. There are no other entries, and none is edited or removed.
 
 **Steps' times**
-- A time is only given to a step that isn't a check, as it's completed, and is never changed.
-- A given time is never in the future. Nor is it in an earlier minute than the run's start, or than what the log has for the step completed before it or for the rollback's start. No other entry moves those limits.
-- The log has an entry for each step's first completion and for a rollback's start, and no other entry passes for one. A step's entry has the same given time as the run, or none, apart from its time of recording.
+- Only a step that isn't a check can be given a time, and only as it's completed. That time never changes.
+- A given time is never in the future. Nor is it in an earlier minute than the run's start, the time of the step completed before it, or the start of its rollback. Handovers, corrections, and failed or repeated checks don't move those limits.
+- After a run's start, the log says that a step was completed or a rollback started just when that happened. A step's entry keeps its given time, if it has one, as well as when it was recorded.
 
 **Rollbacks**
 - A run is called rolled back only once all the rollback steps of the covered steps, and no others, have been completed. The latest covered step's list comes first, and each list is in the draft's order.
 - Once a rollback has started, no main step is completed, apart from repeating a check.
 - No rollback covers a point of no return.
-- A rollback has at least one step, and has the holder's answer just if the next step had been offered. It's never called off, changed or started again.
+- A rollback has an answer about the next step if that had been offered, and otherwise has none.
+- A rollback has at least one step. It's never called off, changed or started again.
 
 **Runbooks**
-- Only a lead or an admin changes a draft or a runbook, and each draft is marked for leads.
+- Only a lead or an admin changes a draft or a runbook. Each draft is saved as private to them.
 - A published step has its draft's instruction, command and minutes, undoes the same step, and is a point of no return just if its draft is. Its blanks include every one in that instruction and command. Its checks include every one that the lead ticked, those whose values it uses, and the checks behind those.
 - A published step records every value that its draft does. One can be left for later just if the lead allowed that and the step isn't a check.
 - Every blank is filled by an earlier step, a step relies only on earlier checks, and no two steps record a value with the same name.
@@ -48,20 +49,22 @@ Open http://127.0.0.1:8081 and sign in. Under Runbooks, "Start from an example" 
 - A published version is only replaced by one with a higher number.
 
 **People**
-- Nobody is given a name that someone else has. That case, spaces and invisible characters are ignored in this is only tested. Look-alike letters aren't caught, so "ann" with a Cyrillic а passes for a new name.
+- Nobody is given a name that someone else has. Ignoring case, spaces and invisible characters is only tested. Names that merely look alike aren't caught, so "ann" with a Cyrillic а passes for a new name.
 
 A server that refused everything would keep those rules. So these are proved too, though it's only tested that the right code calls them:
 - `access.held_run` accepts just the holder, from a screen that's up to date.
 - `Run.complete` accepts a step just when it's next or may be repeated, its checks are fresh, its blanks are filled, and each value that can't wait has been typed in. A check is fresh for all of its minutes, unless it or a check behind it fails, a value in it changes or the clock is set back.
 - After `Run.complete` or `Run.set_value`, the run has each value that was typed.
-- `step_time.check` accepts just the times that are within those limits, for a step that isn't a check.
+- `step_time.check` accepts just the times that are within the limits under "Steps' times", for a step that isn't a check.
 - `Run.fail_check` accepts a failure of any check that's next or may be repeated, and that check then stops counting, as do those that rely on it.
 - `rollback.start` accepts just a run's first rollback, with the answer that's needed, if it has a step and covers no point of no return. No check or blank can stop it.
 - `Run.is_in_doubt`, which turns on the warning that a step may have been carried out, is true just when the step has been offered, the run hasn't ended, and it has changed since or the step is no longer ready.
-- `access.open` gives a row that's marked for leads to a lead or an admin, and to nobody else.
+- `access.open` lets a lead or an admin read a draft, and refuses anyone else.
 
 ### Where the proofs stop
 - They take a text's blanks to be those that `blanks.parse` finds. Finding them, and filling them in, are only tested.
+- It's only tested that what's saved is what the holder chose: a check's pass or failure, the answer that decides what a rollback covers, and the colleague who is handed the run.
+- It's only tested that a run's starting time is the true one, and that its log begins with its start.
 - That the screen shows the warning when `Run.is_in_doubt` says to is only tested.
 - That a draft keeps its rollback steps in order, and with their step, is only tested. It's checked on every publication, and one that's out of order would be stopped by a panic.
 - It's only tested that a rollback needs a reason, that its preview is right, that the screen shows which values have changed, and that a check or a rollback step can't be made a point of no return.
@@ -72,7 +75,7 @@ A server that refused everything would keep those rules. So these are proved too
 - A request says which revision its screen showed. That the page sends the right one is only tested. The server can't put another in its place with `Seen.of`, though code that set out to could decode one from text.
 - They're about changes. Rows that another release saved, or that an upgrade converts, aren't checked when the server starts.
 - A run that was saved before runs kept their offers and failures gets those from its log (src/recall.stet), which is only tested.
-- They trust an operator's word that a check has just been made and for when a step was done, Stet's store, the server's clock, and what signing in says about a caller and their role.
+- They take an operator's word for when a step was done, and that a check has just been made. They also trust Stet's store, the server's clock, and what signing in says about a caller and their role.
 
 ## What's only checked or tested
 That only a lead sets someone else's name is checked on every change, and isn't proved.
