@@ -43,3 +43,46 @@ These look deliberate, but could hurt someone.
 - **Should look-alike names be refused?** Beside "ann", a lead can invite "аnn" with a Cyrillic а, and the full-width "Ａｎｎ".
 - **Should values be quoted in commands?** A value with spaces, `$` or `&` is copied into the command as it is.
 - **Should a blank be allowed straight after a brace?** `cp f.{{{Suffix}},bak}` and `up{{{Labels}}}` can't be published, and there's no escape for one brace.
+
+## 2027-01-08, of edd7717
+I looked where the review above didn't, using the built server, by requests and in Chromium. The code hasn't changed since, so its bugs and questions still stand.
+- **Writing:** two leads editing, publishing and discarding at once, a step deleted under its editor, dragging between lists, the picker for blanks, odd minutes and names, the review before publishing, and 1,500 random requests on drafts.
+- **People:** disabling and demoting someone whose screen is open, signing in again as oneself or another, two admins disabling each other, invitations, changed admin settings, and a mail relay that's down across a restart.
+- **Runs:** the dialogs while things change under them, a whole rollback, eight tabs, a minute's outage, odd addresses for the history, and a phone's width.
+- **Saved data:** runs under way from three earlier releases (a443b37, 4116160 and 3a52c61), and going back to each, which went as README.md says. Also two servers on one folder, and a journal that's damaged, missing or cut short. Each of those is refused, except one cut short after a kill, which the store takes for a crash and warns of.
+- **Size:** 500 runbooks, 650 runs under way, 5,000 past ones, a log of 2,000 entries, and 100 checks that each rely on all before them. The slowest screen was that last one's draft, at 7 seconds.
+
+I found no way round a stale check, an empty blank or a handover, and no panic. I didn't try backups or the Docker image.
+
+### Bugs
+**1. Once a run has changed hands, a reload silently loses what was typed, even if the run has come back.** Unlike the first two bugs above, this needs no stale check.
+- Input: in the example, Ann types Timeline "7" and a note for step 4. Bo takes the run over and hands it back, and her fields show both texts again. She reloads, or goes to History and presses Back.
+- Right: the texts are still there, or at least quoted, as they are if the run never left her. NOTES.md says "What was typed but not recorded stays on its writer's screen after a handover".
+- Seen: both fields are empty, with no notice. If she adds to the note first, that's quoted, but the Timeline isn't. The text also goes with no notice if she reloads while Bo holds the run, or after handing it over herself.
+
+**2. A run's last step says that a value "Can be filled in later", when it never can.**
+- Input: a lead publishes a runbook whose last step, File the report, records "Report link" with Can wait ticked. Ann leaves it empty, as its field invites her to, and completes the step.
+- Right: she can fill it in later, or else isn't told that she can. NOTES.md says "A lead can let a value be left for later, unless a check records it".
+- Seen: the run finishes at once. The log says "left for later", the value is "Empty" with no button, and a request to set it gets "This run has ended".
+
+**3. Picking a value can still spoil a command.**
+- Input: a step's command is `grep -F '{' {{Ticket}}`. The lead selects "Ticket", types "Pri", and presses Enter to pick Primary.
+- Right: `grep -F '{' {{Primary}}`, as in a command with no lone brace.
+- Seen: `grep -F '{' {{Primary}}}}`. It's published with no problem named, and the operator is offered `grep -F '{' db-1}}` to copy.
+
+**4. The known values and the log show two spaces in a value as one.**
+- Input: in the example, Ann records the Backup ID `Jan  8.dump`, with two spaces. She also corrects Ticket from `Jan  8` to `Jan 8`.
+- Right: each is shown as it was recorded, since that's what goes into commands, and a colleague who takes over reads it there.
+- Seen: both places show "Jan 8.dump", and the log says "ann changed Ticket from “Jan 8” to “Jan 8”".
+
+**5. Someone can be given a name that can't be seen.**
+- Input: a lead invites someone whose name is just a soft hyphen, U+00AD, and they take Ann's run over.
+- Right: it's refused as blank, as U+200B is. The log has to say who did what.
+- Seen: the run's screen says " holds this run" and " took the run over from ann".
+
+### For the owner to decide
+- **Should disabling an admin end the invitations that they sent?** An admin invited a second address as an admin, and was then disabled. The link still worked, and gave a full admin's account. It lasts a week, and People doesn't say who sent it.
+- **Should a lead be able to enable an operator whom an admin disabled?** They can. NOTES.md only says that a lead disables operators.
+- **Should a correction reach the checks that depend on it through an ordinary step?** Step 2 takes a snapshot of `{{Host}}` and records Snap, check 3 verifies `{{Snap}}`, and step 4 wipes `{{Host}}`, relying on that check. With Host then corrected from a to b, the check stayed fresh and `wipe b` was accepted, though b has no snapshot. Only a rollback says that an earlier step was done with another value.
+- **Should the holder be warned before finishing a run with empty values?** One that was left for later, and that no step uses, stays empty for good.
+- **Should values' names that differ only in spaces or invisible characters be refused?** A draft with "Old host" twice, once with a no-break space, has no problem named. Names that differ only in case are refused.
