@@ -2,6 +2,7 @@
 // model goes by what the lead meant, and shares no code with the server.
 import calls { Seen }
 import random { Rng }
+import test_tabs { BrowserTab, css }
 import server/scenarios { TestClient, kill, start, wait }
 import ../share/writing { DraftField, DraftStep, Minutes, StepDetails }
 import ./drafts { write_draft }
@@ -181,23 +182,30 @@ fn Model.apply(edit self, person: Person, request: Request) {
 
 const main_count = 6
 
-fn draw_plans(edit rng: Rng) -> List<Plan> {
+// There are about `steps_per_check` other steps for each check.
+fn draw_plans(edit rng: Rng, steps_per_check: Int = 1) -> List<Plan> {
   var plans = List<Plan>()
   for _ in 0..main_count {
     main = plans.size
-    plans.push(draw_plan(edit rng, plans, undoes: none))
+    plans.push(draw_plan(edit rng, plans, undoes: none, steps_per_check))
     if plans[main].good_for is not none { continue }
     plans[main].is_point_of_no_return = rng.below(8) == 0
     if plans.any(it => it.is_point_of_no_return) { continue }
-    for _ in 0..rng.below(4) { plans.push(draw_plan(edit rng, plans, undoes: main)) }
+    for _ in 0..rng.below(4) {
+      plans.push(draw_plan(edit rng, plans, undoes: main, steps_per_check))
+    }
   }
 
   plans
 }
 
-fn draw_plan(edit rng: Rng, plans: [Plan], undoes: Int?) -> Plan {
+fn draw_plan(edit rng: Rng, plans: [Plan], undoes: Int?, steps_per_check: Int) -> Plan {
   var plan = Plan {
-    good_for: if rng.below(2) == 0 { none } else { Minutes.of(1 + rng.below(3)) },
+    good_for: if rng.below(steps_per_check + 1) < steps_per_check {
+      none
+    } else {
+      Minutes.of(1 + rng.below(3))
+    },
     can_wait: rng.below(2) == 0,
     in_instruction: [],
     in_command: [],
@@ -387,5 +395,76 @@ test "the server takes just the requests that a plain model does" (seed: u32) wi
     expect lines.map(line => Text(line.headline.cut(' ').0))
       == model.changed_by.map(it => Text(it.name))
     expect lines.filter_map(line => line.report?.done_at) == model.given.map(start_of)
+  })
+}
+
+// ## What the screen says of the step that it shows
+
+fn Model.number(self, index: Int) -> Text {
+  undoes = @plans[index].undoes
+  place = (@list_of(undoes).find(index) else never) + 1
+  if undoes is some(main) { "{@number(main)}.{place}" } else { "{place}" }
+}
+
+// A rollback step tells of every change to the step that it undoes. Any step tells of the others
+// that were done with another text for a value that it uses.
+fn Model.warnings(self, shown: Int) -> List<Text> {
+  var warnings = List<Text>()
+  for other in 0..@plans.size {
+    (is_undone, is_done) = (@plans[shown].undoes == other, @done.has(other))
+    if @is_check(other) or not (is_undone or is_done) { continue }
+    then = if is_done { @passes[other].values } else { @offers[other].values }
+    for value in @blanks(other) {
+      if then[value] == @values[value] or not (is_undone or @blanks(shown).has(value)) { continue }
+      subject = if is_undone { title(other) } else { "Step {@number(other)}, {title(other)}," }
+      how = if is_done { "done" } else { "first offered" }
+      warnings.push(
+        "{subject} was {how} with {then[value]} as v{value}, which is now {@values[value]}."
+      )
+    }
+  }
+
+  warnings
+}
+
+fn compare_screen(tab: BrowserTab, model: Model) {
+  if model.to_do.is_empty() { return }
+  shown = tab.texts(css(".step-card h2"))[0].strip_prefix("Step ")?.to_int() else never
+  expect tab.texts(css(".changed-value")).sorted() == model.warnings(shown).sorted()
+}
+
+// Ann keeps this run, and no time passes, so it gets further than the one above.
+fn watch_a_run(edit rng: Rng, ann: TestClient, bo: TestClient) {
+  var model = Model { plans: draw_plans(edit rng, steps_per_check: 3), to_do: [] }
+  model.to_do = model.list_of(none)
+  model.look_at_next_step()
+  id = ann.send(Server.runs.start(publish(bo, model.plans), Seen.of(1), ""))
+  indexes = model_indexes(ann.send(Server.runs.show(id)))
+  tab = [ann, bo][rng.below(2)].open_tab("/runs/{id}")
+  patience = 3 + rng.below(main_count)
+  for _ in 0..160 {
+    request: Request = if rng.below(4) == 0 {
+      :set_value(rng.below(model.plans.size), ["red", "blue"][rng.below(2)])
+    } else {
+      draw_request(edit rng, model, may_roll_back: model.done.size >= patience)
+    }
+
+    if request is :hand_over(_) or not model.accepts(:ann, request) { continue }
+    send(ann, Seen.of(Bookmark { id, revision: model.changed_by.size }), request, [], indexes)
+    model.apply(:ann, request)
+    tab.reload()
+    compare_screen(tab, model)
+  }
+
+  tab.close()
+}
+
+test "the screen says just what a plain model does of each step" (seed: u32)
+    with scenarios, test_tabs {
+  set_time_limit(5m)
+  play(() => {
+    var rng = random.new(seed)
+    ((ann, _), (bo, _)) = (invited("ann"), invited("bo", :lead))
+    for _ in 0..3 { watch_a_run(edit rng, ann, bo) }
   })
 }
