@@ -17,6 +17,7 @@
 - A pass from before the failure of a check that it relies on, directly or through others, never counts again. The check is stale until it's passed again itself.
 - No step is completed while one of its blanks is empty.
 - A step that may have been carried out is never offered again without a warning.
+- No step is shown with a corrected value without naming the completed steps, other than checks, that were done with another.
 - Steps are completed in order, and no completion is taken back. None is skipped, except that a rollback drops the remaining main steps.
 - Only a check can be repeated, and only while a remaining step relies on it. Those are the main steps until a rollback starts, and then that rollback's steps.
 - A check's minutes count from when the server recorded it, and nobody can give it another time. That it was made just then is the operator's word, and the server's clock is trusted.
@@ -54,6 +55,7 @@
 - A check that's good for 10 minutes is stale at exactly 10 minutes.
 - A check also stops counting if a repeat of it fails, or if a value in its instruction or command changes. If the value is changed back, the check counts again for its remaining minutes.
 - A check that only expires, and is repeated with the same values, leaves the checks that rely on it as they are.
+- A step that uses a value warns everyone of each completed step, other than a check, whose instruction or command had another text for it. That includes checks and rollback steps, and values that a repeated check has changed. The warning names that step, the value and both texts, once. It goes if the value is changed back, blocks nothing, and makes no check stale.
 - A step that isn't a check is *offered* once it's next, with its checks fresh and its blanks filled, whether or not its holder is looking. If anything else is then recorded, including a handover, or one of its checks goes stale, everyone who opens the run is warned that it may already have been carried out.
 - That warning says to whom and when the step was first offered. It shows while a check is repeated too, stays until the step is completed, a rollback starts or the run ends, and blocks nothing.
 - "It passed" has to be chosen again if it isn't recorded within the check's minutes. Any verdict does if the run changes, or another step is shown meanwhile.

@@ -90,9 +90,9 @@ fn Model.rollback_steps(self, answer: Answer?) -> List<Int> {
   @would_cover(answer).reversed().flat_map(main => @list_of(main))
 }
 
-// Each blank of a covered step whose value has changed, with the old one.
+// Each blank of a completed or covered step whose value has changed, with the old one.
 fn Model.changes(self, index: Int) -> Set<(Text, Text?)> {
-  if not (@covered else []).has(index) or @is_check(index) { return Set() }
+  if not (@done + (@covered else [])).has(index) or @is_check(index) { return Set() }
   then = if @done.has(index) { @passes[index].values } else { @offers[index].values }
   changed = @blanks(index).filter(it => then.get(it) != @values.get(it))
   Set.of(changed.map(it => (Text("v{it}"), copy then.get(it))))
@@ -324,8 +324,7 @@ fn compare(client: TestClient, person: Person, id: Str, model: Model) {
     expect (step.freshness is :fresh(_)) == model.is_fresh(index)
     expect step.is_still_needed == model.is_still_needed(index)
     expect Set.of(step.step.checks.map(it => indexes[it])) == Set.of(model.relied_on(index))
-    expect model.is_check(index)
-      or Set.of(step.changes.map(it => (copy it.name, copy it.was))) == model.changes(index)
+    expect Set.of(step.changes.map(it => (copy it.name, copy it.was))) == model.changes(index)
   }
 
   for answer in [none, some(Answer.not_carried_out), some(Answer.may_have_been)] {

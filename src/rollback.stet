@@ -1,6 +1,5 @@
 // Starting a run's rollback, and what its screen says. run.stet takes its steps like any others.
 import calls
-import ./events { ValueChange }
 import ./run { Answer, Rollback, Run }
 import ./run_rules
 
@@ -68,18 +67,3 @@ fn refusal(run: Run, rollback: Rollback) -> Text? {
 }
 
 fn named(run: Run, index: Int) -> Text { "Step {index + 1}, {run.steps[index].title}," }
-
-// The values in a covered step's instruction and command that have changed since it was completed,
-// or else since it was first offered.
-pub fn changes_since(run: Run, main: Int) -> List<ValueChange> {
-  rollback = run.rollback else return []
-  if main >= rollback.covered() { return [] }
-  used = if main < rollback.stopped_at { run.outcomes[main].used } else { rollback.shown }
-  var changes = List<ValueChange>()
-  for i, name in run.steps[main].blanks {
-    now = run.values[name]
-    if used[i] != now { changes.push(ValueChange { name, was: used[i], now }) }
-  }
-
-  changes
-}

@@ -33,7 +33,7 @@ pub data ShownStep {
   done_at: Moment?,  // Its time, if it's done and isn't a check.
   freshness: Freshness,
   is_still_needed: Bool,
-  changes: List<ValueChange>,  // What has changed in it since, if a rollback covers it.
+  changes: List<ValueChange>,  // What has changed in it since, if it's reached and isn't a check.
 }
 
 // Who the next step was first offered to, by name, and when. If it's in doubt, everyone is warned.
@@ -134,8 +134,31 @@ fn shown_step(db: State, saved: Run, index: Int, now: Moment) -> ShownStep {
     done_at: saved.done_at(index),
     freshness: saved.freshness(index, now),
     is_still_needed: saved.ended_at() is none and saved.still_needs(index),
-    changes: rollback.changes_since(saved, index),
+    changes: changes_since(saved, index),
   }
+}
+
+// The values in a step's instruction and command that have changed since it was completed. For one
+// that a rollback only covers, that's since it was first offered.
+fn changes_since(saved: Run, index: Int) -> List<ValueChange> {
+  // No change to what a completed step was done with goes untold.
+  claim if saved.is_done(index) and not saved.steps[index].is_check() {
+    every i, name in saved.steps[index].blanks {
+      spec (was, now) = (saved.outcomes[index].used[i], saved.values[name])
+      was == now or result.has(ValueChange { name, was, now })
+    }
+  }
+
+  step = saved.steps[index]
+  if step.is_check() or not saved.has_reached(index) { return [] }
+  used = if saved.is_done(index) { saved.outcomes[index].used } else { saved.rollback?.shown else never }
+  var changes = List<ValueChange>()
+  for i, name in step.blanks {
+    now = saved.values[name]
+    if used[i] != now { changes.push(ValueChange { name, was: used[i], now }) }
+  }
+
+  changes
 }
 
 pub fn standing(db: State, user: User, status: Status) -> Standing {

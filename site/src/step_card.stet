@@ -4,6 +4,8 @@ import icons { Icon }
 import locale
 import extra/code_view
 import ../../share/blanks
+import ../../src/events { ValueChange }
+import ../../src/procedure { Step }
 import ../../src/run { Bookmark }
 import ../../src/runs { ShownOffer, ShownRun, ShownStep }
 import ./freshness { FreshnessBadge, stale_checks }
@@ -108,6 +110,7 @@ view StepCard(
     </div>
     <h2 tabindex="-1" autofocus={run.standing is :mine and not is_hidden}>{@step.title}</h2>
     if @step.undoes is some(main) { <Undoes main={run.steps[main]}/> }
+    <DoneWithOtherValues run={run} step={@step}/>
     <p class="prose instruction"><Filled pieces={@step.instruction} values={run.values}/></p>
 
     if not @step.command.is_empty() {
@@ -144,13 +147,26 @@ view Undoes(main: ShownStep) {
 
   <p class="muted">"Undoes step {main.number}, {main.step.title}"</p>
   for change in main.changes key change.name {
-    <p class="alert warning changed-value">
-      <span>
-        "{main.step.title} {@how} with " <mark class="value">{change.was else ""}</mark>
-        " as {change.name}, which is now " <mark class="value">{change.now}</mark> "."
-      </span>
-    </p>
+    <ChangedValue what="{main.step.title} {@how}" change={change}/>
   }
+}
+
+// This leaves out the step that `step` undoes, since `Undoes` has all of that one's changes.
+view DoneWithOtherValues(run: ShownRun, step: Step) {
+  for other in run.steps if other.is_done and step.undoes != other.index {
+    for change in other.changes if step.blanks.has(change.name) key change.name {
+      <ChangedValue what="Step {other.number}, {other.step.title}, was done" change={change}/>
+    }
+  }
+}
+
+view ChangedValue(what: Str, change: ValueChange) {
+  <p class="alert warning changed-value">
+    <span>
+      "{what} with " <mark class="value">{change.was else ""}</mark>
+      " as {change.name}, which is now " <mark class="value">{change.now}</mark> "."
+    </span>
+  </p>
 }
 
 // A command could do harm if it had a gap in it, or if someone who is only watching ran it too.
