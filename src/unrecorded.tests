@@ -1,4 +1,6 @@
 // What's typed for a step that isn't a check, until its writer records it.
+import calls { Seen }
+import random
 import test_tabs { BrowserTab, css }
 import server/scenarios { wait }
 import ./account { sign_in_by_form }
@@ -6,7 +8,7 @@ import ./handover
 import ./main { play }
 import ./record { pass_check }
 import ./rollback { roll_back }
-import ./run { lag, promote }
+import ./run { answers, lag, promote }
 import ./runs { Team, do_step, seen_run, team_at }
 import ./step_time { march }
 
@@ -112,5 +114,111 @@ test "what was typed can be read once a rollback has started" {
     expect tab.is_visible("Undoes step 4, Promote the replica") and is_quoted(tab)
     tab.reload()
     expect is_quoted(tab)
+  })
+}
+
+// ## Whatever happens
+
+type Event =
+  | write
+  | record
+  | dismiss
+  | reload
+  | back
+  | link
+  | check_fails
+  | check_passes
+  | changes_hands
+  | bo_records
+  | rolls_back
+  | is_abandoned
+
+// Makes the event happen in the run, unless the server refuses it or it's only in Ann's tab.
+fn happen_elsewhere(team: Team, event: Event) {
+  shown = team.shown()
+  (seen, is_anns) = (Seen.of(shown.bookmark), shown.standing is :mine)
+  (holder, other) = if is_anns { (team.ann, team.bo) } else { (team.bo, team.ann) }
+  next = shown.steps.get(shown.position) else return
+  match event {
+    :check_fails =>
+      holder.send(Server.record.fail_check(seen, next.step.checks.last() else lag, "Bad"))
+    :check_passes => {
+      index = next.step.checks.first_where(it => shown.steps[it].freshness is not :fresh(_))
+        else next.index
+      if shown.steps[index].step.is_check() {
+        holder.send(Server.record.complete(seen, index, answers.get(index) else [], ""))
+      }
+    }
+    :changes_hands => other.send(Server.handover.take_over(seen, "My turn"))
+    :bo_records =>
+      team.bo.send(Server.record.complete(seen, next.index, answers.get(next.index) else [], ""))
+    :rolls_back => roll_back(holder, team.id, shown.offer.map(_ => :may_have_been))
+    :is_abandoned => holder.send(Server.record.abandon(seen, "Not needed"))
+    else => {}
+  }
+}
+
+// How many times a text is in the step's fields or elsewhere on the screen, apart from the log and
+// the known values, which have what was recorded.
+fn times_shown(tab: BrowserTab, text: Str) -> Int {
+  recorded = tab.texts(css(".log, .values, .instruction")).join(" ")
+  tab.screen().split_text(text).size - recorded.split_text(text).size
+}
+
+// Gives `draw` the turn's number. After each event, Ann's tab has to show each text just once if
+// she has neither recorded nor dismissed it, and otherwise not at all.
+fn follow(team: Team, turns: Int, draw: fn(Int) -> Event) {
+  tab = team.ann.open_tab("/runs/{team.id}")
+  var written = List<Text>(), kept = Map<Int, List<Text>>()
+  for turn in 0..turns {
+    (event, position) = (draw(turn), team.shown().position)
+    has_form = tab.is_visible("Complete step")
+    match event {
+      :write if has_form => {
+        names = fields[..2].filter(it => tab.is_visible(it))
+        kept[position] = names.map(name => Text("{name}-{turn}."))
+        for i, name in names { tab.type(name, kept[position][i]) }
+        written.extend(kept[position])
+      }
+      :record if has_form => {
+        tab.click("Complete step")
+        if team.shown().position != position { _ = kept.swap_remove(position) }
+      }
+      :dismiss => if kept.keys().filter(it => it != position or not has_form).min() is some(index) {
+        tab.click("Dismiss what you typed for step {team.shown().steps[index].number}")
+        _ = kept.swap_remove(index)
+      }
+      :reload => tab.reload()
+      :back => {
+        tab.click("History")
+        tab.back()
+      }
+      :link => {
+        tab.click("Runs")
+        tab.visit("/runs/{team.id}")
+      }
+      else => happen_elsewhere(team, event) catch _ {}
+    }
+
+    wait(1500ms)
+    for text in written {
+      expect times_shown(tab, text) == kept.values().count(texts => texts.has(text))
+    }
+  }
+
+  bos = team.bo.open_tab("/runs/{team.id}")
+  for texts in kept.values() { expect texts.all(text => times_shown(bos, text) == 0) }
+}
+
+test "whatever happens, a text is shown once until it's recorded or dismissed" (seed: u32) {
+  set_time_limit(5m)
+  play(() => {
+    var rng = random.new(seed)
+    events = Event.all.filter(it => it is not :is_abandoned) + [:write, :write, :check_passes]
+    follow(team_at(promote), 24, turn => match turn {
+      0 => :write
+      20 => :is_abandoned
+      else => events[rng.below(events.size)]
+    })
   })
 }
