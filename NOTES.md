@@ -9,6 +9,7 @@
 - An **operator** reads every published runbook and every run, starts runs, and takes them over.
 - A **lead** also writes, publishes and retires runbooks, and invites and disables operators. Only leads and admins see a draft.
 - An **admin** also gives out roles, and can demote or disable any other admin.
+- Unrecorded text is never shown to anyone but its writer.
 - Nobody is given a name that someone else has, ignoring case, spaces and invisible characters. Invited and disabled people count.
 
 ### Runs
@@ -60,7 +61,9 @@
 - That warning says to whom and when the step was first offered. It shows while a check is repeated too, stays until the step is completed, a rollback starts or the run ends, and blocks nothing.
 - "It passed" has to be chosen again if it isn't recorded within the check's minutes. Any verdict does if the run changes, or another step is shown meanwhile.
 - The values typed for a check are cleared if a value in its instruction or command changes, or if the run is lost and regained. After Back or a reload, what was typed for a check is only quoted.
-- What was typed but not recorded stays on its writer's screen after a handover, and isn't passed on.
+- What was typed for a check but not recorded stays on its writer's screen after a handover, and isn't passed on.
+- What's typed for a step that isn't a check stays in its writer's tab until they record it or discard it, across a reload or Back, whatever has happened to the run. It's in the step's fields while they can record it, and is otherwise quoted under the step that's shown. Their other tabs on that browser quote it too.
+- Signing out erases what was typed from the device, and so may the end of a session. Closing the tab may lose it.
 - If another screen changes a run, or a new version is published, the next press that would record a step or start that runbook is stopped once.
 - A step that uses a value from a check relies on that check, whether or not the lead ticked it.
 - A check's values change only by repeating the check. The holder can correct any other value, but can't erase it.

@@ -88,6 +88,12 @@ td small { display: block; font-weight: 400 }
 .ending { padding: 2rem; align-items: center; justify-items: center; text-align: center; --gap: .5rem }
 .ending svg { width: 2.5rem; height: 2.5rem }
 
+/* What was typed for a step and hasn't been recorded. Stet draws each .draft. */
+.unrecorded { --gap: .5rem }
+.unrecorded:empty { display: none }
+.draft { display: grid; gap: .5rem; justify-items: start; margin: 0; padding-inline-start: .75rem; border-inline-start: 3px solid var(--primary) }
+.draft dl { margin: 0 }
+
 /* A run's checks, values and steps */
 .checks .list > li { flex-wrap: nowrap; gap: .5rem }
 .checks .list > li > div { flex: 1; min-width: 0 }

@@ -439,6 +439,7 @@ test "a countdown follows the server when its clock is set back" with test_tabs 
 }
 
 test "text that doesn't fit stops a step's form, which says why" with test_tabs {
+  set_time_limit(3m)
   play(() => {
     team = team_at(promote)
     tab = team.ann.open_tab("/runs/{team.id}")

@@ -216,7 +216,7 @@ test "a time that was typed stays on its writer's screen after a handover" {
     tab.type(field, "2027-03-01T09:00")
     hand_to_bo(team)
     wait(2s)
-    expect tab.is_visible("When it was done: Mar 1, 2027, 9:00 AM")
+    expect tab.texts(css(".unrecorded :is(dt, dd)")) == [Text(field), "2027-03-01T09:00"]
     expect team.bo.open_tab("/runs/{team.id}").value(field) == ""
   })
 }

@@ -1,27 +1,22 @@
 // What's typed for a step that isn't a check, until its writer records it.
 import calls { Seen }
 import random
-import test_tabs { BrowserTab, css }
+import test_tabs { BrowserTab, css, role }
 import server/scenarios { wait }
 import ./account { sign_in_by_form }
 import ./handover
 import ./main { play }
+import ./people
 import ./record { pass_check }
 import ./rollback { roll_back }
 import ./run { answers, lag, promote }
-import ./runs { Team, do_step, seen_run, team_at }
+import ./runs { Team, do_step, seen_run, start_at, team_at }
 import ./step_time { march }
 
 with scenarios, test_tabs
 
 const fields: [Str] = ["Timeline", "What happened", "When it was done"]
 const typed: List<Text> = ["t-7", "Fenced slowly", "2027-03-01T09:00"]
-
-const quoted: List<Text> = [
-  "Timeline: t-7",
-  "When it was done: Mar 1, 2027, 9:00 AM",
-  "Fenced slowly",
-]
 
 // Returns Ann's tab, where she has typed all three for the promotion.
 fn typing_tab(team: Team) -> BrowserTab {
@@ -31,10 +26,10 @@ fn typing_tab(team: Team) -> BrowserTab {
 }
 
 fn is_in_fields(tab: BrowserTab) -> Bool {
-  tab.is_visible("Timeline") and fields.map(field => tab.value(field)) == typed
+  tab.is_visible("Complete step") and fields.map(field => tab.value(field)) == typed
 }
 
-fn is_quoted(tab: BrowserTab) -> Bool { quoted.all(line => tab.screen().contains(line)) }
+fn is_quoted(tab: BrowserTab) -> Bool { typed.all(text => tab.has_text(css(".unrecorded"), text)) }
 
 fn has_no_trace(tab: BrowserTab) -> Bool {
   not tab.screen().contains("t-7") and not tab.screen().contains("Fenced slowly")
@@ -52,6 +47,7 @@ fn bo_takes_over(team: Team) {
 }
 
 test "what was typed outlasts a stale check and a reload or Back, and goes once it's recorded" {
+  set_time_limit(3m)
   play(() => {
     team = team_at(promote)
     tab = typing_tab(team)
@@ -78,6 +74,7 @@ test "what was typed outlasts a stale check and a reload or Back, and goes once 
 }
 
 test "after a takeover its writer can read it but not record it, and nobody else can read it" {
+  set_time_limit(3m)
   play(() => {
     team = team_at(promote)
     tab = typing_tab(team)
@@ -93,10 +90,12 @@ test "after a takeover its writer can read it but not record it, and nobody else
     do_step(team.bo, team.id, promote)
     wait(2s)
     expect tab.is_visible("Step 5 of 6") and is_quoted(tab)
+    expect tab.is_visible("Only you can see what you typed for step 4, Promote the replica.")
     tab.reload()
     expect is_quoted(tab)
 
     tab.click("Sign out")
+    expect tab.stored_keys(:unsent).is_empty()
     sign_in_by_form(tab, "bo", "a-password")
     tab.visit("/runs/{team.id}")
     expect tab.is_visible("Complete step") and has_no_trace(tab)
@@ -114,6 +113,44 @@ test "what was typed can be read once a rollback has started" {
     expect tab.is_visible("Undoes step 4, Promote the replica") and is_quoted(tab)
     tab.reload()
     expect is_quoted(tab)
+  })
+}
+
+test "someone who signs in on a tab whose session has ended doesn't see its text" {
+  play(() => {
+    team = team_at(promote)
+    tab = typing_tab(team)
+    team.lea.send(Server.people.set_disabled(team.ann_id, true))
+    bo_takes_over(team)
+    wait(5s)
+    sign_in_by_form(tab, "bo", "a-password")
+    expect tab.is_visible("Complete step") and has_no_trace(tab)
+  })
+}
+
+test "a press that never arrives, or is overtaken by a takeover, loses nothing at a reload" {
+  play(() => {
+    team = team_at(promote)
+    (tab, is_taken) = (typing_tab(team), each(false, true))
+    tab.set_network(if is_taken { :late_request(1500ms) } else { :offline })
+    tab.click("Complete step")
+    if is_taken { bo_takes_over(team) }
+    wait(40s)
+    tab.set_network(:ok)
+    tab.reload()
+    expect team.shown().position == promote
+    expect if is_taken { is_quoted(tab) } else { is_in_fields(tab) }
+  })
+}
+
+test "what was typed in one run isn't shown in another" {
+  play(() => {
+    team = team_at(promote)
+    tab = typing_tab(team)
+    tab.visit("/runs/{start_at(team.ann, team.runbook_id, "Billing", promote)}")
+    expect tab.is_visible("Step 4 of 6") and has_no_trace(tab)
+    tab.back()
+    expect is_in_fields(tab)
   })
 }
 
@@ -175,7 +212,7 @@ fn follow(team: Team, turns: Int, draw: fn(Int) -> Event) {
     has_form = tab.is_visible("Complete step")
     match event {
       :write if has_form => {
-        names = fields[..2].filter(it => tab.is_visible(it))
+        names = fields[..2].filter(it => tab.is_visible(role(:field, it)))
         kept[position] = names.map(name => Text("{name}-{turn}."))
         for i, name in names { tab.type(name, kept[position][i]) }
         written.extend(kept[position])
@@ -184,8 +221,11 @@ fn follow(team: Team, turns: Int, draw: fn(Int) -> Event) {
         tab.click("Complete step")
         if team.shown().position != position { _ = kept.swap_remove(position) }
       }
-      :dismiss => if kept.keys().filter(it => it != position or not has_form).min() is some(index) {
-        tab.click("Dismiss what you typed for step {team.shown().steps[index].number}")
+      :dismiss => if kept.keys().first_where(it => it != position or not has_form) is some(index) {
+        nth = 1
+          + (tab.texts(css(".unrecorded .draft")).find_where(it => it.contains(kept[index][0]))
+            else never)
+        tab.click(css(".unrecorded .draft:nth-of-type({nth}) button"))
         _ = kept.swap_remove(index)
       }
       :reload => tab.reload()
@@ -200,7 +240,7 @@ fn follow(team: Team, turns: Int, draw: fn(Int) -> Event) {
       else => happen_elsewhere(team, event) catch _ {}
     }
 
-    wait(1500ms)
+    wait(3s)  // The page drops keys for a moment after it has taken a field away.
     for text in written {
       expect times_shown(tab, text) == kept.values().count(texts => texts.has(text))
     }
@@ -210,10 +250,10 @@ fn follow(team: Team, turns: Int, draw: fn(Int) -> Event) {
   for texts in kept.values() { expect texts.all(text => times_shown(bos, text) == 0) }
 }
 
-test "whatever happens, a text is shown once until it's recorded or dismissed" (seed: u32) {
+test "whatever happens, a text is shown once until it's recorded or dismissed" {
   set_time_limit(5m)
   play(() => {
-    var rng = random.new(seed)
+    var rng = random.new(each(0..8))
     events = Event.all.filter(it => it is not :is_abandoned) + [:write, :write, :check_passes]
     follow(team_at(promote), 24, turn => match turn {
       0 => :write

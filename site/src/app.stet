@@ -15,8 +15,8 @@ import ./runbook_screen
 import ./sign_in { SignInForm }
 import ./step_screens
 
-// The page's settings, which an ordinary app leaves as they are.
-const config = site.Config {}
+// Operators may share a device, so what one has typed isn't left there for the next.
+const config = site.Config { erase_unsent_at_sign_out: true }
 
 // This takes a screen's place if there's no such address, or if a query that the screen awaits is
 // refused.

@@ -10,6 +10,7 @@ import ./run_log { RunLog }
 import ./run_panels
 import ./shell { Shell }
 import ./step_card { Prompt }
+import ./step_form { UnrecordedSteps }
 import ./value_dialog { ValueDialog }
 
 view RunScreen(id: Text) at "/runs/{id}" in Shell {
@@ -73,6 +74,7 @@ view Workspace(run: ShownRun, lines: [Line]) {
           on.fill={@value_to_set = value}
         />
       }
+      <UnrecordedSteps run={run}/>
     </div>
     <div class="stack side-panels">
       <run_panels.Checks run={run} on.repeat={repeat(value)}/>

@@ -8,8 +8,9 @@ import ../../src/events { ValueChange }
 import ../../src/procedure { Step }
 import ../../src/run { Bookmark }
 import ../../src/runs { ShownOffer, ShownRun, ShownStep }
+import ./check_form { CheckForm }
 import ./freshness { FreshnessBadge, stale_checks }
-import ./outcome_form { OutcomeForm }
+import ./step_form { StepForm }
 import ./step_parts { Filled, StepBadges }
 
 // `goal` is the run's next step, or a check that the holder has chosen to repeat early.
@@ -20,7 +21,7 @@ pub view Prompt(run: ShownRun, goal: Int, on.recorded: Int, on.fill: Text) {
   live detour = stale_checks(run, goal).first()
   live index = @detour else goal
 
-  // A card that a detour interrupts is hidden and not removed, so that it keeps what was typed.
+  // A card that a detour interrupts is hidden and not removed, so that a check keeps what was typed.
   var visited = Set<Int>()
   live cards = run.steps.filter(
     it => it.index == @index
@@ -129,8 +130,8 @@ view StepCard(
         }
       </div>
     }
-    if @empty.is_empty() {
-      <OutcomeForm
+    if @empty.is_empty() and @step.good_for is not none {
+      <CheckForm
         key={shown.stamp?.at.ms() else 0}
         run={run}
         shown={shown}
@@ -138,6 +139,8 @@ view StepCard(
         is_hidden={is_hidden}
         on.recorded={await on.recorded(value)}
       />
+    } else if @empty.is_empty() and run.standing is :mine and not is_hidden {
+      <StepForm run={run} shown={shown} seen={seen}/>
     }
   </article>
 }

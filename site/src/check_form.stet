@@ -1,7 +1,6 @@
-// The form in which a run's holder says what happened at a step.
+// The form in which a run's holder says what a check found.
 import calls { Seen }
 import icons { Icon }
-import locale
 import ../../share/recording { Note, Typed }
 import ../../src/procedure
 import ../../src/record
@@ -14,17 +13,15 @@ data Verdict { has_passed: Bool, chosen_at: Moment }
 // A form would leave the empty ones out of a plain list of texts.
 data Answer { text: Typed }
 
-pub view OutcomeForm(
+pub view CheckForm(
   run: ShownRun,
   shown: ShownStep,
   seen: Seen<Bookmark>,
   is_hidden: Bool,
   on.recorded: Int,
 ) {
-  live is_check = shown.step.good_for is not none
   var values: List<Text> = List.filled(shown.step.fields.size, "")
   var note = ""
-  var done_at: Moment? = none
 
   // A stale check can appear just as the operator presses a step's button. It starts with no
   // verdict, so that such a press can't pass it.
@@ -42,7 +39,6 @@ pub view OutcomeForm(
   // After Back or a reload, the page refills a form that has the same key. A check's result may be
   // out of date by then, so its key is never used again, and the page only quotes what was typed.
   var opened_at = Clock.now()
-  live form_key = if @is_check { @opened_at.ms() } else { shown.index }
 
   // A verdict that was chosen before the run last changed may be about other values. A check that
   // has been hidden comes back with none too.
@@ -55,47 +51,44 @@ pub view OutcomeForm(
   // What a check found on one host says nothing about another. Whoever gets a run back starts
   // afresh too.
   task forget_readings {
-    run while @is_check and run.standing is :mine
+    run while run.standing is :mine
     restart on shown.step.blanks.map(name => copy run.values.get(name))
 
     @values = List.filled(shown.step.fields.size, "")
   }
 
-  fn save(passed: Bool?, answers: List<Answer>, remark: Note, done_at: Moment?) {
+  fn save(passed: Bool?, answers: List<Answer>, remark: Note) {
     index = shown.index
     if passed == false {
       await Server.record.fail_check(seen, index, remark)
     } else {
-      given = done_at.map(it => latest_reading(it, run.now))
-      await Server.record.complete(seen, index, answers.map(it => copy it.text), remark, given)
+      await Server.record.complete(seen, index, answers.map(it => copy it.text), remark)
     }
 
     await on.recorded(index)
   }
 
   if run.standing is not :mine {
-    <Unrecorded fields={shown.step.fields} values={@values} note={@note} done_at={@done_at}/>
+    <Unrecorded fields={shown.step.fields} values={@values} note={@note}/>
     return
   }
 
   // allow(unchecked-edit): the fields start empty, and `seen` covers anyone else's change.
-  <form class="outcome" key={@form_key} on.submit={await save(form)}>
-    if @is_check {
-      <div class="verdict" role="radiogroup" aria-label="Result">
-        for passed in [true, false] {
-          <label class.passed={passed}>
-            <input
-              type="radio"
-              name="passed"
-              value="{passed}"
-              checked={@has_passed == passed}
-              on.change={@verdict = Verdict { has_passed: passed, chosen_at: run.now }}
-            />
-            if passed { "It passed" } else { "It failed" }
-          </label>
-        }
-      </div>
-    }
+  <form class="outcome" key={@opened_at.ms()} on.submit={await save(form)}>
+    <div class="verdict" role="radiogroup" aria-label="Result">
+      for passed in [true, false] {
+        <label class.passed={passed}>
+          <input
+            type="radio"
+            name="passed"
+            value="{passed}"
+            checked={@has_passed == passed}
+            on.change={@verdict = Verdict { has_passed: passed, chosen_at: run.now }}
+          />
+          if passed { "It passed" } else { "It failed" }
+        </label>
+      }
+    </div>
     if @is_too_old {
       <p class="alert warning" role="alert">
         "That result went stale before it was recorded, so make the check again."
@@ -108,8 +101,7 @@ pub view OutcomeForm(
             label={field.name}
             name="answers[{i}].text"
             value={edit @values[i]}
-            required={not field.can_wait}
-            placeholder={if field.can_wait { "Can be filled in later" }}
+            required
             autocomplete="off"
             autocapitalize="off"
             spellcheck="false"
@@ -126,46 +118,21 @@ pub view OutcomeForm(
         placeholder={if not @has_failed { "Anything that the next person should know" }}
       ></textarea>
     </label>
-    if not @is_check {
-      <div class="done-at">
-        <Field
-          label="When it was done"
-          type="datetime-local"
-          name="done_at"
-          value={edit @done_at}
-          aria-describedby="done-at-hint"
-        />
-        <small id="done-at-hint" class="muted">
-          "Leave this empty if it was just now. It can't be changed later."
-        </small>
-      </div>
-    }
     <footer>
-      <button class="primary" disabled={@is_check and @has_passed is none}>
+      <button class="primary" disabled={@has_passed is none}>
         <Icon name={icons.check}/>
-        if @is_check { "Record check" } else { "Complete step" }
+        "Record check"
       </button>
     </footer>
   </form>
 }
 
-// When the clocks go back, a time comes twice, and a field gives the first. That alone would have a
-// step in the second hour refused, or saved an hour early, so this takes the second once it has
-// come.
-fn latest_reading(first: Moment, now: Moment) -> Moment {
-  (some(offset), some(next_days)) =
-    (locale.utc_offset(first), locale.utc_offset(first + 24h)) else return first
-  second = first + (offset - next_days)
-  if first < second <= now and locale.utc_offset(second) == next_days { second } else { first }
-}
-
 // What someone had typed when the run left their hands.
-view Unrecorded(fields: [procedure.Field], values: [Text], note: Str, done_at: Moment?) {
-  if note.is_blank() and done_at is none and values.all(it => it.is_blank()) { return }
+view Unrecorded(fields: [procedure.Field], values: [Text], note: Str) {
+  if note.is_blank() and values.all(it => it.is_blank()) { return }
   <div class="stack briefing">
     <small class="muted">"You hadn't recorded this, so only you can see it."</small>
     for i, typed in values if not typed.is_blank() key i { <p>"{fields[i].name}: {typed}"</p> }
-    if done_at is some(at) { <p>"When it was done: {locale.date_time(at)}"</p> }
     <p class="prose">{note}</p>
   </div>
 }

@@ -1,0 +1,98 @@
+// The form in which a run's holder completes a step that isn't a check. What they type is kept as a
+// draft on their device, so it outlasts the form.
+import calls { Seen }
+import drafts
+import editing { Draft }
+import icons { Icon }
+import locale
+import ../../share/recording { Note, Typed }
+import ../../src/record
+import ../../src/run { Bookmark }
+import ../../src/runs { ShownRun, ShownStep }
+import ./layout { Field }
+
+data Entered { values: List<Typed>, note: Note = "", done_at: Moment? = none }
+
+// A draft belongs to its screen's address too, which has the run's id.
+fn draft_name(shown: ShownStep) -> Text { "step {shown.number}" }
+
+pub view StepForm(run: ShownRun, shown: ShownStep, seen: Seen<Bookmark>) {
+  var draft = Draft.of(Entered { values: shown.step.fields.map(_ => Typed("")) })
+
+  fn save(entered: Entered) {
+    given = entered.done_at.map(it => latest_reading(it, run.now))
+    await Server.record.complete(seen, shown.index, entered.values, entered.note, given)
+  }
+
+  <form
+    class="outcome"
+    edits={edit @draft}
+    key={shown.index}
+    on.submit={
+      await save(form)
+      form.reset()
+    }
+  >
+    <drafts.Autosave name={draft_name(shown)}/>
+    if not shown.step.fields.is_empty() {
+      <div class="value-fields">
+        for i, field in shown.step.fields key i {
+          <Field
+            label={field.name}
+            value={edit @draft.values[i]}
+            required={not field.can_wait}
+            placeholder={if field.can_wait { "Can be filled in later" }}
+            autocomplete="off"
+            autocapitalize="off"
+            spellcheck="false"
+          />
+        }
+      </div>
+    }
+    <label>
+      "What happened"
+      <textarea
+        value={edit @draft.note}
+        placeholder="Anything that the next person should know"
+      ></textarea>
+    </label>
+    <div class="done-at">
+      <Field
+        label="When it was done"
+        type="datetime-local"
+        value={edit @draft.done_at}
+        aria-describedby="done-at-hint"
+      />
+      <small id="done-at-hint" class="muted">
+        "Leave this empty if it was just now. It can't be changed later."
+      </small>
+    </div>
+    <footer>
+      <button class="primary"><Icon name={icons.check}/>"Complete step"</button>
+    </footer>
+  </form>
+}
+
+// When the clocks go back, a time comes twice, and a field gives the first. That alone would have a
+// step in the second hour refused, or saved an hour early, so this takes the second once it has
+// come.
+fn latest_reading(first: Moment, now: Moment) -> Moment {
+  (some(offset), some(next_days)) =
+    (locale.utc_offset(first), locale.utc_offset(first + 24h)) else return first
+  second = first + (offset - next_days)
+  if first < second <= now and locale.utc_offset(second) == next_days { second } else { first }
+}
+
+// Quotes what was typed for each step whose form isn't on the screen.
+pub view UnrecordedSteps(run: ShownRun) {
+  live formless = drafts.all.filter(it => it.path == "/runs/{run.bookmark.id}" and not it.has_form)
+  live steps = run.steps.filter(step => @formless.any(it => it.place.ends_with(draft_name(step))))
+
+  <div class="stack unrecorded">
+    if not @steps.is_empty() {
+      names = @steps.map(it => "step {it.number}, {it.step.title}").join(", and ")
+      <small class="muted">"Only you can see what you typed for {names}."</small>
+    }
+    <drafts.UnsavedDrafts/>
+  </div>
+}
