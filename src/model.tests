@@ -458,11 +458,10 @@ fn watch_a_run(edit rng: Rng, ann: TestClient, bo: TestClient) {
   tab.close()
 }
 
-test "the screen says just what a plain model does of each step" (seed: u32)
-    with scenarios, test_tabs {
+test "the screen says just what a plain model does of each step" with scenarios, test_tabs {
   set_time_limit(5m)
   play(() => {
-    var rng = random.new(seed)
+    var rng = random.new(each(0..8))
     ((ann, _), (bo, _)) = (invited("ann"), invited("bo", :lead))
     for _ in 0..3 { watch_a_run(edit rng, ann, bo) }
   })
