@@ -1,4 +1,5 @@
 // An invitation, once whoever sent it has been disabled or demoted.
+import random
 import server/scenarios { TestClient, anonymous, checkpoint, kill, start, wait }
 import ./account
 import ./account { mailed_code, signed_in }
@@ -63,5 +64,67 @@ test "disabling or demoting someone ends the invitations that they sent, for goo
     expect signed_in("di").send(Server.account.my_name()) == "di"
     expect is_accepted(fays) and is_accepted(invite(admin, "cy"))
     expect signed_in("cy").send(Server.account.my_name()) == "cy"
+  })
+}
+
+// ## Whatever happens
+
+// `link` is there until it's used, and has who sent it and its code.
+data Account { role: Role, is_disabled: Bool = false, link: (Text, Text)? = none }
+
+test "a link works just until it's used, replaced or deleted, or its sender loses standing" (
+  seed: u32,
+) {
+  set_time_limit(3m)
+  play(() => {
+    var rng = random.new(seed)
+    var accounts = Map<Text, Account>(), codes = List<Text>()
+    for name in ["a", "b"] {
+      _ = invited(name, :admin)
+      accounts[name] = Account { role: :admin }
+    }
+
+    admin = signed_in("admin")
+    for _ in 0..40 {
+      names: List<Text> = ["a", "b", "c", "d", "e"]
+      (name, sender) = (names[rng.below(5)], names[rng.below(3)])
+      (role, is_disabled) = (Role.all[rng.below(3)], rng.below(2) == 0)
+      found = copy accounts.get(name)
+      match (rng.below(8), found) {
+        (0..=3, _) => {
+          standing = copy accounts.get(sender) else continue
+          if standing.is_disabled or standing.link is not none { continue }
+          code = invite(signed_in(sender), name, role) catch _ { continue }
+          accounts[name] = Account { role, link: (copy sender, copy code) }
+          codes.push(code)
+        }
+        (4, some(Account { link: some((_, code)), is_disabled: false, .. })) => {
+          if rng.below(3) == 0 {
+            admin.send(Server.people.withdraw(id_of(admin, name)))
+            _ = accounts.swap_remove(name)
+          } else {
+            expect is_accepted(code)
+            accounts[name].link = none
+          }
+        }
+        (5, some(Account { link: none, .. })) => {
+          admin.send(Server.people.set_disabled(id_of(admin, name), is_disabled))
+          accounts[name].is_disabled = is_disabled
+          if is_disabled { accounts.retain((_, it) => it.link?.0 != name) }
+        }
+        (6 | 7, some(was)) => {
+          admin.send(Server.people.set_role(id_of(admin, name), role))
+          accounts[name].role = role
+          if Int(role) < Int(was.role) { accounts.retain((_, it) => it.link?.0 != name) }
+        }
+        else => continue
+      }
+
+      expect listed(admin)[1..] == accounts.keys().sorted()
+    }
+
+    for code in codes {
+      expect is_accepted(code) == accounts.any((_, it) => it.link?.1 == code)
+    }
   })
 }
