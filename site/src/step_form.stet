@@ -17,6 +17,7 @@ data Entered { values: List<Typed>, note: Note = "", done_at: Moment? = none }
 fn draft_name(shown: ShownStep) -> Text { "step {shown.number}" }
 
 pub view StepForm(run: ShownRun, shown: ShownStep, seen: Seen<Bookmark>) {
+  // allow(unchecked-edit): the fields start empty, and `seen` covers anyone else's change.
   var draft = Draft.of(Entered { values: shown.step.fields.map(_ => Typed("")) })
 
   fn save(entered: Entered) {
