@@ -9,6 +9,7 @@
 - An **operator** reads every published runbook and every run, starts runs, and takes them over.
 - A **lead** also writes, publishes and retires runbooks, and invites and disables operators. Only leads and admins see a draft.
 - An **admin** also gives out roles, and can demote or disable any other admin.
+- No invitation can be used once whoever last sent it has been disabled or demoted, unless it was sent before senders were saved.
 - Unrecorded text is never shown to anyone but its writer.
 - Nobody is given a name that someone else has, ignoring case, spaces and invisible characters. Invited and disabled people count.
 
@@ -90,5 +91,6 @@
 - The values of a covered step that wasn't completed can be filled in and corrected, like those left for later.
 - A run's screen, the list of runs and the history tell "rolling back", "rolled back" and "abandoned during rollback" from the other states.
 - A retired runbook can't be started, but its runs go on. Publishing it again doesn't bring it back.
+- Disabling or demoting someone ends every unused invitation that they were the last to send, as if it had been deleted, whatever role it was for. Enabling or promoting them doesn't bring it back. Accepted invitations are unaffected.
 - People who already share a name keep it, and such a person can be invited again under it.
 - An admin who is added by the settings is called "Admin", or else the first of "Admin 2", "Admin 3" and so on that nobody has.

@@ -1,5 +1,6 @@
 // An invitation, once whoever sent it has been disabled or demoted.
 import random
+import tasks
 import server/scenarios { TestClient, anonymous, checkpoint, kill, start, wait }
 import ./account
 import ./account { mailed_code, signed_in }
@@ -20,7 +21,7 @@ fn invite(sender: TestClient, name: Str, role: Role = :operator) -> Text {
 
 fn is_accepted(code: Str) -> Bool {
   anonymous().send(Server.reset.set_password(code, "a-password")) catch e {
-    expect e.code == "bad_code"
+    expect e.code == "bad-link"
     return false
   }
 
@@ -64,6 +65,36 @@ test "disabling or demoting someone ends the invitations that they sent, for goo
     expect signed_in("di").send(Server.account.my_name()) == "di"
     expect is_accepted(fays) and is_accepted(invite(admin, "cy"))
     expect signed_in("cy").send(Server.account.my_name()) == "cy"
+  })
+}
+
+test "an invitation is from whoever sent it last, even if its role has changed since" {
+  play(() => {
+    (admin, (eve, eve_id)) = (signed_in("admin"), invited("eve", :lead))
+    _ = (invite(eve, "cy"), invite(admin, "di"))
+    (cys, dis) = (invite(admin, "cy"), invite(eve, "di"))
+    admin.send(Server.people.set_role(id_of(admin, "di"), :admin))
+    admin.send(Server.people.set_disabled(id_of(admin, "di"), each(false, true)))
+    admin.send(Server.people.set_role(eve_id, each(:lead, :admin)))
+    expect listed(admin) == ["Admin", "cy", "di", "eve"]
+    admin.send(Server.people.set_disabled(eve_id, true))
+    expect listed(admin) == ["Admin", "cy", "eve"] and is_accepted(cys) and not is_accepted(dis)
+  })
+}
+
+test "an invitation that races its sender's removal doesn't outlast it" {
+  play(() => {
+    (admin, (eve, eve_id)) = (signed_in("admin"), invited("eve", :admin))
+    (is_disabled, admins_turn) = (each(true, false), each(0..4))
+    replies = tasks.map_index(4, i => if i != admins_turn {
+      eve.post_call(Server.people.invite("cy{i}", "cy{i}@example.com", :operator))
+    } else if is_disabled {
+      admin.post_call(Server.people.set_disabled(eve_id, true))
+    } else {
+      admin.post_call(Server.people.set_role(eve_id, :operator))
+    })
+
+    expect replies[admins_turn].status() == 200 and listed(admin) == ["Admin", "eve"]
   })
 }
 

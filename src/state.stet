@@ -61,6 +61,9 @@ pub RunIndexes is store.Indexes<Text, Private<Run>> {
 pub type State {
   // By user id. Show these to others, and not email addresses.
   pub names: store.Table<Text, UserName> = store.Table(),
+
+  // Who last invited each person, by user id. An earlier release didn't save that.
+  pub inviters: store.Table<Text, Text> = store.Table(),
   pub drafts: store.Table<Text, Private<Draft>> = store.Table(),  // by runbook id
   pub runbooks: store.Table<Text, Runbook> = store.Table(),
   pub readonly runs: Runs = store.Table(),  // Mutations go through `add_run` and `save_run`.
@@ -167,7 +170,7 @@ pub State is saved_state.Stored {
   // nothing is saved. Each `proved require` also has `stet prove` show that no mutation breaks it.
   fn rules(before: State, after: State, edit tx: saved_state.Tx) {
     // A new table won't compile until it's listed here. Give it a rule, or write `name: _`.
-    State { names, drafts, runbooks, runs, log } = after
+    State { names, inviters, drafts, runbooks, runs, log } = after
     is_lead = tx.role >= Role.lead.rank()
 
     only_own_name = names.all_changes(before.names, (member_id, _, _) => member_id == tx.user_id)
@@ -184,6 +187,13 @@ pub State is saved_state.Stored {
 
     kept_names = tx.keeps_rule("nobody is given someone else's name", are_distinct)
     proved require kept_names
+
+    is_own_invitation = inviters.all_changes(before.inviters, (_, _, inviter) => {
+      inviter is none or inviter == tx.user_id
+    })
+
+    kept_inviters = tx.keeps_rule("an invitation is saved under its sender", is_own_invitation)
+    proved require kept_inviters
 
     is_unwritten = drafts.all_changes(before.drafts, (_, _, _) => false)
       and runbooks.all_changes(before.runbooks, (_, _, _) => false)

@@ -40,6 +40,11 @@ test "nobody is given someone else's name, but people who share one may keep it"
   expect (tx.broken_rule is none) == is_fair
 }
 
+test "an invitation is saved under its sender" {
+  expect is_allowed("lea", Role.lead.rank(), current => current.inviters.put("cy", "lea"))
+  expect not is_allowed("lea", Role.lead.rank(), current => current.inviters.put("cy", "eve"))
+}
+
 test "only a lead can change a draft" {
   draft = Private(leads, Draft { heading: Heading { title: "Failover" } })
   expect is_allowed("lea", Role.lead.rank(), current => current.drafts.put("1", draft))
