@@ -1,6 +1,6 @@
 import tasks
 import test_tabs { css, open_tab }
-import server/scenarios { TestClient, anonymous, checkpoint, kill, start }
+import server/scenarios { TestClient, anonymous, checkpoint, kill, start, wait }
 import ./account
 import ./account { mailed_code, signed_in }
 import ./main { play }
@@ -109,6 +109,38 @@ test "a name that's taken is refused beside its field" with scenarios, test_tabs
     tab.type("Their email", "other@example.com")
     tab.click("Invite")
     expect tab.has_text(css("form > div:has([name=name])"), "Someone else has that name.")
+  })
+}
+
+test "a name with a hidden mark, or with nothing to see, is refused with no mail sent"
+    with scenarios, test_tabs {
+  play(() => {
+    (lea, _) = invited("lea", :lead)
+    (tab, since) = (lea.open_tab("/people"), checkpoint())
+    tab.type("Their email", "new@example.com")
+    for (name, why) in [
+      ("\u{202e}nna", "A name can't have control characters or direction marks."),
+      ("\u{ad}", "Enter a name that can be seen."),
+      ("\u{2800}", "Enter a name that can be seen."),
+      ("cy\u{1}", "A name can't have control characters or direction marks."),
+    ] {
+      tab.type("Their name", name)
+      tab.click("Invite")
+      expect tab.has_text(css("form > div:has([name=name])"), why)
+      wait(5s)
+    }
+
+    expect since.outgoing_calls("MAIL new@example.com").is_empty()
+    expect lea.send(Server.people.list()).size == 2
+  })
+}
+
+test "names in any script are accepted, even one that only looks like another" with scenarios {
+  play(() => {
+    (lea, _) = invited("lea", :lead)
+    for i, name in ["José", "דנה", "李明", "علی\u{200c}رضا", "l\u{435}a"] {
+      invite_as(lea, name, "new{i}")
+    }
   })
 }
 
