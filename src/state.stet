@@ -188,6 +188,14 @@ pub State is saved_state.Stored {
     kept_names = tx.keeps_rule("nobody is given someone else's name", are_distinct)
     proved require kept_names
 
+    are_legible = names.all_changes(before.names, (_, old_name, new_name) => {
+      name = new_name else return true
+      old_name == name or naming.flaw(name) is none
+    })
+
+    kept_legible = tx.keeps_rule("a new name can be seen, and has no hidden marks", are_legible)
+    proved require kept_legible
+
     is_own_invitation = inviters.all_changes(before.inviters, (_, _, inviter) => {
       inviter is none or inviter == tx.user_id
     })

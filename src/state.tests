@@ -40,6 +40,22 @@ test "nobody is given someone else's name, but people who share one may keep it"
   expect (tx.broken_rule is none) == is_fair
 }
 
+test "nobody is given a name with a flaw, but someone who has one may keep it" {
+  var before = State {}
+  before.names.put("1", "\u{202e}nna")
+  (id, name, is_fair) = each(
+    ("1", "\u{202e}nna", true),
+    ("1", "nna\u{202e}", false),
+    ("2", "\u{ad}", false),
+    ("2", "bo", true),
+  )
+
+  var after = copy before, tx = saved_state.fake_tx("lea", Moment.epoch(), Role.lead.rank())
+  after.names.put(id, name)
+  saved_state.run_rules(before, after, edit tx)
+  expect (tx.broken_rule is none) == is_fair
+}
+
 test "an invitation is saved under its sender" {
   expect is_allowed("lea", Role.lead.rank(), current => current.inviters.put("cy", "lea"))
   expect not is_allowed("lea", Role.lead.rank(), current => current.inviters.put("cy", "eve"))
