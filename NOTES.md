@@ -12,6 +12,7 @@
 - No invitation can be used once whoever last sent it has been disabled or demoted, unless it was sent before senders were saved.
 - Unrecorded text is never shown to anyone but its writer.
 - Nobody is given a name that someone else has, ignoring case, spaces and invisible characters. Invited and disabled people count.
+- Nobody is given a name that has a control character or a direction mark, or nothing visible. Existing names stay.
 
 ### Runs
 - No step is completed while a check that it relies on is stale. Relying on a check means relying on the checks behind it too.
@@ -92,5 +93,6 @@
 - A run's screen, the list of runs and the history tell "rolling back", "rolled back" and "abandoned during rollback" from the other states.
 - A retired runbook can't be started, but its runs go on. Publishing it again doesn't bring it back.
 - Disabling or demoting someone ends every unused invitation that they were the last to send, as if it had been deleted, whatever role it was for. Enabling or promoting them doesn't bring it back. Accepted invitations are unaffected.
-- People who already share a name keep it, and such a person can be invited again under it.
+- A name that's refused says why, and no mail is sent. A line or paragraph separator counts as a control character. Names in any script are accepted, as are letters that merely look alike.
+- People who already share a name keep it, and such a person can be invited again under it. So can someone whose name would now be refused.
 - An admin who is added by the settings is called "Admin", or else the first of "Admin 2", "Admin 3" and so on that nobody has.

@@ -18,8 +18,13 @@ pub fn is_name_taken(db: State, name: Str) -> Bool {
   db.names.all().to_list().any(((_, other)) => naming.are_same(other, name))
 }
 
-// Someone may keep the name that they have, even if they share it.
+fn check_legible(name: Str) {
+  if naming.flaw(name) is some(why) { fail calls.invalid(why, field: "name") }
+}
+
+// Someone may keep the name that they have, even if they share it or it has a flaw.
 pub fn give_name(edit db: State, user_id: Str, name: UserName) {
+  if db.names.get(user_id) != name { check_legible(name) }
   is_own = db.names.get(user_id) is some(own) and naming.are_same(own, name)
   if not is_own and is_name_taken(db, name) {
     fail calls.invalid("Someone else has that name. Add a surname or an initial.", field: "name")
@@ -47,6 +52,7 @@ export mutation join(
   safe to repeat
 
   if not anyone_may_join { fail calls.forbidden("You need an invitation to join.") }
+  check_legible(name)
   account_mail.check_can_send()
   backend.sign_up_with_code(edit session, email, password, code, database, (draft, user) => {
     give_name(edit draft.state, user.id, name) catch _ {

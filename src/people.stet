@@ -22,7 +22,10 @@ pub fn add_first_admin() {
     "ADMIN_PASSWORD",
     database,
     Role.admin.rank(),
-    (draft, admin) => { draft.state.names.insert(admin.id, admin_name(draft.state)) },
+    (draft, admin) => {
+      name = admin_name(draft.state)
+      account.give_name(edit draft.state, admin.id, name) catch _ { panic("that name is sound") }
+    },
   )
 }
 
