@@ -426,10 +426,35 @@ fn Model.warnings(self, shown: Int) -> List<Text> {
   warnings
 }
 
+// The values that a text names, by their indexes.
+fn values_named(text: Str) -> Set<Int> {
+  Set.of(text.split(' ').list().filter_map(it => it.replace(",", "").strip_prefix("v")?.to_int()))
+}
+
+// A value is only said to be for later while there's still a step to come.
+fn compare_log(tab: BrowserTab, model: Model) {
+  readings = tab.texts(css(".readings:has(em)"))
+  last = if model.to_do.is_empty() { model.done.last() } else { none }
+  expect readings.filter(it => not it.ends_with("left for later"))
+    == model.done
+      .filter(it => it == last and not model.values.has(it))
+      .map(it => "v{it} left empty")
+}
+
 fn compare_screen(tab: BrowserTab, model: Model) {
+  compare_log(tab, model)
   if model.to_do.is_empty() { return }
   shown = tab.texts(css(".step-card h2"))[0].strip_prefix("Step ")?.to_int() else never
   expect tab.texts(css(".changed-value")).sorted() == model.warnings(shown).sorted()
+
+  is_last = model.to_do == [shown]
+  empty = (model.done + (model.covered else [])).filter(it => not model.values.has(it))
+  expect tab.texts(css(".last-step")).map(it => values_named(it))
+    == if is_last { [Set.of(empty)] } else { [] }
+  if tab.is_visible("Complete step") {
+    expect tab.is_visible(css("[placeholder*=later]"))
+      == (model.plans[shown].can_wait and not is_last)
+  }
 }
 
 // Ann keeps this run, and no time passes, so it gets further than the one above.
