@@ -70,6 +70,7 @@
 - A step that uses a value from a check relies on that check, whether or not the lead ticked it.
 - A check's values change only by repeating the check. The holder can correct any other value, but can't erase it.
 - A lead can let a value be left for later, unless a check records it. A step that needs it waits until it's filled in.
+- The step that will end a run or its rollback says that values left empty will stay empty, and names any that earlier steps left empty. It can still be completed with them empty. Its fields don't speak of later, and its log entry says "left empty", even in a run that ended under an earlier release.
 - A note is optional, except for a failed check, a takeover from someone, starting a rollback, or abandoning a run.
 - A value is one line of up to 500 characters, with no control characters or direction marks. It goes into a command just as it was typed, with no quoting. The whole team can read it and the log keeps it, so it's no place for a password.
 - A value or a reason that has only invisible characters is empty.

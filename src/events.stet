@@ -1,7 +1,7 @@
 // What a run's log holds. People are named by their user ids.
 import ./run { Answer }
 
-// `text` is none for a value that was left for later.
+// `text` is none for a value that was left empty.
 pub data Reading { name: Text, text: Text? }
 
 // A step as the operator was shown it, with its blanks filled, and the values that they recorded.

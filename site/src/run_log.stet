@@ -4,7 +4,8 @@ import locale
 import ../../src/events { Report }
 import ../../src/log { Kind, Line }
 
-pub view RunLog(lines: [Line]) {
+// `last_step` is the index of the step that ends the run.
+pub view RunLog(lines: [Line], last_step: Int?) {
   <section class="stack log">
     <h2>"Log"</h2>
     <ol>
@@ -15,7 +16,7 @@ pub view RunLog(lines: [Line]) {
             <p class="headline">{line.headline}</p>
             <Times recorded_at={line.at} done_at={line.report?.done_at}/>
             if not line.note.is_empty() { <p class="prose note">{line.note}</p> }
-            if line.report is some(report) { <StepReport report={report}/> }
+            if line.report is some(report) { <StepReport report={report} is_last={report.index == last_step}/> }
           </div>
         </li>
       }
@@ -47,7 +48,7 @@ view KindIcon(kind: Kind) {
   }
 }
 
-view StepReport(report: Report) {
+view StepReport(report: Report, is_last: Bool) {
   if not report.readings.is_empty() {
     <p class="row readings">
       for reading in report.readings key reading.name {
@@ -56,7 +57,7 @@ view StepReport(report: Report) {
           if reading.text is some(text) {
             <mark class="value">{text}</mark>
           } else {
-            <em>"left for later"</em>
+            <em>{if is_last { "left empty" } else { "left for later" }}</em>
           }
         </span>
       }

@@ -81,7 +81,7 @@ view Workspace(run: ShownRun, lines: [Line]) {
       <run_panels.Values run={run} on.set={@value_to_set = value}/>
       <run_panels.Outline run={run}/>
     </div>
-    <RunLog lines={lines}/>
+    <RunLog lines={lines} last_step={run.course.last()}/>
   </div>
   if @value_to_set is some(name) {
     <ValueDialog run={run} name={name} on.close={@value_to_set = none}/>

@@ -93,6 +93,7 @@ view StepCard(
 ) {
   live step = shown.step
   live is_repeat = shown.index < run.position
+  live is_last = run.course.last() == shown.index
   live empty = @step.blanks.filter(name => not run.values.has(name))
 
   <article class="card stack step-card" class.repeat={@is_repeat} hidden={is_hidden}>
@@ -130,6 +131,7 @@ view StepCard(
         }
       </div>
     }
+    if @is_last { <LastStep run={run}/> }
     if @empty.is_empty() and @step.good_for is not none {
       <CheckForm
         key={shown.stamp?.at.ms() else 0}
@@ -140,7 +142,7 @@ view StepCard(
         on.recorded={await on.recorded(value)}
       />
     } else if @empty.is_empty() and run.standing is :mine and not is_hidden {
-      <StepForm run={run} shown={shown} seen={seen}/>
+      <StepForm run={run} shown={shown} seen={seen} is_last={@is_last}/>
     }
   </article>
 }
@@ -169,6 +171,18 @@ view ChangedValue(what: Str, change: ValueChange) {
       "{what} with " <mark class="value">{change.was else ""}</mark>
       " as {change.name}, which is now " <mark class="value">{change.now}</mark> "."
     </span>
+  </p>
+}
+
+view LastStep(run: ShownRun) {
+  live empty = run.steps
+    .filter(it => it.is_reached)
+    .flat_map(it => it.step.fields.map(field => copy field.name))
+    .filter(name => not run.values.has(name))
+
+  <p class="alert last-step" class.warning={not @empty.is_empty()}>
+    "This step ends the run, so values that are left empty will stay empty."
+    if not @empty.is_empty() { " Earlier steps left {locale.list(@empty)} empty." }
   </p>
 }
 

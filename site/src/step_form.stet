@@ -16,7 +16,7 @@ data Entered { values: List<Typed>, note: Note = "", done_at: Moment? = none }
 // A draft belongs to its screen's address too, which has the run's id.
 fn draft_name(shown: ShownStep) -> Text { "step {shown.number}" }
 
-pub view StepForm(run: ShownRun, shown: ShownStep, seen: Seen<Bookmark>) {
+pub view StepForm(run: ShownRun, shown: ShownStep, seen: Seen<Bookmark>, is_last: Bool) {
   // allow(unchecked-edit): the fields start empty, and `seen` covers anyone else's change.
   var draft = Draft.of(Entered { values: shown.step.fields.map(_ => Typed("")) })
 
@@ -42,7 +42,7 @@ pub view StepForm(run: ShownRun, shown: ShownStep, seen: Seen<Bookmark>) {
             label={field.name}
             value={edit @draft.values[i]}
             required={not field.can_wait}
-            placeholder={if field.can_wait { "Can be filled in later" }}
+            placeholder={if field.can_wait and not is_last { "Can be filled in later" }}
             autocomplete="off"
             autocapitalize="off"
             spellcheck="false"
@@ -65,7 +65,7 @@ pub view StepForm(run: ShownRun, shown: ShownStep, seen: Seen<Bookmark>) {
         aria-describedby="done-at-hint"
       />
       <small id="done-at-hint" class="muted">
-        "Leave this empty if it was just now. It can't be changed later."
+        "Leave this empty if it was just now. Once it's recorded, it can't be changed."
       </small>
     </div>
     <footer>
