@@ -56,10 +56,25 @@ async function rollBackToEnd(admin) {
   assert.equal((await admin.call("log/of_run", { id })).length, 111);
 }
 
+// Every step uses all of the first one's values, which are then corrected.
+async function correctUnderEveryStep(admin) {
+  const [first, ...rest] = largest({ good_for: null });
+  const command = first.fields.map(({ name }) => `{{${name}}}`).join("");
+  const runbook_id = await admin.publish([first, ...rest.map((step) => ({ ...step, command }))]);
+  const id = await admin.call("runs/start", { runbook_id, version: 1, label: "" });
+  await record(admin, id, { value: "値".repeat(500), note: "", count: 99 });
+  for (const [index, { name }] of first.fields.entries()) {
+    await admin.call("record/set_value", { seen: { id, revision: 100 + index }, name, text: "新".repeat(500) });
+  }
+  const { steps } = await admin.call("runs/show", { id });
+  assert.equal(steps.flatMap((step) => step.changes).length, 98 * 10);
+}
+
 await withServer({}, async (_, admin) => {
   await runToEnd(admin, await admin.publish(largest()));
   await giveEveryTime(admin);
   await rollBackToEnd(admin);
+  await correctUnderEveryStep(admin);
   await admin.publish(largest(filledWith("\x1b"))); // JSON takes six bytes for each of these.
 
   // Each blank takes more, and so does the text between two, even in a draft that has problems.
