@@ -9,7 +9,7 @@ import ./main { play }
 import ./people
 import ./record { pass_check }
 import ./rollback { roll_back }
-import ./run { answers, lag, promote }
+import ./run { answers, hosts, lag, promote }
 import ./runs { Team, do_step, seen_run, start_at, team_at }
 import ./step_time { march }
 
@@ -140,6 +140,24 @@ test "a press that never arrives, or is overtaken by a takeover, loses nothing a
     tab.reload()
     expect team.shown().position == promote
     expect if is_taken { is_quoted(tab) } else { is_in_fields(tab) }
+  })
+}
+
+test "each of a step's values is kept under its own name, even one that doesn't fit" {
+  play(() => {
+    team = team_at(hosts)
+    tab = team.ann.open_tab("/runs/{team.id}")
+    tab.type("Replica", "db-\u{202e}2")
+    tab.type("Ticket", "OPS-1")
+    bo_takes_over(team)
+    tab.reload()
+    expect tab.texts(css(".unrecorded :is(dt, dd)"))
+      == ["Replica", "db-\u{202e}2", "Ticket", "OPS-1"]
+
+    team.ann.send(Server.handover.take_over(seen_run(team.ann, team.id), "I'm back"))
+    tab.reload()
+    expect ["Primary", "Replica", "Ticket"].map(it => tab.value(it))
+      == ["", "db-\u{202e}2", "OPS-1"]
   })
 }
 
