@@ -76,6 +76,7 @@ td small { display: block; font-weight: 400 }
 .offered-before ~ .step-card h2 { scroll-margin-top: 20rem }
 .eyebrow { color: var(--muted-foreground); font-size: .8rem; font-weight: 600; letter-spacing: .06em; text-transform: uppercase }
 .instruction { font-size: 1.15rem; line-height: 1.65 }
+.changed-value .value { white-space: pre-wrap }
 .relied-on { font-size: .92em }
 .outcome { max-width: none; padding-top: 1.25rem; border-top: 1px solid var(--border) }
 .outcome footer { padding-top: 0; border: 0 }
