@@ -1,7 +1,7 @@
 # Notes
 
 ## Open questions
-- Which time is meant in the hour that repeats when the clocks go back? It's taken as the later of the two if that has begun, and otherwise the earlier. So a time isn't refused if either reading would be accepted, but the first 1:30 can't be given once the second has come.
+None.
 
 ## Rules that always hold
 ### Who may see and do what
@@ -76,13 +76,14 @@
 - A value or a reason that has only invisible characters is empty.
 - A check is stale while the server's clock says more than a minute before it was recorded.
 - Giving a step's time is optional. It's a date and a time to the minute, in the time zone of the holder's screen, and each reader sees it in their own. Any seconds in a request are dropped.
+- In the hour that repeats when the clocks go back, a time is the later of the two once that has begun, and otherwise the earlier.
 - A time that the clocks skipped is read as if they hadn't changed yet, so 2:30 becomes 3:30. One that's only partly typed stops the form.
 - A time that's refused says why. Nothing is then recorded, and what was typed stays.
-- A step's checks have to be fresh when it's recorded, whatever time is given for it. They aren't judged at the given time.
+- A step's checks have to be fresh when it's recorded, whatever time is given for it. They aren't judged at the given time, and the log has the step's values as they were when it was recorded.
 - A run's list of steps shows the time of each completed step that isn't a check. If it was given, the step's log entry has it as "Done" and its own time as "Recorded", even in the same minute.
 - A handover takes effect at once, with nothing to accept, and sends no mail. It can only go to someone who can sign in, or to whoever picks the run up.
 - Only the holder is offered a command to copy, and only once the step's blanks are filled.
-- Anything between `{{` and `}}` is a blank, and has to match a value's name exactly. `{{{{` stands for a plain `{{`. No two values in a runbook have names that differ only in case.
+- Anything between `{{` and `}}` is a blank, and has to match a value's name exactly. `{{{{` stands for a plain `{{`. No two values in a runbook have names that differ only in case, though they may differ only in spaces or invisible characters. A blank can't come straight after a lone `{`.
 - Deleting or moving a check doesn't free the steps that ticked it. The draft can't be published until the lead has dealt with each.
 - A draft's screen and the review before publishing name each check that no later step relies on, unless it's the last main step or the last in a list of rollback steps. One that only rollback steps rely on isn't named. The draft can still be published, and such a check never holds up a run once it has passed.
 - A runbook has up to 100 steps, counting rollback steps, though the list of runbooks counts only the main ones. A step records up to 10 values, and a check is good for a minute to a week.
@@ -93,6 +94,7 @@
 - The values of a covered step that wasn't completed can be filled in and corrected, like those left for later.
 - A run's screen, the list of runs and the history tell "rolling back", "rolled back" and "abandoned during rollback" from the other states.
 - A retired runbook can't be started, but its runs go on. Publishing it again doesn't bring it back.
+- A lead can enable any operator, even one whom an admin disabled.
 - Disabling or demoting someone ends every unused invitation that they were the last to send, as if it had been deleted, whatever role it was for. Enabling or promoting them doesn't bring it back. Accepted invitations are unaffected.
 - A name that's refused says why, and no mail is sent. A line or paragraph separator counts as a control character. Names in any script are accepted, as are letters that merely look alike.
 - People who already share a name keep it, and such a person can be invited again under it. So can someone whose name would now be refused.

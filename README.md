@@ -2,7 +2,7 @@
 
 Runbooks that carry recorded values into later instructions, and send the operator back to any check that has gone stale.
 
-A **lead** writes steps with blanks such as `{{Backup ID}}`, says how many minutes each check stays good, and publishes a version. An **operator** starts a run, sees one filled-in instruction at a time, and types in what happened. A **colleague** who is handed the run, or takes it over, sees its position, its values, the checks to repeat and the whole log. Everyone is warned if the next step may already have been carried out.
+A **lead** writes steps with blanks such as `{{Backup ID}}`, says how many minutes each check stays good, and publishes a version. An **operator** starts a run, sees one filled-in instruction at a time, and types in what happened. A **colleague** who is handed the run, or takes it over, sees its position, its values, the checks to repeat and the whole log. Everyone is warned if the next step may already have been carried out, or if it uses a value that was different when an earlier step was done. What an operator has typed for a step, unless it's a check, stays in their tab until they record or discard it.
 
 A lead can give a step **rollback steps**, or mark it as a **point of no return**. If a run goes wrong, its holder chooses "Roll back…", and is taken through the rollback steps of what has been done, latest first, with the same blanks and checks. A rollback *covers* every completed step, and the next one if the holder answers that it may have been carried out.
 
@@ -50,6 +50,8 @@ Open http://127.0.0.1:8081 and sign in. Under Runbooks, "Start from an example" 
 
 **People**
 - Nobody is given a name that someone else has. Ignoring case, spaces and invisible characters is only tested. Names that merely look alike aren't caught, so "ann" with a Cyrillic а passes for a new name.
+- Nobody is given a new name that `naming.flaw` objects to. That it objects just to control characters, direction marks and names with nothing visible is only tested.
+- Nobody can save someone else as an invitation's sender. That the sender is saved at all, and that disabling or demoting them ends the invitation, are only tested.
 
 A server that refused everything would keep those rules. So these are proved too, though it's only tested that the right code calls them:
 - `access.held_run` accepts just the holder, from a screen that's up to date.
@@ -59,6 +61,7 @@ A server that refused everything would keep those rules. So these are proved too
 - `Run.fail_check` accepts a failure of any check that's next or may be repeated, and that check then stops counting, as do those that rely on it.
 - `rollback.start` accepts just a run's first rollback, with the answer that's needed, if it has a step and covers no point of no return. No check or blank can stop it.
 - `Run.is_in_doubt`, which turns on the warning that a step may have been carried out, is true just when the step has been offered, the run hasn't ended, and it has changed since or the step is no longer ready.
+- `runs.changes_since`, which the warnings about changed values are drawn from, lists each value in a completed step's instruction and command that has changed since, with both its texts, unless that step is a check.
 - `access.open` lets a lead or an admin read a draft, and refuses anyone else.
 
 ### Where the proofs stop
@@ -66,6 +69,7 @@ A server that refused everything would keep those rules. So these are proved too
 - It's only tested that what's saved is what the holder chose: a check's pass or failure, the answer that decides what a rollback covers, and the colleague who is handed the run.
 - It's only tested that a run's starting time is the true one, and that its log begins with its start.
 - That the screen shows the warning when `Run.is_in_doubt` says to is only tested.
+- It's only tested that a step shows the warnings about the values that it uses, once each, and no others.
 - That a draft keeps its rollback steps in order, and with their step, is only tested. It's checked on every publication, and one that's out of order would be stopped by a panic.
 - It's only tested that a rollback needs a reason, that its preview is right, that the screen shows which values have changed, and that a check or a rollback step can't be made a point of no return.
 - It's only tested that the time that's saved is the one that was typed, to the minute and in the screen's time zone, that a refusal says why and keeps what was typed, and that the list of steps and the log show the right times with the right words.
@@ -80,7 +84,7 @@ A server that refused everything would keep those rules. So these are proved too
 ## What's only checked or tested
 That only a lead sets someone else's name is checked on every change, and isn't proved.
 
-Everything else is only tested, including the whole page, signing in, and who may invite people or give out roles. src/model.tests compares the server with a plain model, on generated runbooks and requests, including rollbacks and given times. Other tests cover races between people, late and lost requests, restarts, a countdown with no network, a screen that's left and opened again, and whether an operator can learn anything about a draft. Scripts take the largest allowed runbook through the built server, and fill it with runs and then finish them all or roll them back. So the room that's set aside for a run is only tested.
+Everything else is only tested, including the whole page, keeping what's typed and showing it only to its writer, what a run's last step says, signing in, and who may invite people or give out roles. src/model.tests compares the server with a plain model, on generated runbooks and requests, including rollbacks and given times, and compares what the screen says of changed and empty values too. Generated scenes follow typed text through reloads, handovers and rollbacks, and invitations through changes to their senders. Other tests cover races between people, late and lost requests, restarts, a countdown with no network, a screen that's left and opened again, and whether an operator can learn anything about a draft. Scripts take the largest allowed runbook through the built server, and fill it with runs and then finish them all or roll them back. So the room that's set aside for a run is only tested.
 
     stet prove --thorough && stet test --thorough --scripts
 
@@ -92,7 +96,7 @@ Everything else is only tested, including the whole page, signing in, and who ma
 - src/room.stet says how much room the server has, and how much a run may need.
 - src/routes.stet lists the files of queries and mutations, which the screens in site/src/ call. Both sides use share/.
 
-The page uses Stet's look, data_table, sortable, code_view, diff_view, dialog, combobox, tooltips and icons. It leaves out tabs and menus, so that a run's checks, values and buttons are always in view. It has no toasts, since each result stays on the screen, and no shortcuts, since a stray key shouldn't complete a step.
+The page uses Stet's look, data_table, sortable, code_view, diff_view, dialog, combobox, tooltips and icons, and its drafts keep what's typed for a step that isn't a check. It leaves out tabs and menus, so that a run's checks, values and buttons are always in view. It has no toasts, since each result stays on the screen, and no shortcuts, since a stray key shouldn't complete a step.
 
 ## Putting it online
 Stet's pages are experimental, and `stet doc KNOWN.pages` lists their known bugs.
@@ -104,10 +108,17 @@ For a hosting service, run `stet release --verify --target x86_64-linux-gnu` and
 - ADMIN_EMAIL and ADMIN_PASSWORD add an admin. Use an address that's yours, since its mail can reset the password. If no admin can sign in, a new address adds another.
 - SMTP is the mail relay's HOST:PORT, and SMTP_LOGIN is user:password@HOST if it needs a login. MAIL_FROM is the sender's address, and SITE_URL is where a mail's links lead.
 
+### When someone leaves
+Disabling or demoting someone ends every unused invitation that they were the last to send. **That doesn't cover invitations that an earlier release sent,** since it didn't save their senders. Each of those works for a week after it was sent. So after upgrading, look under People for anyone who is marked "invited", and delete them or invite them again. An account whose invitation has been accepted stays, so look through those too.
+
+What's typed for a step is kept on its writer's device, and signing out erases it.
+
 ### The clock
 The server's clock is trusted, so keep it right. If it's set back an hour, each check that was made before then counts for an hour too long, even one that had expired. Such a check is only stale while the clock says more than a minute before it was made. A warning that a step may have been carried out can then be missing too, if it rested on a check's expiry. And no time can be given for a step until the clock has caught up with its limits, though it can still be completed without one.
 
 ### Going back a release
+A release from before invitations' senders were saved won't start once this one has invited someone. Letting it drop that table only forgets the senders, so their invitations then outlast them.
+
 A release from before steps could be given a time won't start once one has been. Letting it drop the new fields would lose the given times.
 
 A release from before rollbacks won't start once this one has offered a step with a blank, or saved a rollback step or a point of no return. Go back with a backup (`stet doc STORE-MIGRATIONS.back`). Don't let it drop the new fields if any runbook has rollback steps, since it would take them for main steps.
