@@ -151,7 +151,12 @@ fn changes_since(saved: Run, index: Int) -> List<ValueChange> {
 
   step = saved.steps[index]
   if step.is_check() or not saved.has_reached(index) { return [] }
-  used = if saved.is_done(index) { saved.outcomes[index].used } else { saved.rollback?.shown else never }
+  used = if saved.is_done(index) {
+    saved.outcomes[index].used
+  } else {
+    saved.rollback?.shown else never
+  }
+
   var changes = List<ValueChange>()
   for i, name in step.blanks {
     now = saved.values[name]

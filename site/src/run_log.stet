@@ -16,7 +16,9 @@ pub view RunLog(lines: [Line], last_step: Int?) {
             <p class="headline">{line.headline}</p>
             <Times recorded_at={line.at} done_at={line.report?.done_at}/>
             if not line.note.is_empty() { <p class="prose note">{line.note}</p> }
-            if line.report is some(report) { <StepReport report={report} is_last={report.index == last_step}/> }
+            if line.report is some(report) {
+              <StepReport report={report} is_last={report.index == last_step}/>
+            }
           </div>
         </li>
       }
@@ -57,7 +59,9 @@ view StepReport(report: Report, is_last: Bool) {
           if reading.text is some(text) {
             <mark class="value">{text}</mark>
           } else {
-            <em>{if is_last { "left empty" } else { "left for later" }}</em>
+            <em>
+              {if is_last { "left empty" } else { "left for later" }}
+            </em>
           }
         </span>
       }

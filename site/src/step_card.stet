@@ -21,7 +21,8 @@ pub view Prompt(run: ShownRun, goal: Int, on.recorded: Int, on.fill: Text) {
   live detour = stale_checks(run, goal).first()
   live index = @detour else goal
 
-  // A card that a detour interrupts is hidden and not removed, so that a check keeps what was typed.
+  // A card that a detour interrupts is hidden and not removed, so that a check keeps what was
+  // typed.
   var visited = Set<Int>()
   live cards = run.steps.filter(
     it => it.index == @index
