@@ -13,6 +13,15 @@ An operator who records a step late can say **when it was done**, unless it's a 
 
 Open http://127.0.0.1:8081 and sign in. Under Runbooks, "Start from an example" gives you a database failover to publish, run and roll back. Under People, invite your leads and operators. Their links are printed in the terminal until you set up mail. The server also starts with no settings, but nobody can sign in until it has an admin. `stet run --watch` and the tests need Node 22.15 or later.
 
+## Known limits
+- Picking a value from the editor's list, in a command that has a lone `{`, can leave an extra `}}`.
+- The known values and the log show two spaces as one.
+- U+2800, the blank braille cell, counts as a value, and it or U+0001 counts as a reason.
+- A check's typed values survive if the run is lost and regained while the tab is hidden. What's typed for a check that's being repeated early isn't shown after a handover.
+- A pass that's sent just before its minutes end can be saved just after them.
+- After a check is passed on another device, the first press for the next step isn't stopped.
+- Reopening a run gives no warning that its step may have been carried out, and an abandoned run has none.
+
 ## What's proved
 `stet prove` shows that no mutation can break these, even one that's added later. The server also checks them on every change.
 
