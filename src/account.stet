@@ -1,10 +1,7 @@
-// Joining, signing in, and a user's own account.
+// Signing in, and a user's own account.
 import calls
-import error
 import server/backend { Password, Session, User }
-import ../share/joining { anyone_may_join }
 import ./access
-import ./account_mail
 import ./naming
 import ./roles { Role }
 import ./state { database, State }
@@ -18,13 +15,12 @@ pub fn is_name_taken(db: State, name: Str) -> Bool {
   db.names.all().to_list().any(((_, other)) => naming.are_same(other, name))
 }
 
-fn check_legible(name: Str) {
-  if naming.flaw(name) is some(why) { fail calls.invalid(why, field: "name") }
-}
-
 // Someone may keep the name that they have, even if they share it or it has a flaw.
 pub fn give_name(edit db: State, user_id: Str, name: UserName) {
-  if db.names.get(user_id) != name { check_legible(name) }
+  if db.names.get(user_id) != name and naming.flaw(name) is some(why) {
+    fail calls.invalid(why, field: "name")
+  }
+
   is_own = db.names.get(user_id) is some(own) and naming.are_same(own, name)
   if not is_own and is_name_taken(db, name) {
     fail calls.invalid("Someone else has that name. Add a surname or an initial.", field: "name")
@@ -38,12 +34,10 @@ export query my_name(user: User, db: State) -> Text { name_of(db, user.id) }
 export query is_lead(user: User) -> Bool { access.may_write(user) }
 export query is_admin(user: User) -> Bool { user.role >= Role.admin.rank() }
 
-// The page calls this twice: the first call mails a code, and the second brings it. Without that, a
-// stranger could take someone's address, and be given their records by staff who go by it. The
-// function that's passed last runs in the transaction that adds the user. It can refuse them or
-// save rows.
+// People only join by invitation (people.stet). No screen calls this, but a request to join is told
+// why it's refused. A request names the parameters, so they have to stay as they are.
 export mutation join(
-  edit session: Session,
+  edit _session: Session,
   name: UserName,
   email: Text,
   password: Password,
@@ -51,14 +45,8 @@ export mutation join(
 ) by anyone {
   safe to repeat
 
-  if not anyone_may_join { fail calls.forbidden("You need an invitation to join.") }
-  check_legible(name)
-  account_mail.check_can_send()
-  backend.sign_up_with_code(edit session, email, password, code, database, (draft, user) => {
-    give_name(edit draft.state, user.id, name) catch _ {
-      fail error.new(409, "Someone else has that name.")
-    }
-  })
+  _ = (name, email, password, code)
+  fail calls.forbidden("You need an invitation to join.")
 }
 
 export mutation sign_in(edit session: Session, email: Text, password: Password) by anyone {

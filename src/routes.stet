@@ -35,7 +35,6 @@ pub fn add(edit router: backend.Router) {
   runbooks.add_routes(edit router)
   runs.add_routes(edit router)
   backend.add_sign_out(edit router, database)
-  router.background(() => account_mail.send_codes(database))
   router.background(() => account_mail.send_links(database))
 }
 
