@@ -3,19 +3,19 @@ import server/access_test { Customer }
 import server/scenarios { anonymous }
 import server/two_worlds
 import ../share/writing { Heading }
-import ./account { signed_in }
 import ./drafts
-import ./drafts { write_draft }
 import ./example
 import ./handover
 import ./main { play }
-import ./people { invited }
-import ./procedure { draft_step }
+import ./people
+import ./procedure
+import ./record
 import ./rollback { roll_back, start_switchover }
 import ./run { answers, backup }
-import ./runbooks { published_example, retitle, seen_draft }
+import ./runbooks
 import ./runs { do_step, seen_run, start_at }
-import ./record
+import ./support/accounts { invited, signed_in }
+import ./support/drafting { draft_step, publish_draft, published_example, retitle, write_draft }
 
 // This fails if a user can see or change what's another's, or use what's only for staff. It finds
 // each export by itself, so only what's meant to be shared is listed.
@@ -59,7 +59,7 @@ test "an operator can't tell what's in a draft, or that one has changed" with sc
     // for the test to hold.
     undoing = draft_step("Forget the hosts", undoes: "Name the hosts")
     id = write_draft(lea, example.failover().steps[..=backup] + [undoing])
-    lea.send(Server.runbooks.publish(id, seen_draft(lea, id)))
+    publish_draft(lea, id)
     _ = worlds.secretly_either(
       owner: lea,
       outsiders: [ann, anonymous()],

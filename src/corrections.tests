@@ -3,15 +3,12 @@ import calls { Seen }
 import test_tabs { BrowserTab, css }
 import server/scenarios { kill, start }
 import ../share/writing { DraftStep }
-import ./drafts { write_draft }
 import ./main { play }
-import ./procedure { draft_step }
-import ./record
 import ./record { instruction }
 import ./rollback { roll_back }
 import ./run { close, hosts, repoint }
-import ./runbooks { seen_draft }
 import ./runs { Team, seen_run, team_at }
+import ./support/drafting { draft_step, publish_draft, write_draft }
 
 with scenarios, test_tabs
 
@@ -19,7 +16,7 @@ with scenarios, test_tabs
 pub fn team_with(steps: [DraftStep], typed: [List<Text>] = []) -> Team {
   team = team_at(hosts)
   runbook_id = write_draft(team.lea, steps)
-  team.lea.send(Server.runbooks.publish(runbook_id, seen_draft(team.lea, runbook_id)))
+  publish_draft(team.lea, runbook_id)
   id = team.ann.send(Server.runs.start(runbook_id, Seen.of(1), ""))
   for index, values in typed {
     team.ann.send(Server.record.complete(seen_run(team.ann, id), index, values.map(it => it), ""))

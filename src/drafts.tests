@@ -4,8 +4,9 @@ import server/scenarios { TestClient }
 import ../share/blanks
 import ../share/writing { DraftField }
 import ./main { play }
-import ./people { invited }
 import ./runbooks
+import ./support/accounts { invited }
+import ./support/drafting { draft_of, seen_step, written_step }
 
 with scenarios
 
@@ -25,38 +26,6 @@ test "a lead starts a draft, which an operator neither sees nor could start" wit
     expect ann.send(Server.drafts.create(Heading { title: "Mine" })) fails e
       and e.message == "Only a lead can write runbooks."
   })
-}
-
-pub fn written_step(lead: TestClient, id: Str, index: Int) -> DraftStep {
-  copy lead.send(Server.drafts.review(id)).steps[index].written
-}
-
-pub fn seen_step(lead: TestClient, id: Str, index: Int) -> Seen<Deletion> {
-  steps = lead.send(Server.drafts.review(id)).steps
-  rollback = steps.filter(it => it.preview.undoes == index).map(it => copy it.written)
-  Seen.of(Deletion { step: steps[index].written, rollback })
-}
-
-// Here `relies_on` has the titles of earlier steps, since the server chooses their ids.
-pub fn draft_of(lead: TestClient, steps: [StepDetails]) -> Text {
-  write_draft(lead, steps.map(details => DraftStep { id: details.title, details }))
-}
-
-// The same, where `undoes` has a title too.
-pub fn write_draft(lead: TestClient, steps: [DraftStep]) -> Text {
-  id = lead.send(Server.drafts.create(Heading { title: "Test" }))
-  for step in steps {
-    earlier = lead.send(Server.drafts.review(id)).steps
-    ticked = earlier.filter(it => step.details.relies_on.has(it.preview.title))
-    details = StepDetails { ..step.details, relies_on: ticked.map(it => copy it.written.id) }
-    if earlier.first_where(it => step.undoes == it.preview.title) is some(main) {
-      lead.send(Server.drafts.add_rollback_step(id, main.written.id, details))
-    } else {
-      lead.send(Server.drafts.add_step(id, details))
-    }
-  }
-
-  id
 }
 
 fn step_ids(lead: TestClient, id: Str) -> Text {

@@ -3,12 +3,11 @@ import random
 import tasks
 import server/scenarios { TestClient, anonymous, checkpoint, kill, start, wait }
 import ./account
-import ./account { mailed_code, signed_in }
 import ./main { play }
 import ./people
-import ./people { id_of, invited }
 import ./reset
 import ./roles { Role }
+import ./support/accounts { id_of, invited, mailed_code, signed_in }
 
 with scenarios
 

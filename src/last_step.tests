@@ -4,10 +4,10 @@ import server/scenarios
 import ../share/writing { DraftStep }
 import ./corrections { team_with }
 import ./main { play }
-import ./procedure { draft_step }
 import ./record
 import ./rollback { roll_back }
 import ./runs { seen_run }
+import ./support/drafting { draft_step }
 
 with scenarios, test_tabs
 

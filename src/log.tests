@@ -4,7 +4,7 @@ import ./handover { hand_to_bo }
 import ./main { play }
 import ./record
 import ./run { backup, lag }
-import ./runs { do_step, seen_run, team_at }
+import ./runs { seen_run, team_at }
 
 with scenarios
 

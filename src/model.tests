@@ -5,17 +5,15 @@ import random { Rng }
 import test_tabs { BrowserTab, css }
 import server/scenarios { TestClient, kill, start, wait }
 import ../share/writing { DraftField, DraftStep, Minutes, StepDetails }
-import ./drafts { write_draft }
 import ./handover
 import ./log
 import ./main { play }
-import ./people { invited }
 import ./record
 import ./run { Answer, Bookmark }
-import ./runbooks { seen_draft }
-import ./runs
 import ./runs { ShownRun }
-import ./step_time { march }
+import ./support/accounts { invited }
+import ./support/clock { march }
+import ./support/drafting { publish_draft, write_draft }
 
 // Each step records one value, which is named by the step's index. Here a rollback step comes
 // straight after the step that it `undoes`, so these aren't the server's indexes.
@@ -272,7 +270,7 @@ fn publish(lead: TestClient, plans: [Plan]) -> Text {
     DraftStep { id: "", details, undoes: plan.undoes.map(title) }
   }))
 
-  lead.send(Server.runbooks.publish(id, seen_draft(lead, id)))
+  publish_draft(lead, id)
   id
 }
 

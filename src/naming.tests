@@ -1,4 +1,4 @@
-import ./run { characters_with }
+import ./support/characters { characters_with }
 
 expect are_same("Zoë Straße", "ZOE\u{34f}\u{308} STRASSE")
 expect not are_same("Zoë", "Zoe") and not are_same("Ann", "Ann B")

@@ -6,10 +6,8 @@ import server/scenarios { TestClient, becomes_true, kill, move_clock, start, wai
 import ../share/recording { Typed }
 import ./handover
 import ./main { play }
-import ./record
 import ./record { instruction, pass_check }
 import ./run { backup, close, lag, promote }
-import ./runs
 import ./runs { do_step, seen_run, team_at }
 
 with scenarios

@@ -1,7 +1,6 @@
 import ../share/writing { DraftField, Heading }
-import ./procedure {
-  close, draft_step, freeze, hosts, reach, restore, steps_of, switch, switchover, unfreeze,
-}
+import ./procedure { close, freeze, hosts, reach, restore, switch, switchover, unfreeze }
+import ./support/drafting { draft_step, steps_of }
 
 fn all_problems(written: [DraftStep]) -> List<Text> {
   steps = procedure.compile(Heading { title: "Test" }, written).steps

@@ -1,21 +1,4 @@
-import ../share/writing { DraftField, StepDetails }
-
-// The step's title is its id.
-pub fn draft_step(
-  id: Str,
-  instruction: Str = "Do it.",
-  records: [Str] = [],
-  good_for: Minutes? = none,
-  relies_on: List<Text> = [],
-  undoes: Text? = none,
-) -> DraftStep {
-  fields = List.filled_by(records.size, i => DraftField { id: i, name: records[i] })
-  DraftStep {
-    id,
-    details: StepDetails { title: id, instruction, fields, good_for, relies_on },
-    undoes,
-  }
-}
+import ./support/drafting { draft_step, steps_of }
 
 // The steps of `switchover`, by index.
 pub const hosts = 0
@@ -61,10 +44,6 @@ pub fn switchover() -> List<DraftStep> {
 
   written[drop].details.is_point_of_no_return = true
   written
-}
-
-pub fn steps_of(written: [DraftStep]) -> List<Step> {
-  compile(Heading { title: "Test" }, written).steps
 }
 
 test "a step relies on ticked checks, on those whose values it uses, and on the checks behind them" {

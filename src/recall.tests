@@ -1,5 +1,6 @@
 import ./events { Event, Reading, ValueChange }
-import ./run { answers, backup, close, hosts, lag, minute, promote, run_at }
+import ./run { answers, backup, close, hosts, lag, promote, run_at }
+import ./support/clock { minute }
 
 // A run of the example and its log, as the earlier release saved them. Here the lag check relies on
 // the backup.

@@ -3,7 +3,7 @@ import test_server { NetworkMode }
 import test_tabs { BrowserTab, css }
 import server/scenarios { kill, move_clock, start, wait }
 import ./main { play }
-import ./run { answers, backup, close, hosts, lag, promote }
+import ./run { answers, backup, hosts, lag, promote }
 import ./runs { Team, do_step, seen_run, start_at, team_at }
 
 with scenarios

@@ -3,12 +3,11 @@ import calls { Seen }
 import test_tabs { css }
 import server/scenarios { TestClient, kill, start, wait }
 import ../share/writing { Minutes, StepDetails }
-import ./drafts { draft_of }
 import ./main { play }
-import ./people { invited }
 import ./record
-import ./runbooks { seen_draft }
 import ./runs { seen_run }
+import ./support/accounts { invited }
+import ./support/drafting { draft_of, publish_draft }
 
 with scenarios
 
@@ -30,7 +29,7 @@ fn chain(minutes_for_a: Minutes) -> Chain {
     StepDetails { title: "D", instruction: "Act.", relies_on: ["C"] },
   ])
 
-  lea.send(Server.runbooks.publish(runbook_id, seen_draft(lea, runbook_id)))
+  publish_draft(lea, runbook_id)
   run = Chain { id: ann.send(Server.runs.start(runbook_id, Seen.of(1), "")), ann }
   for check in [a, b, c] { run.pass(check) }
   run

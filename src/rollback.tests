@@ -2,17 +2,14 @@
 import calls { Seen }
 import tasks
 import server/scenarios { TestClient }
-import ./drafts { write_draft }
 import ./log
 import ./main { play }
-import ./people { invited }
 import ./procedure { close, drop, freeze, lag, reach, restore, switch, switchover, unfreeze }
 import ./record
 import ./rollback_rules { answers }
-import ./runbooks
-import ./runbooks { seen_draft }
-import ./runs
 import ./runs { Team, seen_run }
+import ./support/accounts { invited }
+import ./support/drafting { publish_draft, write_draft }
 
 with scenarios
 
@@ -26,7 +23,7 @@ pub fn switchover_team(position: Int) -> Team {
 // Returns the ids of the runbook and the run.
 pub fn start_switchover(lead: TestClient, operator: TestClient, position: Int) -> (Text, Text) {
   runbook_id = write_draft(lead, switchover())
-  lead.send(Server.runbooks.publish(runbook_id, seen_draft(lead, runbook_id)))
+  publish_draft(lead, runbook_id)
   id = operator.send(Server.runs.start(runbook_id, Seen.of(1), ""))
   for index in 0..position { complete(operator, id, index) }
   (runbook_id, id)

@@ -1,11 +1,13 @@
 // What a run with rollback steps takes, and what the saved rules refuse, with no server.
 import ../share/recording { Typed }
 import ./procedure {
-  backup, close, drop, freeze, lag, reach, restore, steps_of, switch, switchover, unfreeze,
+  backup, close, drop, freeze, lag, reach, restore, switch, switchover, unfreeze,
 }
 import ./rollback
-import ./run { Answer, Rollback, Run, Status, minute, run_at }
+import ./run { Answer, Rollback, Run, Status, run_at }
 import ./state { broken_in, force_step, stamp }
+import ./support/clock { minute }
+import ./support/drafting { steps_of }
 
 // What's typed at each of the steps of `switchover`.
 pub const answers: List<List<Typed>> = [

@@ -5,7 +5,6 @@ import ./handover
 import ./main { play }
 import ./offers { warning, warnings }
 import ./procedure { backup, close, drop, freeze, lag, reach, restore, switch }
-import ./record
 import ./record { instruction, pass_check }
 import ./rollback { complete, roll_back, switchover_team }
 import ./runs { seen_run }

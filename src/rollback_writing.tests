@@ -4,16 +4,15 @@ import test_tabs { css }
 import server/scenarios { TestClient }
 import ../share/writing { DraftField, StepDetails }
 import ./drafts
-import ./drafts { seen_step, write_draft, written_step }
 import ./main { play }
-import ./people { invited }
 import ./problems { spoiled }
-import ./procedure {
-  backup, draft_step, freeze, hosts, reach, restore, switch, switchover, unfreeze,
-}
+import ./procedure { backup, freeze, hosts, reach, restore, switch, switchover, unfreeze }
 import ./runbooks
-import ./runbooks { seen_draft }
 import ./runs
+import ./support/accounts { invited }
+import ./support/drafting {
+  draft_step, publish_draft, seen_draft, seen_step, write_draft, written_step,
+}
 
 with scenarios
 
@@ -80,8 +79,7 @@ test "a draft whose rollback steps have a problem isn't published" {
     // The others can't be typed in that order.
     (written, problem) = spoiled(each(0, 1, 2, 4, 5, 6, 7, 8, 9))
     id = write_draft(lea, written)
-    expect lea.send(Server.runbooks.publish(id, seen_draft(lea, id))) fails e
-      and e.message == problem
+    expect publish_draft(lea, id) fails e and e.message == problem
   })
 }
 
@@ -95,8 +93,7 @@ test "a step that becomes a check keeps its rollback steps, and can't be publish
       good_for: 5,
     })))
 
-    expect lea.send(Server.runbooks.publish(id, seen_draft(lea, id))) fails e
-      and e.message == spoiled(3).1
+    expect publish_draft(lea, id) fails e and e.message == spoiled(3).1
   })
 }
 

@@ -8,7 +8,6 @@ import ./procedure
 import ./record
 import ./rollback_rules { rolling_back, switchover_at }
 import ./run { hosts, run_at }
-import ./runs
 import ./runs { seen_run, team_at }
 
 with scenarios

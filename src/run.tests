@@ -1,7 +1,10 @@
 import random
 import ../share/writing { DraftStep, Heading }
 import ./example
-import ./procedure { draft_step }
+import ./procedure
+import ./support/characters { characters_with }
+import ./support/clock { minute }
+import ./support/drafting { draft_step }
 
 // The example's steps, by index.
 pub const hosts = 0
@@ -12,8 +15,6 @@ pub const repoint = 4
 pub const close = 5  // This needs the ticket, which `answers` leaves for later.
 
 pub const answers: List<List<Typed>> = [["db-1", "db-2", ""], ["bk-7"], ["2s"], ["12"], [], []]
-
-pub fn minute(n: Int) -> Moment { Moment.epoch() + 1m * n }
 
 // Ann holds this run of the example, and did all of its first steps at minute 0.
 pub fn run_at(position: Int) -> Run {
@@ -121,15 +122,6 @@ test "no step is skipped, and only a check that's still needed is repeated" {
 expect Typed.of("db-1\nrm -rf /") is none
 expect Typed.of("db-1\u{2028}rm -rf /") is none
 expect Typed.of("\u{200e}") is none and Typed.of("db-\u{202e}12") is none
-
-pub fn characters_with(property: Str) -> List<Char> {
-  var found = List<Char>()
-  for range in (unicode.property_ranges(property) else panic("no such property")).chunks(2) {
-    for code in range[0]..=range[1] { found.push(Char.of(u32(code)) else panic("a surrogate")) }
-  }
-
-  found
-}
 
 test "a value has to have a character that can be seen, and any one will do" {
   (property, is_seen) = each(

@@ -1,28 +1,12 @@
-import calls { Edit }
 import test_tabs { css }
-import server/scenarios { TestClient, becomes_true }
+import server/scenarios { becomes_true }
 import ../share/writing { Heading }
 import ./drafts
 import ./main { play }
-import ./people { invited }
+import ./support/accounts { invited }
+import ./support/drafting { publish_draft, published_example, retitle, seen_draft }
 
 with scenarios
-
-pub fn seen_draft(lead: TestClient, id: Str) -> Seen<Procedure> {
-  draft = lead.send(Server.drafts.review(id))
-  Seen.of(Procedure { heading: draft.heading, steps: draft.steps.map(step => copy step.preview) })
-}
-
-pub fn published_example(lead: TestClient) -> Text {
-  id = lead.send(Server.drafts.create_example())
-  lead.send(Server.runbooks.publish(id, seen_draft(lead, id)))
-  id
-}
-
-pub fn retitle(lead: TestClient, id: Str, title: Str) {
-  heading = lead.send(Server.drafts.review(id)).heading
-  _ = lead.send(Server.drafts.set_heading(id, Edit.of(heading, Heading { ..heading, title })))
-}
 
 test "operators see a lead's edit only once it's published" {
   play(() => {
@@ -33,11 +17,10 @@ test "operators see a lead's edit only once it's published" {
     expect ann.send(Server.runbooks.list())[0].stage is :published
     expect ann.send(Server.runbooks.list())[0].title == "Database failover"
 
-    lea.send(Server.runbooks.publish(id, seen_draft(lea, id)))
+    publish_draft(lea, id)
     expect ann.send(Server.runbooks.list())[0].title == "Planned failover"
     expect ann.send(Server.runbooks.latest(id))?.version == 2
-    expect lea.send(Server.runbooks.publish(id, seen_draft(lea, id))) fails e
-      and e.message == "This draft is already published."
+    expect publish_draft(lea, id) fails e and e.message == "This draft is already published."
   })
 }
 
@@ -45,14 +28,13 @@ test "a draft isn't published if it's empty, has a problem or has changed since 
   play(() => {
     lea = invited("lea", :lead).0
     empty = lea.send(Server.drafts.create(Heading { title: "Empty" }))
-    expect lea.send(Server.runbooks.publish(empty, seen_draft(lea, empty))) fails e
-      and e.message == "Add a step first."
+    expect publish_draft(lea, empty) fails e and e.message == "Add a step first."
 
     id = lea.send(Server.drafts.create_example())
     as_read = seen_draft(lea, id)
     lea.send(Server.drafts.move_step(id, "lag", none))
     expect lea.send(Server.runbooks.publish(id, as_read)) fails e and e.code == "changed_elsewhere"
-    expect lea.send(Server.runbooks.publish(id, seen_draft(lea, id))) fails e
+    expect publish_draft(lea, id) fails e
       and e.message == "Step 3 has a problem. It relies on step 6, which doesn't come before it."
   })
 }

@@ -2,13 +2,14 @@ import calls { Seen }
 import test_tabs { css }
 import server/scenarios { TestClient, anonymous, wait }
 import ./board
-import ./drafts { seen_step }
+import ./drafts
 import ./example
 import ./main { play }
-import ./people { invited }
 import ./record
 import ./run { answers, close }
-import ./runbooks { published_example, retitle, seen_draft }
+import ./runbooks
+import ./support/accounts { invited }
+import ./support/drafting { publish_draft, published_example, retitle, seen_step }
 
 with scenarios
 
@@ -61,7 +62,7 @@ test "a run keeps its steps when its runbook is republished and retired" {
     Team { lea, ann, runbook_id, id, .. } = team_at(0)
     lea.send(Server.drafts.delete_step(runbook_id, seen_step(lea, runbook_id, close)))
     retitle(lea, runbook_id, "Shorter")
-    lea.send(Server.runbooks.publish(runbook_id, seen_draft(lea, runbook_id)))
+    publish_draft(lea, runbook_id)
     expect ann.send(Server.runs.start(runbook_id, Seen.of(1), "")) fails e
       and e.message.starts_with("Version 2 has just")
     lea.send(Server.runbooks.set_retired(runbook_id, true))
@@ -80,7 +81,7 @@ test "a version that's published under an operator's eyes isn't started unread" 
     Team { lea, bo, runbook_id, .. } = team_at(0)
     tab = bo.open_tab("/runbooks/{runbook_id}")
     retitle(lea, runbook_id, "Planned failover")
-    lea.send(Server.runbooks.publish(runbook_id, seen_draft(lea, runbook_id)))
+    publish_draft(lea, runbook_id)
     wait(2s)
     tab.click("Start a run")
     expect tab.address() == "/runbooks/{runbook_id}"

@@ -6,7 +6,8 @@ import ./events { Report, Stop }
 import ./example
 import ./problems { spoiled }
 import ./rollback
-import ./run { Offer, Outcome, backup, close, hosts, lag, minute, promote, repoint, run_at }
+import ./run { Offer, Outcome, backup, close, hosts, lag, promote, repoint, run_at }
+import ./support/clock { minute }
 
 // Returns whether the rules let `user_id` make this edit to an empty State.
 fn is_allowed(user_id: Str, role: Int = 0, make_edit: fn(edit State)) -> Bool {

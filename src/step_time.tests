@@ -1,15 +1,13 @@
-// Giving a step's time, on the server. A scene starts on March 1, just after 9:00.
-import calls { Seen }
-import time
-import server/scenarios { TestClient, kill, move_clock, start, wait }
+// Giving a step's time, on the server.
+import server/scenarios { TestClient, kill, move_clock, start }
 import ./handover { hand_to_bo }
 import ./log
 import ./main { play }
 import ./record
 import ./rollback { roll_back }
 import ./run { answers, backup, close, hosts, lag, promote, repoint }
-import ./runs
 import ./runs { Team, do_step, seen_run, start_at, team_at }
+import ./support/clock { march, wait_until }
 
 with scenarios
 
@@ -17,14 +15,6 @@ with scenarios
 pub const reopen = 6
 const reach = 7
 const point_back = 8
-
-// A time in UTC, such as "09:01" or "09:00:40".
-pub fn march(clock: Str, day: Int = 1) -> Moment {
-  seconds = if clock.size == 5 { ":00" } else { "" }
-  time.parse("2027-03-{day.zero_pad(2)}T{clock}{seconds}Z") else panic("that isn't a time")
-}
-
-pub fn wait_until(clock: Str, day: Int = 1) { wait(march(clock, day) - Clock.now()) }
 
 // Completes the step with this time, or else returns why it was refused, having saved nothing.
 pub fn give(operator: TestClient, id: Str, index: Int, at: Moment) -> Text? {

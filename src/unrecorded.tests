@@ -3,7 +3,6 @@ import calls { Seen }
 import random
 import test_tabs { BrowserTab, css, role }
 import server/scenarios { wait }
-import ./account { sign_in_by_form }
 import ./handover
 import ./main { play }
 import ./people
@@ -11,7 +10,8 @@ import ./record { pass_check }
 import ./rollback { roll_back }
 import ./run { answers, hosts, lag, promote }
 import ./runs { Team, do_step, seen_run, start_at, team_at }
-import ./step_time { march }
+import ./support/accounts { sign_in_by_form }
+import ./support/clock { march }
 
 with scenarios, test_tabs
 
