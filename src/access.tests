@@ -8,14 +8,14 @@ import ./example
 import ./handover
 import ./main { play }
 import ./people
-import ./procedure
 import ./record
 import ./rollback { roll_back, start_switchover }
-import ./run { answers, backup }
 import ./runbooks
 import ./runs { do_step, seen_run, start_at }
 import ./support/accounts { invited, signed_in }
 import ./support/drafting { draft_step, publish_draft, published_example, retitle, write_draft }
+import ./support/failover { backup, failover_answers }
+import ./support/switchover { measure }
 
 // This fails if a user can see or change what's another's, or use what's only for staff. It finds
 // each export by itself, so only what's meant to be shared is listed.
@@ -100,11 +100,11 @@ fn set_up_users(name: Str) -> Customer {
   expect signed_out.post("/_calls/sign_out", "").status() == 204
   ((clerk, _), (leaver, leaver_id)) =
     (invited("clerk-{name}", :lead), invited("left-{name}", :lead))
-  roll_back(user, start_switchover(clerk, user, position: procedure.lag).1, none)
+  roll_back(user, start_switchover(clerk, user, position: measure).1, none)
   runbook_id = published_example(clerk)
   clerk.send(Server.drafts.move_step(runbook_id, "lag", "promote"))
   id = start_at(user, runbook_id, name, position: 0)
-  user.send(Server.record.complete(seen_run(user, id), 0, answers[0], "", Clock.now()))
+  user.send(Server.record.complete(seen_run(user, id), 0, failover_answers(0), "", Clock.now()))
   do_step(user, id, backup)
   user.send(Server.record.fail_check(seen_run(user, id), 2, "Too far behind"))
   user.send(Server.record.set_value(seen_run(user, id), "Ticket", "OPS-1"))

@@ -2,11 +2,11 @@ import test_tabs { css }
 import server/scenarios { becomes_true, wait }
 import ./handover { hand_to_bo }
 import ./main { play }
-import ./procedure
 import ./record
 import ./rollback { complete, roll_back, start_switchover, switchover_team }
-import ./run { backup, close, promote, repoint }
 import ./runs { do_step, seen_run, start_at, team_at }
+import ./support/failover { backup, close, promote, repoint }
+import ./support/switchover { drop, measure, reach, unfreeze }
 
 with scenarios
 
@@ -67,11 +67,11 @@ test "runs that have ended leave the board, and can be found in the history" wit
 
 test "the board shows a rollback, and counts only the checks that it needs" with test_tabs {
   play(() => {
-    team = switchover_team(procedure.lag)
+    team = switchover_team(measure)
     ann = team.ann
-    ann.send(Server.record.fail_check(seen_run(ann, team.id), procedure.lag, "Far behind."))
+    ann.send(Server.record.fail_check(seen_run(ann, team.id), measure, "Far behind."))
     roll_back(ann, team.id, none)
-    (_, later) = start_switchover(team.lea, ann, procedure.drop)
+    (_, later) = start_switchover(team.lea, ann, drop)
     wait(40m)
 
     tab = team.bo.open_tab("/")
@@ -80,7 +80,7 @@ test "the board shows a rollback, and counts only the checks that it needs" with
     expect tab.texts(css(".badge")) == ["Rolling back"]
 
     roll_back(ann, later, :not_carried_out)
-    complete(ann, later, procedure.reach)
+    complete(ann, later, reach)
     tab.reload()
     expect tab.texts(css(".place"))[1] == "Rolling back Step 5.2 (2 of 3): Restore"
     expect tab.texts(css(".badge")) == ["Rolling back", "Rolling back", "1 check to repeat"]
@@ -91,12 +91,12 @@ test "the board shows a rollback, and counts only the checks that it needs" with
 test "the history tells a run that was rolled back from one that was abandoned on the way"
     with test_tabs {
   play(() => {
-    team = switchover_team(procedure.lag)
+    team = switchover_team(measure)
     ann = team.ann
     roll_back(ann, team.id, none)
-    complete(ann, team.id, procedure.unfreeze)
+    complete(ann, team.id, unfreeze)
     wait(1m)
-    (_, later) = start_switchover(team.lea, ann, procedure.lag)
+    (_, later) = start_switchover(team.lea, ann, measure)
     roll_back(ann, later, none)
     ann.send(Server.record.abandon(seen_run(ann, later), "It thawed by itself."))
 

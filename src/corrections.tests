@@ -6,9 +6,9 @@ import ../share/writing { DraftStep }
 import ./main { play }
 import ./record { instruction }
 import ./rollback { roll_back }
-import ./run { close, hosts, repoint }
 import ./runs { Team, seen_run, team_at }
 import ./support/drafting { draft_step, publish_draft, write_draft }
+import ./support/failover { close, hosts, repoint }
 
 with scenarios, test_tabs
 

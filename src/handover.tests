@@ -4,8 +4,8 @@ import server/scenarios { becomes_true, kill, start, wait }
 import ./main { play }
 import ./people
 import ./record { instruction, pass_check }
-import ./run { answers, backup, promote, repoint }
 import ./runs { Team, do_step, seen_run, team_at }
+import ./support/failover { backup, failover_answers, promote, repoint }
 
 with scenarios
 
@@ -58,7 +58,7 @@ test "what a screen sent before a handover is refused even after the run has com
     before = team.shown().bookmark
 
     refusal = "changed_elsewhere"
-    expect ann.send(Server.record.complete(seen, backup, answers[backup], "")) fails e
+    expect ann.send(Server.record.complete(seen, backup, failover_answers(backup), "")) fails e
       and e.code == refusal
     expect ann.send(Server.record.fail_check(seen, backup, "Bad")) fails e and e.code == refusal
     expect ann.send(Server.record.set_value(seen, "Ticket", "1")) fails e and e.code == refusal
@@ -93,7 +93,7 @@ test "if a step races a takeover, just one of them is saved" {
     team = team_at(backup)
     (seen, anns_turn) = (seen_run(team.ann, team.id), each(0, 1))
     _ = tasks.map_index(2, i => if i == anns_turn {
-      team.ann.post_call(Server.record.complete(seen, backup, answers[backup], ""))
+      team.ann.post_call(Server.record.complete(seen, backup, failover_answers(backup), ""))
     } else {
       team.bo.post_call(Server.handover.take_over(seen, "Ann is away"))
     })

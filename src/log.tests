@@ -3,8 +3,8 @@ import server/scenarios
 import ./handover { hand_to_bo }
 import ./main { play }
 import ./record
-import ./run { backup, lag }
 import ./runs { seen_run, team_at }
+import ./support/failover { backup, lag }
 
 with scenarios
 

@@ -7,8 +7,8 @@ import ../share/recording { Typed }
 import ./handover
 import ./main { play }
 import ./record { instruction, pass_check }
-import ./run { backup, close, lag, promote }
 import ./runs { do_step, seen_run, team_at }
+import ./support/failover { backup, close, lag, promote }
 
 with scenarios
 

@@ -1,6 +1,7 @@
-import ../share/writing { DraftField, Heading }
-import ./procedure { close, freeze, hosts, reach, restore, switch, switchover, unfreeze }
+import ../share/writing { Heading }
+import ./procedure
 import ./support/drafting { draft_step, steps_of }
+import ./support/switchover { finish, reach, restore, spoiled, switch, switchover, unfreeze }
 
 fn all_problems(written: [DraftStep]) -> List<Text> {
   steps = procedure.compile(Heading { title: "Test" }, written).steps
@@ -35,59 +36,6 @@ test "no two values share a name, in one step or in two" {
     == clash
 }
 
-// Each of these edits stops `switchover` from being published.
-pub fn spoiled(way: Int) -> (List<DraftStep>, Text) {
-  var written = switchover()
-  unusable = "has a problem. It could never be used, since step"
-  found = DraftField { id: 0, name: "Route" }
-  from_reach = `has a problem. {{Route}} is recorded by step 5.1, which is only for the rollback steps in its own list.`
-  problem: Text = match way {
-    0 => {
-      written[unfreeze].details.command = `{{Timeline}}`
-      `Step 3.1 has a problem. {{Timeline}} is recorded by step 5, which comes after the step that this undoes.`
-    }
-    1 => {
-      written[hosts].details.is_point_of_no_return = true
-      "Step 5.1 {unusable} 1 is a point of no return."
-    }
-    2 => {
-      written[switch].details.is_point_of_no_return = true
-      "Step 5.1 {unusable} 5 is a point of no return."
-    }
-    3 => {
-      written[freeze].details.good_for = 5
-      "Step 3.1 has a problem. It undoes step 3, but a check can't have rollback steps."
-    }
-    4 => {
-      written.insert(reach, draft_step("Reopen", undoes: "Close"))
-      "Step 7.1 {unusable} 6 is a point of no return."
-    }
-    5 | 6 => {
-      written[reach].details.fields.push(found)
-      written[if way == 5 { unfreeze } else { close }].details.command = `{{Route}}`
-      "Step {if way == 5 { "3.1" } else { "7" }} {from_reach}"
-    }
-    7 => {
-      written[reach].details.fields.push(DraftField { id: 0, name: "Old" })
-      "Step 5.1 has a problem. There's already a value called “Old”."
-    }
-    8 => {
-      written[unfreeze].details.relies_on = ["Lag"]
-      "Step 3.1 has a problem. It relies on step 4, which comes after the step that this undoes."
-    }
-    9 => {
-      written[unfreeze].details.relies_on = ["Reach"]
-      "Step 3.1 has a problem. It relies on step 5.1, which is only for the rollback steps in its own list."
-    }
-    else => {
-      written.swap(reach, restore)
-      "Step 5.1 has a problem. It relies on step 5.2, which doesn't come before it."
-    }
-  }
-
-  (written, problem)
-}
-
 test "a rollback step needs a step that can be undone, and uses only what's sure to be done" {
   expect all_problems(switchover()).is_empty() and runbook_rules.are_sound(steps_of(switchover()))
   (written, problem) = spoiled(each(0..11))
@@ -97,7 +45,7 @@ test "a rollback step needs a step that can be undone, and uses only what's sure
 test "the last check in a list isn't named as one that nothing relies on, but the others are" {
   var written = switchover()
   expect loose_checks(steps_of(written)).is_empty()
-  for index in [close, restore, unfreeze] { written[index].details.good_for = 5 }
+  for index in [finish, restore, unfreeze] { written[index].details.good_for = 5 }
   expect loose_checks(steps_of(written)).is_empty()
   written[restore].details.relies_on.clear()
   written[switch].details.instruction = "Switch."  // Only Restore relies on the backup now.

@@ -1,6 +1,7 @@
 import ./events { Event, Reading, ValueChange }
-import ./run { answers, backup, close, hosts, lag, promote, run_at }
+import ./run
 import ./support/clock { minute }
+import ./support/failover { backup, close, failover_answers, hosts, lag, promote, run_at }
 
 // A run of the example and its log, as the earlier release saved them. Here the lag check relies on
 // the backup.
@@ -26,7 +27,7 @@ fn Earlier.report(self, index: Int) -> Report {
 
 fn Earlier.pass(edit self, index: Int, at: Moment) {
   is_repeat = index < @run.position
-  @run.complete(index, answers[index], "ann", at)
+  @run.complete(index, failover_answers(index), "ann", at)
   readings =
     @run.steps[index].fields.map(it => Reading { name: it.name, text: @run.values.get(it.name) })
   report = Report { ..@report(index), readings }

@@ -3,8 +3,8 @@ import test_server { NetworkMode }
 import test_tabs { BrowserTab, css }
 import server/scenarios { kill, move_clock, start, wait }
 import ./main { play }
-import ./run { answers, backup, hosts, lag, promote }
 import ./runs { Team, do_step, seen_run, start_at, team_at }
+import ./support/failover { backup, failover_answers, hosts, lag, promote }
 
 with scenarios
 
@@ -62,7 +62,7 @@ test "a refused step saves none of its values" {
 test "of three devices that complete a step at once, one does" {
   play(() => {
     team = team_at(backup)
-    call = Server.record.complete(seen_run(team.ann, team.id), backup, answers[backup], "")
+    call = Server.record.complete(seen_run(team.ann, team.id), backup, failover_answers(backup), "")
     replies = tasks.map_index(3, _ => team.ann.post_call(call))
     expect replies.count(reply => reply.status() == 200) == 1 and team.shown().position == lag
   })

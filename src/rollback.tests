@@ -4,12 +4,13 @@ import tasks
 import server/scenarios { TestClient }
 import ./log
 import ./main { play }
-import ./procedure { close, drop, freeze, lag, reach, restore, switch, switchover, unfreeze }
 import ./record
-import ./rollback_rules { answers }
 import ./runs { Team, seen_run }
 import ./support/accounts { invited }
 import ./support/drafting { publish_draft, write_draft }
+import ./support/switchover {
+  drop, finish, freeze, measure, reach, restore, switch, switchover, switchover_answers, unfreeze,
+}
 
 with scenarios
 
@@ -30,7 +31,9 @@ pub fn start_switchover(lead: TestClient, operator: TestClient, position: Int) -
 }
 
 pub fn complete(operator: TestClient, id: Str, index: Int) {
-  operator.send(Server.record.complete(seen_run(operator, id), index, answers[index], ""))
+  operator.send(
+    Server.record.complete(seen_run(operator, id), index, switchover_answers(index), "")
+  )
 }
 
 pub fn roll_back(
@@ -59,7 +62,7 @@ test "a rollback needs a reason and an answer, takes its steps in order, and end
     expect complete(ann, id, drop) fails e
       and e.message == "This run is being rolled back, and step 6 is no part of that."
     expect complete(ann, id, unfreeze) fails e and e.message == "Step 5.1 has to be done first."
-    expect complete(ann, id, lag) fails e and e.message == "Step 4 is already done."
+    expect complete(ann, id, measure) fails e and e.message == "Step 4 is already done."
     expect roll_back(ann, id, none) fails e
       and e.message == "This run is already being rolled back."
     for index in [reach, restore, unfreeze] {
@@ -92,7 +95,7 @@ test "a rollback that's refused leaves the run to go on" {
     complete(ann, id, freeze)
     expect roll_back(ann, id, each(Answer.all)) fails e
       and e.message.contains("hasn't been offered")
-    for index in [lag, switch] { complete(ann, id, index) }
+    for index in [measure, switch] { complete(ann, id, index) }
     expect roll_back(team.bo, id, :not_carried_out) fails e
       and e.message == "ann holds this run, so nothing was recorded."
 
@@ -103,7 +106,7 @@ test "a rollback that's refused leaves the run to go on" {
           == "Step 6, Drop, is a point of no return and has been completed, so this run can't be rolled back."
     }
 
-    complete(ann, id, close)
+    complete(ann, id, finish)
     expect team.shown().standing is :finished(_) and team.shown().offer is none
   })
 }
@@ -120,6 +123,6 @@ test "if one device completes a point of no return as others roll back, just one
     })
 
     expect replies.count(reply => reply.status() == 200) == 1
-    expect team.shown().position == if replies[dropper].status() == 200 { close } else { reach }
+    expect team.shown().position == if replies[dropper].status() == 200 { finish } else { reach }
   })
 }

@@ -1,57 +1,29 @@
 // What a run with rollback steps takes, and what the saved rules refuse, with no server.
-import ../share/recording { Typed }
-import ./procedure {
-  backup, close, drop, freeze, lag, reach, restore, switch, switchover, unfreeze,
-}
 import ./rollback
-import ./run { Answer, Rollback, Run, Status, run_at }
+import ./run { Answer, Rollback, Run, Status }
 import ./state { broken_in, force_step, stamp }
 import ./support/clock { minute }
-import ./support/drafting { steps_of }
-
-// What's typed at each of the steps of `switchover`.
-pub const answers: List<List<Typed>> = [
-  ["db-1", "db-2"],
-  ["bk-7"],
-  [],
-  [],
-  ["12"],
-  [],
-  [],
-  [],
-  [],
-  [],
-]
-
-// Ann holds this run of `switchover`, and did all of its first steps at minute 0.
-pub fn switchover_at(position: Int) -> Run {
-  var run = Run { ..run_at(0), steps: steps_of(switchover()) }
-  for index in 0..position { run.complete(index, answers[index], "ann", minute(0)) }
-  run.note_offer("ann", minute(0))
-  run
-}
-
-pub fn rolling_back(position: Int, answer: Answer?) -> Run {
-  var run = switchover_at(position)
-  rollback.start(edit run, answer)
-  run
+import ./support/failover { run_at }
+import ./support/switchover {
+  drop, finish, freeze, measure, reach, restore, rolling_back, switch, switchover_at, unfreeze,
+  verify,
 }
 
 test "until a rollback starts, its steps hold nothing up, and make no check one to repeat" {
   var run = switchover_at(drop)
-  expect not run.still_needs(backup)
-  expect run.complete(backup, ["bk-8"], "ann", minute(40)) fails e
+  expect not run.still_needs(verify)
+  expect run.complete(verify, ["bk-8"], "ann", minute(40)) fails e
     and e.message == "Step 2 is already done."
   expect run.complete(reach, [], "ann", minute(40)) fails e
     and e.message == "That step is only for a rollback."
-  for index in [drop, close] { run.complete(index, [], "ann", minute(40)) }
+  for index in [drop, finish] { run.complete(index, [], "ann", minute(40)) }
   expect run.status == :finished(minute(40))
 }
 
 test "a run doesn't go on from its last main step to its rollback steps" {
   now = minute(1)
-  expect broken_in(switchover_at(close), "ann", now, it => force_step(edit it, now)) is none
-  expect broken_in(switchover_at(close), "ann", now, it => {
+  expect broken_in(switchover_at(finish), "ann", now, it => force_step(edit it, now)) is none
+  expect broken_in(switchover_at(finish), "ann", now, it => {
     force_step(edit it, now)
     it.status = :held("ann")
   }) == "a run keeps its steps, and takes them in order"
@@ -59,7 +31,7 @@ test "a run doesn't go on from its last main step to its rollback steps" {
 
 test "stale or failed checks and empty blanks don't prevent a rollback" {
   var run = switchover_at(switch)
-  run.fail_check(backup, "ann", minute(1))
+  run.fail_check(verify, "ann", minute(1))
   rollback.start(edit run, :may_have_been)
   expect run.position == reach and run.course() == [reach, restore, unfreeze]
 }
@@ -101,14 +73,14 @@ test "a rollback starts at its first step, with the answer that's needed, and sh
   (from, answer, to, is_fair) = each<(Int, Answer?, Int, Bool)>(
     (drop, :not_carried_out, reach, true),
     (switch, :not_carried_out, unfreeze, true),
-    (lag, none, unfreeze, true),
-    (drop, :may_have_been, reach, false),         // It covers a point of no return.
-    (close, :not_carried_out, reach, false),      // So does this.
-    (drop, none, reach, false),                   // The step has been offered.
-    (lag, :not_carried_out, unfreeze, false),     // This one hasn't.
-    (freeze, :not_carried_out, unfreeze, false),  // It has no steps.
-    (drop, :not_carried_out, restore, false),     // It skips one.
-    (switch, :not_carried_out, reach, false),     // That step isn't covered.
+    (measure, none, unfreeze, true),
+    (drop, :may_have_been, reach, false),          // It covers a point of no return.
+    (finish, :not_carried_out, reach, false),      // So does this.
+    (drop, none, reach, false),                    // The step has been offered.
+    (measure, :not_carried_out, unfreeze, false),  // This one hasn't.
+    (freeze, :not_carried_out, unfreeze, false),   // It has no steps.
+    (drop, :not_carried_out, restore, false),      // It skips one.
+    (switch, :not_carried_out, reach, false),      // That step isn't covered.
   )
 
   expect broken_in(switchover_at(from), "ann", minute(1), it => force_rollback(edit it, answer, to))
@@ -116,13 +88,13 @@ test "a rollback starts at its first step, with the answer that's needed, and sh
 }
 
 test "a rollback isn't started by someone else, or as if the run had stopped elsewhere" {
-  expect broken_in(switchover_at(lag), "bo", minute(1), it => {
+  expect broken_in(switchover_at(measure), "bo", minute(1), it => {
     force_rollback(edit it, none, unfreeze)
     it.status = :held("bo")
   }) == "only its holder records anything in a run"
 
   expect broken_in(switchover_at(drop), "ann", minute(1), it => {
-    it.position = lag
+    it.position = measure
     force_rollback(edit it, :not_carried_out, unfreeze)
   }) == fair_start
 }
@@ -144,7 +116,7 @@ test "a rollback isn't called off, or given another answer" {
 
 test "a run is called rolled back just when its last rollback step is completed" {
   (rule, now) = (Text("a run keeps its steps, and takes them in order"), minute(1))
-  (first, last) = (rolling_back(drop, :not_carried_out), rolling_back(lag, none))
+  (first, last) = (rolling_back(drop, :not_carried_out), rolling_back(measure, none))
   expect broken_in(each(first, last), "ann", now, it => force_step(edit it, now)) is none
   expect broken_in(first, "ann", now, it => { it.position = unfreeze }) == rule
   expect broken_in(last, "ann", now, it => { it.status = :rolled_back(now) }) == rule
@@ -152,7 +124,7 @@ test "a run is called rolled back just when its last rollback step is completed"
     (first, Status.rolled_back(now)),
     (last, Status.finished(now)),
     (last, Status.held("ann")),
-    (switchover_at(close), Status.rolled_back(now)),
+    (switchover_at(finish), Status.rolled_back(now)),
   ] {
     expect broken_in(saved, "ann", now, it => {
       force_step(edit it, now)
@@ -163,9 +135,13 @@ test "a run is called rolled back just when its last rollback step is completed"
 
 test "once a rollback has started, a main step is only recorded by repeating a check that it needs" {
   (saved, now) = (rolling_back(drop, :not_carried_out), minute(1))
-  expect broken_in(saved, "ann", now, it => stamp(edit it, backup, now)) is none
-  expect broken_in(saved, "ann", now, it => stamp(edit it, each(lag, switch, drop, close), now))
-    == "no step is undone, or recorded out of turn"
+  expect broken_in(saved, "ann", now, it => stamp(edit it, verify, now)) is none
+  expect broken_in(
+    saved,
+    "ann",
+    now,
+    it => stamp(edit it, each(measure, switch, drop, finish), now),
+  ) == "no step is undone, or recorded out of turn"
   expect broken_in(rolling_back(switch, :not_carried_out), "ann", now, it => {
     it.values["Timeline"] = "7"
   }) == "a value comes only from the step that records it"

@@ -4,10 +4,10 @@ import server/scenarios { becomes_true, kill, start, wait }
 import ./handover
 import ./main { play }
 import ./offers { warning, warnings }
-import ./procedure { backup, close, drop, freeze, lag, reach, restore, switch }
 import ./record { instruction, pass_check }
 import ./rollback { complete, roll_back, switchover_team }
 import ./runs { seen_run }
+import ./support/switchover { drop, finish, freeze, measure, reach, restore, switch, verify }
 
 with scenarios
 
@@ -40,14 +40,14 @@ test "the holder sees what a rollback would do, and follows it to its end" with 
       and tab.is_disabled("Start rollback")
     tab.click(wasnt)
     expect to_come(tab) == ["Reach", "Restore", "Unfreeze"]
-      and tab.texts(css(".not-undone li")) == ["Step 1, Hosts"]
+      and tab.texts(css(".not-undone li")) == ["Step 1, Pick"]
     tab.click("Start rollback")
     expect not team.shown().has_rollback
     confirm(tab)
 
-    expect not tab.is_visible("Roll back…") and not tab.is_visible("Repeat Lag")
+    expect not tab.is_visible("Roll back…") and not tab.is_visible("Repeat Measure")
     expect tab.has_text(css(".holder-bar"), "It's rolling back, at step 5.1 (1 of 3).")
-    expect tab.texts(css(".dropped .title")) == ["Drop", "Close"]
+    expect tab.texts(css(".dropped .title")) == ["Drop", "Finish"]
     expect instruction(tab) == "Reach db-1." and tab.is_visible("Undoes step 5, Switch")
     pass(tab)
     expect instruction(tab) == "Restore bk-7 to 12."
@@ -62,14 +62,15 @@ test "the holder sees what a rollback would do, and follows it to its end" with 
 
 test "after a failed check, the holder is asked only for a reason" with test_tabs {
   play(() => {
-    team = switchover_team(lag)
-    team.ann.send(Server.record.fail_check(seen_run(team.ann, team.id), lag, "Far behind."))
+    team = switchover_team(measure)
+    team.ann.send(Server.record.fail_check(seen_run(team.ann, team.id), measure, "Far behind."))
     tab = team.ann.open_tab("/runs/{team.id}")
     tab.click("Roll back…")
     expect not tab.is_visible(wasnt) and to_come(tab) == ["Unfreeze"]
     confirm(tab)
     expect instruction(tab) == "Unfreeze db-1." and not tab.is_visible("Checks still relied on")
-    expect tab.texts(css(".rollback-notice strong")) == ["ann started a rollback at step 4, Lag"]
+    expect tab.texts(css(".rollback-notice strong"))
+      == ["ann started a rollback at step 4, Measure"]
   })
 }
 
@@ -78,7 +79,7 @@ test "the holder's answer decides what's covered, and takes the warning's place 
   play(() => {
     team = switchover_team(switch)
     team.ann.send(Server.record.set_value(seen_run(team.ann, team.id), "Old", "db-0"))
-    complete(team.ann, team.id, backup)
+    complete(team.ann, team.id, verify)
     (tab, is_covered) = (team.ann.open_tab("/runs/{team.id}"), each(false, true))
     expect warnings(tab) == [warning("5, Switch", "ann", "9:00")]
     tab.click("Roll back…")
@@ -117,7 +118,7 @@ test "a rollback sends the holder back to a check, and says what its step was do
     tab = team.ann.open_tab("/runs/{team.id}")
     pass(tab)
     expect complete(team.ann, team.id, restore) fails e
-      and e.message == "The check “Backup” is stale. Repeat it first."
+      and e.message == "The check “Verify” is stale. Repeat it first."
     expect tab.texts(css(".sent-back"))
       == ["This check has gone stale. It has to pass again before step 5.2, Restore."]
     pass_check(tab, "Backup ID", "bk-8")
@@ -135,7 +136,7 @@ test "a value is compared with its step's completion, or else with the step's fi
     team = switchover_team(switch)
     (ann, id, is_completed) = (team.ann, team.id, each(true, false))
     ann.send(Server.record.set_value(seen_run(ann, id), "New", "db-3"))
-    complete(ann, id, lag)
+    complete(ann, id, measure)
     if is_completed { complete(ann, id, switch) }
     roll_back(ann, id, if is_completed { :not_carried_out } else { :may_have_been })
     ann.send(Server.record.set_value(seen_run(ann, id), "New", "db-4"))
@@ -188,7 +189,7 @@ test "a rollback that would be refused says why, and only the holder is offered 
     expect tab.has_text(css("dialog"), "There's nothing to roll back")
       and tab.is_disabled("Start rollback")
 
-    for index in freeze..close { complete(team.ann, team.id, index) }
+    for index in freeze..finish { complete(team.ann, team.id, index) }
     expect becomes_true(
       3s,
       () => tab.has_text(css("dialog"), "is a point of no return and has been completed"),

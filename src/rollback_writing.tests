@@ -5,13 +5,15 @@ import server/scenarios { TestClient }
 import ../share/writing { DraftField, StepDetails }
 import ./drafts
 import ./main { play }
-import ./problems { spoiled }
-import ./procedure { backup, freeze, hosts, reach, restore, switch, switchover, unfreeze }
+import ./procedure
 import ./runbooks
 import ./runs
 import ./support/accounts { invited }
 import ./support/drafting {
   draft_step, publish_draft, seen_draft, seen_step, write_draft, written_step,
+}
+import ./support/switchover {
+  freeze, pick, reach, restore, spoiled, switch, switchover, unfreeze, verify,
 }
 
 with scenarios
@@ -37,7 +39,7 @@ test "rollback steps move and are deleted with their step, and are reordered wit
     expect outline(lea, id)[7..]
       == ["8 Plain", "7.1 Unfreeze", "7.2 Plain", "4.1 Restore", "4.2 Reach"]
 
-    for (moved, before) in [(unfreeze, restore), (unfreeze, hosts), (hosts, unfreeze)] {
+    for (moved, before) in [(unfreeze, restore), (unfreeze, pick), (pick, unfreeze)] {
       expect lea.send(Server.drafts.move_step(id, ids[moved], ids[before])) fails e
         and e.message == "A step can only be moved within its own list."
     }
@@ -63,7 +65,7 @@ test "a check or a rollback step isn't given rollback steps, or made a point of 
   play(() => {
     lea = invited("lea", :lead).0
     id = write_draft(lea, switchover())
-    step = written_step(lea, id, each(backup, restore))
+    step = written_step(lea, id, each(verify, restore))
     expect lea.send(Server.drafts.add_rollback_step(id, step.id, plain)) fails e
       and e.message == "Only a main step that isn't a check can have rollback steps."
     marked = Edit.of(step.details, StepDetails { ..step.details, is_point_of_no_return: true })
@@ -123,17 +125,17 @@ test "a lead adds a rollback step, and is offered only the values and checks tha
     written[reach].details.fields = [DraftField { id: 0, name: "Route" }]
     id = write_draft(lea, written)
     tab = lea.open_tab("/runbooks/{id}/draft")
-    expect not tab.is_visible("Add a rollback step for Backup")
+    expect not tab.is_visible("Add a rollback step for Verify")
       and not tab.is_visible("Add a rollback step for Restore")
     (link, names, checks) = each(
-      ("Add a step", "Old, New, Backup ID, Timeline", "2. Backup, 4. Lag, Point of no return"),
-      ("Edit Reach", "Old, New, Backup ID, Timeline", "2. Backup, 4. Lag"),
+      ("Add a step", "Old, New, Backup ID, Timeline", "2. Verify, 4. Measure, Point of no return"),
+      ("Edit Reach", "Old, New, Backup ID, Timeline", "2. Verify, 4. Measure"),
       (
         "Add a rollback step for Switch",
         "Old, New, Backup ID, Timeline, Route",
-        "2. Backup, 4. Lag, 5.1. Reach",
+        "2. Verify, 4. Measure, 5.1. Reach",
       ),
-      ("Add a rollback step for Freeze", "Old, New, Backup ID", "2. Backup"),
+      ("Add a rollback step for Freeze", "Old, New, Backup ID", "2. Verify"),
     )
 
     tab.click(link)
@@ -143,11 +145,11 @@ test "a lead adds a rollback step, and is offered only the values and checks tha
 
     tab.type("Title", "Write")
     tab.type("Instruction", `Write to {{Old}}.`)
-    tab.click("2. Backup")
+    tab.click("2. Verify")
     tab.click("Save step")
     expect tab.texts(css(".rollback-list :is(.step-number, h3)")).join(" ")
       == "3.1 Unfreeze 3.2 Write 5.1 Reach 5.2 Restore"
-    expect seen_draft(lea, id).value.steps.last()?.checks == [backup]
+    expect seen_draft(lea, id).value.steps.last()?.checks == [verify]
   })
 }
 
@@ -169,12 +171,13 @@ test "a lead reorders a list of rollback steps, and deletes it with its step" wi
       == ["It relies on step 5.2, which doesn't come before it."]
     expect tab.texts(css(".loose-checks")).is_empty() and tab.is_disabled("Publish…")
     expect outline(lea, id)[4..]
-      == ["5 Switch", "6 Drop", "7 Close", "5.1 Restore", "5.2 Reach", "3.1 Unfreeze"]
+      == ["5 Switch", "6 Drop", "7 Finish", "5.1 Restore", "5.2 Reach", "3.1 Unfreeze"]
 
     tab.click("Delete Switch")
     expect tab.has_text(css("dialog"), "Its rollback steps will be deleted with it.")
     tab.click("Delete")
-    expect tab.texts(css("h3")) == ["Hosts", "Backup", "Freeze", "Unfreeze", "Lag", "Drop", "Close"]
+    expect tab.texts(css("h3"))
+      == ["Pick", "Verify", "Freeze", "Unfreeze", "Measure", "Drop", "Finish"]
   })
 }
 
@@ -189,7 +192,7 @@ test "the review and the published runbook show rollback steps, and a run keeps 
       and tab.count(css(".loose-checks")) == 0
     tab.click("Publish version 1")
     expect tab.texts(css(".published-steps .step-number")).join(" ") == "1 2 3 3.1 4 5 5.1 5.2 6 7"
-    expect tab.texts(css(".rollback-list .facts dd")) == ["2. Backup, 5.1. Reach"]
+    expect tab.texts(css(".rollback-list .facts dd")) == ["2. Verify, 5.1. Reach"]
     expect lea.send(Server.runbooks.list()).map(it => (it.steps, it.checks)) == [(7, 2)]
     run_id = lea.send(Server.runs.start(id, Seen.of(1), ""))
 

@@ -4,11 +4,10 @@ import tasks
 import test_tabs { css }
 import server/scenarios { kill, main_host, start }
 import ./main { play }
-import ./procedure
 import ./record
-import ./rollback_rules { rolling_back, switchover_at }
-import ./run { hosts, run_at }
 import ./runs { seen_run, team_at }
+import ./support/failover { hosts, run_at }
+import ./support/switchover { freeze, rolling_back, switch, switchover_at }
 
 with scenarios
 
@@ -50,7 +49,7 @@ test "a start that's refused says why, and works once a run has ended" with test
 }
 
 test "starting a rollback needs no more room than its run already had set aside" {
-  position = each(procedure.freeze, procedure.switch)
+  position = each(freeze, switch)
   (before, after) = (switchover_at(position), rolling_back(position, :may_have_been))
   expect to_finish(after) + bytes_per_entry + max_note_bytes <= to_finish(before)
   expect to_finish(after)

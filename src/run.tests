@@ -1,40 +1,13 @@
 import random
 import ../share/writing { DraftStep, Heading }
-import ./example
 import ./procedure
 import ./support/characters { characters_with }
 import ./support/clock { minute }
 import ./support/drafting { draft_step }
-
-// The example's steps, by index.
-pub const hosts = 0
-pub const backup = 1   // A check that's good for 30 minutes.
-pub const lag = 2      // A check that's good for 5 minutes.
-pub const promote = 3  // This relies on both checks.
-pub const repoint = 4
-pub const close = 5  // This needs the ticket, which `answers` leaves for later.
-
-pub const answers: List<List<Typed>> = [["db-1", "db-2", ""], ["bk-7"], ["2s"], ["12"], [], []]
-
-// Ann holds this run of the example, and did all of its first steps at minute 0.
-pub fn run_at(position: Int) -> Run {
-  var run = Run {
-    runbook_id: "1",
-    version: 1,
-    title: "Failover",
-    label: "",
-    steps: example.failover().compiled().steps,
-    started_at: minute(0),
-    status: :held("ann"),
-    is_tracked: true,
-  }
-
-  for index in 0..position { run.complete(index, answers[index], "ann", minute(0)) }
-  run
-}
+import ./support/failover { backup, close, failover_answers, hosts, lag, promote, repoint, run_at }
 
 fn refusal(take run: Run, index: Int, now: Moment) -> Text? {
-  run.complete(index, answers.get(index) else [], "ann", now) catch e { return e.message }
+  run.complete(index, failover_answers(index), "ann", now) catch e { return e.message }
   none
 }
 
@@ -158,7 +131,7 @@ fn follow_prompt(edit run: Run, now: Moment) {
   index =
     run.steps[run.position].checks.first_where(it => not run.is_fresh(it, now)) else run.position
   if index == close { run.set_value("Ticket", "OPS-1") }
-  run.complete(index, answers[index], "ann", now)
+  run.complete(index, failover_answers(index), "ann", now)
 }
 
 test "whatever goes wrong, following the prompts finishes the run" (mishaps: List<Mishap>) {

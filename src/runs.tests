@@ -6,10 +6,10 @@ import ./drafts
 import ./example
 import ./main { play }
 import ./record
-import ./run { answers, close }
 import ./runbooks
 import ./support/accounts { invited }
 import ./support/drafting { publish_draft, published_example, retitle, seen_step }
+import ./support/failover { close, failover_answers }
 
 with scenarios
 
@@ -39,7 +39,7 @@ pub fn start_at(operator: TestClient, runbook_id: Str, label: Label, position: I
 }
 
 pub fn do_step(operator: TestClient, id: Str, index: Int) {
-  operator.send(Server.record.complete(seen_run(operator, id), index, answers[index], ""))
+  operator.send(Server.record.complete(seen_run(operator, id), index, failover_answers(index), ""))
 }
 
 pub fn seen_run(person: TestClient, id: Str) -> Seen<Bookmark> {

@@ -4,10 +4,11 @@ import sim
 import tasks
 import ./events { Report, Stop }
 import ./example
-import ./problems { spoiled }
 import ./rollback
-import ./run { Offer, Outcome, backup, close, hosts, lag, promote, repoint, run_at }
+import ./run { Offer, Outcome }
 import ./support/clock { minute }
+import ./support/failover { backup, close, hosts, lag, promote, repoint, run_at }
+import ./support/switchover { finish, reach, restore, spoiled, switchover, unfreeze }
 
 // Returns whether the rules let `user_id` make this edit to an empty State.
 fn is_allowed(user_id: Str, role: Int = 0, make_edit: fn(edit State)) -> Bool {
@@ -160,12 +161,12 @@ test "a published step needs only what comes before it" {
 }
 
 test "a rollback step is published in its place, and needs only what's sure to be done" {
-  var source = Draft { heading: Heading { title: "Switchover" }, steps: procedure.switchover() }
+  var source = Draft { heading: Heading { title: "Switchover" }, steps: switchover() }
   expect broken_by_publishing(source.compiled(), source) is none
   match each(0..12) {
-    10 => source.steps.swap(procedure.restore, procedure.unfreeze)  // A list is split by another.
+    10 => source.steps.swap(restore, unfreeze)  // A list is split by another.
     // A main step follows a rollback step.
-    11 => source.steps.swap(procedure.close, procedure.reach)
+    11 => source.steps.swap(finish, reach)
     way => source.steps = spoiled(way).0
   }
 

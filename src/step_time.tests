@@ -5,21 +5,18 @@ import ./log
 import ./main { play }
 import ./record
 import ./rollback { roll_back }
-import ./run { answers, backup, close, hosts, lag, promote, repoint }
 import ./runs { Team, do_step, seen_run, start_at, team_at }
 import ./support/clock { march, wait_until }
+import ./support/failover {
+  backup, close, failover_answers, hosts, lag, point_back, pool_check, promote, reopen, repoint,
+}
 
 with scenarios
-
-// The example's first rollback steps, by index.
-pub const reopen = 6
-const reach = 7
-const point_back = 8
 
 // Completes the step with this time, or else returns why it was refused, having saved nothing.
 pub fn give(operator: TestClient, id: Str, index: Int, at: Moment) -> Text? {
   seen = seen_run(operator, id)
-  operator.send(Server.record.complete(seen, index, answers.get(index) else [], "", at)) catch e {
+  operator.send(Server.record.complete(seen, index, failover_answers(index), "", at)) catch e {
     expect seen_run(operator, id).value == seen.value
     return e.message
   }
@@ -28,7 +25,7 @@ pub fn give(operator: TestClient, id: Str, index: Int, at: Moment) -> Text? {
 }
 
 fn pass_reach(team: Team) {
-  team.ann.send(Server.record.complete(seen_run(team.ann, team.id), reach, [], ""))
+  team.ann.send(Server.record.complete(seen_run(team.ann, team.id), pool_check, [], ""))
 }
 
 // Ann has done steps 1 to 5 at 9:00, and rolls back at 9:10.
@@ -69,7 +66,7 @@ test "a check can't be given a time, whether it's new, repeated or in a rollback
     expect give(team.ann, team.id, backup, march("09:00")) == for_a_check
     for index in lag..close { do_step(team.ann, team.id, index) }
     roll_back(team.ann, team.id, none)
-    expect give(team.ann, team.id, reach, march("09:00")) == for_a_check
+    expect give(team.ann, team.id, pool_check, march("09:00")) == for_a_check
   })
 }
 

@@ -4,10 +4,10 @@ import server/scenarios { TestClient, kill, start, wait }
 import ./handover { hand_to_bo }
 import ./main { play }
 import ./record { pass_check }
-import ./run { hosts, promote, repoint }
 import ./runs { start_at, team_at }
-import ./step_time { give, reopen, team_rolling_back }
+import ./step_time { give, team_rolling_back }
 import ./support/clock { march, wait_until }
+import ./support/failover { hosts, promote, reopen, repoint }
 
 with scenarios, test_tabs
 

@@ -8,10 +8,10 @@ import ./main { play }
 import ./people
 import ./record { pass_check }
 import ./rollback { roll_back }
-import ./run { answers, hosts, lag, promote }
 import ./runs { Team, do_step, seen_run, start_at, team_at }
 import ./support/accounts { sign_in_by_form }
 import ./support/clock { march }
+import ./support/failover { failover_answers, hosts, lag, promote }
 
 with scenarios, test_tabs
 
@@ -201,12 +201,12 @@ fn happen_elsewhere(team: Team, event: Event) {
       index = next.step.checks.first_where(it => shown.steps[it].freshness is not :fresh(_))
         else next.index
       if shown.steps[index].step.is_check() {
-        holder.send(Server.record.complete(seen, index, answers.get(index) else [], ""))
+        holder.send(Server.record.complete(seen, index, failover_answers(index), ""))
       }
     }
     :changes_hands => other.send(Server.handover.take_over(seen, "My turn"))
     :bo_records =>
-      team.bo.send(Server.record.complete(seen, next.index, answers.get(next.index) else [], ""))
+      team.bo.send(Server.record.complete(seen, next.index, failover_answers(next.index), ""))
     :rolls_back => roll_back(holder, team.id, shown.offer.map(_ => :may_have_been))
     :is_abandoned => holder.send(Server.record.abandon(seen, "Not needed"))
     else => {}
