@@ -5,17 +5,14 @@ import server/two_worlds
 import ../share/writing { Heading }
 import ./drafts
 import ./example
-import ./handover
 import ./main { play }
 import ./people
-import ./record
-import ./rollback { roll_back, start_switchover }
 import ./runbooks
-import ./runs { do_step, seen_run, start_at }
 import ./support/accounts { invited, signed_in }
-import ./support/drafting { draft_step, publish_draft, published_example, retitle, write_draft }
-import ./support/failover { backup, failover_answers }
+import ./support/drafting { draft_step, retitle }
+import ./support/failover { backup, failover_answers, hosts, lag }
 import ./support/switchover { measure }
+import ./support/team { publish_sample, start_run }
 
 // This fails if a user can see or change what's another's, or use what's only for staff. It finds
 // each export by itself, so only what's meant to be shared is listed.
@@ -58,8 +55,9 @@ test "an operator can't tell what's in a draft, or that one has changed" with sc
     // Publishing is tried with each part of a runbook changed in turn, so a longer one is too much
     // for the test to hold.
     undoing = draft_step("Forget the hosts", undoes: "Name the hosts")
-    id = write_draft(lea, example.failover().steps[..=backup] + [undoing])
-    publish_draft(lea, id)
+    steps = example.failover().steps[..=backup] + [undoing]
+    runbook = publish_sample(lea, :custom(steps, [failover_answers(hosts)]))
+    id = runbook.id
     _ = worlds.secretly_either(
       owner: lea,
       outsiders: [ann, anonymous()],
@@ -74,14 +72,14 @@ test "an operator can't tell what's in a draft, or that one has changed" with sc
     )
 
     // The test can't make up arguments for these by itself.
-    run_id = start_at(lea, id, "Orders", position: 1)
-    ann.send(Server.handover.take_over(seen_run(ann, run_id), "My turn"))
-    ann.send(Server.record.fail_check(seen_run(ann, run_id), 1, "It's too old"))
-    ann.send(Server.record.set_value(seen_run(ann, run_id), "Ticket", "OPS-1"))
-    ann.send(Server.handover.hand_over(seen_run(ann, run_id), none, ""))
-    drill = start_at(ann, id, "", position: 1)
-    ann.send(Server.record.roll_back(seen_run(ann, drill), none, "A drill"))
-    ann.send(Server.record.abandon(seen_run(ann, drill), "A drill"))
+    taker = start_run(lea, runbook, backup, "Orders").beside(ann)
+    taker.take_over()
+    taker.fail_check(backup)
+    taker.set_value("Ticket", "OPS-1")
+    taker.hand_over(none)
+    drill = start_run(ann, runbook, backup)
+    drill.roll_back(none)
+    drill.abandon()
     published = ann.send(Server.runbooks.latest(id)) else never
     _ = ann.post_call(Server.runbooks.discard_draft(id, Seen.of(published.procedure)))
   })
@@ -100,14 +98,14 @@ fn set_up_users(name: Str) -> Customer {
   expect signed_out.post("/_calls/sign_out", "").status() == 204
   ((clerk, _), (leaver, leaver_id)) =
     (invited("clerk-{name}", :lead), invited("left-{name}", :lead))
-  roll_back(user, start_switchover(clerk, user, position: measure).1, none)
-  runbook_id = published_example(clerk)
-  clerk.send(Server.drafts.move_step(runbook_id, "lag", "promote"))
-  id = start_at(user, runbook_id, name, position: 0)
-  user.send(Server.record.complete(seen_run(user, id), 0, failover_answers(0), "", Clock.now()))
-  do_step(user, id, backup)
-  user.send(Server.record.fail_check(seen_run(user, id), 2, "Too far behind"))
-  user.send(Server.record.set_value(seen_run(user, id), "Ticket", "OPS-1"))
+  start_run(user, publish_sample(clerk, :switchover), measure).roll_back(none)
+  runbook = publish_sample(clerk)
+  clerk.send(Server.drafts.move_step(runbook.id, "lag", "promote"))
+  holder = start_run(user, runbook, hosts, label: name)
+  holder.complete(hosts, done_at: Clock.now())
+  holder.complete(backup)
+  holder.fail_check(lag)
+  holder.set_value("Ticket", "OPS-1")
   Customer {
     people: [user],
     staff: [copy admin, copy clerk],  // They may see every user's data.

@@ -1,12 +1,9 @@
 import test_tabs { css }
 import server/scenarios { becomes_true, wait }
-import ./handover { hand_to_bo }
 import ./main { play }
-import ./record
-import ./rollback { complete, roll_back, start_switchover, switchover_team }
-import ./runs { do_step, seen_run, start_at, team_at }
 import ./support/failover { backup, close, promote, repoint }
 import ./support/switchover { drop, measure, reach, unfreeze }
+import ./support/team { start_run, team_at }
 
 with scenarios
 
@@ -15,12 +12,11 @@ test "the board groups runs by holder, and counts only the stale checks that mat
   play(() => {
     team = team_at(promote)
     (ann, bo) = (team.ann, team.bo)
-    _ = start_at(bo, team.runbook_id, "Billing", repoint)
-    search = start_at(ann, team.runbook_id, "Search", backup)
-    ann.send(Server.handover.hand_over(seen_run(ann, search), none, ""))
+    _ = start_run(bo.client, team.runbook, repoint, "Billing")
+    start_run(ann.client, team.runbook, backup, "Search").hand_over(none)
     wait(6m)
 
-    tab = bo.open_tab("/")
+    tab = bo.client.open_tab("/")
     expect tab.texts(css("h2, .label"))
       == ["Yours", "Billing", "Waiting for someone", "Search", "With colleagues", "Orders"]
     expect tab.texts(css(".place")) == [
@@ -31,7 +27,7 @@ test "the board groups runs by holder, and counts only the stale checks that mat
     expect tab.texts(css(".holder, .badge")) == ["ann", "1 check to repeat"]
     expect tab.count(css(".track .done")) == 8 and tab.count(css(".track .stale:nth-child(3)")) == 1
 
-    hand_to_bo(team)
+    team.ann.hand_over(team.bo_id)
     expect becomes_true(
       3s,
       () => tab.texts(css("h2, .label"))[..3] == ["Yours", "Orders", "Billing"],
@@ -44,14 +40,14 @@ test "runs that have ended leave the board, and can be found in the history" wit
     team = team_at(close)
     ann = team.ann
     wait(10m)
-    billing = start_at(ann, team.runbook_id, "Billing", backup)
+    billing = start_run(ann.client, team.runbook, backup, "Billing")
     wait(2m)
-    ann.send(Server.record.abandon(seen_run(ann, billing), "Wrong cluster."))
+    billing.abandon()
     wait(3m)
-    ann.send(Server.record.set_value(seen_run(ann, team.id), "Ticket", "OPS-1"))
-    do_step(ann, team.id, close)
+    ann.set_value("Ticket", "OPS-1")
+    ann.complete(close)
 
-    tab = ann.open_tab("/")
+    tab = ann.client.open_tab("/")
     expect tab.has_text(css(".empty"), "Nothing is running.")
     tab.click("History")
     expect tab.texts(css("td small, td .badge"))
@@ -60,27 +56,27 @@ test "runs that have ended leave the board, and can be found in the history" wit
     tab.type(css("input[type=search]"), "failover bill")
     expect becomes_true(3s, () => tab.texts(css("td small")) == ["Billing"])
 
-    second = ann.send(Server.board.history(Query { page: 2, page_size: 1 }))
+    second = ann.client.send(Server.board.history(Query { page: 2, page_size: 1 }))
     expect second.total == 2 and second.rows.map(row => copy row.label) == ["Billing"]
   })
 }
 
 test "the board shows a rollback, and counts only the checks that it needs" with test_tabs {
   play(() => {
-    team = switchover_team(measure)
+    team = team_at(measure, :switchover)
     ann = team.ann
-    ann.send(Server.record.fail_check(seen_run(ann, team.id), measure, "Far behind."))
-    roll_back(ann, team.id, none)
-    (_, later) = start_switchover(team.lea, ann, drop)
+    ann.fail_check(measure)
+    ann.roll_back(none)
+    later = start_run(ann.client, team.runbook, drop)
     wait(40m)
 
-    tab = team.bo.open_tab("/")
+    tab = team.bo.client.open_tab("/")
     expect tab.texts(css(".place"))
       == ["Rolling back Step 3.1 (1 of 1): Unfreeze", "Step 6 of 7: Drop"]
     expect tab.texts(css(".badge")) == ["Rolling back"]
 
-    roll_back(ann, later, :not_carried_out)
-    complete(ann, later, reach)
+    later.roll_back(:not_carried_out)
+    later.complete(reach)
     tab.reload()
     expect tab.texts(css(".place"))[1] == "Rolling back Step 5.2 (2 of 3): Restore"
     expect tab.texts(css(".badge")) == ["Rolling back", "Rolling back", "1 check to repeat"]
@@ -91,16 +87,16 @@ test "the board shows a rollback, and counts only the checks that it needs" with
 test "the history tells a run that was rolled back from one that was abandoned on the way"
     with test_tabs {
   play(() => {
-    team = switchover_team(measure)
+    team = team_at(measure, :switchover)
     ann = team.ann
-    roll_back(ann, team.id, none)
-    complete(ann, team.id, unfreeze)
+    ann.roll_back(none)
+    ann.complete(unfreeze)
     wait(1m)
-    (_, later) = start_switchover(team.lea, ann, measure)
-    roll_back(ann, later, none)
-    ann.send(Server.record.abandon(seen_run(ann, later), "It thawed by itself."))
+    later = start_run(ann.client, team.runbook, measure)
+    later.roll_back(none)
+    later.abandon()
 
-    tab = ann.open_tab("/")
+    tab = ann.client.open_tab("/")
     expect tab.has_text(css(".empty"), "Nothing is running.")
     tab.click("History")
     expect tab.texts(css("td .badge")) == ["Abandoned during rollback", "Rolled back"]
@@ -110,7 +106,7 @@ test "the history tells a run that was rolled back from one that was abandoned o
 test "the header's link leads from a run back to the board" with test_tabs {
   play(() => {
     team = team_at(backup)
-    tab = team.ann.open_tab("/runs/{team.id}")
+    tab = team.ann.open_run()
     tab.click("Runs")
     expect tab.address() == "/"
   })
@@ -118,7 +114,7 @@ test "the header's link leads from a run back to the board" with test_tabs {
 
 test "each of the header's links leads to a screen of its own, and is marked there" with test_tabs {
   play(() => {
-    tab = team_at(backup).lea.open_tab("/account")
+    tab = team_at(backup).lea.client.open_tab("/account")
     headings = tab.texts(css("header nav a")).map(link => {
       tab.click(css("header nav a", text: link))
       expect tab.texts(css("header nav [aria-current]")) == [link]

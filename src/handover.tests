@@ -4,25 +4,21 @@ import server/scenarios { becomes_true, kill, start, wait }
 import ./main { play }
 import ./people
 import ./record { instruction, pass_check }
-import ./runs { Team, do_step, seen_run, team_at }
 import ./support/failover { backup, failover_answers, promote, repoint }
+import ./support/team { Team, team_at }
 
 with scenarios
-
-pub fn hand_to_bo(team: Team, note: Note = "") {
-  team.ann.send(Server.handover.hand_over(seen_run(team.ann, team.id), team.bo_id, note))
-}
 
 test "after a handover only the new holder can record, even across a restart" {
   play(() => {
     team = team_at(backup)
-    hand_to_bo(team)
+    team.ann.hand_over(team.bo_id)
     kill()
     start([])
-    expect do_step(team.ann, team.id, backup) fails e
+    expect team.ann.complete(backup) fails e
       and e.message == "bo holds this run, so nothing was recorded."
-    expect hand_to_bo(team) fails e and e.kind is :forbidden
-    do_step(team.bo, team.id, backup)
+    expect team.ann.hand_over(team.bo_id) fails e and e.kind is :forbidden
+    team.bo.complete(backup)
   })
 }
 
@@ -30,22 +26,22 @@ type Trip = handed_over | taken_over | put_down
 
 // Ann loses the run, and gets it back just as it was.
 fn go_and_come_back(team: Team, trip: Trip, away_for: Duration = 0s) {
-  (ann, bo, id) = (team.ann, team.bo, team.id)
+  (ann, bo) = (team.ann, team.bo)
   match trip {
     :handed_over => {
-      hand_to_bo(team)
+      ann.hand_over(team.bo_id)
       wait(away_for)
-      bo.send(Server.handover.hand_over(seen_run(bo, id), team.ann_id, ""))
+      bo.hand_over(team.ann_id)
     }
     :taken_over => {
-      bo.send(Server.handover.take_over(seen_run(bo, id), "Ann is away"))
+      bo.take_over()
       wait(away_for)
-      ann.send(Server.handover.take_over(seen_run(ann, id), "I'm back"))
+      ann.take_over()
     }
     :put_down => {
-      ann.send(Server.handover.hand_over(seen_run(ann, id), none, ""))
+      ann.hand_over(none)
       wait(away_for)
-      ann.send(Server.handover.take_over(seen_run(ann, id), ""))
+      ann.take_over("")
     }
   }
 }
@@ -53,37 +49,41 @@ fn go_and_come_back(team: Team, trip: Trip, away_for: Duration = 0s) {
 test "what a screen sent before a handover is refused even after the run has come back" {
   play(() => {
     team = team_at(backup)
-    (ann, seen) = (team.ann, seen_run(team.ann, team.id))
+    (ann, seen) = (team.ann, team.ann.seen())
     go_and_come_back(team, each(Trip.all))
     before = team.shown().bookmark
 
     refusal = "changed_elsewhere"
-    expect ann.send(Server.record.complete(seen, backup, failover_answers(backup), "")) fails e
+    expect ann.client.send(
+      Server.record.complete(seen, backup, failover_answers(backup), "")
+    ) fails e and e.code == refusal
+    expect ann.client.send(Server.record.fail_check(seen, backup, "Bad")) fails e
       and e.code == refusal
-    expect ann.send(Server.record.fail_check(seen, backup, "Bad")) fails e and e.code == refusal
-    expect ann.send(Server.record.set_value(seen, "Ticket", "1")) fails e and e.code == refusal
-    expect ann.send(Server.record.abandon(seen, "Bored")) fails e and e.code == refusal
-    expect ann.send(Server.handover.hand_over(seen, team.bo_id, "")) fails e and e.code == refusal
-    expect ann.send(Server.handover.hand_over(seen, none, "")) fails e and e.code == refusal
-    expect team.bo.send(Server.handover.take_over(seen, "Mine")) fails e and e.code == refusal
+    expect ann.client.send(Server.record.set_value(seen, "Ticket", "1")) fails e
+      and e.code == refusal
+    expect ann.client.send(Server.record.abandon(seen, "Bored")) fails e and e.code == refusal
+    expect ann.client.send(Server.handover.hand_over(seen, team.bo_id, "")) fails e
+      and e.code == refusal
+    expect ann.client.send(Server.handover.hand_over(seen, none, "")) fails e and e.code == refusal
+    expect team.bo.client.send(Server.handover.take_over(seen, "Mine")) fails e
+      and e.code == refusal
     expect team.shown().bookmark == before
-    do_step(ann, team.id, backup)
+    ann.complete(backup)
   })
 }
 
 test "of three people who pick up a waiting run at once, one gets it" {
   play(() => {
     team = team_at(backup)
-    team.ann.send(Server.handover.hand_over(seen_run(team.ann, team.id), none, ""))
-    expect do_step(team.ann, team.id, backup) fails e and e.message.starts_with("Nobody holds")
+    team.ann.hand_over(none)
+    expect team.ann.complete(backup) fails e and e.message.starts_with("Nobody holds")
 
     everyone = [team.ann, team.bo, team.lea]
-    taking = Server.handover.take_over(seen_run(team.bo, team.id), "Mine")
-    replies = tasks.map_index(3, i => everyone[i].post_call(taking))
+    taking = Server.handover.take_over(team.bo.seen(), "Mine")
+    replies = tasks.map_index(3, i => everyone[i].client.post_call(taking))
     expect replies.count(reply => reply.status() == 200) == 1
     for i, person in everyone {
-      expect (person.send(Server.runs.show(team.id)).standing is :mine)
-        == (replies[i].status() == 200)
+      expect (person.shown().standing is :mine) == (replies[i].status() == 200)
     }
   })
 }
@@ -91,11 +91,11 @@ test "of three people who pick up a waiting run at once, one gets it" {
 test "if a step races a takeover, just one of them is saved" {
   play(() => {
     team = team_at(backup)
-    (seen, anns_turn) = (seen_run(team.ann, team.id), each(0, 1))
+    (seen, anns_turn) = (team.ann.seen(), each(0, 1))
     _ = tasks.map_index(2, i => if i == anns_turn {
-      team.ann.post_call(Server.record.complete(seen, backup, failover_answers(backup), ""))
+      team.ann.client.post_call(Server.record.complete(seen, backup, failover_answers(backup), ""))
     } else {
-      team.bo.post_call(Server.handover.take_over(seen, "Ann is away"))
+      team.bo.client.post_call(Server.handover.take_over(seen, "Ann is away"))
     })
 
     shown = team.shown()
@@ -105,29 +105,25 @@ test "if a step races a takeover, just one of them is saved" {
 
 test "a run whose holder has been disabled can be taken over, with a reason" {
   play(() => {
-    Team { lea, ann_id, bo, id, .. } = team_at(backup)
-    lea.send(Server.people.set_disabled(ann_id, true))
-    expect bo.send(Server.handover.take_over(seen_run(bo, id), " ")) fails e
-      and e.message == "Say why you're taking over."
-    bo.send(Server.handover.take_over(seen_run(bo, id), "Ann has left."))
-    expect bo.send(Server.handover.take_over(seen_run(bo, id), "Again")) fails e
-      and e.message == "You already hold this run."
-    bo.send(Server.record.abandon(seen_run(bo, id), "Not needed."))
-    expect lea.send(Server.handover.take_over(seen_run(lea, id), "Late")) fails e
-      and e.message == "This run has ended."
+    Team { lea, ann_id, bo, .. } = team_at(backup)
+    lea.client.send(Server.people.set_disabled(ann_id, true))
+    expect bo.take_over(" ") fails e and e.message == "Say why you're taking over."
+    bo.take_over("Ann has left.")
+    expect bo.take_over() fails e and e.message == "You already hold this run."
+    bo.abandon()
+    expect lea.take_over() fails e and e.message == "This run has ended."
   })
 }
 
 test "a run is handed only to a colleague who can sign in" {
   play(() => {
-    Team { lea, ann, ann_id, bo_id, id, .. } = team_at(backup)
-    lea.send(Server.people.set_disabled(bo_id, true))
-    lea.send(Server.people.invite("cy", "cy@example.com", :operator))
-    cy = copy (lea.send(Server.people.list()).first_where(it => it.is_invited) else never)
-    expect ann.send(Server.handover.colleagues()).map(it => copy it.name) == ["Admin", "lea"]
+    Team { lea, ann, ann_id, bo_id, .. } = team_at(backup)
+    lea.client.send(Server.people.set_disabled(bo_id, true))
+    lea.client.send(Server.people.invite("cy", "cy@example.com", :operator))
+    cy = copy (lea.client.send(Server.people.list()).first_where(it => it.is_invited) else never)
+    expect ann.client.send(Server.handover.colleagues()).map(it => copy it.name) == ["Admin", "lea"]
     for to in [ann_id, bo_id, cy.id, Text("nobody")] {
-      expect ann.send(Server.handover.hand_over(seen_run(ann, id), to, "")) fails e
-        and e.kind is :invalid
+      expect ann.hand_over(to) fails e and e.kind is :invalid
     }
   })
 }
@@ -139,7 +135,7 @@ test "a colleague who is handed a run sees its position, its values and what to 
   play(() => {
     team = team_at(promote)
     wait(6m)
-    anns = team.ann.open_tab("/runs/{team.id}")
+    anns = team.ann.open_run()
     anns.click("Hand over…")
     anns.type("To", "bo")
     anns.type("What they should know", "My shift is over.")
@@ -148,7 +144,7 @@ test "a colleague who is handed a run sees its position, its values and what to 
     expect not anns.is_visible("Change Primary")
       and not anns.is_visible("Repeat Confirm the backup")
 
-    bos = team.bo.open_tab("/runs/{team.id}")
+    bos = team.bo.open_run()
     expect bos.has_text(css(".step-card"), "Copy") and not anns.has_text(css(".step-card"), "Copy")
     expect bos.is_visible("You hold this run. It's at step 4 of 6, with 1 check to repeat.")
     expect bos.texts(css(".briefing p")) == ["My shift is over."]
@@ -166,7 +162,7 @@ test "a colleague who is handed a run sees its position, its values and what to 
 test "a press that's overtaken by a takeover records nothing, and says why" with test_tabs {
   play(() => {
     team = team_at(promote)
-    (anns, bos) = (team.ann.open_tab("/runs/{team.id}"), team.bo.open_tab("/runs/{team.id}"))
+    (anns, bos) = (team.ann.open_run(), team.bo.open_run())
     bos.click("Take over…")
     bos.type("Why you're taking over", "Ann's line has dropped.")
     anns.type("Timeline", "7")
@@ -186,7 +182,7 @@ test "a press that's overtaken by a takeover records nothing, and says why" with
 test "a press that's overtaken by a handover there and back records nothing" with test_tabs {
   play(() => {
     team = team_at(promote)
-    tab = team.ann.open_tab("/runs/{team.id}")
+    tab = team.ann.open_run()
     tab.type("Timeline", "7")
     tab.set_network(:late_request(1500ms))
     tab.click("Complete step")
@@ -200,8 +196,8 @@ test "a press that's overtaken by a handover there and back records nothing" wit
 test "a press is stopped once if another device has just changed the instruction" with test_tabs {
   play(() => {
     team = team_at(backup)
-    tab = team.ann.open_tab("/runs/{team.id}")
-    team.ann.send(Server.record.set_value(seen_run(team.ann, team.id), "Primary", "db-9"))
+    tab = team.ann.open_run()
+    team.ann.set_value("Primary", "db-9")
     wait(3s)
     pass_check(tab, "Backup ID", "bk-1")
     expect tab.has_text(css("body"), "has changed since") and team.shown().position == backup
@@ -211,10 +207,10 @@ test "a press is stopped once if another device has just changed the instruction
 test "a press for a step that a colleague has since done doesn't complete the next" with test_tabs {
   play(() => {
     team = team_at(promote)
-    (tab, bo) = (team.ann.open_tab("/runs/{team.id}"), team.bo)
-    bo.send(Server.handover.take_over(seen_run(bo, team.id), "Ann is away"))
-    do_step(bo, team.id, promote)
-    bo.send(Server.handover.hand_over(seen_run(bo, team.id), team.ann_id, ""))
+    (tab, bo) = (team.ann.open_run(), team.bo)
+    bo.take_over()
+    bo.complete(promote)
+    bo.hand_over(team.ann_id)
     wait(2s)
     tab.click("Complete step")
     expect team.shown().position == repoint and tab.has_text(css("body"), "has changed since")
@@ -235,15 +231,14 @@ test "whatever was done on another screen, the next press is stopped once" with 
   play(() => {
     position = each(backup, promote)
     team = team_at(position)
-    tab = team.ann.open_tab("/runs/{team.id}")
+    tab = team.ann.open_run()
     changes: List<Elsewhere> = [:step_done, :value_changed, :check_repeated]
     match each(changes + Trip.all.map(trip => Elsewhere.trip(trip))) {
-      :step_done => do_step(team.ann, team.id, position)
-      :value_changed =>
-        team.ann.send(Server.record.set_value(seen_run(team.ann, team.id), "Ticket", "OPS-1"))
+      :step_done => team.ann.complete(position)
+      :value_changed => team.ann.set_value("Ticket", "OPS-1")
       :check_repeated => {
-        team.ann.send(Server.record.fail_check(seen_run(team.ann, team.id), backup, "Too old"))
-        do_step(team.ann, team.id, backup)
+        team.ann.fail_check(backup)
+        team.ann.complete(backup)
       }
       :trip(trip) => go_and_come_back(team, trip, away_for: 2s)
     }
@@ -260,10 +255,10 @@ test "whatever was done on another screen, the next press is stopped once" with 
 test "a colleague who was watching when they got the run isn't stopped" with test_tabs {
   play(() => {
     team = team_at(backup)
-    tab = team.bo.open_tab("/runs/{team.id}")
-    do_step(team.ann, team.id, backup)
+    tab = team.bo.open_run()
+    team.ann.complete(backup)
     wait(2s)
-    hand_to_bo(team)
+    team.ann.hand_over(team.bo_id)
     for _ in 0..2 {
       wait(2s)
       press_on(tab)
@@ -276,7 +271,7 @@ test "a colleague who was watching when they got the run isn't stopped" with tes
 test "what a holder had typed can still be read once they've handed over" with test_tabs {
   play(() => {
     team = team_at(promote)
-    tab = team.ann.open_tab("/runs/{team.id}")
+    tab = team.ann.open_run()
     tab.type("What happened", "It's fenced, but not promoted.")
     tab.click("Hand over…")
     tab.click("Hand over")
@@ -288,12 +283,12 @@ test "however a run is lost, what was typed can be read but not recorded" with t
   play(() => {
     (position, field) = each((backup, "Backup ID"), (promote, "Timeline"))
     team = team_at(position)
-    tab = team.ann.open_tab("/runs/{team.id}")
+    tab = team.ann.open_run()
     tab.type(field, "x-41")
     tab.type("What happened", "Half done")
     trip = each(Trip.all)
     if trip is :taken_over {
-      team.bo.send(Server.handover.take_over(seen_run(team.bo, team.id), "Ann is away"))
+      team.bo.take_over()
     } else {
       tab.click("Hand over…")
       if trip is :handed_over { tab.type("To", "bo") }
@@ -305,7 +300,7 @@ test "however a run is lost, what was typed can be read but not recorded" with t
     expect tab.count(css("form")) == 0
 
     // If the run comes back, a check has to be made afresh.
-    team.ann.send(Server.handover.take_over(seen_run(team.ann, team.id), "I'm back"))
+    team.ann.take_over()
     wait(2s)
     expect tab.value("What happened") == "Half done"
     expect tab.value(field) == if position == backup { "" } else { "x-41" }

@@ -2,12 +2,9 @@
 import test_tabs { BrowserTab, css }
 import server/scenarios
 import ../share/writing { DraftStep }
-import ./corrections { team_with }
 import ./main { play }
-import ./record
-import ./rollback { roll_back }
-import ./runs { seen_run }
 import ./support/drafting { draft_step }
+import ./support/team { team_at }
 
 with scenarios, test_tabs
 
@@ -25,12 +22,13 @@ const ending = "This step ends the run, so values that are left empty will stay 
 
 test "the last step says that empty values will stay empty, and can be completed with them" {
   play(() => {
-    team = team_with([
+    steps = [
       with_value_that_can_wait("Open", "Ticket"),
       with_value_that_can_wait("Report", "Report link"),
-    ])
+    ]
 
-    tab = team.ann.open_tab("/runs/{team.id}")
+    team = team_at(0, :custom(steps, []))
+    tab = team.ann.open_run()
     expect tab.attribute("Ticket", "placeholder") == "Can be filled in later"
     expect not tab.is_visible(css(".last-step"))
     tab.click("Complete step")
@@ -41,7 +39,7 @@ test "the last step says that empty values will stay empty, and can be completed
     expect tab.is_visible("This run is finished")
     expect tab.texts(css(".readings")) == ["Report link left empty", "Ticket left for later"]
     for name in ["Ticket", "Report link"] {
-      expect team.ann.send(Server.record.set_value(seen_run(team.ann, team.id), name, "1")) fails e
+      expect team.ann.set_value(name, "1") fails e
         and e.message == "This run has ended, so nothing was recorded."
     }
   })
@@ -57,9 +55,9 @@ test "so does a rollback's last step, which names the values of a step that may 
       with_value_that_can_wait("Close", "Reason", undoes: "Open"),
     ]
 
-    team = team_with(steps, typed: [[""]])
-    roll_back(team.ann, team.id, :may_have_been)
-    tab = team.ann.open_tab("/runs/{team.id}")
+    team = team_at(1, :custom(steps, [[""]]))
+    team.ann.roll_back(:may_have_been)
+    tab = team.ann.open_run()
     expect speaks_of_later(tab, "Job") and not tab.is_visible(css(".last-step"))
     tab.click("Complete step")
     expect tab.texts(css(".last-step"))

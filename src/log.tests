@@ -1,28 +1,26 @@
 import test_tabs { css }
 import server/scenarios
-import ./handover { hand_to_bo }
 import ./main { play }
-import ./record
-import ./runs { seen_run, team_at }
 import ./support/failover { backup, lag }
+import ./support/team { team_at }
 
 with scenarios
 
 test "the log says who did what, and keeps each instruction as it was shown" with test_tabs {
   play(() => {
     team = team_at(lag)
-    (ann, bo, id) = (team.ann, team.bo, team.id)
-    ann.send(Server.record.fail_check(seen_run(ann, id), lag, "A minute behind."))
-    hand_to_bo(team, "Over to you.")
-    bo.send(Server.record.set_value(seen_run(bo, id), "Primary", "db-0"))
-    bo.send(Server.record.set_value(seen_run(bo, id), "Ticket", "OPS-1"))
-    bo.send(Server.record.complete(seen_run(bo, id), backup, ["bk-8"], ""))
-    ann.send(Server.handover.take_over(seen_run(ann, id), "I'm back."))
-    ann.send(Server.handover.hand_over(seen_run(ann, id), none, ""))
-    bo.send(Server.handover.take_over(seen_run(bo, id), ""))
-    bo.send(Server.record.abandon(seen_run(bo, id), "It recovered."))
+    (ann, bo) = (team.ann, team.bo)
+    ann.fail_check(lag, "A minute behind.")
+    team.ann.hand_over(team.bo_id, "Over to you.")
+    bo.set_value("Primary", "db-0")
+    bo.set_value("Ticket", "OPS-1")
+    bo.complete(backup, ["bk-8"])
+    ann.take_over("I'm back.")
+    ann.hand_over(none)
+    bo.take_over("")
+    bo.abandon("It recovered.")
 
-    tab = team.lea.open_tab("/runs/{id}")
+    tab = team.lea.open_run()
     expect tab.is_visible("This run was abandoned at step 3")
     expect tab.texts(css(".log .headline")) == [
       "bo abandoned the run",
@@ -48,7 +46,8 @@ test "the log says who did what, and keeps each instruction as it was shown" wit
       "Ticket left for later",
     ]
 
-    reports = bo.send(Server.log.of_run(id)).filter_map(line => copy line.report)
+    reports =
+      bo.client.send(Server.log.of_run(team.ann.run_id)).filter_map(line => copy line.report)
     expect reports.filter(it => it.index == backup).map(it => copy it.command)
       == ["dbctl backup latest --host db-0 --verify", "dbctl backup latest --host db-1 --verify"]
   })

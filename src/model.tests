@@ -13,7 +13,7 @@ import ./run { Answer, Bookmark }
 import ./runs { ShownRun }
 import ./support/accounts { invited }
 import ./support/clock { march }
-import ./support/drafting { publish_draft, write_draft }
+import ./support/team { Sample, publish_sample, start_run }
 
 // Each step records one value, which is named by the step's index. Here a rollback step comes
 // straight after the step that it `undoes`, so these aren't the server's indexes.
@@ -254,8 +254,8 @@ fn title(index: Int) -> Text { "Step {index}" }
 
 fn start_of(minute: Int) -> Moment { march("09:00") + 1m * minute }
 
-fn publish(lead: TestClient, plans: [Plan]) -> Text {
-  id = write_draft(lead, List.filled_by(plans.size, index => {
+fn as_sample(plans: [Plan]) -> Sample {
+  steps = List.filled_by(plans.size, index => {
     plan = plans[index]
     details = StepDetails {
       title: title(index),
@@ -268,10 +268,9 @@ fn publish(lead: TestClient, plans: [Plan]) -> Text {
     }
 
     DraftStep { id: "", details, undoes: plan.undoes.map(title) }
-  }))
+  })
 
-  publish_draft(lead, id)
-  id
+  :custom(steps, [])
 }
 
 // The model's index for each of the server's steps.
@@ -344,7 +343,7 @@ test "the server takes just the requests that a plain model does" (seed: u32) wi
     model.to_do = model.list_of(none)
     model.look_at_next_step()
     ((ann, ann_id), (bo, bo_id)) = (invited("ann"), invited("bo", :lead))
-    id = ann.send(Server.runs.start(publish(bo, model.plans), Seen.of(1), ""))
+    id = start_run(ann, publish_sample(bo, as_sample(model.plans)), 0).run_id
     indexes = model_indexes(ann.send(Server.runs.show(id)))
 
     // Nobody asks for a rollback until this many steps are done, and so in some runs nobody does.
@@ -460,7 +459,7 @@ fn watch_a_run(edit rng: Rng, ann: TestClient, bo: TestClient) {
   var model = Model { plans: draw_plans(edit rng, steps_per_check: 3), to_do: [] }
   model.to_do = model.list_of(none)
   model.look_at_next_step()
-  id = ann.send(Server.runs.start(publish(bo, model.plans), Seen.of(1), ""))
+  id = start_run(ann, publish_sample(bo, as_sample(model.plans)), 0).run_id
   indexes = model_indexes(ann.send(Server.runs.show(id)))
   tab = [ann, bo][rng.below(2)].open_tab("/runs/{id}")
   patience = 3 + rng.below(main_count)

@@ -1,14 +1,12 @@
 // The warning that a step may already have been carried out.
-import calls { Seen }
 import random
 import test_tabs { BrowserTab, css }
-import server/scenarios { TestClient, becomes_true, kill, move_clock, start, wait }
+import server/scenarios { becomes_true, kill, move_clock, start, wait }
 import ../share/recording { Typed }
-import ./handover
 import ./main { play }
 import ./record { instruction, pass_check }
-import ./runs { do_step, seen_run, team_at }
 import ./support/failover { backup, close, lag, promote }
+import ./support/team { Participant, team_at }
 
 with scenarios
 
@@ -28,7 +26,7 @@ test "a step that outlasts its check comes back with a warning, until it's compl
   set_time_limit(3m)
   play(() => {
     team = team_at(promote)
-    tab = team.ann.open_tab("/runs/{team.id}")
+    tab = team.ann.open_run()
     expect instruction(tab).starts_with("Fence") and warnings(tab).is_empty()
 
     wait(6m)
@@ -50,7 +48,7 @@ test "a step that outlasts its check comes back with a warning, until it's compl
 test "after a takeover both screens warn, and the step can be completed at once" with test_tabs {
   play(() => {
     team = team_at(promote)
-    (anns, bos) = (team.ann.open_tab("/runs/{team.id}"), team.bo.open_tab("/runs/{team.id}"))
+    (anns, bos) = (team.ann.open_run(), team.bo.open_run())
     wait(1m)
     expect warnings(bos).is_empty()
     bos.click("Take over…")
@@ -69,18 +67,17 @@ test "a step isn't offered until its blanks are filled" with test_tabs {
   set_time_limit(3m)
   play(() => {
     team = team_at(close)
-    team.bo.send(Server.handover.take_over(seen_run(team.bo, team.id), "I have the ticket."))
+    team.bo.take_over()
     wait(3m)
-    bos = team.bo.open_tab("/runs/{team.id}")
+    bos = team.bo.open_run()
     expect warnings(bos).is_empty()
     bos.click("Fill in Ticket")
     bos.type("Value", "OPS-4")
     bos.click("Save value")
     expect bos.is_visible("Complete step") and warnings(bos).is_empty()
 
-    team.bo.send(Server.handover.hand_over(seen_run(team.bo, team.id), team.ann_id, ""))
-    expect warnings(team.ann.open_tab("/runs/{team.id}"))
-      == [warning("6, Close the ticket", "bo", "9:03")]
+    team.bo.hand_over(team.ann_id)
+    expect warnings(team.ann.open_run()) == [warning("6, Close the ticket", "bo", "9:03")]
   })
 }
 
@@ -89,15 +86,15 @@ test "the warning comes on time with the network down, and goes when the run is 
   play(() => {
     team = team_at(promote)
     wait(4m + 50s)
-    tab = team.ann.open_tab("/runs/{team.id}")
+    tab = team.ann.open_run()
     tab.set_network(:offline)
     expect warnings(tab).is_empty()
     wait(11s)
     expect warnings(tab) == [warning(promotion, "ann", "9:00")]
 
     tab.set_network(:ok)
-    team.ann.send(Server.record.abandon(seen_run(team.ann, team.id), "The primary came back."))
-    expect warnings(team.bo.open_tab("/runs/{team.id}")).is_empty()
+    team.ann.abandon()
+    expect warnings(team.bo.open_run()).is_empty()
     expect team.shown().offer?.is_in_doubt == false
   })
 }
@@ -106,8 +103,8 @@ test "a step whose checks weren't all fresh at once has never been offered" with
   play(() => {
     team = team_at(lag)
     wait(31m)
-    do_step(team.ann, team.id, lag)
-    tab = team.ann.open_tab("/runs/{team.id}")
+    team.ann.complete(lag)
+    tab = team.ann.open_run()
     expect warnings(tab).is_empty()
     pass_check(tab, "Backup ID", "bk-8")
     expect instruction(tab).starts_with("Fence") and warnings(tab).is_empty()
@@ -119,22 +116,21 @@ test "a step whose checks weren't all fresh at once has never been offered" with
 type Happening = carry_on | pause | lag_fails | backup_repeated | value_set | taken_over
 
 // Many of these are refused, which is no matter here.
-fn try_to(happening: Happening, person: TestClient, id: Str, value: Typed) {
-  shown = person.send(Server.runs.show(id))
-  seen = Seen.of(shown.bookmark)
+fn try_to(happening: Happening, person: Participant, value: Typed) {
+  shown = person.shown()
   stale = shown.steps[shown.position].step.checks.first_where(
     check => shown.steps[check].freshness is not :fresh(_)
   )
   match happening {
-    :carry_on => do_step(person, id, stale else shown.position)
+    :carry_on => person.complete(stale else shown.position)
     :pause => move_clock(6m)
-    :lag_fails => person.send(Server.record.fail_check(seen, lag, "Too far behind"))
-    :backup_repeated => do_step(person, id, backup)
+    :lag_fails => person.fail_check(lag)
+    :backup_repeated => person.complete(backup)
     :value_set => {
       name = if shown.position == close { "Ticket" } else { "Replica" }
-      person.send(Server.record.set_value(seen, name, value))
+      person.set_value(name, value)
     }
-    :taken_over => person.send(Server.handover.take_over(seen, "Mine"))
+    :taken_over => person.take_over()
   }
 }
 
@@ -152,7 +148,7 @@ test "a step that has been shown comes back with a warning, and no other has one
   play(() => {
     var rng = random.new(seed)
     team = team_at(rng.below(close + 1))
-    tab = team.lea.open_tab("/runs/{team.id}")
+    tab = team.lea.open_run()
     var is_with_ann = true, first: Sighting? = none
 
     for turn in 0..12 {
@@ -174,7 +170,7 @@ test "a step that has been shown comes back with a warning, and no other has one
 
       happening = Happening.all.get(rng.below(8)) else :carry_on
       if happening is :taken_over { is_with_ann = not is_with_ann }
-      try_to(happening, if is_with_ann { team.ann } else { team.bo }, team.id, "v{turn}") catch e {
+      try_to(happening, if is_with_ann { team.ann } else { team.bo }, "v{turn}") catch e {
         expect e.kind is :invalid
       }
     }

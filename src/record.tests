@@ -3,8 +3,8 @@ import test_server { NetworkMode }
 import test_tabs { BrowserTab, css }
 import server/scenarios { kill, move_clock, start, wait }
 import ./main { play }
-import ./runs { Team, do_step, seen_run, start_at, team_at }
 import ./support/failover { backup, failover_answers, hosts, lag, promote }
+import ./support/team { Team, start_run, team_at }
 
 with scenarios
 
@@ -14,10 +14,10 @@ test "a check goes stale across a restart, and repeating it lets the run go on" 
     kill()
     wait(5m)
     start([])
-    expect do_step(team.ann, team.id, promote) fails e
+    expect team.ann.complete(promote) fails e
       and e.message == "The check “Check replication lag” is stale. Repeat it first."
-    do_step(team.ann, team.id, lag)
-    do_step(team.ann, team.id, promote)
+    team.ann.complete(lag)
+    team.ann.complete(promote)
     expect team.shown().position == 4
   })
 }
@@ -25,16 +25,17 @@ test "a check goes stale across a restart, and repeating it lets the run go on" 
 test "nobody but the holder records anything, not even a lead" {
   play(() => {
     team = team_at(backup)
-    seen = seen_run(team.ann, team.id)
+    seen = team.ann.seen()
     refusal = "ann holds this run, so nothing was recorded."
     for other in [team.bo, team.lea] {
-      expect other.send(Server.record.complete(seen, backup, ["bk"], "")) fails e
+      expect other.client.send(Server.record.complete(seen, backup, ["bk"], "")) fails e
         and e.message == refusal
-      expect other.send(Server.record.fail_check(seen, backup, "Bad")) fails e
+      expect other.client.send(Server.record.fail_check(seen, backup, "Bad")) fails e
         and e.message == refusal
-      expect other.send(Server.record.set_value(seen, "Ticket", "1")) fails e
+      expect other.client.send(Server.record.set_value(seen, "Ticket", "1")) fails e
         and e.message == refusal
-      expect other.send(Server.record.abandon(seen, "Bored")) fails e and e.message == refusal
+      expect other.client.send(Server.record.abandon(seen, "Bored")) fails e
+        and e.message == refusal
     }
   })
 }
@@ -42,9 +43,9 @@ test "nobody but the holder records anything, not even a lead" {
 test "a step isn't completed from a screen that showed an older value" {
   play(() => {
     team = team_at(backup)
-    seen = seen_run(team.ann, team.id)
-    team.ann.send(Server.record.set_value(seen, "Primary", "db-9"))
-    expect team.ann.send(Server.record.complete(seen, backup, ["bk"], "")) fails e
+    seen = team.ann.seen()
+    team.ann.client.send(Server.record.set_value(seen, "Primary", "db-9"))
+    expect team.ann.client.send(Server.record.complete(seen, backup, ["bk"], "")) fails e
       and e.code == "changed_elsewhere"
   })
 }
@@ -52,9 +53,7 @@ test "a step isn't completed from a screen that showed an older value" {
 test "a refused step saves none of its values" {
   play(() => {
     team = team_at(hosts)
-    expect team.ann.send(
-      Server.record.complete(seen_run(team.ann, team.id), hosts, ["db-1", "", ""], "")
-    ) fails _
+    expect team.ann.complete(hosts, ["db-1", "", ""]) fails _
     expect team.shown().values.is_empty() and team.shown().steps[hosts].stamp is none
   })
 }
@@ -62,8 +61,8 @@ test "a refused step saves none of its values" {
 test "of three devices that complete a step at once, one does" {
   play(() => {
     team = team_at(backup)
-    call = Server.record.complete(seen_run(team.ann, team.id), backup, failover_answers(backup), "")
-    replies = tasks.map_index(3, _ => team.ann.post_call(call))
+    call = Server.record.complete(team.ann.seen(), backup, failover_answers(backup), "")
+    replies = tasks.map_index(3, _ => team.ann.client.post_call(call))
     expect replies.count(reply => reply.status() == 200) == 1 and team.shown().position == lag
   })
 }
@@ -71,13 +70,10 @@ test "of three devices that complete a step at once, one does" {
 test "a failed check and an abandoned run need a reason, and the run then takes nothing more" {
   play(() => {
     team = team_at(backup)
-    seen = seen_run(team.ann, team.id)
-    expect team.ann.send(Server.record.fail_check(seen, backup, " ")) fails e
-      and e.message == "Say what went wrong."
-    expect team.ann.send(Server.record.abandon(seen, "")) fails e
-      and e.message.starts_with("Say why")
-    team.ann.send(Server.record.abandon(seen, "The primary came back."))
-    expect do_step(team.ann, team.id, backup) fails e
+    expect team.ann.fail_check(backup, " ") fails e and e.message == "Say what went wrong."
+    expect team.ann.abandon("") fails e and e.message.starts_with("Say why")
+    team.ann.abandon("The primary came back.")
+    expect team.ann.complete(backup) fails e
       and e.message == "This run has ended, so nothing was recorded."
   })
 }
@@ -85,11 +81,9 @@ test "a failed check and an abandoned run need a reason, and the run then takes 
 test "a value or a reason that nobody can see is empty" {
   play(() => {
     team = team_at(hosts)
-    seen = seen_run(team.ann, team.id)
-    expect team.ann.send(Server.record.complete(seen, hosts, ["\u{ad}", "db-2", ""], "")) fails e
+    expect team.ann.complete(hosts, ["\u{ad}", "db-2", ""]) fails e
       and e.message == "Enter a value for Primary."
-    expect team.ann.send(Server.record.abandon(seen, "\u{200b}")) fails e
-      and e.message.starts_with("Say why")
+    expect team.ann.abandon("\u{200b}") fails e and e.message.starts_with("Say why")
   })
 }
 
@@ -110,7 +104,7 @@ pub fn pass_check(tab: BrowserTab, name: Str, value: Str) {
 
 test "an operator sees one filled-in instruction at a time, from start to finish" with test_tabs {
   play(() => {
-    tab = team_at(0).bo.open_tab("/runbooks")
+    tab = team_at(0).bo.client.open_tab("/runbooks")
     tab.click("Database failover")
     tab.click("Start a run")
     tab.type("Primary", "pg-a")
@@ -144,7 +138,7 @@ test "an operator is sent back to each stale check, and keeps what they had type
   set_time_limit(3m)
   play(() => {
     team = team_at(promote)
-    tab = team.ann.open_tab("/runs/{team.id}")
+    tab = team.ann.open_run()
     tab.type("Timeline", "7")
     tab.hide()
     wait(30m)
@@ -167,7 +161,7 @@ test "an operator is sent back to each stale check, and keeps what they had type
 test "a check counts down and goes stale on time with the network down" with test_tabs {
   play(() => {
     team = team_at(promote)
-    tab = team.ann.open_tab("/runs/{team.id}")
+    tab = team.ann.open_run()
     tab.set_network(:offline)
     wait(4m + 45s)
     expect tab.texts(css(".relied-on .badge")) == ["25:15 left", "0:15 left"]
@@ -179,7 +173,7 @@ test "a check counts down and goes stale on time with the network down" with tes
 test "a step is completed once, whatever the network does" with test_tabs {
   play(() => {
     team = team_at(promote)
-    tab = team.ann.open_tab("/runs/{team.id}")
+    tab = team.ann.open_run()
     tab.type("Timeline", "7")
     tab.set_network(each(:lost_request(1), :lost_reply(1), :repeat(5s)))
     tab.click("Complete step")
@@ -191,7 +185,7 @@ test "a step is completed once, whatever the network does" with test_tabs {
 test "a check that's repeated early and fails holds the run until it passes" with test_tabs {
   play(() => {
     team = team_at(promote)
-    tab = team.ann.open_tab("/runs/{team.id}")
+    tab = team.ann.open_run()
     tab.click("Repeat Check replication lag")
     tab.click("It passed")
     tab.click("Back to step 4")
@@ -212,7 +206,7 @@ test "a check that's repeated early and fails holds the run until it passes" wit
 test "correcting a value sends the operator back to the check that used it" with test_tabs {
   play(() => {
     team = team_at(promote)
-    tab = team.ann.open_tab("/runs/{team.id}")
+    tab = team.ann.open_run()
     expect not tab.is_visible("Change Backup ID")
     tab.click("Change Replica")
     tab.type("Value", "db-3")
@@ -229,7 +223,7 @@ test "correcting a value sends the operator back to the check that used it" with
 test "a verdict that was chosen for one host isn't kept for another" with test_tabs {
   play(() => {
     team = team_at(lag)
-    tab = team.ann.open_tab("/runs/{team.id}")
+    tab = team.ann.open_run()
     tab.click("It passed")
     wait(5s)
     expect tab.is_checked("It passed")
@@ -243,12 +237,12 @@ test "a verdict that was chosen for one host isn't kept for another" with test_t
 test "a result that was entered for one host doesn't come back for another" with test_tabs {
   play(() => {
     team = team_at(backup)
-    tab = team.ann.open_tab("/runs/{team.id}")
+    tab = team.ann.open_run()
     tab.click("It passed")
     tab.type("Backup ID", "bk-of-db-1")
     tab.click("History")
-    team.ann.send(Server.record.set_value(seen_run(team.ann, team.id), "Primary", "db-9"))
-    tab.visit("/runs/{team.id}")
+    team.ann.set_value("Primary", "db-9")
+    tab.visit(team.ann.address())
     expect instruction(tab).starts_with("Find the newest backup of db-9.")
     expect tab.is_disabled("Record check") and tab.value("Backup ID") == ""
     expect tab.has_text(css("#notices"), "bk-of-db-1")
@@ -269,12 +263,12 @@ fn leave_while(team: Team, tab: BrowserTab, absence: Absence, meanwhile: fn()) -
   match absence {
     :hidden_tab => tab.show()
     :back_button => tab.back()
-    :link => tab.visit("/runs/{team.id}")
+    :link => tab.visit(team.ann.address())
     :reload => {
       tab.reload()
       tab.show()
     }
-    :closed_tab => return team.ann.open_tab("/runs/{team.id}")
+    :closed_tab => return team.ann.open_run()
   }
 
   tab
@@ -283,13 +277,13 @@ fn leave_while(team: Team, tab: BrowserTab, absence: Absence, meanwhile: fn()) -
 test "however its screen was left, a result is only offered for its own host" with test_tabs {
   play(() => {
     team = team_at(lag)
-    first = team.ann.open_tab("/runs/{team.id}")
+    first = team.ann.open_run()
     first.click("It passed")
     first.type("Lag", "1s")
     first.type("What happened", "It was slow to answer.")
     wait(5s)  // A real browser takes a moment to store it.
     tab = leave_while(team, first, each(Absence.all), () => {
-      team.ann.send(Server.record.set_value(seen_run(team.ann, team.id), "Replica", "db-3"))
+      team.ann.set_value("Replica", "db-3")
     })
 
     expect instruction(tab).starts_with("It passes if db-3")
@@ -302,7 +296,7 @@ test "however its screen was left, a pass is only offered for its check's minute
   set_time_limit(3m)
   play(() => {
     team = team_at(lag)
-    first = team.ann.open_tab("/runs/{team.id}")
+    first = team.ann.open_run()
     first.click("It passed")
     first.type("Lag", "1s")
     tab = leave_while(team, first, each(Absence.all), () => wait(5m))
@@ -319,7 +313,7 @@ test "a pass that isn't recorded lasts all of its minutes, and a failure lasts l
   set_time_limit(3m)
   play(() => {
     (team, has_passed) = (team_at(lag), each(true, false))
-    tab = team.ann.open_tab("/runs/{team.id}")
+    tab = team.ann.open_run()
     tab.click(if has_passed { "It passed" } else { "It failed" })
     _ = leave_while(team, tab, :hidden_tab, () => wait(4m + 55s))
     expect tab.is_enabled("Record check")
@@ -332,7 +326,7 @@ test "a pass that isn't recorded lasts all of its minutes, and a failure lasts l
 test "however its screen was left, a step that isn't a check keeps what was typed" with test_tabs {
   play(() => {
     team = team_at(promote)
-    first = team.ann.open_tab("/runs/{team.id}")
+    first = team.ann.open_run()
     first.type("Timeline", "7")
     wait(5s)
     tab = leave_while(team, first, each(Absence.all), () => wait(5s))
@@ -344,7 +338,7 @@ test "a failure that's being written up isn't lost when another check goes stale
   play(() => {
     team = team_at(promote)
     wait(29m + 50s)
-    tab = team.ann.open_tab("/runs/{team.id}")
+    tab = team.ann.open_run()
     tab.click("It failed")
     tab.type("What happened", "It's 40 seconds behind.")
     wait(15s)
@@ -367,8 +361,8 @@ test "whichever form a detour interrupts, its note is there afterwards" with tes
 
     team = team_at(position)
     wait(29m + 50s)
-    if is_lag_fresh { do_step(team.ann, team.id, lag) }
-    tab = team.ann.open_tab("/runs/{team.id}")
+    if is_lag_fresh { team.ann.complete(lag) }
+    tab = team.ann.open_run()
     if is_early { tab.click("Repeat Check replication lag") }
     tab.type("What happened", "Half a thought")
     detour = each(Detour.all)
@@ -399,7 +393,7 @@ test "Back doesn't give a check its minutes again when the network is down" with
   play(() => {
     team = team_at(promote)
     wait(4m + 50s)
-    tab = team.ann.open_tab("/runs/{team.id}")
+    tab = team.ann.open_run()
     _ = leave_while(team, tab, :back_button, () => {
       wait(1m)
       tab.set_network(:offline)
@@ -412,8 +406,8 @@ test "Back doesn't give a check its minutes again when the network is down" with
 test "wherever an operator has been, a countdown goes on from the true time" with test_tabs {
   play(() => {
     team = team_at(promote)
-    _ = start_at(team.ann, team.runbook_id, "Billing", backup)
-    tab = team.ann.open_tab("/runs/{team.id}")
+    _ = start_run(team.ann.client, team.runbook, backup, "Billing")
+    tab = team.ann.open_run()
     (is_at_other_run, network) = (each(false, true), each(NetworkMode.ok, NetworkMode.offline))
     tab.click("Runs")
     wait(20s)
@@ -430,7 +424,7 @@ test "wherever an operator has been, a countdown goes on from the true time" wit
 test "a countdown follows the server when its clock is set back" with test_tabs {
   play(() => {
     team = team_at(backup)
-    first = team.ann.open_tab("/runs/{team.id}")
+    first = team.ann.open_run()
     tab = leave_while(team, first, each(Absence.all), () => move_clock(-1h))
     wait(3s)
     pass_check(tab, "Backup ID", "bk-1")
@@ -442,7 +436,7 @@ test "text that doesn't fit stops a step's form, which says why" with test_tabs 
   set_time_limit(3m)
   play(() => {
     team = team_at(promote)
-    tab = team.ann.open_tab("/runs/{team.id}")
+    tab = team.ann.open_run()
     tab.type("Timeline", "7")
     (field, text, why) = each(
       ("Timeline", Text("7\u{202e}12"), "with no tabs or hidden marks"),

@@ -5,9 +5,8 @@ import ./handover
 import ./main { play }
 import ./offers { warning, warnings }
 import ./record { instruction, pass_check }
-import ./rollback { complete, roll_back, switchover_team }
-import ./runs { seen_run }
 import ./support/switchover { drop, finish, freeze, measure, reach, restore, switch, verify }
+import ./support/team { team_at }
 
 with scenarios
 
@@ -28,9 +27,9 @@ fn pass(tab: BrowserTab) {
 
 test "the holder sees what a rollback would do, and follows it to its end" with test_tabs {
   play(() => {
-    team = switchover_team(drop)
+    team = team_at(drop, :switchover)
     wait(10m)
-    tab = team.ann.open_tab("/runs/{team.id}")
+    tab = team.ann.open_run()
     expect tab.has_text(css(".step-card"), "Point of no return") and tab.is_visible("Step 6 of 7")
     tab.click("Roll back…")
     expect tab.has_text(css("dialog"), "Was step 6, Drop, carried out?")
@@ -62,9 +61,9 @@ test "the holder sees what a rollback would do, and follows it to its end" with 
 
 test "after a failed check, the holder is asked only for a reason" with test_tabs {
   play(() => {
-    team = switchover_team(measure)
-    team.ann.send(Server.record.fail_check(seen_run(team.ann, team.id), measure, "Far behind."))
-    tab = team.ann.open_tab("/runs/{team.id}")
+    team = team_at(measure, :switchover)
+    team.ann.fail_check(measure)
+    tab = team.ann.open_run()
     tab.click("Roll back…")
     expect not tab.is_visible(wasnt) and to_come(tab) == ["Unfreeze"]
     confirm(tab)
@@ -77,17 +76,17 @@ test "after a failed check, the holder is asked only for a reason" with test_tab
 test "the holder's answer decides what's covered, and takes the warning's place for everyone"
     with test_tabs {
   play(() => {
-    team = switchover_team(switch)
-    team.ann.send(Server.record.set_value(seen_run(team.ann, team.id), "Old", "db-0"))
-    complete(team.ann, team.id, verify)
-    (tab, is_covered) = (team.ann.open_tab("/runs/{team.id}"), each(false, true))
+    team = team_at(switch, :switchover)
+    team.ann.set_value("Old", "db-0")
+    team.ann.complete(verify)
+    (tab, is_covered) = (team.ann.open_run(), each(false, true))
     expect warnings(tab) == [warning("5, Switch", "ann", "9:00")]
     tab.click("Roll back…")
     tab.click(if is_covered { may_have_been } else { wasnt })
     expect to_come(tab).join(" ") == if is_covered { "Reach Restore Unfreeze" } else { "Unfreeze" }
     confirm(tab)
 
-    bos = team.bo.open_tab("/runs/{team.id}")
+    bos = team.bo.open_run()
     said = if is_covered { "may have been" } else { "wasn't" }
     headline = "ann started a rollback at step 5, Switch, and said that it {said} carried out"
     expect bos.texts(css(".rollback-notice :is(strong, .prose)")) == [headline, "Errors are up."]
@@ -97,7 +96,7 @@ test "the holder's answer decides what's covered, and takes the warning's place 
     if not is_covered { return }
 
     pass(tab)
-    expect complete(team.ann, team.id, restore) fails e
+    expect team.ann.complete(restore) fails e
       and e.message == "Timeline is still empty. Fill it in first."
     tab.click("Fill in Timeline")
     tab.type("Value", "7")
@@ -111,13 +110,13 @@ test "the holder's answer decides what's covered, and takes the warning's place 
 test "a rollback sends the holder back to a check, and says what its step was done with"
     with test_tabs {
   play(() => {
-    team = switchover_team(drop)
+    team = team_at(drop, :switchover)
     wait(40m)
     expect team.shown().steps.all(step => not step.is_still_needed)
-    roll_back(team.ann, team.id, :not_carried_out)
-    tab = team.ann.open_tab("/runs/{team.id}")
+    team.ann.roll_back(:not_carried_out)
+    tab = team.ann.open_run()
     pass(tab)
-    expect complete(team.ann, team.id, restore) fails e
+    expect team.ann.complete(restore) fails e
       and e.message == "The check “Verify” is stale. Repeat it first."
     expect tab.texts(css(".sent-back"))
       == ["This check has gone stale. It has to pass again before step 5.2, Restore."]
@@ -133,18 +132,18 @@ test "a rollback sends the holder back to a check, and says what its step was do
 test "a value is compared with its step's completion, or else with the step's first offer"
     with test_tabs {
   play(() => {
-    team = switchover_team(switch)
-    (ann, id, is_completed) = (team.ann, team.id, each(true, false))
-    ann.send(Server.record.set_value(seen_run(ann, id), "New", "db-3"))
-    complete(ann, id, measure)
-    if is_completed { complete(ann, id, switch) }
-    roll_back(ann, id, if is_completed { :not_carried_out } else { :may_have_been })
-    ann.send(Server.record.set_value(seen_run(ann, id), "New", "db-4"))
+    team = team_at(switch, :switchover)
+    (ann, is_completed) = (team.ann, each(true, false))
+    ann.set_value("New", "db-3")
+    ann.complete(measure)
+    if is_completed { ann.complete(switch) }
+    ann.roll_back(if is_completed { :not_carried_out } else { :may_have_been })
+    ann.set_value("New", "db-4")
 
     (how, was) = if is_completed { ("done", "db-3") } else { ("first offered", "db-2") }
-    expect team.bo.open_tab("/runs/{id}").texts(css(".changed-value"))
+    expect team.bo.open_run().texts(css(".changed-value"))
       == ["Switch was {how} with {was} as New, which is now db-4."]
-    ann.send(Server.record.set_value(seen_run(ann, id), "New", was))
+    ann.set_value("New", was)
     expect team.shown().steps[switch].changes.is_empty()
   })
 }
@@ -153,18 +152,18 @@ test "a rollback is taken over with a warning, lasts through a restart, and can 
     with test_tabs {
   set_time_limit(3m)
   play(() => {
-    team = switchover_team(drop)
+    team = team_at(drop, :switchover)
     wait(10m)
-    roll_back(team.ann, team.id, :not_carried_out)
-    complete(team.ann, team.id, reach)
+    team.ann.roll_back(:not_carried_out)
+    team.ann.complete(reach)
     wait(1m)
-    (anns, bos) = (team.ann.open_tab("/runs/{team.id}"), team.bo.open_tab("/runs/{team.id}"))
-    seen = seen_run(team.ann, team.id)
-    team.bo.send(Server.handover.take_over(seen, "Ann's line has dropped."))
+    (anns, bos) = (team.ann.open_run(), team.bo.open_run())
+    seen = team.ann.seen()
+    team.bo.client.send(Server.handover.take_over(seen, "Ann's line has dropped."))
     expected = [warning("5.2, Restore", "ann", "9:10")]
     expect becomes_true(3s, () => warnings(anns) == expected and warnings(bos) == expected)
     expect not anns.is_visible("Complete step")
-    expect team.ann.send(Server.record.complete(seen, restore, [], "")) fails e
+    expect team.ann.client.send(Server.record.complete(seen, restore, [], "")) fails e
       and e.kind is :forbidden
 
     kill()
@@ -181,15 +180,15 @@ test "a rollback is taken over with a warning, lasts through a restart, and can 
 test "a rollback that would be refused says why, and only the holder is offered one"
     with test_tabs {
   play(() => {
-    team = switchover_team(freeze)
-    expect not team.bo.open_tab("/runs/{team.id}").is_visible("Roll back…")
-    tab = team.ann.open_tab("/runs/{team.id}")
+    team = team_at(freeze, :switchover)
+    expect not team.bo.open_run().is_visible("Roll back…")
+    tab = team.ann.open_run()
     tab.click("Roll back…")
     tab.click(wasnt)
     expect tab.has_text(css("dialog"), "There's nothing to roll back")
       and tab.is_disabled("Start rollback")
 
-    for index in freeze..finish { complete(team.ann, team.id, index) }
+    for index in freeze..finish { team.ann.complete(index) }
     expect becomes_true(
       3s,
       () => tab.has_text(css("dialog"), "is a point of no return and has been completed"),
@@ -200,11 +199,11 @@ test "a rollback that would be refused says why, and only the holder is offered 
 
 test "an answer about one step isn't taken for the next" with test_tabs {
   play(() => {
-    team = switchover_team(switch)
-    tab = team.ann.open_tab("/runs/{team.id}")
+    team = team_at(switch, :switchover)
+    tab = team.ann.open_run()
     tab.click("Roll back…")
     tab.click(wasnt)
-    complete(team.ann, team.id, switch)
+    team.ann.complete(switch)
     expect becomes_true(3s, () => tab.has_text(css("dialog"), "Was step 6, Drop, carried out?"))
     expect not tab.is_checked(wasnt) and tab.is_disabled("Start rollback")
   })
@@ -212,9 +211,9 @@ test "an answer about one step isn't taken for the next" with test_tabs {
 
 test "a press that was meant for a main step doesn't complete a rollback step" with test_tabs {
   play(() => {
-    team = switchover_team(freeze)
-    tab = team.ann.open_tab("/runs/{team.id}")
-    roll_back(team.ann, team.id, :may_have_been)
+    team = team_at(freeze, :switchover)
+    tab = team.ann.open_run()
+    team.ann.roll_back(:may_have_been)
     expect becomes_true(3s, () => instruction(tab) == "Unfreeze db-1.")
     tab.click("Complete step")
     expect team.shown().standing is :mine

@@ -4,10 +4,10 @@ import tasks
 import test_tabs { css }
 import server/scenarios { kill, main_host, start }
 import ./main { play }
-import ./record
-import ./runs { seen_run, team_at }
+import ./runs
 import ./support/failover { hosts, run_at }
 import ./support/switchover { freeze, rolling_back, switch, switchover_at }
+import ./support/team { start_run, team_at }
 
 with scenarios
 
@@ -21,8 +21,8 @@ test "of many starts at once, just those that there's room to finish are taken" 
   play(() => {
     team = team_at(hosts)
     shrink_disk()
-    starting = Server.runs.start(team.runbook_id, Seen.of(1), "")
-    replies = tasks.map_index(8, _ => team.bo.post_call(starting))
+    starting = Server.runs.start(team.runbook.id, Seen.of(1), "")
+    replies = tasks.map_index(8, _ => team.bo.client.post_call(starting))
     expect replies.count(reply => reply.status() == 200) == 2
   })
 }
@@ -30,18 +30,16 @@ test "of many starts at once, just those that there's room to finish are taken" 
 test "a start that's refused says why, and works once a run has ended" with test_tabs {
   play(() => {
     team = team_at(hosts)
-    for _ in 0..2 {
-      _ = team.bo.send(Server.runs.start(team.runbook_id, Seen.of(1), ""))
-    }
+    for _ in 0..2 { _ = start_run(team.bo.client, team.runbook, hosts) }
 
     kill()
     start([])
     shrink_disk()
-    tab = team.bo.open_tab("/runbooks/{team.runbook_id}")
+    tab = team.bo.client.open_tab("/runbooks/{team.runbook.id}")
     tab.click("Start a run")
     expect tab.has_text(css("form"), "This site has no room for another run.")
 
-    team.ann.send(Server.record.abandon(seen_run(team.ann, team.id), "It was a drill."))
+    team.ann.abandon()
     tab.reload()
     tab.click("Start a run")
     expect tab.is_visible("Step 1 of 6")

@@ -4,14 +4,15 @@ import ../share/writing { Heading }
 import ./drafts
 import ./main { play }
 import ./support/accounts { invited }
-import ./support/drafting { publish_draft, published_example, retitle, seen_draft }
+import ./support/drafting { publish_draft, retitle, seen_draft }
+import ./support/team { publish_sample }
 
 with scenarios
 
 test "operators see a lead's edit only once it's published" {
   play(() => {
     (lea, ann) = (invited("lea", :lead).0, invited("ann").0)
-    id = published_example(lea)
+    id = publish_sample(lea).id
     retitle(lea, id, "Planned failover")
     expect lea.send(Server.runbooks.list())[0].stage is :edited
     expect ann.send(Server.runbooks.list())[0].stage is :published
@@ -42,7 +43,7 @@ test "a draft isn't published if it's empty, has a problem or has changed since 
 test "discarding a draft goes back to what's published, or deletes it if nothing is" {
   play(() => {
     lea = invited("lea", :lead).0
-    (kept, gone) = (published_example(lea), lea.send(Server.drafts.create_example()))
+    (kept, gone) = (publish_sample(lea).id, lea.send(Server.drafts.create_example()))
     retitle(lea, kept, "Oops")
     for id in [kept, gone] {
       lea.send(Server.runbooks.discard_draft(id, seen_draft(lea, id)))
@@ -55,7 +56,7 @@ test "discarding a draft goes back to what's published, or deletes it if nothing
 test "an operator can't read a draft, or publish, discard or retire anything" {
   play(() => {
     (lea, ann) = (invited("lea", :lead).0, invited("ann").0)
-    id = published_example(lea)
+    id = publish_sample(lea).id
     retitle(lea, id, "Next")
     seen = seen_draft(lea, id)
     expect ann.send(Server.drafts.review(id)) fails e and e.kind is :forbidden

@@ -1,13 +1,11 @@
 // A step's time, on the run's screen.
 import test_tabs { BrowserTab, css, open_blank_tab }
-import server/scenarios { TestClient, kill, start, wait }
-import ./handover { hand_to_bo }
+import server/scenarios { kill, start, wait }
 import ./main { play }
 import ./record { pass_check }
-import ./runs { start_at, team_at }
-import ./step_time { give, team_rolling_back }
 import ./support/clock { march, wait_until }
 import ./support/failover { hosts, promote, reopen, repoint }
+import ./support/team { Participant, start_run, team_at, team_rolling_back }
 
 with scenarios, test_tabs
 
@@ -25,14 +23,14 @@ test "everyone sees when a step was done, and in the log, when it was recorded t
   play(() => {
     team = team_at(promote)
     wait_until("09:04")
-    expect give(team.ann, team.id, promote, march("09:01")) is none
+    team.ann.complete(promote, done_at: march("09:01"))
     if each(false, true) {
       kill()
       start([])
     }
 
     for person in [team.ann, team.bo] {
-      tab = person.open_tab("/runs/{team.id}")
+      tab = person.open_run()
       expect tab.texts(css(".outline-steps li:has(time) .title"))
         == ["Name the hosts", "Promote the replica"]
       expect listed_times(tab) == ["Mar 1, 2027, 9:00 AM", "Mar 1, 2027, 9:01 AM"]
@@ -46,8 +44,8 @@ test "everyone sees when a step was done, and in the log, when it was recorded t
 test "a given time is marked as one even in the minute that it's recorded" {
   play(() => {
     team = team_rolling_back()
-    expect give(team.ann, team.id, reopen, march("09:10")) is none
-    tab = team.bo.open_tab("/runs/{team.id}")
+    team.ann.complete(reopen, done_at: march("09:10"))
+    tab = team.bo.open_run()
     expect tab.texts(css(".rollback-outline time")) == ["Mar 1, 2027, 9:10 AM"]
     expect listed_times(tab).size == 4  // Step 6 only may have been done, so it has none.
     expect logged_times(tab)[..3]
@@ -64,11 +62,11 @@ fn complete_with(tab: BrowserTab, typed: Str) {
   tab.click("Complete step")
 }
 
-fn open_in_zone(person: TestClient, id: Str, zone: Str) -> BrowserTab {
-  person.open_tab("/").close()  // This signs their browser in.
-  tab = open_blank_tab(person.name)
+fn open_in_zone(person: Participant, zone: Str) -> BrowserTab {
+  person.client.open_tab("/").close()  // This signs their browser in.
+  tab = open_blank_tab(person.client.name)
   tab.set_time_zone(zone)
-  tab.visit("/runs/{id}")
+  tab.visit(person.address())
   tab
 }
 
@@ -86,7 +84,7 @@ test "a time that's refused says why and keeps what was typed, and the run ends 
   play(() => {
     team = team_at(promote)
     wait_until("09:04")
-    tab = team.ann.open_tab("/runs/{team.id}")
+    tab = team.ann.open_run()
     tab.type("Timeline", "7")
     complete_with(tab, "2027-03-01T09:01")
     expect tab.is_visible("Step 5 of 6") and tab.value(field) == ""
@@ -119,7 +117,7 @@ test "a time that's refused says why and keeps what was typed, and the run ends 
 test "a step needs no time, and a check has no place for one" {
   play(() => {
     team = team_at(hosts)
-    tab = team.ann.open_tab("/runs/{team.id}")
+    tab = team.ann.open_run()
     expect tab.is_visible(field)
     tab.type("Primary", "db-1")
     tab.type("Replica", "db-2")
@@ -133,7 +131,7 @@ test "a rollback step takes a time too" {
   play(() => {
     team = team_rolling_back()
     wait_until("09:15")
-    tab = team.ann.open_tab("/runs/{team.id}")
+    tab = team.ann.open_run()
     complete_with(tab, "2027-03-01T09:09")
     expect refusals(tab) == ["That time is before the rollback started."]
     complete_with(tab, "2027-03-01T09:10")
@@ -148,15 +146,15 @@ test "a time has a date, and is typed and read in each screen's own zone" {
       each(("UTC", "Africa/Cairo", "23:50"), ("Asia/Tokyo", "Pacific/Noumea", "14:50"))
     team = team_at(hosts)
     wait_until(in_utc)
-    id = start_at(team.ann, team.runbook_id, "", repoint)
+    ann = start_run(team.ann.client, team.runbook, repoint)
     wait(15m)
-    tab = open_in_zone(team.ann, id, anns_zone)
+    tab = open_in_zone(ann, anns_zone)
     complete_with(tab, "2027-03-02T23:58")
     expect refusals(tab) == ["That time is in the future."]
     complete_with(tab, "2027-03-01T23:58")
     expect listed_times(tab).last() == "Mar 1, 2027, 11:58 PM"
 
-    bos_tab = open_in_zone(team.bo, id, bos_zone)
+    bos_tab = open_in_zone(ann.beside(team.bo.client), bos_zone)
     expect listed_times(bos_tab).last() == "Mar 2, 2027, 1:58 AM"
     expect logged_times(bos_tab)[..2]
       == ["Done Mar 2, 2027, 1:58 AM", "Recorded Mar 2, 2027, 2:05 AM"]
@@ -178,7 +176,7 @@ test "a time that comes twice as the clocks go back is the later one, once that 
     wait(midnight - Clock.now())
     team = team_at(repoint)
     wait(recorded_after)
-    complete_with(open_in_zone(team.ann, team.id, "Australia/Sydney"), "2027-04-04T{typed}")
+    complete_with(open_in_zone(team.ann, "Australia/Sydney"), "2027-04-04T{typed}")
     expect team.shown().steps[repoint].done_at == midnight + meant_after
   })
 }
@@ -186,7 +184,7 @@ test "a time that comes twice as the clocks go back is the later one, once that 
 test "a time that's only partly typed stops the form, and isn't taken for none" {
   play(() => {
     team = team_at(repoint)
-    tab = team.ann.open_tab("/runs/{team.id}")
+    tab = team.ann.open_run()
     tab.type(field, "2027-03-01T09:00")
     tab.press_in(field, "backspace")
     tab.click("Complete step")
@@ -198,7 +196,7 @@ test "a time that was typed outlasts a stale check and a reload" {
   play(() => {
     team = team_at(promote)
     wait_until("09:04:50")
-    tab = team.ann.open_tab("/runs/{team.id}")
+    tab = team.ann.open_run()
     tab.type("Timeline", "7")
     tab.type(field, "2027-03-01T09:01")
     wait(5s)
@@ -213,11 +211,11 @@ test "a time that was typed outlasts a stale check and a reload" {
 test "a time that was typed stays on its writer's screen after a handover" {
   play(() => {
     team = team_at(repoint)
-    tab = team.ann.open_tab("/runs/{team.id}")
+    tab = team.ann.open_run()
     tab.type(field, "2027-03-01T09:00")
-    hand_to_bo(team)
+    team.ann.hand_over(team.bo_id)
     wait(2s)
     expect tab.texts(css(".unrecorded :is(dt, dd)")) == [Text(field), "2027-03-01T09:00"]
-    expect team.bo.open_tab("/runs/{team.id}").value(field) == ""
+    expect team.bo.open_run().value(field) == ""
   })
 }

@@ -1,17 +1,14 @@
 // What's typed for a step that isn't a check, until its writer records it.
-import calls { Seen }
 import random
 import test_tabs { BrowserTab, css, role }
 import server/scenarios { wait }
-import ./handover
 import ./main { play }
 import ./people
 import ./record { pass_check }
-import ./rollback { roll_back }
-import ./runs { Team, do_step, seen_run, start_at, team_at }
 import ./support/accounts { sign_in_by_form }
 import ./support/clock { march }
-import ./support/failover { failover_answers, hosts, lag, promote }
+import ./support/failover { hosts, lag, promote }
+import ./support/team { Team, start_run, team_at }
 
 with scenarios, test_tabs
 
@@ -20,7 +17,7 @@ const typed: List<Text> = ["t-7", "Fenced slowly", "2027-03-01T09:00"]
 
 // Returns Ann's tab, where she has typed all three for the promotion.
 fn typing_tab(team: Team) -> BrowserTab {
-  tab = team.ann.open_tab("/runs/{team.id}")
+  tab = team.ann.open_run()
   for i, field in fields { tab.type(field, typed[i]) }
   tab
 }
@@ -40,10 +37,6 @@ fn look_away(tab: BrowserTab, time: Duration) {
   tab.hide()
   wait(time)
   tab.show()
-}
-
-fn bo_takes_over(team: Team) {
-  team.bo.send(Server.handover.take_over(seen_run(team.bo, team.id), "Ann is away"))
 }
 
 test "what was typed outlasts a stale check and a reload or Back, and goes once it's recorded" {
@@ -78,16 +71,16 @@ test "after a takeover its writer can read it but not record it, and nobody else
   play(() => {
     team = team_at(promote)
     tab = typing_tab(team)
-    bo_takes_over(team)
+    team.bo.take_over()
     tab.reload()
     expect is_quoted(tab) and tab.count(css("form")) == 0
     look_away(tab, 6m)
     expect is_quoted(tab)
 
-    do_step(team.bo, team.id, lag)
-    bos = team.bo.open_tab("/runs/{team.id}")
+    team.bo.complete(lag)
+    bos = team.bo.open_run()
     expect has_no_trace(bos) and fields.all(field => bos.value(field) == "")
-    do_step(team.bo, team.id, promote)
+    team.bo.complete(promote)
     wait(2s)
     expect tab.is_visible("Step 5 of 6") and is_quoted(tab)
     expect tab.is_visible("Only you can see what you typed for step 4, Promote the replica.")
@@ -97,7 +90,7 @@ test "after a takeover its writer can read it but not record it, and nobody else
     tab.click("Sign out")
     expect tab.stored_keys(:unsent).is_empty()
     sign_in_by_form(tab, "bo", "a-password")
-    tab.visit("/runs/{team.id}")
+    tab.visit(team.ann.address())
     expect tab.is_visible("Complete step") and has_no_trace(tab)
   })
 }
@@ -120,8 +113,8 @@ test "someone who signs in on a tab whose session has ended doesn't see its text
   play(() => {
     team = team_at(promote)
     tab = typing_tab(team)
-    team.lea.send(Server.people.set_disabled(team.ann_id, true))
-    bo_takes_over(team)
+    team.lea.client.send(Server.people.set_disabled(team.ann_id, true))
+    team.bo.take_over()
     wait(5s)
     sign_in_by_form(tab, "bo", "a-password")
     expect tab.is_visible("Complete step") and has_no_trace(tab)
@@ -134,7 +127,7 @@ test "a press that never arrives, or is overtaken by a takeover, loses nothing a
     (tab, is_taken) = (typing_tab(team), each(false, true))
     tab.set_network(if is_taken { :late_request(1500ms) } else { :offline })
     tab.click("Complete step")
-    if is_taken { bo_takes_over(team) }
+    if is_taken { team.bo.take_over() }
     wait(40s)
     tab.set_network(:ok)
     tab.reload()
@@ -146,15 +139,15 @@ test "a press that never arrives, or is overtaken by a takeover, loses nothing a
 test "each of a step's values is kept under its own name, even one that doesn't fit" {
   play(() => {
     team = team_at(hosts)
-    tab = team.ann.open_tab("/runs/{team.id}")
+    tab = team.ann.open_run()
     tab.type("Replica", "db-\u{202e}2")
     tab.type("Ticket", "OPS-1")
-    bo_takes_over(team)
+    team.bo.take_over()
     tab.reload()
     expect tab.texts(css(".unrecorded :is(dt, dd)"))
       == ["Replica", "db-\u{202e}2", "Ticket", "OPS-1"]
 
-    team.ann.send(Server.handover.take_over(seen_run(team.ann, team.id), "I'm back"))
+    team.ann.take_over()
     tab.reload()
     expect ["Primary", "Replica", "Ticket"].map(it => tab.value(it))
       == ["", "db-\u{202e}2", "OPS-1"]
@@ -165,7 +158,7 @@ test "what was typed in one run isn't shown in another" {
   play(() => {
     team = team_at(promote)
     tab = typing_tab(team)
-    tab.visit("/runs/{start_at(team.ann, team.runbook_id, "Billing", promote)}")
+    tab.visit(start_run(team.ann.client, team.runbook, promote, "Billing").address())
     expect tab.is_visible("Step 4 of 6") and has_no_trace(tab)
     tab.back()
     expect is_in_fields(tab)
@@ -191,24 +184,19 @@ type Event =
 // Makes the event happen in the run, unless the server refuses it or it's only in Ann's tab.
 fn happen_elsewhere(team: Team, event: Event) {
   shown = team.shown()
-  (seen, is_anns) = (Seen.of(shown.bookmark), shown.standing is :mine)
-  (holder, other) = if is_anns { (team.ann, team.bo) } else { (team.bo, team.ann) }
+  (holder, other) = if shown.standing is :mine { (team.ann, team.bo) } else { (team.bo, team.ann) }
   next = shown.steps.get(shown.position) else return
   match event {
-    :check_fails =>
-      holder.send(Server.record.fail_check(seen, next.step.checks.last() else lag, "Bad"))
+    :check_fails => holder.fail_check(next.step.checks.last() else lag)
     :check_passes => {
       index = next.step.checks.first_where(it => shown.steps[it].freshness is not :fresh(_))
         else next.index
-      if shown.steps[index].step.is_check() {
-        holder.send(Server.record.complete(seen, index, failover_answers(index), ""))
-      }
+      if shown.steps[index].step.is_check() { holder.complete(index) }
     }
-    :changes_hands => other.send(Server.handover.take_over(seen, "My turn"))
-    :bo_records =>
-      team.bo.send(Server.record.complete(seen, next.index, failover_answers(next.index), ""))
-    :rolls_back => roll_back(holder, team.id, shown.offer.map(_ => :may_have_been))
-    :is_abandoned => holder.send(Server.record.abandon(seen, "Not needed"))
+    :changes_hands => other.take_over()
+    :bo_records => team.bo.complete(next.index)
+    :rolls_back => holder.roll_back(shown.offer.map(_ => :may_have_been))
+    :is_abandoned => holder.abandon()
     else => {}
   }
 }
@@ -223,7 +211,7 @@ fn times_shown(tab: BrowserTab, text: Str) -> Int {
 // Gives `draw` the turn's number. After each event, Ann's tab has to show each text just once if
 // she has neither recorded nor dismissed it, and otherwise not at all.
 fn follow(team: Team, turns: Int, draw: fn(Int) -> Event) {
-  tab = team.ann.open_tab("/runs/{team.id}")
+  tab = team.ann.open_run()
   var written = List<Text>(), kept = Map<Int, List<Text>>()
   for turn in 0..turns {
     (event, position) = (draw(turn), team.shown().position)
@@ -253,7 +241,7 @@ fn follow(team: Team, turns: Int, draw: fn(Int) -> Event) {
       }
       :link => {
         tab.click("Runs")
-        tab.visit("/runs/{team.id}")
+        tab.visit(team.ann.address())
       }
       else => happen_elsewhere(team, event) catch _ {}
     }
@@ -264,7 +252,7 @@ fn follow(team: Team, turns: Int, draw: fn(Int) -> Event) {
     }
   }
 
-  bos = team.bo.open_tab("/runs/{team.id}")
+  bos = team.bo.open_run()
   for texts in kept.values() { expect texts.all(text => times_shown(bos, text) == 0) }
 }
 

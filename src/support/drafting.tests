@@ -71,12 +71,6 @@ pub fn retitle(lead: TestClient, id: Str, title: Str) {
   _ = lead.send(Server.drafts.set_heading(id, Edit.of(heading, Heading { ..heading, title })))
 }
 
-pub fn published_example(lead: TestClient) -> Text {
-  id = lead.send(Server.drafts.create_example())
-  publish_draft(lead, id)
-  id
-}
-
 pub fn publish_draft(lead: TestClient, id: Str) {
   lead.send(Server.runbooks.publish(id, seen_draft(lead, id)))
 }
