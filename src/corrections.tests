@@ -1,15 +1,13 @@
 // The warning that an earlier step was done with another value.
-import test_tabs { BrowserTab, css }
+import test_tabs
 import server/scenarios { kill, start }
 import ./main { play }
-import ./record { instruction }
 import ./support/drafting { draft_step }
 import ./support/failover { close, point_back, pool_check, repoint }
+import ./support/screen { change_warnings, correct_by_dialog, instruction }
 import ./support/team { Team, team_at }
 
 with scenarios, test_tabs
-
-fn warnings(tab: BrowserTab) -> List<Text> { tab.texts(css(".changed-value")) }
 
 fn before_wiping() -> Team {
   steps = [
@@ -34,7 +32,7 @@ test "everyone is told that an earlier step was done with another value, which b
     (anns, bos) = (team.ann.open_run(), team.bo.open_run())
     for tab in [anns, bos] {
       expect instruction(tab) == "Wipe b."
-      expect warnings(tab) == ["Step 2, Snapshot, was done with a as Host, which is now b."]
+      expect change_warnings(tab) == ["Step 2, Snapshot, was done with a as Host, which is now b."]
     }
 
     anns.click("Complete step")
@@ -47,11 +45,9 @@ test "the warning goes if the value is changed back" {
     team = before_wiping()
     team.ann.set_value("Host", "b")
     tab = team.ann.open_run()
-    expect warnings(tab).size == 1
-    tab.click("Change Host")
-    tab.type("Value", "a")
-    tab.click("Save value")
-    expect instruction(tab) == "Wipe a." and warnings(tab).is_empty()
+    expect change_warnings(tab).size == 1
+    correct_by_dialog(tab, "Host", "a")
+    expect instruction(tab) == "Wipe a." and change_warnings(tab).is_empty()
   })
 }
 
@@ -64,7 +60,9 @@ test "a step names no check, no step that had the new value, and no value that i
     team.ann.set_value(name, text)
     tab = team.ann.open_run()
     for place in ["Step 5 of 6", "Step 6 of 6"] {
-      expect tab.is_visible(place) and warnings(tab).size <= 1 and warnings(tab).first() == expected
+      expect tab.is_visible(place)
+        and change_warnings(tab).size <= 1
+        and change_warnings(tab).first() == expected
       if place == "Step 5 of 6" { tab.click("Complete step") }
     }
   })
@@ -76,7 +74,7 @@ test "a rollback's checks and steps are warned too, and nothing is said twice" {
     team.ann.roll_back(none)
     for index in [pool_check, point_back] { team.ann.complete(index) }
     team.ann.set_value("Primary", "db-9")
-    expect warnings(team.bo.open_run()) == [
+    expect change_warnings(team.bo.open_run()) == [
       "Promote the replica was done with db-1 as Primary, which is now db-9.",
       "Step 5.2, Point the apps back, was done with db-1 as Primary, which is now db-9.",
     ]

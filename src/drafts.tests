@@ -7,6 +7,7 @@ import ./main { play }
 import ./runbooks
 import ./support/accounts { invited }
 import ./support/drafting { draft_of, seen_step, written_step }
+import ./support/screen { pass_check }
 
 with scenarios
 
@@ -242,8 +243,7 @@ test "a lead marks a point of no return, which the review, the runbook and a run
     tab.click("Start a run")
     expect tab.texts(css(".outline-steps li:nth-child(2) .badge")) == ["Point of no return"]
     expect not tab.has_text(css(".step-card"), "Point of no return")
-    tab.click("It passed")
-    tab.click("Record check")
+    pass_check(tab)
     expect tab.has_text(css(".step-card"), "Point of no return")
   })
 }

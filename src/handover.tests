@@ -3,8 +3,9 @@ import test_tabs { BrowserTab, css }
 import server/scenarios { becomes_true, kill, start, wait }
 import ./main { play }
 import ./people
-import ./record { instruction, pass_check }
+import ./record
 import ./support/failover { backup, failover_answers, promote, repoint }
+import ./support/screen { instruction, pass_check }
 import ./support/team { Team, team_at }
 
 with scenarios

@@ -13,6 +13,7 @@ import ./run { Answer, Bookmark }
 import ./runs { ShownRun }
 import ./support/accounts { invited }
 import ./support/clock { march }
+import ./support/screen { change_warnings }
 import ./support/team { Sample, publish_sample, start_run }
 
 // Each step records one value, which is named by the step's index. Here a rollback step comes
@@ -404,7 +405,7 @@ fn Model.number(self, index: Int) -> Text {
 
 // A rollback step tells of every change to the step that it undoes. Any step tells of the others
 // that were done with another text for a value that it uses.
-fn Model.warnings(self, shown: Int) -> List<Text> {
+fn Model.change_warnings(self, shown: Int) -> List<Text> {
   var warnings = List<Text>()
   for other in 0..@plans.size {
     (is_undone, is_done) = (@plans[shown].undoes == other, @done.has(other))
@@ -442,7 +443,7 @@ fn compare_screen(tab: BrowserTab, model: Model) {
   compare_log(tab, model)
   if model.to_do.is_empty() { return }
   shown = tab.texts(css(".step-card h2"))[0].strip_prefix("Step ")?.to_int() else never
-  expect tab.texts(css(".changed-value")).sorted() == model.warnings(shown).sorted()
+  expect change_warnings(tab).sorted() == model.change_warnings(shown).sorted()
 
   is_last = model.to_do == [shown]
   empty = (model.done + (model.covered else [])).filter(it => not model.values.has(it))

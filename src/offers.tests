@@ -4,20 +4,13 @@ import test_tabs { BrowserTab, css }
 import server/scenarios { becomes_true, kill, move_clock, start, wait }
 import ../share/recording { Typed }
 import ./main { play }
-import ./record { instruction, pass_check }
 import ./support/failover { backup, close, lag, promote }
+import ./support/screen {
+  doubt_warning, doubt_warnings, fill_in_by_dialog, instruction, pass_check,
+}
 import ./support/team { Participant, team_at }
 
 with scenarios
-
-pub fn warnings(tab: BrowserTab) -> List<Text> {
-  tab.texts(css(".offered-before")).map(text => text.replace("\u{202f}", " "))
-}
-
-pub fn warning(step: Str, to: Str, at: Str) -> Text {
-  "Step {step}, may already have been carried out. "
-    + "It was first offered to {to} on Mar 1, 2027, {at} AM. Find out before you carry it out."
-}
 
 const promotion: Str = "4, Promote the replica"
 
@@ -27,21 +20,21 @@ test "a step that outlasts its check comes back with a warning, until it's compl
   play(() => {
     team = team_at(promote)
     tab = team.ann.open_run()
-    expect instruction(tab).starts_with("Fence") and warnings(tab).is_empty()
+    expect instruction(tab).starts_with("Fence") and doubt_warnings(tab).is_empty()
 
     wait(6m)
-    expected = [warning(promotion, "ann", "9:00")]
-    expect instruction(tab).starts_with("It passes if db-2") and warnings(tab) == expected
+    expected = [doubt_warning(promotion, "ann", "9:00")]
+    expect instruction(tab).starts_with("It passes if db-2") and doubt_warnings(tab) == expected
     pass_check(tab, "Lag", "promoted")
-    expect instruction(tab).starts_with("Fence") and warnings(tab) == expected
+    expect instruction(tab).starts_with("Fence") and doubt_warnings(tab) == expected
 
     kill()
     start([])
     tab.reload()
-    expect warnings(tab) == expected
+    expect doubt_warnings(tab) == expected
     tab.type("Timeline", "7")
     tab.click("Complete step")
-    expect tab.is_visible("Step 5 of 6") and warnings(tab).is_empty()
+    expect tab.is_visible("Step 5 of 6") and doubt_warnings(tab).is_empty()
   })
 }
 
@@ -50,16 +43,17 @@ test "after a takeover both screens warn, and the step can be completed at once"
     team = team_at(promote)
     (anns, bos) = (team.ann.open_run(), team.bo.open_run())
     wait(1m)
-    expect warnings(bos).is_empty()
+    expect doubt_warnings(bos).is_empty()
     bos.click("Take over…")
     bos.type("Why you're taking over", "Ann's line has dropped.")
     bos.click("Take over")
 
-    expected = [warning(promotion, "ann", "9:00")]
-    expect warnings(bos) == expected and becomes_true(3s, () => warnings(anns) == expected)
+    expected = [doubt_warning(promotion, "ann", "9:00")]
+    expect doubt_warnings(bos) == expected
+      and becomes_true(3s, () => doubt_warnings(anns) == expected)
     bos.type("Timeline", "7")
     bos.click("Complete step")
-    expect bos.is_visible("Step 5 of 6") and warnings(bos).is_empty()
+    expect bos.is_visible("Step 5 of 6") and doubt_warnings(bos).is_empty()
   })
 }
 
@@ -70,14 +64,13 @@ test "a step isn't offered until its blanks are filled" with test_tabs {
     team.bo.take_over()
     wait(3m)
     bos = team.bo.open_run()
-    expect warnings(bos).is_empty()
-    bos.click("Fill in Ticket")
-    bos.type("Value", "OPS-4")
-    bos.click("Save value")
-    expect bos.is_visible("Complete step") and warnings(bos).is_empty()
+    expect doubt_warnings(bos).is_empty()
+    fill_in_by_dialog(bos, "Ticket", "OPS-4")
+    expect bos.is_visible("Complete step") and doubt_warnings(bos).is_empty()
 
     team.bo.hand_over(team.ann_id)
-    expect warnings(team.ann.open_run()) == [warning("6, Close the ticket", "bo", "9:03")]
+    expect doubt_warnings(team.ann.open_run())
+      == [doubt_warning("6, Close the ticket", "bo", "9:03")]
   })
 }
 
@@ -88,13 +81,13 @@ test "the warning comes on time with the network down, and goes when the run is 
     wait(4m + 50s)
     tab = team.ann.open_run()
     tab.set_network(:offline)
-    expect warnings(tab).is_empty()
+    expect doubt_warnings(tab).is_empty()
     wait(11s)
-    expect warnings(tab) == [warning(promotion, "ann", "9:00")]
+    expect doubt_warnings(tab) == [doubt_warning(promotion, "ann", "9:00")]
 
     tab.set_network(:ok)
     team.ann.abandon()
-    expect warnings(team.bo.open_run()).is_empty()
+    expect doubt_warnings(team.bo.open_run()).is_empty()
     expect team.shown().offer?.is_in_doubt == false
   })
 }
@@ -105,9 +98,9 @@ test "a step whose checks weren't all fresh at once has never been offered" with
     wait(31m)
     team.ann.complete(lag)
     tab = team.ann.open_run()
-    expect warnings(tab).is_empty()
+    expect doubt_warnings(tab).is_empty()
     pass_check(tab, "Backup ID", "bk-8")
-    expect instruction(tab).starts_with("Fence") and warnings(tab).is_empty()
+    expect instruction(tab).starts_with("Fence") and doubt_warnings(tab).is_empty()
   })
 }
 
@@ -163,9 +156,10 @@ test "a step that has been shown comes back with a warning, and no other has one
       }
 
       if first is some(earlier) and not (is_to_do and earlier.revision == shown.bookmark.revision) {
-        expect warnings(tab).count(it => it.contains("first offered to {earlier.holder} ")) == 1
+        expect doubt_warnings(tab).count(it => it.contains("first offered to {earlier.holder} "))
+          == 1
       } else {
-        expect warnings(tab).is_empty()
+        expect doubt_warnings(tab).is_empty()
       }
 
       happening = Happening.all.get(rng.below(8)) else :carry_on

@@ -1,10 +1,13 @@
 import tasks
 import test_server { NetworkMode }
-import test_tabs { BrowserTab, css }
+import test_tabs { css }
 import server/scenarios { kill, move_clock, start, wait }
 import ./main { play }
 import ./support/failover { backup, failover_answers, hosts, lag, promote }
-import ./support/team { Team, start_run, team_at }
+import ./support/screen {
+  Absence, correct_by_dialog, fill_in_by_dialog, instruction, leave_while, look_away, pass_check,
+}
+import ./support/team { start_run, team_at }
 
 with scenarios
 
@@ -89,17 +92,9 @@ test "a value or a reason that nobody can see is empty" {
 
 // ## Through the page
 
-pub fn instruction(tab: BrowserTab) -> Text { tab.texts(css(".instruction")).join(" AND ") }
-
 fn lag_instruction(replica: Str) -> Text {
   "It passes if {replica} is less than 5 seconds behind db-1, or has already been promoted. "
     + "In that case, enter “promoted” as the lag."
-}
-
-pub fn pass_check(tab: BrowserTab, name: Str, value: Str) {
-  tab.click("It passed")
-  tab.type(name, value)
-  tab.click("Record check")
 }
 
 test "an operator sees one filled-in instruction at a time, from start to finish" with test_tabs {
@@ -125,9 +120,7 @@ test "an operator sees one filled-in instruction at a time, from start to finish
       and not tab.is_visible("Complete step")
     expect not tab.has_text(css(".step-card"), "Copy")
       and not tab.is_visible("Checks still relied on")
-    tab.click("Fill in Ticket")
-    tab.type("Value", "OPS-4")
-    tab.click("Save value")
+    fill_in_by_dialog(tab, "Ticket", "OPS-4")
     expect instruction(tab) == "Say in OPS-4 that pg-b is now the primary, on timeline 7."
     tab.click("Complete step")
     expect tab.is_visible("This run is finished")
@@ -140,9 +133,7 @@ test "an operator is sent back to each stale check, and keeps what they had type
     team = team_at(promote)
     tab = team.ann.open_run()
     tab.type("Timeline", "7")
-    tab.hide()
-    wait(30m)
-    tab.show()
+    look_away(tab, 30m)
     expect tab.texts(css(".sent-back"))
       == ["This check has gone stale. It has to pass again before step 4, Promote the replica."]
     expect instruction(tab).starts_with("Find the newest backup")
@@ -208,9 +199,7 @@ test "correcting a value sends the operator back to the check that used it" with
     team = team_at(promote)
     tab = team.ann.open_run()
     expect not tab.is_visible("Change Backup ID")
-    tab.click("Change Replica")
-    tab.type("Value", "db-3")
-    tab.click("Save value")
+    correct_by_dialog(tab, "Replica", "db-3")
     expect instruction(tab) == lag_instruction("db-3")
     expect tab.texts(css(".values dt")) == ["Primary", "Replica", "Ticket", "Backup ID", "Lag"]
     expect tab.texts(css(".values dd")) == ["db-1", "db-3", "Empty", "bk-7", "2s Recheck"]
@@ -227,9 +216,7 @@ test "a verdict that was chosen for one host isn't kept for another" with test_t
     tab.click("It passed")
     wait(5s)
     expect tab.is_checked("It passed")
-    tab.click("Change Replica")
-    tab.type("Value", "db-3")
-    tab.click("Save value")
+    correct_by_dialog(tab, "Replica", "db-3")
     expect not tab.is_checked("It passed") and tab.is_disabled("Record check")
   })
 }
@@ -247,31 +234,6 @@ test "a result that was entered for one host doesn't come back for another" with
     expect tab.is_disabled("Record check") and tab.value("Backup ID") == ""
     expect tab.has_text(css("#notices"), "bk-of-db-1")
   })
-}
-
-type Absence = hidden_tab | back_button | link | reload | closed_tab
-
-// Leaves the run's screen, and returns the tab that shows it again.
-fn leave_while(team: Team, tab: BrowserTab, absence: Absence, meanwhile: fn()) -> BrowserTab {
-  match absence {
-    :hidden_tab | :reload => tab.hide()
-    :back_button | :link => tab.click("History")
-    :closed_tab => tab.close()
-  }
-
-  meanwhile()
-  match absence {
-    :hidden_tab => tab.show()
-    :back_button => tab.back()
-    :link => tab.visit(team.ann.address())
-    :reload => {
-      tab.reload()
-      tab.show()
-    }
-    :closed_tab => return team.ann.open_run()
-  }
-
-  tab
 }
 
 test "however its screen was left, a result is only offered for its own host" with test_tabs {
@@ -315,7 +277,7 @@ test "a pass that isn't recorded lasts all of its minutes, and a failure lasts l
     (team, has_passed) = (team_at(lag), each(true, false))
     tab = team.ann.open_run()
     tab.click(if has_passed { "It passed" } else { "It failed" })
-    _ = leave_while(team, tab, :hidden_tab, () => wait(4m + 55s))
+    look_away(tab, 4m + 55s)
     expect tab.is_enabled("Record check")
     wait(6s)
     expect tab.is_disabled("Record check") == has_passed
@@ -368,11 +330,7 @@ test "whichever form a detour interrupts, its note is there afterwards" with tes
     detour = each(Detour.all)
     match detour {
       :backup_expires => wait(15s)
-      :primary_changes => {
-        tab.click("Change Primary")
-        tab.type("Value", "db-9")
-        tab.click("Save value")
-      }
+      :primary_changes => { correct_by_dialog(tab, "Primary", "db-9") }
       :backup_chosen => {}
     }
 

@@ -3,8 +3,10 @@ import test_tabs { BrowserTab, css }
 import server/scenarios { becomes_true, kill, start, wait }
 import ./handover
 import ./main { play }
-import ./offers { warning, warnings }
-import ./record { instruction, pass_check }
+import ./record
+import ./support/screen {
+  change_warnings, doubt_warning, doubt_warnings, fill_in_by_dialog, instruction, pass_check,
+}
 import ./support/switchover { drop, finish, freeze, measure, reach, restore, switch, verify }
 import ./support/team { team_at }
 
@@ -18,11 +20,6 @@ fn to_come(tab: BrowserTab) -> List<Text> { tab.texts(css(".to-come .title")) }
 fn confirm(tab: BrowserTab) {
   tab.type("Why you're rolling it back", "Errors are up.")
   tab.click("Start rollback")
-}
-
-fn pass(tab: BrowserTab) {
-  tab.click("It passed")
-  tab.click("Record check")
 }
 
 test "the holder sees what a rollback would do, and follows it to its end" with test_tabs {
@@ -48,7 +45,7 @@ test "the holder sees what a rollback would do, and follows it to its end" with 
     expect tab.has_text(css(".holder-bar"), "It's rolling back, at step 5.1 (1 of 3).")
     expect tab.texts(css(".dropped .title")) == ["Drop", "Finish"]
     expect instruction(tab) == "Reach db-1." and tab.is_visible("Undoes step 5, Switch")
-    pass(tab)
+    pass_check(tab)
     expect instruction(tab) == "Restore bk-7 to 12."
       and tab.is_visible("Rollback step 5.2 (2 of 3)")
     expect tab.texts(css(".rollback-outline .done .title")) == ["Reach"]
@@ -80,7 +77,7 @@ test "the holder's answer decides what's covered, and takes the warning's place 
     team.ann.set_value("Old", "db-0")
     team.ann.complete(verify)
     (tab, is_covered) = (team.ann.open_run(), each(false, true))
-    expect warnings(tab) == [warning("5, Switch", "ann", "9:00")]
+    expect doubt_warnings(tab) == [doubt_warning("5, Switch", "ann", "9:00")]
     tab.click("Roll back…")
     tab.click(if is_covered { may_have_been } else { wasnt })
     expect to_come(tab).join(" ") == if is_covered { "Reach Restore Unfreeze" } else { "Unfreeze" }
@@ -92,16 +89,15 @@ test "the holder's answer decides what's covered, and takes the warning's place 
     expect bos.texts(css(".rollback-notice :is(strong, .prose)")) == [headline, "Errors are up."]
     expect bos.texts(css(".log li:first-child :is(.headline, .note)"))
       == [headline, "Errors are up."]
-    expect warnings(bos).is_empty() and bos.texts(css(".values dt")).has("Timeline") == is_covered
+    expect doubt_warnings(bos).is_empty()
+      and bos.texts(css(".values dt")).has("Timeline") == is_covered
     if not is_covered { return }
 
-    pass(tab)
+    pass_check(tab)
     expect team.ann.complete(restore) fails e
       and e.message == "Timeline is still empty. Fill it in first."
-    tab.click("Fill in Timeline")
-    tab.type("Value", "7")
-    tab.click("Save value")
-    expect instruction(tab) == "Restore bk-7 to 7." and warnings(tab).is_empty()
+    fill_in_by_dialog(tab, "Timeline", "7")
+    expect instruction(tab) == "Restore bk-7 to 7." and doubt_warnings(tab).is_empty()
     tab.click("Complete step")
     expect instruction(tab) == "Unfreeze db-0."
   })
@@ -115,15 +111,14 @@ test "a rollback sends the holder back to a check, and says what its step was do
     expect team.shown().steps.all(step => not step.is_still_needed)
     team.ann.roll_back(:not_carried_out)
     tab = team.ann.open_run()
-    pass(tab)
+    pass_check(tab)
     expect team.ann.complete(restore) fails e
       and e.message == "The check “Verify” is stale. Repeat it first."
     expect tab.texts(css(".sent-back"))
       == ["This check has gone stale. It has to pass again before step 5.2, Restore."]
     pass_check(tab, "Backup ID", "bk-8")
-    expect instruction(tab) == "Restore bk-8 to 12." and warnings(tab).is_empty()
-    expect tab.texts(css(".changed-value"))
-      == ["Switch was done with bk-7 as Backup ID, which is now bk-8."]
+    expect instruction(tab) == "Restore bk-8 to 12." and doubt_warnings(tab).is_empty()
+    expect change_warnings(tab) == ["Switch was done with bk-7 as Backup ID, which is now bk-8."]
     tab.click("Complete step")
     expect instruction(tab) == "Unfreeze db-1." and not tab.is_visible(css(".changed-value"))
   })
@@ -141,7 +136,7 @@ test "a value is compared with its step's completion, or else with the step's fi
     ann.set_value("New", "db-4")
 
     (how, was) = if is_completed { ("done", "db-3") } else { ("first offered", "db-2") }
-    expect team.bo.open_run().texts(css(".changed-value"))
+    expect change_warnings(team.bo.open_run())
       == ["Switch was {how} with {was} as New, which is now db-4."]
     ann.set_value("New", was)
     expect team.shown().steps[switch].changes.is_empty()
@@ -160,8 +155,11 @@ test "a rollback is taken over with a warning, lasts through a restart, and can 
     (anns, bos) = (team.ann.open_run(), team.bo.open_run())
     seen = team.ann.seen()
     team.bo.client.send(Server.handover.take_over(seen, "Ann's line has dropped."))
-    expected = [warning("5.2, Restore", "ann", "9:10")]
-    expect becomes_true(3s, () => warnings(anns) == expected and warnings(bos) == expected)
+    expected = [doubt_warning("5.2, Restore", "ann", "9:10")]
+    expect becomes_true(
+      3s,
+      () => doubt_warnings(anns) == expected and doubt_warnings(bos) == expected,
+    )
     expect not anns.is_visible("Complete step")
     expect team.ann.client.send(Server.record.complete(seen, restore, [], "")) fails e
       and e.kind is :forbidden
@@ -169,7 +167,7 @@ test "a rollback is taken over with a warning, lasts through a restart, and can 
     kill()
     start([])
     bos.reload()
-    expect instruction(bos).starts_with("Restore") and warnings(bos) == expected
+    expect instruction(bos).starts_with("Restore") and doubt_warnings(bos) == expected
     bos.click("Abandon…")
     bos.type("Why you're abandoning it", "The backup is gone.")
     bos.click("Abandon run")

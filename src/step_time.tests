@@ -1,8 +1,8 @@
 // Giving a step's time, on the server.
-import server/scenarios { kill, move_clock, start }
+import server/scenarios { kill, move_clock, start, wait }
 import ./log
 import ./main { play }
-import ./support/clock { march, wait_until }
+import ./support/clock { march, until }
 import ./support/failover {
   backup, close, hosts, lag, point_back, pool_check, promote, reopen, repoint,
 }
@@ -29,9 +29,9 @@ const for_a_check: Text = "A check counts from when it's recorded, so it can't b
 test "a time may be in the minute that the run started, and not in one that hasn't begun" {
   play(() => {
     team = team_at(hosts)
-    wait_until("09:00:40")
+    wait(until("09:00:40"))
     ann = start_run(team.ann.client, team.runbook, hosts)
-    wait_until("09:00:50")
+    wait(until("09:00:50"))
     expect give(ann, hosts, march("08:59")) == before_start
     expect give(ann, hosts, march("08:59:59")) == before_start
     expect give(ann, hosts, Moment.from_seconds(-576_460_752_303)) == before_start
@@ -57,18 +57,18 @@ test "a check can't be given a time, whether it's new, repeated or in a rollback
 test "a repeated check, a correction and a handover don't move the limit" {
   play(() => {
     team = team_at(lag)
-    wait_until("09:01:30")
+    wait(until("09:01:30"))
     team.ann.complete(lag)
-    wait_until("09:03")
+    wait(until("09:03"))
     if each(false, true) { team.ann.fail_check(lag) }
 
     team.ann.complete(lag)
     team.ann.set_value("Ticket", "OPS-1")
-    wait_until("09:04")
+    wait(until("09:04"))
     team.ann.hand_over(team.bo_id)
     kill()
     start([])
-    wait_until("09:05")
+    wait(until("09:05"))
     expect give(team.bo, promote, march("09:00")) == before_lag
     expect give(team.bo, promote, march("09:01")) is none
     newest = team.ann.client.send(Server.log.of_run(team.ann.run_id))[0]
@@ -81,7 +81,7 @@ test "a check's time is when it first passed, and not when it first failed" {
   play(() => {
     team = team_at(lag)
     team.ann.fail_check(lag)
-    wait_until("09:02")
+    wait(until("09:02"))
     team.ann.complete(lag)
     expect give(team.ann, promote, march("09:01")) == before_lag
   })
@@ -90,7 +90,7 @@ test "a check's time is when it first passed, and not when it first failed" {
 test "a time doesn't let a step past a stale check, and can't be given a second time" {
   play(() => {
     team = team_at(promote)
-    wait_until("09:06")
+    wait(until("09:06"))
     expect give(team.ann, promote, march("09:01"))
       == "The check “Check replication lag” is stale. Repeat it first."
     team.ann.complete(lag)
@@ -102,11 +102,11 @@ test "a time doesn't let a step past a stale check, and can't be given a second 
 test "a rollback step's time follows the rollback's start, and the rollback step before it" {
   play(() => {
     team = team_rolling_back()
-    wait_until("09:15")
+    wait(until("09:15"))
     expect give(team.ann, reopen, march("09:09")) == "That time is before the rollback started."
     expect give(team.ann, reopen, march("09:10")) is none
     team.ann.complete(pool_check)
-    wait_until("09:20")
+    wait(until("09:20"))
     team.ann.complete(pool_check)
     expect give(team.ann, point_back, march("09:14"))
       == "That time is before step 5.1, Check that the pool can reach the old primary, was done."
@@ -118,7 +118,7 @@ test "with the clock set back, every limit still holds, and a step can go withou
   play(() => {
     team = team_at(repoint)
     team.ann.set_value("Ticket", "OPS-1")
-    wait_until("09:30")
+    wait(until("09:30"))
     team.ann.complete(repoint)
     move_clock(-20m)
     team.ann.roll_back(:may_have_been)

@@ -2,9 +2,9 @@
 import test_tabs { BrowserTab, css, open_blank_tab }
 import server/scenarios { kill, start, wait }
 import ./main { play }
-import ./record { pass_check }
-import ./support/clock { march, wait_until }
+import ./support/clock { march, until }
 import ./support/failover { hosts, promote, reopen, repoint }
+import ./support/screen { fill_in_by_dialog, look_away, pass_check }
 import ./support/team { Participant, start_run, team_at, team_rolling_back }
 
 with scenarios, test_tabs
@@ -22,7 +22,7 @@ fn logged_times(tab: BrowserTab) -> List<Text> {
 test "everyone sees when a step was done, and in the log, when it was recorded too" {
   play(() => {
     team = team_at(promote)
-    wait_until("09:04")
+    wait(until("09:04"))
     team.ann.complete(promote, done_at: march("09:01"))
     if each(false, true) {
       kill()
@@ -70,26 +70,19 @@ fn open_in_zone(person: Participant, zone: Str) -> BrowserTab {
   tab
 }
 
-// A hidden tab draws nothing, which makes a long wait cheap.
-fn look_away_until(tab: BrowserTab, clock: Str) {
-  tab.hide()
-  wait_until(clock)
-  tab.show()
-}
-
 fn refusals(tab: BrowserTab) -> List<Text> { tab.texts(css(".done-at .field-error")) }
 
 test "a time that's refused says why and keeps what was typed, and the run ends when it's recorded" {
   set_time_limit(3m)
   play(() => {
     team = team_at(promote)
-    wait_until("09:04")
+    wait(until("09:04"))
     tab = team.ann.open_run()
     tab.type("Timeline", "7")
     complete_with(tab, "2027-03-01T09:01")
     expect tab.is_visible("Step 5 of 6") and tab.value(field) == ""
 
-    look_away_until(tab, "09:20")
+    look_away(tab, until("09:20"))
     tab.type("What happened", "The pool was slow.")
     for (typed, why) in [
       ("2027-03-01T09:00", "That time is before step 4, Promote the replica, was done."),
@@ -103,10 +96,8 @@ test "a time that's refused says why and keeps what was typed, and the run ends 
     complete_with(tab, "2027-03-01T09:02")
     expect tab.texts(css(".log .note")) == ["The pool was slow."]
 
-    look_away_until(tab, "09:30")
-    tab.click("Fill in Ticket")
-    tab.type("Value", "OPS-4")
-    tab.click("Save value")
+    look_away(tab, until("09:30"))
+    fill_in_by_dialog(tab, "Ticket", "OPS-4")
     complete_with(tab, "2027-03-01T09:02")
     expect listed_times(tab) == ["9:00", "9:01", "9:02", "9:02"].map(it => "Mar 1, 2027, {it} AM")
     tab.click("History")
@@ -130,7 +121,7 @@ test "a step needs no time, and a check has no place for one" {
 test "a rollback step takes a time too" {
   play(() => {
     team = team_rolling_back()
-    wait_until("09:15")
+    wait(until("09:15"))
     tab = team.ann.open_run()
     complete_with(tab, "2027-03-01T09:09")
     expect refusals(tab) == ["That time is before the rollback started."]
@@ -145,7 +136,7 @@ test "a time has a date, and is typed and read in each screen's own zone" {
     (anns_zone, bos_zone, in_utc) =
       each(("UTC", "Africa/Cairo", "23:50"), ("Asia/Tokyo", "Pacific/Noumea", "14:50"))
     team = team_at(hosts)
-    wait_until(in_utc)
+    wait(until(in_utc))
     ann = start_run(team.ann.client, team.runbook, repoint)
     wait(15m)
     tab = open_in_zone(ann, anns_zone)
@@ -195,7 +186,7 @@ test "a time that's only partly typed stops the form, and isn't taken for none" 
 test "a time that was typed outlasts a stale check and a reload" {
   play(() => {
     team = team_at(promote)
-    wait_until("09:04:50")
+    wait(until("09:04:50"))
     tab = team.ann.open_run()
     tab.type("Timeline", "7")
     tab.type(field, "2027-03-01T09:01")

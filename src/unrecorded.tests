@@ -4,10 +4,10 @@ import test_tabs { BrowserTab, css, role }
 import server/scenarios { wait }
 import ./main { play }
 import ./people
-import ./record { pass_check }
 import ./support/accounts { sign_in_by_form }
 import ./support/clock { march }
 import ./support/failover { hosts, lag, promote }
+import ./support/screen { look_away, pass_check }
 import ./support/team { Team, start_run, team_at }
 
 with scenarios, test_tabs
@@ -30,13 +30,6 @@ fn is_quoted(tab: BrowserTab) -> Bool { typed.all(text => tab.has_text(css(".unr
 
 fn has_no_trace(tab: BrowserTab) -> Bool {
   not tab.screen().contains("t-7") and not tab.screen().contains("Fenced slowly")
-}
-
-// A hidden tab draws nothing, which makes a long wait cheap.
-fn look_away(tab: BrowserTab, time: Duration) {
-  tab.hide()
-  wait(time)
-  tab.show()
 }
 
 test "what was typed outlasts a stale check and a reload or Back, and goes once it's recorded" {

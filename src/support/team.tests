@@ -1,7 +1,7 @@
 // A run on a server, and what people do in it.
 import calls { Seen }
 import test_tabs { BrowserTab }
-import server/scenarios { TestClient }
+import server/scenarios { TestClient, wait }
 import ../../share/recording { Label, Note, Typed }
 import ../../share/writing { DraftStep }
 import ../drafts
@@ -10,7 +10,7 @@ import ../record
 import ../run { Answer, Bookmark }
 import ../runs { ShownRun }
 import ./accounts { invited }
-import ./clock { wait_until }
+import ./clock { until }
 import ./drafting { publish_draft, write_draft }
 import ./failover { close, failover_answers }
 import ./switchover { switchover, switchover_answers }
@@ -61,7 +61,7 @@ pub fn team_at(position: Int, sample: Sample = :failover) -> Team {
 pub fn team_rolling_back() -> Team {
   team = team_at(close)
   team.ann.set_value("Ticket", "OPS-1")
-  wait_until("09:10:30")
+  wait(until("09:10:30"))
   team.ann.roll_back(:may_have_been)
   team
 }
