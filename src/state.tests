@@ -5,24 +5,40 @@ import tasks
 import ./events { Report, Stop }
 import ./example
 import ./rollback
-import ./run { Offer, Outcome }
+import ./run { Answer, Offer, Outcome, Rollback, Status }
 import ./support/clock { minute }
 import ./support/failover { backup, close, hosts, lag, promote, repoint, run_at }
-import ./support/switchover { finish, reach, restore, spoiled, switchover, unfreeze }
-
-// Returns whether the rules let `user_id` make this edit to an empty State.
-fn is_allowed(user_id: Str, role: Int = 0, make_edit: fn(edit State)) -> Bool {
-  before = State {}
-  var after = copy before, tx = saved_state.fake_tx(user_id, Moment.epoch(), role)
-  make_edit(edit after)
-  saved_state.run_rules(before, after, edit tx)
-  tx.broken_rule is none  // It's an Error, whose text() is the rule's message, or else its name.
+import ./support/switchover {
+  drop, finish, freeze, measure, reach, restore, rolling_back, spoiled, switch, switchover,
+  switchover_at, unfreeze, verify,
 }
 
+// Returns the name of the first rule that this change breaks.
+fn broken_rule(
+  before: State,
+  user_id: Str,
+  role: Role,
+  now: Moment,
+  make_edit: fn(edit State, saved_state.Tx),
+) -> Text? {
+  var after = copy before, tx = saved_state.fake_tx(user_id, now, role.rank())
+  make_edit(edit after, tx)
+  saved_state.run_rules(before, after, edit tx)
+  tx.broken_rule.map(rule => "{rule.text()}")
+}
+
+// The same for an edit that needs no Tx.
+fn broken_as(user_id: Str, role: Role, before: State, make_edit: fn(edit State)) -> Text? {
+  broken_rule(before, user_id, role, minute(0), (db, _) => make_edit(edit db))
+}
+
+// ## People
+
 test "only a lead can set someone else's name" {
-  expect is_allowed("ann", current => current.names.put("ann", "Ann"))
-  expect not is_allowed("bo", current => current.names.put("ann", "Ann"))
-  expect is_allowed("bo", Role.lead.rank(), current => current.names.put("ann", "Ann"))
+  expect broken_as("ann", :operator, State {}, db => db.names.put("ann", "Ann")) is none
+  expect broken_as("bo", :operator, State {}, db => db.names.put("ann", "Ann"))
+    == "only a lead can set someone else's name"
+  expect broken_as("bo", :lead, State {}, db => db.names.put("ann", "Ann")) is none
 }
 
 test "nobody is given someone else's name, but people who share one may keep it" {
@@ -36,10 +52,9 @@ test "nobody is given someone else's name, but people who share one may keep it"
     ("2", "ANN", true),
   )
 
-  var after = copy before, tx = saved_state.fake_tx("lea", Moment.epoch(), Role.lead.rank())
-  after.names.put(id, name)
-  saved_state.run_rules(before, after, edit tx)
-  expect (tx.broken_rule is none) == is_fair
+  rule: Text = "nobody is given someone else's name"
+  expect broken_as("lea", :lead, before, db => db.names.put(id, name))
+    == if is_fair { none } else { some(rule) }
 }
 
 test "nobody is given a name with a flaw, but someone who has one may keep it" {
@@ -52,26 +67,30 @@ test "nobody is given a name with a flaw, but someone who has one may keep it" {
     ("2", "bo", true),
   )
 
-  var after = copy before, tx = saved_state.fake_tx("lea", Moment.epoch(), Role.lead.rank())
-  after.names.put(id, name)
-  saved_state.run_rules(before, after, edit tx)
-  expect (tx.broken_rule is none) == is_fair
+  rule: Text = "a new name can be seen, and has no hidden marks"
+  expect broken_as("lea", :lead, before, db => db.names.put(id, name))
+    == if is_fair { none } else { some(rule) }
 }
 
 test "an invitation is saved under its sender" {
-  expect is_allowed("lea", Role.lead.rank(), current => current.inviters.put("cy", "lea"))
-  expect not is_allowed("lea", Role.lead.rank(), current => current.inviters.put("cy", "eve"))
+  expect broken_as("lea", :lead, State {}, db => db.inviters.put("cy", "lea")) is none
+  expect broken_as("lea", :lead, State {}, db => db.inviters.put("cy", "eve"))
+    == "an invitation is saved under its sender"
 }
+
+// ## Drafts and runbooks
 
 test "only a lead can change a draft" {
   draft = Private(leads, Draft { heading: Heading { title: "Failover" } })
-  expect is_allowed("lea", Role.lead.rank(), current => current.drafts.put("1", draft))
-  expect not is_allowed("ann", current => current.drafts.put("1", draft))
+  expect broken_as("lea", :lead, State {}, db => db.drafts.put("1", draft)) is none
+  expect broken_as("ann", :operator, State {}, db => db.drafts.put("1", draft))
+    == "only a lead can change a runbook"
 }
 
 test "a draft can't be saved for the whole team to read" {
   draft = Private(whole_team, example.failover())
-  expect not is_allowed("lea", Role.lead.rank(), current => current.drafts.put("1", draft))
+  expect broken_as("lea", :lead, State {}, db => db.drafts.put("1", draft))
+    == "a draft is saved for leads alone"
 }
 
 fn shorter_draft() -> Draft {
@@ -94,10 +113,8 @@ fn first_version() -> Runbook {
 fn broken_by_publishing(published: Procedure, source: Draft, role: Role = :lead) -> Text? {
   var before = State {}
   before.drafts.put("1", Private(leads, source))
-  var after = copy before, tx = saved_state.fake_tx("lea", Moment.epoch(), role.rank())
-  after.runbooks.put("1", Runbook { ..first_version(), procedure: published, source })
-  saved_state.run_rules(before, after, edit tx)
-  tx.broken_rule.map(rule => "{rule.text()}")
+  runbook = Runbook { ..first_version(), procedure: published, source }
+  broken_as("lea", role, before, db => db.runbooks.put("1", runbook))
 }
 
 test "only a lead can publish a runbook" {
@@ -189,14 +206,11 @@ fn broken_by(
   before.runbooks.put("1", first_version())
   before.runbooks.put("retired", Runbook { ..first_version(), is_retired: true })
   before.add_run(saved_state.fake_tx("ann", minute(0), 0), "1", saved, free: none)
-  var after = copy before, tx = saved_state.fake_tx(user_id, now, Role.admin.rank())
-  make_edit(edit after, tx)
-  saved_state.run_rules(before, after, edit tx)
-  tx.broken_rule.map(rule => "{rule.text()}")
+  broken_rule(before, user_id, :admin, now, make_edit)
 }
 
 // The same for an edit to the run itself, which is logged as it should be.
-pub fn broken_in(saved: Run, user_id: Str, now: Moment, make_edit: fn(edit Run)) -> Text? {
+fn broken_in(saved: Run, user_id: Str, now: Moment, make_edit: fn(edit Run)) -> Text? {
   var edited = Run { ..saved, revision: 1 }
   edited.note_offer("ann", minute(0))  // as `add_run` does
   make_edit(edit edited)
@@ -217,17 +231,17 @@ fn event_for(saved: Run, edited: Run) -> Event {
   }
 }
 
-pub fn report_of(index: Int, done_at: Moment? = none) -> Report {
+fn report_of(index: Int, done_at: Moment? = none) -> Report {
   Report { index, title: "", instruction: "", command: "", done_at }
 }
 
 // Saves a truly stamped outcome of Ann's, without asking whether the step could have one.
-pub fn stamp(edit run: Run, index: Int, at: Moment, has_passed: Bool = true) {
+fn stamp(edit run: Run, index: Int, at: Moment, has_passed: Bool = true) {
   run.outcomes[index] = Outcome { has_passed, by: "ann", at, used: run.values_in(run.steps[index]) }
 }
 
 // Completes the next step for Ann, without asking whether it's ready.
-pub fn force_step(edit run: Run, at: Moment) {
+fn force_step(edit run: Run, at: Moment) {
   index = run.position
   stamp(edit run, index, at)
   for field in run.steps[index].fields { run.values[field.name] = "1" }
@@ -399,12 +413,13 @@ test "only a run from an earlier release is caught up with its log, and only onc
 
   seen = Seen.of(Bookmark { id: "1", revision: 1 })
   is_tracked = each(true, false)
-  var before = State {}, tx = saved_state.fake_tx("ann", minute(1), 0)
+  var before = State {}
   before.runs.put("1", Private(whole_team, Run { ..earlier, revision: 1, is_tracked }))
-  var after = copy before
-  after.save_run(tx, seen, caught_up, :started, note: "")
-  saved_state.run_rules(before, after, edit tx)
-  expect (tx.broken_rule is none) == not is_tracked
+  broken = broken_rule(before, "ann", :operator, minute(1), (db, tx) => {
+    db.save_run(tx, seen, caught_up, :started, note: "")
+  })
+
+  expect (broken is none) == not is_tracked
 
   expect broken_in(run_at(lag), "ann", minute(1), it => { it.is_tracked = false })
     == "a step's first offer is kept until the step is done"
@@ -532,22 +547,120 @@ test "nothing is saved for a screen that's out of date, even if its mutation doe
   expect tasks.isolated(() => broken_from_screen(0)) fails e and "{e}" == "the work panicked"
 }
 
+// ## Rollbacks
+
+test "a run doesn't go on from its last main step to its rollback steps" {
+  now = minute(1)
+  expect broken_in(switchover_at(finish), "ann", now, it => force_step(edit it, now)) is none
+  expect broken_in(switchover_at(finish), "ann", now, it => {
+    force_step(edit it, now)
+    it.status = :held("ann")
+  }) == "a run keeps its steps, and takes them in order"
+}
+
+// Starts a rollback without asking whether it may.
+fn force_rollback(edit run: Run, answer: Answer?, position: Size) {
+  run.rollback = Rollback { stopped_at: run.position, answer, shown: run.offer?.shown else [] }
+  run.position = position
+  run.offer = none
+}
+
+const fair_start: Text = "a rollback starts only where it may, and never changes"
+
+test "a rollback starts at its first step, with the answer that's needed, and short of a point of no return" {
+  (from, answer, to, is_fair) = each<(Int, Answer?, Int, Bool)>(
+    (drop, :not_carried_out, reach, true),
+    (switch, :not_carried_out, unfreeze, true),
+    (measure, none, unfreeze, true),
+    (drop, :may_have_been, reach, false),          // It covers a point of no return.
+    (finish, :not_carried_out, reach, false),      // So does this.
+    (drop, none, reach, false),                    // The step has been offered.
+    (measure, :not_carried_out, unfreeze, false),  // This one hasn't.
+    (freeze, :not_carried_out, unfreeze, false),   // It has no steps.
+    (drop, :not_carried_out, restore, false),      // It skips one.
+    (switch, :not_carried_out, reach, false),      // That step isn't covered.
+  )
+
+  expect broken_in(switchover_at(from), "ann", minute(1), it => force_rollback(edit it, answer, to))
+    == if is_fair { none } else { some(fair_start) }
+}
+
+test "a rollback isn't started by someone else, or as if the run had stopped elsewhere" {
+  expect broken_in(switchover_at(measure), "bo", minute(1), it => {
+    force_rollback(edit it, none, unfreeze)
+    it.status = :held("bo")
+  }) == "only its holder records anything in a run"
+
+  expect broken_in(switchover_at(drop), "ann", minute(1), it => {
+    it.position = measure
+    force_rollback(edit it, :not_carried_out, unfreeze)
+  }) == fair_start
+}
+
+test "a rollback keeps the values that its unfinished step was first offered with" {
+  expect broken_in(switchover_at(switch), "ann", minute(1), it => {
+    it.offer = none
+    force_rollback(edit it, :may_have_been, reach)
+  }) == fair_start
+}
+
+test "a rollback isn't called off, or given another answer" {
+  started = rolling_back(switch, :may_have_been).rollback else never
+  changed: Rollback? = each(none, some(Rollback { ..started, answer: :not_carried_out }))
+  expect broken_in(rolling_back(switch, :may_have_been), "ann", minute(1), it => {
+    it.rollback = changed
+  }) == fair_start
+}
+
+test "a run is called rolled back just when its last rollback step is completed" {
+  (rule, now) = (Text("a run keeps its steps, and takes them in order"), minute(1))
+  (first, last) = (rolling_back(drop, :not_carried_out), rolling_back(measure, none))
+  expect broken_in(each(first, last), "ann", now, it => force_step(edit it, now)) is none
+  expect broken_in(first, "ann", now, it => { it.position = unfreeze }) == rule
+  expect broken_in(last, "ann", now, it => { it.status = :rolled_back(now) }) == rule
+  for (saved, status) in [
+    (first, Status.rolled_back(now)),
+    (last, Status.finished(now)),
+    (last, Status.held("ann")),
+    (switchover_at(finish), Status.rolled_back(now)),
+  ] {
+    expect broken_in(saved, "ann", now, it => {
+      force_step(edit it, now)
+      it.status = status
+    }) == rule
+  }
+}
+
+test "once a rollback has started, a main step is only recorded by repeating a check that it needs" {
+  (saved, now) = (rolling_back(drop, :not_carried_out), minute(1))
+  expect broken_in(saved, "ann", now, it => stamp(edit it, verify, now)) is none
+  expect broken_in(
+    saved,
+    "ann",
+    now,
+    it => stamp(edit it, each(measure, switch, drop, finish), now),
+  ) == "no step is undone, or recorded out of turn"
+  expect broken_in(rolling_back(switch, :not_carried_out), "ann", now, it => {
+    it.values["Timeline"] = "7"
+  }) == "a value comes only from the step that records it"
+}
+
 // ## Steps' times
 
 // Returns the rule that's broken if Ann saves this change at minute 4, after the `earlier` events,
 // each of which has the minute that it was recorded in.
 fn broken_by_logging(saved: Run, earlier: [(Event, Int)], edited: Run, event: Event) -> Text? {
-  var before = State {}, tx = saved_state.fake_tx("ann", minute(4), 0)
+  var before = State {}
   before.runs.put("1", Private(whole_team, Run { ..saved, revision: earlier.size }))
   for i, (past, at) in earlier {
     entry = Entry { by: "ann", at: minute(at) + 30s, event: past, note: "" }
     before.log.put(("1", i + 1), Private(whole_team, entry))
   }
 
-  var after = copy before
-  after.save_run(tx, Seen.of(Bookmark { id: "1", revision: earlier.size }), edited, event, note: "")
-  saved_state.run_rules(before, after, edit tx)
-  tx.broken_rule.map(rule => "{rule.text()}")
+  seen = Seen.of(Bookmark { id: "1", revision: earlier.size })
+  broken_rule(before, "ann", :operator, minute(4), (db, tx) => {
+    db.save_run(tx, seen, edited, event, note: "")
+  })
 }
 
 fn with_next_step_done(take run: Run, given: Moment?) -> Run {
