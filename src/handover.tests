@@ -6,7 +6,7 @@ import ./people
 import ./record
 import ./support/failover { backup, failover_answers, promote, repoint }
 import ./support/screen { instruction, pass_check }
-import ./support/team { Team, team_at }
+import ./support/team { Team, Trip, team_at }
 
 with scenarios
 
@@ -22,8 +22,6 @@ test "after a handover only the new holder can record, even across a restart" {
     team.bo.complete(backup)
   })
 }
-
-type Trip = handed_over | taken_over | put_down
 
 // Ann loses the run, and gets it back just as it was.
 fn go_and_come_back(team: Team, trip: Trip, away_for: Duration = 0s) {
@@ -277,33 +275,5 @@ test "what a holder had typed can still be read once they've handed over" with t
     tab.click("Hand over…")
     tab.click("Hand over")
     expect tab.screen().contains("It's fenced, but not promoted.")
-  })
-}
-
-test "however a run is lost, what was typed can be read but not recorded" with test_tabs {
-  play(() => {
-    (position, field) = each((backup, "Backup ID"), (promote, "Timeline"))
-    team = team_at(position)
-    tab = team.ann.open_run()
-    tab.type(field, "x-41")
-    tab.type("What happened", "Half done")
-    trip = each(Trip.all)
-    if trip is :taken_over {
-      team.bo.take_over()
-    } else {
-      tab.click("Hand over…")
-      if trip is :handed_over { tab.type("To", "bo") }
-      tab.click("Hand over")
-    }
-
-    wait(2s)
-    expect tab.screen().contains("x-41") and tab.screen().contains("Half done")
-    expect tab.count(css("form")) == 0
-
-    // If the run comes back, a check has to be made afresh.
-    team.ann.take_over()
-    wait(2s)
-    expect tab.value("What happened") == "Half done"
-    expect tab.value(field) == if position == backup { "" } else { "x-41" }
   })
 }

@@ -209,18 +209,6 @@ test "correcting a value sends the operator back to the check that used it" with
   })
 }
 
-test "a verdict that was chosen for one host isn't kept for another" with test_tabs {
-  play(() => {
-    team = team_at(lag)
-    tab = team.ann.open_run()
-    tab.click("It passed")
-    wait(5s)
-    expect tab.is_checked("It passed")
-    correct_by_dialog(tab, "Replica", "db-3")
-    expect not tab.is_checked("It passed") and tab.is_disabled("Record check")
-  })
-}
-
 test "a result that was entered for one host doesn't come back for another" with test_tabs {
   play(() => {
     team = team_at(backup)
@@ -236,66 +224,6 @@ test "a result that was entered for one host doesn't come back for another" with
   })
 }
 
-test "however its screen was left, a result is only offered for its own host" with test_tabs {
-  play(() => {
-    team = team_at(lag)
-    first = team.ann.open_run()
-    first.click("It passed")
-    first.type("Lag", "1s")
-    first.type("What happened", "It was slow to answer.")
-    wait(5s)  // A real browser takes a moment to store it.
-    tab = leave_while(team, first, each(Absence.all), () => {
-      team.ann.set_value("Replica", "db-3")
-    })
-
-    expect instruction(tab).starts_with("It passes if db-3")
-    expect tab.is_disabled("Record check") and tab.value("Lag") == ""
-    expect tab.screen().contains("It was slow to answer.")
-  })
-}
-
-test "however its screen was left, a pass is only offered for its check's minutes" with test_tabs {
-  set_time_limit(3m)
-  play(() => {
-    team = team_at(lag)
-    first = team.ann.open_run()
-    first.click("It passed")
-    first.type("Lag", "1s")
-    tab = leave_while(team, first, each(Absence.all), () => wait(5m))
-    expect tab.is_disabled("Record check") and not tab.is_checked("It passed")
-
-    wait(1s)
-    pass_check(tab, "Lag", "2s")
-    expect team.shown().position == promote
-  })
-}
-
-test "a pass that isn't recorded lasts all of its minutes, and a failure lasts longer"
-    with test_tabs {
-  set_time_limit(3m)
-  play(() => {
-    (team, has_passed) = (team_at(lag), each(true, false))
-    tab = team.ann.open_run()
-    tab.click(if has_passed { "It passed" } else { "It failed" })
-    look_away(tab, 4m + 55s)
-    expect tab.is_enabled("Record check")
-    wait(6s)
-    expect tab.is_disabled("Record check") == has_passed
-    expect tab.has_text(css(".outcome"), "so make the check again") == has_passed
-  })
-}
-
-test "however its screen was left, a step that isn't a check keeps what was typed" with test_tabs {
-  play(() => {
-    team = team_at(promote)
-    first = team.ann.open_run()
-    first.type("Timeline", "7")
-    wait(5s)
-    tab = leave_while(team, first, each(Absence.all), () => wait(5s))
-    expect tab.value("Timeline") == "7"
-  })
-}
-
 test "a failure that's being written up isn't lost when another check goes stale" with test_tabs {
   play(() => {
     team = team_at(promote)
@@ -306,44 +234,6 @@ test "a failure that's being written up isn't lost when another check goes stale
     wait(15s)
     pass_check(tab, "Backup ID", "bk-8")
     expect tab.value("What happened") == "It's 40 seconds behind."
-  })
-}
-
-type Detour = backup_expires | primary_changes | backup_chosen
-
-test "whichever form a detour interrupts, its note is there afterwards" with test_tabs {
-  play(() => {
-    // These are a check's first try, its repeat when it's stale or early, and a plain step.
-    (position, is_lag_fresh, is_early) = each(
-      (lag, false, false),
-      (promote, false, false),
-      (promote, true, true),
-      (promote, true, false),
-    )
-
-    team = team_at(position)
-    wait(29m + 50s)
-    if is_lag_fresh { team.ann.complete(lag) }
-    tab = team.ann.open_run()
-    if is_early { tab.click("Repeat Check replication lag") }
-    tab.type("What happened", "Half a thought")
-    detour = each(Detour.all)
-    match detour {
-      :backup_expires => wait(15s)
-      :primary_changes => { correct_by_dialog(tab, "Primary", "db-9") }
-      :backup_chosen => {}
-    }
-
-    tab.click("Repeat Confirm the backup")
-    expect tab.value("What happened") == ""
-    pass_check(tab, "Backup ID", "bk-8")
-    if is_early {
-      tab.click("Repeat Check replication lag")
-    } else if is_lag_fresh and detour is :primary_changes {
-      pass_check(tab, "Lag", "1s")  // This uses the primary too.
-    }
-
-    expect tab.value("What happened") == "Half a thought"
   })
 }
 

@@ -198,15 +198,3 @@ test "a time that was typed outlasts a stale check and a reload" {
     expect team.shown().steps[promote].done_at == march("09:01")
   })
 }
-
-test "a time that was typed stays on its writer's screen after a handover" {
-  play(() => {
-    team = team_at(repoint)
-    tab = team.ann.open_run()
-    tab.type(field, "2027-03-01T09:00")
-    team.ann.hand_over(team.bo_id)
-    wait(2s)
-    expect tab.texts(css(".unrecorded :is(dt, dd)")) == [Text(field), "2027-03-01T09:00"]
-    expect team.bo.open_run().value(field) == ""
-  })
-}

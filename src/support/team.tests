@@ -66,6 +66,9 @@ pub fn team_rolling_back() -> Team {
   team
 }
 
+// The ways in which Ann can lose the run.
+pub type Trip = handed_over | taken_over | put_down
+
 // The run as Ann is shown it.
 pub fn Team.shown(self) -> ShownRun { @ann.shown() }
 

@@ -1,4 +1,4 @@
-// What's typed for a step that isn't a check, until its writer records it.
+// What's typed or chosen for a step, until its writer records it.
 import random
 import test_tabs { BrowserTab, css, role }
 import server/scenarios { wait }
@@ -6,11 +6,15 @@ import ./main { play }
 import ./people
 import ./support/accounts { sign_in_by_form }
 import ./support/clock { march }
-import ./support/failover { hosts, lag, promote }
-import ./support/screen { look_away, pass_check }
-import ./support/team { Team, start_run, team_at }
+import ./support/failover { backup, hosts, lag, promote, repoint }
+import ./support/screen {
+  Absence, correct_by_dialog, instruction, leave_while, look_away, pass_check,
+}
+import ./support/team { Team, Trip, start_run, team_at }
 
 with scenarios, test_tabs
+
+// ## A step that isn't a check
 
 const fields: [Str] = ["Timeline", "What happened", "When it was done"]
 const typed: List<Text> = ["t-7", "Fenced slowly", "2027-03-01T09:00"]
@@ -155,6 +159,160 @@ test "what was typed in one run isn't shown in another" {
     expect tab.is_visible("Step 4 of 6") and has_no_trace(tab)
     tab.back()
     expect is_in_fields(tab)
+  })
+}
+
+test "however its screen was left, a step that isn't a check keeps what was typed" {
+  play(() => {
+    team = team_at(promote)
+    first = team.ann.open_run()
+    first.type("Timeline", "7")
+    wait(5s)
+    tab = leave_while(team, first, each(Absence.all), () => wait(5s))
+    expect tab.value("Timeline") == "7"
+  })
+}
+
+test "a time that was typed stays on its writer's screen after a handover" {
+  play(() => {
+    team = team_at(repoint)
+    tab = team.ann.open_run()
+    tab.type("When it was done", "2027-03-01T09:00")
+    team.ann.hand_over(team.bo_id)
+    wait(2s)
+    expect tab.texts(css(".unrecorded :is(dt, dd)"))
+      == [Text("When it was done"), "2027-03-01T09:00"]
+    expect team.bo.open_run().value("When it was done") == ""
+  })
+}
+
+// ## A check
+
+test "a verdict that was chosen for one host isn't kept for another" {
+  play(() => {
+    team = team_at(lag)
+    tab = team.ann.open_run()
+    tab.click("It passed")
+    wait(5s)
+    expect tab.is_checked("It passed")
+    correct_by_dialog(tab, "Replica", "db-3")
+    expect not tab.is_checked("It passed") and tab.is_disabled("Record check")
+  })
+}
+
+test "however its screen was left, a result is only offered for its own host" {
+  play(() => {
+    team = team_at(lag)
+    first = team.ann.open_run()
+    first.click("It passed")
+    first.type("Lag", "1s")
+    first.type("What happened", "It was slow to answer.")
+    wait(5s)  // A real browser takes a moment to store it.
+    tab = leave_while(team, first, each(Absence.all), () => {
+      team.ann.set_value("Replica", "db-3")
+    })
+
+    expect instruction(tab).starts_with("It passes if db-3")
+    expect tab.is_disabled("Record check") and tab.value("Lag") == ""
+    expect tab.screen().contains("It was slow to answer.")
+  })
+}
+
+test "however its screen was left, a pass is only offered for its check's minutes" {
+  set_time_limit(3m)
+  play(() => {
+    team = team_at(lag)
+    first = team.ann.open_run()
+    first.click("It passed")
+    first.type("Lag", "1s")
+    tab = leave_while(team, first, each(Absence.all), () => wait(5m))
+    expect tab.is_disabled("Record check") and not tab.is_checked("It passed")
+
+    wait(1s)
+    pass_check(tab, "Lag", "2s")
+    expect team.shown().position == promote
+  })
+}
+
+test "a pass that isn't recorded lasts all of its minutes, and a failure lasts longer" {
+  set_time_limit(3m)
+  play(() => {
+    (team, has_passed) = (team_at(lag), each(true, false))
+    tab = team.ann.open_run()
+    tab.click(if has_passed { "It passed" } else { "It failed" })
+    look_away(tab, 4m + 55s)
+    expect tab.is_enabled("Record check")
+    wait(6s)
+    expect tab.is_disabled("Record check") == has_passed
+    expect tab.has_text(css(".outcome"), "so make the check again") == has_passed
+  })
+}
+
+// ## Both kinds
+
+type Detour = backup_expires | primary_changes | backup_chosen
+
+test "whichever form a detour interrupts, its note is there afterwards" {
+  play(() => {
+    // These are a check's first try, its repeat when it's stale or early, and a plain step.
+    (position, is_lag_fresh, is_early) = each(
+      (lag, false, false),
+      (promote, false, false),
+      (promote, true, true),
+      (promote, true, false),
+    )
+
+    team = team_at(position)
+    wait(29m + 50s)
+    if is_lag_fresh { team.ann.complete(lag) }
+    tab = team.ann.open_run()
+    if is_early { tab.click("Repeat Check replication lag") }
+    tab.type("What happened", "Half a thought")
+    detour = each(Detour.all)
+    match detour {
+      :backup_expires => wait(15s)
+      :primary_changes => { correct_by_dialog(tab, "Primary", "db-9") }
+      :backup_chosen => {}
+    }
+
+    tab.click("Repeat Confirm the backup")
+    expect tab.value("What happened") == ""
+    pass_check(tab, "Backup ID", "bk-8")
+    if is_early {
+      tab.click("Repeat Check replication lag")
+    } else if is_lag_fresh and detour is :primary_changes {
+      pass_check(tab, "Lag", "1s")  // This uses the primary too.
+    }
+
+    expect tab.value("What happened") == "Half a thought"
+  })
+}
+
+test "however a run is lost, what was typed can be read but not recorded" {
+  play(() => {
+    (position, field) = each((backup, "Backup ID"), (promote, "Timeline"))
+    team = team_at(position)
+    tab = team.ann.open_run()
+    tab.type(field, "x-41")
+    tab.type("What happened", "Half done")
+    trip = each(Trip.all)
+    if trip is :taken_over {
+      team.bo.take_over()
+    } else {
+      tab.click("Hand over…")
+      if trip is :handed_over { tab.type("To", "bo") }
+      tab.click("Hand over")
+    }
+
+    wait(2s)
+    expect tab.screen().contains("x-41") and tab.screen().contains("Half done")
+    expect tab.count(css("form")) == 0
+
+    // If the run comes back, a check has to be made afresh.
+    team.ann.take_over()
+    wait(2s)
+    expect tab.value("What happened") == "Half done"
+    expect tab.value(field) == if position == backup { "" } else { "x-41" }
   })
 }
 
