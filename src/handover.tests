@@ -266,14 +266,3 @@ test "a colleague who was watching when they got the run isn't stopped" with tes
     expect team.shown().position == repoint
   })
 }
-
-test "what a holder had typed can still be read once they've handed over" with test_tabs {
-  play(() => {
-    team = team_at(promote)
-    tab = team.ann.open_run()
-    tab.type("What happened", "It's fenced, but not promoted.")
-    tab.click("Hand over…")
-    tab.click("Hand over")
-    expect tab.screen().contains("It's fenced, but not promoted.")
-  })
-}

@@ -209,34 +209,6 @@ test "correcting a value sends the operator back to the check that used it" with
   })
 }
 
-test "a result that was entered for one host doesn't come back for another" with test_tabs {
-  play(() => {
-    team = team_at(backup)
-    tab = team.ann.open_run()
-    tab.click("It passed")
-    tab.type("Backup ID", "bk-of-db-1")
-    tab.click("History")
-    team.ann.set_value("Primary", "db-9")
-    tab.visit(team.ann.address())
-    expect instruction(tab).starts_with("Find the newest backup of db-9.")
-    expect tab.is_disabled("Record check") and tab.value("Backup ID") == ""
-    expect tab.has_text(css("#notices"), "bk-of-db-1")
-  })
-}
-
-test "a failure that's being written up isn't lost when another check goes stale" with test_tabs {
-  play(() => {
-    team = team_at(promote)
-    wait(29m + 50s)
-    tab = team.ann.open_run()
-    tab.click("It failed")
-    tab.type("What happened", "It's 40 seconds behind.")
-    wait(15s)
-    pass_check(tab, "Backup ID", "bk-8")
-    expect tab.value("What happened") == "It's 40 seconds behind."
-  })
-}
-
 test "Back doesn't give a check its minutes again when the network is down" with test_tabs {
   play(() => {
     team = team_at(promote)

@@ -4,7 +4,7 @@ import server/scenarios { kill, start, wait }
 import ./main { play }
 import ./support/clock { march, until }
 import ./support/failover { hosts, promote, reopen, repoint }
-import ./support/screen { fill_in_by_dialog, look_away, pass_check }
+import ./support/screen { fill_in_by_dialog, look_away }
 import ./support/team { Participant, start_run, team_at, team_rolling_back }
 
 with scenarios, test_tabs
@@ -180,21 +180,5 @@ test "a time that's only partly typed stops the form, and isn't taken for none" 
     tab.press_in(field, "backspace")
     tab.click("Complete step")
     expect refusals(tab) == ["Enter a date and a time."] and team.shown().position == repoint
-  })
-}
-
-test "a time that was typed outlasts a stale check and a reload" {
-  play(() => {
-    team = team_at(promote)
-    wait(until("09:04:50"))
-    tab = team.ann.open_run()
-    tab.type("Timeline", "7")
-    tab.type(field, "2027-03-01T09:01")
-    wait(5s)
-    if each(false, true) { tab.reload() }
-    wait(15s)
-    pass_check(tab, "Lag", "promoted")
-    tab.click("Complete step")
-    expect team.shown().steps[promote].done_at == march("09:01")
   })
 }

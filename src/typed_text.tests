@@ -36,15 +36,18 @@ fn has_no_trace(tab: BrowserTab) -> Bool {
   not tab.screen().contains("t-7") and not tab.screen().contains("Fenced slowly")
 }
 
+type Leaving = not_at_all | reload_while_fresh | reload_when_stale | back_when_stale
+
 test "what was typed outlasts a stale check and a reload or Back, and goes once it's recorded" {
   set_time_limit(3m)
   play(() => {
     team = team_at(promote)
     tab = typing_tab(team)
+    leaving = each(Leaving.all)
+    if leaving is :reload_while_fresh { tab.reload() }
     look_away(tab, 6m)
-    if each(false, true) {
-      tab.reload()
-    } else {
+    if leaving is :reload_when_stale { tab.reload() }
+    if leaving is :back_when_stale {
       tab.click("History")
       tab.back()
     }
@@ -202,19 +205,21 @@ test "a verdict that was chosen for one host isn't kept for another" {
 
 test "however its screen was left, a result is only offered for its own host" {
   play(() => {
-    team = team_at(lag)
+    (team, absence) = (team_at(lag), each(Absence.all))
     first = team.ann.open_run()
     first.click("It passed")
-    first.type("Lag", "1s")
+    first.type("Lag", "1s of db-2")
     first.type("What happened", "It was slow to answer.")
-    wait(5s)  // A real browser takes a moment to store it.
-    tab = leave_while(team, first, each(Absence.all), () => {
-      team.ann.set_value("Replica", "db-3")
-    })
+    if absence is not :link or each(true, false) {
+      wait(5s)  // A real browser takes a moment to store it, which a link mustn't need.
+    }
+
+    tab = leave_while(team, first, absence, () => { team.ann.set_value("Replica", "db-3") })
 
     expect instruction(tab).starts_with("It passes if db-3")
     expect tab.is_disabled("Record check") and tab.value("Lag") == ""
     expect tab.screen().contains("It was slow to answer.")
+    if absence is :link { expect tab.has_text(css("#notices"), "1s of db-2") }
   })
 }
 
@@ -245,6 +250,19 @@ test "a pass that isn't recorded lasts all of its minutes, and a failure lasts l
     wait(6s)
     expect tab.is_disabled("Record check") == has_passed
     expect tab.has_text(css(".outcome"), "so make the check again") == has_passed
+  })
+}
+
+test "a failure that's being written up isn't lost when another check goes stale" {
+  play(() => {
+    team = team_at(promote)
+    wait(29m + 50s)
+    tab = team.ann.open_run()
+    tab.click("It failed")
+    tab.type("What happened", "It's 40 seconds behind.")
+    wait(15s)
+    pass_check(tab, "Backup ID", "bk-8")
+    expect tab.value("What happened") == "It's 40 seconds behind."
   })
 }
 
@@ -302,6 +320,7 @@ test "however a run is lost, what was typed can be read but not recorded" {
       tab.click("Hand over…")
       if trip is :handed_over { tab.type("To", "bo") }
       tab.click("Hand over")
+      expect tab.screen().contains("Half done")
     }
 
     wait(2s)
