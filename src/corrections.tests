@@ -51,6 +51,24 @@ test "the warning goes if the value is changed back" {
   })
 }
 
+test "each earlier step is named with the value that it had, until the value is that again" {
+  play(() => {
+    users = ["Drain", "Patch", "Boot"].map(it => draft_step(it, instruction: `Use {{Host}}.`))
+    team = team_at(2, :custom([draft_step("Choose", records: ["Host"])] + users, [["a"]]))
+    team.ann.set_value("Host", "b")
+    team.ann.complete(2)
+    team.ann.set_value("Host", "c")
+    expect change_warnings(team.bo.open_run()) == [
+      "Step 2, Drain, was done with a as Host, which is now c.",
+      "Step 3, Patch, was done with b as Host, which is now c.",
+    ]
+
+    team.ann.set_value("Host", "a")
+    expect change_warnings(team.bo.open_run())
+      == ["Step 3, Patch, was done with b as Host, which is now a."]
+  })
+}
+
 test "a step names no check, no step that had the new value, and no value that it doesn't use" {
   play(() => {
     team = team_at(repoint)

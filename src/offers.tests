@@ -8,7 +8,7 @@ import ./support/failover { backup, close, lag, promote }
 import ./support/screen {
   doubt_warning, doubt_warnings, fill_in_by_dialog, instruction, pass_check,
 }
-import ./support/team { Participant, team_at }
+import ./support/team { Participant, start_run, team_at }
 
 with scenarios
 
@@ -101,6 +101,26 @@ test "a step whose checks weren't all fresh at once has never been offered" with
     expect doubt_warnings(tab).is_empty()
     pass_check(tab, "Backup ID", "bk-8")
     expect instruction(tab).starts_with("Fence") and doubt_warnings(tab).is_empty()
+  })
+}
+
+// README.md gives these two as known limits.
+test "a run that's only reopened has no warning, and nor has one that's abandoned" with test_tabs {
+  play(() => {
+    team = team_at(promote)
+    team.ann.open_run().close()
+    wait(1m)
+    tab = team.ann.open_run()
+    expect instruction(tab).starts_with("Fence") and doubt_warnings(tab).is_empty()
+    tab.type("Timeline", "7")
+    tab.click("Complete step")
+    expect tab.is_visible("Step 5 of 6")
+
+    ann = start_run(team.ann.client, team.runbook, promote)
+    ann.hand_over(team.bo_id)
+    ann.beside(team.bo.client).abandon()
+    tab.visit(ann.address())
+    expect tab.is_visible("This run was abandoned at step 4") and doubt_warnings(tab).is_empty()
   })
 }
 

@@ -130,6 +130,17 @@ test "names in any script are accepted, even one that only looks like another" w
   })
 }
 
+test "a non-joiner in a name is accepted, but not a filler alone, or an isolate" with scenarios {
+  play(() => {
+    admin = signed_in("admin")
+    invite_as(admin, "\u{645}\u{6cc}\u{200c}\u{646}\u{627}", "mina")
+    expect invite_as(admin, "\u{3164}", "new") fails e
+      and e.message == "Enter a name that can be seen."
+    expect invite_as(admin, "di\u{2067}", "new") fails e
+      and e.message == "A name can't have control characters or direction marks."
+  })
+}
+
 test "of three invitations under one name at once, one is sent" with scenarios {
   play(() => {
     admin = signed_in("admin")

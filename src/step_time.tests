@@ -99,6 +99,17 @@ test "a time doesn't let a step past a stale check, and can't be given a second 
   })
 }
 
+test "a step's checks aren't judged at the time that's given for it" {
+  play(() => {
+    team = team_at(promote)
+    wait(until("09:07"))
+    team.ann.complete(lag)
+    wait(until("09:08"))
+    expect give(team.ann, promote, march("09:06")) is none
+    expect team.shown().steps[promote].done_at == march("09:06")
+  })
+}
+
 test "a rollback step's time follows the rollback's start, and the rollback step before it" {
   play(() => {
     team = team_rolling_back()

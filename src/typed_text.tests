@@ -4,7 +4,7 @@ import test_tabs { BrowserTab, css, role }
 import server/scenarios { wait }
 import ./main { play }
 import ./people
-import ./support/accounts { sign_in_by_form }
+import ./support/accounts { sign_in_by_form, signed_in }
 import ./support/clock { march }
 import ./support/failover { backup, hosts, lag, promote, repoint }
 import ./support/screen {
@@ -106,6 +106,34 @@ test "what was typed can be read once a rollback has started" {
     expect tab.is_visible("Undoes step 4, Promote the replica") and is_quoted(tab)
     tab.reload()
     expect is_quoted(tab)
+  })
+}
+
+test "its writer finds it in the fields after being disabled, enabled and signing in again" {
+  play(() => {
+    team = team_at(promote)
+    tab = typing_tab(team)
+    signed_in("admin").send(Server.people.set_disabled(team.ann_id, true))
+    wait(5s)
+    expect tab.is_visible("Your session has ended.")
+    team.lea.client.send(Server.people.set_disabled(team.ann_id, false))
+    sign_in_by_form(tab, "ann", "a-password")
+    expect is_in_fields(tab)
+  })
+}
+
+test "it's in the fields when the run comes back, though a colleague has corrected a value" {
+  play(() => {
+    team = team_at(promote)
+    tab = typing_tab(team)
+    team.ann.hand_over(team.bo_id)
+    wait(2s)
+    team.bo.set_value("Replica", "db-3")
+    wait(2s)
+    team.bo.complete(lag)
+    team.ann.take_over()
+    wait(2s)
+    expect instruction(tab).starts_with("Fence db-1 and promote db-3.") and is_in_fields(tab)
   })
 }
 
