@@ -9,7 +9,12 @@ import ./run { Answer, Offer, Run, Value }
 import ./runbook_rules { has_field }
 import ./state { Runbook, Runs, State }
 
-pub fn keep(before: Runs, after: Runs, reader: Reader, edit tx: Tx) {
+pub fn keep(before: State, after: State, reader: Reader, edit tx: Tx) {
+  keep_edits(before.runs, after.runs, reader, edit tx)
+  keep_origins(before, after.runs, reader, edit tx)
+}
+
+fn keep_edits(before: Runs, after: Runs, reader: Reader, edit tx: Tx) {
   are_all_there = after.all_changes(before, (_, old_row, new_row) => {
     new_row?.read(reader) is some(saved) and (old_row is not none or is_new(saved, tx))
   })
@@ -70,7 +75,7 @@ pub fn keep(before: Runs, after: Runs, reader: Reader, edit tx: Tx) {
   proved require kept_offers
 }
 
-pub fn keep_origins(before: State, after: Runs, reader: Reader, edit tx: Tx) {
+fn keep_origins(before: State, after: Runs, reader: Reader, edit tx: Tx) {
   are_published = after.all_changes(before.runs, (_, old_row, new_row) => {
     (none, some(started)) = (old_row, new_row?.read(reader)) else return true
     before.runbooks.get(started.runbook_id) is some(runbook) and is_run_of(started, runbook)

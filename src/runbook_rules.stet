@@ -1,4 +1,5 @@
-// What may be published, whichever mutation saves it. `State.rules` applies these.
+// Who may write a draft, and what may be published, whichever mutation saves it. `State.rules`
+// applies these.
 //
 // The rules about runs go by each step's lists of blanks and checks, and these make sure that the
 // lists leave nothing out. They call nothing in procedure.stet or problems.stet on purpose.
@@ -8,9 +9,21 @@ import ../share/blanks
 import ../share/blanks { Piece }
 import ../share/writing { DraftStep }
 import ./procedure { Step }
-import ./state { State }
+import ./roles { Role }
+import ./state { State, leads }
 
 pub fn keep(before: State, after: State, draft_reader: Reader, edit tx: Tx) {
+  is_lead = tx.role >= Role.lead.rank()
+  is_unwritten = after.drafts.all_changes(before.drafts, (_, _, _) => false)
+    and after.runbooks.all_changes(before.runbooks, (_, _, _) => false)
+  kept_authors = tx.keeps_rule("only a lead can change a runbook", is_unwritten or is_lead)
+  proved require kept_authors
+
+  are_for_leads =
+    after.drafts.all_new_values(before.drafts, row => copy row.owner, owner => owner == leads)
+  kept_drafts = tx.keeps_rule("a draft is saved for leads alone", are_for_leads)
+  proved require kept_drafts
+
   is_numbered = after.runbooks.all_changes(before.runbooks, (_, old_row, new_row) => {
     was = old_row else return true
     runbook = new_row else return false

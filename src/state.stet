@@ -9,7 +9,8 @@ import server/saved_state
 import server/store
 import ../share/writing { DraftStep, Heading }
 import ./events { Entry, Event }
-import ./naming
+import ./log_rules
+import ./people_rules
 import ./procedure { Procedure }
 import ./room
 import ./roles { Role }
@@ -166,80 +167,18 @@ pub State is saved_state.Stored {
   keeps_jobs = true
   staff_role = Role.lead.rank()  // The lowest rank for an export that takes `Staff`.
 
-  // This runs after every change, whichever mutation, job or sign-up made it. If a rule is broken,
-  // nothing is saved. Each `proved require` also has `stet prove` show that no mutation breaks it.
+  // This runs after every change, whichever mutation or job made it. If a rule is broken, nothing
+  // is saved. Each `proved require` in these files also has `stet prove` show that no mutation
+  // breaks it.
   fn rules(before: State, after: State, edit tx: saved_state.Tx) {
-    // A new table won't compile until it's listed here. Give it a rule, or write `name: _`.
-    State { names, inviters, drafts, runbooks, runs, log } = after
-    is_lead = tx.role >= Role.lead.rank()
-
-    only_own_name = names.all_changes(before.names, (member_id, _, _) => member_id == tx.user_id)
-    tx.guard_rule("only a lead can set someone else's name", only_own_name or is_lead)
-
-    // People who already share a name may keep it.
-    are_distinct = names.all_changes(before.names, (member_id, old_name, new_name) => {
-      name = new_name else return true
-      (old_name is some(was) and naming.are_same(was, name))
-        or names.all()
-          .to_list()
-          .all(((id, other)) => id == member_id or not naming.are_same(other, name))
-    })
-
-    kept_names = tx.keeps_rule("nobody is given someone else's name", are_distinct)
-    proved require kept_names
-
-    are_legible = names.all_changes(before.names, (_, old_name, new_name) => {
-      name = new_name else return true
-      old_name == name or naming.flaw(name) is none
-    })
-
-    kept_legible = tx.keeps_rule("a new name can be seen, and has no hidden marks", are_legible)
-    proved require kept_legible
-
-    is_own_invitation = inviters.all_changes(before.inviters, (_, _, inviter) => {
-      inviter is none or inviter == tx.user_id
-    })
-
-    kept_inviters = tx.keeps_rule("an invitation is saved under its sender", is_own_invitation)
-    proved require kept_inviters
-
-    is_unwritten = drafts.all_changes(before.drafts, (_, _, _) => false)
-      and runbooks.all_changes(before.runbooks, (_, _, _) => false)
-    kept_authors = tx.keeps_rule("only a lead can change a runbook", is_unwritten or is_lead)
-    proved require kept_authors
-
-    are_for_leads =
-      drafts.all_new_values(before.drafts, row => copy row.owner, owner => owner == leads)
-    kept_drafts = tx.keeps_rule("a draft is saved for leads alone", are_for_leads)
-    proved require kept_drafts
-
-    runbook_rules.keep(before, after, private_rows.read_as(leads), edit tx)
+    // A new table won't compile until it's listed here, as a reminder to give it rules.
+    State { names: _, inviters: _, drafts: _, runbooks: _, runs: _, log: _ } = after
 
     reader = private_rows.read_as(whole_team)
-    run_rules.keep(before.runs, runs, reader, edit tx)
-    run_rules.keep_origins(before, runs, reader, edit tx)
-
-    is_logged = runs.all_changes(before.runs, (id, old_row, new_row) => {
-      revision = (old_row?.read(reader)?.revision else 0) + 1
-      new_row?.read(reader)?.revision == revision
-        and log.get((id, revision))?.read(reader)?.by == tx.user_id
-    })
-
-    is_log_intact = log.all_old_rows(before.log, _ => false)
-    kept_log = tx.keeps_rule("each change to a run is logged for good", is_logged and is_log_intact)
-    proved require kept_log
-
-    is_log_true = log.all_changes(before.log, ((id, revision), _, new_row) => {
-      new_row?.read(reader) is some(entry)
-        and entry.by == tx.user_id
-        and entry.at == tx.now
-        and runs.get(id)?.read(reader)?.revision == revision
-        and before.runs.get(id)?.read(reader)?.revision != revision
-    })
-
-    kept_entries = tx.keeps_rule("a log entry is for a change that's being made", is_log_true)
-    proved require kept_entries
-
+    people_rules.keep(before, after, edit tx)
+    runbook_rules.keep(before, after, private_rows.read_as(leads), edit tx)
+    run_rules.keep(before, after, reader, edit tx)
+    log_rules.keep(before, after, reader, edit tx)
     time_rules.keep(before, after, reader, edit tx)
   }
 }
