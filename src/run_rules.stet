@@ -10,69 +10,26 @@ import ./runbook_rules { has_field }
 import ./state { Runbook, Runs, State }
 
 pub fn keep(before: State, after: State, reader: Reader, edit tx: Tx) {
-  keep_edits(before.runs, after.runs, reader, edit tx)
-  keep_origins(before, after.runs, reader, edit tx)
-}
-
-fn keep_edits(before: Runs, after: Runs, reader: Reader, edit tx: Tx) {
-  are_all_there = after.all_changes(before, (_, old_row, new_row) => {
+  are_all_there = after.runs.all_changes(before.runs, (_, old_row, new_row) => {
     new_row?.read(reader) is some(saved) and (old_row is not none or is_new(saved, tx))
   })
 
   kept_runs = tx.keeps_rule("a run starts empty, and is never deleted", are_all_there)
   proved require kept_runs
 
+  keep_edits(before.runs, after.runs, reader, edit tx)
+  keep_origins(before, after.runs, reader, edit tx)
+}
+
+fn keep_edits(before: Runs, after: Runs, reader: Reader, edit tx: Tx) {
   // A pass over a large run is slow, so the rules are only tried one by one to name a broken one.
   if all_edits(before, after, reader, (a, b) => obeys_all(a, b, tx)) { return }
-
-  is_by_holder = all_edits(before, after, reader, (a, b) => obeys(:holder, a, b, tx))
-  kept_holder = tx.keeps_rule("only its holder records anything in a run", is_by_holder)
-  proved require kept_holder
-
-  is_on_course = all_edits(before, after, reader, (a, b) => obeys(:course, a, b, tx))
-  kept_course = tx.keeps_rule("a run keeps its steps, and takes them in order", is_on_course)
-  proved require kept_course
-
-  is_allowed = all_edits(before, after, reader, (a, b) => obeys(:rollback, a, b, tx))
-  kept_rollback =
-    tx.keeps_rule("a rollback starts only where it may, and never changes", is_allowed)
-  proved require kept_rollback
-
-  was_ready = all_edits(before, after, reader, (a, b) => obeys(:ready, a, b, tx))
-  kept_ready = tx.keeps_rule("no step is completed with a stale check or an empty blank", was_ready)
-  proved require kept_ready
-
-  is_stamped = all_edits(before, after, reader, (a, b) => obeys(:stamps, a, b, tx))
-  kept_stamps = tx.keeps_rule("a step is stamped with who did it, and when", is_stamped)
-  proved require kept_stamps
-
-  has_passed = all_edits(before, after, reader, (a, b) => obeys(:passes, a, b, tx))
-  kept_passes = tx.keeps_rule("a run moves on only when its step has just passed", has_passed)
-  proved require kept_passes
-
-  is_in_turn = all_edits(before, after, reader, (a, b) => obeys(:turns, a, b, tx))
-  kept_turns = tx.keeps_rule("no step is undone, or recorded out of turn", is_in_turn)
-  proved require kept_turns
-
-  are_all_kept = all_edits(before, after, reader, (a, b) => obeys(:values, a, b, tx))
-  kept_values = tx.keeps_rule("no value is erased", are_all_kept)
-  proved require kept_values
-
-  have_sources = all_edits(before, after, reader, (a, b) => obeys(:sources, a, b, tx))
-  kept_sources = tx.keeps_rule("a value comes only from the step that records it", have_sources)
-  proved require kept_sources
-
-  ends_now = all_edits(before, after, reader, (a, b) => obeys(:ending, a, b, tx))
-  kept_ending = tx.keeps_rule("a run's end is stamped with the true time", ends_now)
-  proved require kept_ending
-
-  are_heeded = all_edits(before, after, reader, (a, b) => obeys(:failures, a, b, tx))
-  kept_failures = tx.keeps_rule("a failure undermines just the checks that rely on it", are_heeded)
-  proved require kept_failures
-
-  are_noted = all_edits(before, after, reader, (a, b) => obeys(:offers, a, b, tx))
-  kept_offers = tx.keeps_rule("a step's first offer is kept until the step is done", are_noted)
-  proved require kept_offers
+  for rule in Rule.all {
+    is_obeyed =
+      all_edits(before, after, reader, (a, b) => obeys(rule, a, b, tx.user_id, tx.now, :saved))
+    kept_rule = tx.keeps_rule(rule.promise, is_obeyed)
+    proved require kept_rule
+  }
 }
 
 fn keep_origins(before: State, after: Runs, reader: Reader, edit tx: Tx) {
@@ -93,66 +50,6 @@ fn all_edits(before: Runs, after: Runs, reader: Reader, is_allowed: fn(Run, Run)
   })
 }
 
-type Rule =
-  | holder
-  | course
-  | rollback
-  | ready
-  | stamps
-  | passes
-  | turns
-  | values
-  | sources
-  | ending
-  | failures
-  | offers
-
-pub fn obeys_all(before: Run, after: Run, tx: Tx) -> Bool {
-  Rule.all.all(it => obeys(it, before, after, tx))
-}
-
-// What a mutation has to show of its edit. `State.save_run` then notes any new offer.
-pub spec fn is_fair_edit(before: Run, after: Run, user_id: Str, now: Moment) -> Bool {
-  opaque
-  offer = if after.position == before.position { before.offer } else { none }
-  respects_holder(before, after, user_id)
-    and keeps_its_course(before, after)
-    and rolls_back_fairly(before, after)
-    and completes_only_ready_steps(before, after, now)
-    and has_true_stamps(before, after, user_id, now)
-    and skips_no_step(before, after, user_id, now)
-    and records_in_turn(before, after)
-    and erases_no_value(before, after)
-    and has_sources(before, after, user_id, now)
-    and ends_on_time(after, now)
-    and heeds_failures(before, after, user_id, now)
-    and after.is_tracked
-    and (after.offer == offer or (after.position == before.position and not before.is_tracked))
-}
-
-// Catching a run up with its log only ever holds steps back.
-pub proof fn stays_fair(saved: Run, found: Run, edited: Run, user_id: Str, now: Moment) {
-  require found.is_read_from(saved) and is_fair_edit(found, edited, user_id, now)
-  claim is_fair_edit(saved, edited, user_id, now)
-}
-
-fn obeys(rule: Rule, before: Run, after: Run, tx: Tx) -> Bool {
-  match rule {
-    :holder => respects_holder(before, after, tx.user_id)
-    :course => keeps_its_course(before, after)
-    :rollback => rolls_back_fairly(before, after)
-    :ready => completes_only_ready_steps(before, after, tx.now)
-    :stamps => has_true_stamps(before, after, tx.user_id, tx.now)
-    :passes => skips_no_step(before, after, tx.user_id, tx.now)
-    :turns => records_in_turn(before, after)
-    :values => erases_no_value(before, after)
-    :sources => has_sources(before, after, tx.user_id, tx.now)
-    :ending => ends_on_time(after, tx.now)
-    :failures => heeds_failures(before, after, tx.user_id, tx.now)
-    :offers => keeps_first_offer(before, after, tx.user_id, tx.now)
-  }
-}
-
 // A new run belongs to whoever started it, and has nothing recorded in it.
 pub fn is_new(run: Run, tx: Tx) -> Bool {
   is_held_by(run, tx.user_id)
@@ -170,6 +67,61 @@ fn is_run_of(run: Run, runbook: Runbook) -> Bool {
     and run.version == runbook.version
     and run.title == runbook.procedure.heading.title
     and run.steps == runbook.procedure.steps
+}
+
+// ## The rules for an edit
+
+// To add a rule, add a row here. The compiler then asks for its test in `obeys`, and it's checked
+// and proved along with the rest. Break it on purpose in state.tests.
+table Rule | promise: Literal {
+  holder   | "only its holder records anything in a run"
+  course   | "a run keeps its steps, and takes them in order"
+  rollback | "a rollback starts only where it may, and never changes"
+  ready    | "no step is completed with a stale check or an empty blank"
+  stamps   | "a step is stamped with who did it, and when"
+  passes   | "a run moves on only when its step has just passed"
+  turns    | "no step is undone, or recorded out of turn"
+  values   | "no value is erased"
+  sources  | "a value comes only from the step that records it"
+  ending   | "a run's end is stamped with the true time"
+  failures | "a failure undermines just the checks that rely on it"
+  offers   | "a step's first offer is kept until the step is done"
+}
+
+// A mutation edits a run, and then `State.save_run` notes any new offer and saves it.
+type Stage = edited | saved
+
+fn obeys(rule: Rule, before: Run, after: Run, user_id: Str, now: Moment, stage: Stage) -> Bool {
+  match rule {
+    :holder => respects_holder(before, after, user_id)
+    :course => keeps_its_course(before, after)
+    :rollback => rolls_back_fairly(before, after)
+    :ready => completes_only_ready_steps(before, after, now)
+    :stamps => has_true_stamps(before, after, user_id, now)
+    :passes => skips_no_step(before, after, user_id, now)
+    :turns => records_in_turn(before, after)
+    :values => erases_no_value(before, after)
+    :sources => has_sources(before, after, user_id, now)
+    :ending => ends_on_time(after, now)
+    :failures => heeds_failures(before, after, user_id, now)
+    :offers => keeps_first_offer(before, after, user_id, now, stage)
+  }
+}
+
+pub fn obeys_all(before: Run, after: Run, tx: Tx) -> Bool {
+  Rule.all.all(it => obeys(it, before, after, tx.user_id, tx.now, :saved))
+}
+
+// What a mutation has to show of its edit.
+pub spec fn is_fair_edit(before: Run, after: Run, user_id: Str, now: Moment) -> Bool {
+  opaque
+  Rule.all.all(it => obeys(it, before, after, user_id, now, :edited))
+}
+
+// Catching a run up with its log only ever holds steps back.
+pub proof fn stays_fair(saved: Run, found: Run, edited: Run, user_id: Str, now: Moment) {
+  require found.is_read_from(saved) and is_fair_edit(found, edited, user_id, now)
+  claim is_fair_edit(saved, edited, user_id, now)
 }
 
 // All that anyone else can do to a run is take it for themselves, and only until it has ended.
@@ -336,12 +288,12 @@ pub fn is_behind(run: Run, behind: Int, check: Int) -> Bool {
   is_check(run, check) and run.steps[check].checks.has(behind)
 }
 
-fn keeps_first_offer(before: Run, after: Run, user_id: Str, now: Moment) -> Bool {
+fn keeps_first_offer(before: Run, after: Run, user_id: Str, now: Moment, stage: Stage) -> Bool {
   // If an earlier release saved the run, its first change brings the offer that's in its log.
   earlier = if before.is_tracked { copy before.offer } else { copy after.offer }
-  was_offered = after.position == before.position and earlier is not none
-  after.is_tracked
-    and after.offer == if was_offered { earlier } else { new_offer(after, user_id, now) }
+  if not after.is_tracked { return false }
+  if after.position == before.position and earlier is not none { return after.offer == earlier }
+  after.offer == if stage is :saved { new_offer(after, user_id, now) } else { none }
 }
 
 pub fn new_offer(run: Run, user_id: Str, now: Moment) -> Offer? {
