@@ -56,7 +56,7 @@ pub fn any_run(db: State, user: User, id: Str) -> Run {
   stored = db.runs.get(id) else fail calls.not_found("There's no such run.")
   if stored.owner != state.whole_team { panic("every run belongs to the whole team") }
   saved = open(user, stored) else fail calls.not_found()
-  if saved.is_tracked or saved.ended_at() is not none { return saved }
+  if saved.keeps_offers_and_failures or saved.ended_at() is not none { return saved }
   recall.caught_up(saved, log(db, user, id))
 }
 

@@ -5,7 +5,7 @@ import unicode
 pub fn are_same(a: Str, b: Str) -> Bool { key(a) == key(b) }
 
 // Says why a name can't be given to anyone. This isn't a `where` on UserName, since the names that
-// an earlier release saved have to stay.
+// were saved before names were checked have to stay.
 pub fn flaw(name: Str) -> Text? {
   for character in name.chars {
     if character.is_unsafe_to_print() {

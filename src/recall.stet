@@ -1,5 +1,5 @@
-// An earlier release didn't save a run's offer or its undermined checks. Its log has all that
-// happened, so they're worked out from that until the run is next saved.
+// A run that was saved before runs kept their offers and failures has no `offer` or `undermined`.
+// Its log has all that happened, so they're worked out from that until the run is next saved.
 import ./events { Entry, Report }
 import ./run { Offer, Outcome, Run, undermine }
 
@@ -8,7 +8,7 @@ pub fn caught_up(saved: Run, entries: [(Int, Entry)]) -> Run {
   claim result.is_caught_up_from(saved)
 
   (offer, undermined) = replay(saved, entries)
-  var run = Run { ..saved, offer, is_tracked: true }
+  var run = Run { ..saved, offer, keeps_offers_and_failures: true }
   for check, behind in undermined { run.undermined[check] = behind }
   run
 }
@@ -16,7 +16,7 @@ pub fn caught_up(saved: Run, entries: [(Int, Entry)]) -> Run {
 fn replay(saved: Run, entries: [(Int, Entry)]) -> (Offer?, Map<Int, Int>) {
   var past = Run { ..saved, position: 0, outcomes: Map(), values: Map() }
 
-  // That release offered a step whose checks were undermined, so `past` isn't told of them.
+  // A step was then offered even if its checks were undermined, so `past` isn't told of them.
   var undermined = Map<Int, Int>()
   for (revision, entry) in entries {
     match entry.event {
@@ -31,7 +31,7 @@ fn replay(saved: Run, entries: [(Int, Entry)]) -> (Offer?, Map<Int, Int>) {
       }
       :value_set(change) => past.values[change.name] = change.now
       :started | :handed_over(_) | :took_over(_) | :abandoned => {}
-      :rollback_started(_) => panic("that release had no rollbacks")
+      :rollback_started(_) => panic("runs kept their offers before there were rollbacks")
     }
 
     past.revision = revision

@@ -3,8 +3,8 @@ import ./run
 import ./support/clock { minute }
 import ./support/failover { backup, close, failover_answers, hosts, lag, promote, run_at }
 
-// A run of the example and its log, as the earlier release saved them. Here the lag check relies on
-// the backup.
+// A run of the example and its log, as they were saved before runs kept their offers and failures.
+// Here the lag check relies on the backup.
 data Earlier { run: Run, entries: List<(Int, Entry)> = [] }
 
 fn earlier_run(position: Int) -> Earlier {
@@ -17,7 +17,7 @@ fn earlier_run(position: Int) -> Earlier {
 
 fn Earlier.log(edit self, take event: Event, by: Str, at: Moment) {
   revision = @entries.size + 1
-  @run = Run { ..@run, revision, undermined: Map(), offer: none, is_tracked: false }
+  @run = Run { ..@run, revision, undermined: Map(), offer: none, keeps_offers_and_failures: false }
   @entries.push((revision, Entry { by, at, event, note: "" }))
 }
 
@@ -41,7 +41,7 @@ fn Earlier.fail_check(edit self, index: Int, at: Moment) {
 
 fn Earlier.caught_up(self) -> Run { caught_up(@run, @entries) }
 
-test "a failure that an earlier release saved undermines a check, until that was passed again" {
+test "a failure that's only in the log undermines a check, until that was passed again" {
   var earlier = earlier_run(promote)
   earlier.fail_check(backup, minute(1))
   earlier.pass(backup, minute(2))
@@ -50,13 +50,13 @@ test "a failure that an earlier release saved undermines a check, until that was
   expect earlier.caught_up().is_fresh(lag, minute(3))
 }
 
-test "a repeat that an earlier release saved undermines nothing" {
+test "a repeat that's only in the log undermines nothing" {
   var earlier = earlier_run(promote)
   earlier.pass(backup, minute(2))
   expect earlier.caught_up().is_fresh(lag, minute(3))
 }
 
-test "a step that an earlier release offered is in doubt once it has been interrupted" {
+test "a step whose offer is only in the log is in doubt once it has been interrupted" {
   var earlier = earlier_run(promote)
   first = Offer { to: "ann", at: minute(0), revision: 4, shown: ["db-1", "db-2", "bk-7"] }
   expect earlier.caught_up().offer == first and not earlier.caught_up().is_in_doubt(minute(1))
@@ -64,7 +64,7 @@ test "a step that an earlier release offered is in doubt once it has been interr
   expect earlier.caught_up().offer == first and earlier.caught_up().is_in_doubt(minute(6))
 }
 
-test "an earlier release's step was offered when its blank was filled, and not before" {
+test "by the log, a step was offered when its blank was filled, and not before" {
   var earlier = earlier_run(close)
   earlier.log(:took_over("ann"), "bo", minute(1))
   expect earlier.caught_up().offer is none
@@ -74,7 +74,7 @@ test "an earlier release's step was offered when its blank was filled, and not b
     == Offer { to: "bo", at: minute(3), revision: 8, shown: ["OPS-1", "db-2", "12"] }
 }
 
-test "an earlier release offered a step even if its check was undermined" {
+test "by the log, a step was offered even if its check was undermined" {
   var earlier = earlier_run(promote)
   earlier.run.steps[promote].blanks.push("Ticket")
   earlier.fail_check(backup, minute(1))

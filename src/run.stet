@@ -2,6 +2,7 @@
 // leave it to access.stet to say who may call them.
 import calls
 import unicode
+import server/store
 import ../share/blanks { Piece }
 import ../share/recording { Typed }
 import ./procedure { Field, Step }
@@ -23,7 +24,8 @@ pub data Outcome {
 }
 
 // Who was first free to carry a step out, when, and at which of the run's revisions. `shown` has
-// what was in each of its blanks then. An earlier release didn't save that, but had no rollbacks.
+// what was in each of its blanks then. Only a rollback needs that, so it's no matter that an offer
+// from before there were rollbacks has it empty.
 pub data Offer { to: Text, at: Moment, revision: Int, shown: List<Value?> = [] }
 
 // What the holder says of a step that has been offered, when they start a rollback.
@@ -57,19 +59,28 @@ pub data Run {
 
   // The checks that haven't been passed since one behind them failed, each with the one that did.
   undermined: Map<Int, Int> = Map(),
-  offer: Offer? = none,      // This is for the next step, once that has been offered.
-  is_tracked: Bool = false,  // A run that an earlier release saved lacks those two (recall.stet).
+  offer: Offer? = none,  // This is for the next step, once that has been offered.
+
+  // This is false if the run was last saved before runs kept `undermined` and `offer`. Those are
+  // then only in its log (recall.stet).
+  keeps_offers_and_failures: Bool = false,
   rollback: Rollback? = none,
 }
 
+pub Run is store.Row { keeps_offers_and_failures as "is_tracked" }
+
 // The same run, with an offer and perhaps more undermined checks.
 pub spec fn Run.is_caught_up_from(self, saved: Run) -> Bool {
-  identical(self, Run { ..saved, undermined: @undermined, offer: @offer, is_tracked: true })
-    and every check, _ in saved.undermined { @undermined.has(check) }
+  identical(self, Run {
+    ..saved,
+    undermined: @undermined,
+    offer: @offer,
+    keeps_offers_and_failures: true,
+  }) and every check, _ in saved.undermined { @undermined.has(check) }
 }
 
 pub spec fn Run.is_read_from(self, saved: Run) -> Bool {
-  if saved.is_tracked or saved.ended_at() is not none {
+  if saved.keeps_offers_and_failures or saved.ended_at() is not none {
     identical(self, saved)
   } else {
     @is_caught_up_from(saved)
@@ -224,7 +235,8 @@ pub fn Run.complete(
   claim if succeeds { run_rules.records_in_turn(old self, self) }
   claim if succeeds { run_rules.has_sources(old self, self, by, now) }
   claim if succeeds { run_rules.heeds_failures(old self, self, by, now) }
-  claim if succeeds and old @status == :held(by) and @is_tracked {
+  claim if succeeds { run_rules.has_causes(old self, self) }
+  claim if succeeds and old @status == :held(by) and @keeps_offers_and_failures {
     run_rules.is_fair_edit(old self, self, by, now)
   }
 
@@ -257,6 +269,7 @@ pub fn Run.fail_check(edit self, index: Int, by: Str, now: Moment) {
   }
 
   claim if succeeds { run_rules.heeds_failures(old self, self, by, now) }
+  claim if succeeds { run_rules.has_causes(old self, self) }
 
   @check_open(index)
   if not @steps[index].is_check() { fail calls.invalid("That step isn't a check.") }

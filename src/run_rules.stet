@@ -57,7 +57,7 @@ pub fn is_new(run: Run, tx: Tx) -> Bool {
     and run.rollback is none
     and run.outcomes.is_empty()
     and run.values.is_empty()
-    and run.is_tracked
+    and run.keeps_offers_and_failures
     and run.undermined.is_empty()
     and run.offer == new_offer(run, tx.user_id, tx.now)
 }
@@ -92,10 +92,15 @@ table Rule | promise: Literal {
 type Stage = edited | saved
 
 fn obeys(rule: Rule, before: Run, after: Run, user_id: Str, now: Moment, stage: Stage) -> Bool {
+  // This is the rules' only exception. A run that was saved before runs kept their offers and
+  // failures has those just in its log, and its next change brings them in (recall.stet). So that
+  // change can't be compared with the offer and the undermined checks that were saved.
+  is_recalled = not before.keeps_offers_and_failures
+
   match rule {
     :holder => respects_holder(before, after, user_id)
     :course => keeps_its_course(before, after)
-    :rollback => rolls_back_fairly(before, after)
+    :rollback => rolls_back_fairly(before, after) and (is_recalled or fits_offer(before, after))
     :ready => completes_only_ready_steps(before, after, now)
     :stamps => has_true_stamps(before, after, user_id, now)
     :passes => skips_no_step(before, after, user_id, now)
@@ -103,8 +108,12 @@ fn obeys(rule: Rule, before: Run, after: Run, user_id: Str, now: Moment, stage: 
     :values => erases_no_value(before, after)
     :sources => has_sources(before, after, user_id, now)
     :ending => ends_on_time(after, now)
-    :failures => heeds_failures(before, after, user_id, now)
-    :offers => keeps_first_offer(before, after, user_id, now, stage)
+    :failures =>
+      heeds_failures(before, after, user_id, now) and (is_recalled or has_causes(before, after))
+    :offers => {
+      first = if is_recalled { after.offer } else { before.offer }
+      keeps_first_offer(before, after, first, user_id, now, stage)
+    }
   }
 }
 
@@ -162,16 +171,19 @@ pub fn rolls_back_fairly(before: Run, after: Run) -> Bool {
   (none, some(rollback)) =
     (before.rollback, after.rollback) else return after.rollback == before.rollback
 
-  // If an earlier release saved the run, its offer may be in its log.
-  fits_offer = (rollback.answer is none) == (before.offer is none)
-    and rollback.shown == (before.offer?.shown else [])
-  (fits_offer or not before.is_tracked)
-    and rollback.stopped_at == before.position
+  rollback.stopped_at == before.position
     and has_way_back(before, rollback.answer)
     and after.position > before.position
     and after.steps.find_where(step => is_due(after, step)) == after.position
     and after.outcomes == before.outcomes
     and after.values == before.values
+}
+
+// A new rollback has an answer just if the next step had been offered, and that offer's values.
+fn fits_offer(before: Run, after: Run) -> Bool {
+  (none, some(rollback)) = (before.rollback, after.rollback) else return true
+  (rollback.answer is none) == (before.offer is none)
+    and rollback.shown == (before.offer?.shown else [])
 }
 
 pub spec fn may_roll_back(run: Run, answer: Answer?) -> Bool {
@@ -275,24 +287,32 @@ pub fn heeds_failures(before: Run, after: Run, user_id: Str, now: Moment) -> Boo
       or (has_just_passed(after, index, user_id, now) and is_ready(before, index, now))
   })
 
-  have_causes = after.undermined.all((index, behind) => {
+  are_all_marked and are_all_kept
+}
+
+// No check is undermined except by the failure of one behind it.
+pub fn has_causes(before: Run, after: Run) -> Bool {
+  after.undermined.all((index, behind) => {
     before.undermined.get(index) == behind
       or (is_behind(before, behind, index) and after.outcomes.get(behind)?.has_passed == false)
   })
-
-  // If an earlier release saved the run, the causes may be in its log.
-  are_all_marked and are_all_kept and (have_causes or not before.is_tracked)
 }
 
 pub fn is_behind(run: Run, behind: Int, check: Int) -> Bool {
   is_check(run, check) and run.steps[check].checks.has(behind)
 }
 
-fn keeps_first_offer(before: Run, after: Run, user_id: Str, now: Moment, stage: Stage) -> Bool {
-  // If an earlier release saved the run, its first change brings the offer that's in its log.
-  earlier = if before.is_tracked { copy before.offer } else { copy after.offer }
-  if not after.is_tracked { return false }
-  if after.position == before.position and earlier is not none { return after.offer == earlier }
+// `first` is the offer that had been made before this change, if any.
+fn keeps_first_offer(
+  before: Run,
+  after: Run,
+  first: Offer?,
+  user_id: Str,
+  now: Moment,
+  stage: Stage,
+) -> Bool {
+  if not after.keeps_offers_and_failures { return false }
+  if after.position == before.position and first is not none { return after.offer == first }
   after.offer == if stage is :saved { new_offer(after, user_id, now) } else { none }
 }
 

@@ -63,7 +63,8 @@ pub type State {
   // By user id. Show these to others, and not email addresses.
   pub names: store.Table<Text, UserName> = store.Table(),
 
-  // Who last invited each person, by user id. An earlier release didn't save that.
+  // Who last invited each person, by user id. An invitation from before senders were saved has no
+  // row.
   pub inviters: store.Table<Text, Text> = store.Table(),
   pub drafts: store.Table<Text, Private<Draft>> = store.Table(),  // by runbook id
   pub runbooks: store.Table<Text, Runbook> = store.Table(),
@@ -89,7 +90,7 @@ pub fn State.add_run(edit self, tx: saved_state.Tx, id: Str, take started: Run, 
   }
 
   started.revision = 1
-  started.is_tracked = true
+  started.keeps_offers_and_failures = true
   started.note_offer(tx.user_id, tx.now)
   entry = Entry { by: tx.user_id, at: tx.now, event: :started, note: "" }
   @log.insert((id, started.revision), Private(whole_team, entry))

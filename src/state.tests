@@ -404,24 +404,29 @@ test "a step's first offer is kept until the step is done" {
   }) == rule
 }
 
-test "only a run from an earlier release is caught up with its log, and only once" {
+test "only a run that doesn't keep its offers is caught up with its log, and only once" {
   var earlier = with_lag_behind_backup()
-  earlier.is_tracked = false
-  var caught_up = Run { ..earlier, is_tracked: true }
+  earlier.keeps_offers_and_failures = false
+  var caught_up = Run { ..earlier, keeps_offers_and_failures: true }
   caught_up.offer = Offer { to: "bo", at: minute(0), revision: 1 }
   caught_up.undermined[lag] = backup
 
   seen = Seen.of(Bookmark { id: "1", revision: 1 })
-  is_tracked = each(true, false)
+  keeps_offers_and_failures = each(true, false)
   var before = State {}
-  before.runs.put("1", Private(whole_team, Run { ..earlier, revision: 1, is_tracked }))
+  before.runs.put("1", Private(whole_team, Run {
+    ..earlier,
+    revision: 1,
+    keeps_offers_and_failures,
+  }))
+
   broken = broken_rule(before, "ann", :operator, minute(1), (db, tx) => {
     db.save_run(tx, seen, caught_up, :started, note: "")
   })
 
-  expect (broken is none) == not is_tracked
+  expect (broken is none) == not keeps_offers_and_failures
 
-  expect broken_in(run_at(lag), "ann", minute(1), it => { it.is_tracked = false })
+  expect broken_in(run_at(lag), "ann", minute(1), it => { it.keeps_offers_and_failures = false })
     == "a step's first offer is kept until the step is done"
 }
 

@@ -33,7 +33,7 @@ pub fn run_at(position: Int) -> Run {
     steps: example.failover().compiled().steps,
     started_at: minute(0),
     status: :held("ann"),
-    is_tracked: true,
+    keeps_offers_and_failures: true,
   }
 
   for index in 0..position {
