@@ -181,5 +181,8 @@ pub State is saved_state.Stored {
     run_rules.keep(before, after, reader, edit tx)
     log_rules.keep(before, after, reader, edit tx)
     time_rules.keep(before, after, reader, edit tx)
+
+    // A function only passes those lines on to its callers, the mutations, if it has one itself.
+    proved require true
   }
 }
