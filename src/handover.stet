@@ -5,7 +5,7 @@ import server/members { Member }
 import ../share/recording { Note }
 import ./access
 import ./account
-import ./record { check_given }
+import ./emptiness { check_reason }
 import ./run { Bookmark }
 import ./state { State, database }
 
@@ -55,7 +55,7 @@ export mutation take_over(
 
   var taken = access.run_to_take(db, user, seen)
   previous: Text? = if taken.status is :held(holder) { copy holder } else { none }
-  if previous is not none { check_given(note, "Say why you're taking over.") }
+  if previous is not none { check_reason(note, "Say why you're taking over.") }
   taken.status = :held(user.id)
   db.save_run(tx, seen, taken, :took_over(previous), note)
 }

@@ -4,9 +4,10 @@ import unicode
 import server/backend { Tx, User }
 import ../share/recording { Note, Typed }
 import ./access
+import ./emptiness { check_reason }
 import ./events { Event, Reading, Report, Stop, ValueChange }
 import ./rollback
-import ./run { Answer, Bookmark, Run, looks_empty }
+import ./run { Answer, Bookmark, Run }
 import ./run_rules
 import ./state { State }
 import ./step_time
@@ -56,7 +57,7 @@ export mutation fail_check(
 
   var held = access.held_run(db, user, seen)
   held.fail_check(index, user.id, tx.now)
-  check_given(note, "Say what went wrong.")
+  check_reason(note, "Say what went wrong.")
   event = Event.failed(report_on(held, index))
   db.save_run(tx, seen, held, event, note)
 }
@@ -92,7 +93,7 @@ export mutation roll_back(
   var held = access.held_run(db, user, seen)
   stop = Stop { index: held.position, title: held.steps[held.position].title, answer }
   rollback.start(edit held, answer)
-  check_given(note, "Say why you're rolling it back.")
+  check_reason(note, "Say why you're rolling it back.")
   db.save_run(tx, seen, held, :rollback_started(stop), note)
 }
 
@@ -100,13 +101,9 @@ export mutation abandon(user: User, edit db: State, edit tx: Tx, seen: Seen<Book
   require user.id == tx.user_id
 
   var held = access.held_run(db, user, seen)
-  check_given(note, "Say why you're abandoning it.")
+  check_reason(note, "Say why you're abandoning it.")
   held.status = :abandoned(tx.now)
   db.save_run(tx, seen, held, :abandoned, note)
-}
-
-pub fn check_given(note: Str, message: Str) {
-  if looks_empty(note) { fail calls.invalid(message, field: "note") }
 }
 
 fn report_on(held: Run, index: Int) -> Report {

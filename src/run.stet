@@ -5,6 +5,7 @@ import unicode
 import server/store
 import ../share/blanks { Piece }
 import ../share/recording { Typed }
+import ./emptiness { is_empty_value }
 import ./procedure { Field, Step }
 import ./run_rules
 
@@ -380,10 +381,5 @@ fn store_values(edit values: Map<Text, Value>, step: Step, typed: [Typed]) {
 }
 
 fn value_of(typed: Str) -> Value? {
-  if looks_empty(typed) { none } else { Value.of(Text(unicode.trim(typed))) }
-}
-
-// Unlike `is_blank`, this knows every invisible character, such as a soft hyphen.
-pub fn looks_empty(text: Str) -> Bool {
-  unicode.trim_where(text, it => it.is_space() or unicode.is_default_ignorable(it)).is_empty()
+  if is_empty_value(typed) { none } else { Value.of(Text(unicode.trim(typed))) }
 }
