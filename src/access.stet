@@ -51,7 +51,9 @@ pub fn runbooks(db: State, _user: User) -> List<(Text, Runbook)> { db.runbooks.a
 // Everyone who is signed in may read every run, since any of them may have to take it over.
 pub fn any_run(db: State, user: User, id: Str) -> Run {
   claim succeeds == (db.run(id) is not none)
-  claim if succeeds { db.run(id) is some(saved) and result.is_read_from(saved) }
+  claim if succeeds {
+    db.run(id) is some(saved) and recall.is_read_from(result, saved)
+  }
 
   stored = db.runs.get(id) else fail calls.not_found("There's no such run.")
   if stored.owner != state.whole_team { panic("every run belongs to the whole team") }
@@ -101,7 +103,7 @@ pub fn held_run(db: State, user: User, seen: Seen<Bookmark>) -> Run {
   }
 
   claim if succeeds {
-    db.run(seen.value.id) is some(saved) and result.is_read_from(saved)
+    db.run(seen.value.id) is some(saved) and recall.is_read_from(result, saved)
   }
 
   found = any_run(db, user, seen.value.id)

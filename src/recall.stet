@@ -5,12 +5,31 @@ import ./run { Offer, Outcome, Run, undermine }
 
 // `entries` is the run's whole log, oldest first, each with its revision.
 pub fn caught_up(saved: Run, entries: [(Int, Entry)]) -> Run {
-  claim result.is_caught_up_from(saved)
+  claim is_caught_up_from(result, saved)
 
   (offer, undermined) = replay(saved, entries)
   var run = Run { ..saved, offer, keeps_offers_and_failures: true }
   for check, behind in undermined { run.undermined[check] = behind }
   run
+}
+
+// Whether `found` is what a query or a mutation may take the saved run to be.
+pub spec fn is_read_from(found: Run, saved: Run) -> Bool {
+  if saved.keeps_offers_and_failures or saved.ended_at() is not none {
+    identical(found, saved)
+  } else {
+    is_caught_up_from(found, saved)
+  }
+}
+
+// The same run, with an offer and perhaps more undermined checks.
+spec fn is_caught_up_from(found: Run, saved: Run) -> Bool {
+  identical(found, Run {
+    ..saved,
+    undermined: found.undermined,
+    offer: found.offer,
+    keeps_offers_and_failures: true,
+  }) and every check, _ in saved.undermined { found.undermined.has(check) }
 }
 
 fn replay(saved: Run, entries: [(Int, Entry)]) -> (Offer?, Map<Int, Int>) {

@@ -5,6 +5,7 @@
 import server/private_rows { Private, Reader }
 import server/saved_state { Tx }
 import ./procedure { Step }
+import ./recall
 import ./run { Answer, Offer, Run, Value }
 import ./runbook_rules { has_field }
 import ./state { Runbook, Runs, State }
@@ -129,7 +130,7 @@ pub spec fn is_fair_edit(before: Run, after: Run, user_id: Str, now: Moment) -> 
 
 // Catching a run up with its log only ever holds steps back.
 pub proof fn stays_fair(saved: Run, found: Run, edited: Run, user_id: Str, now: Moment) {
-  require found.is_read_from(saved) and is_fair_edit(found, edited, user_id, now)
+  require recall.is_read_from(found, saved) and is_fair_edit(found, edited, user_id, now)
   claim is_fair_edit(saved, edited, user_id, now)
 }
 
