@@ -6,6 +6,7 @@ import ./layout { Lobby }
 import ./account_screen
 import ./board_screen
 import ./draft_screen
+import ./draft_step_screens
 import ./history_screen
 import ./library_screen
 import ./people_screen
@@ -13,7 +14,6 @@ import ./reset_screens
 import ./run_screen
 import ./runbook_screen
 import ./sign_in { SignInForm }
-import ./step_screens
 
 // Operators may share a device, so what one has typed isn't left there for the next.
 const config = site.Config { erase_unsent_at_sign_out: true }

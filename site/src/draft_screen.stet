@@ -9,10 +9,10 @@ import ../../share/writing { Heading }
 import ../../src/drafts { Deletion, ReviewedDraft, ReviewedStep }
 import ../../src/procedure { Procedure, Step }
 import ../../src/runbooks { Published }
+import ./common_step_parts { LooseChecks, RollbackList, StepPreview }
 import ./layout { Field }
 import ./publish_dialog { PublishDialog }
 import ./shell { Shell }
-import ./step_parts { LooseChecks, RollbackList, StepPreview }
 
 view DraftScreen(id: Text) at "/runbooks/{id}/draft" in Shell {
   live draft = await Server.drafts.review(id)

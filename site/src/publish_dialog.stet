@@ -4,7 +4,7 @@ import widgets/dialog
 import ../../share/blanks
 import ../../src/procedure { Procedure, Step }
 import ../../src/runbooks { Published }
-import ./step_parts { LooseChecks, checks_text, fields_text, list_of, numbered }
+import ./common_step_parts { LooseChecks, checks_text, fields_text, list_of, numbered }
 
 pub view PublishDialog(
   draft: Procedure,

@@ -8,9 +8,9 @@ import ./freshness
 import ./holder_bar { HolderBar }
 import ./run_log { RunLog }
 import ./run_panels
+import ./run_step_card { Prompt }
+import ./run_step_form { UnrecordedSteps }
 import ./shell { Shell }
-import ./step_card { Prompt }
-import ./step_form { UnrecordedSteps }
 import ./value_dialog { ValueDialog }
 
 view RunScreen(id: Text) at "/runs/{id}" in Shell {

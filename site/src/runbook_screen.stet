@@ -5,9 +5,9 @@ import widgets/relative_time { RelativeTime }
 import ../../src/account
 import ../../src/runbooks { Published }
 import ../../src/runs
+import ./common_step_parts { RollbackList, StepPreview, list_of }
 import ./layout { Field }
 import ./shell { Shell }
-import ./step_parts { RollbackList, StepPreview, list_of }
 
 view RunbookScreen(id: Text) at "/runbooks/{id}" in Shell {
   live latest = await Server.runbooks.latest(id)

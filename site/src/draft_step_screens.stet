@@ -3,9 +3,9 @@ import editing { Draft }
 import router
 import ../../share/writing { DraftStep, StepDetails }
 import ../../src/drafts { ReviewedStep }
+import ./common_step_parts { number }
+import ./draft_step_fields { StepFields }
 import ./shell { Shell }
-import ./step_fields { StepFields }
-import ./step_parts { number }
 
 view NewStepScreen(id: Text) at "/runbooks/{id}/draft/new-step" in Shell {
   live runbook = await Server.drafts.review(id)

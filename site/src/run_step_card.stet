@@ -8,10 +8,10 @@ import ../../src/events { ValueChange }
 import ../../src/procedure { Step }
 import ../../src/run { Bookmark }
 import ../../src/runs { ShownOffer, ShownRun, ShownStep }
-import ./check_form { CheckForm }
+import ./common_step_parts { Filled, StepBadges }
 import ./freshness { FreshnessBadge, stale_checks }
-import ./step_form { StepForm }
-import ./step_parts { Filled, StepBadges }
+import ./run_check_form { CheckForm }
+import ./run_step_form { StepForm }
 
 // `goal` is the run's next step, or a check that the holder has chosen to repeat early.
 pub view Prompt(run: ShownRun, goal: Int, on.recorded: Int, on.fill: Text) {

@@ -1,5 +1,5 @@
-// The fields of a step's form. `index` is the step's place among `steps`, and a rollback step
-// `undoes` one of those.
+// The fields in which a lead writes a step. `index` is the step's place among `steps`, and a
+// rollback step `undoes` one of those.
 import editing { Draft }
 import icons { Icon }
 import ../../share/blanks
@@ -7,8 +7,8 @@ import ../../share/places
 import ../../share/writing { StepDetails, max_fields }
 import ../../src/drafts { ReviewedStep }
 import ./blanks_field { BlanksField }
+import ./common_step_parts { numbered }
 import ./layout { Field }
-import ./step_parts { numbered }
 
 pub view StepFields(
   edit step: Draft<StepDetails>,
