@@ -1,17 +1,17 @@
-// The form in which a run's holder says what a check found.
+// The form in which a run's holder says what a check found. run_typed_text.stet says how it keeps
+// what they type.
 import calls { Seen }
 import icons { Icon }
 import ../../share/recording { Note, Typed }
-import ../../src/procedure
 import ../../src/record
 import ../../src/run { Bookmark }
 import ../../src/runs { ShownRun, ShownStep }
-import ./layout { Field }
+import ./run_typed_text { NoteField, QuotedCheckText, ValueField }
 
 data Verdict { has_passed: Bool, chosen_at: Moment }
 
 // A form would leave the empty ones out of a plain list of texts.
-data Answer { text: Typed }
+data TypedValue { text: Typed }
 
 pub view CheckForm(
   run: ShownRun,
@@ -57,19 +57,19 @@ pub view CheckForm(
     @values = List.filled(shown.step.fields.size, "")
   }
 
-  fn save(passed: Bool?, answers: List<Answer>, remark: Note) {
+  fn save(passed: Bool?, typed: List<TypedValue>, remark: Note) {
     index = shown.index
     if passed == false {
       await Server.record.fail_check(seen, index, remark)
     } else {
-      await Server.record.complete(seen, index, answers.map(it => copy it.text), remark)
+      await Server.record.complete(seen, index, typed.map(it => copy it.text), remark)
     }
 
     await on.recorded(index)
   }
 
   if run.standing is not :mine {
-    <Unrecorded fields={shown.step.fields} values={@values} note={@note}/>
+    <QuotedCheckText fields={shown.step.fields} values={@values} note={@note}/>
     return
   }
 
@@ -97,27 +97,11 @@ pub view CheckForm(
     if not @has_failed and not @values.is_empty() {
       <div class="value-fields">
         for i, field in shown.step.fields key i {
-          <Field
-            label={field.name}
-            name="answers[{i}].text"
-            value={edit @values[i]}
-            required
-            autocomplete="off"
-            autocapitalize="off"
-            spellcheck="false"
-          />
+          <ValueField label={field.name} name="typed[{i}].text" value={edit @values[i]} required/>
         }
       </div>
     }
-    <label>
-      "What happened"
-      <textarea
-        name="remark"
-        value={edit @note}
-        required={@has_failed}
-        placeholder={if not @has_failed { "Anything that the next person should know" }}
-      ></textarea>
-    </label>
+    <NoteField name="remark" value={edit @note} is_required={@has_failed}/>
     <footer>
       <button class="primary" disabled={@has_passed is none}>
         <Icon name={icons.check}/>
@@ -125,14 +109,4 @@ pub view CheckForm(
       </button>
     </footer>
   </form>
-}
-
-// What someone had typed when the run left their hands.
-view Unrecorded(fields: [procedure.Field], values: [Text], note: Str) {
-  if note.is_blank() and values.all(it => it.is_blank()) { return }
-  <div class="stack briefing">
-    <small class="muted">"You hadn't recorded this, so only you can see it."</small>
-    for i, typed in values if not typed.is_blank() key i { <p>"{fields[i].name}: {typed}"</p> }
-    <p class="prose">{note}</p>
-  </div>
 }

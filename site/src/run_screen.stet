@@ -9,7 +9,7 @@ import ./holder_bar { HolderBar }
 import ./run_log { RunLog }
 import ./run_panels
 import ./run_step_card { Prompt }
-import ./run_step_form { UnrecordedSteps }
+import ./run_typed_text { QuotedStepDrafts }
 import ./shell { Shell }
 import ./value_dialog { ValueDialog }
 
@@ -74,7 +74,7 @@ view Workspace(run: ShownRun, lines: [Line]) {
           on.fill={@value_to_set = value}
         />
       }
-      <UnrecordedSteps run={run}/>
+      <QuotedStepDrafts run={run}/>
     </div>
     <div class="stack side-panels">
       <run_panels.Checks run={run} on.repeat={repeat(value)}/>

@@ -22,7 +22,7 @@ pub view Prompt(run: ShownRun, goal: Int, on.recorded: Int, on.fill: Text) {
   live index = @detour else goal
 
   // A card that a detour interrupts is hidden and not removed, so that a check keeps what was
-  // typed.
+  // typed (run_typed_text.stet).
   var visited = Set<Int>()
   live cards = run.steps.filter(
     it => it.index == @index

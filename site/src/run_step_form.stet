@@ -1,5 +1,5 @@
-// The form in which a run's holder completes a step that isn't a check. What they type is kept as a
-// draft on their device, so it outlasts the form.
+// The form in which a run's holder completes a step that isn't a check. run_typed_text.stet says
+// how it keeps what they type.
 import calls { Seen }
 import drafts
 import editing { Draft }
@@ -10,11 +10,9 @@ import ../../src/record
 import ../../src/run { Bookmark }
 import ../../src/runs { ShownRun, ShownStep }
 import ./layout { Field }
+import ./run_typed_text { NoteField, ValueField, draft_name }
 
 data Entered { values: List<Typed>, note: Note = "", done_at: Moment? = none }
-
-// A draft belongs to its screen's address too, which has the run's id.
-fn draft_name(shown: ShownStep) -> Text { "step {shown.number}" }
 
 pub view StepForm(run: ShownRun, shown: ShownStep, seen: Seen<Bookmark>, is_last: Bool) {
   // allow(unchecked-edit): the fields start empty, and `seen` covers anyone else's change.
@@ -38,25 +36,16 @@ pub view StepForm(run: ShownRun, shown: ShownStep, seen: Seen<Bookmark>, is_last
     if not shown.step.fields.is_empty() {
       <div class="value-fields">
         for i, field in shown.step.fields key i {
-          <Field
+          <ValueField
             label={field.name}
             value={edit @draft.values[i]}
             required={not field.can_wait}
             placeholder={if field.can_wait and not is_last { "Can be filled in later" }}
-            autocomplete="off"
-            autocapitalize="off"
-            spellcheck="false"
           />
         }
       </div>
     }
-    <label>
-      "What happened"
-      <textarea
-        value={edit @draft.note}
-        placeholder="Anything that the next person should know"
-      ></textarea>
-    </label>
+    <NoteField value={edit @draft.note}/>
     <div class="done-at">
       <Field
         label="When it was done"
@@ -82,18 +71,4 @@ fn latest_reading(first: Moment, now: Moment) -> Moment {
     (locale.utc_offset(first), locale.utc_offset(first + 24h)) else return first
   second = first + (offset - next_days)
   if first < second <= now and locale.utc_offset(second) == next_days { second } else { first }
-}
-
-// Quotes what was typed for each step whose form isn't on the screen.
-pub view UnrecordedSteps(run: ShownRun) {
-  live formless = drafts.all.filter(it => it.path == "/runs/{run.bookmark.id}" and not it.has_form)
-  live steps = run.steps.filter(step => @formless.any(it => it.place.ends_with(draft_name(step))))
-
-  <div class="stack unrecorded">
-    if not @steps.is_empty() {
-      names = @steps.map(it => "step {it.number}, {it.step.title}").join(", and ")
-      <small class="muted">"Only you can see what you typed for {names}."</small>
-    }
-    <drafts.UnsavedDrafts/>
-  </div>
 }

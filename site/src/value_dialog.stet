@@ -3,7 +3,7 @@ import calls
 import widgets/dialog
 import ../../src/record
 import ../../src/runs { ShownRun }
-import ./layout { Field }
+import ./run_typed_text { ValueField }
 
 pub view ValueDialog(run: ShownRun, name: Text, on.close) {
   live decision = calls.deciding_on(run.bookmark)
@@ -23,16 +23,7 @@ pub view ValueDialog(run: ShownRun, name: Text, on.close) {
           "A check that used the old value will have to be repeated. The log keeps both."
         </p>
       }
-      <Field
-        label="Value"
-        name="text"
-        value={@known else ""}
-        required
-        autofocus
-        autocomplete="off"
-        autocapitalize="off"
-        spellcheck="false"
-      />
+      <ValueField label="Value" name="text" value={@known else ""} required autofocus/>
       <footer>
         <button type="button" on.click={on.close()}>"Cancel"</button>
         <button class="primary">"Save value"</button>
