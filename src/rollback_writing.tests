@@ -1,7 +1,7 @@
 // Writing rollback steps.
 import calls { Edit, Seen }
 import test_tabs { css }
-import server/scenarios { TestClient }
+import server/scenarios { TestClient, becomes_true }
 import ../share/writing { DraftField, StepDetails }
 import ./drafts
 import ./main { play }
@@ -150,6 +150,22 @@ test "a lead adds a rollback step, and is offered only the values and checks tha
     expect tab.texts(css(".rollback-list :is(.step-number, h3)")).join(" ")
       == "3.1 Unfreeze 3.2 Write 5.1 Reach 5.2 Restore"
     expect seen_draft(lea, id).value.steps.last()?.checks == [verify]
+  })
+}
+
+test "the form for a new step says what it's for, or that its step has been deleted"
+    with test_tabs {
+  play(() => {
+    lea = invited("lea", :lead).0
+    id = write_draft(lea, switchover())
+    tab = lea.open_tab("/runbooks/{id}/draft/new-step")
+    expect tab.texts(css("h1")) == ["New step"]
+    tab.click("Cancel")
+    tab.click("Add a rollback step for Freeze")
+    expect tab.texts(css("h1")) == ["New rollback step for Freeze"]
+    lea.send(Server.drafts.delete_step(id, seen_step(lea, id, freeze)))
+    expect becomes_true(3s, () => tab.texts(css("h1")) == ["Someone has deleted this step"])
+    expect not tab.is_visible("Save step")
   })
 }
 

@@ -2,34 +2,15 @@
 import editing { Draft }
 import router
 import ../../share/writing { DraftStep, StepDetails }
-import ../../src/drafts { ReviewedStep }
+import ../../src/drafts { ReviewedDraft, ReviewedStep }
 import ./common_step_parts { number }
 import ./draft_step_fields { StepFields }
 import ./shell { Shell }
 
 view NewStepScreen(id: Text) at "/runbooks/{id}/draft/new-step" in Shell {
   live runbook = await Server.drafts.review(id)
-  var draft = Draft<StepDetails>.blank()
 
-  <StepHeader title="New step" runbook={@runbook.heading.title}/>
-  <form
-    class="step-form"
-    edits={edit @draft}
-    key={id}
-    on.submit={
-      await Server.drafts.add_step(id, form)
-      form.reset()
-      leave(id)
-    }
-  >
-    <StepFields
-      step={edit @draft}
-      steps={@runbook.steps}
-      index={@runbook.steps.size}
-      undoes={none}
-    />
-    <Buttons id={id}/>
-  </form>
+  <NewStep id={id} runbook={@runbook} undone_id={none}/>
 }
 
 view NewRollbackStepScreen(
@@ -37,35 +18,46 @@ view NewRollbackStepScreen(
   step_id: Text,
 ) at "/runbooks/{id}/draft/steps/{step_id}/new-rollback-step" in Shell {
   live runbook = await Server.drafts.review(id)
-  live undone = @runbook.steps.find_where(step => step.written.id == step_id)
+
+  <NewStep id={id} runbook={@runbook} undone_id={step_id}/>
+}
+
+// `undone_id` is none for a main step.
+view NewStep(id: Text, runbook: ReviewedDraft, undone_id: Text?) {
+  live undoes = runbook.steps.find_where(step => undone_id == step.written.id)
+  live title =
+    @undoes.map(main => "New rollback step for {runbook.steps[main].preview.title}") else "New step"
   var draft = Draft<StepDetails>.blank()
 
-  if @undone is some(main) {
-    <StepHeader
-      title="New rollback step for {@runbook.steps[main].preview.title}"
-      runbook={@runbook.heading.title}
-    />
-    <form
-      class="step-form"
-      edits={edit @draft}
-      key={step_id}
-      on.submit={
-        await Server.drafts.add_rollback_step(id, step_id, form)
-        form.reset()
-        leave(id)
-      }
-    >
-      <StepFields
-        step={edit @draft}
-        steps={@runbook.steps}
-        index={@runbook.steps.size}
-        undoes={main}
-      />
-      <Buttons id={id}/>
-    </form>
-  } else {
-    <Deleted id={id} runbook={@runbook.heading.title}/>
+  if undone_id is not none and @undoes is none {
+    <Deleted id={id} runbook={runbook.heading.title}/>
+    return
   }
+
+  <StepHeader title={@title} runbook={runbook.heading.title}/>
+  <form
+    class="step-form"
+    edits={edit @draft}
+    key={undone_id else id}
+    on.submit={
+      if undone_id is some(step_id) {
+        await Server.drafts.add_rollback_step(id, step_id, form)
+      } else {
+        await Server.drafts.add_step(id, form)
+      }
+
+      form.reset()
+      leave(id)
+    }
+  >
+    <StepFields
+      step={edit @draft}
+      steps={runbook.steps}
+      index={runbook.steps.size}
+      undoes={@undoes}
+    />
+    <Buttons id={id}/>
+  </form>
 }
 
 view EditStepScreen(id: Text, step_id: Text) at "/runbooks/{id}/draft/steps/{step_id}" in Shell {
