@@ -1,5 +1,6 @@
 // A run's log, in words.
 import server/backend { User }
+import ../share/places { main_number, number_and_title }
 import ./access
 import ./account
 import ./events { Event, Report, Stop, ValueChange }
@@ -58,12 +59,16 @@ fn describe(db: State, event: Event) -> Text {
 }
 
 fn step_of(report: Report) -> Text {
-  number = report.rollback_number else return "step {report.index + 1}, {report.title}"
-  "rollback step {number}, {report.title}"
+  number = report.rollback_number else return main_step(report.index, report.title)
+  "rollback step {number_and_title(number, report.title)}"
+}
+
+fn main_step(index: Int, title: Str) -> Text {
+  "step {number_and_title(main_number(index), title)}"
 }
 
 fn describe_stop(stop: Stop) -> Text {
-  start = "started a rollback at step {stop.index + 1}, {stop.title}"
+  start = "started a rollback at {main_step(stop.index, stop.title)}"
   match stop.answer {
     none => start
     some(:not_carried_out) => "{start}, and said that it wasn't carried out"

@@ -125,11 +125,11 @@ fn with_place(steps: [Step], index: Int) -> Text? {
   }
 
   if steps[main].is_check() {
-    return "It undoes step {main + 1}, but a check can't have rollback steps."
+    return "It undoes step {number(steps, main)}, but a check can't have rollback steps."
   }
 
   point = try steps[..=main].find_where(step => step.is_point_of_no_return)
-  "It could never be used, since step {point + 1} is a point of no return."
+  "It could never be used, since step {number(steps, point)} is a point of no return."
 }
 
 // Names that differ only in case would be told apart by a blank, but not by a tired operator.

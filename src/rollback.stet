@@ -66,4 +66,4 @@ fn refusal(run: Run, rollback: Rollback) -> Text? {
   "There's nothing to roll back, since no step that it would cover has rollback steps."
 }
 
-fn named(run: Run, index: Int) -> Text { "Step {index + 1}, {run.steps[index].title}," }
+fn named(run: Run, index: Int) -> Text { "Step {run.number_and_title(index)}," }

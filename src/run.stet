@@ -4,6 +4,7 @@ import calls
 import unicode
 import server/store
 import ../share/blanks { Piece }
+import ../share/places
 import ../share/recording { Typed }
 import ./emptiness { is_empty_value }
 import ./procedure { Field, Step }
@@ -98,6 +99,10 @@ pub fn Run.done_at(self, index: Int) -> Moment? {
 }
 
 pub fn Run.number(self, index: Int) -> Text { procedure.number(@steps, index) }
+
+pub fn Run.number_and_title(self, index: Int) -> Text {
+  places.number_and_title(@number(index), @steps[index].title)
+}
 
 // Such as "4 of 6", or in a rollback, "5.2 (2 of 3)".
 pub fn Run.place(self) -> Text {

@@ -25,7 +25,7 @@ pub fn check(given: Moment, run: Run, index: Int, entries: [Entry], now: Moment)
 
   previous = entries.last_where(it => it.event is :completed(_)) else return
   if previous.event is :completed(report) and is_too_early(given, report.done_at else previous.at) {
-    fail refusal("That time is before step {run.number(report.index)}, {report.title}, was done.")
+    fail refusal("That time is before step {run.number_and_title(report.index)}, was done.")
   }
 }
 

@@ -3,6 +3,7 @@ import icons { Icon }
 import ../../share/blanks { Piece }
 import ../../share/places
 import ../../src/procedure { Step }
+import ../../src/runs { ShownStep }
 
 // A blank shows its value if `values` has one, and otherwise its name.
 pub view Filled(pieces: [Piece], values: Map<Text, Text> = Map()) {
@@ -72,13 +73,21 @@ pub view LooseChecks(steps: [Step], checks: [Int]) {
       "A run goes on past a stale check unless a step ticks it or uses a value from it."
     </p>
     <ul>
-      for check in checks { <li>"Step {number(steps, check)}, {steps[check].title}"</li> }
+      for check in checks {
+        <li>"Step {places.number_and_title(number(steps, check), steps[check].title)}"</li>
+      }
     </ul>
   </div>
 }
 
 pub fn number(steps: [Step], index: Int) -> Text { places.number(index, it => steps[it].undoes) }
 
+// For a step in a run.
+pub fn number_and_title(shown: ShownStep) -> Text {
+  places.number_and_title(shown.number, shown.step.title)
+}
+
+// For a list, as in "4. Promote the replica".
 pub fn numbered(steps: [Step], index: Int) -> Text {
   "{number(steps, index)}. {steps[index].title}"
 }

@@ -6,6 +6,7 @@ import ../../src/record
 import ../../src/rollback { Plan }
 import ../../src/run { Answer }
 import ../../src/runs { ShownRun }
+import ./common_step_parts { number_and_title }
 
 pub view RollbackDialog(run: ShownRun, on.close) {
   live decision = calls.deciding_on(run.bookmark)
@@ -31,9 +32,7 @@ pub view RollbackDialog(run: ShownRun, on.close) {
       <h2>"Roll this run back?"</h2>
       if run.offer is not none and not @is_hopeless {
         <fieldset data-never-store="">
-          <legend>
-            "Was step {run.position + 1}, {run.steps[run.position].step.title}, carried out?"
-          </legend>
+          <legend>"Was step {number_and_title(run.steps[run.position])}, carried out?"</legend>
           for choice in [Answer.not_carried_out, Answer.may_have_been] {
             <label>
               <input
@@ -84,7 +83,7 @@ view Preview(run: ShownRun, plan: Plan) {
       <p><strong>"These have no rollback steps, so they won't be undone:"</strong></p>
       <ul>
         for index in plan.left_as_they_are {
-          <li>"Step {index + 1}, {run.steps[index].step.title}"</li>
+          <li>"Step {number_and_title(run.steps[index])}"</li>
         }
       </ul>
     </div>

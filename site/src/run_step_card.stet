@@ -8,7 +8,7 @@ import ../../src/events { ValueChange }
 import ../../src/procedure { Step }
 import ../../src/run { Bookmark }
 import ../../src/runs { ShownOffer, ShownRun, ShownStep }
-import ./common_step_parts { Filled, StepBadges }
+import ./common_step_parts { Filled, StepBadges, number_and_title }
 import ./freshness { FreshnessBadge, stale_checks }
 import ./run_check_form { CheckForm }
 import ./run_step_form { StepForm }
@@ -58,7 +58,7 @@ view OfferedBefore(next: ShownStep, offer: ShownOffer) {
   <div class="alert danger offered-before" role="alert">
     <Icon name={icons.triangle_alert}/>
     <p>
-      <strong>"Step {next.number}, {next.step.title}, may already have been carried out. "</strong>
+      <strong>"Step {number_and_title(next)}, may already have been carried out. "</strong>
       "It was first offered to {offer.to} on {locale.date_time(offer.at)}. "
       "Find out before you carry it out."
     </p>
@@ -79,7 +79,7 @@ view SentBack(run: ShownRun, check: ShownStep, goal: Int) {
           else => "This check has gone stale. "
         }
       </strong>
-      "It has to pass again before step {run.steps[goal].number}, {run.steps[goal].step.title}."
+      "It has to pass again before step {number_and_title(run.steps[goal])}."
     </p>
   </div>
 }
@@ -151,7 +151,7 @@ view StepCard(
 view Undoes(main: ShownStep) {
   live how = if main.is_done { "was done" } else { "was first offered" }
 
-  <p class="muted">"Undoes step {main.number}, {main.step.title}"</p>
+  <p class="muted">"Undoes step {number_and_title(main)}"</p>
   for change in main.changes key change.name {
     <ChangedValue what="{main.step.title} {@how}" change={change}/>
   }
@@ -161,7 +161,7 @@ view Undoes(main: ShownStep) {
 view DoneWithOtherValues(run: ShownRun, step: Step) {
   for other in run.steps if other.is_done and step.undoes != other.index {
     for change in other.changes if step.blanks.has(change.name) key change.name {
-      <ChangedValue what="Step {other.number}, {other.step.title}, was done" change={change}/>
+      <ChangedValue what="Step {number_and_title(other)}, was done" change={change}/>
     }
   }
 }

@@ -16,6 +16,7 @@
 import drafts
 import ../../src/procedure
 import ../../src/runs { ShownRun, ShownStep }
+import ./common_step_parts { number_and_title }
 import ./layout { Field }
 
 // A value may go into a command, so the browser mustn't suggest or correct anything.
@@ -46,7 +47,7 @@ pub view QuotedStepDrafts(run: ShownRun) {
 
   <div class="stack unrecorded">
     if not @steps.is_empty() {
-      names = @steps.map(it => "step {it.number}, {it.step.title}").join(", and ")
+      names = @steps.map(it => "step {number_and_title(it)}").join(", and ")
       <small class="muted">"Only you can see what you typed for {names}."</small>
     }
     <drafts.UnsavedDrafts/>
