@@ -1,7 +1,8 @@
 // Who may see and do what. Queries and mutations get their rows from these functions, and don't
 // test the user themselves.
 import calls { Seen }
-import server/backend { User }
+import server/backend { Staff, User }
+import server/members { Member }
 import server/private_rows { Private }
 import ./account
 import ./events { Entry }
@@ -24,6 +25,27 @@ pub fn open<T>(user: User, stored: Private<T>) -> read T? {
 
   if stored.owner != state.whole_team and not may_write(user) { return none }
   stored.read(private_rows.read_as(stored.owner))
+}
+
+// ## People
+// An export that takes `Staff` refuses operators. The server library also refuses whatever
+// `may_change` doesn't allow, since people.stet passes it `members.as_staff`.
+
+pub fn is_admin(user: User) -> Bool { user.role >= Role.admin.rank() }
+
+// Leads and admins can change those of a lower rank, and admins can also demote or disable each
+// other. Nobody can change their own account, so an admin is always left.
+pub fn may_change(staff: Staff, member: Member) -> Bool {
+  member.role < staff.role
+    or (member.role == staff.role and staff.role >= Role.admin.rank() and member.id != staff.id)
+}
+
+pub fn check_may_give_roles(staff: Staff) {
+  if staff.role < Role.admin.rank() { fail calls.forbidden("You aren't allowed to do that.") }
+}
+
+pub fn check_may_invite(staff: Staff, role: Role) {
+  if role is not :operator { check_may_give_roles(staff) }
 }
 
 // ## Runbooks

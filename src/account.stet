@@ -3,7 +3,6 @@ import calls
 import server/backend { Password, Session, User }
 import ./access
 import ./naming
-import ./roles { Role }
 import ./state { database, State }
 
 pub type UserName = state.UserName
@@ -32,7 +31,7 @@ pub fn give_name(edit db: State, user_id: Str, name: UserName) {
 export query my_name(user: User, db: State) -> Text { name_of(db, user.id) }
 
 export query is_lead(user: User) -> Bool { access.may_write(user) }
-export query is_admin(user: User) -> Bool { user.role >= Role.admin.rank() }
+export query is_admin(user: User) -> Bool { access.is_admin(user) }
 
 // People only join by invitation (people.stet). No screen calls this, but a request to join is told
 // why it's refused. A request names the parameters, so they have to stay as they are.

@@ -1,6 +1,4 @@
-// Each account has one role, which is saved as its rank (`user.role`). An export that takes `Staff`
-// in place of `User` refuses anyone whose rank is below the staff's.
-import calls
+// Each account has one role, which is saved as its rank (`user.role`).
 
 pub type Role = operator | lead | admin
 
@@ -13,8 +11,4 @@ pub table Role.rank(self) -> Int {
 
 pub fn with_rank(rank: Int) -> Role {
   Role.all.filter(role => role.rank() <= rank).max_by(role => role.rank()) else :operator
-}
-
-pub fn check_at_least(rank: Int, least: Role) {
-  if rank < least.rank() { fail calls.forbidden("You aren't allowed to do that.") }
 }
