@@ -5,7 +5,7 @@ limits src/main.stet
   may listen on ($HOST or 127.0.0.1):($PORT or 8080)
   may connect to $SMTP
   may read $BACKUP_SENT
-  // `including` lets an operator link a subfolder to another disk, which they name in MORE_DATA.
+  // `including` lets a host link a subfolder to another disk, which they name in MORE_DATA.
   may edit ($DATA or data) including $MORE_DATA
   // Every mutation has to prove the rules in src/state.stet.
   nobody may use saved_state.Tx.skip_proof

@@ -2,7 +2,7 @@
 
 pub type Role = operator | lead | admin
 
-// The gap is for roles that you add later, since a saved rank can't change its meaning.
+// A saved rank can't change its meaning, so the gap leaves room for another role.
 pub table Role.rank(self) -> Int {
   :operator => 0
   :lead     => 1

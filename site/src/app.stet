@@ -1,5 +1,4 @@
-// The page. Each screen is a view with an address. To add one, write it in a file of its own and
-// import that file here.
+// The page. Each screen is a view with an address, in a file that has to be imported here.
 import calls { CallError }
 import site
 import ./layout { Lobby }
