@@ -61,9 +61,9 @@ None.
 - A check's values change only by repeating the check. The holder can correct any other value, but can't erase it.
 - A lead can let a value be left for later, unless a check records it. The step that will end a run or its rollback doesn't speak of later. It says that values left empty will stay empty, names any that earlier steps left empty, and can still be completed. Its log entry says "left empty".
 - A note is optional, except for a failed check, a takeover from someone, starting a rollback, or abandoning a run.
-- What's typed but not recorded stays in its writer's tab, while that's open and signed in.
+- While its writer's tab is open and signed in, what's typed but not recorded is kept in one of two ways.
   - For a step that isn't a check, it stays until it's recorded or discarded, across a reload or Back, whatever has happened to the run. It's in the step's fields while its writer can record it, and is otherwise quoted under the step that's shown. Their other tabs on that browser quote it too.
-  - For a check, it's only quoted after Back or a reload, and after a handover if that check is still the one shown. Its values are cleared if a value in its instruction or command changes, or if the tab shows the run lost and then regained.
+  - For a check, it stays in the fields while another check interrupts. After Back or a reload it's only quoted, as it is after a handover unless the check was being repeated early. Its values are cleared if a value in its instruction or command changes, or if the tab shows the run lost and then regained.
 
 ### A run's screen
 - The warning that a step may have been carried out says to whom and when it was first offered. It shows while a check is repeated too, and blocks nothing.
