@@ -47,6 +47,8 @@ None.
 - In a published runbook, every blank is filled by an earlier step, and a step relies only on earlier checks.
 - Only a main step that isn't a check has rollback steps, or is a point of no return. No published rollback step belongs to a point of no return, or to a step after one.
 - A rollback step uses only the values and checks of main steps up to and including its own, and of those before it in its list. No other step uses a rollback step's.
+- For the same mistakes, the forms for a new step, a new rollback step and editing a step show the same messages, all at once.
+- A refused step changes nothing in the draft, and one that's accepted is added once, in its place.
 
 ## Other rules that a user would notice
 ### Checks
@@ -88,6 +90,7 @@ None.
 
 ### Writing runbooks
 - Anything between `{{` and `}}` is a blank, and has to match a value's name exactly. `{{{{` stands for a plain `{{`, and a blank can't come straight after a lone `{`. No two values in a runbook have names that differ only in case.
+- One press of "Save step" shows each field's mistake at that field, and keeps what was typed. What only the server refuses, such as an instruction of nothing but spaces or a check that's a point of no return, is shown once the others are put right.
 - Deleting or moving a check doesn't free the steps that ticked it. The draft can't be published until the lead has dealt with each.
 - A draft's screen and the review before publishing name each check that no later step or rollback step relies on, unless it's the last main step or the last in a list of rollback steps. The draft can still be published.
 - A runbook has up to 100 steps, counting rollback steps, though the list of runbooks counts only the main ones. A step records up to 10 values, and a check is good for a minute to a week.

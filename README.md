@@ -54,7 +54,7 @@ A server that refused everything would keep those rules. So it's also proved tha
 
 ### Only tested
 Everything else is only tested, and these are the parts that matter most.
-- The whole page is only tested, including its warnings, keeping what's typed, and telling the server which state of the run it showed.
+- The whole page is only tested, including its warnings, its forms' messages, keeping what's typed, and telling the server which state of the run it showed.
 - So is the code between a request and those functions. That includes saving the verdict, the time, the rollback's answer and the colleague that the holder chose, asking for a reason, a run's starting time, and what a log entry says.
 - So is reading text: finding and filling blanks, telling that a value is empty, and telling that two names are the same or that one has a flaw. Names that only look alike aren't caught, so "ann" with a Cyrillic а passes for a new name.
 - So are signing in, who may invite people or give out roles, and ending someone's invitations. That only a lead sets someone else's name isn't proved either, but it's checked on every change.

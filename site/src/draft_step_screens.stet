@@ -29,6 +29,15 @@ view NewStep(id: Text, runbook: ReviewedDraft, undone_id: Text?) {
     @undoes.map(main => "New rollback step for {runbook.steps[main].preview.title}") else "New step"
   var draft = Draft<StepDetails>.blank()
 
+  // If the handler passed `form` inside this `if`, an empty field would hide the other mistakes.
+  fn add(details: StepDetails) {
+    if undone_id is some(step_id) {
+      await Server.drafts.add_rollback_step(id, step_id, details)
+    } else {
+      await Server.drafts.add_step(id, details)
+    }
+  }
+
   if undone_id is not none and @undoes is none {
     <Deleted id={id} runbook={runbook.heading.title}/>
     return
@@ -40,12 +49,7 @@ view NewStep(id: Text, runbook: ReviewedDraft, undone_id: Text?) {
     edits={edit @draft}
     key={undone_id else id}
     on.submit={
-      if undone_id is some(step_id) {
-        await Server.drafts.add_rollback_step(id, step_id, form)
-      } else {
-        await Server.drafts.add_step(id, form)
-      }
-
+      await add(form)
       form.reset()
       leave(id)
     }
